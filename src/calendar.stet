@@ -1,0 +1,33 @@
+// Everything is counted in whole calendar days, in the customer's time zone.
+import error
+import time { Date }
+import tzdata
+
+// Days since 1970-01-01. Dates are turned into these as they come in, and back as they go out.
+pub type Day = time.DayNumber
+
+pub type ZoneName = Text
+  where tzdata.load(it) is not none, "must be a time zone, as in America/Chicago"
+
+pub fn date_of(day: Day) -> Date { Date.from_day_number(day) }
+
+pub fn day_at(moment: Moment, zone_name: ZoneName) -> Day {
+  zone = tzdata.load(zone_name) else panic("a ZoneName names a zone")
+  zone.to_local(moment).date.day_number()
+}
+
+// The day that a request is about, which is today unless it names an earlier one.
+pub fn day_or_today(date: Date?, today: Day) -> Day {
+  day = date.map(given => given.day_number()) else today
+  if day > today {
+    fail error.bad_request("that date is in the future", code: "future_date")
+  }
+
+  day
+}
+
+test "the day turns at local midnight" {
+  evening = time.parse("2027-03-02T05:59:59Z") else panic("that's a time")
+  expect "{date_of(day_at(evening, "America/Chicago"))}" == "2027-03-01"
+  expect "{date_of(day_at(evening + 1s, "America/Chicago"))}" == "2027-03-02"
+}

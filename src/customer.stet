@@ -1,0 +1,24 @@
+// A customer of the railroad, and the terms that it's charged on.
+import ./calendar { Day, ZoneName }
+
+// A name that's used in paths.
+pub type Code = Text where is_code(it), "must be 1 to 40 lower-case letters, digits or hyphens"
+
+fn is_code(text: Str) -> Bool {
+  1 <= text.size <= 40 and text.bytes.all(byte => byte is 'a'..='z' | '0'..='9' | '-')
+}
+
+pub type Name = Text where 1 <= it.size <= 200
+pub type FreeDays = Int where 0 <= it <= 365
+pub type RateCents = Int where 0 <= it <= 1_000_000
+
+pub data Terms { free_days: FreeDays, daily_rate_cents: RateCents }
+
+pub data Customer {
+  name: Name,
+  time_zone: ZoneName,
+  opened: Day,  // Nothing can be logged for an earlier day.
+  terms: Terms,
+}
+
+pub fn Customer.today(self, now: Moment) -> Day { calendar.day_at(now, @time_zone) }

@@ -1,0 +1,65 @@
+// The routes for customers and their terms.
+import error
+import json { Json }
+import time { Date }
+import server/http { Created, Reply, Request, Response }
+import server/private_rows { Private }
+import server/verbs { HasRole, Verbs }
+import ./calendar { ZoneName, date_of }
+import ./customer { Code, Customer, FreeDays, Name, RateCents, Terms }
+import ./state { database, manager_rank }
+
+pub fn add_routes(edit router: http.Router<Text>) { router.write("POST /customers", add_customer) }
+
+data CustomerReply is Json {
+  code: Text,
+  name: Text,
+  time_zone: Text,
+  opened: Date,
+  free_days: Int,
+  daily_rate_cents: Int,
+}
+
+fn reply_for(code: Str, account: Customer) -> CustomerReply {
+  CustomerReply {
+    code,
+    name: account.name,
+    time_zone: account.time_zone,
+    opened: date_of(account.opened),
+    free_days: account.terms.free_days,
+    daily_rate_cents: account.terms.daily_rate_cents,
+  }
+}
+
+// A draft statement goes through every month since the account opened, so a mistyped year is
+// refused.
+type OpeningDate = Date where it.year >= 2000, "must be in 2000 or later"
+
+data NewCustomer is Json {
+  code: Code,
+  name: Name,
+  time_zone: ZoneName,
+  opened: OpeningDate?,
+  free_days: FreeDays,
+  daily_rate_cents: RateCents,
+}
+
+fn add_customer(
+  manager: HasRole<Text, manager_rank>,
+  request: Request,
+  new: NewCustomer,
+) -> Response {
+  database.write(request, manager.caller, (state, tx) => {
+    if state.customers.has(new.code) { fail error.conflict("that code is in use", code: "taken") }
+
+    account = Customer {
+      name: new.name,
+      time_zone: new.time_zone,
+      opened: calendar.day_or_today(new.opened, calendar.day_at(tx.now, new.time_zone)),
+      terms: Terms { free_days: new.free_days, daily_rate_cents: new.daily_rate_cents },
+    }
+
+    state.customers.insert(new.code, Private(new.code, account))
+    Created(reply_for(new.code, account)).respond()
+  })
+}
