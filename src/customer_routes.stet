@@ -2,14 +2,21 @@
 import error
 import json { Json }
 import time { Date }
-import server/http { Created, Reply, Request, Response }
+import server/http { Created, Reply, Request, Response, SignedIn }
 import server/private_rows { Private }
-import server/verbs { HasRole, Verbs }
+import server/verbs { Verbs }
+import ./access { Clerk, Manager }
+import ./paging { Page, Wanted }
 import ./calendar { ZoneName, date_of }
 import ./customer { Code, Customer, FreeDays, Name, RateCents, Terms }
-import ./state { database, manager_rank }
+import ./state { database }
 
-pub fn add_routes(edit router: http.Router<Text>) { router.write("POST /customers", add_customer) }
+pub fn add_routes(edit router: http.Router<Text>) {
+  router.write("POST /customers", add_customer)
+  router.read("GET /customers", list_customers)
+  router.read("GET /customers/:code", show_customer)
+  router.write("PUT /customers/:code/terms", set_terms)
+}
 
 data CustomerReply is Json {
   code: Text,
@@ -44,11 +51,7 @@ data NewCustomer is Json {
   daily_rate_cents: RateCents,
 }
 
-fn add_customer(
-  manager: HasRole<Text, manager_rank>,
-  request: Request,
-  new: NewCustomer,
-) -> Response {
+fn add_customer(manager: Manager, request: Request, new: NewCustomer) -> Response {
   database.write(request, manager.caller, (state, tx) => {
     if state.customers.has(new.code) { fail error.conflict("that code is in use", code: "taken") }
 
@@ -61,5 +64,32 @@ fn add_customer(
 
     state.customers.insert(new.code, Private(new.code, account))
     Created(reply_for(new.code, account)).respond()
+  })
+}
+
+fn list_customers(clerk: Clerk, request: Request, wanted: Wanted) -> Page<CustomerReply> {
+  database.read(request, state => {
+    page = state.customers.all().page(wanted.from, wanted.limit, (code, row) => {
+      reply_for(code, access.viewer_for(state, clerk.caller, code).open(row))
+    })
+
+    Page { items: page.items, next: page.next }
+  })
+}
+
+fn show_customer(caller: SignedIn<Text>, request: Request, code: Str) -> CustomerReply {
+  database.read(request, state => {
+    reply_for(code, access.viewer_for(state, caller, code).customer(state))
+  })
+}
+
+data NewTerms is Json { free_days: FreeDays, daily_rate_cents: RateCents }
+
+fn set_terms(manager: Manager, request: Request, code: Str, new: NewTerms) -> Response {
+  database.write(request, manager.caller, (state, _) => {
+    var account = access.viewer_for(state, manager.caller, code).customer(state)
+    account.terms = Terms { free_days: new.free_days, daily_rate_cents: new.daily_rate_cents }
+    state.customers.put(code, Private(code, account))
+    http.json_of(200, reply_for(code, account))
   })
 }

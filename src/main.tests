@@ -1,7 +1,10 @@
 // These tests run the real server on a simulated network, disk and clock. Each starts on
 // 2027-03-01, at 03:00 in Chicago.
-import server/scenarios { anonymous, kill, start }
-import ./scenes { log_in, new_customer, refusal }
+import json
+import server/access_test
+import server/request_search
+import server/scenarios { anonymous, as_user, kill, start }
+import ./scenes { log_in, new_customer, refusal, set_up }
 
 with scenarios
 
@@ -35,4 +38,72 @@ test "a customer's code, zone, opening date and terms are checked" {
       expect boss.post("/customers", new_customer("acme").replace(good, bad)).status() == 400
     }
   })
+}
+
+test "a customer's user sees only that customer, and only a manager sets terms" {
+  with_server(() => {
+    (acme, bolt) = (set_up("acme"), set_up("bolt"))
+    expect acme.buyer.get(bolt.path).status() == 404
+    expect acme.buyer.get("/customers").status() == 403
+    expect acme.clerk.get("/customers").int_at("items.size") == 2
+
+    terms = `{"free_days":3,"daily_rate_cents":5}`
+    expect each(acme.buyer, acme.clerk).put("{acme.path}/terms", terms).status() == 403
+    expect acme.boss.put("{acme.path}/terms", terms).status() == 200
+    expect acme.buyer.get(acme.path).int_at("free_days") == 3
+  })
+}
+
+test "a manager adds and removes users, who can change their passwords" {
+  with_server(() => {
+    acme = set_up("acme")
+    user = `{"name":"ann","password":"ann password","role":"customer"`
+    expect acme.boss.post("/users", user + "}").status() == 400
+    expect refusal(acme.boss.post("/users", user + `,"customer":"bolt"}`)) == "400 unknown_customer"
+    expect acme.clerk.post("/users", user + `,"customer":"acme"}`).status() == 403
+
+    id = scenes.add_user(acme.boss, "ann", "manager")
+    change = `{"old_password":"ann password","new_password":"a better one"}`
+    ann = as_user("ann").with_login(log_in("ann").put("/password", change))
+    expect anonymous().post("/login", "name=ann&password=ann+password", :form).status() == 401
+    expect ann.get("/users").int_at("items.size") == 4
+    expect refusal(ann.delete("/users/{id}")) == "409 own_account"
+
+    expect acme.boss.delete("/users/{id}").status() == 204
+    expect acme.boss.delete("/users/{id}").status() == 404
+    expect ann.get("/users").status() == 401
+  })
+}
+
+// The next two tests find each route by themselves. If one can't make a request work, send that
+// route one here.
+fn set_up_customer(name: Str) -> access_test.Customer {
+  cast = set_up(name)
+  spare_id = scenes.add_user(cast.boss, "{name}-spare", "customer", name)
+  _ = scenes.add_user(cast.boss, "{name}-new", "customer", name)
+  change =
+    json.object().put("old_password", "{name}-new password").put("new_password", "another one")
+  expect log_in("{name}-new").put("/password", change.finish()).status() == 200
+
+  access_test.Customer {
+    people: [cast.buyer],
+    staff: [cast.boss, cast.clerk],
+    staff_only: ["/users/*", "/customers", "PUT /customers/*"],
+    refused: [
+      (cast.clerk, "/users/*"),
+      (cast.clerk, "PUT /customers/*"),
+      (cast.clerk, "POST /customers"),
+    ],
+    leavers: [(log_in("{name}-spare"), cast.boss.new_request("DELETE", "/users/{spare_id}", ""))],
+  }
+}
+
+test "each route keeps customers apart" {
+  set_time_limit(5m)
+  access_test.run(with_server, set_up_customer)
+}
+
+test "no sequence of requests breaks a rule" (seed: request_search.Seed) {
+  set_time_limit(5m)
+  request_search.run(with_server, seed, set_up_customer)
 }

@@ -1,4 +1,5 @@
 // Steps that the scenes in main.tests share.
+import json
 import server/scenarios { Reply, TestClient, anonymous, as_user }
 
 pub const manager_settings: List<Text> = ["MANAGER_NAME=boss", "MANAGER_PASSWORD=boss password"]
@@ -18,3 +19,26 @@ pub fn new_customer(code: Str) -> Text {
 
 // The status and the error's code, as in "409 taken".
 pub fn refusal(reply: Reply) -> Text { "{reply.status()} {reply.text_at("error")}" }
+
+// Adds a user, and returns their id. `code` is the customer that they work for, if any.
+pub fn add_user(boss: TestClient, name: Str, role: Str, code: Str = "") -> Text {
+  var user = json.object().put("name", name).put("password", "{name} password").put("role", role)
+  if code != "" { user = user.put("customer", code) }
+  boss.post("/users", user.finish()).text_at("id")
+}
+
+// A customer, with one of its own users and the staff who serve it.
+pub data Cast { path: Text, boss: TestClient, clerk: TestClient, buyer: TestClient }
+
+pub fn set_up(code: Str) -> Cast {
+  boss = log_in("boss")
+  expect boss.post("/customers", new_customer(code)).status() == 201
+  _ = add_user(boss, "{code}-clerk", "clerk")
+  _ = add_user(boss, "{code}-buyer", "customer", code)
+  Cast {
+    path: "/customers/{code}",
+    boss,
+    clerk: log_in("{code}-clerk"),
+    buyer: log_in("{code}-buyer"),
+  }
+}

@@ -5,7 +5,12 @@ import server/store
 import ./customer { Customer }
 
 // A row's owner is the code of the customer that it's about, which also begins its key.
-pub type State { pub customers: store.Table<Text, Private<Customer>> = store.Table() }
+pub type State {
+  pub customers: store.Table<Text, Private<Customer>> = store.Table(),
+  // The code of the customer that each user works for, by the user's id. Staff have none.
+  pub employers: store.Table<Text, Text> = store.Table(),
+}
+
 pub State is store.Tables
 
 pub const database = saved_state.Database<State>.new()
@@ -18,11 +23,13 @@ pub State is saved_state.Stored {
   keeps_members = true
 
   fn rules(before: State, after: State, edit tx: Tx) {
-    State { customers } = after  // A new table won't compile until it's listed here.
+    State { customers, employers } = after  // A new table won't compile until it's listed here.
 
     tx.guard_rule(
-      "only a manager can change a customer",
-      customers.all_changes(before.customers, (_, _, _) => tx.role >= manager_rank),
+      "only a manager can change a customer or its users",
+      tx.role >= manager_rank
+        or (customers.all_changes(before.customers, (_, _, _) => false)
+          and employers.all_changes(before.employers, (_, _, _) => false)),
     )
   }
 }

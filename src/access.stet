@@ -1,0 +1,39 @@
+// Who may see which customer. Staff see them all, and anyone else sees only the one they work for.
+// Which role a route needs is in its handler's first parameter, and again in `State.rules`.
+import error
+import server/http { SignedIn }
+import server/private_rows { Private, Reader }
+import server/verbs { HasRole }
+import ./customer { Customer }
+import ./state { State, clerk_rank, manager_rank }
+
+pub type Clerk = HasRole<Text, clerk_rank>
+pub type Manager = HasRole<Text, manager_rank>
+
+// Someone who has been let in to one customer's rows.
+pub check Viewer { reader: Reader }
+
+// Someone else's customer gets 404, as if it didn't exist.
+pub fn viewer_for(state: State, caller: SignedIn<Text>, code: Str) -> Viewer {
+  claim if succeeds {
+    result.reader.owner == code
+      and (caller.role >= clerk_rank
+        or (state.employers.get(caller.id) is some(own) and own == code))
+  }
+
+  is_allowed =
+    caller.role >= clerk_rank or (state.employers.get(caller.id) is some(own) and own == code)
+  if not is_allowed or not state.customers.has(code) { fail error.not_found() }
+  Viewer { reader: private_rows.read_as(code) }
+}
+
+pub fn Viewer.code(self) -> Str { @reader.owner }
+
+// Looks inside a row that was found under the viewer's customer.
+pub fn Viewer.open<T>(self, row: Private<T>) -> read T {
+  row.read(@reader) else panic("a row is kept under its owner's code")
+}
+
+pub fn Viewer.customer(self, state: State) -> Customer {
+  @open(state.customers.get(@code()) else panic("a viewer's customer exists"))
+}
