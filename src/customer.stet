@@ -1,5 +1,8 @@
 // A customer of the railroad, and the terms that it's charged on.
+import error
+import time { Date }
 import ./calendar { Day, ZoneName }
+import ./siding { Siding }
 
 // A name that's used in paths.
 pub type Code = Text where is_code(it), "must be 1 to 40 lower-case letters, digits or hyphens"
@@ -14,11 +17,24 @@ pub type RateCents = Int where 0 <= it <= 1_000_000
 
 pub data Terms { free_days: FreeDays, daily_rate_cents: RateCents }
 
+pub const max_sidings = 200
+
 pub data Customer {
   name: Name,
   time_zone: ZoneName,
   opened: Day,  // Nothing can be logged for an earlier day.
   terms: Terms,
+  sidings: Map<Text, Siding> = Map(),  // by code
 }
 
 pub fn Customer.today(self, now: Moment) -> Day { calendar.day_at(now, @time_zone) }
+
+// The day on which to log something: the date that was sent, or else today.
+pub fn Customer.day_to_log(self, date: Date?, now: Moment) -> Day {
+  day = calendar.day_or_today(date, @today(now))
+  if day < @opened {
+    fail error.bad_request("that date is before the account was opened", code: "before_opening")
+  }
+
+  day
+}

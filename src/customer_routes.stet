@@ -1,4 +1,4 @@
-// The routes for customers and their terms.
+// The routes for customers, their terms and their sidings.
 import error
 import json { Json }
 import time { Date }
@@ -9,6 +9,7 @@ import ./access { Clerk, Manager }
 import ./paging { Page, Wanted }
 import ./calendar { ZoneName, date_of }
 import ./customer { Code, Customer, FreeDays, Name, RateCents, Terms }
+import ./siding { Capacity, Siding }
 import ./state { database }
 
 pub fn add_routes(edit router: http.Router<Text>) {
@@ -16,7 +17,11 @@ pub fn add_routes(edit router: http.Router<Text>) {
   router.read("GET /customers", list_customers)
   router.read("GET /customers/:code", show_customer)
   router.write("PUT /customers/:code/terms", set_terms)
+  router.write("PUT /customers/:code/sidings/:name", set_siding)
 }
+
+data SizeReply { from: Date, capacity: Int }
+data SidingReply { name: Text, sizes: List<SizeReply> }
 
 data CustomerReply is Json {
   code: Text,
@@ -25,6 +30,7 @@ data CustomerReply is Json {
   opened: Date,
   free_days: Int,
   daily_rate_cents: Int,
+  sidings: List<SidingReply>,
 }
 
 fn reply_for(code: Str, account: Customer) -> CustomerReply {
@@ -35,6 +41,10 @@ fn reply_for(code: Str, account: Customer) -> CustomerReply {
     opened: date_of(account.opened),
     free_days: account.terms.free_days,
     daily_rate_cents: account.terms.daily_rate_cents,
+    sidings: account.sidings.map((name, track) => SidingReply {
+      name,
+      sizes: track.resizings.map(it => SizeReply { from: date_of(it.day), capacity: it.capacity }),
+    }),
   }
 }
 
@@ -89,6 +99,23 @@ fn set_terms(manager: Manager, request: Request, code: Str, new: NewTerms) -> Re
   database.write(request, manager.caller, (state, _) => {
     var account = access.viewer_for(state, manager.caller, code).customer(state)
     account.terms = Terms { free_days: new.free_days, daily_rate_cents: new.daily_rate_cents }
+    state.customers.put(code, Private(code, account))
+    http.json_of(200, reply_for(code, account))
+  })
+}
+
+data NewSize is Json { capacity: Capacity, date: Date? }
+
+// Builds a siding or resizes it. A capacity of 0 closes it.
+fn set_siding(manager: Manager, request: Request, code: Str, name: Code, new: NewSize) -> Response {
+  database.write(request, manager.caller, (state, tx) => {
+    var account = access.viewer_for(state, manager.caller, code).customer(state)
+    day = account.day_to_log(new.date, tx.now)
+    account.sidings.get_or_insert(name, Siding {}).resize(day, new.capacity)
+    if account.sidings.size > customer.max_sidings {
+      fail error.conflict("a customer may have 200 sidings", code: "too_many_sidings")
+    }
+
     state.customers.put(code, Private(code, account))
     http.json_of(200, reply_for(code, account))
   })

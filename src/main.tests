@@ -75,6 +75,24 @@ test "a manager adds and removes users, who can change their passwords" {
   })
 }
 
+test "a siding keeps the sizes that it has had" {
+  with_server(() => {
+    acme = set_up("acme")
+    dock = "{acme.path}/sidings/dock"
+    expect acme.boss.put(dock, `{"capacity":3}`).json_at("sidings.0.sizes")
+      == `[{"from":"2027-01-01","capacity":1},{"from":"2027-03-01","capacity":3}]`
+    expect refusal(acme.boss.put(dock, `{"capacity":3,"date":"2026-12-31"}`))
+      == "400 before_opening"
+    expect refusal(acme.boss.put(dock, `{"capacity":3,"date":"2027-03-02"}`)) == "400 future_date"
+
+    for number in 1..200 {
+      expect acme.boss.put("{dock}-{number}", `{"capacity":1}`).status() == 200
+    }
+
+    expect refusal(acme.boss.put("{dock}-200", `{"capacity":1}`)) == "409 too_many_sidings"
+  })
+}
+
 // The next two tests find each route by themselves. If one can't make a request work, send that
 // route one here.
 fn set_up_customer(name: Str) -> access_test.Customer {

@@ -27,12 +27,15 @@ pub fn add_user(boss: TestClient, name: Str, role: Str, code: Str = "") -> Text 
   boss.post("/users", user.finish()).text_at("id")
 }
 
-// A customer, with one of its own users and the staff who serve it.
+// A customer whose siding, "dock", has room for one car, with one of its own users and the staff
+// who serve it.
 pub data Cast { path: Text, boss: TestClient, clerk: TestClient, buyer: TestClient }
 
 pub fn set_up(code: Str) -> Cast {
   boss = log_in("boss")
   expect boss.post("/customers", new_customer(code)).status() == 201
+  expect boss.put("/customers/{code}/sidings/dock", `{"capacity":1,"date":"2027-01-01"}`).status()
+    == 200
   _ = add_user(boss, "{code}-clerk", "clerk")
   _ = add_user(boss, "{code}-buyer", "customer", code)
   Cast {
