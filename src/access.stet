@@ -5,7 +5,8 @@ import server/http { SignedIn }
 import server/private_rows { Private, Reader }
 import server/verbs { HasRole }
 import ./customer { Customer }
-import ./state { State, clerk_rank, manager_rank }
+import ./state { State, clerk_rank, manager_rank, open }
+import ./visit { Visit }
 
 pub type Clerk = HasRole<Text, clerk_rank>
 pub type Manager = HasRole<Text, manager_rank>
@@ -29,11 +30,12 @@ pub fn viewer_for(state: State, caller: SignedIn<Text>, code: Str) -> Viewer {
 
 pub fn Viewer.code(self) -> Str { @reader.owner }
 
-// Looks inside a row that was found under the viewer's customer.
-pub fn Viewer.open<T>(self, row: Private<T>) -> read T {
-  row.read(@reader) else panic("a row is kept under its owner's code")
-}
+pub fn Viewer.open<T>(self, row: Private<T>) -> read T { open(@reader, row) }
 
 pub fn Viewer.customer(self, state: State) -> Customer {
   @open(state.customers.get(@code()) else panic("a viewer's customer exists"))
+}
+
+pub fn Viewer.visit(self, state: State, id: Str) -> Visit {
+  @open(error.found(state.visits.get((@code(), id))))
 }

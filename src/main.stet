@@ -12,15 +12,17 @@ import server/private_rows
 import server/saved_state
 import ./access
 import ./accounts
+import ./car_routes
 import ./customer_routes
 import ./state { database }
 
 // A customer's rows can only be read by staff and by that customer's users.
-claim never uses private_rows.read_as except [access.viewer_for]
+claim never uses private_rows.read_as except [access.viewer_for, state.State.rules]
 
 fn add_routes(edit router: http.Router<Text>) {
   accounts.add_routes(edit router)
   customer_routes.add_routes(edit router)
+  car_routes.add_routes(edit router)
   router.health("/healthz", () => true)
 }
 

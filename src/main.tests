@@ -93,10 +93,32 @@ test "a siding keeps the sizes that it has had" {
   })
 }
 
+test "an arrival keeps the terms that it was logged under" {
+  with_server(() => {
+    acme = set_up("acme")
+    car = acme.arrive("utlx0042", "01-28", "02-01")
+    _ = acme.boss.put("{acme.path}/terms", `{"free_days":0,"daily_rate_cents":5}`)
+    shown = acme.buyer.get(car)
+    expect shown.text_at("car") == "UTLX 42" and shown.int_at("daily_rate_cents") == 10_000
+    expect refusal(acme.try_arrival("UP 1", "02-02", "02-01")) == "409 out_of_order"
+    expect acme.try_arrival("boxcar", "02-01", "02-01").status() == 400
+  })
+}
+
+test "a car can't be logged twice, however it's spelled and whoever it's for" {
+  with_server(() => {
+    (acme, bolt) = (set_up("acme"), set_up("bolt"))
+    _ = acme.arrive("UP 7", "01-28", "02-01")
+    again = each(acme, bolt).try_arrival("up007", "01-01", each("01-20", "02-01", "02-09"))
+    expect again.status() == 409 and again.contains("already logged")
+  })
+}
+
 // The next two tests find each route by themselves. If one can't make a request work, send that
 // route one here.
 fn set_up_customer(name: Str) -> access_test.Customer {
   cast = set_up(name)
+  _ = cast.arrive("{name.first_bytes(4)} 1", "02-01", "02-05")
   spare_id = scenes.add_user(cast.boss, "{name}-spare", "customer", name)
   _ = scenes.add_user(cast.boss, "{name}-new", "customer", name)
   change =
@@ -106,7 +128,7 @@ fn set_up_customer(name: Str) -> access_test.Customer {
   access_test.Customer {
     people: [cast.buyer],
     staff: [cast.boss, cast.clerk],
-    staff_only: ["/users/*", "/customers", "PUT /customers/*"],
+    staff_only: ["/users/*", "/customers", "PUT /customers/*", "POST /customers/:code/cars"],
     refused: [
       (cast.clerk, "/users/*"),
       (cast.clerk, "PUT /customers/*"),

@@ -45,3 +45,13 @@ pub fn set_up(code: Str) -> Cast {
     buyer: log_in("{code}-buyer"),
   }
 }
+
+pub fn Cast.try_arrival(self, car: Str, shipped: Str, date: Str) -> Reply {
+  body = json.object().put("car", car).put("shipped", "2027-{shipped}").put("date", "2027-{date}")
+  @clerk.post("{@path}/cars", body.finish())
+}
+
+// Logs an arrival, and returns the car's path. Here and below, a date in 2027 is written as 02-28.
+pub fn Cast.arrive(self, car: Str, shipped: Str, date: Str) -> Text {
+  "{@path}/cars/{@try_arrival(car, shipped, date).text_at("id")}"
+}
