@@ -4,6 +4,7 @@ import error
 import server/http { SignedIn }
 import server/private_rows { Private, Reader }
 import server/verbs { HasRole }
+import ./calendar { Day }
 import ./customer { Customer }
 import ./state { State, clerk_rank, manager_rank, open }
 import ./visit { Visit }
@@ -12,7 +13,7 @@ pub type Clerk = HasRole<Text, clerk_rank>
 pub type Manager = HasRole<Text, manager_rank>
 
 // Someone who has been let in to one customer's rows.
-pub check Viewer { reader: Reader }
+pub check Viewer { reader: Reader, is_staff: Bool }
 
 // Someone else's customer gets 404, as if it didn't exist.
 pub fn viewer_for(state: State, caller: SignedIn<Text>, code: Str) -> Viewer {
@@ -25,7 +26,7 @@ pub fn viewer_for(state: State, caller: SignedIn<Text>, code: Str) -> Viewer {
   is_allowed =
     caller.role >= clerk_rank or (state.employers.get(caller.id) is some(own) and own == code)
   if not is_allowed or not state.customers.has(code) { fail error.not_found() }
-  Viewer { reader: private_rows.read_as(code) }
+  Viewer { reader: private_rows.read_as(code), is_staff: caller.role >= clerk_rank }
 }
 
 pub fn Viewer.code(self) -> Str { @reader.owner }
@@ -38,4 +39,11 @@ pub fn Viewer.customer(self, state: State) -> Customer {
 
 pub fn Viewer.visit(self, state: State, id: Str) -> Visit {
   @open(error.found(state.visits.get((@code(), id))))
+}
+
+// An earlier order would excuse days that have passed, so only the railroad can log one.
+pub fn Viewer.permit_order_on(self, day: Day, today: Day) {
+  if day != today and not @is_staff {
+    fail error.forbidden("only staff can log an order for an earlier day", code: "backdated")
+  }
 }

@@ -5,26 +5,37 @@ import time { Date }
 import server/http { Created, Reply, Request, Response, SignedIn }
 import server/private_rows { Private }
 import server/verbs { Verbs }
-import ./access { Clerk }
+import ./access { Clerk, Viewer }
 import ./calendar { date_of }
 import ./car_number
-import ./state { database }
+import ./customer { Code, Customer }
+import ./state { State, database }
 import ./visit { Visit }
 
 pub fn add_routes(edit router: http.Router<Text>) {
   router.write("POST /customers/:code/cars", log_arrival)
   router.read("GET /customers/:code/cars/:id", show_car)
+  router.write("POST /customers/:code/cars/:id/orders", order_car)
+  router.write("POST /customers/:code/cars/:id/delivery", log_delivery)
+  router.write("POST /customers/:code/cars/:id/release", log_release)
 }
 
+data OrderReply { date: Date, siding: Text }
+
 // What has been logged about a car.
-pub data CarReply is Json {
+pub data CarReply {
   id: Text,
   car: Text,
   free_days: Int,
   daily_rate_cents: Int,
   shipped: Date,
   arrived: Date,
+  orders: List<OrderReply>,
+  delivered: Date?,
+  released: Date?,
 }
+
+pub CarReply is Json { writes_null = true }
 
 pub fn reply_for(id: Str, stay: Visit) -> CarReply {
   CarReply {
@@ -34,6 +45,9 @@ pub fn reply_for(id: Str, stay: Visit) -> CarReply {
     daily_rate_cents: stay.terms.daily_rate_cents,
     shipped: date_of(stay.shipped),
     arrived: date_of(stay.arrived),
+    orders: stay.orders.map(order => OrderReply { date: date_of(order.day), siding: order.siding }),
+    delivered: stay.delivered.map(date_of),
+    released: stay.released.map(date_of),
   }
 }
 
@@ -56,4 +70,67 @@ fn show_car(caller: SignedIn<Text>, request: Request, code: Str, id: Str) -> Car
     request,
     state => reply_for(id, access.viewer_for(state, caller, code).visit(state, id)),
   )
+}
+
+// Edits a car's record, and responds with it. `State.rules` then checks it against the other cars.
+fn edit_car(
+  edit state: State,
+  viewer: Viewer,
+  id: Str,
+  change: fn(edit Visit, Customer) fails error.Error,
+) -> Response {
+  var stay = viewer.visit(state, id)
+  change(edit stay, viewer.customer(state))
+  state.visits.put((viewer.code(), id), Private(viewer.code(), stay))
+  http.json_of(200, reply_for(id, stay))
+}
+
+data NewOrder is Json { siding: Code, date: Date? }
+
+// A full siding can be ordered onto. The car then waits outside it.
+fn order_car(
+  caller: SignedIn<Text>,
+  request: Request,
+  code: Str,
+  id: Str,
+  new: NewOrder,
+) -> Response {
+  database.write(request, caller, (state, tx) => {
+    viewer = access.viewer_for(state, caller, code)
+    edit_car(edit state, viewer, id, (stay, account) => {
+      day = account.day_to_log(new.date, tx.now)
+      viewer.permit_order_on(day, account.today(tx.now))
+      if not (account.sidings.get(new.siding) is some(track) and track.capacity_on(day) > 0) {
+        fail error.conflict("the customer had no such siding on that day", code: "no_siding")
+      }
+
+      stay.order(day, new.siding)
+    })
+  })
+}
+
+data Dated is Json { date: Date? }
+
+fn log_delivery(clerk: Clerk, request: Request, code: Str, id: Str, event: Dated) -> Response {
+  database.write(request, clerk.caller, (state, tx) => {
+    viewer = access.viewer_for(state, clerk.caller, code)
+    edit_car(
+      edit state,
+      viewer,
+      id,
+      (stay, account) => stay.deliver(account.day_to_log(event.date, tx.now)),
+    )
+  })
+}
+
+fn log_release(clerk: Clerk, request: Request, code: Str, id: Str, event: Dated) -> Response {
+  database.write(request, clerk.caller, (state, tx) => {
+    viewer = access.viewer_for(state, clerk.caller, code)
+    edit_car(
+      edit state,
+      viewer,
+      id,
+      (stay, account) => stay.release(account.day_to_log(event.date, tx.now)),
+    )
+  })
 }

@@ -3,7 +3,7 @@
 import json
 import server/access_test
 import server/request_search
-import server/scenarios { anonymous, as_user, kill, start }
+import server/scenarios { anonymous, as_user, kill, start, wait }
 import ./scenes { log_in, new_customer, refusal, set_up }
 
 with scenarios
@@ -114,11 +114,64 @@ test "a car can't be logged twice, however it's spelled and whoever it's for" {
   })
 }
 
+test "a car is ordered, delivered and released, in that order and once each" {
+  with_server(() => {
+    acme = set_up("acme")
+    car = acme.arrive("UP 1", "02-01", "02-05")
+    expect refusal(acme.try_log(car, "delivery", "02-06")) == "409 not_ordered"
+    expect refusal(acme.try_log(car, "release", "02-06")) == "409 not_delivered"
+    for (event, too_early, date) in [
+      ("orders", "02-04", "02-06"),
+      ("delivery", "02-05", "02-07"),
+      ("release", "02-06", "02-09"),
+    ] {
+      expect refusal(acme.try_log(car, event, too_early)) == "409 out_of_order"
+      expect refusal(acme.try_log(car, event, "03-02")) == "400 future_date"
+      acme.log(car, [(event, date)])
+    }
+
+    expect refusal(acme.try_log(car, "orders", "02-10")) == "409 already_delivered"
+    expect refusal(acme.try_log(car, "delivery", "02-10")) == "409 already_delivered"
+    expect refusal(acme.try_log(car, "release", "02-10")) == "409 already_released"
+    expect acme.buyer.get(car).text_at("released") == "2027-02-09"
+
+    // It can come back once it has left.
+    expect acme.try_arrival("UP 1", "02-09", "02-09").status() == 409
+    expect acme.try_arrival("UP 1", "02-09", "02-10").status() == 201
+  })
+}
+
+test "a customer orders and redirects a car, but only as of today" {
+  with_server(() => {
+    acme = set_up("acme")
+    _ = acme.boss.put("{acme.path}/sidings/shed", `{"capacity":1}`)
+    orders = acme.arrive("UP 1", "02-01", "02-05") + "/orders"
+    expect refusal(acme.buyer.post(orders, `{"siding":"dock","date":"2027-02-28"}`))
+      == "403 backdated"
+    expect refusal(acme.buyer.post(orders, `{"siding":"pier"}`)) == "409 no_siding"
+    expect refusal(acme.clerk.post(orders, `{"siding":"shed","date":"2027-02-28"}`))
+      == "409 no_siding"
+
+    _ = acme.buyer.post(orders, `{"siding":"dock"}`)
+    _ = acme.buyer.post(orders, `{"siding":"shed"}`)
+    wait(24h)
+    _ = acme.buyer.post(orders, `{"siding":"shed"}`)
+    wait(24h)
+    expect acme.buyer.post(orders, `{"siding":"dock"}`).json_at("orders")
+      == `[{"date":"2027-03-01","siding":"shed"},{"date":"2027-03-03","siding":"dock"}]`
+  })
+}
+
 // The next two tests find each route by themselves. If one can't make a request work, send that
 // route one here.
 fn set_up_customer(name: Str) -> access_test.Customer {
   cast = set_up(name)
-  _ = cast.arrive("{name.first_bytes(4)} 1", "02-01", "02-05")
+  mark = name.first_bytes(4)
+  gone = cast.arrive("{mark} 1", "02-01", "02-05")
+  cast.log(gone, [("orders", "02-05"), ("delivery", "02-06"), ("release", "02-12")])
+  waiting = cast.arrive("{mark} 2", "02-02", "02-05")
+  expect cast.buyer.post("{waiting}/orders", `{"siding":"dock"}`).status() == 200
+
   spare_id = scenes.add_user(cast.boss, "{name}-spare", "customer", name)
   _ = scenes.add_user(cast.boss, "{name}-new", "customer", name)
   change =
@@ -128,7 +181,12 @@ fn set_up_customer(name: Str) -> access_test.Customer {
   access_test.Customer {
     people: [cast.buyer],
     staff: [cast.boss, cast.clerk],
-    staff_only: ["/users/*", "/customers", "PUT /customers/*", "POST /customers/:code/cars"],
+    staff_only: [
+      "/users/*",
+      "/customers",
+      "PUT /customers/*",
+      "POST /customers/* except /customers/:code/cars/:id/orders",
+    ],
     refused: [
       (cast.clerk, "/users/*"),
       (cast.clerk, "PUT /customers/*"),

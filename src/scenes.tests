@@ -55,3 +55,14 @@ pub fn Cast.try_arrival(self, car: Str, shipped: Str, date: Str) -> Reply {
 pub fn Cast.arrive(self, car: Str, shipped: Str, date: Str) -> Text {
   "{@path}/cars/{@try_arrival(car, shipped, date).text_at("id")}"
 }
+
+// Has the clerk log an event, such as "delivery". An order is for the dock.
+pub fn Cast.try_log(self, car: Str, event: Str, date: Str) -> Reply {
+  var body = json.object().put("date", "2027-{date}")
+  if event == "orders" { body = body.put("siding", "dock") }
+  @clerk.post("{car}/{event}", body.finish())
+}
+
+pub fn Cast.log(self, car: Str, events: [(Str, Str)]) {
+  for (event, date) in events { expect @try_log(car, event, date).status() == 200 }
+}

@@ -54,7 +54,17 @@ pub State is saved_state.Stored {
     for (code, id) in changed_visits(before, after) {
       reader = private_rows.read_as(code)
       new = visits.get((code, id)).map(row => open(reader, row))
-      tx.guard_rule("only staff can log a car", tx.role >= clerk_rank)
+      former = before.visits.get((code, id)).map(row => open(reader, row))
+      account = open(reader, customers.get(code) else panic("a car's customer exists"))
+
+      is_own_order = employers.get(tx.user_id) == code
+        and (former, new) is (some(earlier), some(later))
+        and later.is_only_reordered(earlier, account.today(tx.now))
+      tx.guard_rule(
+        "a customer can only order its own cars, as of today",
+        tx.role >= clerk_rank or is_own_order,
+      )
+
       tx.guard_rule(
         "a car is in one place at a time",
         new is not some(stay) or after.stays_overlapping(stay) == 1,

@@ -4,13 +4,23 @@ import server/store
 import ./calendar { Day }
 import ./customer { Terms }
 
+pub data Order { day: Day, siding: Text }
+
 pub type Visit {
   pub readonly car: Text,
   pub readonly terms: Terms,  // as they were when the arrival was logged
   pub readonly shipped: Day,
   pub readonly arrived: Day,
+  pub readonly orders: List<Order> = [],  // oldest first, and each replaces the one before
+  pub readonly delivered: Day? = none,
+  pub readonly released: Day? = none,
 }
+  // A car is shipped, arrives, is ordered, is delivered and is released, in that order.
   claim @shipped <= @arrived
+  claim every order in @orders { @arrived <= order.day }
+  claim every i in 1..@orders.size { @orders[i - 1].day < @orders[i].day }
+  claim if @delivered is some(day) { @orders.last() is some(order) and order.day <= day }
+  claim if @released is some(day) { @delivered is some(delivery) and delivery <= day }
 
 pub Visit is store.Row
 pub Visit is Equal
@@ -27,4 +37,60 @@ fn check_in_order(earlier: Day, later: Day) {
 }
 
 // The last day on which the car was here. Until it's released, that's the end of the calendar.
-pub fn Visit.last_day(self) -> Day { calendar.last_day }
+pub fn Visit.last_day(self) -> Day { @released else calendar.last_day }
+
+// Orders the car onto a siding, or redirects it to another.
+pub fn Visit.order(edit self, day: Day, siding: Str) {
+  @check_waiting()
+  check_in_order(@arrived, day)
+  if @orders.last() is some(latest) {
+    check_in_order(latest.day, day)
+    if latest.siding == siding { return }
+
+    // A day is judged by how it ended, so only its last order matters.
+    if latest.day == day { _ = @orders.pop() }
+  }
+
+  @orders.push(Order { day, siding })
+}
+
+// Puts the car on the siding that it was last ordered onto.
+pub fn Visit.deliver(edit self, day: Day) {
+  @check_waiting()
+  order =
+    @orders.last() else fail error.conflict("the car hasn't been ordered", code: "not_ordered")
+  check_in_order(order.day, day)
+  @delivered = day
+}
+
+pub fn Visit.release(edit self, day: Day) {
+  delivered =
+    @delivered else fail error.conflict("the car hasn't been delivered", code: "not_delivered")
+  if @released is not none {
+    fail error.conflict("the car has been released", code: "already_released")
+  }
+
+  check_in_order(delivered, day)
+  @released = day
+}
+
+fn Visit.check_waiting(self) {
+  if @delivered is not none {
+    fail error.conflict("the car has been delivered", code: "already_delivered")
+  }
+}
+
+// Whether this is `earlier` with nothing changed but its order for `today`.
+pub fn Visit.is_only_reordered(self, earlier: Visit, today: Day) -> Bool {
+  (@car, @terms, @shipped, @arrived, @delivered, @released)
+      == (
+        earlier.car,
+        earlier.terms,
+        earlier.shipped,
+        earlier.arrived,
+        earlier.delivered,
+        earlier.released,
+      )
+    and @orders.filter(order => order.day != today)
+      == earlier.orders.filter(order => order.day != today)
+}

@@ -1,0 +1,44 @@
+// These tests break the rules that no route ever breaks, since nothing else would notice if one
+// were weakened. The rules that a request can break are tested in main.tests.
+import ./customer { Terms }
+import ./siding
+
+const today = 100
+const terms = Terms { free_days: 2, daily_rate_cents: 100 }
+
+// Returns whether the rules let a user make this edit. Ann works for acme, which has a waiting car.
+fn is_allowed(user_id: Str, rank: Int, make_edit: fn(edit State)) -> Bool {
+  var before = State {}, account = Customer { name: "Acme", time_zone: "UTC", opened: 0, terms }
+  account.sidings.get_or_insert("dock", siding.Siding {}).resize(0, 1)
+  before.customers.put("acme", Private("acme", account))
+  before.employers.put("ann", "acme")
+  put_car(edit before, _ => {})
+
+  var after = copy before, tx = saved_state.fake_tx(user_id, Moment.epoch() + 24h * today, rank)
+  make_edit(edit after)
+  saved_state.run_rules(before, after, edit tx)
+  tx.broken_rule is none
+}
+
+fn put_car(edit state: State, log: fn(edit Visit)) {
+  var stay = Visit("UP 1", terms, 90, 95)
+  log(edit stay)
+  state.visits.put(("acme", "1"), Private("acme", stay))
+}
+
+test "only a manager can change a customer or its users" {
+  expect is_allowed("boss", manager_rank, state => state.employers.put("bo", "acme"))
+  expect not is_allowed("cy", clerk_rank, state => state.employers.put("bo", "acme"))
+  expect not is_allowed("cy", clerk_rank, state => state.customers.remove("acme"))
+}
+
+test "a customer can only order its own cars, as of today" {
+  expect is_allowed("ann", 0, state => put_car(edit state, stay => stay.order(today, "dock")))
+  expect not is_allowed("bo", 0, state => put_car(edit state, stay => stay.order(today, "dock")))
+  expect not is_allowed("ann", 0, state => put_car(edit state, stay => stay.order(99, "dock")))
+  expect not is_allowed("ann", 0, state => state.visits.remove(("acme", "1")))
+  expect not is_allowed("ann", 0, state => put_car(edit state, stay => {
+    stay.order(today, "dock")
+    stay.deliver(today)
+  }))
+}
