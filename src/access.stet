@@ -34,12 +34,10 @@ pub fn Viewer.code(self) -> Str { @reader.owner }
 pub fn Viewer.open<T>(self, row: Private<T>) -> read T { open(@reader, row) }
 
 pub fn Viewer.customer(self, state: State) -> Customer {
-  @open(state.customers.get(@code()) else panic("a viewer's customer exists"))
+  state.customer(@reader) else panic("a viewer's customer exists")
 }
 
-pub fn Viewer.visit(self, state: State, id: Str) -> Visit {
-  @open(error.found(state.visits.get((@code(), id))))
-}
+pub fn Viewer.visit(self, state: State, id: Str) -> Visit { error.found(state.visit(@reader, id)) }
 
 // An earlier order would excuse days that have passed, so only the railroad can log one.
 pub fn Viewer.permit_order_on(self, day: Day, today: Day) {

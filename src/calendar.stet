@@ -28,6 +28,25 @@ pub fn day_or_today(date: Date?, today: Day) -> Day {
   day
 }
 
+// The earliest day on which two histories differ. Each has to be in order of day.
+pub fn first_difference<T: Equal + Copy>(a: [T], b: [T], day_of: fn(T) -> Day) -> Day? {
+  var same = 0
+  while same < a.size and same < b.size and a[same] == b[same] { same += 1 }
+  if same == a.size { return b.get(same).map(entry => day_of(entry)) }
+  if same == b.size { day_of(a[same]) } else { min(day_of(a[same]), day_of(b[same])) }
+}
+
+test "two histories agree before their first difference, and not on it" (a: List<u8>, b: List<u8>) {
+  (one, other) = (a.sorted(), b.sorted())
+  first = first_difference(one, other, day => day) else {
+    expect one == other
+    return
+  }
+
+  expect one.filter(day => day < first) == other.filter(day => day < first)
+  expect one.filter(day => day <= first) != other.filter(day => day <= first)
+}
+
 test "the day turns at local midnight" {
   evening = time.parse("2027-03-02T05:59:59Z") else panic("that's a time")
   expect "{date_of(day_at(evening, "America/Chicago"))}" == "2027-03-01"

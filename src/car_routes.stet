@@ -109,19 +109,21 @@ fn order_car(
   })
 }
 
-data Dated is Json { date: Date? }
+// A car that came and went before later ones were logged would seem to be in their way. So its
+// release can be logged together with its delivery.
+data Delivery is Json { date: Date?, released: Date? }
 
-fn log_delivery(clerk: Clerk, request: Request, code: Str, id: Str, event: Dated) -> Response {
+fn log_delivery(clerk: Clerk, request: Request, code: Str, id: Str, event: Delivery) -> Response {
   database.write(request, clerk.caller, (state, tx) => {
     viewer = access.viewer_for(state, clerk.caller, code)
-    edit_car(
-      edit state,
-      viewer,
-      id,
-      (stay, account) => stay.deliver(account.day_to_log(event.date, tx.now)),
-    )
+    edit_car(edit state, viewer, id, (stay, account) => {
+      stay.deliver(account.day_to_log(event.date, tx.now))
+      if event.released is some(date) { stay.release(account.day_to_log(date, tx.now)) }
+    })
   })
 }
+
+data Dated is Json { date: Date? }
 
 fn log_release(clerk: Clerk, request: Request, code: Str, id: Str, event: Dated) -> Response {
   database.write(request, clerk.caller, (state, tx) => {

@@ -1,9 +1,10 @@
 // These tests run the real server on a simulated network, disk and clock. Each starts on
 // 2027-03-01, at 03:00 in Chicago.
 import json
+import tasks
 import server/access_test
 import server/request_search
-import server/scenarios { anonymous, as_user, kill, start, wait }
+import server/scenarios { Reply, anonymous, as_user, kill, start, wait }
 import ./scenes { log_in, new_customer, refusal, set_up }
 
 with scenarios
@@ -162,6 +163,42 @@ test "a customer orders and redirects a car, but only as of today" {
   })
 }
 
+fn is_overfull(reply: Reply) -> Bool { reply.status() == 409 and reply.contains("has room for") }
+
+test "a siding is never overfilled, even by an event that's logged late" {
+  with_server(() => {
+    acme = set_up("acme")
+    cars = ["UP 1", "UP 2", "UP 3"].map(number => acme.arrive(number, "02-01", "02-02"))
+    for car in cars { acme.log(car, [("orders", "02-02")]) }
+    acme.log(cars[0], [("delivery", "02-10")])
+    expect is_overfull(acme.try_log(cars[1], "delivery", "02-11"))
+    expect is_overfull(acme.try_log(cars[1], "delivery", "02-05"))
+    expect is_overfull(acme.boss.put("{acme.path}/sidings/dock", `{"capacity":0}`))
+
+    late = `{"date":"2027-02-05","released":"2027-02-10"}`
+    expect is_overfull(acme.clerk.post("{cars[1]}/delivery", late.replace("-10", "-11")))
+    expect acme.clerk.post("{cars[1]}/delivery", late).status() == 200
+
+    // A spot is free again on the day of the release.
+    acme.log(cars[0], [("release", "02-12")])
+    expect is_overfull(acme.try_log(cars[2], "delivery", "02-11"))
+    acme.log(cars[2], [("delivery", "02-12")])
+  })
+}
+
+test "when two clerks deliver to the last spot at once, only one succeeds" {
+  with_server(() => {
+    acme = set_up("acme")
+    cars = ["UP 1", "UP 2"].map(number => acme.arrive(number, "02-01", "02-02"))
+    for car in cars { acme.log(car, [("orders", "02-02")]) }
+    statuses = simulate(only: [], () => {
+      tasks.map_index(2, i => acme.try_log(cars[i], "delivery", "02-03").status())
+    })
+
+    expect statuses.sorted() == [200, 409]
+  })
+}
+
 // The next two tests find each route by themselves. If one can't make a request work, send that
 // route one here.
 fn set_up_customer(name: Str) -> access_test.Customer {
@@ -169,6 +206,9 @@ fn set_up_customer(name: Str) -> access_test.Customer {
   mark = name.first_bytes(4)
   gone = cast.arrive("{mark} 1", "02-01", "02-05")
   cast.log(gone, [("orders", "02-05"), ("delivery", "02-06"), ("release", "02-12")])
+  late = cast.arrive("{mark} 3", "01-02", "01-05")
+  cast.log(late, [("orders", "01-05")])
+  _ = cast.clerk.post("{late}/delivery", `{"date":"2027-01-06","released":"2027-01-12"}`)
   waiting = cast.arrive("{mark} 2", "02-02", "02-05")
   expect cast.buyer.post("{waiting}/orders", `{"siding":"dock"}`).status() == 200
 

@@ -4,6 +4,8 @@ import server/saved_state { Tx }
 import server/store
 import ./calendar { Day }
 import ./customer { Customer }
+import ./siding { Siding }
+import ./track { Track }
 import ./visit { Visit }
 
 // A row's owner is the code of the customer that it's about, which also begins its key.
@@ -20,13 +22,15 @@ pub State is store.Tables
 pub data VisitIndexes {
   car_arrived: store.Index<(Text, Day)>,
   car_last_day: store.Index<(Text, Day)>,
+  siding_last_day: store.Index<(Text, Text, Day)>,  // by customer first
 }
 
 pub VisitIndexes is store.Indexes<(Text, Text), Private<Visit>> {
-  fn add_keys(edit self, _key: (Text, Text), row: Private<Visit>) {
+  fn add_keys(edit self, key: (Text, Text), row: Private<Visit>) {
     stay = row.read_for_index(@car_arrived)
     @car_arrived.add((stay.car, stay.arrived))
     @car_last_day.add((stay.car, stay.last_day()))
+    if stay.siding() is some(name) { @siding_last_day.add((key.0, name, stay.last_day())) }
   }
 }
 
@@ -51,27 +55,61 @@ pub State is saved_state.Stored {
           and employers.all_changes(before.employers, (_, _, _) => false)),
     )
 
-    for (code, id) in changed_visits(before, after) {
-      reader = private_rows.read_as(code)
-      new = visits.get((code, id)).map(row => open(reader, row))
-      former = before.visits.get((code, id)).map(row => open(reader, row))
-      account = open(reader, customers.get(code) else panic("a car's customer exists"))
+    for code in changed_keys(before.customers, customers) {
+      guard_customer(before, after, private_rows.read_as(code), edit tx)
+    }
 
-      is_own_order = employers.get(tx.user_id) == code
-        and (former, new) is (some(earlier), some(later))
-        and later.is_only_reordered(earlier, account.today(tx.now))
-      tx.guard_rule(
-        "a customer can only order its own cars, as of today",
-        tx.role >= clerk_rank or is_own_order,
-      )
-
-      tx.guard_rule(
-        "a car is in one place at a time",
-        new is not some(stay) or after.stays_overlapping(stay) == 1,
-        message: "That car is already logged for some of those days.",
-      )
+    for (code, id) in changed_keys(before.visits, visits) {
+      guard_visit(before, after, private_rows.read_as(code), id, edit tx)
     }
   }
+}
+
+fn guard_customer(before: State, after: State, reader: Reader, edit tx: Tx) {
+  account = after.customer(reader) else return tx.guard_rule("a customer is never removed", false)
+  former = before.customer(reader)
+  for name, sizes in account.sidings {
+    old_sizes = former?.sidings.get(name) else Siding {}
+    if calendar.first_difference(old_sizes.resizings, sizes.resizings, it => it.day) is some(day) {
+      guard_room(after, reader, account, name, day, edit tx)
+    }
+  }
+}
+
+fn guard_visit(before: State, after: State, reader: Reader, id: Str, edit tx: Tx) {
+  account = after.customer(reader) else return tx.guard_rule("a car has a customer", false)
+  (former, new) = (before.visit(reader, id), after.visit(reader, id))
+  changed_from = visit.first_change(former, new) else return
+
+  is_own_order = after.employers.get(tx.user_id) == reader.owner
+    and (former, new) is (some(earlier), some(later))
+    and later.is_only_reordered(earlier, account.today(tx.now))
+  tx.guard_rule(
+    "a customer can only order its own cars, as of today",
+    tx.role >= clerk_rank or is_own_order,
+  )
+
+  stay = new else return
+  tx.guard_rule(
+    "a car is in one place at a time",
+    after.stays_overlapping(stay) == 1,
+    message: "That car is already logged for some of those days.",
+  )
+
+  if stay.siding() is some(name) {
+    guard_room(after, reader, account, name, changed_from, edit tx)
+  }
+}
+
+fn guard_room(state: State, reader: Reader, account: Customer, name: Str, first: Day, edit tx: Tx) {
+  code = reader.owner
+  rows = state.visits.all_by(it => it.siding_last_day).under((code, name)).from((code, name, first))
+  sizes = account.sidings.get(name) else panic("a car is only ordered onto a siding that exists")
+  tx.guard_rule(
+    "a siding never holds more cars than it has room for",
+    Track(name, sizes, rows.map(row => open(reader, row.value()))).fits_from(first),
+    message: "The siding would hold more cars than it has room for.",
+  )
 }
 
 // Looks inside a row that was found under the reader's customer.
@@ -81,9 +119,20 @@ pub fn open<T>(reader: Reader, row: Private<T>) -> read T {
   row.read(reader) else panic("a row is kept under its owner's code")
 }
 
-fn changed_visits(before: State, after: State) -> List<(Text, Text)> {
-  var keys = List<(Text, Text)>()
-  _ = after.visits.all_changes(before.visits, (key, _, _) => {
+pub fn State.customer(self, reader: Reader) -> Customer? {
+  open(reader, try @customers.get(reader.owner))
+}
+
+pub fn State.visit(self, reader: Reader, id: Str) -> Visit? {
+  open(reader, try @visits.get((reader.owner, id)))
+}
+
+fn changed_keys<K: store.SavedKey, V: Copy + Owned + Equal, By: store.Indexes<K, V>>(
+  before: store.Table<K, V, store.InMemory, By>,
+  after: store.Table<K, V, store.InMemory, By>,
+) -> List<K> {
+  var keys = List<K>()
+  _ = after.all_changes(before, (key, _, _) => {
     keys.push(key)
     true
   })

@@ -1,7 +1,6 @@
 // These tests break the rules that no route ever breaks, since nothing else would notice if one
 // were weakened. The rules that a request can break are tested in main.tests.
 import ./customer { Terms }
-import ./siding
 
 const today = 100
 const terms = Terms { free_days: 2, daily_rate_cents: 100 }
@@ -9,7 +8,7 @@ const terms = Terms { free_days: 2, daily_rate_cents: 100 }
 // Returns whether the rules let a user make this edit. Ann works for acme, which has a waiting car.
 fn is_allowed(user_id: Str, rank: Int, make_edit: fn(edit State)) -> Bool {
   var before = State {}, account = Customer { name: "Acme", time_zone: "UTC", opened: 0, terms }
-  account.sidings.get_or_insert("dock", siding.Siding {}).resize(0, 1)
+  account.sidings.get_or_insert("dock", Siding {}).resize(0, 1)
   before.customers.put("acme", Private("acme", account))
   before.employers.put("ann", "acme")
   put_car(edit before, _ => {})
@@ -30,6 +29,12 @@ test "only a manager can change a customer or its users" {
   expect is_allowed("boss", manager_rank, state => state.employers.put("bo", "acme"))
   expect not is_allowed("cy", clerk_rank, state => state.employers.put("bo", "acme"))
   expect not is_allowed("cy", clerk_rank, state => state.customers.remove("acme"))
+}
+
+test "a customer is never removed, and a car has a customer" {
+  expect not is_allowed("boss", manager_rank, state => state.customers.remove("acme"))
+  stray = Private("bolt", Visit("UP 2", terms, 90, 95))
+  expect not is_allowed("boss", manager_rank, state => state.visits.put(("bolt", "1"), stray))
 }
 
 test "a customer can only order its own cars, as of today" {

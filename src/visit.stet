@@ -39,6 +39,15 @@ fn check_in_order(earlier: Day, later: Day) {
 // The last day on which the car was here. Until it's released, that's the end of the calendar.
 pub fn Visit.last_day(self) -> Day { @released else calendar.last_day }
 
+// The siding that the car was delivered to.
+pub fn Visit.siding(self) -> Str? {
+  if @delivered is none { return none }
+  order = try @orders.last()
+  order.siding
+}
+
+pub fn Visit.was_delivered_to(self, name: Str) -> Bool { @siding() == name }
+
 // Orders the car onto a siding, or redirects it to another.
 pub fn Visit.order(edit self, day: Day, siding: Str) {
   @check_waiting()
@@ -93,4 +102,24 @@ pub fn Visit.is_only_reordered(self, earlier: Visit, today: Day) -> Bool {
       )
     and @orders.filter(order => order.day != today)
       == earlier.orders.filter(order => order.day != today)
+}
+
+type Event = arrived(car: Text, terms: Terms, shipped: Day) | ordered(Text) | delivered | released
+
+fn Visit.history(self) -> List<(Day, Event)> {
+  Visit { car, terms, shipped, arrived, orders, delivered, released } = self
+  var events: List<(Day, Event)> = [(arrived, :arrived(car, terms, shipped))]
+  for order in orders { events.push((order.day, :ordered(order.siding))) }
+  if delivered is some(day) { events.push((day, :delivered)) }
+  if released is some(day) { events.push((day, :released)) }
+  events
+}
+
+// The earliest day that an edit affects. A visit that's none wasn't logged, or no longer is.
+pub fn first_change(before: Visit?, after: Visit?) -> Day? {
+  calendar.first_difference(
+    before.map(stay => stay.history()) else [],
+    after.map(stay => stay.history()) else [],
+    ((day, _)) => day,
+  )
 }
