@@ -18,6 +18,7 @@ pub fn add_routes(edit router: http.Router<Text>) {
   router.write("POST /customers/:code/cars/:id/orders", order_car)
   router.write("POST /customers/:code/cars/:id/delivery", log_delivery)
   router.write("POST /customers/:code/cars/:id/release", log_release)
+  router.write("POST /customers/:code/cars/:id/missed-pickups", log_missed_pickup)
 }
 
 data OrderReply { date: Date, siding: Text }
@@ -33,6 +34,7 @@ pub data CarReply {
   orders: List<OrderReply>,
   delivered: Date?,
   released: Date?,
+  missed_pickups: List<Date>,
 }
 
 pub CarReply is Json { writes_null = true }
@@ -48,6 +50,7 @@ pub fn reply_for(id: Str, stay: Visit) -> CarReply {
     orders: stay.orders.map(order => OrderReply { date: date_of(order.day), siding: order.siding }),
     delivered: stay.delivered.map(date_of),
     released: stay.released.map(date_of),
+    missed_pickups: stay.left_days.map(date_of),
   }
 }
 
@@ -133,6 +136,18 @@ fn log_release(clerk: Clerk, request: Request, code: Str, id: Str, event: Dated)
       viewer,
       id,
       (stay, account) => stay.release(account.day_to_log(event.date, tx.now)),
+    )
+  })
+}
+
+fn log_missed_pickup(clerk: Clerk, request: Request, code: Str, id: Str, event: Dated) -> Response {
+  database.write(request, clerk.caller, (state, tx) => {
+    viewer = access.viewer_for(state, clerk.caller, code)
+    edit_car(
+      edit state,
+      viewer,
+      id,
+      (stay, account) => stay.miss_pickup(account.day_to_log(event.date, tx.now)),
     )
   })
 }

@@ -186,6 +186,25 @@ test "a siding is never overfilled, even by an event that's logged late" {
   })
 }
 
+test "a car that the railroad failed to pick up keeps its spot" {
+  with_server(() => {
+    acme = set_up("acme")
+    (left, next) = (acme.arrive("UP 1", "02-01", "02-02"), acme.arrive("UP 2", "02-01", "02-02"))
+    acme.log(left, [("orders", "02-02"), ("delivery", "02-03")])
+    expect refusal(acme.try_log(left, "missed-pickups", "02-04")) == "409 not_released"
+    acme.log(left, [("release", "02-05"), ("missed-pickups", "02-07"), ("missed-pickups", "02-06")])
+    expect refusal(acme.try_log(left, "missed-pickups", "02-04")) == "409 out_of_order"
+    expect acme.buyer.get(left).json_at("missed_pickups")
+      == `["2027-02-05","2027-02-06","2027-02-07"]`
+    expect acme.try_arrival("UP 1", "02-07", "02-07").status() == 409
+
+    acme.log(next, [("orders", "02-02")])
+    expect is_overfull(acme.try_log(next, "delivery", "02-07"))
+    acme.log(next, [("delivery", "02-08")])
+    expect is_overfull(acme.try_log(left, "missed-pickups", "02-08"))
+  })
+}
+
 test "when two clerks deliver to the last spot at once, only one succeeds" {
   with_server(() => {
     acme = set_up("acme")
@@ -206,6 +225,7 @@ fn set_up_customer(name: Str) -> access_test.Customer {
   mark = name.first_bytes(4)
   gone = cast.arrive("{mark} 1", "02-01", "02-05")
   cast.log(gone, [("orders", "02-05"), ("delivery", "02-06"), ("release", "02-12")])
+  cast.log(gone, [("missed-pickups", "02-13")])
   late = cast.arrive("{mark} 3", "01-02", "01-05")
   cast.log(late, [("orders", "01-05")])
   _ = cast.clerk.post("{late}/delivery", `{"date":"2027-01-06","released":"2027-01-12"}`)

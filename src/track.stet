@@ -3,20 +3,22 @@ import ./calendar { Day }
 import ./siding { Siding }
 import ./visit { Visit }
 
-// The lists have a day for each car, and are sorted.
-pub type Track { siding: Siding, deliveries: List<Day>, releases: List<Day> }
+// The lists have the days of all of its cars, and are sorted.
+pub type Track { siding: Siding, deliveries: List<Day>, releases: List<Day>, left_days: List<Day> }
 
 // It's right for any day on which `visits` has all of the cars that were there.
 pub fn Track.new(name: Str, siding: Siding, visits: [Visit]) -> Track {
-  var track = Track { siding, deliveries: [], releases: [] }
+  var track = Track { siding, deliveries: [], releases: [], left_days: [] }
   for stay in visits {
     if not stay.was_delivered_to(name) { continue }
     if stay.delivered is some(day) { track.deliveries.push(day) }
     if stay.released is some(day) { track.releases.push(day) }
+    track.left_days.extend(stay.left_days)
   }
 
   track.deliveries.sort()
   track.releases.sort()
+  track.left_days.sort()
   track
 }
 
@@ -27,9 +29,14 @@ fn Track.held_on(self, day: Int) -> Int {
   count_through(@deliveries, day) - count_through(@releases, day)
 }
 
+// Those, and the released cars that the railroad had left behind.
+fn Track.standing_on(self, day: Int) -> Int {
+  @held_on(day) + count_through(@left_days, day) - count_through(@left_days, day - 1)
+}
+
 // Whether the cars fit on `first` and on every later day. They can only stop fitting on a day when
-// one comes, or when the siding shrinks.
+// one comes or is left behind, or when the siding shrinks.
 pub fn Track.fits_from(self, first: Day) -> Bool {
-  days = [first] + @deliveries + @siding.resizings.map(resizing => resizing.day)
-  days.all(day => day < first or @held_on(day) <= @siding.capacity_on(day))
+  days = [first] + @deliveries + @left_days + @siding.resizings.map(resizing => resizing.day)
+  days.all(day => day < first or @standing_on(day) <= @siding.capacity_on(day))
 }

@@ -14,6 +14,9 @@ pub type Visit {
   pub readonly orders: List<Order> = [],  // oldest first, and each replaces the one before
   pub readonly delivered: Day? = none,
   pub readonly released: Day? = none,
+  // A released car is taken to be gone by the end of that day, unless a pickup was missed. These
+  // are the days at whose end it still stood on the siding, oldest first.
+  pub readonly left_days: List<Day> = [],
 }
   // A car is shipped, arrives, is ordered, is delivered and is released, in that order.
   claim @shipped <= @arrived
@@ -21,6 +24,8 @@ pub type Visit {
   claim every i in 1..@orders.size { @orders[i - 1].day < @orders[i].day }
   claim if @delivered is some(day) { @orders.last() is some(order) and order.day <= day }
   claim if @released is some(day) { @delivered is some(delivery) and delivery <= day }
+  claim every day in @left_days { @released is some(release) and release <= day }
+  claim every i in 1..@left_days.size { @left_days[i - 1] < @left_days[i] }
 
 pub Visit is store.Row
 pub Visit is Equal
@@ -37,7 +42,7 @@ fn check_in_order(earlier: Day, later: Day) {
 }
 
 // The last day on which the car was here. Until it's released, that's the end of the calendar.
-pub fn Visit.last_day(self) -> Day { @released else calendar.last_day }
+pub fn Visit.last_day(self) -> Day { @left_days.last() else @released else calendar.last_day }
 
 // The siding that the car was delivered to.
 pub fn Visit.siding(self) -> Str? {
@@ -83,36 +88,46 @@ pub fn Visit.release(edit self, day: Day) {
   @released = day
 }
 
+// Records that the railroad hadn't taken the car away by the end of `day`, and so hadn't on any
+// day since its release.
+pub fn Visit.miss_pickup(edit self, day: Day) {
+  released =
+    @released else fail error.conflict("the car hasn't been released", code: "not_released")
+  check_in_order(released, day)
+  first = if @left_days.last() is some(latest) { latest + 1 } else { released }
+  for left in first..day + 1 { @left_days.push(left) }
+}
+
 fn Visit.check_waiting(self) {
   if @delivered is not none {
     fail error.conflict("the car has been delivered", code: "already_delivered")
   }
 }
 
-// Whether this is `earlier` with nothing changed but its order for `today`.
-pub fn Visit.is_only_reordered(self, earlier: Visit, today: Day) -> Bool {
-  (@car, @terms, @shipped, @arrived, @delivered, @released)
-      == (
-        earlier.car,
-        earlier.terms,
-        earlier.shipped,
-        earlier.arrived,
-        earlier.delivered,
-        earlier.released,
-      )
-    and @orders.filter(order => order.day != today)
-      == earlier.orders.filter(order => order.day != today)
-}
-
-type Event = arrived(car: Text, terms: Terms, shipped: Day) | ordered(Text) | delivered | released
+type Event =
+  | arrived(car: Text, terms: Terms, shipped: Day)
+  | ordered(Text)
+  | delivered
+  | released
+  | left_behind
 
 fn Visit.history(self) -> List<(Day, Event)> {
-  Visit { car, terms, shipped, arrived, orders, delivered, released } = self
+  Visit { car, terms, shipped, arrived, orders, delivered, released, left_days } = self
   var events: List<(Day, Event)> = [(arrived, :arrived(car, terms, shipped))]
   for order in orders { events.push((order.day, :ordered(order.siding))) }
   if delivered is some(day) { events.push((day, :delivered)) }
   if released is some(day) { events.push((day, :released)) }
+  for day in left_days { events.push((day, :left_behind)) }
   events
+}
+
+// Whether this is `earlier` with nothing changed but its order for `today`.
+pub fn Visit.is_only_reordered(self, earlier: Visit, today: Day) -> Bool {
+  @history_without_order_on(today) == earlier.history_without_order_on(today)
+}
+
+fn Visit.history_without_order_on(self, today: Day) -> List<(Day, Event)> {
+  @history().filter(((day, event)) => day != today or event is not :ordered(_))
 }
 
 // The earliest day that an edit affects. A visit that's none wasn't logged, or no longer is.
