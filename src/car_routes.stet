@@ -1,4 +1,4 @@
-// The routes that log what happens to a car.
+// The routes that log what happens to a car, and take back what was logged by mistake.
 import error
 import json { Json }
 import time { Date }
@@ -19,6 +19,12 @@ pub fn add_routes(edit router: http.Router<Text>) {
   router.write("POST /customers/:code/cars/:id/delivery", log_delivery)
   router.write("POST /customers/:code/cars/:id/release", log_release)
   router.write("POST /customers/:code/cars/:id/missed-pickups", log_missed_pickup)
+
+  router.write("DELETE /customers/:code/cars/:id", undo_arrival)
+  router.write("DELETE /customers/:code/cars/:id/orders/:date", undo_order)
+  router.write("DELETE /customers/:code/cars/:id/delivery", undo_delivery)
+  router.write("DELETE /customers/:code/cars/:id/release", undo_release)
+  router.write("DELETE /customers/:code/cars/:id/missed-pickups/:date", undo_missed_pickup)
 }
 
 data OrderReply { date: Date, siding: Text }
@@ -149,5 +155,42 @@ fn log_missed_pickup(clerk: Clerk, request: Request, code: Str, id: Str, event: 
       id,
       (stay, account) => stay.miss_pickup(account.day_to_log(event.date, tx.now)),
     )
+  })
+}
+
+// Removes the car's whole record, as when it was logged for the wrong customer.
+fn undo_arrival(clerk: Clerk, request: Request, code: Str, id: Str) -> Response {
+  database.write(request, clerk.caller, (state, _) => {
+    _ = access.viewer_for(state, clerk.caller, code).visit(state, id)
+    state.visits.remove((code, id))
+    http.empty(204)
+  })
+}
+
+fn undo_order(clerk: Clerk, request: Request, code: Str, id: Str, date: Date) -> Response {
+  database.write(request, clerk.caller, (state, _) => {
+    viewer = access.viewer_for(state, clerk.caller, code)
+    edit_car(edit state, viewer, id, (stay, _) => stay.undo_order(date.day_number()))
+  })
+}
+
+fn undo_delivery(clerk: Clerk, request: Request, code: Str, id: Str) -> Response {
+  database.write(request, clerk.caller, (state, _) => {
+    viewer = access.viewer_for(state, clerk.caller, code)
+    edit_car(edit state, viewer, id, (stay, _) => stay.undo_delivery())
+  })
+}
+
+fn undo_release(clerk: Clerk, request: Request, code: Str, id: Str) -> Response {
+  database.write(request, clerk.caller, (state, _) => {
+    viewer = access.viewer_for(state, clerk.caller, code)
+    edit_car(edit state, viewer, id, (stay, _) => stay.undo_release())
+  })
+}
+
+fn undo_missed_pickup(clerk: Clerk, request: Request, code: Str, id: Str, date: Date) -> Response {
+  database.write(request, clerk.caller, (state, _) => {
+    viewer = access.viewer_for(state, clerk.caller, code)
+    edit_car(edit state, viewer, id, (stay, _) => stay.undo_missed_pickup(date.day_number()))
   })
 }

@@ -205,6 +205,45 @@ test "a car that the railroad failed to pick up keeps its spot" {
   })
 }
 
+test "a clerk takes back mistakes, from the latest to the earliest" {
+  with_server(() => {
+    acme = set_up("acme")
+    car = acme.arrive("UP 1", "02-01", "02-02")
+    untouched = acme.clerk.get(car).body
+    acme.log(car, [("orders", "02-03"), ("delivery", "02-04"), ("release", "02-05")])
+    acme.log(car, [("missed-pickups", "02-07")])
+
+    events = ["missed-pickups/2027-02-05", "release", "delivery", "orders/2027-02-03"]
+    for at, event in events {
+      for earlier in events[at + 1..] {
+        expect refusal(acme.clerk.delete("{car}/{earlier}")) == "409 not_latest"
+      }
+
+      expect acme.buyer.delete("{car}/{event}").status() == 403
+      expect acme.clerk.delete("{car}/{event}").status() == 200
+      expect acme.clerk.delete("{car}/{event}").status() == 404
+    }
+
+    expect acme.clerk.get(car).body == untouched
+    expect acme.clerk.delete(car).status() == 204
+    expect acme.try_arrival("UP 1", "02-01", "02-03").status() == 201
+  })
+}
+
+test "a release can't be taken back once its spot is refilled, or the car has come again" {
+  with_server(() => {
+    acme = set_up("acme")
+    (first, next) = (acme.arrive("UP 1", "02-01", "02-02"), acme.arrive("UP 2", "02-01", "02-02"))
+    acme.log(first, [("orders", "02-02"), ("delivery", "02-03"), ("release", "02-05")])
+    acme.log(next, [("orders", "02-02"), ("delivery", "02-09")])
+    expect is_overfull(acme.clerk.delete("{first}/release"))
+
+    _ = acme.clerk.delete(next)
+    _ = acme.arrive("UP 1", "02-20", "02-22")
+    expect acme.clerk.delete("{first}/release").contains("already logged")
+  })
+}
+
 test "when two clerks deliver to the last spot at once, only one succeeds" {
   with_server(() => {
     acme = set_up("acme")
@@ -229,6 +268,17 @@ fn set_up_customer(name: Str) -> access_test.Customer {
   late = cast.arrive("{mark} 3", "01-02", "01-05")
   cast.log(late, [("orders", "01-05")])
   _ = cast.clerk.post("{late}/delivery", `{"date":"2027-01-06","released":"2027-01-12"}`)
+  mistake = cast.arrive("{mark} 4", "02-14", "02-15")
+  cast.log(mistake, [
+    ("orders", "02-15"),
+    ("delivery", "02-16"),
+    ("release", "02-17"),
+    ("missed-pickups", "02-17"),
+  ])
+  for event in ["missed-pickups/2027-02-17", "release", "delivery", "orders/2027-02-15"] {
+    expect cast.clerk.delete("{mistake}/{event}").status() == 200
+  }
+
   waiting = cast.arrive("{mark} 2", "02-02", "02-05")
   expect cast.buyer.post("{waiting}/orders", `{"siding":"dock"}`).status() == 200
 
@@ -245,6 +295,7 @@ fn set_up_customer(name: Str) -> access_test.Customer {
       "/users/*",
       "/customers",
       "PUT /customers/*",
+      "DELETE /customers/*",
       "POST /customers/* except /customers/:code/cars/:id/orders",
     ],
     refused: [

@@ -98,6 +98,37 @@ pub fn Visit.miss_pickup(edit self, day: Day) {
   for left in first..day + 1 { @left_days.push(left) }
 }
 
+// A mistake is taken back from the latest event to the earliest. Each of these fails with 404 if
+// there's no such event.
+pub fn Visit.undo_order(edit self, day: Day) {
+  if not @orders.any(order => order.day == day) { fail error.not_found() }
+  check_is_latest(@delivered is none and @orders.last()?.day == day)
+  _ = @orders.pop()
+}
+
+pub fn Visit.undo_delivery(edit self) {
+  if @delivered is none { fail error.not_found() }
+  check_is_latest(@released is none)
+  @delivered = none
+}
+
+pub fn Visit.undo_release(edit self) {
+  if @released is none { fail error.not_found() }
+  check_is_latest(@left_days.is_empty())
+  @released = none
+}
+
+// The car was gone by the end of `day` after all, and so on each later day too.
+pub fn Visit.undo_missed_pickup(edit self, day: Day) {
+  @left_days.truncate(error.found(@left_days.find(day)))
+}
+
+fn check_is_latest(is_latest: Bool) {
+  if not is_latest {
+    fail error.conflict("take back the later events first", code: "not_latest")
+  }
+}
+
 fn Visit.check_waiting(self) {
   if @delivered is not none {
     fail error.conflict("the car has been delivered", code: "already_delivered")
