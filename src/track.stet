@@ -34,6 +34,17 @@ fn Track.standing_on(self, day: Int) -> Int {
   @held_on(day) + count_through(@left_days, day) - count_through(@left_days, day - 1)
 }
 
+// From the best to the worst, for a car that wants to come in. A `full` siding has only cars that
+// the customer holds. A `blocked` one would have room if the railroad had made its pickups.
+pub type Room = open | blocked | full | closed
+
+pub fn Track.room_on(self, day: Int) -> Room {
+  capacity = @siding.capacity_on(day)
+  if capacity == 0 { return :closed }
+  if @held_on(day) >= capacity { return :full }
+  if @standing_on(day) >= capacity { :blocked } else { :open }
+}
+
 // Whether the cars fit on `first` and on every later day. They can only stop fitting on a day when
 // one comes or is left behind, or when the siding shrinks.
 pub fn Track.fits_from(self, first: Day) -> Bool {

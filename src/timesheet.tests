@@ -1,0 +1,78 @@
+import ./siding { Siding }
+import ./yards { car, dock }
+
+// Describes the first car's days from `first` through `last`.
+fn days(
+  visits: [Visit],
+  last: Day,
+  sidings: Map<Text, Siding> = dock(1),
+  first: Day = 0,
+) -> List<Text> {
+  sheet = Timesheet(visits[0], Yard(sidings, visits, 0, last), first, last)
+  sheet.lines.map(line => "{line.day} {line.status.name} {line.reason.name}")
+}
+
+test "a held car uses its free days, and is then charged through the day of its release" {
+  expect days([car(1, 1, 2, 6)], 9) == [
+    "1 excused arrived",
+    "2 excused delivered",
+    "3 free held",
+    "4 free held",
+    "5 charged held",
+    "6 charged held",
+  ]
+  expect days([car(1, 1, 1, 1)], 9) == ["1 excused arrived"]
+}
+
+test "the clock runs until the car is ordered, and stands while the railroad delays" {
+  expect days([car(1, 3, 5)], 7) == [
+    "1 excused arrived",
+    "2 free not_ordered",
+    "3 excused railroad_delay",
+    "4 excused railroad_delay",
+    "5 excused delivered",
+    "6 free held",
+    "7 charged held",
+  ]
+}
+
+test "the clock runs outside a full siding, until the car that's in the way is released" {
+  expect days([car(1, 1), car(0, 0, 0, 5, left: 6)], 7) == [
+    "1 excused arrived",
+    "2 free siding_full",
+    "3 free siding_full",
+    "4 charged siding_full",
+    "5 excused missed_pickup",
+    "6 excused missed_pickup",
+    "7 excused railroad_delay",
+  ]
+}
+
+test "a missed pickup excuses a car that wasn't ordered, unless there was room elsewhere" {
+  visits = [car(1), car(0, 0, 0, 1, left: 2)]
+  expect days(visits, 3, first: 2) == ["2 excused missed_pickup", "3 free not_ordered"]
+  expect days(visits, 2, dock(2), first: 2) == ["2 free not_ordered"]
+
+  var sidings = dock(1)
+  sidings.get_or_insert("shed", Siding {}).resize(0, 1)
+  expect days(visits, 2, sidings, first: 2) == ["2 free not_ordered"]
+}
+
+test "a car is excused while it has no siding to go to" {
+  expect days([each(car(1), car(1, 1))], 2, dock(0), first: 2) == ["2 excused siding_closed"]
+  expect days([car(1)], 2, Map(), first: 2) == ["2 excused siding_closed"]
+}
+
+test "a redirected car is judged by the siding that it was ordered onto that day" {
+  var sidings = dock(1), stay = car(1, 1)
+  sidings.get_or_insert("shed", Siding {}).resize(0, 1)
+  stay.order(3, "shed")
+  expect days([stay, car(0, 0, 0)], 3, sidings, first: 2)
+    == ["2 free siding_full", "3 excused railroad_delay"]
+}
+
+test "a stay that's cut in two has the same days" {
+  visits = [car(1, 3, 5, 9)]
+  cut = each(0..12)
+  expect days(visits, cut) + days(visits, 12, first: cut + 1) == days(visits, 12)
+}
