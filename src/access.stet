@@ -8,6 +8,7 @@ import ./calendar { Day }
 import ./customer { Customer }
 import ./state { State, clerk_rank, manager_rank, open }
 import ./visit { Visit }
+import ./yard { Yard }
 
 pub type Clerk = HasRole<Text, clerk_rank>
 pub type Manager = HasRole<Text, manager_rank>
@@ -38,6 +39,33 @@ pub fn Viewer.customer(self, state: State) -> Customer {
 }
 
 pub fn Viewer.visit(self, state: State, id: Str) -> Visit { error.found(state.visit(@reader, id)) }
+
+// The cars that were there on any of the days from `first` through `last`, with their ids.
+pub fn Viewer.visits_between(
+  self,
+  state: State,
+  first: Day,
+  last: Day,
+) -> (List<Text>, List<Visit>) {
+  var ids = List<Text>(), visits = List<Visit>()
+  for row in state.visits.all_by(it => it.customer_last_day).under(@code()).from((@code(), first)) {
+    stored = row.value()
+    stay = @open(stored)
+    if stay.arrived > last { continue }
+    ids.push(row.key().1)
+    visits.push(stay)
+  }
+
+  (ids, visits)
+}
+
+// A yard that covers these stays from their arrivals through `last`, or until they ended.
+pub fn Viewer.yard_for(self, state: State, stays: [Visit], last: Day) -> Yard {
+  first = stays.map(stay => stay.arrived).min() else last
+  end = min(last, stays.map(stay => stay.last_day()).max() else last)
+  (_, visits) = @visits_between(state, first, end)
+  Yard(@customer(state).sidings, visits, first, end)
+}
 
 // An earlier order would excuse days that have passed, so only the railroad can log one.
 pub fn Viewer.permit_order_on(self, day: Day, today: Day) {

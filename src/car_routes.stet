@@ -14,7 +14,6 @@ import ./visit { Visit }
 
 pub fn add_routes(edit router: http.Router<Text>) {
   router.write("POST /customers/:code/cars", log_arrival)
-  router.read("GET /customers/:code/cars/:id", show_car)
   router.write("POST /customers/:code/cars/:id/orders", order_car)
   router.write("POST /customers/:code/cars/:id/delivery", log_delivery)
   router.write("POST /customers/:code/cars/:id/release", log_release)
@@ -72,13 +71,6 @@ fn log_arrival(clerk: Clerk, request: Request, code: Str, arrival: Arrival) -> R
     state.visits.insert((code, id), Private(code, stay))
     Created(reply_for(id, stay)).respond()
   })
-}
-
-fn show_car(caller: SignedIn<Text>, request: Request, code: Str, id: Str) -> CarReply {
-  database.read(
-    request,
-    state => reply_for(id, access.viewer_for(state, caller, code).visit(state, id)),
-  )
 }
 
 // Edits a car's record, and responds with it. `State.rules` then checks it against the other cars.

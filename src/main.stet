@@ -13,6 +13,7 @@ import server/saved_state
 import ./access
 import ./accounts
 import ./car_routes
+import ./clock_routes
 import ./customer_routes
 import ./state { database }
 
@@ -23,6 +24,7 @@ fn add_routes(edit router: http.Router<Text>) {
   accounts.add_routes(edit router)
   customer_routes.add_routes(edit router)
   car_routes.add_routes(edit router)
+  clock_routes.add_routes(edit router)
   router.health("/healthz", () => true)
 }
 

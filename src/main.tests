@@ -257,6 +257,47 @@ test "when two clerks deliver to the last spot at once, only one succeeds" {
   })
 }
 
+test "free time runs down outside a full siding, by the customer's own midnight" {
+  with_server(() => {
+    acme = set_up("acme")
+    acme.log(acme.arrive("UP 1", "02-01", "02-02"), [("orders", "02-02"), ("delivery", "02-02")])
+    car = acme.arrive("UP 2", "02-20", "03-01")
+    acme.log(car, [("orders", "03-01")])
+    expect acme.buyer.get(car).text_at("release_by") == "2027-03-03"
+
+    wait(20h)  // It's already the 2nd in UTC.
+    expect acme.buyer.get(car).int_at("free_days_left") == 2
+    wait(1h)
+    expect acme.buyer.get(car).int_at("free_days_left") == 1
+    wait(24h)
+    expect acme.buyer.get(car).text_at("release_by") == "2027-03-03"
+    wait(24h)
+    shown = acme.buyer.get(car)
+    expect shown.int_at("free_days_left") == 0 and shown.json_at("release_by") == "null"
+    expect shown.int_at("days.size") == 4 and shown.int_at("days.3.cents") == 10_000
+    expect shown.text_at("days.3.reason") == "siding_full"
+  })
+}
+
+test "the list has the cars that haven't been released, unless all are asked for" {
+  with_server(() => {
+    acme = set_up("acme")
+    expect acme.buyer.get("{acme.path}/cars").int_at("items.size") == 0
+    gone = acme.arrive("UP 1", "02-01", "02-02")
+    acme.log(gone, [("orders", "02-02"), ("delivery", "02-02"), ("release", "02-03")])
+    _ = acme.arrive("UP 2", "02-01", "02-28")
+    _ = acme.arrive("UP 3", "02-01", "02-10")
+
+    first = acme.buyer.get("{acme.path}/cars?limit=1")
+    expect first.text_at("items.0.car") == "UP 2" and first.int_at("items.0.free_days_left") == 1
+    second = acme.buyer.get("{acme.path}/cars?from={first.text_at("next")}")
+    expect second.int_at("items.size") == 1 and second.text_at("items.0.days.0.status") == "charged"
+
+    all = acme.buyer.get("{acme.path}/cars?all=true")
+    expect all.int_at("items.size") == 3 and all.int_at("items.0.free_days_left") == 1
+  })
+}
+
 // The next two tests find each route by themselves. If one can't make a request work, send that
 // route one here.
 fn set_up_customer(name: Str) -> access_test.Customer {

@@ -22,6 +22,7 @@ pub State is store.Tables
 pub data VisitIndexes {
   car_arrived: store.Index<(Text, Day)>,
   car_last_day: store.Index<(Text, Day)>,
+  customer_last_day: store.Index<(Text, Day)>,
   siding_last_day: store.Index<(Text, Text, Day)>,  // by customer first
 }
 
@@ -30,6 +31,7 @@ pub VisitIndexes is store.Indexes<(Text, Text), Private<Visit>> {
     stay = row.read_for_index(@car_arrived)
     @car_arrived.add((stay.car, stay.arrived))
     @car_last_day.add((stay.car, stay.last_day()))
+    @customer_last_day.add((key.0, stay.last_day()))
     if stay.siding() is some(name) { @siding_last_day.add((key.0, name, stay.last_day())) }
   }
 }

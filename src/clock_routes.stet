@@ -1,0 +1,98 @@
+// The routes that show a car's clock, and how much free time it has left.
+import format { Flat }
+import json { Json }
+import time { Date }
+import server/http { Request, SignedIn }
+import server/verbs { Verbs }
+import ./access
+import ./calendar { Day, date_of }
+import ./car_routes { CarReply }
+import ./paging { Page, PageSize }
+import ./state { database }
+import ./timesheet { Line, Reason, Status, Timesheet }
+import ./visit { Visit }
+
+pub fn add_routes(edit router: http.Router<Text>) {
+  router.read("GET /customers/:code/cars", list_cars)
+  router.read("GET /customers/:code/cars/:id", show_car)
+}
+
+pub data DayReply is Json {
+  date: Date,
+  status: Status,
+  reason: Reason,
+  cents: Int,
+  explanation: Text?,  // for a day that's charged
+}
+
+pub fn day_reply(line: Line, daily_rate_cents: Int) -> DayReply {
+  is_charged = line.status is :charged
+  DayReply {
+    date: date_of(line.day),
+    status: line.status,
+    reason: line.reason,
+    cents: if is_charged { daily_rate_cents } else { 0 },
+    explanation: if is_charged { line.reason.explanation } else { none },
+  }
+}
+
+data ClockReply {
+  record: Flat<CarReply>,
+  free_days_left: Int,  // after today
+  release_by: Date?,
+  days: List<DayReply>,
+}
+
+ClockReply is Json { writes_null = true }
+
+fn reply_for(id: Str, stay: Visit, sheet: Timesheet, today: Day) -> ClockReply {
+  // The last day that costs nothing, if every day after today turns out to be the customer's.
+  has_time = stay.released is none and sheet.lines.last()?.status != :charged
+  ClockReply {
+    record: Flat(car_routes.reply_for(id, stay)),
+    free_days_left: sheet.free_days_left,
+    release_by: if has_time { date_of(today + sheet.free_days_left) } else { none },
+    days: sheet.lines.map(line => day_reply(line, stay.terms.daily_rate_cents)),
+  }
+}
+
+fn show_car(caller: SignedIn<Text>, request: Request, code: Str, id: Str) -> ClockReply {
+  now = Clock.now()
+  database.read(request, state => {
+    viewer = access.viewer_for(state, caller, code)
+    stay = viewer.visit(state, id)
+    today = viewer.customer(state).today(now)
+    yard = viewer.yard_for(state, [stay], today)
+    reply_for(id, stay, Timesheet(stay, yard, stay.arrived, today), today)
+  })
+}
+
+data WantedCars is http.Query { all: Bool = false, from: Text = "", limit: PageSize = 50 }
+
+// Lists the cars that haven't been released, or all of them. Each shows only today among its days.
+fn list_cars(
+  caller: SignedIn<Text>,
+  request: Request,
+  code: Str,
+  wanted: WantedCars,
+) -> Page<ClockReply> {
+  now = Clock.now()
+  database.read(request, state => {
+    viewer = access.viewer_for(state, caller, code)
+    page = if wanted.all {
+      state.visits.all().under(code).page(wanted.from, wanted.limit, ((_, id), _) => id)
+    } else {
+      unreleased = state.visits.all_with_key(it => it.customer_last_day, (code, calendar.last_day))
+      unreleased.page(wanted.from, wanted.limit, ((_, id), _) => id)
+    }
+
+    visits = page.items.map(id => viewer.visit(state, id))
+    today = viewer.customer(state).today(now)
+    yard = viewer.yard_for(state, visits, today)
+    items = List.filled_by(visits.size, i => {
+      reply_for(page.items[i], visits[i], Timesheet(visits[i], yard, today, today), today)
+    })
+
+    Page { items, next: page.next }
+  })
+}
