@@ -16,6 +16,7 @@ import ./car_routes
 import ./clock_routes
 import ./customer_routes
 import ./state { database }
+import ./statement_routes
 
 // A customer's rows can only be read by staff and by that customer's users.
 claim never uses private_rows.read_as except [access.viewer_for, state.State.rules]
@@ -25,6 +26,7 @@ fn add_routes(edit router: http.Router<Text>) {
   customer_routes.add_routes(edit router)
   car_routes.add_routes(edit router)
   clock_routes.add_routes(edit router)
+  statement_routes.add_routes(edit router)
   router.health("/healthz", () => true)
 }
 

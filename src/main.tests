@@ -298,6 +298,32 @@ test "the list has the cars that haven't been released, unless all are asked for
   })
 }
 
+test "statements explain each charged day, and a stay goes on across the end of a month" {
+  with_server(() => {
+    acme = set_up("acme")
+    blocker = acme.arrive("UP 1", "01-20", "01-25")
+    acme.log(blocker, [("orders", "01-25"), ("delivery", "01-26"), ("release", "01-31")])
+    car = acme.arrive("UP 2", "01-20", "01-29")
+    acme.log(car, [("orders", "01-29"), ("delivery", "02-02"), ("release", "02-05")])
+
+    january = acme.buyer.get("{acme.path}/statements/2027-01")
+    expect january.int_at("charges_cents") == 30_000 and january.int_at("cars.1.free_days") == 1
+    expect january.json_at("cars.0.days.4")
+      == `{"date":"2027-01-29","status":"charged","reason":"held","cents":10000,`
+        + `"explanation":"The customer held the car on its siding."}`
+
+    // The car that was in the way left in January, but it still cost the other a free day.
+    february = acme.buyer.get("{acme.path}/statements/2027-02")
+    expect february.int_at("cars.size") == 1 and february.int_at("charges_cents") == 20_000
+    expect february.int_at("cars.0.excused_days") == 2 and february.int_at("cars.0.free_days") == 1
+
+    expect acme.buyer.get("{acme.path}/statements/2027-03").text_at("through") == "2027-03-01"
+    for month in ["2026-12", "2027-04", "2027-13", "0000-01", "9999-12"] {
+      expect acme.buyer.get("{acme.path}/statements/{month}").status() == 404
+    }
+  })
+}
+
 // The next two tests find each route by themselves. If one can't make a request work, send that
 // route one here.
 fn set_up_customer(name: Str) -> access_test.Customer {
@@ -322,6 +348,8 @@ fn set_up_customer(name: Str) -> access_test.Customer {
 
   waiting = cast.arrive("{mark} 2", "02-02", "02-05")
   expect cast.buyer.post("{waiting}/orders", `{"siding":"dock"}`).status() == 200
+
+  expect cast.buyer.get("{cast.path}/statements/2027-02").status() == 200
 
   spare_id = scenes.add_user(cast.boss, "{name}-spare", "customer", name)
   _ = scenes.add_user(cast.boss, "{name}-new", "customer", name)

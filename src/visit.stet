@@ -44,6 +44,11 @@ fn check_in_order(earlier: Day, later: Day) {
 // The last day on which the car was here. Until it's released, that's the end of the calendar.
 pub fn Visit.last_day(self) -> Day { @left_days.last() else @released else calendar.last_day }
 
+// Whether any day from its arrival through its release is among these.
+pub fn Visit.is_on_clock_between(self, first: Day, last: Day) -> Bool {
+  @arrived <= last and first <= (@released else first)
+}
+
 // The siding that the car was delivered to.
 pub fn Visit.siding(self) -> Str? {
   if @delivered is none { return none }
