@@ -56,6 +56,9 @@ pub fn Visit.siding(self) -> Str? {
   order.siding
 }
 
+// The days of a delivered car's last order and of its delivery.
+pub fn Visit.order_and_delivery(self) -> (Day, Day)? { ((try @orders.last()).day, try @delivered) }
+
 pub fn Visit.was_delivered_to(self, name: Str) -> Bool { @siding() == name }
 
 // Orders the car onto a siding, or redirects it to another.

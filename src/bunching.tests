@@ -1,0 +1,36 @@
+import ./yards { car, dock }
+
+// Describes each car's credits from `first` through day 20.
+fn credits(visits: [Visit], capacity: u8 = 9, first: Day = 0) -> List<Text> {
+  bunches = Bunches(visits, Yard(dock(capacity), visits, 0, 20), first, 20)
+  visits.map(stay => {
+    bunches.credits_for(stay).map(it => "{it.days} {it.cause.name} on {it.day}").join(", ")
+  })
+}
+
+test "cars that arrive together earn a day for each earlier day's shipments" {
+  visits = [7, 1, 2, 2].map(shipped => car(9, shipped: shipped)) + [car(10, shipped: 8)]
+  expect credits(visits)
+    == ["2 bunched_arrival on 9", "", "1 bunched_arrival on 9", "1 bunched_arrival on 9", ""]
+  expect credits(visits, first: 10).all(text => text == "")
+}
+
+test "cars that the railroad sat on and then delivered together earn credits" {
+  visits = [car(4, 4, 7, shipped: 1), car(5, 5, 7, shipped: 2), car(7, 7, 7, shipped: 3)]
+  expect credits(visits) == ["", "1 bunched_delivery on 7", "2 bunched_delivery on 7"]
+}
+
+test "a bunch of the customer's own making earns nothing" {
+  ordered_together = [car(4, 6, 8, shipped: 1), car(5, 6, 8, shipped: 2)]
+  expect credits(ordered_together) == ["", ""]
+
+  kept_out = [car(4, 4, 8, shipped: 1), car(5, 5, 8, shipped: 2), car(0, 0, 0, 8), car(0, 0, 0, 8)]
+  expect credits(kept_out, capacity: 2) == ["", "", "", ""]
+}
+
+test "a car that's bunched twice gets the larger credit, and not both" {
+  twice = [car(5, 5, 8, shipped: 2), car(5, 6, 8, shipped: 3)]
+  expect credits(twice) == ["", "1 bunched_arrival on 5"]
+  expect credits(twice + [car(4, 4, 8, shipped: 1)])[1]
+    == "1 bunched_arrival on 5, 1 bunched_delivery on 8"
+}
