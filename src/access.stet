@@ -7,6 +7,7 @@ import server/verbs { HasRole }
 import ./calendar { Day }
 import ./customer { Customer }
 import ./state { State, clerk_rank, manager_rank, open }
+import ./statement { Records }
 import ./visit { Visit }
 import ./yard { Yard }
 
@@ -59,12 +60,13 @@ pub fn Viewer.visits_between(
   (ids, visits)
 }
 
-// A yard that covers these stays from their arrivals through `last`, or until they ended.
-pub fn Viewer.yard_for(self, state: State, stays: [Visit], last: Day) -> Yard {
+// What's needed to account for these stays from their arrivals through `last`, or until they ended.
+pub fn Viewer.records_for(self, state: State, stays: [Visit], last: Day) -> Records {
   first = stays.map(stay => stay.arrived).min() else last
   end = min(last, stays.map(stay => stay.last_day()).max() else last)
-  (_, visits) = @visits_between(state, first, end)
-  Yard(@customer(state).sidings, visits, first, end)
+  (ids, visits) = @visits_between(state, first, end)
+  yard = Yard(@customer(state).sidings, visits, first, end)
+  Records { ids, visits, yard }
 }
 
 // An earlier order would excuse days that have passed, so only the railroad can log one.

@@ -13,6 +13,8 @@ pub type ZoneName = Text
 
 pub fn date_of(day: Day) -> Date { Date.from_day_number(day) }
 
+pub fn end_of_month(day: Day) -> Day { date_of(day).year_month().last_day().day_number() }
+
 pub fn day_at(moment: Moment, zone_name: ZoneName) -> Day {
   zone = tzdata.load(zone_name) else panic("a ZoneName names a zone")
   zone.to_local(moment).date.day_number()

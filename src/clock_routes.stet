@@ -62,7 +62,7 @@ fn show_car(caller: SignedIn<Text>, request: Request, code: Str, id: Str) -> Clo
     viewer = access.viewer_for(state, caller, code)
     stay = viewer.visit(state, id)
     today = viewer.customer(state).today(now)
-    yard = viewer.yard_for(state, [stay], today)
+    yard = viewer.records_for(state, [stay], today).yard
     reply_for(id, stay, Timesheet(stay, yard, stay.arrived, today), today)
   })
 }
@@ -88,7 +88,7 @@ fn list_cars(
 
     visits = page.items.map(id => viewer.visit(state, id))
     today = viewer.customer(state).today(now)
-    yard = viewer.yard_for(state, visits, today)
+    yard = viewer.records_for(state, visits, today).yard
     items = List.filled_by(visits.size, i => {
       reply_for(page.items[i], visits[i], Timesheet(visits[i], yard, today, today), today)
     })

@@ -5,7 +5,7 @@ import tasks
 import server/access_test
 import server/request_search
 import server/scenarios { Reply, anonymous, as_user, kill, start, wait }
-import ./scenes { log_in, new_customer, refusal, set_up }
+import ./scenes { Cast, log_in, new_customer, refusal, set_up }
 
 with scenarios
 
@@ -321,6 +321,34 @@ test "statements explain each charged day, and a stay goes on across the end of 
     for month in ["2026-12", "2027-04", "2027-13", "0000-01", "9999-12"] {
       expect acme.buyer.get("{acme.path}/statements/{month}").status() == 404
     }
+  })
+}
+
+// Three days' shipments arrive on the last day of January, and earn $300. The railroad then leaves
+// two in the yard, and the customer holds the third, whose path is returned.
+fn bunch_up(acme: Cast) -> Text {
+  _ = acme.boss.put("{acme.path}/sidings/dock", `{"capacity":3,"date":"2027-01-01"}`)
+  cars = [1, 2, 3].map(number => acme.arrive("UP {number}", "01-2{number}", "01-31"))
+  for car in cars { acme.log(car, [("orders", "01-31")]) }
+  acme.log(cars[2], [("delivery", "01-31")])
+  cars[2]
+}
+
+test "credit never takes a statement below zero, and the rest is carried forward" {
+  with_server(() => {
+    acme = set_up("acme")
+    car = bunch_up(acme)
+    january = acme.buyer.get("{acme.path}/statements/2027-01")
+    expect january.int_at("credit_earned_cents") == 30_000 and january.int_at("due_cents") == 0
+    expect january.int_at("cars.2.credits.0.cents") == 20_000
+
+    (date, due, left) = each(("02-03", 0, 20_000), ("02-05", 0, 0), ("02-06", 10_000, 0))
+    acme.log(car, [("release", date)])
+    february = acme.buyer.get("{acme.path}/statements/2027-02")
+    expect february.int_at("credit_brought_forward_cents") == 30_000
+    expect february.int_at("credit_earned_cents") == 0 and february.int_at("due_cents") == due
+    march = acme.buyer.get("{acme.path}/statements/2027-03")
+    expect march.int_at("credit_brought_forward_cents") == left
   })
 }
 

@@ -1,11 +1,19 @@
 // What a customer owes for a span of days, with every day of every car accounted for.
+import ./balance { Balance, Cents }
+import ./bunching { Bunches, Credit }
 import ./calendar { Day }
 import ./customer { RateCents }
 import ./timesheet { Line, Status, Timesheet }
 import ./visit { Visit }
 import ./yard { Yard }
 
-pub data Entry { id: Text, car: Text, daily_rate_cents: RateCents, lines: List<Line> }
+pub data Entry {
+  id: Text,
+  car: Text,
+  daily_rate_cents: RateCents,
+  lines: List<Line>,
+  credits: List<Credit>,
+}
 
 pub fn Entry.days_that_are(self, status: Status) -> Int {
   @lines.count(line => line.status == status)
@@ -13,12 +21,16 @@ pub fn Entry.days_that_are(self, status: Status) -> Int {
 
 pub fn Entry.charges_cents(self) -> Int { @days_that_are(:charged) * @daily_rate_cents }
 
-pub data Statement { first: Day, last: Day, entries: List<Entry>, charges_cents: Int }
+pub fn Entry.credit_cents(self) -> Int { @credits.sum(credit => credit.days * @daily_rate_cents) }
 
-// What statements are worked out from. `visits` has an id for each, in `ids`.
+pub data Statement { first: Day, last: Day, entries: List<Entry>, balance: Balance }
+
+// What statements are worked out from: the cars to account for, and all others that were there with
+// them since they arrived. Each has its id in `ids`.
 pub data Records { ids: List<Text>, visits: List<Visit>, yard: Yard } where ids.size == visits.size
 
-pub fn Statement.new(records: Records, first: Day, last: Day) -> Statement {
+pub fn Statement.new(records: Records, first: Day, last: Day, brought_forward: Cents) -> Statement {
+  bunches = Bunches(records.visits, records.yard, first, last)
   var entries = List<Entry>()
   for at, stay in records.visits {
     if not stay.is_on_clock_between(first, last) { continue }
@@ -27,10 +39,24 @@ pub fn Statement.new(records: Records, first: Day, last: Day) -> Statement {
       car: stay.car,
       daily_rate_cents: stay.terms.daily_rate_cents,
       lines: Timesheet(stay, records.yard, first, last).lines,
+      credits: bunches.credits_for(stay),
     })
   }
 
   entries.sort_by(entry => entry.id[..])
-  charges_cents = entries.sum(entry => entry.charges_cents())
-  Statement { first, last, entries, charges_cents }
+  charges = entries.sum(entry => entry.charges_cents())
+  earned = entries.sum(entry => entry.credit_cents())
+  Statement { first, last, entries, balance: balance.settle(charges, brought_forward, earned) }
+}
+
+// The statement for the month that `last` is in, through that day. It goes through each month since
+// `since`, when the customer had `credit`, to find how much is brought forward.
+pub fn for_month(records: Records, since: Day, credit: Cents, last: Day) -> Statement {
+  var first = since, brought_forward = credit
+  loop {
+    bill = Statement(records, first, min(calendar.end_of_month(first), last), brought_forward)
+    if bill.last == last { return bill }
+    first = bill.last + 1
+    brought_forward = bill.balance.credit_carried_forward_cents
+  }
 }

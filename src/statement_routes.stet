@@ -1,18 +1,23 @@
 // The routes for monthly statements.
 import error
+import format { Flat }
 import json { Json }
 import time { Date, YearMonth }
 import server/http { Request, SignedIn }
 import server/verbs { Verbs }
 import ./access { Viewer }
+import ./balance { Balance }
+import ./bunching { Cause }
 import ./calendar { Day, date_of }
 import ./clock_routes { DayReply }
 import ./state { State, database }
-import ./statement { Entry, Records, Statement }
+import ./statement { Entry, Statement }
 
 pub fn add_routes(edit router: http.Router<Text>) {
   router.read("GET /customers/:code/statements/:month", show_statement)
 }
+
+data CreditReply { date: Date, reason: Cause, days: Int, cents: Int, explanation: Text }
 
 data EntryReply {
   id: Text,
@@ -23,6 +28,7 @@ data EntryReply {
   charged_days: Int,
   charges_cents: Int,
   days: List<DayReply>,
+  credits: List<CreditReply>,
 }
 
 fn entry_reply(entry: Entry) -> EntryReply {
@@ -35,6 +41,13 @@ fn entry_reply(entry: Entry) -> EntryReply {
     charged_days: entry.days_that_are(:charged),
     charges_cents: entry.charges_cents(),
     days: entry.lines.map(line => clock_routes.day_reply(line, entry.daily_rate_cents)),
+    credits: entry.credits.map(credit => CreditReply {
+      date: date_of(credit.day),
+      reason: credit.cause,
+      days: credit.days,
+      cents: credit.days * entry.daily_rate_cents,
+      explanation: credit.cause.explanation,
+    }),
   }
 }
 
@@ -42,7 +55,7 @@ data StatementReply is Json {
   customer: Text,
   month: YearMonth,
   through: Date,
-  charges_cents: Int,
+  balance: Flat<Balance>,
   cars: List<EntryReply>,
 }
 
@@ -51,23 +64,19 @@ fn reply_for(code: Str, bill: Statement) -> StatementReply {
     customer: code,
     month: date_of(bill.first).year_month(),
     through: date_of(bill.last),
-    charges_cents: bill.charges_cents,
+    balance: Flat(bill.balance),
     cars: bill.entries.map(entry_reply),
   }
 }
 
-fn records_between(state: State, viewer: Viewer, first: Day, last: Day) -> Records {
-  (ids, visits) = viewer.visits_between(state, first, last)
-  yard = viewer.yard_for(state, visits, last)
-  Records { ids, visits, yard }
-}
-
 // Works out a month's statement from the log as it stands, and no further than today.
 fn draft(state: State, viewer: Viewer, month: YearMonth, today: Day) -> Statement {
-  first = max(month.first_day().day_number(), viewer.customer(state).opened)
+  since = viewer.customer(state).opened
   last = min(month.last_day().day_number(), today)
-  if last < first { fail error.not_found() }
-  Statement(records_between(state, viewer, first, last), first, last)
+  if last < max(since, month.first_day().day_number()) { fail error.not_found() }
+
+  (_, stays) = viewer.visits_between(state, since, last)
+  statement.for_month(viewer.records_for(state, stays, last), since, 0, last)
 }
 
 fn show_statement(
