@@ -4,10 +4,11 @@ import error
 import server/http { SignedIn }
 import server/private_rows { Private, Reader }
 import server/verbs { HasRole }
+import ./balance { Cents }
 import ./calendar { Day }
 import ./customer { Customer }
 import ./state { State, clerk_rank, manager_rank, open }
-import ./statement { Records }
+import ./statement { Records, Statement }
 import ./visit { Visit }
 import ./yard { Yard }
 
@@ -40,6 +41,12 @@ pub fn Viewer.customer(self, state: State) -> Customer {
 }
 
 pub fn Viewer.visit(self, state: State, id: Str) -> Visit { error.found(state.visit(@reader, id)) }
+
+pub fn Viewer.issued(self, state: State, last: Day) -> Statement? { state.statement(@reader, last) }
+
+pub fn Viewer.first_open_day(self, state: State) -> Day { state.first_open_day(@reader) }
+
+pub fn Viewer.unused_credit(self, state: State) -> Cents { state.unused_credit(@reader) }
 
 // The cars that were there on any of the days from `first` through `last`, with their ids.
 pub fn Viewer.visits_between(

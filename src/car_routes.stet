@@ -141,12 +141,10 @@ fn log_release(clerk: Clerk, request: Request, code: Str, id: Str, event: Dated)
 fn log_missed_pickup(clerk: Clerk, request: Request, code: Str, id: Str, event: Dated) -> Response {
   database.write(request, clerk.caller, (state, tx) => {
     viewer = access.viewer_for(state, clerk.caller, code)
-    edit_car(
-      edit state,
-      viewer,
-      id,
-      (stay, account) => stay.miss_pickup(account.day_to_log(event.date, tx.now)),
-    )
+    first_open_day = viewer.first_open_day(state)
+    edit_car(edit state, viewer, id, (stay, account) => {
+      stay.miss_pickup(account.day_to_log(event.date, tx.now), first_open_day)
+    })
   })
 }
 

@@ -352,6 +352,58 @@ test "credit never takes a statement below zero, and the rest is carried forward
   })
 }
 
+test "statements are issued in order, once each, when their months are over" {
+  with_server(() => {
+    acme = set_up("acme")
+    _ = bunch_up(acme)
+    months = "{acme.path}/statements"
+    draft = acme.buyer.get("{months}/2027-02").body
+    expect refusal(acme.boss.post("{months}/2027-02", "")) == "409 out_of_order"
+    expect acme.boss.post("{months}/2026-12", "").status() == 404
+    expect acme.clerk.post("{months}/2027-01", "").status() == 403
+    expect acme.boss.post("{months}/2027-01", "").status() == 201
+    expect refusal(acme.boss.post("{months}/2027-01", "")) == "409 already_issued"
+    expect acme.buyer.get("{months}/2027-02").body == draft
+
+    expect acme.boss.post("{months}/2027-02", "").int_at("due_cents") == 230_000
+    expect acme.buyer.get("{months}/2027-02").body
+      == draft.replace(`"issued":false`, `"issued":true`)
+    expect acme.buyer.get(months).text_at("items.0.month") == "2027-02"
+    expect refusal(acme.boss.delete("{months}/2027-01")) == "409 not_latest"
+
+    wait(24h * 30)
+    expect refusal(log_in("boss").post("{months}/2027-03", "")) == "409 month_not_over"
+  })
+}
+
+test "a month that has been billed can't be changed until its statement is withdrawn" {
+  with_server(() => {
+    acme = set_up("acme")
+    car = bunch_up(acme)
+    january = "{acme.path}/statements/2027-01"
+    _ = acme.boss.post(january, "")
+    for reply in [
+      acme.try_arrival("UP 9", "01-01", "01-31"),
+      acme.try_log(car, "release", "01-31"),
+      acme.clerk.delete("{car}/delivery"),
+      acme.clerk.delete(car),
+      acme.boss.put("{acme.path}/sidings/dock", `{"capacity":9,"date":"2027-01-31"}`),
+    ] {
+      expect reply.status() == 409 and reply.contains("has been issued")
+    }
+
+    expect acme.boss.delete(january).status() == 204
+    expect acme.boss.delete(january).status() == 404
+    acme.log(car, [("release", "01-31")])
+    expect acme.boss.post(january, "").status() == 201
+
+    // A pickup that's missed afterward is recorded for the open days only.
+    expect acme.try_log(car, "missed-pickups", "01-31").status() == 409
+    expect acme.try_log(car, "missed-pickups", "02-02").json_at("missed_pickups")
+      == `["2027-02-01","2027-02-02"]`
+  })
+}
+
 // The next two tests find each route by themselves. If one can't make a request work, send that
 // route one here.
 fn set_up_customer(name: Str) -> access_test.Customer {
@@ -376,6 +428,11 @@ fn set_up_customer(name: Str) -> access_test.Customer {
 
   waiting = cast.arrive("{mark} 2", "02-02", "02-05")
   expect cast.buyer.post("{waiting}/orders", `{"siding":"dock"}`).status() == 200
+
+  january = "{cast.path}/statements/2027-01"
+  for method in ["POST", "DELETE", "POST"] {
+    expect cast.boss.call(method, january, "").status() < 300
+  }
 
   expect cast.buyer.get("{cast.path}/statements/2027-02").status() == 200
 

@@ -2,9 +2,11 @@
 import server/private_rows { Private, Reader }
 import server/saved_state { Tx }
 import server/store
+import ./balance { Cents }
 import ./calendar { Day }
 import ./customer { Customer }
 import ./siding { Siding }
+import ./statement { Statement }
 import ./track { Track }
 import ./visit { Visit }
 
@@ -15,6 +17,8 @@ pub type State {
   pub employers: store.Table<Text, Text> = store.Table(),
   pub visits: store.Table<(Text, Text), Private<Visit>, store.InMemory, VisitIndexes> =
     store.Table(),
+  // Those that have been issued, by customer and last day.
+  pub statements: store.Table<(Text, Day), Private<Statement>> = store.Table(),
 }
 
 pub State is store.Tables
@@ -48,7 +52,8 @@ pub State is saved_state.Stored {
   // A rule with a message is one that a request can break, and gets 409. The others would only be
   // broken by a bug in a route.
   fn rules(before: State, after: State, edit tx: Tx) {
-    State { customers, employers, visits } = after  // A new table won't compile until it's here.
+    // A new table won't compile until it's listed here.
+    State { customers, employers, visits, statements } = after
 
     tx.guard_rule(
       "only a manager can change a customer or its users",
@@ -56,6 +61,10 @@ pub State is saved_state.Stored {
         or (customers.all_changes(before.customers, (_, _, _) => false)
           and employers.all_changes(before.employers, (_, _, _) => false)),
     )
+
+    for (code, last) in changed_keys(before.statements, statements) {
+      guard_statement(before, after, private_rows.read_as(code), last, edit tx)
+    }
 
     for code in changed_keys(before.customers, customers) {
       guard_customer(before, after, private_rows.read_as(code), edit tx)
@@ -67,12 +76,36 @@ pub State is saved_state.Stored {
   }
 }
 
+fn guard_statement(before: State, after: State, reader: Reader, last: Day, edit tx: Tx) {
+  is_in_order = match (before.statement(reader, last), after.statement(reader, last)) {
+    (none, some(bill)) => {
+      bill.last == last
+        and bill.first == before.first_open_day(reader)
+        and bill.balance.credit_brought_forward_cents == before.unused_credit(reader)
+    }
+    (some(_), none) => after.first_open_day(reader) <= last
+    else => false
+  }
+
+  tx.guard_rule("only a manager can issue or withdraw a statement", tx.role >= manager_rank)
+  tx.guard_rule("each statement follows on from the one before, and is never edited", is_in_order)
+}
+
+fn guard_unbilled(state: State, reader: Reader, changed_from: Day, edit tx: Tx) {
+  tx.guard_rule(
+    "nothing changes on a day that has been billed",
+    changed_from >= state.first_open_day(reader),
+    message: "That would change a month whose statement has been issued.",
+  )
+}
+
 fn guard_customer(before: State, after: State, reader: Reader, edit tx: Tx) {
   account = after.customer(reader) else return tx.guard_rule("a customer is never removed", false)
   former = before.customer(reader)
   for name, sizes in account.sidings {
     old_sizes = former?.sidings.get(name) else Siding {}
     if calendar.first_difference(old_sizes.resizings, sizes.resizings, it => it.day) is some(day) {
+      guard_unbilled(after, reader, day, edit tx)
       guard_room(after, reader, account, name, day, edit tx)
     }
   }
@@ -90,6 +123,8 @@ fn guard_visit(before: State, after: State, reader: Reader, id: Str, edit tx: Tx
     "a customer can only order its own cars, as of today",
     tx.role >= clerk_rank or is_own_order,
   )
+
+  guard_unbilled(after, reader, changed_from, edit tx)
 
   stay = new else return
   tx.guard_rule(
@@ -127,6 +162,29 @@ pub fn State.customer(self, reader: Reader) -> Customer? {
 
 pub fn State.visit(self, reader: Reader, id: Str) -> Visit? {
   open(reader, try @visits.get((reader.owner, id)))
+}
+
+pub fn State.statement(self, reader: Reader, last: Day) -> Statement? {
+  open(reader, try @statements.get((reader.owner, last)))
+}
+
+fn State.last_billed_day(self, reader: Reader) -> Day? {
+  (try @statements.all().under(reader.owner).reversed().limit(1).keys().first()).1
+}
+
+// The first day that no issued statement covers.
+pub fn State.first_open_day(self, reader: Reader) -> Day {
+  if @last_billed_day(reader) is some(day) { return day + 1 }
+  (@customer(reader) else panic("the reader's customer exists")).opened
+}
+
+// What the last issued statement carried forward.
+pub fn State.unused_credit(self, reader: Reader) -> Cents {
+  last = @last_billed_day(reader) else return 0
+  @statements.read(
+    (reader.owner, last),
+    row => open(reader, row).balance.credit_carried_forward_cents,
+  ) else panic("that key was just found")
 }
 
 fn changed_keys<K: store.SavedKey, V: Copy + Owned + Equal, By: store.Indexes<K, V>>(

@@ -5,13 +5,16 @@ import ./customer { Terms }
 const today = 100
 const terms = Terms { free_days: 2, daily_rate_cents: 100 }
 
-// Returns whether the rules let a user make this edit. Ann works for acme, which has a waiting car.
+// Returns whether the rules let a user make this edit. Ann works for acme, which has a waiting car
+// and two statements.
 fn is_allowed(user_id: Str, rank: Int, make_edit: fn(edit State)) -> Bool {
   var before = State {}, account = Customer { name: "Acme", time_zone: "UTC", opened: 0, terms }
   account.sidings.get_or_insert("dock", Siding {}).resize(0, 1)
   before.customers.put("acme", Private("acme", account))
   before.employers.put("ann", "acme")
   put_car(edit before, _ => {})
+  put_statement(edit before, 0, 30)
+  put_statement(edit before, 31, 58)
 
   var after = copy before, tx = saved_state.fake_tx(user_id, Moment.epoch() + 24h * today, rank)
   make_edit(edit after)
@@ -46,4 +49,23 @@ test "a customer can only order its own cars, as of today" {
     stay.order(today, "dock")
     stay.deliver(today)
   }))
+}
+
+fn put_statement(edit state: State, first: Day, last: Day, brought_forward: Cents = 0) {
+  bill = Statement { first, last, entries: [], balance: balance.settle(0, brought_forward, 0) }
+  state.statements.put(("acme", last), Private("acme", bill))
+}
+
+test "only a manager can issue or withdraw a statement" {
+  expect is_allowed("boss", manager_rank, state => put_statement(edit state, 59, 89))
+  expect not is_allowed("cy", clerk_rank, state => put_statement(edit state, 59, 89))
+  expect is_allowed("boss", manager_rank, state => state.statements.remove(("acme", 58)))
+  expect not is_allowed("cy", clerk_rank, state => state.statements.remove(("acme", 58)))
+}
+
+test "each statement follows on from the one before, and is never edited" {
+  expect not is_allowed("boss", manager_rank, state => put_statement(edit state, each(58, 60), 89))
+  expect not is_allowed("boss", manager_rank, state => put_statement(edit state, 59, 89, 1))
+  expect not is_allowed("boss", manager_rank, state => put_statement(edit state, 31, 58, 1))
+  expect not is_allowed("boss", manager_rank, state => state.statements.remove(("acme", 30)))
 }

@@ -3,18 +3,23 @@ import error
 import format { Flat }
 import json { Json }
 import time { Date, YearMonth }
-import server/http { Request, SignedIn }
+import server/http { Created, Reply, Request, Response, SignedIn }
+import server/private_rows { Private }
 import server/verbs { Verbs }
-import ./access { Viewer }
+import ./access { Manager, Viewer }
 import ./balance { Balance }
 import ./bunching { Cause }
 import ./calendar { Day, date_of }
 import ./clock_routes { DayReply }
+import ./paging { Page, Wanted }
 import ./state { State, database }
 import ./statement { Entry, Statement }
 
 pub fn add_routes(edit router: http.Router<Text>) {
   router.read("GET /customers/:code/statements/:month", show_statement)
+  router.read("GET /customers/:code/statements", list_statements)
+  router.write("POST /customers/:code/statements/:month", issue)
+  router.write("DELETE /customers/:code/statements/:month", withdraw)
 }
 
 data CreditReply { date: Date, reason: Cause, days: Int, cents: Int, explanation: Text }
@@ -51,32 +56,46 @@ fn entry_reply(entry: Entry) -> EntryReply {
   }
 }
 
-data StatementReply is Json {
+data Summary is Json {
   customer: Text,
   month: YearMonth,
   through: Date,
+  issued: Bool,
   balance: Flat<Balance>,
-  cars: List<EntryReply>,
 }
 
-fn reply_for(code: Str, bill: Statement) -> StatementReply {
-  StatementReply {
+fn summary_of(code: Str, bill: Statement, issued: Bool) -> Summary {
+  Summary {
     customer: code,
     month: date_of(bill.first).year_month(),
     through: date_of(bill.last),
+    issued,
     balance: Flat(bill.balance),
+  }
+}
+
+data StatementReply is Json { summary: Flat<Summary>, cars: List<EntryReply> }
+
+fn reply_for(code: Str, bill: Statement, issued: Bool) -> StatementReply {
+  StatementReply {
+    summary: Flat(summary_of(code, bill, issued)),
     cars: bill.entries.map(entry_reply),
   }
 }
 
-// Works out a month's statement from the log as it stands, and no further than today.
+// Works out the statement for a month that hasn't been issued, and no further than today.
 fn draft(state: State, viewer: Viewer, month: YearMonth, today: Day) -> Statement {
-  since = viewer.customer(state).opened
+  since = viewer.first_open_day(state)
   last = min(month.last_day().day_number(), today)
   if last < max(since, month.first_day().day_number()) { fail error.not_found() }
 
   (_, stays) = viewer.visits_between(state, since, last)
-  statement.for_month(viewer.records_for(state, stays, last), since, 0, last)
+  statement.for_month(
+    viewer.records_for(state, stays, last),
+    since,
+    viewer.unused_credit(state),
+    last,
+  )
 }
 
 fn show_statement(
@@ -88,6 +107,68 @@ fn show_statement(
   now = Clock.now()
   database.read(request, state => {
     viewer = access.viewer_for(state, caller, code)
-    reply_for(code, draft(state, viewer, month, viewer.customer(state).today(now)))
+    if viewer.issued(state, month.last_day().day_number()) is some(bill) {
+      return reply_for(code, bill, issued: true)
+    }
+
+    reply_for(code, draft(state, viewer, month, viewer.customer(state).today(now)), issued: false)
+  })
+}
+
+// Lists those that have been issued, newest first.
+fn list_statements(
+  caller: SignedIn<Text>,
+  request: Request,
+  code: Str,
+  wanted: Wanted,
+) -> Page<Summary> {
+  database.read(request, state => {
+    viewer = access.viewer_for(state, caller, code)
+    rows = state.statements.all().under(code).reversed()
+    page = rows.page(
+      wanted.from,
+      wanted.limit,
+      (_, row) => summary_of(code, viewer.open(row), issued: true),
+    )
+    Page { items: page.items, next: page.next }
+  })
+}
+
+// Makes a month's statement final. From then on, nothing can be logged for its days.
+fn issue(manager: Manager, request: Request, code: Str, month: YearMonth) -> Response {
+  database.write(request, manager.caller, (state, tx) => {
+    viewer = access.viewer_for(state, manager.caller, code)
+    (last, today) = (month.last_day().day_number(), viewer.customer(state).today(tx.now))
+    if state.statements.has((code, last)) {
+      fail error.conflict("that statement has been issued", code: "already_issued")
+    }
+
+    if today <= last {
+      fail error.conflict("that month hasn't ended", code: "month_not_over")
+    }
+
+    if viewer.first_open_day(state) < month.first_day().day_number() {
+      fail error.conflict("issue the earlier months' statements first", code: "out_of_order")
+    }
+
+    bill = draft(state, viewer, month, today)
+    response = Created(summary_of(code, bill, issued: true)).respond()
+    state.statements.insert((code, last), Private(code, bill))
+    response
+  })
+}
+
+// Reopens the last month that was issued, so that its log can be corrected.
+fn withdraw(manager: Manager, request: Request, code: Str, month: YearMonth) -> Response {
+  database.write(request, manager.caller, (state, _) => {
+    viewer = access.viewer_for(state, manager.caller, code)
+    last = month.last_day().day_number()
+    if not state.statements.has((code, last)) { fail error.not_found() }
+    if viewer.first_open_day(state) != last + 1 {
+      fail error.conflict("withdraw the later months' statements first", code: "not_latest")
+    }
+
+    state.statements.remove((code, last))
+    http.empty(204)
   })
 }

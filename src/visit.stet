@@ -97,12 +97,13 @@ pub fn Visit.release(edit self, day: Day) {
 }
 
 // Records that the railroad hadn't taken the car away by the end of `day`, and so hadn't on any
-// day since its release.
-pub fn Visit.miss_pickup(edit self, day: Day) {
+// day since its release. Those before `first_open_day` have been billed, and aren't filled in.
+pub fn Visit.miss_pickup(edit self, day: Day, first_open_day: Day) {
   released =
     @released else fail error.conflict("the car hasn't been released", code: "not_released")
   check_in_order(released, day)
-  first = if @left_days.last() is some(latest) { latest + 1 } else { released }
+  unrecorded = if @left_days.last() is some(latest) { latest + 1 } else { released }
+  first = max(unrecorded, min(day, first_open_day))
   for left in first..day + 1 { @left_days.push(left) }
 }
 

@@ -17,7 +17,7 @@ pub fn car(
   if ordered is some(day) { stay.order(day, "dock") }
   if delivered is some(day) { stay.deliver(day) }
   if released is some(day) { stay.release(day) }
-  if left is some(day) { stay.miss_pickup(day) }
+  if left is some(day) { stay.miss_pickup(day, 0) }
   stay
 }
 
