@@ -1,0 +1,125 @@
+// A slow, plain model of the charges, written from SPEC.md and NOTES.md. It calls none of the
+// server's code, and knows the log only by what the server replies.
+import json { Json }
+import time { Date }
+
+data Order { date: Date, siding: Text }
+
+pub data Car is Json {
+  id: Text,
+  free_days: Int,
+  daily_rate_cents: Int,
+  shipped: Date,
+  arrived: Date,
+  orders: List<Order>,
+  delivered: Date?,
+  released: Date?,
+  missed_pickups: List<Date>,
+}
+
+data Resizing { from: Date, capacity: Int }
+pub data Siding is Json { name: Text, sizes: List<Resizing> }
+pub data Log { items: List<Car>, sidings: List<Siding> }
+
+// The parts of a statement that the model predicts.
+data DayLine { date: Date, status: Text, reason: Text, cents: Int }
+data Credit { date: Date, cents: Int }
+data Entry { id: Text, days: List<DayLine>, credits: List<Credit> }
+pub data Bill is Json { due_cents: Int, credit_carried_forward_cents: Int, cars: List<Entry> }
+
+fn has_happened(event: Date?, day: Date) -> Bool { event is some(date) and date <= day }
+
+fn Car.destination(self, day: Date) -> Text? {
+  @orders.filter(order => order.date <= day).max_by(order => order.date)?.siding
+}
+
+fn Siding.capacity(self, day: Date) -> Int {
+  @sizes.filter(size => size.from <= day).max_by(size => size.from)?.capacity else 0
+}
+
+// How many cars the customer held on a siding at the end of a day, and how many spots were empty.
+fn Log.held_and_empty(self, siding: Siding, day: Date) -> (Int, Int) {
+  placed =
+    @items.filter(car => has_happened(car.delivered, day) and car.destination(day) == siding.name)
+  held = placed.count(car => not has_happened(car.released, day))
+  (held, siding.capacity(day) - held - placed.count(car => car.missed_pickups.has(day)))
+}
+
+pub fn Log.is_overfilled(self, day: Date) -> Bool {
+  @sidings.any(siding => @held_and_empty(siding, day).1 < 0)
+}
+
+fn Log.reason(self, car: Car, day: Date) -> Text {
+  if day == car.arrived { return "arrived" }
+  if day == car.delivered { return "delivered" }
+  if has_happened(car.delivered, day) { return "held" }
+
+  wanted = car.destination(day)
+  choices = @sidings.filter(it => it.capacity(day) > 0 and (wanted is none or wanted == it.name))
+  has_room = choices.any(it => @held_and_empty(it, day).1 > 0)
+  is_full = choices.all(it => @held_and_empty(it, day).0 == it.capacity(day))
+  if choices.is_empty() { return "siding_closed" }
+  if not has_room and not is_full { return "missed_pickup" }
+  if wanted is none { return "not_ordered" }
+  if is_full { "siding_full" } else { "railroad_delay" }
+}
+
+fn Log.days(self, car: Car, last: Date) -> List<DayLine> {
+  var lines = List<DayLine>()
+  for date in car.arrived.through(last) {
+    reason = @reason(car, date)
+    status = if not ["held", "not_ordered", "siding_full"].has(reason) {
+      "excused"
+    } else if lines.count(line => line.status == "free") < car.free_days {
+      "free"
+    } else {
+      "charged"
+    }
+
+    lines.push(DayLine {
+      date,
+      status,
+      reason,
+      cents: if status == "charged" { car.daily_rate_cents } else { 0 },
+    })
+
+    if date == car.released { break }
+  }
+
+  lines
+}
+
+fn Log.credits(self, car: Car) -> List<Credit> {
+  earlier = @items.filter(other => other.shipped < car.shipped)
+  on_arrival =
+    Set.of(earlier.filter(other => other.arrived == car.arrived).map(other => other.shipped)).size
+  var credits: List<Credit> = [
+    Credit { date: car.arrived, cents: on_arrival * car.daily_rate_cents },
+  ]
+  if car.delivered is some(date) {
+    held_up = earlier.filter(other => {
+      other.delivered == date
+        and other.orders[other.orders.size - 1].date < car.orders[car.orders.size - 1].date
+        and @days(other, date).any(line => {
+          line.date.plus_days(1) == date and ["railroad_delay", "missed_pickup"].has(line.reason)
+        })
+    })
+
+    extra = Set.of(held_up.map(other => other.shipped)).size - on_arrival
+    credits.push(Credit { date, cents: extra * car.daily_rate_cents })
+  }
+
+  credits.filter(credit => credit.cents > 0)
+}
+
+pub fn Log.bill(self, first: Date, last: Date, brought_forward: Int) -> Bill {
+  var cars = List<Entry>(), owed = -brought_forward
+  for car in @items {
+    days = @days(car, last).filter(line => line.date >= first)
+    credits = @credits(car).filter(credit => first <= credit.date <= last)
+    owed += days.sum(line => line.cents) - credits.sum(credit => credit.cents)
+    if not days.is_empty() { cars.push(Entry { id: car.id, days, credits }) }
+  }
+
+  Bill { due_cents: max(owed, 0), credit_carried_forward_cents: max(-owed, 0), cars }
+}
