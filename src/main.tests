@@ -483,6 +483,47 @@ test "a busy yard's statements match a plain model, and no siding is ever overfi
   })
 }
 
+// This runs many times, each with another crash, power loss or disk fault.
+test "whatever fails, what was acknowledged is kept, and a retry bills nothing twice" {
+  set_time_limit(5m)
+  with_server(() => {
+    acme = set_up("acme")
+    car = bunch_up(acme)
+    calls = [
+      acme.boss.with_header("idempotency-key", "a")
+        .new_request("POST", "{acme.path}/statements/2027-01", ""),
+      acme.clerk.with_header("idempotency-key", "b")
+        .new_request("POST", "{car}/release", `{"date":"2027-02-06"}`),
+    ]
+
+    replies = simulate(() => tasks.map_index(2, i => calls[i].send()))
+    if replies[0].end is :status(201) {
+      expect acme.buyer.get("{acme.path}/statements").int_at("items.size") == 1
+    }
+
+    if replies[1].end is :status(200) {
+      expect acme.buyer.get(car).text_at("released") == "2027-02-06"
+    }
+
+    expect calls.map(call => call.send().status()) == [201, 200]
+    expect acme.buyer.get("{acme.path}/statements").int_at("items.size") == 1
+    expect acme.buyer.get("{acme.path}/statements/2027-02").int_at("due_cents") == 10_000
+  })
+}
+
+test "a late event that races with the issue of its month is either billed or refused" {
+  with_server(() => {
+    acme = set_up("acme")
+    january = "{acme.path}/statements/2027-01"
+    replies = simulate(only: [], () => tasks.map_index(2, i => {
+      if i == 0 { acme.boss.post(january, "") } else { acme.try_arrival("UP 1", "01-01", "01-20") }
+    }))
+
+    outcome = (replies[1].status(), acme.buyer.get(january).int_at("due_cents"))
+    expect replies[0].status() == 201 and outcome is (201, 90_000) | (409, 0)
+  })
+}
+
 // The next two tests find each route by themselves. If one can't make a request work, send that
 // route one here.
 fn set_up_customer(name: Str) -> access_test.Customer {
@@ -547,5 +588,9 @@ test "each route keeps customers apart" {
 
 test "no sequence of requests breaks a rule" (seed: request_search.Seed) {
   set_time_limit(5m)
-  request_search.run(with_server, seed, set_up_customer)
+  request_search.run(with_server, seed, name => {
+    // Only `people` send its requests, and it's the staff who can break most rules.
+    customer = set_up_customer(name)
+    access_test.Customer { people: customer.staff + customer.people }
+  })
 }
