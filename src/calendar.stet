@@ -13,6 +13,8 @@ pub type ZoneName = Text
 
 pub fn date_of(day: Day) -> Date { Date.from_day_number(day) }
 
+pub fn start_of_month(day: Day) -> Day { date_of(day).with_day(1).day_number() }
+
 pub fn end_of_month(day: Day) -> Day { date_of(day).year_month().last_day().day_number() }
 
 pub fn day_at(moment: Moment, zone_name: ZoneName) -> Day {

@@ -2,14 +2,14 @@
 // room that there was then.
 import ./calendar { Day }
 
-pub type Capacity = Int where 0 <= it <= 10_000
+pub type Capacity = Int where 0 <= it <= 1_000
 
 pub data Resizing { day: Day, capacity: Capacity }
 
 pub data Siding { resizings: List<Resizing> = [] }  // oldest first
 
 // A siding has no room before it's built.
-pub fn Siding.capacity_on(self, day: Int) -> Capacity {
+pub fn Siding.capacity_on(self, day: Day) -> Capacity {
   latest = @resizings.last_where(resizing => resizing.day <= day) else return 0
   latest.capacity
 }

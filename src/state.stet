@@ -133,6 +133,12 @@ fn guard_visit(before: State, after: State, reader: Reader, id: Str, edit tx: Tx
     message: "That car is already logged for some of those days.",
   )
 
+  tx.guard_rule(
+    "a statement has at most 10,000 cars",
+    former is not none or after.stays_since_month_of(stay.arrived, reader.owner) <= 10_000,
+    message: "The customer already has 10,000 cars in that month or later.",
+  )
+
   if stay.siding() is some(name) {
     guard_room(after, reader, account, name, changed_from, edit tx)
   }
@@ -205,4 +211,9 @@ fn State.stays_overlapping(self, stay: Visit) -> Int {
   begun = @visits.all_by(it => it.car_arrived).under(stay.car).through((stay.car, stay.last_day()))
   ended = @visits.all_by(it => it.car_last_day).under(stay.car).before((stay.car, stay.arrived))
   begun.count() - ended.count()
+}
+
+fn State.stays_since_month_of(self, day: Day, code: Str) -> Int {
+  first = calendar.start_of_month(day)
+  @visits.all_by(it => it.customer_last_day).under(code).from((code, first)).count()
 }

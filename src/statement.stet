@@ -30,6 +30,13 @@ pub data Statement { first: Day, last: Day, entries: List<Entry>, balance: Balan
 pub data Records { ids: List<Text>, visits: List<Visit>, yard: Yard } where ids.size == visits.size
 
 pub fn Statement.new(records: Records, first: Day, last: Day, brought_forward: Cents) -> Statement {
+  claim result.entries.size == records.visits.count(stay => stay.is_on_clock_between(first, last))
+  claim result.balance.charges_cents == result.entries.sum(entry => {
+    entry.lines.count(line => line.status is :charged) * entry.daily_rate_cents
+  })
+
+  claim 0 <= result.balance.due_cents <= result.balance.charges_cents
+
   bunches = Bunches(records.visits, records.yard, first, last)
   var entries = List<Entry>()
   for at, stay in records.visits {

@@ -16,10 +16,14 @@ import ./state { State, database }
 import ./statement { Entry, Statement }
 
 pub fn add_routes(edit router: http.Router<Text>) {
-  router.read("GET /customers/:code/statements/:month", show_statement)
   router.read("GET /customers/:code/statements", list_statements)
-  router.write("POST /customers/:code/statements/:month", issue)
   router.write("DELETE /customers/:code/statements/:month", withdraw)
+
+  // The largest statement has 310,000 days, and is about 50 MB of JSON.
+  router.with(http.Options { cpu: 5s, memory: 1 << 30 }, group => {
+    group.read("GET /customers/:code/statements/:month", show_statement)
+    group.write("POST /customers/:code/statements/:month", issue)
+  })
 }
 
 data CreditReply { date: Date, reason: Cause, days: Int, cents: Int, explanation: Text }
@@ -103,15 +107,16 @@ fn show_statement(
   request: Request,
   code: Str,
   month: YearMonth,
-) -> StatementReply {
+) -> Response {
   now = Clock.now()
   database.read(request, state => {
     viewer = access.viewer_for(state, caller, code)
     if viewer.issued(state, month.last_day().day_number()) is some(bill) {
-      return reply_for(code, bill, issued: true)
+      return http.json_of(200, reply_for(code, bill, issued: true))
     }
 
-    reply_for(code, draft(state, viewer, month, viewer.customer(state).today(now)), issued: false)
+    bill = draft(state, viewer, month, viewer.customer(state).today(now))
+    http.json_of(200, reply_for(code, bill, issued: false))
   })
 }
 

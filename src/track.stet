@@ -6,10 +6,31 @@ import ./visit { Visit }
 // The lists have the days of all of its cars, and are sorted.
 pub type Track { siding: Siding, deliveries: List<Day>, releases: List<Day>, left_days: List<Day> }
 
+spec fn is_held(stay: Visit, name: Str, day: Int) -> Bool {
+  stay.was_delivered_to(name)
+    and stay.delivered is some(delivered)
+    and delivered <= day
+    and not (stay.released is some(released) and released <= day)
+}
+
+// Cars that had been delivered and not yet released took all of the siding's room.
+pub spec fn is_full(name: Str, siding: Siding, visits: [Visit], day: Day) -> Bool {
+  0 < siding.capacity_on(day) <= visits.count(stay => is_held(stay, name, day))
+}
+
 // It's right for any day on which `visits` has all of the cars that were there.
 pub fn Track.new(name: Str, siding: Siding, visits: [Visit]) -> Track {
+  claim every day: Day {
+    (result.room_on(day) is :full) == is_full(name, siding, visits, day)
+  }
+
   var track = Track { siding, deliveries: [], releases: [], left_days: [] }
-  for stay in visits {
+  for at, stay in visits {
+    invariant every day: Day {
+      track.deliveries.count(it => it <= day) - track.releases.count(it => it <= day)
+        == visits[..at].count(other => is_held(other, name, day))
+    }
+
     if not stay.was_delivered_to(name) { continue }
     if stay.delivered is some(day) { track.deliveries.push(day) }
     if stay.released is some(day) { track.releases.push(day) }
@@ -22,7 +43,11 @@ pub fn Track.new(name: Str, siding: Siding, visits: [Visit]) -> Track {
   track
 }
 
-fn count_through(days: [Day], last: Int) -> Int { days.partition_point(day => day <= last) }
+fn count_through(days: [Day], last: Int) -> Int {
+  claim if days.is_sorted() { result == days.count(day => day <= last) }
+
+  days.partition_point(day => day <= last)
+}
 
 // The cars that the customer hadn't released.
 fn Track.held_on(self, day: Int) -> Int {
@@ -38,7 +63,7 @@ fn Track.standing_on(self, day: Int) -> Int {
 // the customer holds. A `blocked` one would have room if the railroad had made its pickups.
 pub type Room = open | blocked | full | closed
 
-pub fn Track.room_on(self, day: Int) -> Room {
+pub fn Track.room_on(self, day: Day) -> Room {
   capacity = @siding.capacity_on(day)
   if capacity == 0 { return :closed }
   if @held_on(day) >= capacity { return :full }

@@ -8,6 +8,12 @@ pub type Yard { tracks: Map<Text, Track>, first: Day, best_rooms: List<Room> }
 
 // `visits` has to have every car that was there on any of the days from `first` through `last`.
 pub fn Yard.new(sidings: Map<Text, Siding>, visits: [Visit], first: Day, last: Day) -> Yard {
+  claim every name, sizes in sidings {
+    every day: Day {
+      (result.room_on(name, day) is :full) == track.is_full(name, sizes, visits, day)
+    }
+  }
+
   var tracks = Map<Text, Track>(), best_rooms = List<Room>()
   for name, sizes in sidings { tracks[name] = Track(name, sizes, visits) }
   for day in first..last + 1 {
