@@ -28,3 +28,25 @@ SPEC.md is a brief, so these were decided here. Each of them moves money.
 5. A siding never holds more cars than it has room for.
 6. A statement that has been issued doesn't change, unless a manager withdraws it.
 7. No other customer can see or order my cars, and no customer can rewrite the yard's log.
+
+## Other rules
+
+- One server is one railroad. All amounts are whole cents of one currency.
+- A car keeps the free days and the rate that its customer had when its arrival was logged.
+- Weekends and holidays count like any other day.
+- Nothing can be logged for a future day, or for one before the customer's account opened.
+- A car is delivered only to the siding of its latest order. For an order by phone, a clerk logs one.
+- A car can be ordered onto a full siding but not a closed one, and redirected until it's delivered.
+  Ordering it again onto the same siding changes nothing.
+- A released car is taken to be gone by the end of that day. A missed pickup says that it was still
+  there at the end of each day from its release through that date, apart from days already billed.
+- A car can't arrive again, for any customer, until the day after it left.
+- A car's number is 2 to 4 letters and up to 6 digits. Case, the space and leading zeros are ignored.
+- A car that's bunched both on arrival and on delivery gets the larger credit, and not the sum. Cars
+  that the customer ordered on the same day earn nothing for being delivered together.
+- Setting a siding's capacity from some date replaces any that was set for a later date.
+- Today's line, and so the free time left, can change until midnight.
+- Statements are issued in order, and only once their month is over.
+- A manager chooses a new user's first password, and can't remove their own account.
+- A customer may have 200 sidings of up to 1,000 cars, 365 free days and a rate of 1,000,000 cents.
+  An arrival is refused if the customer already has 10,000 cars in its month or later.

@@ -1,4 +1,114 @@
 # Railcar Waiting Charges
 
 An HTTP service that works out demurrage: what a railroad's customers owe for keeping its freight
-cars past their free time.
+cars past their free time. Clerks log what happens to each car, and customers order cars onto their
+sidings. The service decides whose doing each day was, and returns the free time that's left and
+monthly statements. [NOTES.md](NOTES.md) has the rules, and the questions that the spec left open.
+
+## Running it
+
+    stet build
+    MANAGER_NAME=boss MANAGER_PASSWORD='a long password' tmp/main
+
+It listens on `HOST` and `PORT` (127.0.0.1:8080), and keeps its data in the folder `DATA` (data/).
+The two variables above add the first manager. In another shell:
+
+```sh
+field() { sed "s/.*\"$1\":\"\([^\"]*\)\".*/\1/"; }
+token=$(curl -s 127.0.0.1:8080/login --json '{"name":"boss","password":"a long password"}' | field token)
+api() { route=$1; shift; curl -s -w '\n' -H "Authorization: Bearer $token" "127.0.0.1:8080$route" "$@"; }
+
+api /customers --json '{"code":"acme","name":"Acme Mills","time_zone":"America/Chicago",
+  "opened":"2026-12-01","free_days":2,"daily_rate_cents":7500}'
+api /customers/acme/sidings/dock -X PUT --json '{"capacity":2,"date":"2026-12-01"}'
+
+id=$(api /customers/acme/cars --json '{"car":"UTLX 42","shipped":"2026-11-27","date":"2026-12-01"}' | field id)
+api /customers/acme/cars/$id/orders --json '{"siding":"dock","date":"2026-12-03"}'
+api /customers/acme/cars/$id/delivery --json '{"date":"2026-12-05"}'
+api /customers/acme/cars/$id/release --json '{"date":"2026-12-08"}'
+api /customers/acme/statements/2026-12
+```
+
+The statement has `"due_cents":15000`. The 2nd and the 6th were free, the railroad's delay excused
+the 3rd and 4th, and the 7th and 8th are each explained like this:
+
+    {"date":"2026-12-07","status":"charged","reason":"held","cents":7500,
+     "explanation":"The customer held the car on its siding."}
+
+## How days are counted
+
+Every calendar day from a car's arrival through its release gets one reason. A waiting car's day is
+judged by how things stood at its end, in the customer's time zone. The customer's days are `free`
+until the car's free days run out, and then `charged`. The others are `excused`.
+
+| Reason | Whose | When |
+|-|-|-|
+| `arrived`, `delivered` | railroad | The day of either |
+| `not_ordered` | customer | The car waited without an order |
+| `siding_full` | customer | It waited outside a siding that was full of unreleased cars |
+| `railroad_delay` | railroad | It was ordered and there was room, but it wasn't delivered |
+| `missed_pickup` | railroad | Released cars that weren't picked up took the room |
+| `siding_closed` | railroad | There was no open siding for it |
+| `held` | customer | It was on the siding, through the day of its release |
+
+When cars shipped on different days arrive together, or the railroad holds them up and then delivers
+them together, each earns a day's credit for every earlier shipping day in the bunch. Credit comes
+off the statement down to zero, and the rest is carried forward.
+
+## Routes
+
+Bodies are JSON, and a `?` marks an optional field. A `date` is today if it's left out. A manager may
+do all that a clerk may, and a clerk all that a customer's user may, for every customer. `C` stands
+for `/customers/:code`, and `CAR` for `C/cars/:id`.
+
+| Route | Who | Body, or what it does |
+|-|-|-|
+| `POST /login` | anyone | `name`, `password`. Returns a bearer `token` |
+| `POST /logout`, `PUT /password` | any user | The second takes `old_password`, `new_password` |
+| `POST /users` | manager | `name`, `password`, `role` (`customer`, `clerk` or `manager`), `customer?` |
+| `GET /users`, `DELETE /users/:id` | manager | |
+| `POST /customers` | manager | `code`, `name`, `time_zone`, `opened?`, `free_days`, `daily_rate_cents` |
+| `GET /customers` | clerk | |
+| `GET C` | customer | Its terms and sidings |
+| `PUT C/terms` | manager | `free_days`, `daily_rate_cents` |
+| `PUT C/sidings/:name` | manager | `capacity`, `date?`. A capacity of 0 closes it |
+| `POST C/cars` | clerk | An arrival: `car`, `shipped`, `date?` |
+| `POST CAR/orders` | customer | `siding`, `date?`. Only staff may give an earlier date |
+| `POST CAR/delivery` | clerk | `date?`, and `released?` to log the release with it |
+| `POST CAR/release`, `POST CAR/missed-pickups` | clerk | `date?` |
+| `DELETE CAR/delivery`, `CAR/release`, `CAR/orders/:date`, `CAR/missed-pickups/:date` | clerk | Takes back a mistake, latest first |
+| `DELETE CAR` | clerk | Removes the whole stay |
+| `GET CAR` | customer | Its log, its `days`, `free_days_left` after today, and `release_by` to avoid a charge |
+| `GET C/cars` | customer | The same for each unreleased car (or `?all=true`), with only today in `days` |
+| `GET C/statements/:month` | customer | As in `2026-12`. It's a draft, through today, until it's `issued` |
+| `POST C/statements/:month` | manager | Issues it, which closes the month to changes |
+| `DELETE C/statements/:month` | manager | Withdraws the last one issued, so that it can be corrected |
+| `GET C/statements` | customer | The totals of those issued |
+
+A list returns `items` and `next`, and takes `?limit=` (up to 200) and `?from=` with the last `next`.
+An error is `{"error": code, "message": text}`. A write that repeats an `Idempotency-Key` header gets
+the first reply, and isn't done again.
+
+## What's proved, and what isn't
+
+Proved, for every input:
+
+- A waiting car's day is the customer's only if the car hadn't been ordered, or its siding was full.
+  A siding counts as full exactly when delivered, unreleased cars take all of its room.
+- In a car's account of any span of days, each day from arrival through release appears exactly once.
+  It's excused exactly when it isn't the customer's, and charged exactly when it's theirs and their
+  earlier days have used up the free time. The free days left are those that haven't been used.
+- A statement's charges are its charged days times their cars' rates, and what's due is never below
+  zero or above the charges. Settling a month uses all the credit that it can, and keeps the rest.
+- A car's events are always in order of date.
+- A route can look inside a customer's rows only for staff and that customer's users. This trusts
+  sign-in.
+
+Checked on every write: a siding's capacity, that a car is in one place at a time, that nothing
+changes in a billed month, that statements follow on from each other, and which role changes what.
+
+Only tested: finding the cars, rates and capacities that go into those calculations, that a waiting
+car is charged whenever it should be, what a missed pickup excuses, the size of bunching credits,
+carrying credit through draft months, time zones and the JSON. The tests compare random months of
+requests with a plain model, simulate crashes and races, and run the largest month through the built
+server.
