@@ -37,7 +37,8 @@ SPEC.md is a brief, so these were decided here. Each of them moves money.
 - Nothing can be logged for a future day, or for one before the customer's account opened.
 - A car is delivered only to the siding of its latest order. For an order by phone, a clerk logs one.
 - A car can be ordered onto a full siding but not a closed one, and redirected until it's delivered.
-  Ordering it again onto the same siding changes nothing.
+  Ordering it again onto the same siding changes nothing, and nor does sending it elsewhere and back
+  on one day.
 - A released car is taken to be gone by the end of that day. A missed pickup says that it was still
   there at the end of each day from its release through that date, apart from days already billed.
 - A car can't arrive again, for any customer, until the day after it left.

@@ -34,3 +34,11 @@ test "a car that's bunched twice gets the larger credit, and not both" {
   expect credits(twice + [car(4, 4, 8, shipped: 1)])[1]
     == "1 bunched_arrival on 5, 1 bunched_delivery on 8"
 }
+
+test "redirecting a car and sending it back on the same day earns nothing" {
+  var toggled = car(5, 6, shipped: 2)
+  toggled.order(7, "shed")
+  toggled.order(7, "dock")
+  toggled.deliver(8)
+  expect credits([car(4, 6, 8, shipped: 1), toggled]) == ["", ""]
+}

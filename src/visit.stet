@@ -61,19 +61,30 @@ pub fn Visit.order_and_delivery(self) -> (Day, Day)? { ((try @orders.last()).day
 
 pub fn Visit.was_delivered_to(self, name: Str) -> Bool { @siding() == name }
 
+// The siding that the car was ordered onto, as of the end of `day`.
+pub spec fn Visit.destination_on(self, day: Int) -> Text? {
+  @orders.last_where(order => order.day <= day)?.siding
+}
+
 // Orders the car onto a siding, or redirects it to another.
 pub fn Visit.order(edit self, day: Day, siding: Str) {
+  claim if succeeds { @destination_on(day) == siding }
+
+  // A car that ends the day bound for the same siding as the day before has no new order.
+  claim if succeeds and (old self).destination_on(day - 1) == siding {
+    every order in @orders { order.day < day }
+  }
+
   @check_waiting()
   check_in_order(@arrived, day)
   if @orders.last() is some(latest) {
     check_in_order(latest.day, day)
-    if latest.siding == siding { return }
 
     // A day is judged by how it ended, so only its last order matters.
     if latest.day == day { _ = @orders.pop() }
   }
 
-  @orders.push(Order { day, siding })
+  if @orders.last()?.siding != siding { @orders.push(Order { day, siding }) }
 }
 
 // Puts the car on the siding that it was last ordered onto.
