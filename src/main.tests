@@ -404,6 +404,12 @@ test "a month that has been billed can't be changed until its statement is withd
     expect acme.try_log(car, "missed-pickups", "01-31").status() == 409
     expect acme.try_log(car, "missed-pickups", "02-02").json_at("missed_pickups")
       == `["2027-02-01","2027-02-02"]`
+
+    // The billed day can be added once the month is open again, and no sooner.
+    expect acme.try_log(car, "missed-pickups", "01-31").status() == 409
+    expect acme.boss.delete(january).status() == 204
+    expect acme.try_log(car, "missed-pickups", "01-31").json_at("missed_pickups")
+      == `["2027-01-31","2027-02-01","2027-02-02"]`
   })
 }
 

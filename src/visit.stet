@@ -110,12 +110,23 @@ pub fn Visit.release(edit self, day: Day) {
 // Records that the railroad hadn't taken the car away by the end of `day`, and so hadn't on any
 // day since its release. Those before `first_open_day` have been billed, and aren't filled in.
 pub fn Visit.miss_pickup(edit self, day: Day, first_open_day: Day) {
+  claim if succeeds {
+    every other: Day {
+      is_filled_in = @released is some(released) and max(released, first_open_day) <= other <= day
+      @left_days.has(other) == (other == day or is_filled_in or (old @left_days).has(other))
+    }
+  }
+
   released =
     @released else fail error.conflict("the car hasn't been released", code: "not_released")
   check_in_order(released, day)
-  unrecorded = if @left_days.last() is some(latest) { latest + 1 } else { released }
-  first = max(unrecorded, min(day, first_open_day))
-  for left in first..day + 1 { @left_days.push(left) }
+
+  // Later days may be there already, if they were logged while these were billed.
+  first = max(released, min(day, first_open_day))
+  missed = List.filled_by(day + 1 - first, offset => Day(first + offset))
+  prove every other in first..day + 1 { missed[other - first] == other }
+  @left_days =
+    @left_days.filter(left => left < first) + missed + @left_days.filter(left => left > day)
 }
 
 // A mistake is taken back from the latest event to the earliest. Each of these fails with 404 if
