@@ -1,13 +1,11 @@
 // These tests run the real server on a simulated network, disk and clock. Each starts on
 // 2027-03-01, at 03:00 in Chicago.
 import json
-import random
 import tasks
-import time { Date, YearMonth }
 import server/access_test
 import server/request_search
 import server/scenarios { Reply, anonymous, as_user, kill, start, wait }
-import ./model
+import ./busy_yard
 import ./scenes { Cast, log_in, new_customer, refusal, set_up }
 
 with scenarios
@@ -413,80 +411,10 @@ test "a month that has been billed can't be changed until its statement is withd
   })
 }
 
-// Sends a month of random requests, from January 20 on. Some are logged late, some are taken back,
-// and many are refused. January is issued partway through.
-fn run_busy_yard(acme: Cast, seed: u64) {
-  var rng = random.new(seed), cars = List<Text>()
-  for step in 0..360 {
-    lateness = if rng.below(8) == 0 { rng.below(6) } else { 0 }
-    day = Date.from_day_number(
-      Date { year: 2027, month: 1, day: 20 }.day_number() + step / 12 - lateness
-    )
-    dated = json.object().put("date", "{day}")
-    siding = if rng.below(4) == 0 { "shed" } else { "dock" }
-    car = rng.choice(cars.last_items(6)) else "{acme.path}/cars/none"
-    reply = match rng.below(40) {
-      0..=4 => {
-        shipped = "2027-01-0{1 + rng.below(5)}"
-        arrival = acme.clerk.post(
-          "{acme.path}/cars",
-          dated.put("car", "UP {step}").put("shipped", shipped).finish(),
-        )
-        if arrival.status() == 201 { cars.push("{acme.path}/cars/{arrival.text_at("id")}") }
-        arrival
-      }
-      5..=15 => acme.clerk.post("{car}/orders", dated.put("siding", siding).finish())
-      16..=23 => acme.clerk.post("{car}/delivery", dated.finish())
-      24..=32 => acme.clerk.post("{rng.choice(cars) else car}/release", dated.finish())
-      33..=35 => acme.clerk.post("{rng.choice(cars) else car}/missed-pickups", dated.finish())
-      36 => acme.clerk.delete("{car}/delivery")
-      37 => acme.clerk.delete("{rng.choice(cars) else car}/release")
-      38 => acme.boss.put(
-        "{acme.path}/sidings/{siding}",
-        dated.put("capacity", rng.below(6)).finish(),
-      )
-      else => {
-        terms =
-          json.object().put("free_days", rng.below(4)).put("daily_rate_cents", 1 + rng.below(99))
-        acme.boss.put("{acme.path}/terms", terms.finish())
-      }
-    }
-
-    expect [200, 201, 404, 409].has(reply.status())
-    if step == 160 {
-      expect acme.boss.post("{acme.path}/statements/2027-01", "").status() == 201
-    }
-  }
-}
-
-test "a busy yard's statements match a plain model, and no siding is ever overfilled" {
+test "a busy yard's log, refusals and statements match a plain model" {
   set_time_limit(5m)
   seed = each(0..24)
-  with_server(() => {
-    acme = set_up("acme")
-    _ = acme.boss.put(
-      "{acme.path}/sidings/dock",
-      json.object().put("capacity", 1 + seed % 6).put("date", "2027-01-01").finish(),
-    )
-    run_busy_yard(acme, u64(seed))
-    log = model.Log {
-      items: json.decode<List<model.Car>>(
-        acme.buyer.get("{acme.path}/cars?all=true&limit=200").json_at("items")
-      ),
-      sidings: json.decode<List<model.Siding>>(acme.buyer.get(acme.path).json_at("sidings")),
-    }
-
-    // The model sees only the final log, so this also shows that January's days stayed as they
-    // were.
-    var credit = 0
-    for month in [1, 2].map(number => YearMonth { year: 2027, month: number }) {
-      expected = log.bill(month.first_day(), month.last_day(), credit)
-      expect json.decode<model.Bill>(acme.buyer.get("{acme.path}/statements/{month}").body)
-        == expected
-      expect not month.first_day().through(month.last_day()).any(day => log.is_overfilled(day))
-      credit = expected.credit_carried_forward_cents
-    }
-  })
+  with_server(() => busy_yard.run(set_up("acme"), u64(seed)))
 }
 
 // This runs many times, each with another crash, power loss or disk fault.

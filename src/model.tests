@@ -1,12 +1,13 @@
 // A slow, plain model of the charges, written from SPEC.md and NOTES.md. It calls none of the
-// server's code, and knows the log only by what the server replies.
+// server's code. Its types have the shapes of the server's replies.
 import json { Json }
 import time { Date }
 
-data Order { date: Date, siding: Text }
+pub data Order { date: Date, siding: Text }
 
 pub data Car is Json {
   id: Text,
+  car: Text,
   free_days: Int,
   daily_rate_cents: Int,
   shipped: Date,
@@ -17,7 +18,7 @@ pub data Car is Json {
   missed_pickups: List<Date>,
 }
 
-data Resizing { from: Date, capacity: Int }
+pub data Resizing { from: Date, capacity: Int }
 pub data Siding is Json { name: Text, sizes: List<Resizing> }
 pub data Log { items: List<Car>, sidings: List<Siding> }
 
@@ -25,24 +26,38 @@ pub data Log { items: List<Car>, sidings: List<Siding> }
 data DayLine { date: Date, status: Text, reason: Text, cents: Int }
 data Credit { date: Date, cents: Int }
 data Entry { id: Text, days: List<DayLine>, credits: List<Credit> }
-pub data Bill is Json { due_cents: Int, credit_carried_forward_cents: Int, cars: List<Entry> }
+
+pub data Bill is Json {
+  through: Date,
+  charges_cents: Int,
+  credit_brought_forward_cents: Int,
+  credit_earned_cents: Int,
+  credit_used_cents: Int,
+  credit_carried_forward_cents: Int,
+  due_cents: Int,
+  cars: List<Entry>,
+}
 
 fn has_happened(event: Date?, day: Date) -> Bool { event is some(date) and date <= day }
 
-fn Car.destination(self, day: Date) -> Text? {
+pub fn Car.destination(self, day: Date) -> Text? {
   @orders.filter(order => order.date <= day).max_by(order => order.date)?.siding
 }
 
-fn Siding.capacity(self, day: Date) -> Int {
+pub fn Siding.capacity(self, day: Date) -> Int {
   @sizes.filter(size => size.from <= day).max_by(size => size.from)?.capacity else 0
 }
 
 // How many cars the customer held on a siding at the end of a day, and how many spots were empty.
 fn Log.held_and_empty(self, siding: Siding, day: Date) -> (Int, Int) {
-  placed =
-    @items.filter(car => has_happened(car.delivered, day) and car.destination(day) == siding.name)
-  held = placed.count(car => not has_happened(car.released, day))
-  (held, siding.capacity(day) - held - placed.count(car => car.missed_pickups.has(day)))
+  var held = 0, left_behind = 0
+  for car in @items {
+    is_held = has_happened(car.delivered, day) and not has_happened(car.released, day)
+    if is_held and car.destination(day) == siding.name { held += 1 }
+    if car.missed_pickups.has(day) and car.destination(day) == siding.name { left_behind += 1 }
+  }
+
+  (held, siding.capacity(day) - held - left_behind)
 }
 
 pub fn Log.is_overfilled(self, day: Date) -> Bool {
@@ -113,13 +128,24 @@ fn Log.credits(self, car: Car) -> List<Credit> {
 }
 
 pub fn Log.bill(self, first: Date, last: Date, brought_forward: Int) -> Bill {
-  var cars = List<Entry>(), owed = -brought_forward
+  var cars = List<Entry>(), charges = 0, earned = 0
   for car in @items {
     days = @days(car, last).filter(line => line.date >= first)
     credits = @credits(car).filter(credit => first <= credit.date <= last)
-    owed += days.sum(line => line.cents) - credits.sum(credit => credit.cents)
+    charges += days.sum(line => line.cents)
+    earned += credits.sum(credit => credit.cents)
     if not days.is_empty() { cars.push(Entry { id: car.id, days, credits }) }
   }
 
-  Bill { due_cents: max(owed, 0), credit_carried_forward_cents: max(-owed, 0), cars }
+  owed = charges - earned - brought_forward
+  Bill {
+    through: last,
+    charges_cents: charges,
+    credit_brought_forward_cents: brought_forward,
+    credit_earned_cents: earned,
+    credit_used_cents: charges - max(owed, 0),
+    credit_carried_forward_cents: max(-owed, 0),
+    due_cents: max(owed, 0),
+    cars,
+  }
 }

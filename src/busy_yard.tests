@@ -1,0 +1,163 @@
+// Sends weeks of random requests to the server and to a plain model, and compares the two.
+import json
+import random { Rng }
+import time { Date, YearMonth }
+import server/scenarios { Reply, wait }
+import ./model { Bill, Car, Log, Siding }
+import ./model_log { Books, Edit, Step, opened, shifted }
+import ./scenes { Cast }
+
+// Mostly picks a car that the edit makes sense for, and otherwise any.
+fn pick_edit(edit rng: Rng, books: Books, what: Edit, siding: Str, date: Date) -> Step {
+  steps = books.log.items.map(
+    car => (
+      car,
+      match what {
+        :undo_order => rng.choice(car.orders)?.date else date
+        :undo_missed_pickup => rng.choice(car.missed_pickups) else date
+        else => date
+      },
+    )
+  )
+
+  sensible =
+    steps.filter(((car, day)) => model_log.edited(car, what, siding, day, opened) is not none)
+  choices = if rng.below(4) == 0 { steps[..] } else { sensible.last_items(6) }
+  (car, day) = rng.choice(choices) else return :change("none", what, siding, date)
+  :change(car.id, what, siding, day)
+}
+
+// Something to send on `day`, which may be about an earlier one.
+fn pick_step(edit rng: Rng, books: Books, day: Date, free_days: Int) -> Step {
+  date = shifted(day, if rng.below(6) == 0 { -rng.below(8) } else { 0 })
+  siding = if rng.below(4) == 0 { "shed" } else { "dock" }
+  month = shifted(day, -day.day).year_month()
+  what: Edit = match rng.below(56) {
+    0..=7 => return :arrive("UP {rng.below(200)}", shifted(opened, rng.below(5)), date)
+    8..=17 => :order
+    18..=25 => :deliver
+    26..=32 => :release
+    33..=37 => :miss_pickup
+    38..=45 => Edit.all[4 + rng.below(4)]
+    46 => return :remove(rng.choice(books.log.items.last_items(12))?.id else "none")
+    47..=48 => return :resize(siding, rng.below(6), date)
+    49 => return :set_terms(free_days + rng.below(4), 1 + rng.below(99))
+    50..=52 => return :issue(min(month, books.first_open.year_month()))
+    else => return :withdraw(if rng.below(3) == 0 { opened.year_month() } else { month })
+  }
+
+  pick_edit(edit rng, books, what, siding, date)
+}
+
+fn dated(date: Date) -> json.Writer { json.object().put("date", "{date}") }
+
+fn send(acme: Cast, step: Step) -> Reply {
+  match step {
+    :arrive(car, shipped, date) => acme.clerk.post(
+      "{acme.path}/cars",
+      dated(date).put("car", car).put("shipped", "{shipped}").finish(),
+    )
+    :change(id, what, siding, date) => {
+      car = "{acme.path}/cars/{id}"
+      match what {
+        :order => acme.clerk.post("{car}/orders", dated(date).put("siding", siding).finish())
+        :deliver => acme.clerk.post("{car}/delivery", dated(date).finish())
+        :release => acme.clerk.post("{car}/release", dated(date).finish())
+        :miss_pickup => acme.clerk.post("{car}/missed-pickups", dated(date).finish())
+        :undo_order => acme.clerk.delete("{car}/orders/{date}")
+        :undo_delivery => acme.clerk.delete("{car}/delivery")
+        :undo_release => acme.clerk.delete("{car}/release")
+        :undo_missed_pickup => acme.clerk.delete("{car}/missed-pickups/{date}")
+      }
+    }
+    :remove(id) => acme.clerk.delete("{acme.path}/cars/{id}")
+    :resize(siding, capacity, date) =>
+      acme.boss.put("{acme.path}/sidings/{siding}", dated(date).put("capacity", capacity).finish())
+    :set_terms(free_days, rate) => acme.boss.put(
+      "{acme.path}/terms",
+      json.object().put("free_days", free_days).put("daily_rate_cents", rate).finish(),
+    )
+    :issue(month) => acme.boss.post("{acme.path}/statements/{month}", "")
+    :withdraw(month) => acme.boss.delete("{acme.path}/statements/{month}")
+  }
+}
+
+// Returns whether the step was accepted, which it has to be exactly if the model accepts it.
+fn take_step(acme: Cast, edit books: Books, step: Step, today: Date) -> Bool {
+  reply = send(acme, step)
+  books = books.after(step, today) else {
+    expect [404, 409].has(reply.status())
+    return false
+  }
+
+  expect [200, 201, 204].has(reply.status())
+  if step is :arrive(..) {
+    books.log.items[books.log.items.size - 1].id = reply.text_at("id")
+  }
+
+  if step is :change(id, ..) { expect books.log.items.has(json.decode<Car>(reply.body)) }
+  true
+}
+
+// The model works out every month afresh, so this also shows that billed days stayed as they were.
+fn check_statements(acme: Cast, books: Books, last: Date) {
+  var credit = 0
+  for month in opened.year_month().through(last.year_month()) {
+    expected = books.log.bill(month.first_day(), min(month.last_day(), last), credit)
+    reply = acme.buyer.get("{acme.path}/statements/{month}")
+    expect json.decode<Bill>(reply.body) == expected
+    expect reply.json_at("issued") == "{month.first_day() < books.first_open}"
+    credit = expected.credit_carried_forward_cents
+  }
+}
+
+fn check_log(acme: Cast, books: Books) {
+  cars = acme.buyer.get("{acme.path}/cars?all=true&limit=200").json_at("items")
+  sidings = acme.buyer.get(acme.path).json_at("sidings")
+  expect books.log
+    == Log { items: json.decode<List<Car>>(cars), sidings: json.decode<List<Siding>>(sidings) }
+}
+
+fn kind_of(step: Step) -> Str {
+  match step {
+    :arrive(..) => "arrive"
+    :change(_, what, ..) => what.name
+    :remove(_) => "remove"
+    :resize(..) => "resize"
+    :set_terms(..) => "set_terms"
+    :issue(_) => "issue"
+    :withdraw(_) => "withdraw"
+  }
+}
+
+// Goes from January 20 through March 8. Some events are logged late, some are taken back, and many
+// are refused. The scene starts on March 1, and from then on its clock keeps pace with the log.
+pub fn run(acme: Cast, seed: u64) {
+  var rng = random.new(seed), books = Books {}, today = Date { year: 2027, month: 3, day: 1 }
+  var accepted = Map<Text, Int>()
+  expect take_step(acme, edit books, :resize("dock", 1 + Int(seed % 6), opened), today)
+
+  // Only a customer with a lot of free time is charged so little that credit is carried forward.
+  free_days = [0, 0, 6, 30][Int(seed / 6 % 4)]
+  expect take_step(acme, edit books, :set_terms(free_days + 2, 50), today)
+
+  for day in shifted(opened, 19).through(shifted(today, 7)) {
+    if day > today {
+      wait(24h)
+      today = day
+    }
+
+    for _ in 0..12 {
+      step = pick_step(edit rng, books, day, free_days)
+      if not take_step(acme, edit books, step, today) { continue }
+      accepted.increment(kind_of(step))
+      if step is :issue(month) { check_statements(acme, books, month.last_day()) }
+    }
+  }
+
+  check_log(acme, books)
+  check_statements(acme, books, today)
+
+  // A run that never got a kind of request through would show nothing about it.
+  expect accepted.size == Edit.all.size + 6 and accepted["issue"] >= 3
+}

@@ -1,0 +1,153 @@
+// What each request should do to the yard's log, written from NOTES.md and README.md. A request is
+// accepted if it makes sense by itself, and the whole log still keeps every rule afterward.
+import time { Date, YearMonth }
+import ./model { Car, Log, Order, Resizing, Siding }
+
+pub type Edit =
+  | order
+  | deliver
+  | release
+  | miss_pickup
+  | undo_order
+  | undo_delivery
+  | undo_release
+  | undo_missed_pickup
+
+pub type Step =
+  | arrive(car: Text, shipped: Date, date: Date)
+  | change(id: Text, what: Edit, siding: Text, date: Date)
+  | remove(id: Text)
+  | resize(siding: Text, capacity: Int, date: Date)
+  | set_terms(free_days: Int, daily_rate_cents: Int)
+  | issue(YearMonth)
+  | withdraw(YearMonth)
+
+pub const opened = Date { year: 2027, month: 1, day: 1 }
+
+pub data Books {
+  log: Log = Log { items: [], sidings: [] },
+  free_days: Int = 2,
+  daily_rate_cents: Int = 10_000,
+  first_open: Date = opened,
+}
+
+pub fn shifted(date: Date, days: Int) -> Date { Date.from_day_number(date.day_number() + days) }
+
+// Returns the car's record after an edit, or none if the edit makes no sense for it.
+pub fn edited(take car: Car, what: Edit, siding: Str, date: Date, first_open: Date) -> Car? {
+  latest = car.orders.last()?.date
+  match what {
+    :order => {
+      if car.delivered is not none or date < (latest else car.arrived) { return none }
+      car.orders.retain(order => order.date != date)
+      if car.destination(date) != siding { car.orders.push(Order { date, siding }) }
+    }
+    :deliver => {
+      if car.delivered is not none or date < (try latest) { return none }
+      car.delivered = date
+    }
+    :release => {
+      if car.released is not none or date < (try car.delivered) { return none }
+      car.released = date
+    }
+    :miss_pickup => {
+      released = try car.released
+      if date < released { return none }
+      for day in released.through(date) {
+        if day == date or day >= first_open { _ = car.missed_pickups.push_unique(day) }
+      }
+
+      car.missed_pickups.sort()
+    }
+    :undo_order => {
+      if car.delivered is not none or latest != date { return none }
+      _ = car.orders.pop()
+    }
+    :undo_delivery => {
+      if car.delivered is none or car.released is not none { return none }
+      car.delivered = none
+    }
+    :undo_release => {
+      if car.released is none or not car.missed_pickups.is_empty() { return none }
+      car.released = none
+    }
+    :undo_missed_pickup => {
+      if not car.missed_pickups.has(date) { return none }
+      car.missed_pickups.retain(day => day < date)
+    }
+  }
+
+  car
+}
+
+// The log without anything that happened on `end` or later.
+fn before(take log: Log, end: Date) -> Log {
+  log.items.retain(car => car.arrived < end)
+  for edit car in log.items {
+    car.orders.retain(order => order.date < end)
+    car.missed_pickups.retain(day => day < end)
+    if car.delivered is some(day) and day >= end { car.delivered = none }
+    if car.released is some(day) and day >= end { car.released = none }
+  }
+
+  for edit siding in log.sidings { siding.sizes.retain(size => size.from < end) }
+  log.sidings.retain(siding => not siding.sizes.is_empty())
+  log
+}
+
+fn has_car_in_two_places(log: Log, today: Date) -> Bool {
+  log.items.any(one => log.items.any(other => {
+    one.car == other.car
+      and one.id != other.id
+      and one.arrived <= other.arrived <= (one.missed_pickups.last() else one.released else today)
+  }))
+}
+
+// Returns the books after a step, or none if it should be refused. A new car's id is "".
+pub fn Books.after(self, step: Step, today: Date) -> Books? {
+  var books = copy self
+  match step {
+    :arrive(car, shipped, arrived) => books.log.items.push(Car {
+      id: "",
+      car,
+      free_days: @free_days,
+      daily_rate_cents: @daily_rate_cents,
+      shipped,
+      arrived,
+      orders: [],
+      delivered: none,
+      released: none,
+      missed_pickups: [],
+    })
+    :change(id, what, siding, date) => {
+      at = try @log.items.find_where(car => car.id == id)
+      is_open = @log.sidings.any(it => it.name == siding and it.capacity(date) > 0)
+      if what is :order and not is_open { return none }
+      books.log.items[at] = try edited(@log.items[at], what, siding, date, @first_open)
+    }
+    :remove(id) => _ = books.log.items.remove(try @log.items.find_where(car => car.id == id))
+    :resize(name, capacity, from) => {
+      if not @log.sidings.any(it => it.name == name) {
+        books.log.sidings.push(Siding { name, sizes: [] })
+      }
+
+      edit siding = try books.log.sidings.first_where(it => it.name == name)
+      siding.sizes.retain(size => size.from < from)
+      siding.sizes.push(Resizing { from, capacity })
+    }
+    :set_terms(free_days, daily_rate_cents) => return Books { ..books, free_days, daily_rate_cents }
+    :issue(month) => {
+      if month.first_day() != @first_open or month.last_day() >= today { return none }
+      return Books { ..books, first_open: shifted(month.last_day(), 1) }
+    }
+    :withdraw(month) => {
+      if shifted(month.last_day(), 1) != @first_open or @first_open == opened { return none }
+      return Books { ..books, first_open: month.first_day() }
+    }
+  }
+
+  breaks_a_rule = before(books.log, @first_open) != before(@log, @first_open)
+    or has_car_in_two_places(books.log, today)
+    or opened.through(today).any(day => books.log.is_overfilled(day))
+  if breaks_a_rule { none } else { books }
+}
