@@ -111,6 +111,29 @@ fn check_statements(acme: Cast, books: Books, last: Date) {
   }
 }
 
+// Reads a list of cars a few at a time, since each page looks only as far back as its own cars do.
+fn listed_clocks(acme: Cast, all: Bool) -> List<model.Clock> {
+  var clocks = List<model.Clock>(), from = ""
+  loop {
+    page = acme.buyer.get("{acme.path}/cars?all={all}&limit=7&from={from}")
+    clocks.append(json.decode<List<model.Clock>>(page.json_at("items")))
+    if page.json_at("next") == "null" { return clocks }
+    from = page.text_at("next")
+  }
+}
+
+fn check_clocks(acme: Cast, log: Log, today: Date) {
+  for car in log.items {
+    expect json.decode<model.Clock>(acme.buyer.get("{acme.path}/cars/{car.id}").body)
+      == log.clock(car, car.arrived, today)
+  }
+
+  for all in [true, false] {
+    cars = log.items.filter(car => all or car.released is none)
+    expect listed_clocks(acme, all) == cars.map(car => log.clock(car, today, today))
+  }
+}
+
 fn check_log(acme: Cast, books: Books) {
   cars = acme.buyer.get("{acme.path}/cars?all=true&limit=200").json_at("items")
   sidings = acme.buyer.get(acme.path).json_at("sidings")
@@ -153,6 +176,8 @@ pub fn run(acme: Cast, seed: u64) {
       accepted.increment(kind_of(step))
       if step is :issue(month) { check_statements(acme, books, month.last_day()) }
     }
+
+    if day == today and day.day % 3 == 2 { check_clocks(acme, books.log, today) }
   }
 
   check_log(acme, books)

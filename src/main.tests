@@ -280,6 +280,22 @@ test "free time runs down outside a full siding, by the customer's own midnight"
   })
 }
 
+test "a car that's released by its `release_by` costs nothing, and a day later costs a day" {
+  with_server(() => {
+    acme = set_up("acme")
+    car = acme.arrive("UP 1", "02-01", "02-25")
+    (delivered, deadline) = each(("02-27", 1), ("02-28", 2), ("03-01", 3))
+    acme.log(car, [("orders", "02-25"), ("delivery", delivered)])
+    expect acme.buyer.get(car).text_at("release_by") == "2027-03-0{deadline}"
+
+    days_late = each(0, 1)
+    wait(24h * (deadline + days_late - 1))
+    expect acme.clerk.post("{car}/release", "\{}").status() == 200
+    expect acme.buyer.get("{acme.path}/statements/2027-03").int_at("due_cents")
+      == days_late * 10_000
+  })
+}
+
 test "the list has the cars that haven't been released, unless all are asked for" {
   with_server(() => {
     acme = set_up("acme")
@@ -411,7 +427,7 @@ test "a month that has been billed can't be changed until its statement is withd
   })
 }
 
-test "a busy yard's log, refusals and statements match a plain model" {
+test "a busy yard's log, refusals, clocks and statements match a plain model" {
   set_time_limit(5m)
   seed = each(0..24)
   with_server(() => busy_yard.run(set_up("acme"), u64(seed)))

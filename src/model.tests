@@ -38,6 +38,9 @@ pub data Bill is Json {
   cars: List<Entry>,
 }
 
+// The parts of a car's clock that it predicts.
+pub data Clock is Json { id: Text, free_days_left: Int, release_by: Date?, days: List<DayLine> }
+
 fn has_happened(event: Date?, day: Date) -> Bool { event is some(date) and date <= day }
 
 pub fn Car.destination(self, day: Date) -> Text? {
@@ -102,6 +105,23 @@ fn Log.days(self, car: Car, last: Date) -> List<DayLine> {
   }
 
   lines
+}
+
+// The car's clock, with its days from `first` on.
+pub fn Log.clock(self, car: Car, first: Date, today: Date) -> Clock {
+  days = @days(car, today)
+  free_days_left = car.free_days - days.count(line => line.status == "free")
+  is_too_late = days.any(line => line.date == today and line.status == "charged")
+  Clock {
+    id: car.id,
+    free_days_left,
+    release_by: if car.released is none and not is_too_late {
+      today.plus_days(free_days_left)
+    } else {
+      none
+    },
+    days: days.filter(line => line.date >= first),
+  }
 }
 
 fn Log.credits(self, car: Car) -> List<Credit> {
