@@ -5,6 +5,7 @@ import tasks
 import server/access_test
 import server/request_search
 import server/scenarios { Reply, anonymous, as_user, kill, start, wait }
+import server/two_worlds
 import ./busy_yard
 import ./scenes { Cast, log_in, new_customer, refusal, set_up }
 
@@ -474,11 +475,93 @@ test "a late event that races with the issue of its month is either billed or re
   })
 }
 
+test "each customer's list has its own statements, and no other's" {
+  with_server(() => {
+    // One's code begins with the other's, so their rows are next to each other.
+    casts = [set_up("acme"), set_up("acme-2")]
+    for at, cast in casts {
+      _ = cast.arrive("UP {at}", "01-01", "01-2{at}")
+      for month in ["2027-01", "2027-02"].first_items(at + 1) {
+        expect cast.boss.post("{cast.path}/statements/{month}", "").status() == 201
+      }
+    }
+
+    due: List<List<Int>> = [[90_000], [280_000, 80_000]]
+    for at, amounts in due {
+      (own, other) = (casts[at], casts[1 - at])
+      listed = own.buyer.get("{own.path}/statements")
+      expect listed.int_at("items.size") == amounts.size
+      for i, amount in amounts { expect listed.int_at("items.{i}.due_cents") == amount }
+      expect other.buyer.get("{own.path}/statements").status() == 404
+    }
+  })
+}
+
+// These refuse a customer's user by their role, before any row is read, as the access test shows.
+// The search for a way to make each one work for an outsider would take many minutes.
+const staff_writes: [Str] = [
+  "POST /users",
+  "DELETE /users/:id",
+  "POST /customers",
+  "PUT /customers/:code/terms",
+  "PUT /customers/:code/sidings/:name",
+  "POST /customers/:code/cars",
+  "POST /customers/:code/cars/:id/delivery",
+  "POST /customers/:code/cars/:id/release",
+  "POST /customers/:code/cars/:id/missed-pickups",
+  "DELETE /customers/:code/cars/:id",
+  "DELETE /customers/:code/cars/:id/orders/:date",
+  "DELETE /customers/:code/cars/:id/delivery",
+  "DELETE /customers/:code/cars/:id/release",
+  "DELETE /customers/:code/cars/:id/missed-pickups/:date",
+  "POST /customers/:code/statements/:month",
+  "DELETE /customers/:code/statements/:month",
+]
+
+test "nothing that one customer is sent depends on another's cars, terms or statements" {
+  set_time_limit(5m)
+  two_worlds.run(with_server, except: staff_writes, worlds => {
+    (acme, bolt) = (set_up("acme"), set_up("bolt"))
+    waiting = bolt.arrive("UP 2", "01-03", "01-30")
+    bolt.log(waiting, [("orders", "01-30")])
+    expect bolt.boss.post("{bolt.path}/statements/2027-01", "").status() == 201
+
+    _ = worlds.secretly(owner: acme.buyer, outsiders: [bolt.buyer], () => {
+      _ = acme.boss.put("{acme.path}/terms", `{"free_days":0,"daily_rate_cents":5}`)
+      _ = acme.boss.put("{acme.path}/sidings/shed", `{"capacity":1}`)
+      arrival = acme.try_arrival("UP 1", "01-01", "01-30")
+      acme.log("{acme.path}/cars/{arrival.text_at("id")}", [
+        ("orders", "01-30"),
+        ("delivery", "01-30"),
+      ])
+      expect acme.boss.post("{acme.path}/statements/2027-01", "").status() == 201
+      arrival
+    })
+
+    _ = bolt.arrive("UP 3", "02-01", "02-27")
+    _ = bolt.buyer.post("{waiting}/orders", `{"siding":"shed"}`)
+    for cast in [acme, bolt] {
+      worlds.also_get(
+        [
+          "cars?all=true&limit=1", "statements?limit=1", "statements/2027-01", "statements/2027-02",
+        ].map(route => "{cast.path}/{route}")
+      )
+    }
+  })
+}
+
 // The next two tests find each route by themselves. If one can't make a request work, send that
 // route one here.
 fn set_up_customer(name: Str) -> access_test.Customer {
   cast = set_up(name)
   mark = name.first_bytes(4)
+
+  // A list of statements has only amounts to tell it from another's, so each gets its own rate.
+  rate =
+    100_003 + 70_001 * (access_test.names.find_where(it => it == name) else panic("it's listed"))
+  terms = json.object().put("free_days", 2).put("daily_rate_cents", rate)
+  expect cast.boss.put("{cast.path}/terms", terms.finish()).status() == 200
+
   gone = cast.arrive("{mark} 1", "02-01", "02-05")
   cast.log(gone, [("orders", "02-05"), ("delivery", "02-06"), ("release", "02-12")])
   cast.log(gone, [("missed-pickups", "02-13")])
