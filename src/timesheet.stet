@@ -1,6 +1,7 @@
 // A car's clock: whose doing each day of its stay was, and so whether it's free, excused or
 // charged.
 import ./calendar { Day }
+import ./siding { Siding }
 import ./track { Room }
 import ./visit { Visit }
 import ./yard { Yard }
@@ -24,6 +25,11 @@ table reason_for_waiting(is_ordered: Bool, room: Room) -> Reason {
   false | :open or :full => :not_ordered
 }
 
+// The car was outside for all of this day.
+spec fn is_waiting(stay: Visit, day: Day) -> Bool {
+  stay.arrived < day and not (stay.delivered is some(delivered) and delivered <= day)
+}
+
 // A waiting car's day is judged by how things stood at its end.
 pub fn reason_on(stay: Visit, yard: Yard, day: Day) -> Reason {
   // A car that's outside is the customer's doing only if they hadn't ordered it, though they had a
@@ -42,6 +48,18 @@ pub fn reason_on(stay: Visit, yard: Yard, day: Day) -> Reason {
     result is :held
   }
 
+  // And in those cases it always is their doing, on any whole day that the car waited.
+  claim if is_waiting(stay, day) {
+    result.is_customers
+      == if stay.destination_on(day) is some(name) {
+        yard.room_on(name, day) is :full
+      } else {
+        yard.best_room_on(day) is :open | :full
+      }
+  }
+
+  claim if day == stay.arrived or stay.delivered == day { not result.is_customers }
+
   if day == stay.arrived { return :arrived }
   if stay.delivered is some(delivered) and delivered <= day {
     return if day == delivered { :delivered } else { :held }
@@ -51,6 +69,31 @@ pub fn reason_on(stay: Visit, yard: Yard, day: Day) -> Reason {
     reason_for_waiting(true, yard.room_on(order.siding, day))
   } else {
     reason_for_waiting(false, yard.best_room_on(day))
+  }
+}
+
+// Who is blamed for a waiting car, in terms of nothing but the log.
+pub proof fn blame_follows_the_log(
+  stay: Visit,
+  day: Day,
+  sidings: Map<Text, Siding>,
+  visits: [Visit],
+  first: Day,
+  last: Day,
+) {
+  require first <= day <= last, is_waiting(stay, day)
+  require every order in stay.orders { sidings.has(order.siding) }
+
+  claim if Yard(sidings, visits, first, last) returns built
+      and reason_on(stay, built, day) returns reason {
+    reason.is_customers
+      == if stay.destination_on(day) is some(name) {
+        track.is_full(name, sidings[name], visits, day)
+      } else {
+        yard.has_room(sidings, visits, day, :open)
+          or (yard.has_room(sidings, visits, day, :full)
+            and not yard.has_room(sidings, visits, day, :blocked))
+      }
   }
 }
 

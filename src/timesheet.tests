@@ -1,4 +1,3 @@
-import ./siding { Siding }
 import ./yards { car, dock }
 
 // Describes the first car's days from `first` through `last`.

@@ -13,15 +13,35 @@ spec fn is_held(stay: Visit, name: Str, day: Int) -> Bool {
     and not (stay.released is some(released) and released <= day)
 }
 
+// The car had been released, and the railroad hadn't taken it away.
+spec fn is_left_behind(stay: Visit, name: Str, day: Day) -> Bool {
+  stay.was_delivered_to(name) and stay.left_days.has(day)
+}
+
+// How many cars stood on a siding at the end of a day, whether or not they had been released.
+pub spec fn cars_on(name: Str, visits: [Visit], day: Day) -> Int {
+  visits.count(stay => is_held(stay, name, day))
+    + visits.count(stay => is_left_behind(stay, name, day))
+}
+
 // Cars that had been delivered and not yet released took all of the siding's room.
 pub spec fn is_full(name: Str, siding: Siding, visits: [Visit], day: Day) -> Bool {
   0 < siding.capacity_on(day) <= visits.count(stay => is_held(stay, name, day))
 }
 
+// The room on a siding at the end of a day, straight from the log.
+pub spec fn logged_room(name: Str, siding: Siding, visits: [Visit], day: Day) -> Room {
+  opaque
+
+  if cars_on(name, visits, day) < siding.capacity_on(day) { return :open }
+  if is_full(name, siding, visits, day) { return :full }
+  if siding.capacity_on(day) > 0 { :blocked } else { :closed }
+}
+
 // It's right for any day on which `visits` has all of the cars that were there.
 pub fn Track.new(name: Str, siding: Siding, visits: [Visit]) -> Track {
   claim every day: Day {
-    (result.room_on(day) is :full) == is_full(name, siding, visits, day)
+    result.room_on(day) == logged_room(name, siding, visits, day)
   }
 
   var track = Track { siding, deliveries: [], releases: [], left_days: [] }
@@ -31,7 +51,19 @@ pub fn Track.new(name: Str, siding: Siding, visits: [Visit]) -> Track {
         == visits[..at].count(other => is_held(other, name, day))
     }
 
+    invariant every day: Day {
+      track.left_days.count(it => it <= day) - track.left_days.count(it => it <= day - 1)
+        == visits[..at].count(other => is_left_behind(other, name, day))
+    }
+
     if not stay.was_delivered_to(name) { continue }
+    prove every day: Day {
+      stay.left_days.count(it => it <= day) - stay.left_days.count(it => it <= day - 1)
+        == Int(stay.left_days.has(day))
+    } by {
+      counted_once(stay.left_days, day)
+    }
+
     if stay.delivered is some(day) { track.deliveries.push(day) }
     if stay.released is some(day) { track.releases.push(day) }
     track.left_days.extend(stay.left_days)
@@ -41,6 +73,11 @@ pub fn Track.new(name: Str, siding: Siding, visits: [Visit]) -> Track {
   track.releases.sort()
   track.left_days.sort()
   track
+}
+
+proof fn counted_once(days: [Day], day: Day) {
+  require every i in 1..days.size { days[i - 1] < days[i] }
+  claim days.count(it => it <= day) - days.count(it => it <= day - 1) == Int(days.has(day))
 }
 
 fn count_through(days: [Day], last: Int) -> Int {
