@@ -111,7 +111,7 @@ fn set_siding(manager: Manager, request: Request, code: Str, name: Code, new: Ne
   database.write(request, manager.caller, (state, tx) => {
     var account = access.viewer_for(state, manager.caller, code).customer(state)
     day = account.day_to_log(new.date, tx.now)
-    account.sidings.get_or_insert(name, Siding {}).resize(day, new.capacity)
+    account.sidings.get_or_insert(name, Siding()).resize(day, new.capacity)
     if account.sidings.size > customer.max_sidings {
       fail error.conflict("a customer may have 200 sidings", code: "too_many_sidings")
     }

@@ -1,12 +1,25 @@
 // A customer's siding. It keeps every size that it has had, so that past days are judged by the
 // room that there was then.
+import server/store
 import ./calendar { Day }
 
 pub type Capacity = Int where 0 <= it <= 1_000
 
 pub data Resizing { day: Day, capacity: Capacity }
 
-pub data Siding { resizings: List<Resizing> = [] }  // oldest first
+pub type Siding { pub readonly resizings: List<Resizing> = [] }
+  // Oldest first.
+  claim every i in 1..@resizings.size { @resizings[i - 1].day < @resizings[i].day }
+
+pub Siding is store.Row
+pub Siding is Equal
+
+// A siding that hasn't been built yet.
+pub fn Siding.new() -> Siding {
+  claim every day: Day { result.capacity_on(day) == 0 }
+
+  Siding {}
+}
 
 // A siding has no room before it's built.
 pub fn Siding.capacity_on(self, day: Day) -> Capacity {
@@ -16,6 +29,10 @@ pub fn Siding.capacity_on(self, day: Day) -> Capacity {
 
 // Sets the capacity from `day` on, in place of any that was set for a later day.
 pub fn Siding.resize(edit self, day: Day, capacity: Capacity) {
+  claim every other: Day {
+    @capacity_on(other) == if other < day { (old self).capacity_on(other) } else { capacity }
+  }
+
   @resizings.retain(resizing => resizing.day < day)
   @resizings.push(Resizing { day, capacity })
 }

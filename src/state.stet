@@ -7,7 +7,7 @@ import ./calendar { Day }
 import ./customer { Customer }
 import ./siding { Siding }
 import ./statement { Statement }
-import ./track { Track }
+import ./track
 import ./visit { Visit }
 
 // A row's owner is the code of the customer that it's about, which also begins its key.
@@ -103,7 +103,7 @@ fn guard_customer(before: State, after: State, reader: Reader, edit tx: Tx) {
   account = after.customer(reader) else return tx.guard_rule("a customer is never removed", false)
   former = before.customer(reader)
   for name, sizes in account.sidings {
-    old_sizes = former?.sidings.get(name) else Siding {}
+    old_sizes = former?.sidings.get(name) else Siding()
     if calendar.first_difference(old_sizes.resizings, sizes.resizings, it => it.day) is some(day) {
       guard_unbilled(after, reader, day, edit tx)
       guard_room(after, reader, account, name, day, edit tx)
@@ -150,7 +150,7 @@ fn guard_room(state: State, reader: Reader, account: Customer, name: Str, first:
   sizes = account.sidings.get(name) else panic("a car is only ordered onto a siding that exists")
   tx.guard_rule(
     "a siding never holds more cars than it has room for",
-    Track(name, sizes, rows.map(row => open(reader, row.value()))).fits_from(first),
+    track.has_room_from(name, sizes, rows.map(row => open(reader, row.value())), first),
     message: "The siding would hold more cars than it has room for.",
   )
 }

@@ -9,7 +9,7 @@ const terms = Terms { free_days: 2, daily_rate_cents: 100 }
 // and two statements.
 fn is_allowed(user_id: Str, rank: Int, make_edit: fn(edit State)) -> Bool {
   var before = State {}, account = Customer { name: "Acme", time_zone: "UTC", opened: 0, terms }
-  account.sidings.get_or_insert("dock", Siding {}).resize(0, 1)
+  account.sidings.get_or_insert("dock", Siding()).resize(0, 1)
   before.customers.put("acme", Private("acme", account))
   before.employers.put("ann", "acme")
   put_car(edit before, _ => {})

@@ -53,7 +53,7 @@ test "a missed pickup excuses a car that wasn't ordered, unless there was room e
   expect days(visits, 2, dock(2), first: 2) == ["2 free not_ordered"]
 
   var sidings = dock(1)
-  sidings.get_or_insert("shed", Siding {}).resize(0, 1)
+  sidings.get_or_insert("shed", Siding()).resize(0, 1)
   expect days(visits, 2, sidings, first: 2) == ["2 free not_ordered"]
 }
 
@@ -64,7 +64,7 @@ test "a car is excused while it has no siding to go to" {
 
 test "a redirected car is judged by the siding that it was ordered onto that day" {
   var sidings = dock(1), stay = car(1, 1)
-  sidings.get_or_insert("shed", Siding {}).resize(0, 1)
+  sidings.get_or_insert("shed", Siding()).resize(0, 1)
   stay.order(3, "shed")
   expect days([stay, car(0, 0, 0)], 3, sidings, first: 2)
     == ["2 free siding_full", "3 excused railroad_delay"]

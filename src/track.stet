@@ -3,8 +3,9 @@ import ./calendar { Day }
 import ./siding { Siding }
 import ./visit { Visit }
 
-// The lists have the days of all of its cars, and are sorted.
+// The lists have the days of all of its cars.
 pub type Track { siding: Siding, deliveries: List<Day>, releases: List<Day>, left_days: List<Day> }
+  claim @deliveries.is_sorted() and @releases.is_sorted() and @left_days.is_sorted()
 
 spec fn is_held(stay: Visit, name: Str, day: Int) -> Bool {
   stay.was_delivered_to(name)
@@ -44,15 +45,18 @@ pub fn Track.new(name: Str, siding: Siding, visits: [Visit]) -> Track {
     result.room_on(day) == logged_room(name, siding, visits, day)
   }
 
-  var track = Track { siding, deliveries: [], releases: [], left_days: [] }
+  claim every day: Day { result.standing_on(day) == cars_on(name, visits, day) }
+  claim result.siding == siding
+
+  var deliveries = List<Day>(), releases = List<Day>(), left_days = List<Day>()
   for at, stay in visits {
     invariant every day: Day {
-      track.deliveries.count(it => it <= day) - track.releases.count(it => it <= day)
+      deliveries.count(it => it <= day) - releases.count(it => it <= day)
         == visits[..at].count(other => is_held(other, name, day))
     }
 
     invariant every day: Day {
-      track.left_days.count(it => it <= day) - track.left_days.count(it => it <= day - 1)
+      left_days.count(it => it <= day) - left_days.count(it => it <= day - 1)
         == visits[..at].count(other => is_left_behind(other, name, day))
     }
 
@@ -64,15 +68,15 @@ pub fn Track.new(name: Str, siding: Siding, visits: [Visit]) -> Track {
       counted_once(stay.left_days, day)
     }
 
-    if stay.delivered is some(day) { track.deliveries.push(day) }
-    if stay.released is some(day) { track.releases.push(day) }
-    track.left_days.extend(stay.left_days)
+    if stay.delivered is some(day) { deliveries.push(day) }
+    if stay.released is some(day) { releases.push(day) }
+    left_days.extend(stay.left_days)
   }
 
-  track.deliveries.sort()
-  track.releases.sort()
-  track.left_days.sort()
-  track
+  deliveries.sort()
+  releases.sort()
+  left_days.sort()
+  Track { siding, deliveries, releases, left_days }
 }
 
 proof fn counted_once(days: [Day], day: Day) {
@@ -107,9 +111,50 @@ pub fn Track.room_on(self, day: Day) -> Room {
   if @standing_on(day) >= capacity { :blocked } else { :open }
 }
 
+fn Track.fits_on(self, day: Day) -> Bool { @standing_on(day) <= @siding.capacity_on(day) }
+
 // Whether the cars fit on `first` and on every later day. They can only stop fitting on a day when
 // one comes or is left behind, or when the siding shrinks.
-pub fn Track.fits_from(self, first: Day) -> Bool {
+fn Track.fits_from(self, first: Day) -> Bool {
+  claim result == every day: Day { day < first or @fits_on(day) }
+
   days = [first] + @deliveries + @left_days + @siding.resizings.map(resizing => resizing.day)
-  days.all(day => day < first or @standing_on(day) <= @siding.capacity_on(day))
+  fits = days.all(day => day < first or @fits_on(day))
+  prove every day: Day {
+    if fits { day < first or @fits_on(day) }
+  } by {
+    fits_between_events(self, first, day)
+  }
+
+  fits
+}
+
+proof fn fits_between_events(track: Track, first: Day, day: Day) {
+  require track.fits_on(first)
+  require every other in track.deliveries { other < first or track.fits_on(other) }
+  require every other in track.left_days { other < first or track.fits_on(other) }
+  require every it in track.siding.resizings { it.day < first or track.fits_on(it.day) }
+  claim day < first or track.fits_on(day)
+  decreases max(0, day - first)
+
+  if day > first
+      and not track.deliveries.has(day)
+      and not track.left_days.has(day)
+      and not track.siding.resizings.any(it => it.day == day) {
+    fits_between_events(track, first, day - 1)
+    prove track.siding.capacity_on(day) == track.siding.capacity_on(day - 1)
+    prove track.deliveries.count(it => it <= day) == track.deliveries.count(it => it <= day - 1)
+    prove track.left_days.count(it => it <= day) == track.left_days.count(it => it <= day - 1)
+    prove track.releases.count(it => it <= day) >= track.releases.count(it => it <= day - 1)
+    prove track.left_days.count(it => it <= day - 1) >= track.left_days.count(it => it <= day - 2)
+  }
+}
+
+// Whether a siding has room for its cars at the end of `first`, and of every later day.
+pub fn has_room_from(name: Str, siding: Siding, visits: [Visit], first: Day) -> Bool {
+  claim result == every day: Day {
+    day < first or cars_on(name, visits, day) <= siding.capacity_on(day)
+  }
+
+  Track(name, siding, visits).fits_from(first)
 }

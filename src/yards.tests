@@ -22,7 +22,7 @@ pub fn car(
 }
 
 pub fn dock(capacity: Capacity) -> Map<Text, Siding> {
-  var sizes = Siding {}
+  var sizes = Siding()
   sizes.resize(0, capacity)
   Map.of_pairs([("dock", sizes)])
 }
