@@ -32,12 +32,60 @@ pub fn day_or_today(date: Date?, today: Day) -> Day {
   day
 }
 
-// The earliest day on which two histories differ. Each has to be in order of day.
+// The earliest day on which two histories differ.
 pub fn first_difference<T: Equal + Copy>(a: [T], b: [T], day_of: fn(T) -> Day) -> Day? {
+  proved require every i in 1..a.size { day_of(a[i - 1]) <= day_of(a[i]) }
+  proved require every i in 1..b.size { day_of(b[i - 1]) <= day_of(b[i]) }
+  claim (result is none) == (a == b)
+  claim if result is some(first) {
+    a.filter(it => day_of(it) < first) == b.filter(it => day_of(it) < first)
+      and a.filter(it => day_of(it) <= first) != b.filter(it => day_of(it) <= first)
+  }
+
   var same = 0
   while same < a.size and same < b.size and a[same] == b[same] { same += 1 }
-  if same == a.size { return b.get(same).map(entry => day_of(entry)) }
-  if same == b.size { day_of(a[same]) } else { min(day_of(a[same]), day_of(b[same])) }
+  if same == a.size and same == b.size { return none }
+
+  first = min(
+    a.get(same).map(entry => day_of(entry)) else last_day,
+    b.get(same).map(entry => day_of(entry)) else last_day,
+  )
+
+  prove a[..same] == b[..same]
+  prove every it in a[same..] { day_of(it) >= first }
+  prove every it in b[same..] { day_of(it) >= first }
+  proof filter_split(a, same, it => day_of(it) < first)
+  proof filter_split(b, same, it => day_of(it) < first)
+  proof filter_none(a[same..], it => day_of(it) < first)
+  proof filter_none(b[same..], it => day_of(it) < first)
+  prove a.filter(it => day_of(it) < first) == b.filter(it => day_of(it) < first)
+  proof filter_split(a, same, it => day_of(it) <= first)
+  proof filter_split(b, same, it => day_of(it) <= first)
+  proof filter_sorted(a[same..], first, day_of)
+  proof filter_sorted(b[same..], first, day_of)
+  prove a[same..].filter(it => day_of(it) <= first).first()
+    != b[same..].filter(it => day_of(it) <= first).first()
+  first
+}
+
+proof fn filter_split<T: Exact>(xs: [T], at: Int, keep: fn(T) -> Bool) {
+  require 0 <= at <= xs.size
+  claim xs.filter(keep) == xs[..at].filter(keep) + xs[at..].filter(keep)
+
+  filter_join(xs[..at], xs[at..], keep)
+}
+
+proof fn filter_sorted<T: Exact>(xs: [T], last: Day, day_of: fn(T) -> Day) {
+  require every i in 1..xs.size { day_of(xs[i - 1]) <= day_of(xs[i]) }
+  claim xs.filter(it => day_of(it) <= last).first()
+    == if xs.size > 0 and day_of(xs[0]) <= last { xs.first() } else { none }
+
+  if xs.size > 0 and day_of(xs[0]) <= last {
+    filter_split(xs, 1, it => day_of(it) <= last)
+  } else {
+    prove every it in xs { day_of(it) >= day_of(xs[0]) }
+    filter_none(xs, it => day_of(it) <= last)
+  }
 }
 
 test "two histories agree before their first difference, and not on it" (a: List<u8>, b: List<u8>) {

@@ -37,6 +37,34 @@ pub fn Siding.resize(edit self, day: Day, capacity: Capacity) {
   @resizings.push(Resizing { day, capacity })
 }
 
+// The earliest day that an edit affects.
+pub fn first_change(before: Siding, after: Siding) -> Day? {
+  claim every day: Day {
+    (result is some(first) and first <= day) or before.capacity_on(day) == after.capacity_on(day)
+  }
+
+  claim if result is some(first) {
+    before.resizings.filter(it => it.day <= first) != after.resizings.filter(it => it.day <= first)
+  }
+
+  first = try calendar.first_difference(before.resizings, after.resizings, it => it.day)
+  prove every day: Day {
+    first <= day or before.capacity_on(day) == after.capacity_on(day)
+  } by {
+    later_sizes_are_ignored(before.resizings, first, day)
+    later_sizes_are_ignored(after.resizings, first, day)
+  }
+
+  first
+}
+
+proof fn later_sizes_are_ignored(sizes: [Resizing], end: Day, day: Day) {
+  claim if day < end {
+    sizes.filter(it => it.day < end).last_where(it => it.day <= day)
+      == sizes.last_where(it => it.day <= day)
+  }
+}
+
 test "resizing changes that day and all later ones, and no earlier one" (
   earlier: List<(u8, Capacity)>,
   day: u8,

@@ -104,7 +104,7 @@ fn guard_customer(before: State, after: State, reader: Reader, edit tx: Tx) {
   former = before.customer(reader)
   for name, sizes in account.sidings {
     old_sizes = former?.sidings.get(name) else Siding()
-    if calendar.first_difference(old_sizes.resizings, sizes.resizings, it => it.day) is some(day) {
+    if siding.first_change(old_sizes, sizes) is some(day) {
       guard_unbilled(after, reader, day, edit tx)
       guard_room(after, reader, account, name, day, edit tx)
     }

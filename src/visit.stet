@@ -173,18 +173,65 @@ type Event =
   | released
   | left_behind
 
+// Whether the log has this event on this day. A visit that's none wasn't logged, or no longer is.
+spec fn has_event(visit: Visit?, day: Int, event: Event) -> Bool {
+  stay = visit else return false
+  match event {
+    :arrived(car, terms, shipped) =>
+      stay.arrived == day and stay.car == car and stay.terms == terms and stay.shipped == shipped
+    :ordered(siding) => stay.orders.any(order => order.day == day and order.siding == siding)
+    :delivered => stay.delivered is some(delivered) and delivered == day
+    :released => stay.released is some(released) and released == day
+    :left_behind => stay.left_days.any(left => left == day)
+  }
+}
+
+// Whether two versions of a visit say that the same things happened on a day.
+pub spec fn agree_on(one: Visit?, other: Visit?, day: Day) -> Bool {
+  every event: Event { has_event(one, day, event) == has_event(other, day, event) }
+}
+
+// Numbers the events of a stay in the order that they happen.
+spec fn position(entry: (Day, Event)) -> Int {
+  5 * entry.0 + match entry.1 {
+    :arrived(..) => 0
+    :ordered(_) => 1
+    :delivered => 2
+    :released => 3
+    :left_behind => 4
+  }
+}
+
+spec fn is_in_order(events: [(Day, Event)]) -> Bool {
+  every i in 1..events.size { position(events[i - 1]) < position(events[i]) }
+}
+
 fn Visit.history(self) -> List<(Day, Event)> {
+  claim is_in_order(result)
+  claim every day: Day {
+    every event: Event { result.has((day, event)) == has_event(self, day, event) }
+  }
+
   Visit { car, terms, shipped, arrived, orders, delivered, released, left_days } = self
   var events: List<(Day, Event)> = [(arrived, :arrived(car, terms, shipped))]
-  for order in orders { events.push((order.day, :ordered(order.siding))) }
+  events.append(orders.map(order => (order.day, Event.ordered(order.siding))))
   if delivered is some(day) { events.push((day, :delivered)) }
   if released is some(day) { events.push((day, :released)) }
-  for day in left_days { events.push((day, :left_behind)) }
+  events.append(left_days.map(day => (day, Event.left_behind)))
   events
 }
 
 // Whether this is `earlier` with nothing changed but its order for `today`.
 pub fn Visit.is_only_reordered(self, earlier: Visit, today: Day) -> Bool {
+  claim if result {
+    every day: Day {
+      every event: Event {
+        (day == today and event is :ordered(_))
+          or has_event(self, day, event) == has_event(earlier, day, event)
+      }
+    }
+  }
+
   @history_without_order_on(today) == earlier.history_without_order_on(today)
 }
 
@@ -192,11 +239,44 @@ fn Visit.history_without_order_on(self, today: Day) -> List<(Day, Event)> {
   @history().filter(((day, event)) => day != today or event is not :ordered(_))
 }
 
-// The earliest day that an edit affects. A visit that's none wasn't logged, or no longer is.
+// The earliest day that an edit affects.
 pub fn first_change(before: Visit?, after: Visit?) -> Day? {
-  calendar.first_difference(
-    before.map(stay => stay.history()) else [],
-    after.map(stay => stay.history()) else [],
-    ((day, _)) => day,
+  claim every day: Day {
+    (result is some(first) and first <= day) or agree_on(before, after, day)
+  }
+
+  claim if result is some(first) { not agree_on(before, after, first) }
+
+  one = before.map(stay => stay.history()) else []
+  other = after.map(stay => stay.history()) else []
+  first = try calendar.first_difference(one, other, ((day, _)) => day)
+  prove not agree_on(before, after, first) by {
+    prove every day: Day { day >= first or agree_on(before, after, day) }
+    prove if agree_on(before, after, first) { false } by {
+      prove every it in one { it.0 > first or other.has(it) } by {
+        prove has_event(before, it.0, it.1)
+      }
+
+      prove every it in other { it.0 > first or one.has(it) } by {
+        prove has_event(after, it.0, it.1)
+      }
+
+      same_events_same_history(one, other, first)
+    }
+  }
+
+  first
+}
+
+proof fn same_events_same_history(one: [(Day, Event)], other: [(Day, Event)], last: Day) {
+  require is_in_order(one), is_in_order(other)
+  require every it in one { it.0 > last or other.has(it) }
+  require every it in other { it.0 > last or one.has(it) }
+  claim one.filter(it => it.0 <= last) == other.filter(it => it.0 <= last)
+
+  same_members_sorted(
+    one.filter(it => it.0 <= last),
+    other.filter(it => it.0 <= last),
+    (a, b) => position(a) < position(b),
   )
 }
