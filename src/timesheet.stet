@@ -1,10 +1,9 @@
 // A car's clock: whose doing each day of its stay was, and so whether it's free, excused or
 // charged.
 import ./calendar { Day }
-import ./siding { Siding }
 import ./track { Room }
 import ./visit { Visit }
-import ./yard { Yard }
+import ./yard { Log, Yard }
 
 pub table Reason | is_customers: Bool | explanation: Str {
   arrived        | false              | "The car arrived in the yard."
@@ -25,37 +24,48 @@ table reason_for_waiting(is_ordered: Bool, room: Room) -> Reason {
   false | :open or :full => :not_ordered
 }
 
-// The car was outside for all of this day.
-spec fn is_waiting(stay: Visit, day: Day) -> Bool {
-  stay.arrived < day and not (stay.delivered is some(delivered) and delivered <= day)
+// The table of reasons in README.md, in terms of nothing but the log.
+pub spec fn logged_reason(stay: Visit, log: Log, day: Day) -> Reason {
+  opaque
+
+  if day == stay.arrived { return :arrived }
+  if stay.delivered == day { return :delivered }
+  if stay.delivered is some(delivered) and delivered < day { return :held }
+
+  name = stay.destination_on(day) else return match log.best_room_on(day) {
+    :open | :full => :not_ordered
+    :blocked => :missed_pickup
+    :closed => :siding_closed
+  }
+
+  match log.room_on(name, day) {
+    :open => :railroad_delay
+    :blocked => :missed_pickup
+    :full => :siding_full
+    :closed => :siding_closed
+  }
 }
 
 // A waiting car's day is judged by how things stood at its end.
 pub fn reason_on(stay: Visit, yard: Yard, day: Day) -> Reason {
-  // A car that's outside is the customer's doing only if they hadn't ordered it, though they had a
-  // siding that the railroad hadn't blocked, or if the siding that they last asked for was full.
-  claim if result.is_customers and not (stay.delivered is some(delivered) and delivered < day) {
-    if result is :not_ordered {
-      (every order in stay.orders { order.day > day }) and yard.best_room_on(day) is :open | :full
-    } else {
-      result is :siding_full
-        and stay.orders.last_where(order => order.day <= day) is some(order)
-        and yard.room_on(order.siding, day) is :full
-    }
+  claim result == logged_reason(stay, yard.log, day)
+
+  // A car that's outside is the customer's doing exactly when they hadn't ordered it, though they
+  // had a siding that the railroad hadn't blocked, or when the siding that they last asked for was
+  // full.
+  claim if stay.arrived < day and not (stay.delivered is some(delivered) and delivered <= day) {
+    result.is_customers
+      == if stay.orders.last_where(order => order.day <= day) is some(order) {
+        yard.log.sidings.get(order.siding) is some(sizes)
+          and track.is_full(order.siding, sizes, yard.log.visits, day)
+      } else {
+        yard.log.has_room(day, :open)
+          or (yard.log.has_room(day, :full) and not yard.log.has_room(day, :blocked))
+      }
   }
 
   claim if stay.delivered is some(delivered) and delivered < day and day != stay.arrived {
     result is :held
-  }
-
-  // And in those cases it always is their doing, on any whole day that the car waited.
-  claim if is_waiting(stay, day) {
-    result.is_customers
-      == if stay.destination_on(day) is some(name) {
-        yard.room_on(name, day) is :full
-      } else {
-        yard.best_room_on(day) is :open | :full
-      }
   }
 
   claim if day == stay.arrived or stay.delivered == day { not result.is_customers }
@@ -72,31 +82,6 @@ pub fn reason_on(stay: Visit, yard: Yard, day: Day) -> Reason {
   }
 }
 
-// Who is blamed for a waiting car, in terms of nothing but the log.
-pub proof fn blame_follows_the_log(
-  stay: Visit,
-  day: Day,
-  sidings: Map<Text, Siding>,
-  visits: [Visit],
-  first: Day,
-  last: Day,
-) {
-  require first <= day <= last, is_waiting(stay, day)
-  require every order in stay.orders { sidings.has(order.siding) }
-
-  claim if Yard(sidings, visits, first, last) returns built
-      and reason_on(stay, built, day) returns reason {
-    reason.is_customers
-      == if stay.destination_on(day) is some(name) {
-        track.is_full(name, sidings[name], visits, day)
-      } else {
-        yard.has_room(sidings, visits, day, :open)
-          or (yard.has_room(sidings, visits, day, :full)
-            and not yard.has_room(sidings, visits, day, :blocked))
-      }
-  }
-}
-
 pub type Status = free | excused | charged
 
 pub data Line { day: Day, status: Status, reason: Reason }
@@ -104,18 +89,18 @@ pub data Line { day: Day, status: Status, reason: Reason }
 pub data Timesheet { lines: List<Line>, free_days_left: Int }
 
 // How many of the days before `end` were the customer's doing.
-pub spec fn customers_days(stay: Visit, yard: Yard, end: Int) -> Int {
+pub spec fn customers_days(stay: Visit, log: Log, end: Int) -> Int {
   claim result >= 0
   decreases max(0, end - stay.arrived)
 
   day = Day.of(end - 1) else return 0
   if day < stay.arrived { return 0 }
-  customers_days(stay, yard, day) + if reason_on(stay, yard, day).is_customers { 1 } else { 0 }
+  customers_days(stay, log, day) + if logged_reason(stay, log, day).is_customers { 1 } else { 0 }
 }
 
-pub spec fn is_right(line: Line, stay: Visit, yard: Yard) -> Bool {
-  is_past_free_time = customers_days(stay, yard, line.day) >= stay.terms.free_days
-  line.reason == reason_on(stay, yard, line.day)
+pub spec fn is_right(line: Line, stay: Visit, log: Log) -> Bool {
+  is_past_free_time = customers_days(stay, log, line.day) >= stay.terms.free_days
+  line.reason == logged_reason(stay, log, line.day)
     and (line.status is :excused) == not line.reason.is_customers
     and (line.status is :charged) == (line.reason.is_customers and is_past_free_time)
 }
@@ -128,10 +113,10 @@ pub fn Timesheet.new(stay: Visit, yard: Yard, first: Day, last: Day) -> Timeshee
     result.lines.count(line => line.day == day) == if is_wanted { 1 } else { 0 }
   }
 
-  claim every line in result.lines { is_right(line, stay, yard) }
+  claim every line in result.lines { is_right(line, stay, yard.log) }
   claim result.free_days_left == max(
     0,
-    stay.terms.free_days - customers_days(stay, yard, min(last, stay.released else last) + 1),
+    stay.terms.free_days - customers_days(stay, yard.log, min(last, stay.released else last) + 1),
   )
 
   start = max(first, stay.arrived)
@@ -142,9 +127,9 @@ pub fn Timesheet.new(stay: Visit, yard: Yard, first: Day, last: Day) -> Timeshee
       lines.count(line => line.day == other) == if start <= other < day { 1 } else { 0 }
     }
 
-    invariant every line in lines { is_right(line, stay, yard) }
+    invariant every line in lines { is_right(line, stay, yard.log) }
     invariant free_days_left
-      == max(0, stay.terms.free_days - customers_days(stay, yard, min(day, end)))
+      == max(0, stay.terms.free_days - customers_days(stay, yard.log, min(day, end)))
 
     reason = reason_on(stay, yard, day)
     status = status_for(reason.is_customers, free_days_left > 0)
@@ -164,14 +149,14 @@ table status_for(is_customers: Bool, has_free_days: Bool) -> Status {
 // The free days that the car still had when `end` began.
 fn free_days_before(stay: Visit, yard: Yard, end: Int) -> Int {
   require end <= calendar.last_day + 1
-  claim result == max(0, stay.terms.free_days - customers_days(stay, yard, end))
+  claim result == max(0, stay.terms.free_days - customers_days(stay, yard.log, end))
 
   var left: Int = stay.terms.free_days
   for day in stay.arrived..end {
-    invariant left == max(0, stay.terms.free_days - customers_days(stay, yard, day))
+    invariant left == max(0, stay.terms.free_days - customers_days(stay, yard.log, day))
 
     if left == 0 {
-      proof never_fewer(stay, yard, day, end)
+      proof never_fewer(stay, yard.log, day, end)
       break
     }
 
@@ -181,10 +166,10 @@ fn free_days_before(stay: Visit, yard: Yard, end: Int) -> Int {
   left
 }
 
-proof fn never_fewer(stay: Visit, yard: Yard, earlier: Int, later: Int) {
+proof fn never_fewer(stay: Visit, log: Log, earlier: Int, later: Int) {
   require earlier <= later <= calendar.last_day + 1
-  claim customers_days(stay, yard, earlier) <= customers_days(stay, yard, later)
+  claim customers_days(stay, log, earlier) <= customers_days(stay, log, later)
   decreases later - earlier
 
-  if earlier < later { never_fewer(stay, yard, earlier, later - 1) }
+  if earlier < later { never_fewer(stay, log, earlier, later - 1) }
 }

@@ -1,3 +1,4 @@
+import ./siding { Siding }
 import ./yards { car, dock }
 
 // Describes the first car's days from `first` through `last`.

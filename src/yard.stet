@@ -4,31 +4,48 @@ import ./siding { Siding }
 import ./track { Room, Track }
 import ./visit { Visit }
 
-pub type Yard { tracks: Map<Text, Track>, first: Day, best_rooms: List<Room> }
+// What was logged for a customer. The claims about charges are stated in terms of this.
+pub spec data Log { sidings: Map<Text, Siding>, visits: List<Visit> }
+
+pub spec fn Log.room_on(self, name: Str, day: Day) -> Room {
+  sizes = @sidings.get(name) else return :closed
+  track.logged_room(name, sizes, @visits, day)
+}
 
 // Whether one of the sidings had this kind of room at the end of a day.
-pub spec fn has_room(sidings: Map<Text, Siding>, visits: [Visit], day: Day, room: Room) -> Bool {
-  any name, sizes in sidings { track.logged_room(name, sizes, visits, day) == room }
+pub spec fn Log.has_room(self, day: Day, room: Room) -> Bool {
+  any name, sizes in @sidings { track.logged_room(name, sizes, @visits, day) == room }
 }
 
-pub spec fn best_logged_room(sidings: Map<Text, Siding>, visits: [Visit], day: Day) -> Room {
-  if has_room(sidings, visits, day, :open) { return :open }
-  if has_room(sidings, visits, day, :blocked) { return :blocked }
-  if has_room(sidings, visits, day, :full) { :full } else { :closed }
+pub spec fn Log.best_room_on(self, day: Day) -> Room {
+  if @has_room(day, :open) { return :open }
+  if @has_room(day, :blocked) { return :blocked }
+  if @has_room(day, :full) { :full } else { :closed }
 }
+
+pub type Yard {
+  pub readonly log: ProofOnly<Log>,
+  tracks: Map<Text, Track>,
+  first: Day,
+  best_rooms: List<Room>,
+}
+  claim every name, each in @tracks {
+    @log.sidings.get(name) is some(sizes) and is_track_of(each, name, sizes, @log.visits)
+  }
+
+  claim every day: Day {
+    if @best_rooms.get(day - @first) is some(room) { room == @log.best_room_on(day) }
+  }
 
 // `visits` has to have every car that was there on any of the days from `first` through `last`.
 pub fn Yard.new(sidings: Map<Text, Siding>, visits: [Visit], first: Day, last: Day) -> Yard {
-  claim every name, sizes in sidings {
-    every day: Day {
-      result.room_on(name, day) == track.logged_room(name, sizes, visits, day)
-    }
-  }
+  claim identical(result.log, Log { sidings, visits })
 
-  claim every day in first..last + 1 {
-    result.best_room_on(day) == best_logged_room(sidings, visits, day)
-  }
+  // It can be asked about each of those sidings and days.
+  claim every name, _ in sidings { result.tracks.has(name) }
+  claim result.first == first and result.best_rooms.size == max(0, last + 1 - first)
 
+  spec log = Log { sidings, visits }
   var tracks = Map<Text, Track>(), best_rooms = List<Room>()
   for name, sizes in sidings {
     invariant every other, each in tracks {
@@ -42,9 +59,7 @@ pub fn Yard.new(sidings: Map<Text, Siding>, visits: [Visit], first: Day, last: D
 
   for day in first..last + 1 {
     invariant best_rooms.size == day - first
-    invariant every other in first..day {
-      best_rooms[other - first] == best_logged_room(sidings, visits, other)
-    }
+    invariant every other in first..day { best_rooms[other - first] == log.best_room_on(other) }
 
     best = best_of(tracks, day)
     prove every name, sizes in sidings {
@@ -55,12 +70,12 @@ pub fn Yard.new(sidings: Map<Text, Siding>, visits: [Visit], first: Day, last: D
       Int(best) <= Int(track.logged_room(name, sizes, visits, day))
     }
 
-    prove best is :closed or has_room(sidings, visits, day, best)
-    prove best == best_logged_room(sidings, visits, day)
+    prove best is :closed or log.has_room(day, best)
+    prove best == log.best_room_on(day)
     best_rooms.push(best)
   }
 
-  Yard { tracks, first, best_rooms }
+  Yard { log: proof_only(log), tracks, first, best_rooms }
 }
 
 spec fn is_track_of(it: Track, name: Str, siding: Siding, visits: [Visit]) -> Bool {
@@ -83,10 +98,14 @@ fn best_of(tracks: Map<Text, Track>, day: Day) -> Room {
 }
 
 pub fn Yard.room_on(self, name: Str, day: Day) -> Room {
+  claim result == @log.room_on(name, day)
+
   (@tracks.get(name) else panic("a car is only ordered onto a siding that exists")).room_on(day)
 }
 
 // What a car that wasn't ordered would have found at the best of the sidings.
 pub fn Yard.best_room_on(self, day: Day) -> Room {
+  claim result == @log.best_room_on(day)
+
   @best_rooms.get(day - @first) else panic("a yard is only asked about its own days")
 }
