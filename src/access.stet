@@ -10,7 +10,6 @@ import ./customer { Customer }
 import ./state { State, clerk_rank, manager_rank, open }
 import ./statement { Records, Statement }
 import ./visit { Visit }
-import ./yard { Yard }
 
 pub type Clerk = HasRole<Text, clerk_rank>
 pub type Manager = HasRole<Text, manager_rank>
@@ -72,8 +71,7 @@ pub fn Viewer.records_for(self, state: State, stays: [Visit], last: Day) -> Reco
   first = stays.map(stay => stay.arrived).min() else last
   end = min(last, stays.map(stay => stay.last_day()).max() else last)
   (ids, visits) = @visits_between(state, first, end)
-  yard = Yard(@customer(state).sidings, visits, first, end)
-  Records { ids, visits, yard }
+  Records(@customer(state).sidings, ids, visits, first, end)
 }
 
 // An earlier order would excuse days that have passed, so only the railroad can log one.

@@ -6,6 +6,7 @@ import tzdata
 // Days since 1970-01-01. Dates are turned into these as they come in, and back as they go out.
 pub type Day = time.DayNumber
 
+pub const first_day: Day = -719_528  // 0000-01-01
 pub const last_day: Day = 2_932_896  // 9999-12-31
 
 pub type ZoneName = Text

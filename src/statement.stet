@@ -3,9 +3,10 @@ import ./balance { Balance, Cents }
 import ./bunching { Bunches, Credit }
 import ./calendar { Day }
 import ./customer { RateCents }
+import ./siding { Siding }
 import ./timesheet { Line, Status, Timesheet }
 import ./visit { Visit }
-import ./yard { Yard }
+import ./yard { Log, Yard }
 
 pub data Entry {
   id: Text,
@@ -27,7 +28,25 @@ pub data Statement { first: Day, last: Day, entries: List<Entry>, balance: Balan
 
 // What statements are worked out from: the cars to account for, and all others that were there with
 // them since they arrived. Each has its id in `ids`.
-pub data Records { ids: List<Text>, visits: List<Visit>, yard: Yard } where ids.size == visits.size
+pub type Records {
+  pub readonly ids: List<Text>,
+  pub readonly visits: List<Visit>,
+  pub readonly yard: Yard,
+} where ids.size == visits.size
+  claim identical(@visits, @yard.log.visits)
+
+pub fn Records.new(
+  sidings: Map<Text, Siding>,
+  take ids: List<Text>,
+  take visits: List<Visit>,
+  first: Day,
+  last: Day,
+) -> Records {
+  claim result.ids == ids and identical(result.yard.log, Log { sidings, visits })
+
+  yard = Yard(sidings, visits, first, last)
+  Records { ids, visits, yard }
+}
 
 pub fn Statement.new(records: Records, first: Day, last: Day, brought_forward: Cents) -> Statement {
   claim result.entries.size == records.visits.count(stay => stay.is_on_clock_between(first, last))
