@@ -20,9 +20,23 @@ pub fn Entry.days_that_are(self, status: Status) -> Int {
   @lines.count(line => line.status == status)
 }
 
-pub fn Entry.charges_cents(self) -> Int { @days_that_are(:charged) * @daily_rate_cents }
+spec fn Entry.shown_charges(self) -> Int {
+  @lines.count(line => line.status is :charged) * @daily_rate_cents
+}
 
-pub fn Entry.credit_cents(self) -> Int { @credits.sum(credit => credit.days * @daily_rate_cents) }
+spec fn Entry.shown_credit(self) -> Int { @credits.sum(credit => credit.days) * @daily_rate_cents }
+
+pub fn Entry.charges_cents(self) -> Int {
+  claim result == @shown_charges()
+
+  @days_that_are(:charged) * @daily_rate_cents
+}
+
+pub fn Entry.credit_cents(self) -> Int {
+  claim result == @shown_credit()
+
+  @credits.sum(credit => credit.days) * @daily_rate_cents
+}
 
 pub data Statement { first: Day, last: Day, entries: List<Entry>, balance: Balance }
 
@@ -48,31 +62,158 @@ pub fn Records.new(
   Records { ids, visits, yard }
 }
 
-pub fn Statement.new(records: Records, first: Day, last: Day, brought_forward: Cents) -> Statement {
-  claim result.entries.size == records.visits.count(stay => stay.is_on_clock_between(first, last))
-  claim result.balance.charges_cents == result.entries.sum(entry => {
-    entry.lines.count(line => line.status is :charged) * entry.daily_rate_cents
-  })
+// How many lines a statement has for one day of the stay with this id.
+pub spec fn Statement.times_listed(self, id: Str, day: Day) -> Int {
+  @entries.sum(entry => entry.times_listed(id, day))
+}
 
+spec fn Entry.times_listed(self, id: Str, day: Day) -> Int {
+  if @id == id { @lines.count(line => line.day == day) } else { 0 }
+}
+
+// How many stays have this id, and have this day among those from their arrival through their
+// release. Ids are the keys of a table, so it's 1 or 0.
+pub spec fn Records.times_on_clock(self, id: Str, day: Day) -> Int {
+  range_list(0, @visits.size).count(at => is_on_clock(@ids, @visits, at, id, day))
+}
+
+spec fn is_on_clock(ids: [Text], visits: [Visit], at: Int, id: Str, day: Day) -> Bool {
+  ids.get(at) is some(its)
+    and its == id
+    and visits.get(at) is some(stay)
+    and stay.arrived <= day <= (stay.released else day)
+}
+
+spec fn is_entry_of(entry: Entry, stay: Visit, log: Log) -> Bool {
+  entry.car == stay.car
+    and entry.daily_rate_cents == stay.terms.daily_rate_cents
+    and every line in entry.lines { timesheet.is_right(line, stay, log) }
+}
+
+// Each entry has the number, the rate, the days and the credits of the stay that has its id.
+pub spec fn Statement.explains(self, records: Records) -> Bool {
+  every entry in @entries { explains_one(entry, records, @first, @last) }
+}
+
+spec fn explains_one(entry: Entry, records: Records, first: Day, last: Day) -> Bool {
+  any at, stay in records.visits {
+    records.ids[at] == entry.id
+      and is_entry_of(entry, stay, records.yard.log)
+      and entry.credits.sum(credit => credit.days)
+        == bunching.days_earned(stay, records.yard.log, first, last)
+  }
+}
+
+spec fn car_charges(stay: Visit, log: Log, first: Int, last: Int) -> Int {
+  days = timesheet.charged_days(stay, log, last + 1) - timesheet.charged_days(stay, log, first)
+  days * stay.terms.daily_rate_cents
+}
+
+spec fn car_credit(stay: Visit, log: Log, first: Int, last: Int) -> Int {
+  bunching.days_earned(stay, log, first, last) * stay.terms.daily_rate_cents
+}
+
+pub spec fn charges_between(log: Log, first: Int, last: Int) -> Int {
+  log.visits.sum(stay => car_charges(stay, log, first, last))
+}
+
+pub spec fn credit_between(log: Log, first: Int, last: Int) -> Int {
+  log.visits.sum(stay => car_credit(stay, log, first, last))
+}
+
+// The bottom line is the log's charges, less all of the credit, or as much of it as they can take.
+pub spec fn Statement.adds_up(self, log: Log, brought_forward: Int) -> Bool {
+  (charges, earned) = (charges_between(log, @first, @last), credit_between(log, @first, @last))
+  @balance.charges_cents == charges
+    and @balance.credit_brought_forward_cents == brought_forward
+    and @balance.credit_earned_cents == earned
+    and @balance.credit_used_cents == min(charges, brought_forward + earned)
+    and @balance.credit_carried_forward_cents == max(0, brought_forward + earned - charges)
+    and @balance.due_cents == max(0, charges - brought_forward - earned)
+}
+
+pub fn Statement.new(records: Records, first: Day, last: Day, brought_forward: Cents) -> Statement {
+  require first <= last
+  claim (result.first, result.last) == (first, last)
+  claim result.entries.size == records.visits.count(stay => stay.is_on_clock_between(first, last))
+  claim every id: Text {
+    every day: Day {
+      result.times_listed(id, day)
+        == if first <= day <= last { records.times_on_clock(id, day) } else { 0 }
+    }
+  }
+
+  claim result.explains(records)
+  claim result.adds_up(records.yard.log, brought_forward)
+
+  // The totals are also those of the lines and credits that the customer is shown.
+  claim result.balance.charges_cents == result.entries.sum(entry => entry.shown_charges())
+  claim result.balance.credit_earned_cents == result.entries.sum(entry => entry.shown_credit())
   claim 0 <= result.balance.due_cents <= result.balance.charges_cents
 
+  spec log = records.yard.log
   bunches = Bunches(records.visits, records.yard, first, last)
   var entries = List<Entry>()
   for at, stay in records.visits {
-    if not stay.is_on_clock_between(first, last) { continue }
-    entries.push(Entry {
-      id: records.ids[at],
-      car: stay.car,
-      daily_rate_cents: stay.terms.daily_rate_cents,
-      lines: Timesheet(stay, records.yard, first, last).lines,
-      credits: bunches.credits_for(stay),
-    })
+    invariant every id: Text {
+      every day: Day {
+        entries.sum(entry => entry.times_listed(id, day))
+          == if first <= day <= last {
+            range_list(0, at).count(i => is_on_clock(records.ids, records.visits, i, id, day))
+          } else {
+            0
+          }
+      }
+    }
+
+    invariant every entry in entries { explains_one(entry, records, first, last) }
+    invariant entries.sum(entry => entry.shown_charges())
+      == records.visits[..at].sum(it => car_charges(it, log, first, last))
+    invariant entries.sum(entry => entry.shown_credit())
+      == records.visits[..at].sum(it => car_credit(it, log, first, last))
+
+    if not stay.is_on_clock_between(first, last) {
+      prove car_charges(stay, log, first, last) == 0 and car_credit(stay, log, first, last) == 0
+      continue
+    }
+
+    entries.push(entry_for(records.ids[at], stay, records.yard, bunches, first, last))
   }
 
+  prove identical(records.visits[..records.visits.size], log.visits)
+  prove entries.sum(entry => entry.shown_charges()) == charges_between(log, first, last)
+  prove entries.sum(entry => entry.shown_credit()) == credit_between(log, first, last)
   entries.sort_by(entry => entry.id[..])
+  prove entries.sum(entry => entry.shown_charges()) == charges_between(log, first, last)
+  prove entries.sum(entry => entry.shown_credit()) == credit_between(log, first, last)
   charges = entries.sum(entry => entry.charges_cents())
   earned = entries.sum(entry => entry.credit_cents())
+  prove charges == entries.sum(entry => entry.shown_charges())
+  prove earned == entries.sum(entry => entry.shown_credit())
   Statement { first, last, entries, balance: balance.settle(charges, brought_forward, earned) }
+}
+
+fn entry_for(id: Str, stay: Visit, yard: Yard, bunches: Bunches, first: Day, last: Day) -> Entry {
+  proved require first <= last, bunches.are_of(yard.log, first, last), yard.log.visits.has(stay)
+  claim result.id == id and is_entry_of(result, stay, yard.log)
+  claim every day: Day {
+    is_wanted = first <= day <= last and stay.arrived <= day <= (stay.released else day)
+    result.lines.count(line => line.day == day) == Int(is_wanted)
+  }
+
+  claim result.credits.sum(credit => credit.days)
+    == bunching.days_earned(stay, yard.log, first, last)
+  claim result.shown_charges() == car_charges(stay, yard.log, first, last)
+  claim result.shown_credit() == car_credit(stay, yard.log, first, last)
+
+  proof bunching.credits_are_earned(bunches, stay, yard.log, first, last)
+  Entry {
+    id,
+    car: stay.car,
+    daily_rate_cents: stay.terms.daily_rate_cents,
+    lines: Timesheet(stay, yard, first, last).lines,
+    credits: bunches.credits_for(stay),
+  }
 }
 
 // The statement for the month that `last` is in, through that day. It goes through each month since

@@ -105,6 +105,13 @@ pub spec fn is_right(line: Line, stay: Visit, log: Log) -> Bool {
     and (line.status is :charged) == (line.reason.is_customers and is_past_free_time)
 }
 
+// How many of the days before `end` are charged: those that were the customer's, less the free
+// ones.
+pub spec fn charged_days(stay: Visit, log: Log, end: Int) -> Int {
+  stop = if stay.released is some(day) { min(end, day + 1) } else { end }
+  max(0, customers_days(stay, log, stop) - stay.terms.free_days)
+}
+
 // Accounts for the days of a stay from `first` through `last`.
 pub fn Timesheet.new(stay: Visit, yard: Yard, first: Day, last: Day) -> Timesheet {
   // Each of those days has exactly one line, and no other day has any.
@@ -114,6 +121,11 @@ pub fn Timesheet.new(stay: Visit, yard: Yard, first: Day, last: Day) -> Timeshee
   }
 
   claim every line in result.lines { is_right(line, stay, yard.log) }
+  claim if first <= last {
+    result.lines.count(line => line.status is :charged)
+      == charged_days(stay, yard.log, last + 1) - charged_days(stay, yard.log, first)
+  }
+
   claim result.free_days_left == max(
     0,
     stay.terms.free_days - customers_days(stay, yard.log, min(last, stay.released else last) + 1),
@@ -128,6 +140,9 @@ pub fn Timesheet.new(stay: Visit, yard: Yard, first: Day, last: Day) -> Timeshee
     }
 
     invariant every line in lines { is_right(line, stay, yard.log) }
+    invariant start >= end
+      or lines.count(line => line.status is :charged)
+        == charged_days(stay, yard.log, day) - charged_days(stay, yard.log, start)
     invariant free_days_left
       == max(0, stay.terms.free_days - customers_days(stay, yard.log, min(day, end)))
 
