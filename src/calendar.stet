@@ -16,7 +16,36 @@ pub fn date_of(day: Day) -> Date { Date.from_day_number(day) }
 
 pub fn start_of_month(day: Day) -> Day { date_of(day).with_day(1).day_number() }
 
-pub fn end_of_month(day: Day) -> Day { date_of(day).year_month().last_day().day_number() }
+// Numbers the months in order.
+pub spec fn month_of(day: Day) -> Int {
+  opaque
+
+  12 * date_of(day).year + date_of(day).month
+}
+
+pub fn end_of_month(day: Day) -> Day {
+  claim never panics
+  claim result >= day
+  claim every other: Day { (other <= result) == (month_of(other) <= month_of(day)) }
+
+  last = date_of(day).year_month().last_day()
+  prove every other: Day {
+    (other <= last.day_number()) == (month_of(other) <= month_of(day))
+  } by {
+    time.date_round_trip_from_day(other)
+    time.epoch_day_is_monotonic(last, date_of(other))
+  }
+
+  last.day_number()
+}
+
+pub proof fn months_are_in_order(earlier: Day, later: Day) {
+  claim if earlier <= later { month_of(earlier) <= month_of(later) }
+
+  time.date_round_trip_from_day(earlier)
+  time.date_round_trip_from_day(later)
+  time.epoch_day_is_monotonic(date_of(later), date_of(earlier))
+}
 
 pub fn day_at(moment: Moment, zone_name: ZoneName) -> Day {
   zone = tzdata.load(zone_name) else panic("a ZoneName names a zone")

@@ -1,7 +1,7 @@
 // What a customer owes for a span of days, with every day of every car accounted for.
 import ./balance { Balance, Cents }
 import ./bunching { Bunches, Credit }
-import ./calendar { Day }
+import ./calendar { Day, month_of }
 import ./customer { RateCents }
 import ./siding { Siding }
 import ./timesheet { Line, Status, Timesheet }
@@ -216,14 +216,78 @@ fn entry_for(id: Str, stay: Visit, yard: Yard, bunches: Bunches, first: Day, las
   }
 }
 
+// The credit that's left when the month of `last` begins, if there was `credit` on `since`. Each
+// month between adds what it earned and uses what it can.
+pub spec fn credit_left(log: Log, since: Day, credit: Int, last: Day) -> Int {
+  decreases max(0, last - since)
+
+  end = calendar.end_of_month(since)
+  if last <= end { return credit }
+  left = credit + credit_between(log, since, end) - charges_between(log, since, end)
+  credit_left(log, end + 1, max(0, left), last)
+}
+
 // The statement for the month that `last` is in, through that day. It goes through each month since
 // `since`, when the customer had `credit`, to find how much is brought forward.
 pub fn for_month(records: Records, since: Day, credit: Cents, last: Day) -> Statement {
+  require since <= last
+  claim result.last == last
+  claim every day: Day {
+    (result.first <= day) == (since <= day and month_of(last) <= month_of(day))
+  }
+
+  // A day is on its own month's statement, once, and on no other month's.
+  claim every id: Text {
+    every day: Day {
+      is_wanted = since <= day <= last and month_of(day) == month_of(last)
+      result.times_listed(id, day) == if is_wanted { records.times_on_clock(id, day) } else { 0 }
+    }
+  }
+
+  claim result.explains(records)
+  claim result.adds_up(records.yard.log, credit_left(records.yard.log, since, credit, last))
+
   var first = since, brought_forward = credit
   loop {
+    invariant since <= first <= last
+    invariant every day: Day {
+      first <= day or day < since or month_of(day) < month_of(first)
+    }
+
+    invariant credit_left(records.yard.log, first, brought_forward, last)
+      == credit_left(records.yard.log, since, credit, last)
+    decreases last - first
+
+    prove every day: Day { first > day or month_of(first) <= month_of(day) } by {
+      calendar.months_are_in_order(first, day)
+    }
+
+    prove every day: Day { day > last or month_of(day) <= month_of(last) } by {
+      calendar.months_are_in_order(day, last)
+    }
+
     bill = Statement(records, first, min(calendar.end_of_month(first), last), brought_forward)
     if bill.last == last { return bill }
     first = bill.last + 1
     brought_forward = bill.balance.credit_carried_forward_cents
+  }
+}
+
+// Wherever one statement ends and the next begins, nothing is charged or earned on both or neither.
+pub proof fn nothing_counts_twice(log: Log, first: Day, end: Day, last: Day) {
+  require first <= end < last
+  claim charges_between(log, first, end) + charges_between(log, end + 1, last)
+    == charges_between(log, first, last)
+  claim credit_between(log, first, end) + credit_between(log, end + 1, last)
+    == credit_between(log, first, last)
+
+  prove every stay in log.visits {
+    car_charges(stay, log, first, end) + car_charges(stay, log, end + 1, last)
+      == car_charges(stay, log, first, last)
+  }
+
+  prove every stay in log.visits {
+    car_credit(stay, log, first, end) + car_credit(stay, log, end + 1, last)
+      == car_credit(stay, log, first, last)
   }
 }
