@@ -80,6 +80,7 @@ fn guard_statement(before: State, after: State, reader: Reader, last: Day, edit 
   is_in_order = match (before.statement(reader, last), after.statement(reader, last)) {
     (none, some(bill)) => {
       bill.last == last
+        and last == calendar.end_of_month(bill.first)
         and bill.first == before.first_open_day(reader)
         and bill.balance.credit_brought_forward_cents == before.unused_credit(reader)
     }
@@ -89,6 +90,11 @@ fn guard_statement(before: State, after: State, reader: Reader, last: Day, edit 
 
   tx.guard_rule("only a manager can issue or withdraw a statement", tx.role >= manager_rank)
   tx.guard_rule("each statement follows on from the one before, and is never edited", is_in_order)
+  tx.guard_rule(
+    "a statement is only issued once its month is over",
+    not after.statements.has((reader.owner, last))
+      or (after.customer(reader) is some(account) and last < account.today(tx.now)),
+  )
 }
 
 fn guard_unbilled(state: State, reader: Reader, changed_from: Day, edit tx: Tx) {
@@ -102,6 +108,16 @@ fn guard_unbilled(state: State, reader: Reader, changed_from: Day, edit tx: Tx) 
 fn guard_customer(before: State, after: State, reader: Reader, edit tx: Tx) {
   account = after.customer(reader) else return tx.guard_rule("a customer is never removed", false)
   former = before.customer(reader)
+
+  // Either change would alter days that have been billed, or leave some off every statement.
+  tx.guard_rule(
+    "a customer keeps its opening day and its sidings",
+    former is none
+      or (former is some(it)
+        and it.opened == account.opened
+        and it.sidings.all((name, _) => account.sidings.has(name))),
+  )
+
   for name, sizes in account.sidings {
     old_sizes = former?.sidings.get(name) else Siding()
     if siding.first_change(old_sizes, sizes) is some(day) {

@@ -7,7 +7,7 @@ const terms = Terms { free_days: 2, daily_rate_cents: 100 }
 
 // Returns whether the rules let a user make this edit. Ann works for acme, which has a waiting car
 // and two statements.
-fn is_allowed(user_id: Str, rank: Int, make_edit: fn(edit State)) -> Bool {
+fn is_allowed(user_id: Str, rank: Int, make_edit: fn(edit State), on: Day = today) -> Bool {
   var before = State {}, account = Customer { name: "Acme", time_zone: "UTC", opened: 0, terms }
   account.sidings.get_or_insert("dock", Siding()).resize(0, 1)
   before.customers.put("acme", Private("acme", account))
@@ -16,7 +16,7 @@ fn is_allowed(user_id: Str, rank: Int, make_edit: fn(edit State)) -> Bool {
   put_statement(edit before, 0, 30)
   put_statement(edit before, 31, 58)
 
-  var after = copy before, tx = saved_state.fake_tx(user_id, Moment.epoch() + 24h * today, rank)
+  var after = copy before, tx = saved_state.fake_tx(user_id, Moment.epoch() + 24h * on, rank)
   make_edit(edit after)
   saved_state.run_rules(before, after, edit tx)
   tx.broken_rule is none
@@ -38,6 +38,22 @@ test "a customer is never removed, and a car has a customer" {
   expect not is_allowed("boss", manager_rank, state => state.customers.remove("acme"))
   stray = Private("bolt", Visit("UP 2", terms, 90, 95))
   expect not is_allowed("boss", manager_rank, state => state.visits.put(("bolt", "1"), stray))
+}
+
+fn edit_acme(edit state: State, change: fn(edit Customer)) {
+  var account = state.customer(private_rows.read_as("acme")) else panic("acme exists")
+  change(edit account)
+  state.customers.put("acme", Private("acme", account))
+}
+
+test "a customer keeps its opening day and its sidings" {
+  expect is_allowed("boss", manager_rank, state => edit_acme(edit state, it => it.name = "Acme 2"))
+  expect not is_allowed("boss", manager_rank, state => edit_acme(edit state, it => it.opened = 1))
+  expect not is_allowed(
+    "boss",
+    manager_rank,
+    state => edit_acme(edit state, it => it.sidings.clear()),
+  )
 }
 
 test "a customer can only order its own cars, as of today" {
@@ -68,4 +84,10 @@ test "each statement follows on from the one before, and is never edited" {
   expect not is_allowed("boss", manager_rank, state => put_statement(edit state, 59, 89, 1))
   expect not is_allowed("boss", manager_rank, state => put_statement(edit state, 31, 58, 1))
   expect not is_allowed("boss", manager_rank, state => state.statements.remove(("acme", 30)))
+}
+
+test "a statement ends with its month, which has to be over" {
+  expect not is_allowed("boss", manager_rank, state => put_statement(edit state, 59, each(88, 90)))
+  expect is_allowed("boss", manager_rank, state => put_statement(edit state, 59, 89), on: 90)
+  expect not is_allowed("boss", manager_rank, state => put_statement(edit state, 59, 89), on: 89)
 }
