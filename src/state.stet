@@ -1,4 +1,6 @@
 // The stored data, and the rules that every change to it has to pass.
+part state_claims
+
 import server/private_rows { Private, Reader }
 import server/saved_state { Tx }
 import server/store
@@ -52,8 +54,16 @@ pub State is saved_state.Stored {
   // A rule with a message is one that a request can break, and gets 409. The others would only be
   // broken by a bug in a route.
   fn rules(before: State, after: State, edit tx: Tx) {
+    claim if is_let_through(before, after, tx) {
+      every reader: Reader {
+        (every id: Text { keeps_billed_events(before, after, reader, id) })
+          and (every name: Text { keeps_billed_sizes(before, after, reader, name) })
+          and every last: Day { keeps_statement(before, after, reader, last, tx.role) }
+      }
+    }
+
     // A new table won't compile until it's listed here.
-    State { customers, employers, visits, statements } = after
+    State { customers, employers, visits: _, statements: _ } = after
 
     tx.guard_rule(
       "only a manager can change a customer or its users",
@@ -62,21 +72,81 @@ pub State is saved_state.Stored {
           and employers.all_changes(before.employers, (_, _, _) => false)),
     )
 
-    for (code, last) in changed_keys(before.statements, statements) {
-      guard_statement(before, after, private_rows.read_as(code), last, edit tx)
+    guard_statements(before, after, edit tx)
+    guard_customers(before, after, edit tx)
+    guard_visits(before, after, edit tx)
+  }
+}
+
+fn guard_statements(before: State, after: State, edit tx: Tx) {
+  claim is_same_change(old tx, tx)
+  claim if is_let_through(before, after, tx) {
+    every reader: Reader {
+      every last: Day { keeps_statement(before, after, reader, last, tx.role) }
+    }
+  }
+
+  keys = changed_keys(before.statements, after.statements)
+  for at, (code, last) in keys {
+    invariant is_same_change(old tx, tx)
+    invariant if tx.broken_rule is none {
+      every key in keys[..at] {
+        keeps_statement(before, after, private_rows.read_as(key.0), key.1, tx.role)
+      }
     }
 
-    for code in changed_keys(before.customers, customers) {
-      guard_customer(before, after, private_rows.read_as(code), edit tx)
+    guard_statement(before, after, private_rows.read_as(code), last, edit tx)
+  }
+}
+
+fn guard_customers(before: State, after: State, edit tx: Tx) {
+  claim is_same_change(old tx, tx)
+  claim if is_let_through(before, after, tx) {
+    every reader: Reader {
+      every name: Text { keeps_billed_sizes(before, after, reader, name) }
+    }
+  }
+
+  codes = changed_keys(before.customers, after.customers)
+  for at, code in codes {
+    invariant is_same_change(old tx, tx)
+    invariant if tx.broken_rule is none {
+      every done in codes[..at] {
+        every name: Text {
+          keeps_billed_sizes(before, after, private_rows.read_as(done), name)
+        }
+      }
     }
 
-    for (code, id) in changed_keys(before.visits, visits) {
-      guard_visit(before, after, private_rows.read_as(code), id, edit tx)
+    guard_customer(before, after, private_rows.read_as(code), edit tx)
+  }
+}
+
+fn guard_visits(before: State, after: State, edit tx: Tx) {
+  claim is_same_change(old tx, tx)
+  claim if is_let_through(before, after, tx) {
+    every reader: Reader {
+      every id: Text { keeps_billed_events(before, after, reader, id) }
     }
+  }
+
+  keys = changed_keys(before.visits, after.visits)
+  for at, (code, id) in keys {
+    invariant is_same_change(old tx, tx)
+    invariant if tx.broken_rule is none {
+      every key in keys[..at] {
+        keeps_billed_events(before, after, private_rows.read_as(key.0), key.1)
+      }
+    }
+
+    guard_visit(before, after, private_rows.read_as(code), id, edit tx)
   }
 }
 
 fn guard_statement(before: State, after: State, reader: Reader, last: Day, edit tx: Tx) {
+  claim is_same_change(old tx, tx)
+  claim if tx.broken_rule is none { keeps_statement(before, after, reader, last, tx.role) }
+
   is_in_order = match (before.statement(reader, last), after.statement(reader, last)) {
     (none, some(bill)) => {
       bill.last == last
@@ -106,6 +176,11 @@ fn guard_unbilled(state: State, reader: Reader, changed_from: Day, edit tx: Tx) 
 }
 
 fn guard_customer(before: State, after: State, reader: Reader, edit tx: Tx) {
+  claim is_same_change(old tx, tx)
+  claim if tx.broken_rule is none {
+    every name: Text { keeps_billed_sizes(before, after, reader, name) }
+  }
+
   account = after.customer(reader) else return tx.guard_rule("a customer is never removed", false)
   former = before.customer(reader)
 
@@ -128,6 +203,9 @@ fn guard_customer(before: State, after: State, reader: Reader, edit tx: Tx) {
 }
 
 fn guard_visit(before: State, after: State, reader: Reader, id: Str, edit tx: Tx) {
+  claim is_same_change(old tx, tx)
+  claim if tx.broken_rule is none { keeps_billed_events(before, after, reader, id) }
+
   account = after.customer(reader) else return tx.guard_rule("a car has a customer", false)
   (former, new) = (before.visit(reader, id), after.visit(reader, id))
   changed_from = visit.first_change(former, new) else return
@@ -161,6 +239,8 @@ fn guard_visit(before: State, after: State, reader: Reader, id: Str, edit tx: Tx
 }
 
 fn guard_room(state: State, reader: Reader, account: Customer, name: Str, first: Day, edit tx: Tx) {
+  claim is_same_change(old tx, tx)
+
   code = reader.owner
   rows = state.visits.all_by(it => it.siding_last_day).under((code, name)).from((code, name, first))
   sizes = account.sidings.get(name) else panic("a car is only ordered onto a siding that exists")
@@ -191,11 +271,21 @@ pub fn State.statement(self, reader: Reader, last: Day) -> Statement? {
 }
 
 fn State.last_billed_day(self, reader: Reader) -> Day? {
+  claim every last: Day {
+    if @statements.row((reader.owner, last)) is not none {
+      result is some(latest) and last <= latest
+    }
+  }
+
   (try @statements.all().under(reader.owner).reversed().limit(1).keys().first()).1
 }
 
 // The first day that no issued statement covers.
 pub fn State.first_open_day(self, reader: Reader) -> Day {
+  claim every day: Day {
+    if @is_billed(reader, day) { day < result }
+  }
+
   if @last_billed_day(reader) is some(day) { return day + 1 }
   (@customer(reader) else panic("the reader's customer exists")).opened
 }
@@ -213,12 +303,18 @@ fn changed_keys<K: store.SavedKey, V: Copy + Owned + Equal, By: store.Indexes<K,
   before: store.Table<K, V, store.InMemory, By>,
   after: store.Table<K, V, store.InMemory, By>,
 ) -> List<K> {
+  claim if after.has_same_origin(before) {
+    every key: K { result.has(key) or before.row(key) == after.row(key) }
+  }
+
   var keys = List<K>()
   _ = after.all_changes(before, (key, _, _) => {
     keys.push(key)
     true
   })
 
+  // A proof can't follow a closure that edits something, but it can follow this one.
+  if not after.all_changes(before, (key, _, _) => keys.has(key)) { panic("every key was listed") }
   keys
 }
 
