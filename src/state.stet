@@ -62,6 +62,13 @@ pub State is saved_state.Stored {
       }
     }
 
+    // A siding that had room for its cars on some day still does.
+    claim if is_let_through(before, after, tx) and after.has_whole_index() {
+      every reader: Reader, name: Text, day: Day {
+        if before.fits(reader, name, day) { after.fits(reader, name, day) }
+      }
+    }
+
     // A new table won't compile until it's listed here.
     State { customers, employers, visits: _, statements: _ } = after
 
@@ -75,6 +82,17 @@ pub State is saved_state.Stored {
     guard_statements(before, after, edit tx)
     guard_customers(before, after, edit tx)
     guard_visits(before, after, edit tx)
+    prove if is_let_through(before, after, tx) and after.has_whole_index() {
+      every reader: Reader, name: Text, day: Day {
+        if before.fits(reader, name, day) { after.fits(reader, name, day) }
+      }
+    } by {
+      prove every reader: Reader, name: Text, day: Day {
+        if before.fits(reader, name, day) { after.fits(reader, name, day) }
+      } by {
+        still_fits(before, after, reader, name, day)
+      }
+    }
   }
 }
 
@@ -103,7 +121,7 @@ fn guard_customers(before: State, after: State, edit tx: Tx) {
   claim is_same_change(old tx, tx)
   claim if is_let_through(before, after, tx) {
     every reader: Reader {
-      every name: Text { keeps_billed_sizes(before, after, reader, name) }
+      every name: Text { is_fair_resizing(before, after, reader, name) }
     }
   }
 
@@ -113,7 +131,7 @@ fn guard_customers(before: State, after: State, edit tx: Tx) {
     invariant if tx.broken_rule is none {
       every done in codes[..at] {
         every name: Text {
-          keeps_billed_sizes(before, after, private_rows.read_as(done), name)
+          is_fair_resizing(before, after, private_rows.read_as(done), name)
         }
       }
     }
@@ -126,7 +144,7 @@ fn guard_visits(before: State, after: State, edit tx: Tx) {
   claim is_same_change(old tx, tx)
   claim if is_let_through(before, after, tx) {
     every reader: Reader {
-      every id: Text { keeps_billed_events(before, after, reader, id) }
+      every id: Text { is_fair_visit_edit(before, after, reader, id) }
     }
   }
 
@@ -135,7 +153,7 @@ fn guard_visits(before: State, after: State, edit tx: Tx) {
     invariant is_same_change(old tx, tx)
     invariant if tx.broken_rule is none {
       every key in keys[..at] {
-        keeps_billed_events(before, after, private_rows.read_as(key.0), key.1)
+        is_fair_visit_edit(before, after, private_rows.read_as(key.0), key.1)
       }
     }
 
@@ -178,7 +196,7 @@ fn guard_unbilled(state: State, reader: Reader, changed_from: Day, edit tx: Tx) 
 fn guard_customer(before: State, after: State, reader: Reader, edit tx: Tx) {
   claim is_same_change(old tx, tx)
   claim if tx.broken_rule is none {
-    every name: Text { keeps_billed_sizes(before, after, reader, name) }
+    every name: Text { is_fair_resizing(before, after, reader, name) }
   }
 
   account = after.customer(reader) else return tx.guard_rule("a customer is never removed", false)
@@ -197,18 +215,33 @@ fn guard_customer(before: State, after: State, reader: Reader, edit tx: Tx) {
     old_sizes = former?.sidings.get(name) else Siding()
     if siding.first_change(old_sizes, sizes) is some(day) {
       guard_unbilled(after, reader, day, edit tx)
-      guard_room(after, reader, account, name, day, edit tx)
+      guard_room(after, reader, name, day, edit tx)
     }
   }
 }
 
 fn guard_visit(before: State, after: State, reader: Reader, id: Str, edit tx: Tx) {
   claim is_same_change(old tx, tx)
-  claim if tx.broken_rule is none { keeps_billed_events(before, after, reader, id) }
+  claim if tx.broken_rule is none { is_fair_visit_edit(before, after, reader, id) }
 
   account = after.customer(reader) else return tx.guard_rule("a car has a customer", false)
   (former, new) = (before.visit(reader, id), after.visit(reader, id))
-  changed_from = visit.first_change(former, new) else return
+  change = visit.first_change(former, new)
+  prove every name: Text, day: Day {
+    if not (change is some(first) and first <= day) and after.stands(reader, id, name, day) {
+      before.stands(reader, id, name, day)
+    }
+  } by {
+    track.stands_alike(new, former, name, day)
+  }
+
+  prove every name: Text, day: Day {
+    if after.stands(reader, id, name, day) { new is some(it) and it.siding() == name }
+  } by {
+    if new is some(it) { track.standing_is_here(it, name, day) }
+  }
+
+  changed_from = change else return
 
   is_own_order = after.employers.get(tx.user_id) == reader.owner
     and (former, new) is (some(earlier), some(later))
@@ -233,22 +266,53 @@ fn guard_visit(before: State, after: State, reader: Reader, id: Str, edit tx: Tx
     message: "The customer already has 10,000 cars in that month or later.",
   )
 
-  if stay.siding() is some(name) {
-    guard_room(after, reader, account, name, changed_from, edit tx)
-  }
+  if stay.siding() is some(name) { guard_room(after, reader, name, changed_from, edit tx) }
 }
 
-fn guard_room(state: State, reader: Reader, account: Customer, name: Str, first: Day, edit tx: Tx) {
+fn guard_room(state: State, reader: Reader, name: Str, first: Day, edit tx: Tx) {
   claim is_same_change(old tx, tx)
+  claim if tx.broken_rule is none and state.has_whole_index() {
+    every day: Day { day < first or state.fits(reader, name, day) }
+  }
 
-  code = reader.owner
-  rows = state.visits.all_by(it => it.siding_last_day).under((code, name)).from((code, name, first))
-  sizes = account.sidings.get(name) else panic("a car is only ordered onto a siding that exists")
   tx.guard_rule(
     "a siding never holds more cars than it has room for",
-    track.has_room_from(name, sizes, rows.map(row => open(reader, row.value())), first),
+    state.has_room_from(reader, name, first),
     message: "The siding would hold more cars than it has room for.",
   )
+}
+
+fn State.has_room_from(self, reader: Reader, name: Str, first: Day) -> Bool {
+  claim if result and @has_whole_index() {
+    every day: Day { day < first or @fits(reader, name, day) }
+  }
+
+  ids = @ids_on_siding(reader, name, first)
+  visits = ids.map(id => @visit(reader, id) else panic("that key was just found"))
+  account = @customer(reader) else panic("the reader's customer exists")
+  sizes = account.sidings.get(name) else panic("a car is only ordered onto a siding that exists")
+  if not track.has_room_from(name, sizes, visits, first) { return false }
+
+  prove every day: Day {
+    if day >= first and @has_whole_index() { @fits(reader, name, day) }
+  } by {
+    prove every id: Text {
+      if @stands(reader, id, name, day) { ids.has(id) }
+    } by {
+      if @stored_visit(reader, id) is some(stay) { track.standing_is_here(stay, name, day) }
+    }
+
+    found_cars_fit(self, reader, name, day, ids, visits)
+  }
+
+  true
+}
+
+// The cars that were delivered to a siding, and were there on `first` or later.
+fn State.ids_on_siding(self, reader: Reader, name: Str, first: Day) -> List<Text> {
+  code = reader.owner
+  rows = @visits.all_by(it => it.siding_last_day).under((code, name)).from((code, name, first))
+  rows.keys().map(key => key.1)
 }
 
 // Looks inside a row that was found under the reader's customer.

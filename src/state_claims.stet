@@ -66,3 +66,118 @@ spec fn is_let_through(before: State, after: State, tx: Tx) -> Bool {
     and after.statements.has_same_origin(before.statements)
     and tx.broken_rule is none
 }
+
+spec fn State.stands(self, reader: Reader, id: Str, name: Str, day: Day) -> Bool {
+  track.is_standing(@stored_visit(reader, id), name, day)
+}
+
+spec fn State.all_stand(self, reader: Reader, ids: [Text], name: Str, day: Day) -> Bool {
+  ids.all_distinct(id => id) and every id in ids { @stands(reader, id, name, day) }
+}
+
+// A search of the index leaves out none of a siding's cars. The prover can't follow that search, so
+// the claims about room take this as given, and busy_yard.tests tests it.
+spec fn State.has_whole_index(self) -> Bool {
+  opaque
+
+  every reader: Reader, name: Text, first: Day {
+    if @ids_on_siding(reader, name, first) returns ids {
+      every id: Text {
+        if @stored_visit(reader, id) is some(stay)
+            and stay.siding() == name
+            and first <= stay.last_day() {
+          ids.has(id)
+        }
+      }
+    }
+  }
+}
+
+// However many different cars stood on the siding at the end of that day, it had room for them.
+spec fn State.fits(self, reader: Reader, name: Str, day: Day) -> Bool {
+  opaque
+
+  every ids: List<Text> {
+    if @all_stand(reader, ids, name, day) { ids.size <= @capacity_on(reader, name, day) }
+  }
+}
+
+// Wherever this car stands now and didn't before, the cars fit.
+spec fn moves_into_room(before: State, after: State, reader: Reader, id: Str) -> Bool {
+  opaque
+
+  every name: Text {
+    every day: Day {
+      if after.has_whole_index()
+          and after.stands(reader, id, name, day)
+          and not before.stands(reader, id, name, day) {
+        after.fits(reader, name, day)
+      }
+    }
+  }
+}
+
+// Wherever this siding's size has changed, the cars fit.
+spec fn resizes_around_cars(before: State, after: State, reader: Reader, name: Str) -> Bool {
+  opaque
+
+  every day: Day {
+    before.capacity_on(reader, name, day) == after.capacity_on(reader, name, day)
+      or not after.has_whole_index()
+      or after.fits(reader, name, day)
+  }
+}
+
+proof fn still_fits(before: State, after: State, reader: Reader, name: Text, day: Day) {
+  require after.has_whole_index(), resizes_around_cars(before, after, reader, name)
+  require every id: Text { moves_into_room(before, after, reader, id) }
+  claim if before.fits(reader, name, day) { after.fits(reader, name, day) }
+
+  if before.fits(reader, name, day) and not after.fits(reader, name, day) {
+    prove every id: Text {
+      if after.stands(reader, id, name, day) { before.stands(reader, id, name, day) }
+    } by {
+      prove moves_into_room(before, after, reader, id)
+    }
+
+    prove every ids: List<Text> {
+      if after.all_stand(reader, ids, name, day) { before.all_stand(reader, ids, name, day) }
+    }
+  }
+}
+
+proof fn found_cars_fit(
+  state: State,
+  reader: Reader,
+  name: Str,
+  day: Day,
+  found: [Text],
+  visits: [Visit],
+) {
+  require found.size == visits.size
+  require every at, id in found { state.stored_visit(reader, id) == visits[at] }
+  require every id: Text {
+    if state.stands(reader, id, name, day) { found.has(id) }
+  }
+
+  require track.cars_on(name, visits, day) <= state.capacity_on(reader, name, day)
+  claim state.fits(reader, name, day)
+
+  track.standing_is_counted(name, visits, day)
+  standing = found.filter(id => state.stands(reader, id, name, day))
+  prove standing.size == visits.count(stay => track.is_standing(stay, name, day))
+  prove every ids: List<Text> {
+    if state.all_stand(reader, ids, name, day) { ids.size <= standing.size }
+  } by {
+    pigeonhole(ids, id => id, standing)
+  }
+}
+
+spec fn is_fair_visit_edit(before: State, after: State, reader: Reader, id: Str) -> Bool {
+  keeps_billed_events(before, after, reader, id) and moves_into_room(before, after, reader, id)
+}
+
+spec fn is_fair_resizing(before: State, after: State, reader: Reader, name: Str) -> Bool {
+  keeps_billed_sizes(before, after, reader, name)
+    and resizes_around_cars(before, after, reader, name)
+}

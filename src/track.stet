@@ -19,6 +19,29 @@ spec fn is_left_behind(stay: Visit, name: Str, day: Day) -> Bool {
   stay.was_delivered_to(name) and stay.left_days.has(day)
 }
 
+// Whether the car stood on this siding at the end of a day.
+pub spec fn is_standing(logged: Visit?, name: Str, day: Day) -> Bool {
+  opaque
+
+  logged is some(stay) and (is_held(stay, name, day) or is_left_behind(stay, name, day))
+}
+
+// Where a car stood depends only on what was logged through that day.
+pub proof fn stands_alike(one: Visit?, other: Visit?, name: Str, day: Day) {
+  require every earlier: Day { earlier > day or visit.agree_on(one, other, earlier) }
+  claim if is_standing(one, name, day) { is_standing(other, name, day) }
+
+  if one is some(stay) and is_standing(one, name, day) { visit.placed_alike(stay, other, day) }
+}
+
+pub proof fn standing_is_here(stay: Visit, name: Str, day: Day) {
+  claim if is_standing(stay, name, day) { stay.siding() == name and day <= stay.last_day() }
+}
+
+pub proof fn standing_is_counted(name: Str, visits: [Visit], day: Day) {
+  claim visits.count(stay => is_standing(stay, name, day)) <= cars_on(name, visits, day)
+}
+
 // How many cars stood on a siding at the end of a day, whether or not they had been released.
 pub spec fn cars_on(name: Str, visits: [Visit], day: Day) -> Int {
   visits.count(stay => is_held(stay, name, day))

@@ -280,3 +280,38 @@ proof fn same_events_same_history(one: [(Day, Event)], other: [(Day, Event)], la
     (a, b) => position(a) < position(b),
   )
 }
+
+// If a car had been delivered by `day`, so it had in any version that agrees through that day.
+pub proof fn placed_alike(stay: Visit, version: Visit?, day: Day) {
+  require every earlier: Day { earlier > day or agree_on(stay, version, earlier) }
+  require stay.delivered is some(delivered) and delivered <= day
+  claim version is some(other)
+    and other.delivered == stay.delivered
+    and other.siding() == stay.siding()
+    and (other.released is some(released) and released <= day)
+      == (stay.released is some(released) and released <= day)
+    and other.left_days.has(day) == stay.left_days.has(day)
+
+  if stay.delivered is some(delivered) {
+    prove agree_on(stay, version, delivered) and has_event(version, delivered, :delivered)
+  }
+
+  if version is some(other)
+      and stay.orders.last() is some(one)
+      and other.orders.last() is some(another) {
+    prove agree_on(stay, version, one.day) and has_event(version, one.day, :ordered(one.siding))
+    prove agree_on(stay, version, another.day)
+      and has_event(stay, another.day, :ordered(another.siding))
+    prove one == another
+    if stay.released is some(released) and released <= day {
+      prove agree_on(stay, version, released) and has_event(version, released, :released)
+    }
+
+    if other.released is some(released) and released <= day {
+      prove agree_on(stay, version, released) and has_event(stay, released, :released)
+    }
+
+    prove agree_on(stay, version, day)
+      and has_event(stay, day, :left_behind) == has_event(version, day, :left_behind)
+  }
+}
