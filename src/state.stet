@@ -62,6 +62,12 @@ pub State is saved_state.Stored {
       }
     }
 
+    claim if is_let_through(before, after, tx) and tx.role < clerk_rank {
+      every reader: Reader, id: Text {
+        is_at_most_own_order(before, after, reader, id, tx.user_id, tx.now)
+      }
+    }
+
     // A siding that had room for its cars on some day still does.
     claim if is_let_through(before, after, tx) and after.has_whole_index() {
       every reader: Reader, name: Text, day: Day {
@@ -144,7 +150,7 @@ fn guard_visits(before: State, after: State, edit tx: Tx) {
   claim is_same_change(old tx, tx)
   claim if is_let_through(before, after, tx) {
     every reader: Reader {
-      every id: Text { is_fair_visit_edit(before, after, reader, id) }
+      every id: Text { is_fair_visit_edit(before, after, reader, id, old tx) }
     }
   }
 
@@ -153,7 +159,7 @@ fn guard_visits(before: State, after: State, edit tx: Tx) {
     invariant is_same_change(old tx, tx)
     invariant if tx.broken_rule is none {
       every key in keys[..at] {
-        is_fair_visit_edit(before, after, private_rows.read_as(key.0), key.1)
+        is_fair_visit_edit(before, after, private_rows.read_as(key.0), key.1, old tx)
       }
     }
 
@@ -222,7 +228,7 @@ fn guard_customer(before: State, after: State, reader: Reader, edit tx: Tx) {
 
 fn guard_visit(before: State, after: State, reader: Reader, id: Str, edit tx: Tx) {
   claim is_same_change(old tx, tx)
-  claim if tx.broken_rule is none { is_fair_visit_edit(before, after, reader, id) }
+  claim if tx.broken_rule is none { is_fair_visit_edit(before, after, reader, id, old tx) }
 
   account = after.customer(reader) else return tx.guard_rule("a car has a customer", false)
   (former, new) = (before.visit(reader, id), after.visit(reader, id))
@@ -335,6 +341,7 @@ pub fn State.statement(self, reader: Reader, last: Day) -> Statement? {
 }
 
 fn State.last_billed_day(self, reader: Reader) -> Day? {
+  claim if result is some(latest) { @statements.row((reader.owner, latest)) is not none }
   claim every last: Day {
     if @statements.row((reader.owner, last)) is not none {
       result is some(latest) and last <= latest

@@ -43,11 +43,34 @@ spec fn keeps_billed_sizes(before: State, after: State, reader: Reader, name: St
   }
 }
 
-// A statement may be added or removed by a manager, and is otherwise left as it was.
+spec fn State.stored_statement(self, reader: Reader, last: Day) -> Statement? {
+  (try @statements.row((reader.owner, last))).read(reader)
+}
+
+// The statement starts on the day after the latest one that was issued, with the credit that it
+// left. The first starts when the account opened, with none.
+spec fn State.is_followed_by(self, reader: Reader, bill: Statement) -> Bool {
+  opaque
+
+  credit = bill.balance.credit_brought_forward_cents
+  not @is_billed(reader, bill.first)
+    and if Day.of(bill.first - 1) is some(eve) and @stored_statement(reader, eve) is some(latest) {
+      credit == latest.balance.credit_carried_forward_cents
+    } else {
+      credit == 0
+        and @stored_customer(reader)?.opened == bill.first
+        and not @is_billed(reader, calendar.first_day)
+    }
+}
+
+// A manager may add the next statement or remove the last one, and otherwise it's left as it was.
 spec fn keeps_statement(before: State, after: State, reader: Reader, last: Day, role: Int) -> Bool {
-  (former, new) =
-    (before.statements.row((reader.owner, last)), after.statements.row((reader.owner, last)))
-  former == new or (role >= manager_rank and (former is none or new is none))
+  match (before.stored_statement(reader, last), after.stored_statement(reader, last)) {
+    (none, some(bill)) =>
+      role >= manager_rank and bill.last == last and before.is_followed_by(reader, bill)
+    (some(_), none) => role >= manager_rank and not after.is_billed(reader, last)
+    (former, new) => former == new
+  }
 }
 
 // Testing a rule doesn't change who is asking or when, or mend a rule that was already broken.
@@ -173,8 +196,29 @@ proof fn found_cars_fit(
   }
 }
 
-spec fn is_fair_visit_edit(before: State, after: State, reader: Reader, id: Str) -> Bool {
-  keeps_billed_events(before, after, reader, id) and moves_into_room(before, after, reader, id)
+// The stay is as it was, or its own customer's user has changed only its order for today.
+spec fn is_at_most_own_order(
+  before: State,
+  after: State,
+  reader: Reader,
+  id: Str,
+  user_id: Str,
+  now: Moment,
+) -> Bool {
+  opaque
+
+  (former, new) = (before.stored_visit(reader, id), after.stored_visit(reader, id))
+  (every day: Day { visit.agree_on(former, new, day) })
+    or (after.employers.row(user_id) == reader.owner
+      and after.stored_customer(reader) is some(account)
+      and if account.today(now) returns today { visit.agree_but_for_order(new, former, today) })
+}
+
+spec fn is_fair_visit_edit(before: State, after: State, reader: Reader, id: Str, tx: Tx) -> Bool {
+  keeps_billed_events(before, after, reader, id)
+    and moves_into_room(before, after, reader, id)
+    and (tx.role >= clerk_rank
+      or is_at_most_own_order(before, after, reader, id, tx.user_id, tx.now))
 }
 
 spec fn is_fair_resizing(before: State, after: State, reader: Reader, name: Str) -> Bool {

@@ -221,16 +221,16 @@ fn Visit.history(self) -> List<(Day, Event)> {
   events
 }
 
+pub spec fn agree_but_for_order(one: Visit?, other: Visit?, today: Day) -> Bool {
+  every day: Day, event: Event {
+    (day == today and event is :ordered(_))
+      or has_event(one, day, event) == has_event(other, day, event)
+  }
+}
+
 // Whether this is `earlier` with nothing changed but its order for `today`.
 pub fn Visit.is_only_reordered(self, earlier: Visit, today: Day) -> Bool {
-  claim if result {
-    every day: Day {
-      every event: Event {
-        (day == today and event is :ordered(_))
-          or has_event(self, day, event) == has_event(earlier, day, event)
-      }
-    }
-  }
+  claim if result { agree_but_for_order(self, earlier, today) }
 
   @history_without_order_on(today) == earlier.history_without_order_on(today)
 }
