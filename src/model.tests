@@ -23,9 +23,19 @@ pub data Siding is Json { name: Text, sizes: List<Resizing> }
 pub data Log { items: List<Car>, sidings: List<Siding> }
 
 // The parts of a statement that the model predicts.
-data DayLine { date: Date, status: Text, reason: Text, cents: Int }
+data DayLine { date: Date, status: Text, reason: Text, cents: Int, explanation: Text? }
 data Credit { date: Date, cents: Int }
-data Entry { id: Text, days: List<DayLine>, credits: List<Credit> }
+
+data Entry {
+  id: Text,
+  car: Text,
+  free_days: Int,
+  excused_days: Int,
+  charged_days: Int,
+  charges_cents: Int,
+  days: List<DayLine>,
+  credits: List<Credit>,
+}
 
 pub data Bill is Json {
   through: Date,
@@ -82,6 +92,12 @@ fn Log.reason(self, car: Car, day: Date) -> Text {
   if is_full { "siding_full" } else { "railroad_delay" }
 }
 
+table explain(reason: Str) -> Str {
+  "held"        => "The customer held the car on its siding."
+  "not_ordered" => "The car waited because the customer hadn't ordered it."
+  else          => "The car waited because its siding was full of cars that the customer hadn't released."
+}
+
 fn Log.days(self, car: Car, last: Date) -> List<DayLine> {
   var lines = List<DayLine>()
   for date in car.arrived.through(last) {
@@ -99,6 +115,7 @@ fn Log.days(self, car: Car, last: Date) -> List<DayLine> {
       status,
       reason,
       cents: if status == "charged" { car.daily_rate_cents } else { 0 },
+      explanation: if status == "charged" { explain(reason) } else { none },
     })
 
     if date == car.released { break }
@@ -154,7 +171,17 @@ pub fn Log.bill(self, first: Date, last: Date, brought_forward: Int) -> Bill {
     credits = @credits(car).filter(credit => first <= credit.date <= last)
     charges += days.sum(line => line.cents)
     earned += credits.sum(credit => credit.cents)
-    if not days.is_empty() { cars.push(Entry { id: car.id, days, credits }) }
+    if days.is_empty() { continue }
+    cars.push(Entry {
+      id: car.id,
+      car: car.car,
+      free_days: days.count(line => line.status == "free"),
+      excused_days: days.count(line => line.status == "excused"),
+      charged_days: days.count(line => line.status == "charged"),
+      charges_cents: days.sum(line => line.cents),
+      days,
+      credits,
+    })
   }
 
   owed = charges - earned - brought_forward
