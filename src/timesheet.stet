@@ -65,7 +65,7 @@ pub fn reason_on(stay: Visit, yard: Yard, day: Day) -> Reason {
   }
 
   claim if stay.delivered is some(delivered) and delivered < day and day != stay.arrived {
-    result is :held
+    result is :held and result.is_customers
   }
 
   claim if day == stay.arrived or stay.delivered == day { not result.is_customers }
