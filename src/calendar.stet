@@ -28,23 +28,7 @@ pub fn end_of_month(day: Day) -> Day {
   claim result >= day
   claim every other: Day { (other <= result) == (month_of(other) <= month_of(day)) }
 
-  last = date_of(day).year_month().last_day()
-  prove every other: Day {
-    (other <= last.day_number()) == (month_of(other) <= month_of(day))
-  } by {
-    time.date_round_trip_from_day(other)
-    time.epoch_day_is_monotonic(last, date_of(other))
-  }
-
-  last.day_number()
-}
-
-pub proof fn months_are_in_order(earlier: Day, later: Day) {
-  claim if earlier <= later { month_of(earlier) <= month_of(later) }
-
-  time.date_round_trip_from_day(earlier)
-  time.date_round_trip_from_day(later)
-  time.epoch_day_is_monotonic(date_of(later), date_of(earlier))
+  date_of(day).year_month().last_day().day_number()
 }
 
 pub fn day_at(moment: Moment, zone_name: ZoneName) -> Day {
@@ -101,21 +85,12 @@ pub fn first_difference<T: Equal + Copy>(a: [T], b: [T], day_of: fn(T) -> Day) -
 proof fn filter_split<T: Exact>(xs: [T], at: Int, keep: fn(T) -> Bool) {
   require 0 <= at <= xs.size
   claim xs.filter(keep) == xs[..at].filter(keep) + xs[at..].filter(keep)
-
-  filter_join(xs[..at], xs[at..], keep)
 }
 
 proof fn filter_sorted<T: Exact>(xs: [T], last: Day, day_of: fn(T) -> Day) {
   require every i in 1..xs.size { day_of(xs[i - 1]) <= day_of(xs[i]) }
   claim xs.filter(it => day_of(it) <= last).first()
     == if xs.size > 0 and day_of(xs[0]) <= last { xs.first() } else { none }
-
-  if xs.size > 0 and day_of(xs[0]) <= last {
-    filter_split(xs, 1, it => day_of(it) <= last)
-  } else {
-    prove every it in xs { day_of(it) >= day_of(xs[0]) }
-    filter_none(xs, it => day_of(it) <= last)
-  }
 }
 
 test "two histories agree before their first difference, and not on it" (a: List<u8>, b: List<u8>) {

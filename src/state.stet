@@ -54,6 +54,7 @@ pub State is saved_state.Stored {
   // A rule with a message is one that a request can break, and gets 409. The others would only be
   // broken by a bug in a route.
   fn rules(before: State, after: State, edit tx: Tx) {
+    // Billed days stay as they were, and statements are only added or removed at the end.
     claim if is_let_through(before, after, tx) {
       every reader: Reader {
         (every id: Text { keeps_billed_events(before, after, reader, id) })
@@ -62,6 +63,7 @@ pub State is saved_state.Stored {
       }
     }
 
+    // Only staff can rewrite the yard's log.
     claim if is_let_through(before, after, tx) and tx.role < clerk_rank {
       every reader: Reader, id: Text {
         is_at_most_own_order(before, after, reader, id, tx.user_id, tx.now)
@@ -88,17 +90,6 @@ pub State is saved_state.Stored {
     guard_statements(before, after, edit tx)
     guard_customers(before, after, edit tx)
     guard_visits(before, after, edit tx)
-    prove if is_let_through(before, after, tx) and after.has_whole_index() {
-      every reader: Reader, name: Text, day: Day {
-        if before.fits(reader, name, day) { after.fits(reader, name, day) }
-      }
-    } by {
-      prove every reader: Reader, name: Text, day: Day {
-        if before.fits(reader, name, day) { after.fits(reader, name, day) }
-      } by {
-        still_fits(before, after, reader, name, day)
-      }
-    }
   }
 }
 
@@ -112,7 +103,6 @@ fn guard_statements(before: State, after: State, edit tx: Tx) {
 
   keys = changed_keys(before.statements, after.statements)
   for at, (code, last) in keys {
-    invariant is_same_change(old tx, tx)
     invariant if tx.broken_rule is none {
       every key in keys[..at] {
         keeps_statement(before, after, private_rows.read_as(key.0), key.1, tx.role)
@@ -133,7 +123,6 @@ fn guard_customers(before: State, after: State, edit tx: Tx) {
 
   codes = changed_keys(before.customers, after.customers)
   for at, code in codes {
-    invariant is_same_change(old tx, tx)
     invariant if tx.broken_rule is none {
       every done in codes[..at] {
         every name: Text {

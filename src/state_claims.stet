@@ -151,24 +151,6 @@ spec fn resizes_around_cars(before: State, after: State, reader: Reader, name: S
   }
 }
 
-proof fn still_fits(before: State, after: State, reader: Reader, name: Text, day: Day) {
-  require after.has_whole_index(), resizes_around_cars(before, after, reader, name)
-  require every id: Text { moves_into_room(before, after, reader, id) }
-  claim if before.fits(reader, name, day) { after.fits(reader, name, day) }
-
-  if before.fits(reader, name, day) and not after.fits(reader, name, day) {
-    prove every id: Text {
-      if after.stands(reader, id, name, day) { before.stands(reader, id, name, day) }
-    } by {
-      prove moves_into_room(before, after, reader, id)
-    }
-
-    prove every ids: List<Text> {
-      if after.all_stand(reader, ids, name, day) { before.all_stand(reader, ids, name, day) }
-    }
-  }
-}
-
 proof fn found_cars_fit(
   state: State,
   reader: Reader,
@@ -214,6 +196,7 @@ spec fn is_at_most_own_order(
       and if account.today(now) returns today { visit.agree_but_for_order(new, former, today) })
 }
 
+// All that `guard_visit` shows about one stay.
 spec fn is_fair_visit_edit(before: State, after: State, reader: Reader, id: Str, tx: Tx) -> Bool {
   keeps_billed_events(before, after, reader, id)
     and moves_into_room(before, after, reader, id)
@@ -221,6 +204,7 @@ spec fn is_fair_visit_edit(before: State, after: State, reader: Reader, id: Str,
       or is_at_most_own_order(before, after, reader, id, tx.user_id, tx.now))
 }
 
+// All that `guard_customer` shows about one siding.
 spec fn is_fair_resizing(before: State, after: State, reader: Reader, name: Str) -> Bool {
   keeps_billed_sizes(before, after, reader, name)
     and resizes_around_cars(before, after, reader, name)

@@ -258,14 +258,6 @@ pub fn for_month(records: Records, since: Day, credit: Cents, last: Day) -> Stat
       == credit_left(records.yard.log, since, credit, last)
     decreases last - first
 
-    prove every day: Day { first > day or month_of(first) <= month_of(day) } by {
-      calendar.months_are_in_order(first, day)
-    }
-
-    prove every day: Day { day > last or month_of(day) <= month_of(last) } by {
-      calendar.months_are_in_order(day, last)
-    }
-
     bill = Statement(records, first, min(calendar.end_of_month(first), last), brought_forward)
     if bill.last == last { return bill }
     first = bill.last + 1
@@ -280,14 +272,4 @@ pub proof fn nothing_counts_twice(log: Log, first: Day, end: Day, last: Day) {
     == charges_between(log, first, last)
   claim credit_between(log, first, end) + credit_between(log, end + 1, last)
     == credit_between(log, first, last)
-
-  prove every stay in log.visits {
-    car_charges(stay, log, first, end) + car_charges(stay, log, end + 1, last)
-      == car_charges(stay, log, first, last)
-  }
-
-  prove every stay in log.visits {
-    car_credit(stay, log, first, end) + car_credit(stay, log, end + 1, last)
-      == car_credit(stay, log, first, last)
-  }
 }

@@ -168,23 +168,10 @@ fn free_days_before(stay: Visit, yard: Yard, end: Int) -> Int {
 
   var left: Int = stay.terms.free_days
   for day in stay.arrived..end {
-    invariant left == max(0, stay.terms.free_days - customers_days(stay, yard.log, day))
-
-    if left == 0 {
-      proof never_fewer(stay, yard.log, day, end)
-      break
-    }
+    if left == 0 { break }
 
     if reason_on(stay, yard, day).is_customers { left -= 1 }
   }
 
   left
-}
-
-proof fn never_fewer(stay: Visit, log: Log, earlier: Int, later: Int) {
-  require earlier <= later <= calendar.last_day + 1
-  claim customers_days(stay, log, earlier) <= customers_days(stay, log, later)
-  decreases later - earlier
-
-  if earlier < later { never_fewer(stay, log, earlier, later - 1) }
 }

@@ -165,9 +165,6 @@ proof fn fits_between_events(track: Track, first: Day, day: Day) {
       and not track.left_days.has(day)
       and not track.siding.resizings.any(it => it.day == day) {
     fits_between_events(track, first, day - 1)
-    prove track.siding.capacity_on(day) == track.siding.capacity_on(day - 1)
-    prove track.deliveries.count(it => it <= day) == track.deliveries.count(it => it <= day - 1)
-    prove track.left_days.count(it => it <= day) == track.left_days.count(it => it <= day - 1)
     prove track.releases.count(it => it <= day) >= track.releases.count(it => it <= day - 1)
     prove track.left_days.count(it => it <= day - 1) >= track.left_days.count(it => it <= day - 2)
   }

@@ -307,10 +307,6 @@ pub proof fn placed_alike(stay: Visit, version: Visit?, day: Day) {
       prove agree_on(stay, version, released) and has_event(version, released, :released)
     }
 
-    if other.released is some(released) and released <= day {
-      prove agree_on(stay, version, released) and has_event(stay, released, :released)
-    }
-
     prove agree_on(stay, version, day)
       and has_event(stay, day, :left_behind) == has_event(version, day, :left_behind)
   }

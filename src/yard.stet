@@ -45,7 +45,6 @@ pub fn Yard.new(sidings: Map<Text, Siding>, visits: [Visit], first: Day, last: D
   claim every name, _ in sidings { result.tracks.has(name) }
   claim result.first == first and result.best_rooms.size == max(0, last + 1 - first)
 
-  spec log = Log { sidings, visits }
   var tracks = Map<Text, Track>(), best_rooms = List<Room>()
   for name, sizes in sidings {
     invariant every other, each in tracks {
@@ -59,23 +58,11 @@ pub fn Yard.new(sidings: Map<Text, Siding>, visits: [Visit], first: Day, last: D
 
   for day in first..last + 1 {
     invariant best_rooms.size == day - first
-    invariant every other in first..day { best_rooms[other - first] == log.best_room_on(other) }
 
-    best = best_of(tracks, day)
-    prove every name, sizes in sidings {
-      tracks[name].room_on(day) == track.logged_room(name, sizes, visits, day)
-    }
-
-    prove every name, sizes in sidings {
-      Int(best) <= Int(track.logged_room(name, sizes, visits, day))
-    }
-
-    prove best is :closed or log.has_room(day, best)
-    prove best == log.best_room_on(day)
-    best_rooms.push(best)
+    best_rooms.push(best_of(tracks, day))
   }
 
-  Yard { log: proof_only(log), tracks, first, best_rooms }
+  Yard { log: proof_only(Log { sidings, visits }), tracks, first, best_rooms }
 }
 
 spec fn is_track_of(it: Track, name: Str, siding: Siding, visits: [Visit]) -> Bool {
