@@ -41,6 +41,8 @@ SPEC.md is a brief, so these were decided here. Each of them moves money.
   on one day.
 - A released car is taken to be gone by the end of that day. A missed pickup says that it was still
   there at the end of each day from its release through that date, apart from days already billed.
+- A siding's cars are counted at the end of each day, so one that's delivered and gone on the same
+  day needs no spot.
 - A car can't arrive again, for any customer, until the day after it left.
 - A car's number is 2 to 4 letters and up to 6 digits. Case, the space and leading zeros are ignored.
 - A car that's bunched both on arrival and on delivery gets the larger credit, and not the sum. Cars

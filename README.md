@@ -91,24 +91,49 @@ the first reply, and isn't done again.
 
 ## What's proved, and what isn't
 
-Proved, for every input:
+Each proof is about the calls that return. None of them rules out a panic, which fails one request.
 
-- A waiting car's day is the customer's only if the car hadn't been ordered, or its siding was full.
-  A siding counts as full exactly when delivered, unreleased cars take all of its room.
-- In a car's account of any span of days, each day from arrival through release appears exactly once.
-  It's excused exactly when it isn't the customer's, and charged exactly when it's theirs and their
-  earlier days have used up the free time. The free days left are those that haven't been used.
-- A statement's charges are its charged days times their cars' rates, and what's due is never below
-  zero or above the charges. Settling a month uses all the credit that it can, and keeps the rest.
+**Proved of the calculations,** for any cars and sidings that they're given:
+
+- Each day gets the reason in the table above. So a waiting car's day is the customer's exactly when
+  its siding was full of unreleased cars, or they hadn't ordered it and neither a missed pickup nor
+  the lack of an open siding excuses that.
+- A day is excused exactly when it isn't the customer's, and charged exactly when it's theirs and
+  their earlier days have used up the free time. The free days left are those that haven't been used.
+- Each day from a car's arrival through its release is on its own month's statement exactly once,
+  under that car and at its rate, and on no other month's. A draft stops at the day it's made for.
+- A car earns the days of bunching credit that NOTES.md describes, each on one statement only.
+- A statement's charges and the credit that it earns are the totals of its cars'. It brings forward
+  what the unissued months before it left, uses all the credit that it can, and carries the rest.
+  What's due is never below zero or above the charges.
 - A car's events are always in order of date.
-- A route can look inside a customer's rows only for staff and that customer's users. This trusts
-  sign-in.
 
-Checked on every write: a siding's capacity, that a car is in one place at a time, that nothing
-changes in a billed month, that statements follow on from each other, and which role changes what.
+These proofs begin after the cars and sidings have been read from the store, along with the first
+unbilled day and the last issued statement's credit. They end before the JSON is written.
 
-Only tested: finding the cars, rates and capacities that go into those calculations, that a waiting
-car is charged whenever it should be, what a missed pickup excuses, the size of bunching credits,
-carrying credit through draft months, time zones and the JSON. The tests compare random months of
-requests with a plain model, simulate crashes and races, and run the largest month through the built
-server.
+**Checked on every write,** by `State.rules`, which refuses a change that breaks a rule. It's proved
+that no change which passes those checks does any of the following, whichever route makes it:
+
+- Alters a car's events or a siding's size on a day that has been billed.
+- Edits an issued statement. Only a manager can withdraw one, and only the last, or issue one, which
+  starts the day after the last ended and brings forward what that one carried.
+- Lets anyone but staff change a car's log, apart from today's order for their own customer's car.
+- Leaves a siding with more cars than it has room for at the end of a day. This takes it as given
+  that the store's index finds all of the siding's cars, which is only tested.
+
+Those proofs trust the store, and its list of the rows that a change touched is checked on each
+write. These are checked on every write too, but the checks are only tested: a car is in one place at
+a time, a statement ends with a month that's over, only a manager changes a customer or its users,
+and the limit of 10,000 cars.
+
+**Proved of access:** a route can look inside a customer's rows only for staff and that customer's
+users. This trusts sign-in. That nothing leaks by a count or a refusal is only tested, by running
+the server with and without one customer's rows and comparing what another is sent. That comparison
+leaves out the writes that only staff may make, and how long a reply takes.
+
+**Only tested:** finding the cars, sidings and earlier credit that go into the calculations, that a
+valid request is accepted and saves what it says, `release_by`, the date and cause shown for a
+credit, time zones and the JSON. A plain model predicts seven weeks of random requests, including
+every kind of taking back, and withdrawing and reissuing statements. It's compared on each refusal,
+the log, the clocks and the statements. Other tests simulate crashes and races, and run the largest
+month through the built server.

@@ -1,9 +1,9 @@
 // A service that works out demurrage: what a railroad's customers owe for keeping its freight cars
 // past their free time. NOTES.md has the rules that must always hold, and these enforce them:
-// - Who is blamed for a waiting car: the claims on `timesheet.reason_on` and `Yard.new`.
-// - Each day counts once, and free days come first: the claims on `Timesheet.new`.
-// - Credit never goes below zero or missing: the claims on `balance.settle`, and `State.rules`.
-// - Sidings aren't overfilled, and billed months don't change: `State.rules`.
+// - Who is blamed for a waiting car: the claims on `timesheet.reason_on` and on `Yard`.
+// - Each day counts once, and free days come first: the claims on `statement.for_month`.
+// - Credit never goes below zero or missing: the same claims, and `State.rules` once it's issued.
+// - Sidings aren't overfilled, and billed months don't change: `State.rules` and its claims.
 // - Customers are kept apart: the claim below, `access.viewer_for` and `State.rules`.
 
 import cores
