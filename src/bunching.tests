@@ -42,3 +42,11 @@ test "redirecting a car and sending it back on the same day earns nothing" {
   toggled.deliver(8)
   expect credits([car(4, 6, 8, shipped: 1), toggled]) == ["", ""]
 }
+
+test "cars that were ordered together earn nothing by being redirected on a later day" {
+  var toggled = car(5, 5, shipped: 2)
+  toggled.order(6, "shed")
+  toggled.order(7, "dock")
+  toggled.deliver(9)
+  expect credits([car(4, 5, 9, shipped: 1), toggled]) == ["", ""]
+}
