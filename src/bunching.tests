@@ -1,3 +1,4 @@
+import ./siding { Siding }
 import ./yards { car, dock }
 
 // Describes each car's credits from `first` through day 20.
@@ -49,4 +50,36 @@ test "cars that were ordered together earn nothing by being redirected on a late
   toggled.order(7, "dock")
   toggled.deliver(9)
   expect credits([car(4, 5, 9, shipped: 1), toggled]) == ["", ""]
+}
+
+type Few = Int where 0 <= it <= 3
+
+// Each is a number of days after the event before it.
+data Trip { shipped: Few, in_transit: Few, before_order: Few, before_redirects: List<Few> }
+
+// The car is delivered on day 15, so it's redirected only until then.
+fn Trip.logged(self) -> Visit {
+  arrived = @shipped + @in_transit
+  var day = arrived + @before_order, stay = car(arrived, day, shipped: @shipped)
+  for at, days in @before_redirects {
+    day = min(day + days, 15)
+    stay.order(day, if at % 2 == 0 { "shed" } else { "dock" })
+  }
+
+  stay.deliver(15)
+  stay
+}
+
+// Each car's days of credit, where there's room for all of them on either siding.
+fn days_of_credit(trips: [Trip]) -> List<Int> {
+  visits = trips.map(trip => trip.logged())
+  var sidings = dock(1_000)
+  sidings.get_or_insert("shed", Siding()).resize(0, 1_000)
+  bunches = Bunches(visits, Yard(sidings, visits, 0, 20), 0, 20)
+  visits.map(stay => bunches.credits_for(stay).sum(credit => credit.days))
+}
+
+test "however cars are redirected, none of them earns more for it" (trips: List<Trip>) {
+  left_alone = days_of_credit(trips.map(trip => Trip { ..trip, before_redirects: [] }))
+  for at, days in days_of_credit(trips) { expect days <= left_alone[at] }
 }
