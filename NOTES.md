@@ -46,7 +46,8 @@ SPEC.md is a brief, so these were decided here. Each of them moves money.
 - A car can't arrive again, for any customer, until the day after it left.
 - A car's number is 2 to 4 letters and up to 6 digits. Case, the space and leading zeros are ignored.
 - A car that's bunched both on arrival and on delivery gets the larger credit, and not the sum. Cars
-  that the customer ordered on the same day earn nothing for being delivered together.
+  that the customer ordered on the same day earn nothing for being delivered together. Redirecting
+  doesn't change that: one car's last order has to come before the other's first.
 - Setting a siding's capacity from some date replaces any that was set for a later date.
 - Today's line, and so the free time left, can change until midnight.
 - Statements are issued in order, and only once their month is over.

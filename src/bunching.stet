@@ -4,7 +4,7 @@ part bunching_proofs
 
 import ./calendar { Day }
 import ./timesheet
-import ./visit { Visit }
+import ./visit { Placement, Visit }
 import ./yard { Log, Yard }
 
 pub table Cause    | explanation: Str {
@@ -35,15 +35,16 @@ spec fn arrived_from(visits: [Visit], arrived: Day, shipped: Int) -> Bool {
   any other in visits { other.arrived == arrived and other.shipped == shipped }
 }
 
-// A car that was shipped that day, and ordered before `ordered`, was held up until `delivered`.
+// A car that was shipped that day, and last ordered before `ordered`, was held up until
+// `delivered`.
 spec fn came_late(visits: [Visit], log: Log, delivered: Day, shipped: Int, ordered: Day) -> Bool {
   opaque
 
   any other in visits {
     other.shipped == shipped
-      and other.order_and_delivery() is some((its_order, its_delivery))
-      and its_delivery == delivered
-      and its_order < ordered
+      and other.placement() is some(its)
+      and its.delivered == delivered
+      and its.last_ordered < ordered
       and delivered > other.arrived
       and timesheet.logged_reason(other, log, delivered - 1) is :railroad_delay | :missed_pickup
   }
@@ -64,8 +65,11 @@ pub spec fn earned_on_delivery(stay: Visit, log: Log) -> Int {
 
   claim result >= 0
 
-  (ordered, delivered) = stay.order_and_delivery() else return 0
-  ahead = days_before(stay.shipped, day => came_late(log.visits, log, delivered, day, ordered))
+  own = stay.placement() else return 0
+  ahead = days_before(
+    stay.shipped,
+    day => came_late(log.visits, log, own.delivered, day, own.first_ordered),
+  )
   max(0, ahead - earned_on_arrival(stay, log.visits))
 }
 
@@ -120,7 +124,7 @@ fn find_late_deliveries(
   for at, stay in visits {
     invariant lists_late_deliveries(late, visits[..at], yard.log, first, last)
 
-    (ordered, delivered) = stay.order_and_delivery() else continue
+    Placement { last_ordered: ordered, delivered, .. } = stay.placement() else continue
     if first <= delivered <= last and was_held_up(stay, yard, delivered) {
       edit earliest = late.get_or_insert(delivered, Map()).get_or_insert(stay.shipped, ordered)
       earliest = min(earliest, ordered)
@@ -145,8 +149,8 @@ pub fn Bunches.credits_for(self, stay: Visit) -> List<Credit> {
     credits.push(Credit { day: stay.arrived, cause: :bunched_arrival, days: on_arrival })
   }
 
-  if stay.order_and_delivery() is some((ordered, delivered)) {
-    extra = @ahead_on_delivery(stay.shipped, ordered, delivered) - on_arrival
+  if stay.placement() is some(Placement { first_ordered, delivered, .. }) {
+    extra = @ahead_on_delivery(stay.shipped, first_ordered, delivered) - on_arrival
     if extra > 0 {
       credits.push(Credit { day: delivered, cause: :bunched_delivery, days: extra })
     }
@@ -160,7 +164,8 @@ fn Bunches.ahead_on_arrival(self, stay: Visit) -> Int {
   shipping_days.partition_point(shipped => shipped < stay.shipped)
 }
 
-// Cars that the customer ordered together were bunched by the customer.
+// Cars that the customer ordered together were bunched by the customer, and redirecting one doesn't
+// change that. So `ordered` is the day of the car's first order.
 fn Bunches.ahead_on_delivery(self, shipped: Day, ordered: Day, delivered: Day) -> Int {
   late = @late_deliveries.get(delivered) else return 0
   late.count((day, earliest) => day < shipped and earliest < ordered)

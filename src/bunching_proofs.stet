@@ -51,8 +51,8 @@ pub proof fn credits_are_earned(bunches: Bunches, stay: Visit, log: Log, first: 
   }
 
   counts_arrivals(bunches, stay, log.visits)
-  if stay.order_and_delivery() is some((ordered, delivered)) {
-    counts_deliveries(bunches, stay.shipped, ordered, delivered, log)
+  if stay.placement() is some(own) {
+    counts_deliveries(bunches, stay.shipped, own.first_ordered, own.delivered, log)
   }
 }
 

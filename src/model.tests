@@ -151,7 +151,7 @@ fn Log.credits(self, car: Car) -> List<Credit> {
   if car.delivered is some(date) {
     held_up = earlier.filter(other => {
       other.delivered == date
-        and other.orders[other.orders.size - 1].date < car.orders[car.orders.size - 1].date
+        and other.orders[other.orders.size - 1].date < car.orders[0].date
         and @days(other, date).any(line => {
           line.date.plus_days(1) == date and ["railroad_delay", "missed_pickup"].has(line.reason)
         })

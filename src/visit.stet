@@ -56,8 +56,16 @@ pub fn Visit.siding(self) -> Str? {
   order.siding
 }
 
-// The days of a delivered car's last order and of its delivery.
-pub fn Visit.order_and_delivery(self) -> (Day, Day)? { ((try @orders.last()).day, try @delivered) }
+// When a car was ordered and delivered. The first two differ if it was redirected.
+pub data Placement { first_ordered: Day, last_ordered: Day, delivered: Day }
+
+pub fn Visit.placement(self) -> Placement? {
+  Placement {
+    first_ordered: (try @orders.first()).day,
+    last_ordered: (try @orders.last()).day,
+    delivered: try @delivered,
+  }
+}
 
 pub fn Visit.was_delivered_to(self, name: Str) -> Bool { @siding() == name }
 
