@@ -21,6 +21,11 @@ test "cars that the railroad sat on and then delivered together earn credits" {
   expect credits(visits) == ["", "1 bunched_delivery on 7", "2 bunched_delivery on 7"]
 }
 
+test "a shipment that overtook an earlier one earns a credit, though it was ordered first" {
+  expect credits([car(4, 4, 8, shipped: 2), car(5, 5, 8, shipped: 1)])
+    == ["1 bunched_delivery on 8", ""]
+}
+
 test "a bunch of the customer's own making earns nothing" {
   ordered_together = [car(4, 6, 8, shipped: 1), car(5, 6, 8, shipped: 2)]
   expect credits(ordered_together) == ["", ""]
