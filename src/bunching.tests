@@ -76,8 +76,7 @@ fn Trip.logged(self) -> Visit {
 }
 
 // Each car's days of credit, where there's room for all of them on either siding.
-fn days_of_credit(trips: [Trip]) -> List<Int> {
-  visits = trips.map(trip => trip.logged())
+fn days_of_credit(visits: [Visit]) -> List<Int> {
   var sidings = dock(1_000)
   sidings.get_or_insert("shed", Siding()).resize(0, 1_000)
   bunches = Bunches(visits, Yard(sidings, visits, 0, 20), 0, 20)
@@ -85,6 +84,25 @@ fn days_of_credit(trips: [Trip]) -> List<Int> {
 }
 
 test "however cars are redirected, none of them earns more for it" (trips: List<Trip>) {
-  left_alone = days_of_credit(trips.map(trip => Trip { ..trip, before_redirects: [] }))
-  for at, days in days_of_credit(trips) { expect days <= left_alone[at] }
+  left_alone = days_of_credit(trips.map(trip => Trip { ..trip, before_redirects: [] }.logged()))
+  redirected = days_of_credit(trips.map(trip => trip.logged()))
+  for at, days in redirected { expect days <= left_alone[at] }
+}
+
+// Each car's day of shipping, and its days in transit.
+type Shipments = List<(Few, Few)> where it.size <= 8
+
+// The cars are ordered one a day. All come on the day of the last order, or some days later.
+test "whichever came first, a car that's held up in a bunch earns every earlier shipping day" (
+  shipments: Shipments,
+  delay: Few,
+) {
+  visits = List.filled_by(shipments.size, at => {
+    (shipped, in_transit) = shipments[at]
+    car(shipped + in_transit, 7 + at, 6 + shipments.size + delay, shipped: shipped)
+  })
+
+  shipping_days = Set.of(visits.map(stay => stay.shipped))
+  expect days_of_credit(visits)
+    == visits.map(stay => shipping_days.count(day => day < stay.shipped))
 }
