@@ -16,14 +16,21 @@ pub type CreditDays = Int where it > 0
 
 pub data Credit { day: Day, cause: Cause, days: CreditDays }
 
+// The orders of the cars that were shipped on one day and delivered on one day.
+data Orders {
+  // The earliest that the railroad sat on, or the end of the calendar if it sat on none.
+  earliest_held_up: Day,
+  // The latest day on which one of the cars was first ordered.
+  latest: Day,
+}
+
 pub type Bunches {
   first: Day,
   last: Day,
   // By day of arrival: the days on which those cars were shipped, sorted and without repeats.
   arrivals: Map<Day, List<Day>>,
-  // By day of delivery, for the cars that the railroad had held up: each day on which some were
-  // shipped, with the first day that one of those was ordered.
-  late_deliveries: Map<Day, Map<Day, Day>>,
+  // By day of delivery, and then by day of shipping.
+  deliveries: Map<Day, Map<Day, Orders>>,
 }
 
 // How many days before `end` pass a test.
@@ -33,6 +40,13 @@ spec fn days_before(end: Day, passes: fn(Int) -> Bool) -> Int {
 
 spec fn arrived_from(visits: [Visit], arrived: Day, shipped: Int) -> Bool {
   any other in visits { other.arrived == arrived and other.shipped == shipped }
+}
+
+// The day before its delivery, the car was waiting for the railroad.
+spec fn is_held_up(stay: Visit, log: Log) -> Bool {
+  stay.delivered is some(delivered)
+    and delivered > stay.arrived
+    and timesheet.logged_reason(stay, log, delivered - 1) is :railroad_delay | :missed_pickup
 }
 
 // A car that was shipped that day, and last ordered before `ordered`, was held up until
@@ -45,9 +59,27 @@ spec fn came_late(visits: [Visit], log: Log, delivered: Day, shipped: Int, order
       and other.placement() is some(its)
       and its.delivered == delivered
       and its.last_ordered < ordered
-      and delivered > other.arrived
-      and timesheet.logged_reason(other, log, delivered - 1) is :railroad_delay | :missed_pickup
+      and is_held_up(other, log)
   }
+}
+
+// A car that was shipped that day, and first ordered after `ordered`, came on `delivered`.
+spec fn caught_up(visits: [Visit], delivered: Day, shipped: Int, ordered: Day) -> Bool {
+  opaque
+
+  any other in visits {
+    other.shipped == shipped
+      and other.placement() is some(its)
+      and its.delivered == delivered
+      and its.first_ordered > ordered
+  }
+}
+
+// A car that was shipped that day was delivered with this one, because the railroad sat on
+// whichever of the two was ordered first.
+spec fn delivered_from(log: Log, stay: Visit, own: Placement, shipped: Int) -> Bool {
+  came_late(log.visits, log, own.delivered, shipped, own.first_ordered)
+    or (is_held_up(stay, log) and caught_up(log.visits, own.delivered, shipped, own.last_ordered))
 }
 
 // The earlier days whose shipments arrived with this car.
@@ -59,17 +91,14 @@ pub spec fn earned_on_arrival(stay: Visit, visits: [Visit]) -> Int {
   days_before(stay.shipped, day => arrived_from(visits, stay.arrived, day))
 }
 
-// The earlier days whose shipments were held up and delivered with it, beyond what it had earned.
+// The earlier days whose shipments were bunched with it on delivery, beyond what it had earned.
 pub spec fn earned_on_delivery(stay: Visit, log: Log) -> Int {
   opaque
 
   claim result >= 0
 
   own = stay.placement() else return 0
-  ahead = days_before(
-    stay.shipped,
-    day => came_late(log.visits, log, own.delivered, day, own.first_ordered),
-  )
+  ahead = days_before(stay.shipped, day => delivered_from(log, stay, own, day))
   max(0, ahead - earned_on_arrival(stay, log.visits))
 }
 
@@ -90,7 +119,7 @@ pub fn Bunches.new(visits: [Visit], yard: Yard, first: Day, last: Day) -> Bunche
     first,
     last,
     arrivals: find_arrivals(visits),
-    late_deliveries: find_late_deliveries(visits, yard, first, last),
+    deliveries: find_deliveries(visits, yard, first, last),
   }
 }
 
@@ -112,26 +141,42 @@ fn sort_without_repeats(edit days: List<Day>) {
   days.dedup()
 }
 
-fn find_late_deliveries(
+fn find_deliveries(
   visits: [Visit],
   yard: Yard,
   first: Day,
   last: Day,
-) -> Map<Day, Map<Day, Day>> {
-  claim lists_late_deliveries(result, visits, yard.log, first, last)
+) -> Map<Day, Map<Day, Orders>> {
+  claim lists_deliveries(result, visits, yard.log, first, last)
 
-  var late = Map<Day, Map<Day, Day>>()
+  var deliveries = Map<Day, Map<Day, Orders>>()
   for at, stay in visits {
-    invariant lists_late_deliveries(late, visits[..at], yard.log, first, last)
+    invariant lists_deliveries(deliveries, visits[..at], yard.log, first, last)
 
-    Placement { last_ordered: ordered, delivered, .. } = stay.placement() else continue
-    if first <= delivered <= last and was_held_up(stay, yard, delivered) {
-      edit earliest = late.get_or_insert(delivered, Map()).get_or_insert(stay.shipped, ordered)
-      earliest = min(earliest, ordered)
-    }
+    placement = stay.placement() else continue
+    if not first <= placement.delivered <= last { continue }
+    own = orders_of(stay, placement, yard)
+    edit all = deliveries.get_or_insert(placement.delivered, Map()).get_or_insert(stay.shipped, own)
+    all.earliest_held_up = min(all.earliest_held_up, own.earliest_held_up)
+    all.latest = max(all.latest, own.latest)
   }
 
-  late
+  deliveries
+}
+
+// The railroad can only have sat on a car's last order. But it's the first that says when the
+// customer asked for the car, so that redirecting it earns nothing.
+fn orders_of(stay: Visit, placement: Placement, yard: Yard) -> Orders {
+  is_late = was_held_up(stay, yard, placement.delivered)
+  Orders {
+    earliest_held_up: if is_late { placement.last_ordered } else { calendar.last_day },
+    latest: placement.first_ordered,
+  }
+}
+
+// Cars that were ordered on the same day were bunched by the customer, and not by the railroad.
+fn Orders.are_bunched_with(self, other: Orders) -> Bool {
+  @earliest_held_up < other.latest or other.earliest_held_up < @latest
 }
 
 // Whether the car could have come the day before, but for the railroad.
@@ -142,17 +187,17 @@ fn was_held_up(stay: Visit, yard: Yard, delivered: Day) -> Bool {
 
 // The credits that one of the cars earned on these days. One that was bunched both as it arrived
 // and as it was delivered gets the larger credit in all, and not the sum.
-pub fn Bunches.credits_for(self, stay: Visit) -> List<Credit> {
+pub fn Bunches.credits_for(self, stay: Visit, yard: Yard) -> List<Credit> {
   var credits = List<Credit>()
   on_arrival = @ahead_on_arrival(stay)
   if @first <= stay.arrived <= @last and on_arrival > 0 {
     credits.push(Credit { day: stay.arrived, cause: :bunched_arrival, days: on_arrival })
   }
 
-  if stay.placement() is some(Placement { first_ordered, delivered, .. }) {
-    extra = @ahead_on_delivery(stay.shipped, first_ordered, delivered) - on_arrival
+  if stay.placement() is some(placement) {
+    extra = @ahead_on_delivery(stay, placement, yard) - on_arrival
     if extra > 0 {
-      credits.push(Credit { day: delivered, cause: :bunched_delivery, days: extra })
+      credits.push(Credit { day: placement.delivered, cause: :bunched_delivery, days: extra })
     }
   }
 
@@ -164,9 +209,8 @@ fn Bunches.ahead_on_arrival(self, stay: Visit) -> Int {
   shipping_days.partition_point(shipped => shipped < stay.shipped)
 }
 
-// Cars that the customer ordered together were bunched by the customer, and redirecting one doesn't
-// change that. So `ordered` is the day of the car's first order.
-fn Bunches.ahead_on_delivery(self, shipped: Day, ordered: Day, delivered: Day) -> Int {
-  late = @late_deliveries.get(delivered) else return 0
-  late.count((day, earliest) => day < shipped and earliest < ordered)
+fn Bunches.ahead_on_delivery(self, stay: Visit, placement: Placement, yard: Yard) -> Int {
+  by_shipping_day = @deliveries.get(placement.delivered) else return 0
+  own = orders_of(stay, placement, yard)
+  by_shipping_day.count((day, orders) => day < stay.shipped and orders.are_bunched_with(own))
 }

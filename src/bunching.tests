@@ -3,9 +3,10 @@ import ./yards { car, dock }
 
 // Describes each car's credits from `first` through day 20.
 fn credits(visits: [Visit], capacity: u8 = 9, first: Day = 0) -> List<Text> {
-  bunches = Bunches(visits, Yard(dock(capacity), visits, 0, 20), first, 20)
+  yard = Yard(dock(capacity), visits, 0, 20)
+  bunches = Bunches(visits, yard, first, 20)
   visits.map(stay => {
-    bunches.credits_for(stay).map(it => "{it.days} {it.cause.name} on {it.day}").join(", ")
+    bunches.credits_for(stay, yard).map(it => "{it.days} {it.cause.name} on {it.day}").join(", ")
   })
 }
 
@@ -32,6 +33,9 @@ test "a bunch of the customer's own making earns nothing" {
 
   kept_out = [car(4, 4, 8, shipped: 1), car(5, 5, 8, shipped: 2), car(0, 0, 0, 8), car(0, 0, 0, 8)]
   expect credits(kept_out, capacity: 2) == ["", "", "", ""]
+
+  overtaken = [car(4, 4, 8, shipped: 2), car(5, 5, 8, shipped: 1)] + kept_out[2..]
+  expect credits(overtaken, capacity: 2) == ["", "", "", ""]
 }
 
 test "a car that's bunched twice gets the larger credit, and not both" {
@@ -79,8 +83,9 @@ fn Trip.logged(self) -> Visit {
 fn days_of_credit(visits: [Visit]) -> List<Int> {
   var sidings = dock(1_000)
   sidings.get_or_insert("shed", Siding()).resize(0, 1_000)
-  bunches = Bunches(visits, Yard(sidings, visits, 0, 20), 0, 20)
-  visits.map(stay => bunches.credits_for(stay).sum(credit => credit.days))
+  yard = Yard(sidings, visits, 0, 20)
+  bunches = Bunches(visits, yard, 0, 20)
+  visits.map(stay => bunches.credits_for(stay, yard).sum(credit => credit.days))
 }
 
 test "however cars are redirected, none of them earns more for it" (trips: List<Trip>) {

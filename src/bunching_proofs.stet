@@ -14,8 +14,8 @@ spec fn is_rising(days: [Day]) -> Bool {
   every i in 1..days.size { days[i - 1] < days[i] }
 }
 
-spec fn lists_late_deliveries(
-  late: Map<Day, Map<Day, Day>>,
+spec fn lists_deliveries(
+  deliveries: Map<Day, Map<Day, Orders>>,
   visits: [Visit],
   log: Log,
   first: Day,
@@ -24,10 +24,14 @@ spec fn lists_late_deliveries(
   every delivered: Day {
     every shipped: Day {
       every ordered: Day {
-        (late.get(delivered) is some(days)
-            and days.get(shipped) is some(earliest)
-            and earliest < ordered)
-          == (first <= delivered <= last and came_late(visits, log, delivered, shipped, ordered))
+        (deliveries.get(delivered) is some(days)
+              and days.get(shipped) is some(orders)
+              and orders.earliest_held_up < ordered)
+            == (first <= delivered <= last and came_late(visits, log, delivered, shipped, ordered))
+          and (deliveries.get(delivered) is some(days)
+              and days.get(shipped) is some(orders)
+              and orders.latest > ordered)
+            == (first <= delivered <= last and caught_up(visits, delivered, shipped, ordered))
       }
     }
   }
@@ -39,21 +43,19 @@ pub spec fn Bunches.are_of(self, log: Log, first: Day, last: Day) -> Bool {
   @first == first
     and @last == last
     and lists_arrivals(@arrivals, log.visits)
-    and lists_late_deliveries(@late_deliveries, log.visits, log, first, last)
+    and lists_deliveries(@deliveries, log.visits, log, first, last)
     and every _, days in @arrivals { is_rising(days) }
 }
 
 // A car's credits add up to what the log says that it earned.
-pub proof fn credits_are_earned(bunches: Bunches, stay: Visit, log: Log, first: Day, last: Day) {
-  require bunches.are_of(log, first, last), log.visits.has(stay)
-  claim if bunches.credits_for(stay) returns credits {
-    credits.sum(credit => credit.days) == days_earned(stay, log, first, last)
+pub proof fn credits_are_earned(bunches: Bunches, stay: Visit, yard: Yard, first: Day, last: Day) {
+  require bunches.are_of(yard.log, first, last), yard.log.visits.has(stay)
+  claim if bunches.credits_for(stay, yard) returns credits {
+    credits.sum(credit => credit.days) == days_earned(stay, yard.log, first, last)
   }
 
-  counts_arrivals(bunches, stay, log.visits)
-  if stay.placement() is some(own) {
-    counts_deliveries(bunches, stay.shipped, own.first_ordered, own.delivered, log)
-  }
+  counts_arrivals(bunches, stay, yard.log.visits)
+  if stay.placement() is some(own) { counts_deliveries(bunches, stay, own, yard) }
 }
 
 proof fn counts_arrivals(bunches: Bunches, stay: Visit, visits: [Visit]) {
@@ -72,30 +74,34 @@ proof fn counts_arrivals(bunches: Bunches, stay: Visit, visits: [Visit]) {
   prove at == days.count(day => day < stay.shipped)
 }
 
-proof fn counts_deliveries(bunches: Bunches, shipped: Day, ordered: Day, delivered: Day, log: Log) {
-  require lists_late_deliveries(
-    bunches.late_deliveries, log.visits, log, bunches.first, bunches.last,
+proof fn counts_deliveries(bunches: Bunches, stay: Visit, own: Placement, yard: Yard) {
+  require lists_deliveries(
+    bunches.deliveries, yard.log.visits, yard.log, bunches.first, bunches.last,
   )
-  claim bunches.ahead_on_delivery(shipped, ordered, delivered)
-    == if bunches.first <= delivered <= bunches.last {
-      days_before(shipped, day => came_late(log.visits, log, delivered, day, ordered))
-    } else {
-      0
-    }
+  require stay.placement() == own
+  claim if bunches.ahead_on_delivery(stay, own, yard) returns ahead {
+    ahead
+      == if bunches.first <= own.delivered <= bunches.last {
+        days_before(stay.shipped, day => delivered_from(yard.log, stay, own, day))
+      } else {
+        0
+      }
+  }
 
-  is_in_span = bunches.first <= delivered <= bunches.last
-  if bunches.late_deliveries.get(delivered) is some(late) {
-    count_entries_by_day(late.entry_list(), shipped, ordered)
+  is_in_span = bunches.first <= own.delivered <= bunches.last
+  if bunches.deliveries.get(own.delivered) is some(days)
+      and orders_of(stay, own, yard) returns orders {
+    count_entries_by_day(days.entry_list(), stay.shipped, orders)
 
     prove every day: Day {
-      late.entry_list().any(it => it.key == day and it.value < ordered)
-        == (is_in_span and came_late(log.visits, log, delivered, day, ordered))
+      days.entry_list().any(it => it.key == day and it.value.are_bunched_with(orders))
+        == (is_in_span and delivered_from(yard.log, stay, own, day))
     }
 
     count_same(
-      range_list(calendar.first_day, shipped),
-      day => late.entry_list().any(it => it.key == day and it.value < ordered),
-      day => is_in_span and came_late(log.visits, log, delivered, day, ordered),
+      range_list(calendar.first_day, stay.shipped),
+      day => days.entry_list().any(it => it.key == day and it.value.are_bunched_with(orders)),
+      day => is_in_span and delivered_from(yard.log, stay, own, day),
     )
   }
 }
@@ -111,14 +117,14 @@ proof fn count_by_day(days: [Day], end: Day) {
   }
 }
 
-proof fn count_entries_by_day(entries: [MapEntry<Day, Day>], end: Day, ordered: Day) {
+proof fn count_entries_by_day(entries: [MapEntry<Day, Orders>], end: Day, own: Orders) {
   require every i, one in entries {
     every j, other in entries { i == j or one.key != other.key }
   }
 
-  claim entries.count(it => it.key < end and it.value < ordered)
-    == days_before(end, day => entries.any(it => it.key == day and it.value < ordered))
+  claim entries.count(it => it.key < end and it.value.are_bunched_with(own))
+    == days_before(end, day => entries.any(it => it.key == day and it.value.are_bunched_with(own)))
   decreases end - calendar.first_day
 
-  if end > calendar.first_day { count_entries_by_day(entries, end - 1, ordered) }
+  if end > calendar.first_day { count_entries_by_day(entries, end - 1, own) }
 }

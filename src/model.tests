@@ -141,6 +141,16 @@ pub fn Log.clock(self, car: Car, first: Date, today: Date) -> Clock {
   }
 }
 
+// Whether the railroad sat on one car's order until it delivered another that was ordered later.
+fn Log.waited_for(self, early: Car, late: Car) -> Bool {
+  date = early.delivered else return false
+  late.delivered == date
+    and early.orders.all(one => late.orders.all(other => one.date < other.date))
+    and @days(early, date).any(line => {
+      line.date.plus_days(1) == date and ["railroad_delay", "missed_pickup"].has(line.reason)
+    })
+}
+
 fn Log.credits(self, car: Car) -> List<Credit> {
   earlier = @items.filter(other => other.shipped < car.shipped)
   on_arrival =
@@ -149,15 +159,8 @@ fn Log.credits(self, car: Car) -> List<Credit> {
     Credit { date: car.arrived, cents: on_arrival * car.daily_rate_cents },
   ]
   if car.delivered is some(date) {
-    held_up = earlier.filter(other => {
-      other.delivered == date
-        and other.orders[other.orders.size - 1].date < car.orders[0].date
-        and @days(other, date).any(line => {
-          line.date.plus_days(1) == date and ["railroad_delay", "missed_pickup"].has(line.reason)
-        })
-    })
-
-    extra = Set.of(held_up.map(other => other.shipped)).size - on_arrival
+    bunch = earlier.filter(other => @waited_for(other, car) or @waited_for(car, other))
+    extra = Set.of(bunch.map(other => other.shipped)).size - on_arrival
     credits.push(Credit { date, cents: extra * car.daily_rate_cents })
   }
 

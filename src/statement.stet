@@ -206,13 +206,13 @@ fn entry_for(id: Str, stay: Visit, yard: Yard, bunches: Bunches, first: Day, las
   claim result.shown_charges() == car_charges(stay, yard.log, first, last)
   claim result.shown_credit() == car_credit(stay, yard.log, first, last)
 
-  proof bunching.credits_are_earned(bunches, stay, yard.log, first, last)
+  proof bunching.credits_are_earned(bunches, stay, yard, first, last)
   Entry {
     id,
     car: stay.car,
     daily_rate_cents: stay.terms.daily_rate_cents,
     lines: Timesheet(stay, yard, first, last).lines,
-    credits: bunches.credits_for(stay),
+    credits: bunches.credits_for(stay, yard),
   }
 }
 
