@@ -62,44 +62,103 @@ pub spec fn logged_room(name: Str, siding: Siding, visits: [Visit], day: Day) ->
   if siding.capacity_on(day) > 0 { :blocked } else { :closed }
 }
 
-// It's right for any day on which `visits` has all of the cars that were there.
-pub fn Track.new(name: Str, siding: Siding, visits: [Visit]) -> Track {
+// The days on which one siding's cars came, were released and were left behind, in any order.
+data Moves { deliveries: List<Day> = [], releases: List<Day> = [], left_days: List<Day> = [] }
+
+spec fn Moves.held_on(self, day: Day) -> Int {
+  @deliveries.count(it => it <= day) - @releases.count(it => it <= day)
+}
+
+spec fn Moves.left_on(self, day: Day) -> Int {
+  @left_days.count(it => it <= day) - @left_days.count(it => it <= day - 1)
+}
+
+fn Moves.add(edit self, stay: Visit, name: Str) {
+  proved require stay.was_delivered_to(name)
   claim every day: Day {
-    result.room_on(day) == logged_room(name, siding, visits, day)
+    @held_on(day) == (old self).held_on(day) + Int(is_held(stay, name, day))
   }
 
-  claim every day: Day { result.standing_on(day) == cars_on(name, visits, day) }
-  claim result.siding == siding
+  claim every day: Day {
+    @left_on(day) == (old self).left_on(day) + Int(is_left_behind(stay, name, day))
+  }
 
-  var deliveries = List<Day>(), releases = List<Day>(), left_days = List<Day>()
+  prove every day: Day {
+    stay.left_days.count(it => it <= day) - stay.left_days.count(it => it <= day - 1)
+      == Int(stay.left_days.has(day))
+  } by {
+    counted_once(stay.left_days, day)
+  }
+
+  if stay.delivered is some(day) { @deliveries.push(day) }
+  if stay.released is some(day) { @releases.push(day) }
+  @left_days.extend(stay.left_days)
+}
+
+spec fn lists_moves(by_siding: Map<Text, Moves>, visits: [Visit]) -> Bool {
+  every name: Text, day: Day {
+    moves = by_siding.get(name) else Moves {}
+    moves.held_on(day) == visits.count(stay => is_held(stay, name, day))
+      and moves.left_on(day) == visits.count(stay => is_left_behind(stay, name, day))
+  }
+}
+
+// There can be years of cars, so all of the sidings share one pass over them.
+fn moves_by_siding(visits: [Visit]) -> Map<Text, Moves> {
+  claim lists_moves(result, visits)
+
+  var by_siding = Map<Text, Moves>()
   for at, stay in visits {
-    invariant every day: Day {
-      deliveries.count(it => it <= day) - releases.count(it => it <= day)
-        == visits[..at].count(other => is_held(other, name, day))
-    }
+    invariant lists_moves(by_siding, visits[..at])
 
-    invariant every day: Day {
-      left_days.count(it => it <= day) - left_days.count(it => it <= day - 1)
-        == visits[..at].count(other => is_left_behind(other, name, day))
-    }
-
-    if not stay.was_delivered_to(name) { continue }
-    prove every day: Day {
-      stay.left_days.count(it => it <= day) - stay.left_days.count(it => it <= day - 1)
-        == Int(stay.left_days.has(day))
-    } by {
-      counted_once(stay.left_days, day)
-    }
-
-    if stay.delivered is some(day) { deliveries.push(day) }
-    if stay.released is some(day) { releases.push(day) }
-    left_days.extend(stay.left_days)
+    name = stay.siding() else continue
+    by_siding.get_or_insert(name, Moves {}).add(stay, name)
   }
 
-  deliveries.sort()
-  releases.sort()
-  left_days.sort()
-  Track { siding, deliveries, releases, left_days }
+  by_siding
+}
+
+fn Track.new(siding: Siding, moves: Moves) -> Track {
+  claim result.siding == siding
+  claim every day: Day { result.held_on(day) == moves.held_on(day) }
+  claim every day: Day {
+    result.standing_on(day) == moves.held_on(day) + moves.left_on(day)
+  }
+
+  Track {
+    siding,
+    deliveries: moves.deliveries.sorted(),
+    releases: moves.releases.sorted(),
+    left_days: moves.left_days.sorted(),
+  }
+}
+
+pub spec fn Track.is_of(self, name: Str, siding: Siding, visits: [Visit]) -> Bool {
+  every day: Day { @room_on(day) == logged_room(name, siding, visits, day) }
+}
+
+// Each siding's track, which is right for any day on which `visits` has all of the cars that were
+// there.
+pub fn tracks_of(sidings: Map<Text, Siding>, visits: [Visit]) -> Map<Text, Track> {
+  claim every name, each in result {
+    sidings.get(name) is some(sizes) and each.is_of(name, sizes, visits)
+  }
+
+  claim every name, _ in sidings { result.has(name) }
+
+  moves = moves_by_siding(visits)
+  var tracks = Map<Text, Track>()
+  for name, sizes in sidings {
+    invariant every other, each in tracks {
+      sidings.get(other) is some(its) and each.is_of(other, its, visits)
+    }
+
+    invariant every other, _ in sidings { _rest.has(other) or tracks.has(other) }
+
+    tracks[name] = Track(sizes, moves.get(name) else Moves {})
+  }
+
+  tracks
 }
 
 proof fn counted_once(days: [Day], day: Day) {
@@ -176,5 +235,5 @@ pub fn has_room_from(name: Str, siding: Siding, visits: [Visit], first: Day) -> 
     day < first or cars_on(name, visits, day) <= siding.capacity_on(day)
   }
 
-  Track(name, siding, visits).fits_from(first)
+  Track(siding, moves_by_siding(visits).get(name) else Moves {}).fits_from(first)
 }

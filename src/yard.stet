@@ -30,7 +30,7 @@ pub type Yard {
   best_rooms: List<Room>,
 }
   claim every name, each in @tracks {
-    @log.sidings.get(name) is some(sizes) and is_track_of(each, name, sizes, @log.visits)
+    @log.sidings.get(name) is some(sizes) and each.is_of(name, sizes, @log.visits)
   }
 
   claim every day: Day {
@@ -45,17 +45,8 @@ pub fn Yard.new(sidings: Map<Text, Siding>, visits: [Visit], first: Day, last: D
   claim every name, _ in sidings { result.tracks.has(name) }
   claim result.first == first and result.best_rooms.size == max(0, last + 1 - first)
 
-  var tracks = Map<Text, Track>(), best_rooms = List<Room>()
-  for name, sizes in sidings {
-    invariant every other, each in tracks {
-      sidings.get(other) is some(its) and is_track_of(each, other, its, visits)
-    }
-
-    invariant every other, _ in sidings { _rest.has(other) or tracks.has(other) }
-
-    tracks[name] = Track(name, sizes, visits)
-  }
-
+  tracks = track.tracks_of(sidings, visits)
+  var best_rooms = List<Room>()
   for day in first..last + 1 {
     invariant best_rooms.size == day - first
 
@@ -63,12 +54,6 @@ pub fn Yard.new(sidings: Map<Text, Siding>, visits: [Visit], first: Day, last: D
   }
 
   Yard { log: proof_only(Log { sidings, visits }), tracks, first, best_rooms }
-}
-
-spec fn is_track_of(it: Track, name: Str, siding: Siding, visits: [Visit]) -> Bool {
-  every day: Day {
-    it.room_on(day) == track.logged_room(name, siding, visits, day)
-  }
 }
 
 fn best_of(tracks: Map<Text, Track>, day: Day) -> Room {
