@@ -60,6 +60,12 @@ pub fn Visit.siding(self) -> Str? {
 pub data Placement { first_ordered: Day, last_ordered: Day, delivered: Day }
 
 pub fn Visit.placement(self) -> Placement? {
+  claim result?.delivered == @delivered
+  claim if result is some(it) {
+    days = @orders.map(order => order.day)
+    days.min() == it.first_ordered and days.max() == it.last_ordered
+  }
+
   Placement {
     first_ordered: (try @orders.first()).day,
     last_ordered: (try @orders.last()).day,
