@@ -225,7 +225,6 @@ proof fn fits_between_events(track: Track, first: Day, day: Day) {
       and not track.siding.resizings.any(it => it.day == day) {
     fits_between_events(track, first, day - 1)
     prove track.releases.count(it => it <= day) >= track.releases.count(it => it <= day - 1)
-    prove track.left_days.count(it => it <= day - 1) >= track.left_days.count(it => it <= day - 2)
   }
 }
 
