@@ -18,6 +18,19 @@ SPEC.md is a brief, so these were decided here. Each of them moves money.
    Where the cars came from isn't asked.
 5. **What happens to credit that a statement can't use?** It's carried to the next month, and never
    expires or is paid out. Otherwise a bunch on the 31st would earn nothing.
+6. **When has the railroad "sat on" an order?** When the day before the car's delivery was a
+   `railroad_delay` or a `missed_pickup`. The day of arrival is neither, so a car that arrives and is
+   ordered on the 4th and comes on the 5th starts no bunch, though it would if it had arrived on the
+   3rd. And cars that waited outside their own full siding are a bunch if they come the day after it
+   clears. The alternative is to count the days since the order.
+7. **May a customer stall a delivery by redirecting?** Nothing stops it, since only a day's last
+   order is kept. A car that's sent to a full siding each morning and back to an empty one each night
+   can't be delivered in between, and each of its days is excused as `railroad_delay`. The alternative
+   is for a customer's redirect to take effect the next day.
+8. **How is a wrong date corrected after the yard has moved on?** Only by taking back later events
+   first. A release can't be taken back once its spot is refilled or the car has come again, and a
+   forgotten stay can't be logged before the same car's later one. Removing a stay and logging it again
+   gives it today's terms. The alternative is a request that changes a date in one step.
 
 ## Rules that must always hold
 

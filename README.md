@@ -51,9 +51,10 @@ until the car's free days run out, and then `charged`. The others are `excused`.
 | `siding_closed` | railroad | There was no open siding for it |
 | `held` | customer | It was on the siding, through the day of its release |
 
-When cars shipped on different days arrive together, or the railroad holds them up and then delivers
-them together, each earns a day's credit for every earlier shipping day in the bunch. Credit comes
-off the statement down to zero, and the rest is carried forward.
+When cars shipped on different days arrive together, or the railroad sits on one's order and then
+delivers it with another that was ordered on a later day, each earns a day's credit for every earlier
+shipping day in the bunch. Credit comes off the statement down to zero, and the rest is carried
+forward.
 
 ## Routes
 
@@ -78,7 +79,7 @@ for `/customers/:code`, and `CAR` for `C/cars/:id`.
 | `POST CAR/release`, `POST CAR/missed-pickups` | clerk | `date?` |
 | `DELETE CAR/delivery`, `CAR/release`, `CAR/orders/:date`, `CAR/missed-pickups/:date` | clerk | Takes back a mistake, latest first |
 | `DELETE CAR` | clerk | Removes the whole stay |
-| `GET CAR` | customer | Its log, its `days`, `free_days_left` after today, and `release_by` to avoid a charge |
+| `GET CAR` | customer | Its log, its `days`, `free_days_left` after today, and `release_by` to avoid any further charge |
 | `GET C/cars` | customer | The same for each unreleased car (or `?all=true`), with only today in `days` |
 | `GET C/statements/:month` | customer | As in `2026-12`. It's a draft, through today, until it's `issued` |
 | `POST C/statements/:month` | manager | Issues it, which closes the month to changes |
@@ -87,7 +88,8 @@ for `/customers/:code`, and `CAR` for `C/cars/:id`.
 
 A list returns `items` and `next`, and takes `?limit=` (up to 200) and `?from=` with the last `next`.
 An error is `{"error": code, "message": text}`. A write that repeats an `Idempotency-Key` header gets
-the first reply, and isn't done again.
+the first reply, and isn't done again. Requests with a password are the exception: adding a user again
+gets 409 `already_done`, and logging in or changing a password ignores the key.
 
 ## What's proved, and what isn't
 
@@ -124,7 +126,7 @@ that no change which passes those checks does any of the following, whichever ro
 Those proofs trust the store, and its list of the rows that a change touched is checked on each
 write. These are checked on every write too, but the checks are only tested: a car is in one place at
 a time, a statement ends with a month that's over, only a manager changes a customer or its users,
-and the limit of 10,000 cars.
+and an arrival is refused at the limit of 10,000 cars.
 
 **Proved of access:** a route can look inside a customer's rows only for staff and that customer's
 users. This trusts sign-in. That nothing leaks by a count or a refusal is only tested, by running
@@ -133,7 +135,8 @@ leaves out the writes that only staff may make, and how long a reply takes.
 
 **Only tested:** finding the cars, sidings and earlier credit that go into the calculations, that a
 valid request is accepted and saves what it says, `release_by`, the date and cause shown for a
-credit, time zones and the JSON. A plain model predicts seven weeks of random requests, including
-every kind of taking back, and withdrawing and reissuing statements. It's compared on each refusal,
-the log, the clocks and the statements. Other tests simulate crashes and races, and run the largest
-month through the built server.
+credit, that redirecting a car between sidings with room earns no credit, time zones and the JSON.
+A plain model predicts seven weeks of random requests, including every kind of taking back, and
+withdrawing and reissuing statements. It's compared on each refusal, the log, the clocks and the
+statements. Other tests simulate crashes and races, and run the largest month through the built
+server.
