@@ -7,7 +7,7 @@ import server/request_search
 import server/scenarios { Reply, anonymous, as_user, kill, start, wait }
 import server/two_worlds
 import ./busy_yard
-import ./scenes { Cast, log_in, new_customer, refusal, set_up }
+import ./scenes { Cast, log_in, new_customer, order, refusal, set_up }
 
 with scenarios
 
@@ -162,6 +162,30 @@ test "a customer orders and redirects a car, but only as of today" {
     wait(24h)
     expect acme.buyer.post(orders, `{"siding":"dock"}`).json_at("orders")
       == `[{"date":"2027-03-01","siding":"shed"},{"date":"2027-03-03","siding":"dock"}]`
+  })
+}
+
+// Dock and shed have one spot each. Returns the paths of the car that's on shed, and of one that
+// was ordered onto dock yesterday.
+fn fill_shed(acme: Cast) -> (Text, Text) {
+  _ = acme.boss.put("{acme.path}/sidings/shed", `{"capacity":1,"date":"2027-01-01"}`)
+  on_shed = acme.place("UP 1", "shed")
+  waiting = acme.arrive("UP 2", "02-01", "02-27")
+  acme.log(waiting, [("orders", "02-28")])
+  (on_shed, waiting)
+}
+
+test "a customer can't redirect a car from an empty spot to a full siding, though a clerk can" {
+  with_server(() => {
+    acme = set_up("acme")
+    (_, car) = fill_shed(acme)
+    reply = order(acme.buyer, car, "shed")
+    expect reply.status() == 409 and reply.text_at("error") == "no_room"
+    expect acme.buyer.get(car).json_at("orders") == `[{"date":"2027-02-28","siding":"dock"}]`
+
+    expect order(acme.clerk, car, "shed").status() == 200
+    expect order(acme.buyer, car, "dock").status() == 200
+    expect order(acme.buyer, acme.arrive("UP 3", "02-01", "02-27"), "shed").status() == 200
   })
 }
 

@@ -66,3 +66,17 @@ pub fn Cast.try_log(self, car: Str, event: Str, date: Str) -> Reply {
 pub fn Cast.log(self, car: Str, events: [(Str, Str)]) {
   for (event, date) in events { expect @try_log(car, event, date).status() == 200 }
 }
+
+// Orders a car onto a siding, as of today.
+pub fn order(user: TestClient, car: Str, siding: Str) -> Reply {
+  user.post("{car}/orders", json.object().put("siding", siding).finish())
+}
+
+// Delivers a new car to a siding in February, and returns its path.
+pub fn Cast.place(self, number: Str, siding: Str) -> Text {
+  car = @arrive(number, "02-01", "02-02")
+  body = json.object().put("siding", siding).put("date", "2027-02-02")
+  expect @clerk.post("{car}/orders", body.finish()).status() == 200
+  @log(car, [("delivery", "02-02")])
+  car
+}
