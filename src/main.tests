@@ -7,6 +7,7 @@ import server/request_search
 import server/scenarios { Reply, anonymous, as_user, kill, start, wait }
 import server/two_worlds
 import ./busy_yard
+import ./redirects
 import ./scenes { Cast, log_in, new_customer, order, refusal, set_up }
 
 with scenarios
@@ -187,6 +188,11 @@ test "a customer can't redirect a car from an empty spot to a full siding, thoug
     expect order(acme.buyer, car, "dock").status() == 200
     expect order(acme.buyer, acme.arrive("UP 3", "02-01", "02-27"), "shed").status() == 200
   })
+}
+
+test "a customer's order is refused just when it would stop a delivery" (plan: redirects.Plan) {
+  set_time_limit(5m)
+  with_server(() => redirects.run(set_up("acme"), plan))
 }
 
 fn is_overfull(reply: Reply) -> Bool { reply.status() == 409 and reply.contains("has room for") }
