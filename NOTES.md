@@ -23,11 +23,7 @@ SPEC.md is a brief, so these were decided here. Each of them moves money.
    ordered on the 4th and comes on the 5th starts no bunch, though it would if it had arrived on the
    3rd. And cars that waited outside their own full siding are a bunch if they come the day after it
    clears. The alternative is to count the days since the order.
-7. **May a customer stall a delivery by redirecting?** Nothing stops it, since only a day's last
-   order is kept. A car that's sent to a full siding each morning and back to an empty one each night
-   can't be delivered in between, and each of its days is excused as `railroad_delay`. The alternative
-   is for a customer's redirect to take effect the next day.
-8. **How is a wrong date corrected after the yard has moved on?** Only by taking back later events
+7. **How is a wrong date corrected after the yard has moved on?** Only by taking back later events
    first. A release can't be taken back once its spot is refilled or the car has come again, and a
    forgotten stay can't be logged before the same car's later one. Removing a stay and logging it again
    gives it today's terms. The alternative is a request that changes a date in one step.
@@ -41,6 +37,7 @@ SPEC.md is a brief, so these were decided here. Each of them moves money.
 5. A siding never holds more cars than it has room for.
 6. A statement that has been issued doesn't change, unless a manager withdraws it.
 7. No other customer can see or order my cars, and no customer can rewrite the yard's log.
+8. While my ordered car's siding has an empty spot, no order of mine can make it undeliverable.
 
 ## Other rules
 

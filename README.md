@@ -51,6 +51,12 @@ until the car's free days run out, and then `charged`. The others are `excused`.
 | `siding_closed` | railroad | There was no open siding for it |
 | `held` | customer | It was on the siding, through the day of its release |
 
+An order placed late in the day still counts for that whole day. A customer's user can't redirect a
+car from a siding that has an empty spot to one that has none, and gets 409 `no_room`. A spot is
+empty if, as the log stands, no car will be on it at the end of today. So one that was released today
+is empty, unless today's pickup is logged as missed. First orders, and orders by staff, may go to a
+full siding.
+
 When cars shipped on different days arrive together, or the railroad sits on one's order and then
 delivers it with another that was ordered on a later day, each earns a day's credit for every earlier
 shipping day in the bunch. Credit comes off the statement down to zero, and the rest is carried
@@ -126,7 +132,9 @@ that no change which passes those checks does any of the following, whichever ro
 Those proofs trust the store, and its list of the rows that a change touched is checked on each
 write. These are checked on every write too, but the checks are only tested: a car is in one place at
 a time, a statement ends with a month that's over, only a manager changes a customer or its users,
-and an arrival is refused at the limit of 10,000 cars.
+an arrival is refused at the limit of 10,000 cars, and a customer's order never stops a delivery that
+could have been made. For that last one, it's proved that a siding's empty spots are counted right
+from the cars that were found.
 
 **Proved of access:** a route can look inside a customer's rows only for staff and that customer's
 users. This trusts sign-in. That nothing leaks by a count or a refusal is only tested, by running

@@ -80,3 +80,14 @@ pub fn Viewer.permit_order_on(self, day: Day, today: Day) {
     fail error.forbidden("only staff can log an order for an earlier day", code: "backdated")
   }
 }
+
+// A day is judged by its last order, so a customer could otherwise keep a car from being delivered
+// all day, send it back at night, and have the day excused.
+pub fn Viewer.permit_redirect(self, state: State, former: Visit, new: Visit, today: Day) {
+  if not @is_staff and state.is_stalling(@reader, former, new, today) {
+    fail error.conflict(
+      "the car's siding has an empty spot, and that one has none",
+      code: "no_room",
+    )
+  }
+}

@@ -98,15 +98,19 @@ fn order_car(
 ) -> Response {
   database.write(request, caller, (state, tx) => {
     viewer = access.viewer_for(state, caller, code)
-    edit_car(edit state, viewer, id, (stay, account) => {
+    (former, today) = (viewer.visit(state, id), viewer.customer(state).today(tx.now))
+    response = edit_car(edit state, viewer, id, (stay, account) => {
       day = account.day_to_log(new.date, tx.now)
-      viewer.permit_order_on(day, account.today(tx.now))
+      viewer.permit_order_on(day, today)
       if not (account.sidings.get(new.siding) is some(track) and track.capacity_on(day) > 0) {
         fail error.conflict("the customer had no such siding on that day", code: "no_siding")
       }
 
       stay.order(day, new.siding)
     })
+
+    viewer.permit_redirect(state, former, viewer.visit(state, id), today)
+    response
   })
 }
 

@@ -4,6 +4,7 @@
 // - Each day counts once, and free days come first: the claims on `statement.for_month`.
 // - Credit never goes below zero or missing: the same claims, and `State.rules` once it's issued.
 // - Sidings aren't overfilled, and billed months don't change: `State.rules` and its claims.
+// - A customer can't stall a delivery: `State.rules`, and the claim on `track.has_empty_spot`.
 // - Customers are kept apart: the claim below, `access.viewer_for` and `State.rules`.
 
 import cores

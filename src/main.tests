@@ -180,13 +180,66 @@ test "a customer can't redirect a car from an empty spot to a full siding, thoug
   with_server(() => {
     acme = set_up("acme")
     (_, car) = fill_shed(acme)
-    reply = order(acme.buyer, car, "shed")
-    expect reply.status() == 409 and reply.text_at("error") == "no_room"
+    expect refusal(order(acme.buyer, car, "shed")) == "409 no_room"
     expect acme.buyer.get(car).json_at("orders") == `[{"date":"2027-02-28","siding":"dock"}]`
 
     expect order(acme.clerk, car, "shed").status() == 200
     expect order(acme.buyer, car, "dock").status() == 200
     expect order(acme.buyer, acme.arrive("UP 3", "02-01", "02-27"), "shed").status() == 200
+  })
+}
+
+test "a spot that's released today is empty, unless today's pickup is logged as missed" {
+  with_server(() => {
+    acme = set_up("acme")
+    (on_shed, car) = fill_shed(acme)
+    acme.log(on_shed, [("release", "03-01")])
+    if each(false, true) {
+      acme.log(on_shed, [("missed-pickups", "03-01")])
+      expect refusal(order(acme.buyer, car, "shed")) == "409 no_room"
+    } else {
+      expect order(acme.buyer, car, "shed").status() == 200
+    }
+  })
+}
+
+test "a customer can redirect a car from one full siding to another" {
+  with_server(() => {
+    acme = set_up("acme")
+    (_, car) = fill_shed(acme)
+    _ = acme.place("UP 3", "dock")
+    expect order(acme.buyer, car, "shed").status() == 200
+  })
+}
+
+test "an order that's wrong for another reason too is refused for that one" {
+  with_server(() => {
+    acme = set_up("acme")
+    (_, car) = fill_shed(acme)
+    _ = acme.boss.put("{acme.path}/sidings/pier", `{"capacity":0}`)
+    expect refusal(order(acme.buyer, car, "pier")) == "409 no_siding"
+    expect refusal(acme.buyer.post("{car}/orders", `{"siding":"shed","date":"2027-02-28"}`))
+      == "403 backdated"
+    acme.log(car, [("delivery", "02-28"), ("release", "02-28")])
+    expect refusal(order(acme.buyer, car, "shed")) == "409 already_delivered"
+  })
+}
+
+test "a redirect that races with its car's delivery doesn't stop it" {
+  with_server(() => {
+    acme = set_up("acme")
+    (_, car) = fill_shed(acme)
+    statuses = simulate(only: [], () => tasks.map_index(2, i => {
+      reply = if i == 0 {
+        order(acme.buyer, car, "shed")
+      } else {
+        acme.try_log(car, "delivery", "03-01")
+      }
+
+      reply.status()
+    }))
+
+    expect statuses == [409, 200]
   })
 }
 

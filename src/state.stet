@@ -250,6 +250,12 @@ fn guard_visit(before: State, after: State, reader: Reader, id: Str, edit tx: Tx
 
   stay = new else return
   tx.guard_rule(
+    "a customer can't send a car from an empty spot to a siding that has none",
+    tx.role >= clerk_rank
+      or not (former is some(it) and after.is_stalling(reader, it, stay, account.today(tx.now))),
+  )
+
+  tx.guard_rule(
     "a car is in one place at a time",
     after.stays_overlapping(stay) == 1,
     message: "That car is already logged for some of those days.",
@@ -301,6 +307,22 @@ fn State.has_room_from(self, reader: Reader, name: Str, first: Day) -> Bool {
   }
 
   true
+}
+
+// Whether an edit takes a waiting car that could be delivered today, and leaves it so that it
+// can't.
+pub fn State.is_stalling(self, reader: Reader, former: Visit, new: Visit, today: Day) -> Bool {
+  @is_bound_for_empty_spot(reader, former, today)
+    and not @is_bound_for_empty_spot(reader, new, today)
+}
+
+fn State.is_bound_for_empty_spot(self, reader: Reader, stay: Visit, day: Day) -> Bool {
+  name = stay.orders.last()?.siding else return false
+  ids = @ids_on_siding(reader, name, day)
+  visits = ids.map(id => @visit(reader, id) else panic("that key was just found"))
+  account = @customer(reader) else panic("the reader's customer exists")
+  sizes = account.sidings.get(name) else panic("a car is only ordered onto a siding that exists")
+  track.has_empty_spot(name, sizes, visits, day)
 }
 
 // The cars that were delivered to a siding, and were there on `first` or later.

@@ -6,8 +6,14 @@ const today = 100
 const terms = Terms { free_days: 2, daily_rate_cents: 100 }
 
 // Returns whether the rules let a user make this edit. Ann works for acme, which has a waiting car
-// and two statements.
-fn is_allowed(user_id: Str, rank: Int, make_edit: fn(edit State), on: Day = today) -> Bool {
+// and two statements. `prepare` adds to those beforehand.
+fn is_allowed(
+  user_id: Str,
+  rank: Int,
+  make_edit: fn(edit State),
+  on: Day = today,
+  prepare: fn(edit State) = leave_alone,
+) -> Bool {
   var before = State {}, account = Customer { name: "Acme", time_zone: "UTC", opened: 0, terms }
   account.sidings.get_or_insert("dock", Siding()).resize(0, 1)
   before.customers.put("acme", Private("acme", account))
@@ -15,12 +21,15 @@ fn is_allowed(user_id: Str, rank: Int, make_edit: fn(edit State), on: Day = toda
   put_car(edit before, _ => {})
   put_statement(edit before, 0, 30)
   put_statement(edit before, 31, 58)
+  prepare(edit before)
 
   var after = copy before, tx = saved_state.fake_tx(user_id, Moment.epoch() + 24h * on, rank)
   make_edit(edit after)
   saved_state.run_rules(before, after, edit tx)
   tx.broken_rule is none
 }
+
+fn leave_alone(edit _state: State) {}
 
 fn put_car(edit state: State, log: fn(edit Visit)) {
   var stay = Visit("UP 1", terms, 90, 95)
@@ -65,6 +74,22 @@ test "a customer can only order its own cars, as of today" {
     stay.order(today, "dock")
     stay.deliver(today)
   }))
+}
+
+test "a customer can't send a car from an empty spot to a siding that has none" {
+  (user_id, rank, shed_size, is_fair) =
+    each(("ann", 0, 0, false), ("ann", 0, 1, true), ("cy", clerk_rank, 0, true))
+  is_let_through = is_allowed(
+    user_id,
+    rank,
+    state => put_car(edit state, stay => stay.order(today, "shed")),
+    prepare: state => {
+      edit_acme(edit state, it => it.sidings.get_or_insert("shed", Siding()).resize(0, shed_size))
+      put_car(edit state, stay => stay.order(today, "dock"))
+    },
+  )
+
+  expect is_let_through == is_fair
 }
 
 fn put_statement(edit state: State, first: Day, last: Day, brought_forward: Cents = 0) {

@@ -236,3 +236,11 @@ pub fn has_room_from(name: Str, siding: Siding, visits: [Visit], first: Day) -> 
 
   Track(siding, moves_by_siding(visits).get(name) else Moves {}).fits_from(first)
 }
+
+// Whether a siding has a spot that no car is on at the end of `day`.
+pub fn has_empty_spot(name: Str, siding: Siding, visits: [Visit], day: Day) -> Bool {
+  claim result == (cars_on(name, visits, day) < siding.capacity_on(day))
+
+  moves = moves_by_siding(visits).get(name) else Moves {}
+  Track(siding, moves).standing_on(day) < siding.capacity_on(day)
+}
