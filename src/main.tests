@@ -8,7 +8,7 @@ import server/scenarios { Reply, anonymous, as_user, kill, start, wait }
 import server/two_worlds
 import ./busy_yard
 import ./redirects
-import ./scenes { Cast, log_in, new_customer, order, refusal, set_up }
+import ./scenes { Cast, log_in, new_customer, order, refusal, set_up, set_up_plant }
 
 with scenarios
 
@@ -422,6 +422,26 @@ test "statements explain each charged day, and a stay goes on across the end of 
     for month in ["2026-12", "2027-04", "2027-13", "0000-01", "9999-12"] {
       expect acme.buyer.get("{acme.path}/statements/{month}").status() == 404
     }
+  })
+}
+
+fn november(day: Int) -> Text { "11-{day.zero_pad(2)}" }
+
+test "a plant that releases a car a day pays the same, whenever its spots are refilled" {
+  with_server(() => {
+    plant = set_up_plant(4)
+    (refill_delay, full_days, held_days) = each((1, 105, 50), (0, 91, 64))
+    for at in 0..20 {
+      delivered = if at < 4 { 2 } else { at - 1 + refill_delay }
+      car = plant.send_for("UP {at + 1}", "11-02")
+      plant.log(car, [("delivery", november(delivered)), ("release", november(at + 3))])
+    }
+
+    bill = plant.buyer.get("{plant.path}/statements/2026-11")
+    expect bill.int_at("due_cents") == 1_162_500
+    expect bill.body.count(`"status":"charged","reason":"siding_full"`) == full_days
+    expect bill.body.count(`"status":"charged","reason":"held"`) == held_days
+    expect not bill.contains("railroad_delay")
   })
 }
 
