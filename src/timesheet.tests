@@ -76,3 +76,31 @@ test "a stay that's cut in two has the same days" {
   cut = each(0..12)
   expect days(visits, cut) + days(visits, 12, first: cut + 1) == days(visits, 12)
 }
+
+type Few = Int where 0 <= it <= 3
+
+// For each car, the days from the release before its own, and whether it's delivered on the morning
+// after its spot was released, and not that evening.
+type Queue = List<(Few, Bool)> where it.size <= 12
+
+// The cars all arrive on day 1, and take the spots in turn. Returns each one's charged days.
+fn charged_in_turn(spots: u8, queue: [(Few, Bool)]) -> List<Int> {
+  var visits = List<Visit>(), released = 2
+  for at, (gap, is_next_morning) in queue {
+    freed = visits.get(at - spots)?.released
+    released = max(released + gap, (freed else 1) + 1)
+    visits.push(car(1, 1, freed.map(day => day + Int(is_next_morning)) else 1, released))
+  }
+
+  yard = Yard(dock(spots), visits, 1, released)
+  visits.map(stay => Timesheet(stay, yard, 1, released).lines.count(it => it.status is :charged))
+}
+
+test "each car costs the same, whether spots are refilled that evening or the next morning" (
+  more_spots: Few,
+  queue: Queue,
+) {
+  spots = u8(1 + more_spots)
+  expect charged_in_turn(spots, queue)
+    == charged_in_turn(spots, queue.map(((gap, _)) => (gap, false)))
+}
