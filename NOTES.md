@@ -4,33 +4,26 @@
 
 SPEC.md is a brief, so these were decided here. Each of them moves money.
 
-1. **When is a siding "the customer's full siding"?** Only when cars that the customer hasn't
-   released take every spot at the end of the day. If one spot is empty and five ordered cars wait,
-   all five are excused, though only one would have fitted.
-2. **Who pays for the days of arrival and delivery?** Nobody. Both are excused, since the customer
+1. **Who pays for the days of arrival and delivery?** Nobody. Both are excused, since the customer
    had only part of them. The day of release is the customer's, unless it's also the day of delivery.
-3. **What does a missed pickup excuse?** The released car keeps its spot, and the railroad is to
+2. **What does a missed pickup excuse?** The released car keeps its spot, and the railroad is to
    blame for that. So cars ordered onto that siding are excused. Cars that weren't ordered are too,
    if none of the customer's sidings had room, because an order wouldn't have got them in.
-4. **What is "several days' shipments at once", and what is it worth?** Cars shipped on different
+3. **What is "several days' shipments at once", and what is it worth?** Cars shipped on different
    days that arrive on one day, or that are delivered on one day because the railroad sat on the
    earlier orders. A car earns one day at its own rate for each earlier shipping day in its bunch.
    Where the cars came from isn't asked.
-5. **What happens to credit that a statement can't use?** It's carried to the next month, and never
+4. **What happens to credit that a statement can't use?** It's carried to the next month, and never
    expires or is paid out. Otherwise a bunch on the 31st would earn nothing.
-6. **When has the railroad "sat on" an order?** When the day before the car's delivery was a
-   `railroad_delay` or a `missed_pickup`. The day of arrival is neither, so a car that arrives and is
-   ordered on the 4th and comes on the 5th starts no bunch, though it would if it had arrived on the
-   3rd. And cars that waited outside their own full siding are a bunch if they come the day after it
-   clears. The alternative is to count the days since the order.
-7. **How is a wrong date corrected after the yard has moved on?** Only by taking back later events
+5. **How is a wrong date corrected after the yard has moved on?** Only by taking back later events
    first. A release can't be taken back once its spot is refilled or the car has come again, and a
    forgotten stay can't be logged before the same car's later one. Removing a stay and logging it again
    gives it today's terms. The alternative is a request that changes a date in one step.
 
 ## Rules that must always hold
 
-1. I'm charged for a waiting car only when my own full siding, or my not ordering it, kept it out.
+1. A waiting car is charged only on a day when my own cars used every spot on its siding, or I hadn't
+   ordered it.
 2. Each day of a car's stay is free, excused or charged, exactly once.
 3. I get all of my free days before I'm charged, and the railroad's delays use none of them.
 4. Credits never take my statement below zero, and none is lost or used twice.
@@ -51,8 +44,12 @@ SPEC.md is a brief, so these were decided here. Each of them moves money.
   on one day.
 - A released car is taken to be gone by the end of that day. A missed pickup says that it was still
   there at the end of each day from its release through that date, apart from days already billed.
-- A siding's cars are counted at the end of each day, so one that's delivered and gone on the same
-  day needs no spot.
+- A car that's delivered and gone on the same day fits even on a full siding, but it counts as using
+  a spot that day. A released car and the one that takes its spot that day count as two.
+- A siding that had room excuses all of the cars that were ordered onto it, however many.
+- The railroad "sat on" an order if the day before the car's delivery was a `railroad_delay` or a
+  `missed_pickup`. The day of arrival is neither, so a car that arrives and is ordered on the 4th and
+  comes on the 5th starts no bunch.
 - A car can't arrive again, for any customer, until the day after it left.
 - A car's number is 2 to 4 letters and up to 6 digits. Case, the space and leading zeros are ignored.
 - A car that's bunched both on arrival and on delivery gets the larger credit, and not the sum. Cars

@@ -37,19 +37,24 @@ the 3rd and 4th, and the 7th and 8th are each explained like this:
 
 ## How days are counted
 
-Every calendar day from a car's arrival through its release gets one reason. A waiting car's day is
-judged by how things stood at its end, in the customer's time zone. The customer's days are `free`
-until the car's free days run out, and then `charged`. The others are `excused`.
+Every calendar day from a car's arrival through its release gets one reason. Days are in the
+customer's time zone. The customer's days are `free` until the car's free days run out, and then
+`charged`. The others are `excused`.
 
 | Reason | Whose | When |
 |-|-|-|
 | `arrived`, `delivered` | railroad | The day of either |
 | `not_ordered` | customer | The car waited without an order |
-| `siding_full` | customer | It waited outside a siding that was full of unreleased cars |
+| `siding_full` | customer | Its siding had no room, and no released car was left on it |
 | `railroad_delay` | railroad | It was ordered and there was room, but it wasn't delivered |
-| `missed_pickup` | railroad | Released cars that weren't picked up took the room |
+| `missed_pickup` | railroad | There was no room, and a released car that wasn't picked up took some of it |
 | `siding_closed` | railroad | There was no open siding for it |
 | `held` | customer | It was on the siding, through the day of its release |
+
+A spot is in use through the day of its release. So a siding had room on a day if the cars that stood
+on it at the day's end, and those released from it that day, were fewer than its capacity. Each car
+counts once. Whether a delivery or a new capacity fits is judged at the day's end alone, so a spot can
+be refilled on the day of its release.
 
 An order placed late in the day still counts for that whole day. A customer's user can't redirect a
 car from a siding that has an empty spot to one that has none, and gets 409 `no_room`. A spot is
@@ -104,8 +109,8 @@ Each proof is about the calls that return. None of them rules out a panic, which
 **Proved of the calculations,** for any cars and sidings that they're given:
 
 - Each day gets the reason in the table above. So a waiting car's day is the customer's exactly when
-  its siding was full of unreleased cars, or they hadn't ordered it and neither a missed pickup nor
-  the lack of an open siding excuses that.
+  they had a car for every spot on its siding that day and no released car was left there, or they
+  hadn't ordered it and neither a missed pickup nor the lack of an open siding excuses that.
 - A day is excused exactly when it isn't the customer's, and charged exactly when it's theirs and
   their earlier days have used up the free time. The free days left are those that haven't been used.
 - Each day from a car's arrival through its release is on its own month's statement exactly once,
@@ -143,7 +148,8 @@ leaves out the writes that only staff may make, and how long a reply takes.
 
 **Only tested:** finding the cars, sidings and earlier credit that go into the calculations, that a
 valid request is accepted and saves what it says, `release_by`, the date and cause shown for a
-credit, that redirecting a car between sidings with room earns no credit, time zones and the JSON.
+credit, that redirecting a car between sidings with room earns no credit, that refilling a spot the
+next morning costs the same as that evening, time zones and the JSON.
 A plain model predicts seven weeks of random requests, including every kind of taking back, and
 withdrawing and reissuing statements. It's compared on each refusal, the log, the clocks and the
 statements. Other tests simulate crashes and races, and run the largest month through the built

@@ -7,6 +7,7 @@ import server/request_search
 import server/scenarios { Reply, anonymous, as_user, kill, start, wait }
 import server/two_worlds
 import ./busy_yard
+import ./model
 import ./redirects
 import ./scenes { Cast, log_in, new_customer, order, refusal, set_up, set_up_plant }
 
@@ -408,15 +409,15 @@ test "statements explain each charged day, and a stay goes on across the end of 
     acme.log(car, [("orders", "01-29"), ("delivery", "02-02"), ("release", "02-05")])
 
     january = acme.buyer.get("{acme.path}/statements/2027-01")
-    expect january.int_at("charges_cents") == 30_000 and january.int_at("cars.1.free_days") == 1
+    expect january.int_at("charges_cents") == 30_000 and january.int_at("cars.1.free_days") == 2
     expect january.json_at("cars.0.days.4")
       == `{"date":"2027-01-29","status":"charged","reason":"held","cents":10000,`
         + `"explanation":"The customer held the car on its siding."}`
 
-    // The car that was in the way left in January, but it still cost the other a free day.
+    // The car that was in the way left in January, but it still cost the other its free days.
     february = acme.buyer.get("{acme.path}/statements/2027-02")
-    expect february.int_at("cars.size") == 1 and february.int_at("charges_cents") == 20_000
-    expect february.int_at("cars.0.excused_days") == 2 and february.int_at("cars.0.free_days") == 1
+    expect february.int_at("cars.size") == 1 and february.int_at("charges_cents") == 30_000
+    expect february.int_at("cars.0.excused_days") == 2 and february.int_at("cars.0.free_days") == 0
 
     expect acme.buyer.get("{acme.path}/statements/2027-03").text_at("through") == "2027-03-01"
     for month in ["2026-12", "2027-04", "2027-13", "0000-01", "9999-12"] {
@@ -442,6 +443,60 @@ test "a plant that releases a car a day pays the same, whenever its spots are re
     expect bill.body.count(`"status":"charged","reason":"siding_full"`) == full_days
     expect bill.body.count(`"status":"charged","reason":"held"`) == held_days
     expect not bill.contains("railroad_delay")
+  })
+}
+
+// Describes a car's days after the one on which it arrived.
+fn days_of(cast: Cast, car: Str) -> List<Text> {
+  days = json.decode<model.Clock>(cast.buyer.get(car).body).days
+  days[1..].map(line => "{line.date.day} {line.status} {line.reason}")
+}
+
+test "a spot is in use on the day of its release, and blocked if that day's pickup is missed" {
+  with_server(() => {
+    plant = set_up_plant(1)
+    (a, b) = (plant.send_for("UP 1", "11-02"), plant.send_for("UP 2", "11-02"))
+    plant.log(a, [("delivery", "11-02"), ("release", "11-05")])
+    plant.log(b, [("delivery", "11-08"), ("release", "11-09")])
+    expect days_of(plant, b) == [
+      "3 free siding_full",
+      "4 free siding_full",
+      "5 charged siding_full",
+      "6 excused railroad_delay",
+      "7 excused railroad_delay",
+      "8 excused delivered",
+      "9 charged held",
+    ]
+
+    plant.log(a, [("missed-pickups", "11-06")])
+    expect days_of(plant, b)[2..5]
+      == ["5 excused missed_pickup", "6 excused missed_pickup", "7 excused railroad_delay"]
+  })
+}
+
+test "a siding that had a spot to spare still has room on the day of a release" {
+  with_server(() => {
+    plant = set_up_plant(2)
+    (a, b) = (plant.send_for("UP 1", "11-02"), plant.send_for("UP 2", "11-02"))
+    plant.log(a, [("delivery", "11-02"), ("release", "11-05")])
+    plant.log(b, [("delivery", "11-06")])
+    expect days_of(plant, b)[..3] == [3, 4, 5].map(day => "{day} excused railroad_delay")[..]
+  })
+}
+
+test "cars that come the day after their spots were released weren't held up" {
+  with_server(() => {
+    plant = set_up_plant(2)
+    for number in ["UP 1", "UP 2"] {
+      plant.log(plant.send_for(number, "11-02"), [("delivery", "11-02"), ("release", "11-06")])
+    }
+
+    (delivered, earned) = each(("11-07", 0), ("11-08", 7_500))
+    plant.log(plant.send_for("UP 3", "11-03", shipped: "10-28"), [("delivery", delivered)])
+    plant.log(plant.send_for("UP 4", "11-04", shipped: "10-29"), [("delivery", delivered)])
+    bill = plant.buyer.get("{plant.path}/statements/2026-11")
+    expect bill.int_at("credit_earned_cents") == earned
+    expect bill.int_at("cars.3.credits.size") == earned / 7_500
   })
 }
 

@@ -23,7 +23,7 @@ pub data Siding is Json { name: Text, sizes: List<Resizing> }
 pub data Log { items: List<Car>, sidings: List<Siding> }
 
 // The parts of a statement that the model predicts.
-data DayLine { date: Date, status: Text, reason: Text, cents: Int, explanation: Text? }
+pub data DayLine { date: Date, status: Text, reason: Text, cents: Int, explanation: Text? }
 data Credit { date: Date, cents: Int }
 
 data Entry {
@@ -61,20 +61,26 @@ pub fn Siding.capacity(self, day: Date) -> Int {
   @sizes.filter(size => size.from <= day).max_by(size => size.from)?.capacity else 0
 }
 
-// How many cars the customer held on a siding at the end of a day, and how many spots were empty.
-fn Log.held_and_empty(self, siding: Siding, day: Date) -> (Int, Int) {
-  var held = 0, left_behind = 0
-  for car in @items {
-    is_held = has_happened(car.delivered, day) and not has_happened(car.released, day)
-    if is_held and car.destination(day) == siding.name { held += 1 }
-    if car.missed_pickups.has(day) and car.destination(day) == siding.name { left_behind += 1 }
-  }
-
-  (held, siding.capacity(day) - held - left_behind)
+// Whether the car stood on a siding at the end of a day.
+fn Car.stands(self, day: Date) -> Bool {
+  (has_happened(@delivered, day) and not has_happened(@released, day)) or @missed_pickups.has(day)
 }
 
 pub fn Log.is_overfilled(self, day: Date) -> Bool {
-  @sidings.any(siding => @held_and_empty(siding, day).1 < 0)
+  @sidings.any(siding => {
+    @items.count(car => car.stands(day) and car.destination(day) == siding.name)
+      > siding.capacity(day)
+  })
+}
+
+fn Log.had_room(self, siding: Siding, day: Date) -> Bool {
+  @items.count(
+    car => (car.stands(day) or car.released == day) and car.destination(day) == siding.name
+  ) < siding.capacity(day)
+}
+
+fn Log.had_released_car(self, siding: Siding, day: Date) -> Bool {
+  @items.any(car => car.missed_pickups.has(day) and car.destination(day) == siding.name)
 }
 
 fn Log.reason(self, car: Car, day: Date) -> Text {
@@ -84,12 +90,11 @@ fn Log.reason(self, car: Car, day: Date) -> Text {
 
   wanted = car.destination(day)
   choices = @sidings.filter(it => it.capacity(day) > 0 and (wanted is none or wanted == it.name))
-  has_room = choices.any(it => @held_and_empty(it, day).1 > 0)
-  is_full = choices.all(it => @held_and_empty(it, day).0 == it.capacity(day))
+  has_room = choices.any(it => @had_room(it, day))
   if choices.is_empty() { return "siding_closed" }
-  if not has_room and not is_full { return "missed_pickup" }
+  if not has_room and choices.any(it => @had_released_car(it, day)) { return "missed_pickup" }
   if wanted is none { return "not_ordered" }
-  if is_full { "siding_full" } else { "railroad_delay" }
+  if has_room { "railroad_delay" } else { "siding_full" }
 }
 
 table explain(reason: Str) -> Str {

@@ -46,7 +46,7 @@ pub spec fn logged_reason(stay: Visit, log: Log, day: Day) -> Reason {
   }
 }
 
-// A waiting car's day is judged by how things stood at its end.
+// A waiting car's day is judged by its last order, and by the room that there was that day.
 pub fn reason_on(stay: Visit, yard: Yard, day: Day) -> Reason {
   claim result == logged_reason(stay, yard.log, day)
 

@@ -58,6 +58,28 @@ test "a missed pickup excuses a car that wasn't ordered, unless there was room e
   expect days(visits, 2, sidings, first: 2) == ["2 free not_ordered"]
 }
 
+test "each car that stood there or was released that day takes one spot, and no more" {
+  other = each(car(0, 0, 2, 2), car(0, 0, 0, 2), car(0, 0, 2))
+  expect days([car(1, 1), other], 2, first: 2) == ["2 free siding_full"]
+  expect days([car(1, 1), other], 2, dock(2), first: 2) == ["2 excused railroad_delay"]
+  expect days([car(1, 1), other, car(0, 0, 0, 2)], 2, dock(2), first: 2) == ["2 free siding_full"]
+
+  left = each(car(0, 0, 0, 2, left: 2), car(0, 0, 2, 2, left: 2), car(0, 0, 0, 1, left: 2))
+  expect days([car(1, 1), left], 2, dock(2), first: 2) == ["2 excused railroad_delay"]
+  expect days([car(1, 1), left, other], 2, dock(2), first: 2) == ["2 excused missed_pickup"]
+}
+
+test "a spot that was released that day isn't room for a car that wasn't ordered" {
+  visits = [car(1), car(0, 0, 0, 1, left: 3), car(0, 0, 0, 2)]
+  expect days(visits, 3, dock(2), first: 2) == ["2 excused missed_pickup", "3 free not_ordered"]
+}
+
+test "a siding that closes on the day of a release is closed that day" {
+  var sidings = dock(1)
+  sidings["dock"].resize(2, 0)
+  expect days([car(1, 1), car(0, 0, 0, 2)], 2, sidings, first: 2) == ["2 excused siding_closed"]
+}
+
 test "a car is excused while it has no siding to go to" {
   expect days([each(car(1), car(1, 1))], 2, dock(0), first: 2) == ["2 excused siding_closed"]
   expect days([car(1)], 2, Map(), first: 2) == ["2 excused siding_closed"]

@@ -1,11 +1,19 @@
-// How many cars stood on one siding at the end of each day.
+// How many cars stood on one siding at the end of each day, and how many spots were in use that
+// day.
 import ./calendar { Day }
 import ./siding { Siding }
 import ./visit { Visit }
 
 // The lists have the days of all of its cars.
-pub type Track { siding: Siding, deliveries: List<Day>, releases: List<Day>, left_days: List<Day> }
+pub type Track {
+  siding: Siding,
+  deliveries: List<Day>,
+  releases: List<Day>,
+  left_days: List<Day>,
+  prompt_pickups: List<Day>,  // the releases of the cars that were gone by the end of that day
+}
   claim @deliveries.is_sorted() and @releases.is_sorted() and @left_days.is_sorted()
+  claim @prompt_pickups.is_sorted()
 
 spec fn is_held(stay: Visit, name: Str, day: Int) -> Bool {
   stay.was_delivered_to(name)
@@ -48,22 +56,44 @@ pub spec fn cars_on(name: Str, visits: [Visit], day: Day) -> Int {
     + visits.count(stay => is_left_behind(stay, name, day))
 }
 
-// Cars that had been delivered and not yet released took all of the siding's room.
-pub spec fn is_full(name: Str, siding: Siding, visits: [Visit], day: Day) -> Bool {
-  0 < siding.capacity_on(day) <= visits.count(stay => is_held(stay, name, day))
+// The car stood on the siding at the end of the day, or was released from it that day.
+spec fn uses_spot(stay: Visit, name: Str, day: Day) -> Bool {
+  is_held(stay, name, day)
+    or is_left_behind(stay, name, day)
+    or (stay.was_delivered_to(name) and stay.released == day)
 }
 
-// The room on a siding at the end of a day, straight from the log.
+// The day is one of those from the car's delivery to this siding through its release.
+spec fn is_with_customer(stay: Visit, name: Str, day: Day) -> Bool {
+  stay.was_delivered_to(name)
+    and stay.delivered is some(delivered)
+    and delivered <= day <= (stay.released else day)
+}
+
+// The customer had a car for every spot that day, and the railroad left none behind.
+pub spec fn is_full(name: Str, siding: Siding, visits: [Visit], day: Day) -> Bool {
+  0 < siding.capacity_on(day) <= visits.count(stay => is_with_customer(stay, name, day))
+    and not visits.any(stay => is_left_behind(stay, name, day))
+}
+
+// The room that a siding had on a day, straight from the log.
 pub spec fn logged_room(name: Str, siding: Siding, visits: [Visit], day: Day) -> Room {
   opaque
 
-  if cars_on(name, visits, day) < siding.capacity_on(day) { return :open }
-  if is_full(name, siding, visits, day) { return :full }
-  if siding.capacity_on(day) > 0 { :blocked } else { :closed }
+  claim (result is :full) == is_full(name, siding, visits, day)
+
+  if siding.capacity_on(day) == 0 { return :closed }
+  if visits.count(stay => uses_spot(stay, name, day)) < siding.capacity_on(day) { return :open }
+  if visits.any(stay => is_left_behind(stay, name, day)) { :blocked } else { :full }
 }
 
-// The days on which one siding's cars came, were released and were left behind, in any order.
-data Moves { deliveries: List<Day> = [], releases: List<Day> = [], left_days: List<Day> = [] }
+// One siding's days, as a Track has them, but in any order.
+data Moves {
+  deliveries: List<Day> = [],
+  releases: List<Day> = [],
+  left_days: List<Day> = [],
+  prompt_pickups: List<Day> = [],
+}
 
 spec fn Moves.held_on(self, day: Day) -> Int {
   @deliveries.count(it => it <= day) - @releases.count(it => it <= day)
@@ -71,6 +101,13 @@ spec fn Moves.held_on(self, day: Day) -> Int {
 
 spec fn Moves.left_on(self, day: Day) -> Int {
   @left_days.count(it => it <= day) - @left_days.count(it => it <= day - 1)
+}
+
+spec fn Moves.in_use_on(self, day: Day) -> Int {
+  @held_on(day)
+    + @left_on(day)
+    + @prompt_pickups.count(it => it <= day)
+    - @prompt_pickups.count(it => it <= day - 1)
 }
 
 fn Moves.add(edit self, stay: Visit, name: Str) {
@@ -83,6 +120,10 @@ fn Moves.add(edit self, stay: Visit, name: Str) {
     @left_on(day) == (old self).left_on(day) + Int(is_left_behind(stay, name, day))
   }
 
+  claim every day: Day {
+    @in_use_on(day) == (old self).in_use_on(day) + Int(uses_spot(stay, name, day))
+  }
+
   prove every day: Day {
     stay.left_days.count(it => it <= day) - stay.left_days.count(it => it <= day - 1)
       == Int(stay.left_days.has(day))
@@ -91,7 +132,11 @@ fn Moves.add(edit self, stay: Visit, name: Str) {
   }
 
   if stay.delivered is some(day) { @deliveries.push(day) }
-  if stay.released is some(day) { @releases.push(day) }
+  if stay.released is some(day) {
+    @releases.push(day)
+    if not stay.left_days.has(day) { @prompt_pickups.push(day) }
+  }
+
   @left_days.extend(stay.left_days)
 }
 
@@ -100,6 +145,7 @@ spec fn lists_moves(by_siding: Map<Text, Moves>, visits: [Visit]) -> Bool {
     moves = by_siding.get(name) else Moves {}
     moves.held_on(day) == visits.count(stay => is_held(stay, name, day))
       and moves.left_on(day) == visits.count(stay => is_left_behind(stay, name, day))
+      and moves.in_use_on(day) == visits.count(stay => uses_spot(stay, name, day))
   }
 }
 
@@ -120,7 +166,8 @@ fn moves_by_siding(visits: [Visit]) -> Map<Text, Moves> {
 
 fn Track.new(siding: Siding, moves: Moves) -> Track {
   claim result.siding == siding
-  claim every day: Day { result.held_on(day) == moves.held_on(day) }
+  claim every day: Day { result.left_on(day) == moves.left_on(day) }
+  claim every day: Day { result.in_use_on(day) == moves.in_use_on(day) }
   claim every day: Day {
     result.standing_on(day) == moves.held_on(day) + moves.left_on(day)
   }
@@ -130,6 +177,7 @@ fn Track.new(siding: Siding, moves: Moves) -> Track {
     deliveries: moves.deliveries.sorted(),
     releases: moves.releases.sorted(),
     left_days: moves.left_days.sorted(),
+    prompt_pickups: moves.prompt_pickups.sorted(),
   }
 }
 
@@ -177,20 +225,27 @@ fn Track.held_on(self, day: Int) -> Int {
   count_through(@deliveries, day) - count_through(@releases, day)
 }
 
-// Those, and the released cars that the railroad had left behind.
-fn Track.standing_on(self, day: Int) -> Int {
-  @held_on(day) + count_through(@left_days, day) - count_through(@left_days, day - 1)
+// The released cars that the railroad had left behind.
+fn Track.left_on(self, day: Int) -> Int {
+  count_through(@left_days, day) - count_through(@left_days, day - 1)
 }
 
-// From the best to the worst, for a car that wants to come in. A `full` siding has only cars that
-// the customer holds. A `blocked` one would have room if the railroad had made its pickups.
+fn Track.standing_on(self, day: Int) -> Int { @held_on(day) + @left_on(day) }
+
+// A spot is in use through the day of its release, though it can be refilled that day.
+fn Track.in_use_on(self, day: Int) -> Int {
+  @standing_on(day) + count_through(@prompt_pickups, day) - count_through(@prompt_pickups, day - 1)
+}
+
+// From the best to the worst, for a car that wants to come in. A siding whose spots were all in use
+// is `blocked` if the railroad left a released car on it, and otherwise `full`.
 pub type Room = open | blocked | full | closed
 
 pub fn Track.room_on(self, day: Day) -> Room {
   capacity = @siding.capacity_on(day)
   if capacity == 0 { return :closed }
-  if @held_on(day) >= capacity { return :full }
-  if @standing_on(day) >= capacity { :blocked } else { :open }
+  if @in_use_on(day) < capacity { return :open }
+  if @left_on(day) > 0 { :blocked } else { :full }
 }
 
 fn Track.fits_on(self, day: Day) -> Bool { @standing_on(day) <= @siding.capacity_on(day) }

@@ -12,7 +12,7 @@ pub spec fn Log.room_on(self, name: Str, day: Day) -> Room {
   track.logged_room(name, sizes, @visits, day)
 }
 
-// Whether one of the sidings had this kind of room at the end of a day.
+// Whether one of the sidings had this kind of room on a day.
 pub spec fn Log.has_room(self, day: Day, room: Room) -> Bool {
   any name, sizes in @sidings { track.logged_room(name, sizes, @visits, day) == room }
 }
