@@ -1,32 +1,13 @@
 # Notes
 
-## Open questions about the spec
-
-SPEC.md is a brief, so these were decided here. Each of them moves money.
-
-1. **Who pays for the days of arrival and delivery?** Nobody. Both are excused, since the customer
-   had only part of them. The day of release is the customer's, unless it's also the day of delivery.
-2. **What does a missed pickup excuse?** The released car keeps its spot, and the railroad is to
-   blame for that. So cars ordered onto that siding are excused. Cars that weren't ordered are too,
-   if none of the customer's sidings had room, because an order wouldn't have got them in.
-3. **What is "several days' shipments at once", and what is it worth?** Cars shipped on different
-   days that arrive on one day, or that are delivered on one day because the railroad sat on the
-   earlier orders. A car earns one day at its own rate for each earlier shipping day in its bunch.
-   Where the cars came from isn't asked.
-4. **What happens to credit that a statement can't use?** It's carried to the next month, and never
-   expires or is paid out. Otherwise a bunch on the 31st would earn nothing.
-5. **How is a wrong date corrected after the yard has moved on?** Only by taking back later events
-   first. A release can't be taken back once its spot is refilled or the car has come again, and a
-   forgotten stay can't be logged before the same car's later one. Removing a stay and logging it again
-   gives it today's terms. The alternative is a request that changes a date in one step.
-
 ## Rules that must always hold
 
 1. A waiting car is charged only on a day when my own cars used every spot on its siding, or I hadn't
    ordered it.
 2. Each day of a car's stay is free, excused or charged, exactly once.
 3. I get all of my free days before I'm charged, and the railroad's delays use none of them.
-4. Credits never take my statement below zero, and none is lost or used twice.
+4. Every cent of credit is used, carried forward or shown as expired, exactly once, and no statement
+   goes below zero.
 5. A siding never holds more cars than it has room for.
 6. A statement that has been issued doesn't change, unless a manager withdraws it.
 7. No other customer can see or order my cars, and no customer can rewrite the yard's log.
@@ -37,6 +18,8 @@ SPEC.md is a brief, so these were decided here. Each of them moves money.
 - One server is one railroad. All amounts are whole cents of one currency.
 - A car keeps the free days and the rate that its customer had when its arrival was logged.
 - Weekends and holidays count like any other day.
+- The days of arrival and delivery are both excused. The day of release is the customer's, unless
+  it's also the day of delivery.
 - Nothing can be logged for a future day, or for one before the customer's account opened.
 - A car is delivered only to the siding of its latest order. For an order by phone, a clerk logs one.
 - A car can be ordered onto a full siding but not a closed one, and redirected until it's delivered.
@@ -44,9 +27,13 @@ SPEC.md is a brief, so these were decided here. Each of them moves money.
   on one day.
 - A released car is taken to be gone by the end of that day. A missed pickup says that it was still
   there at the end of each day from its release through that date, apart from days already billed.
+- A missed pickup excuses the cars that were ordered onto that siding, if it had no room. It excuses
+  those that weren't ordered too, if none of the customer's sidings had room.
 - A car that's delivered and gone on the same day fits even on a full siding, but it counts as using
   a spot that day. A released car and the one that takes its spot that day count as two.
 - A siding that had room excuses all of the cars that were ordered onto it, however many.
+- A car in a bunch earns a day at its own rate for each earlier shipping day in it. Where the cars
+  came from isn't asked.
 - The railroad "sat on" an order if the day before the car's delivery was a `railroad_delay` or a
   `missed_pickup`. The day of arrival is neither, so a car that arrives and is ordered on the 4th and
   comes on the 5th starts no bunch.
@@ -55,6 +42,15 @@ SPEC.md is a brief, so these were decided here. Each of them moves money.
 - A car that's bunched both on arrival and on delivery gets the larger credit, and not the sum. Cars
   that the customer ordered on the same day earn nothing for being delivered together. Redirecting
   doesn't change that: one car's last order has to come before the other's first.
+- Credit can be used on the statement of the month that earned it and on the next, and is never paid
+  out. What's brought forward is used first, and the rest of it expires.
+- A statement that was issued before credit could expire shows 0 expired, and all that it carried can
+  be used on the next.
+- A car's clock and free time are worked out afresh from the log, billed days included. So they can
+  differ from a statement that was issued under earlier rules, which keeps its days and amounts.
+- A wrong date is corrected by taking back the later events first. A release can't be taken back once
+  its spot is refilled or the car has come again, and a forgotten stay can't be logged before the same
+  car's later one. Removing a stay and logging it again gives it today's terms.
 - Setting a siding's capacity from some date replaces any that was set for a later date.
 - Today's line, and so the free time left, can change until midnight.
 - Statements are issued in order, and only once their month is over.

@@ -3,7 +3,7 @@
 An HTTP service that works out demurrage: what a railroad's customers owe for keeping its freight
 cars past their free time. Clerks log what happens to each car, and customers order cars onto their
 sidings. The service decides whose doing each day was, and returns the free time that's left and
-monthly statements. [NOTES.md](NOTES.md) has the rules, and the questions that the spec left open.
+monthly statements. [NOTES.md](NOTES.md) has the rules.
 
 ## Running it
 
