@@ -22,9 +22,9 @@
   it's also the day of delivery.
 - Nothing can be logged for a future day, or for one before the customer's account opened.
 - A car is delivered only to the siding of its latest order. For an order by phone, a clerk logs one.
-- A car can be ordered onto a full siding but not a closed one, and redirected until it's delivered.
-  Ordering it again onto the same siding changes nothing, and nor does sending it elsewhere and back
-  on one day.
+- A car can't be ordered onto a closed siding, or redirected once it's delivered. Those refusals come
+  before `no_room`. Ordering it again onto the same siding changes nothing, and nor does sending it
+  elsewhere and back on one day.
 - A released car is taken to be gone by the end of that day. A missed pickup says that it was still
   there at the end of each day from its release through that date, apart from days already billed.
 - A missed pickup excuses the cars that were ordered onto that siding, if it had no room. It excuses

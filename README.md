@@ -64,8 +64,9 @@ full siding.
 
 When cars shipped on different days arrive together, or the railroad sits on one's order and then
 delivers it with another that was ordered on a later day, each earns a day's credit for every earlier
-shipping day in the bunch. Credit comes off the statement down to zero, and the rest is carried
-forward.
+shipping day in the bunch. Credit comes off the statement down to zero, starting with what was brought
+forward. What's left of that expires, and is shown as `credit_expired_cents`. What's left of the
+month's own is carried to the next. A draft shows what would expire if its month ended today.
 
 ## Routes
 
@@ -117,8 +118,9 @@ Each proof is about the calls that return. None of them rules out a panic, which
   under that car and at its rate, and on no other month's. A draft stops at the day it's made for.
 - A car earns the days of bunching credit that NOTES.md describes, each on one statement only.
 - A statement's charges and the credit that it earns are the totals of its cars'. It brings forward
-  what the unissued months before it left, uses all the credit that it can, and carries the rest.
-  What's due is never below zero or above the charges.
+  what the unissued months before it left, and uses all the credit that it can, oldest first. The rest
+  of what it brought forward expires, and the rest of what it earned is carried. What's due is never
+  below zero or above the charges.
 - A car's events are always in order of date.
 
 These proofs begin after the cars and sidings have been read from the store, along with the first

@@ -7,31 +7,43 @@ pub data Balance {
   credit_brought_forward_cents: Cents,
   credit_earned_cents: Cents,
   credit_used_cents: Cents,
+  credit_expired_cents: Cents = 0,  // None expired on the statements that were saved without this.
   credit_carried_forward_cents: Cents,
   due_cents: Cents,
 }
 
-// Sets credit against the charges, as far as they go, and keeps the rest for the next month.
+// Sets credit against the charges, as far as they go, starting with what was brought forward.
+// What's left of that expires, and what's left of the month's own is kept for the next.
 pub fn settle(charges: Cents, brought_forward: Cents, earned: Cents) -> Balance {
   claim (result.charges_cents, result.credit_brought_forward_cents, result.credit_earned_cents)
     == (charges, brought_forward, earned)
   claim 0 <= result.due_cents == charges - result.credit_used_cents
 
-  // No credit is lost or used twice, and nobody pays while they have some left.
-  claim result.credit_used_cents + result.credit_carried_forward_cents == brought_forward + earned
-  claim result.due_cents == 0 or result.credit_carried_forward_cents == 0
+  // Each cent of credit goes one way, and nobody pays while they have some left or lose any.
+  claim result.credit_used_cents + result.credit_expired_cents + result.credit_carried_forward_cents
+    == brought_forward + earned
+  claim result.due_cents == 0
+    or (result.credit_carried_forward_cents == 0 and result.credit_expired_cents == 0)
 
-  credit = brought_forward + earned
-  used = min(credit, charges)
+  // No credit lasts a third month, and none expires in its first, or while newer credit is used.
+  claim result.credit_carried_forward_cents <= earned
+  claim result.credit_expired_cents == 0 or result.credit_carried_forward_cents == earned
+
+  old_used = min(brought_forward, charges)
+  new_used = min(earned, charges - old_used)
   Balance {
     charges_cents: charges,
     credit_brought_forward_cents: brought_forward,
     credit_earned_cents: earned,
-    credit_used_cents: used,
-    credit_carried_forward_cents: credit - used,
-    due_cents: charges - used,
+    credit_used_cents: old_used + new_used,
+    credit_expired_cents: brought_forward - old_used,
+    credit_carried_forward_cents: earned - new_used,
+    due_cents: charges - old_used - new_used,
   }
 }
 
 expect settle(500, 100, 150).due_cents == 250
 expect settle(100, 100, 150) is Balance { due_cents: 0, credit_carried_forward_cents: 150, .. }
+
+expect settle(30, 100, 150)
+  is Balance { credit_expired_cents: 70, credit_carried_forward_cents: 150, .. }

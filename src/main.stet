@@ -2,7 +2,8 @@
 // past their free time. NOTES.md has the rules that must always hold, and these enforce them:
 // - Who is blamed for a waiting car: the claims on `timesheet.reason_on` and on `Yard`.
 // - Each day counts once, and free days come first: the claims on `statement.for_month`.
-// - Credit never goes below zero or missing: the same claims, and `State.rules` once it's issued.
+// - Credit lasts one further month, and never goes missing or takes a statement below zero: the
+//   same claims and `balance.settle`'s, and `State.rules` once it's issued.
 // - Sidings aren't overfilled, and billed months don't change: `State.rules` and its claims.
 // - A customer can't stall a delivery: `State.rules`, and the claim on `track.has_empty_spot`.
 // - Customers are kept apart: the claim below, `access.viewer_for` and `State.rules`.

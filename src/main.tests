@@ -510,7 +510,7 @@ fn bunch_up(acme: Cast) -> Text {
   cars[2]
 }
 
-test "credit never takes a statement below zero, and the rest is carried forward" {
+test "credit never takes a statement below zero, and the rest is carried forward once" {
   with_server(() => {
     acme = set_up("acme")
     car = bunch_up(acme)
@@ -523,8 +523,62 @@ test "credit never takes a statement below zero, and the rest is carried forward
     february = acme.buyer.get("{acme.path}/statements/2027-02")
     expect february.int_at("credit_brought_forward_cents") == 30_000
     expect february.int_at("credit_earned_cents") == 0 and february.int_at("due_cents") == due
+    expect february.int_at("credit_expired_cents") == left
     march = acme.buyer.get("{acme.path}/statements/2027-03")
-    expect march.int_at("credit_brought_forward_cents") == left
+    expect march.int_at("credit_brought_forward_cents") == 0
+  })
+}
+
+// A statement's charges, its credit from brought forward to carried forward, and what's due.
+fn totals(reply: Reply, at: Str = "") -> List<Int> {
+  credits = ["brought_forward", "earned", "used", "expired", "carried_forward"]
+  names = ["charges"] + credits.map(name => "credit_{name}") + ["due"]
+  names.map(name => reply.int_at("{at}{name}_cents"))
+}
+
+test "older credit is used first and the rest of it expires, whichever months have been issued" {
+  with_server(() => {
+    plant = set_up_plant(5)
+    for (number, shipped, arrived, released) in [
+      ("UP 1", "10-01", "10-10", "10-11"),
+      ("UP 2", "10-02", "10-10", "10-11"),
+      ("UP 3", "10-03", "10-10", "10-11"),
+      ("UP 4", "11-01", "11-10", "11-13"),
+      ("UP 5", "11-02", "11-10", "11-11"),
+    ] {
+      car = plant.send_for(number, arrived, shipped)
+      plant.log(car, [("delivery", arrived), ("release", released)])
+    }
+
+    months: List<(Text, List<Int>)> = [
+      ("2026-10", [0, 0, 22_500, 0, 0, 22_500, 0]),
+      ("2026-11", [7_500, 22_500, 7_500, 7_500, 15_000, 7_500, 0]),
+      ("2026-12", [0, 7_500, 0, 0, 7_500, 0, 0]),
+    ]
+
+    statements = "{plant.path}/statements"
+    for (month, expected) in months[..each(0..=3)] {
+      expect totals(plant.boss.post("{statements}/{month}", "")) == expected
+      expect totals(plant.buyer.get(statements), "items.0.") == expected
+    }
+
+    for (month, expected) in months {
+      expect totals(plant.buyer.get("{statements}/{month}")) == expected
+    }
+  })
+}
+
+test "a draft shows what would expire if its month ended today" {
+  with_server(() => {
+    acme = set_up("acme")
+    cars = [1, 2].map(number => acme.arrive("UP {number}", "02-0{number}", "02-26"))
+    for car in cars { acme.log(car, [("orders", "02-26")]) }
+    acme.log(cars[0], [("delivery", "02-27"), ("release", "02-27")])
+    acme.log(cars[1], [("delivery", "02-28")])
+    march = "{acme.path}/statements/2027-03"
+    expect totals(acme.buyer.get(march)) == [0, 10_000, 0, 0, 10_000, 0, 0]
+    wait(24h)
+    expect totals(acme.buyer.get(march)) == [10_000, 10_000, 0, 10_000, 0, 0, 0]
   })
 }
 

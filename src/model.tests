@@ -43,6 +43,7 @@ pub data Bill is Json {
   credit_brought_forward_cents: Int,
   credit_earned_cents: Int,
   credit_used_cents: Int,
+  credit_expired_cents: Int,
   credit_carried_forward_cents: Int,
   due_cents: Int,
   cars: List<Entry>,
@@ -192,15 +193,22 @@ pub fn Log.bill(self, first: Date, last: Date, brought_forward: Int) -> Bill {
     })
   }
 
-  owed = charges - earned - brought_forward
+  var owed = charges, unused: List<Int> = [brought_forward, earned]
+  for edit credit in unused {
+    spent = min(credit, owed)
+    credit -= spent
+    owed -= spent
+  }
+
   Bill {
     through: last,
     charges_cents: charges,
     credit_brought_forward_cents: brought_forward,
     credit_earned_cents: earned,
-    credit_used_cents: charges - max(owed, 0),
-    credit_carried_forward_cents: max(-owed, 0),
-    due_cents: max(owed, 0),
+    credit_used_cents: charges - owed,
+    credit_expired_cents: unused[0],
+    credit_carried_forward_cents: unused[1],
+    due_cents: owed,
     cars,
   }
 }

@@ -122,13 +122,16 @@ pub spec fn credit_between(log: Log, first: Int, last: Int) -> Int {
 }
 
 // The bottom line is the log's charges, less all of the credit, or as much of it as they can take.
+// Only the month's own credit is carried out of it.
 pub spec fn Statement.adds_up(self, log: Log, brought_forward: Int) -> Bool {
   (charges, earned) = (charges_between(log, @first, @last), credit_between(log, @first, @last))
   @balance.charges_cents == charges
     and @balance.credit_brought_forward_cents == brought_forward
     and @balance.credit_earned_cents == earned
     and @balance.credit_used_cents == min(charges, brought_forward + earned)
-    and @balance.credit_carried_forward_cents == max(0, brought_forward + earned - charges)
+    and @balance.credit_expired_cents == max(0, brought_forward - charges)
+    and @balance.credit_carried_forward_cents
+      == min(earned, max(0, brought_forward + earned - charges))
     and @balance.due_cents == max(0, charges - brought_forward - earned)
 }
 
@@ -217,14 +220,15 @@ fn entry_for(id: Str, stay: Visit, yard: Yard, bunches: Bunches, first: Day, las
 }
 
 // The credit that's left when the month of `last` begins, if there was `credit` on `since`. Each
-// month between adds what it earned and uses what it can.
+// month between uses what it can, and passes on no more than it earned.
 pub spec fn credit_left(log: Log, since: Day, credit: Int, last: Day) -> Int {
   decreases max(0, last - since)
 
   end = calendar.end_of_month(since)
   if last <= end { return credit }
-  left = credit + credit_between(log, since, end) - charges_between(log, since, end)
-  credit_left(log, end + 1, max(0, left), last)
+  earned = credit_between(log, since, end)
+  left = credit + earned - charges_between(log, since, end)
+  credit_left(log, end + 1, min(earned, max(0, left)), last)
 }
 
 // The statement for the month that `last` is in, through that day. It goes through each month since
