@@ -84,7 +84,7 @@ pub spec fn logged_room(name: Str, siding: Siding, visits: [Visit], day: Day) ->
 
   if siding.capacity_on(day) == 0 { return :closed }
   if visits.count(stay => uses_spot(stay, name, day)) < siding.capacity_on(day) { return :open }
-  if visits.any(stay => is_left_behind(stay, name, day)) { :blocked } else { :full }
+  if visits.count(stay => is_left_behind(stay, name, day)) > 0 { :blocked } else { :full }
 }
 
 // One siding's days, as a Track has them, but in any order.
@@ -166,6 +166,7 @@ fn moves_by_siding(visits: [Visit]) -> Map<Text, Moves> {
 
 fn Track.new(siding: Siding, moves: Moves) -> Track {
   claim result.siding == siding
+  claim every day: Day { result.held_on(day) == moves.held_on(day) }
   claim every day: Day { result.left_on(day) == moves.left_on(day) }
   claim every day: Day { result.in_use_on(day) == moves.in_use_on(day) }
   claim every day: Day {
