@@ -70,6 +70,7 @@ fn send(acme: Cast, step: Step) -> Reply {
         :undo_missed_pickup => acme.clerk.delete("{car}/missed-pickups/{date}")
       }
     }
+    :own_order(id, siding) => scenes.order(acme.buyer, "{acme.path}/cars/{id}", siding)
     :remove(id) => acme.clerk.delete("{acme.path}/cars/{id}")
     :resize(siding, capacity, date) =>
       acme.boss.put("{acme.path}/sidings/{siding}", dated(date).put("capacity", capacity).finish())
@@ -95,7 +96,10 @@ fn take_step(acme: Cast, edit books: Books, step: Step, today: Date) -> Bool {
     books.log.items[books.log.items.size - 1].id = reply.text_at("id")
   }
 
-  if step is :change(id, ..) { expect books.log.items.has(json.decode<Car>(reply.body)) }
+  if step is :change(..) | :own_order(..) {
+    expect books.log.items.has(json.decode<Car>(reply.body))
+  }
+
   true
 }
 
@@ -145,6 +149,7 @@ fn kind_of(step: Step) -> Str {
   match step {
     :arrive(..) => "arrive"
     :change(_, what, ..) => what.name
+    :own_order(..) => "own_order"
     :remove(_) => "remove"
     :resize(..) => "resize"
     :set_terms(..) => "set_terms"
@@ -177,6 +182,14 @@ pub fn run(acme: Cast, seed: u64) {
       if step is :issue(month) { check_statements(acme, books, month.last_day()) }
     }
 
+    // A customer can only order as of today.
+    if day == today {
+      for car in books.log.items.filter(it => it.delivered is none).last_items(3) {
+        step: Step = :own_order(car.id, if rng.below(2) == 0 { "shed" } else { "dock" })
+        if take_step(acme, edit books, step, today) { accepted.increment(kind_of(step)) }
+      }
+    }
+
     if day == today and day.day % 3 == 2 { check_clocks(acme, books.log, today) }
   }
 
@@ -184,5 +197,5 @@ pub fn run(acme: Cast, seed: u64) {
   check_statements(acme, books, today)
 
   // A run that never got a kind of request through would show nothing about it.
-  expect accepted.size == Edit.all.size + 6 and accepted["issue"] >= 3
+  expect accepted.size == Edit.all.size + 7 and accepted["issue"] >= 3
 }

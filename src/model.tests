@@ -67,11 +67,17 @@ fn Car.stands(self, day: Date) -> Bool {
   (has_happened(@delivered, day) and not has_happened(@released, day)) or @missed_pickups.has(day)
 }
 
+fn Log.empty_spots(self, siding: Siding, day: Date) -> Int {
+  siding.capacity(day)
+    - @items.count(car => car.stands(day) and car.destination(day) == siding.name)
+}
+
 pub fn Log.is_overfilled(self, day: Date) -> Bool {
-  @sidings.any(siding => {
-    @items.count(car => car.stands(day) and car.destination(day) == siding.name)
-      > siding.capacity(day)
-  })
+  @sidings.any(siding => @empty_spots(siding, day) < 0)
+}
+
+pub fn Log.has_empty_spot(self, name: Str, day: Date) -> Bool {
+  @sidings.any(siding => siding.name == name and @empty_spots(siding, day) > 0)
 }
 
 fn Log.had_room(self, siding: Siding, day: Date) -> Bool {

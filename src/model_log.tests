@@ -16,6 +16,7 @@ pub type Edit =
 pub type Step =
   | arrive(car: Text, shipped: Date, date: Date)
   | change(id: Text, what: Edit, siding: Text, date: Date)
+  | own_order(id: Text, siding: Text)  // The customer's user sends this, and staff the others.
   | remove(id: Text)
   | resize(siding: Text, capacity: Int, date: Date)
   | set_terms(free_days: Int, daily_rate_cents: Int)
@@ -124,6 +125,12 @@ pub fn Books.after(self, step: Step, today: Date) -> Books? {
       is_open = @log.sidings.any(it => it.name == siding and it.capacity(date) > 0)
       if what is :order and not is_open { return none }
       books.log.items[at] = try edited(@log.items[at], what, siding, date, @first_open)
+    }
+    :own_order(id, siding) => {
+      car = try @log.items.first_where(it => it.id == id)
+      had_spot = car.destination(today) is some(name) and @log.has_empty_spot(name, today)
+      if had_spot and not @log.has_empty_spot(siding, today) { return none }
+      return @after(:change(id, :order, siding, today), today)
     }
     :remove(id) => _ = books.log.items.remove(try @log.items.find_where(car => car.id == id))
     :resize(name, capacity, from) => {
