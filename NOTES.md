@@ -2,8 +2,8 @@
 
 ## Rules that must always hold
 
-1. A waiting car is charged only on a day when my own cars used every spot on its siding, or I hadn't
-   ordered it.
+1. A waiting car is charged only on a day when my own cars used every spot on its siding, or I
+   hadn't ordered it.
 2. Each day of a car's stay is free, excused or charged, exactly once.
 3. I get all of my free days before I'm charged, and the railroad's delays use none of them.
 4. Every cent of credit is used, carried forward or shown as expired, exactly once, and no statement
@@ -22,9 +22,9 @@
   it's also the day of delivery.
 - Nothing can be logged for a future day, or for one before the customer's account opened.
 - A car is delivered only to the siding of its latest order. For an order by phone, a clerk logs one.
-- A car can't be ordered onto a closed siding, or redirected once it's delivered. Those refusals come
-  before `no_room`. Ordering it again onto the same siding changes nothing, and nor does sending it
-  elsewhere and back on one day.
+- A car can't be ordered onto a closed siding, or redirected once it's delivered. Those refusals
+  come before `no_room`. Ordering it again onto the same siding changes nothing, and nor does
+  sending it elsewhere and back on one day.
 - A released car is taken to be gone by the end of that day. A missed pickup says that it was still
   there at the end of each day from its release through that date, apart from days already billed.
 - A missed pickup excuses the cars that were ordered onto that siding, if it had no room. It excuses
@@ -35,8 +35,8 @@
 - A car in a bunch earns a day at its own rate for each earlier shipping day in it. Where the cars
   came from isn't asked.
 - The railroad "sat on" an order if the day before the car's delivery was a `railroad_delay` or a
-  `missed_pickup`. The day of arrival is neither, so a car that arrives and is ordered on the 4th and
-  comes on the 5th starts no bunch.
+  `missed_pickup`. The day of arrival is neither, so a car that arrives and is ordered on the 4th
+  and comes on the 5th starts no bunch.
 - A car can't arrive again, for any customer, until the day after it left.
 - A car's number is 2 to 4 letters and up to 6 digits. Case, the space and leading zeros are ignored.
 - A car that's bunched both on arrival and on delivery gets the larger credit, and not the sum. Cars
@@ -44,13 +44,13 @@
   doesn't change that: one car's last order has to come before the other's first.
 - Credit can be used on the statement of the month that earned it and on the next, and is never paid
   out. What's brought forward is used first, and the rest of it expires.
-- A statement that was issued before credit could expire shows 0 expired, and all that it carried can
-  be used on the next.
+- A statement that was issued before credit could expire shows 0 expired, and all that it carried
+  can be used on the next.
 - A car's clock and free time are worked out afresh from the log, billed days included. So they can
   differ from a statement that was issued under earlier rules, which keeps its days and amounts.
-- A wrong date is corrected by taking back the later events first. A release can't be taken back once
-  its spot is refilled or the car has come again, and a forgotten stay can't be logged before the same
-  car's later one. Removing a stay and logging it again gives it today's terms.
+- A wrong date is corrected by taking back the later events first. A release can't be taken back
+  once its spot is refilled or the car has come again, and a forgotten stay can't be logged before
+  the same car's later one. Removing a stay and logging it again gives it today's terms.
 - Setting a siding's capacity from some date replaces any that was set for a later date.
 - Today's line, and so the free time left, can change until midnight.
 - Statements are issued in order, and only once their month is over.

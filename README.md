@@ -51,22 +51,23 @@ customer's time zone. The customer's days are `free` until the car's free days r
 | `siding_closed` | railroad | There was no open siding for it |
 | `held` | customer | It was on the siding, through the day of its release |
 
-A spot is in use through the day of its release. So a siding had room on a day if the cars that stood
-on it at the day's end, and those released from it that day, were fewer than its capacity. Each car
-counts once. Whether a delivery or a new capacity fits is judged at the day's end alone, so a spot can
-be refilled on the day of its release.
+A spot is in use through the day of its release. So a siding had room on a day if the cars that
+stood on it at the day's end, and those released from it that day, were fewer than its capacity.
+Each car counts once. Whether a delivery or a new capacity fits is judged at the day's end alone, so
+a spot can be refilled on the day of its release.
 
 An order placed late in the day still counts for that whole day. A customer's user can't redirect a
 car from a siding that has an empty spot to one that has none, and gets 409 `no_room`. A spot is
-empty if, as the log stands, no car will be on it at the end of today. So one that was released today
-is empty, unless today's pickup is logged as missed. First orders, and orders by staff, may go to a
-full siding.
+empty if, as the log stands, no car will be on it at the end of today. So one that was released
+today is empty, unless today's pickup is logged as missed. First orders, and orders by staff, may go
+to a full siding.
 
 When cars shipped on different days arrive together, or the railroad sits on one's order and then
-delivers it with another that was ordered on a later day, each earns a day's credit for every earlier
-shipping day in the bunch. Credit comes off the statement down to zero, starting with what was brought
-forward. What's left of that expires, and is shown as `credit_expired_cents`. What's left of the
-month's own is carried to the next. A draft shows what would expire if its month ended today.
+delivers it with another that was ordered on a later day, each earns a day's credit for every
+earlier shipping day in the bunch. Credit comes off the statement down to zero, starting with what
+was brought forward. What's left of that expires, and is shown as `credit_expired_cents`. What's
+left of the month's own is carried to the next. A draft shows what would expire if its month ended
+today.
 
 ## Routes
 
@@ -118,9 +119,9 @@ Each proof is about the calls that return. None of them rules out a panic, which
   under that car and at its rate, and on no other month's. A draft stops at the day it's made for.
 - A car earns the days of bunching credit that NOTES.md describes, each on one statement only.
 - A statement's charges and the credit that it earns are the totals of its cars'. It brings forward
-  what the unissued months before it left, and uses all the credit that it can, oldest first. The rest
-  of what it brought forward expires, and the rest of what it earned is carried. What's due is never
-  below zero or above the charges.
+  what the unissued months before it left, and uses all the credit that it can, oldest first. The
+  rest of what it brought forward expires, and the rest of what it earned is carried. What's due is
+  never below zero or above the charges.
 - A car's events are always in order of date.
 
 These proofs begin after the cars and sidings have been read from the store, along with the first
@@ -137,11 +138,11 @@ that no change which passes those checks does any of the following, whichever ro
   that the store's index finds all of the siding's cars, which is only tested.
 
 Those proofs trust the store, and its list of the rows that a change touched is checked on each
-write. These are checked on every write too, but the checks are only tested: a car is in one place at
-a time, a statement ends with a month that's over, only a manager changes a customer or its users,
-an arrival is refused at the limit of 10,000 cars, and a customer's order never stops a delivery that
-could have been made. For that last one, it's proved that a siding's empty spots are counted right
-from the cars that were found.
+write. These are checked on every write too, but the checks are only tested: a car is in one place
+at a time, a statement ends with a month that's over, only a manager changes a customer or its
+users, an arrival is refused at the limit of 10,000 cars, and a customer's user never sends a car
+from an empty spot to a siding that has none. For that last one, it's proved that a siding's empty
+spots are counted right from the cars that were found.
 
 **Proved of access:** a route can look inside a customer's rows only for staff and that customer's
 users. This trusts sign-in. That nothing leaks by a count or a refusal is only tested, by running
