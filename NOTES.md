@@ -1,5 +1,14 @@
 # Notes
 
+## Questions for the owner
+
+- Withdrawing a statement unsettles its adjustments, so its refund is shown again when it's
+  reissued. The service doesn't know what has been paid. Should a statement whose refund was paid
+  out be kept from being withdrawn? For now it can be, and the reissued one takes its place.
+- A month that was issued under earlier rules is worked out again under today's. So correcting one
+  car can change what other cars cost in that month and later ones, up or down. Is that wanted? It's
+  what reissuing would do, so it's built that way.
+
 ## Rules that must always hold
 
 1. A waiting car is charged only on a day when my own cars used every spot on its siding, or I
@@ -9,9 +18,14 @@
 4. Every cent of credit is used, carried forward or shown as expired, exactly once, and no statement
    goes below zero.
 5. A siding never holds more cars than it has room for.
-6. A statement that has been issued doesn't change, unless a manager withdraws it.
+6. A statement that has been issued doesn't change, unless a manager withdraws it. No correction
+   alters one, and no difference is billed or refunded twice.
 7. No other customer can see or order my cars, and no customer can rewrite the yard's log.
 8. While my ordered car's siding has an empty spot, no order of mine can make it undeliverable.
+9. Once every correction is settled, my dues less my refunds equal what the corrected log would have
+   cost me from the start, under the same rules.
+10. A billed day's events change only by a manager's correction, which I can see and no other
+    customer can.
 
 ## Other rules
 
@@ -48,12 +62,33 @@
   can be used on the next.
 - A car's clock and free time are worked out afresh from the log, billed days included. So they can
   differ from a statement that was issued under earlier rules, which keeps its days and amounts.
-- A wrong date is corrected by taking back the later events first. A release can't be taken back
-  once its spot is refilled or the car has come again, and a forgotten stay can't be logged before
-  the same car's later one. Removing a stay and logging it again gives it today's terms.
+- Without a correction, a wrong date is mended by taking back the later events first. A release
+  can't be taken back once its spot is refilled or the car has come again, and a forgotten stay
+  can't be logged before the same car's later one. Removing a stay and logging it again gives it
+  today's terms.
+- A correction's changes happen together or not at all, and room and being in one place are judged
+  on the result. A replaced stay keeps its terms, and a forgotten one gets today's.
+- A clerk may correct unbilled days, even of a stay that began on billed ones. A manager may also
+  correct the last three issued months. A car's shipping date is an event of the day it arrived.
+- A correction's orders are taken in turn, as if logged one by one. One with the same date and
+  siding as before is accepted even if that siding has since been closed for that day. Its missed
+  pickups may come in any order, a repeated one counts once, and no day is filled in.
+- A correction that changes nothing is still recorded. A record never changes, and keeps its user's
+  name after that user is removed.
+- The first unissued statement settles the corrections made since the last one was issued. It has an
+  adjustment for each billed month that now differs, from the earliest whose events they changed,
+  and brings forward what the last billed month now carries.
+- A month differs if one of its totals, a car's credit or a day's status does. A day that keeps its
+  status for another reason makes no adjustment.
+- What's due is charges, less credit used, plus adjustments. If that's negative, it's refunded and 0
+  is due. Credit is never set against an adjustment.
+- Issuing a statement fixes its adjustments. Withdrawing it unsettles them, and drops any that were
+  waiting for its own month.
 - Setting a siding's capacity from some date replaces any that was set for a later date.
 - Today's line, and so the free time left, can change until midnight.
 - Statements are issued in order, and only once their month is over.
 - A manager chooses a new user's first password, and can't remove their own account.
 - A customer may have 200 sidings of up to 1,000 cars, 365 free days and a rate of 1,000,000 cents.
-  An arrival is refused if the customer already has 10,000 cars in its month or later.
+  An arrival is refused if the customer already has 10,000 cars in its month or later. A
+  correction is refused if it brings a stay into a month whose statement would then have over 10,000
+  cars, whatever later months have.
