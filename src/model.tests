@@ -107,7 +107,7 @@ fn Log.reason(self, car: Car, day: Date) -> Text {
 table explain(reason: Str) -> Str {
   "held"        => "The customer held the car on its siding."
   "not_ordered" => "The car waited because the customer hadn't ordered it."
-  else          => "The car waited because its siding was full of cars that the customer hadn't released."
+  else          => "The car waited because the customer's cars used every spot on its siding that day."
 }
 
 fn Log.days(self, car: Car, last: Date) -> List<DayLine> {

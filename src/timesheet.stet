@@ -8,7 +8,7 @@ import ./yard { Log, Yard }
 pub table Reason | is_customers: Bool | explanation: Str {
   arrived        | false              | "The car arrived in the yard."
   not_ordered    | true               | "The car waited because the customer hadn't ordered it."
-  siding_full    | true               | "The car waited because its siding was full of cars that the customer hadn't released."
+  siding_full    | true               | "The car waited because the customer's cars used every spot on its siding that day."
   railroad_delay | false              | "The car was ordered and its siding had room, but the railroad didn't deliver it."
   missed_pickup  | false              | "The car waited because released cars that the railroad hadn't picked up took the room."
   siding_closed  | false              | "The car waited because there was no open siding for it."
