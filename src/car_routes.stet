@@ -59,10 +59,14 @@ pub fn reply_for(id: Str, stay: Visit) -> CarReply {
   }
 }
 
+pub fn checked_number(typed: Str) -> Text {
+  error.check_field("car", car_number.normalize(typed), "must be like UTLX 12345")
+}
+
 data Arrival is Json { car: Text, shipped: Date, date: Date? }
 
 fn log_arrival(clerk: Clerk, request: Request, code: Str, arrival: Arrival) -> Response {
-  car = error.check_field("car", car_number.normalize(arrival.car), "must be like UTLX 12345")
+  car = checked_number(arrival.car)
   database.write(request, clerk.caller, (state, tx) => {
     account = access.viewer_for(state, clerk.caller, code).customer(state)
     day = account.day_to_log(arrival.date, tx.now)
@@ -102,10 +106,7 @@ fn order_car(
     response = edit_car(edit state, viewer, id, (stay, account) => {
       day = account.day_to_log(new.date, tx.now)
       viewer.permit_order_on(day, today)
-      if not (account.sidings.get(new.siding) is some(track) and track.capacity_on(day) > 0) {
-        fail error.conflict("the customer had no such siding on that day", code: "no_siding")
-      }
-
+      account.check_open(new.siding, day)
       stay.order(day, new.siding)
     })
 

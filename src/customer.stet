@@ -38,3 +38,10 @@ pub fn Customer.day_to_log(self, date: Date?, now: Moment) -> Day {
 
   day
 }
+
+// A car can only be ordered onto a siding that's open, though it may be full.
+pub fn Customer.check_open(self, name: Str, day: Day) {
+  if not (@sidings.get(name) is some(track) and track.capacity_on(day) > 0) {
+    fail error.conflict("the customer had no such siding on that day", code: "no_siding")
+  }
+}

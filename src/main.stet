@@ -21,6 +21,7 @@ import ./access
 import ./accounts
 import ./car_routes
 import ./clock_routes
+import ./correction_routes
 import ./customer_routes
 import ./state { database }
 import ./statement_routes
@@ -33,6 +34,7 @@ fn add_routes(edit router: http.Router<Text>) {
   customer_routes.add_routes(edit router)
   car_routes.add_routes(edit router)
   clock_routes.add_routes(edit router)
+  correction_routes.add_routes(edit router)
   statement_routes.add_routes(edit router)
   router.health("/healthz", () => true)
 }

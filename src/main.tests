@@ -9,7 +9,7 @@ import server/two_worlds
 import ./busy_yard
 import ./model
 import ./redirects
-import ./scenes { Cast, log_in, new_customer, order, refusal, set_up, set_up_plant }
+import ./scenes { Cast, log_in, new_customer, order, refusal, removal, set_up, set_up_plant }
 
 with scenarios
 
@@ -640,6 +640,171 @@ test "a month that has been billed can't be changed until its statement is withd
   })
 }
 
+// A and B arrive on November 2. A has the dock's one spot through the 10th, and B then has it for a
+// day. Returns their paths too.
+fn set_up_queue() -> (Cast, Text, Text) {
+  plant = set_up_plant(1, opened: "11-01")
+  a = plant.pass_through("UP 1", ["11-02", "11-02", "11-10"])
+  b = plant.pass_through("UP 2", ["11-02", "11-11", "11-12"])
+  expect plant.statement("2026-11").int_at("due_cents") == 97_500
+  (plant, a, b)
+}
+
+// Corrects the day on which A was released.
+fn release_on(plant: Cast, a: Str, day: Int) -> Text {
+  plant.change(a, ["11-02", "11-02", november(day)])
+}
+
+// A was released on the 12th, and B had the spot from then until the 13th.
+fn later_queue(plant: Cast, a: Str, b: Str) -> List<Text> {
+  [release_on(plant, a, 12), plant.change(b, ["11-02", "11-12", "11-13"])]
+}
+
+test "a clerk corrects a stay, which keeps its terms, and only its customer sees the record" {
+  with_server(() => {
+    (plant, a, _) = set_up_queue()
+    _ = plant.boss.put("{plant.path}/terms", `{"free_days":2,"daily_rate_cents":9000}`)
+    made = plant.correct(plant.clerk, [release_on(plant, a, 7)])
+    expect made.status() == 201 and made.text_at("date") == "2027-03-01"
+    expect plant.buyer.get(a).int_at("daily_rate_cents") == 7_500
+    expect plant.statement("2026-11").int_at("due_cents") == 52_500
+
+    listed = plant.buyer.get("{plant.path}/corrections")
+    expect listed.json_at("items") == "[{made.body}]"
+    expect made.text_at("by") == "plant-clerk"
+    expect made.text_at("reason") == "Released by fax on the 7th"
+    expect made.text_at("cars.0.before.released") == "2026-11-10"
+    expect made.text_at("cars.0.after.released") == "2026-11-07"
+
+    expect plant.correct(plant.buyer, [release_on(plant, a, 6)]).status() == 403
+    expect set_up("bolt").buyer.get("{plant.path}/corrections").status() == 404
+  })
+}
+
+test "a correction's changes happen together or not at all" {
+  with_server(() => {
+    (plant, a, b) = set_up_queue()
+    expect is_overfull(plant.correct(plant.boss, [release_on(plant, a, 12)]))
+    expect plant.statement("2026-11").int_at("due_cents") == 97_500
+    expect plant.buyer.get("{plant.path}/corrections").int_at("items.size") == 0
+
+    changes = later_queue(plant, a, b)
+    expect plant.correct(plant.boss, each(copy changes, changes.reversed())).status() == 201
+    expect plant.statement("2026-11").int_at("due_cents") == 120_000
+  })
+}
+
+test "a forgotten stay gets today's terms, and the records are paged and outlast their author" {
+  with_server(() => {
+    (plant, _, b) = set_up_queue()
+    _ = plant.boss.put("{plant.path}/terms", `{"free_days":1,"daily_rate_cents":9000}`)
+    ann_id = scenes.add_user(plant.boss, "ann", "clerk")
+    added = plant.correct(log_in("ann"), [
+      `{"car":"up0009","shipped":"2026-11-20","arrived":"2026-11-25"}`,
+    ])
+    id = added.text_at("cars.0.after.id")
+    expect added.json_at("cars")
+      == `[{"before":null,"after":{"id":"ID","car":"UP 9",`.replace("ID", id)
+        + `"free_days":1,"daily_rate_cents":9000,"shipped":"2026-11-20","arrived":"2026-11-25",`
+        + `"orders":[],"delivered":null,"released":null,"missed_pickups":[]}}]`
+    expect plant.buyer.get("{plant.path}/cars/{id}").text_at("car") == "UP 9"
+
+    removed = plant.correct(plant.clerk, [removal(b), removal("/{id}")])
+    expect removed.json_at("cars.0.after") == "null" and plant.buyer.get(b).status() == 404
+    expect plant.boss.delete("/users/{ann_id}").status() == 204
+
+    first = plant.buyer.get("{plant.path}/corrections?limit=1")
+    second = plant.buyer.get("{plant.path}/corrections?from={first.text_at("next")}")
+    expect first.json_at("items") == "[{removed.body}]"
+    expect second.json_at("items") == "[{added.body}]" and second.json_at("next") == "null"
+  })
+}
+
+test "a correction needs a reason, and 1 to 50 changes that are each of one kind" {
+  with_server(() => {
+    (plant, a, b) = set_up_queue()
+    good = release_on(plant, a, 7)
+    forgotten = List.filled_by(51, at => plant.change("BN {at}", ["11-20", "11-20", "11-20"]))
+    for body in [
+      scenes.correction([good], ""),
+      scenes.correction([good], "x".repeat(201)),
+      scenes.correction([]),
+      scenes.correction(forgotten),
+      scenes.correction([good, removal(b), removal(a)]),
+      scenes.correction([good.replace(`"id"`, `"car":"UP 1","id"`)]),
+      scenes.correction([good.replace(`"id"`, `"remove":true,"id"`)]),
+      scenes.correction([good.replace(`"shipped":"2026-10-01",`, "")]),
+      scenes.correction([good.replace(`"arrived":"2026-11-02",`, "")]),
+      scenes.correction([removal(a).replace("true", "false")]),
+      scenes.correction([`{"car":"UP 1","remove":true}`]),
+      scenes.correction([`{"shipped":"2026-11-20","arrived":"2026-11-25"}`]),
+      scenes.correction([forgotten[0].replace("BN 0", "boxcar")]),
+    ] {
+      expect plant.clerk.post("{plant.path}/corrections", body).status() == 400
+    }
+
+    others = set_up("bolt").arrive("UP 3", "02-01", "02-02")
+    for unknown in [removal(others), release_on(plant, others, 7), removal("/none")] {
+      expect plant.correct(plant.clerk, [good, unknown]).status() == 404
+    }
+
+    largest = scenes.correction(forgotten[..50], "é".repeat(200))
+    expect plant.clerk.post("{plant.path}/corrections", largest).int_at("cars.size") == 50
+  })
+}
+
+test "a corrected log is refused as its events would be" {
+  with_server(() => {
+    (plant, a, _) = set_up_queue()
+    orders = `"orders":[{"date":"2026-11-02","siding":"dock"}],`
+    for (good, bad, expected) in [
+      ("2026-10-01", "2026-11-03", "409 out_of_order"),
+      (`"arrived":"2026-11-02"`, `"arrived":"2026-10-31"`, "400 before_opening"),
+      (`"arrived":"2026-11-02"`, `"arrived":"2026-11-03"`, "409 out_of_order"),
+      (`"date":"2026-11-02"`, `"date":"2027-03-02"`, "400 future_date"),
+      (`"date":"2026-11-02"`, `"date":"2026-11-03"`, "409 out_of_order"),
+      ("dock", "pier", "409 no_siding"),
+      (orders, "", "409 not_ordered"),
+      (`"delivered":"2026-11-02",`, "", "409 not_delivered"),
+      ("2026-11-07", "2026-11-01", "409 out_of_order"),
+      ("2026-11-07", "2027-03-02", "400 future_date"),
+      (`"released":"2026-11-07"`, `"missed_pickups":["2026-11-08"]`, "409 not_released"),
+      (`11-07"`, `11-07","missed_pickups":["2026-11-08","2026-11-06"]`, "409 out_of_order"),
+      (`11-07"`, `11-07","missed_pickups":["2027-03-02"]`, "400 future_date"),
+    ] {
+      change = release_on(plant, a, 7).replace(good, bad)
+      expect refusal(plant.correct(plant.clerk, [change])) == expected
+    }
+  })
+}
+
+test "a correction takes orders in turn, judges only new ones, and fills in no missed day" {
+  with_server(() => {
+    acme = set_up("acme")
+    shed = "{acme.path}/sidings/shed"
+    _ = acme.boss.put(shed, `{"capacity":1,"date":"2027-01-01"}`)
+    car = acme.arrive("UP 1", "02-01", "02-02")
+    _ = acme.clerk.post("{car}/orders", `{"siding":"shed","date":"2027-02-03"}`)
+    expect acme.boss.put(shed, `{"capacity":0,"date":"2027-01-01"}`).status() == 200
+
+    change = `{"id":"ID","shipped":"2027-02-01","arrived":"2027-02-02","orders":[`.replace(
+      "ID",
+      scenes.id_of(car),
+    )
+      + `{"date":"2027-02-03","siding":"dock"},{"date":"2027-02-03","siding":"shed"},`
+      + `{"date":"2027-02-05","siding":"dock"},{"date":"2027-02-06","siding":"dock"}],`
+      + `"delivered":"2027-02-07","released":"2027-02-08",`
+      + `"missed_pickups":["2027-02-12","2027-02-10","2027-02-12"]}`
+    expect refusal(acme.correct(acme.clerk, [change.replace("02-03", "02-04")])) == "409 no_siding"
+    expect acme.correct(acme.clerk, [change]).status() == 201
+
+    shown = acme.buyer.get(car)
+    expect shown.json_at("orders")
+      == `[{"date":"2027-02-03","siding":"shed"},{"date":"2027-02-05","siding":"dock"}]`
+    expect shown.json_at("missed_pickups") == `["2027-02-10","2027-02-12"]`
+  })
+}
+
 test "a busy yard's log, refusals, clocks and statements match a plain model" {
   set_time_limit(5m)
   seed = each(0..24)
@@ -727,6 +892,7 @@ const staff_writes: [Str] = [
   "DELETE /customers/:code/cars/:id/release",
   "DELETE /customers/:code/cars/:id/missed-pickups/:date",
   "POST /customers/:code/statements/:month",
+  "POST /customers/:code/corrections",
   "DELETE /customers/:code/statements/:month",
 ]
 
@@ -746,9 +912,16 @@ test "nothing that one customer is sent depends on another's cars, terms or stat
         ("orders", "01-30"),
         ("delivery", "01-30"),
       ])
+      forgotten = acme.change("UP 4", ["01-05", "01-05", "01-09"], shipped: "01-01")
+      expect acme.correct(acme.clerk, [forgotten]).status() == 201
       expect acme.boss.post("{acme.path}/statements/2027-01", "").status() == 201
       arrival
     })
+
+    for number in ["UP 5", "UP 6"] {
+      forgotten = bolt.change(number, ["02-05", "02-05", "02-05"], shipped: "01-01")
+      expect bolt.correct(bolt.clerk, [forgotten]).status() == 201
+    }
 
     _ = bolt.arrive("UP 3", "02-01", "02-27")
     _ = bolt.buyer.post("{waiting}/orders", `{"siding":"shed"}`)
@@ -756,6 +929,7 @@ test "nothing that one customer is sent depends on another's cars, terms or stat
       worlds.also_get(
         [
           "cars?all=true&limit=1", "statements?limit=1", "statements/2027-01", "statements/2027-02",
+          "corrections?limit=1",
         ].map(route => "{cast.path}/{route}")
       )
     }
@@ -793,6 +967,16 @@ fn set_up_customer(name: Str) -> access_test.Customer {
 
   waiting = cast.arrive("{mark} 2", "02-02", "02-05")
   expect cast.buyer.post("{waiting}/orders", `{"siding":"dock"}`).status() == 200
+
+  for change in [
+    cast.change("{mark} 5", ["01-20", "01-20", "01-21"], shipped: "01-02")
+      .replace(`"released"`, `"missed_pickups":["2027-01-22"],"released"`),
+    cast.change(late, ["01-05", "01-06", "01-13"], shipped: "01-02"),
+    removal(cast.arrive("{mark} 6", "01-02", "01-25")),
+  ] {
+    body = scenes.correction([change], "{name} sent a fax")
+    expect cast.clerk.post("{cast.path}/corrections", body).status() == 201
+  }
 
   january = "{cast.path}/statements/2027-01"
   for method in ["POST", "DELETE", "POST"] {

@@ -3,7 +3,7 @@
 import json { Json }
 import time { Date }
 
-pub data Order { date: Date, siding: Text }
+pub data Order is Json { date: Date, siding: Text }
 
 pub data Car is Json {
   id: Text,

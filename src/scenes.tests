@@ -1,6 +1,8 @@
 // Steps that the scenes in main.tests share.
 import json
+import time { Date }
 import server/scenarios { Reply, TestClient, anonymous, as_user }
+import ./model
 
 pub const manager_settings: List<Text> = ["MANAGER_NAME=boss", "MANAGER_PASSWORD=boss password"]
 
@@ -33,8 +35,10 @@ pub data Cast { path: Text, year: Int, boss: TestClient, clerk: TestClient, buye
 // Its dock has room for one car.
 pub fn set_up(code: Str) -> Cast { open_account(code, 2027, "01-01", 10_000, 1) }
 
-// A customer since October 2026, with two free days and then $75 a day.
-pub fn set_up_plant(spots: Int) -> Cast { open_account("plant", 2026, "10-01", 7_500, spots) }
+// A customer since some day in 2026, with two free days and then $75 a day.
+pub fn set_up_plant(spots: Int, opened: Str = "10-01") -> Cast {
+  open_account("plant", 2026, opened, 7_500, spots)
+}
 
 fn open_account(code: Str, year: Int, day: Str, rate: Int, spots: Int) -> Cast {
   (boss, opened) = (log_in("boss"), "{year}-{day}")
@@ -96,3 +100,45 @@ pub fn Cast.send_for(self, number: Str, date: Str, shipped: Str = "10-01") -> Te
   @log(car, [("orders", date)])
   car
 }
+
+// The same, for a car that has been delivered and released.
+pub fn Cast.pass_through(self, number: Str, days: [Str; 3], shipped: Str = "10-01") -> Text {
+  car = @send_for(number, days[0], shipped)
+  @log(car, [("delivery", days[1]), ("release", days[2])])
+  car
+}
+
+pub fn id_of(car: Str) -> Text {
+  car.cut_last('/').1 else panic("a car's path ends with its id")
+}
+
+// A correction's change, which gives a car the log that `pass_through` would. `car` is a stay's
+// path, or the number of a car whose stay was forgotten.
+pub fn Cast.change(self, car: Str, days: [Str; 3], shipped: Str = "10-01") -> Text {
+  (key, value) = if car.starts_with("/") { ("id", id_of(car)) } else { ("car", copy car) }
+  dates = days.map(day => "{@year}-{day}")
+  json.object()
+    .put(key, value)
+    .put("shipped", "{@year}-{shipped}")
+    .put("arrived", dates[0])
+    .put("orders", [
+      model.Order { date: Date.parse(dates[0]) else panic("it's a date"), siding: "dock" },
+    ])
+    .put("delivered", dates[1])
+    .put("released", dates[2])
+    .finish()
+}
+
+pub fn removal(car: Str) -> Text {
+  json.object().put("id", id_of(car)).put("remove", true).finish()
+}
+
+pub fn correction(changes: [Text], reason: Str = "Released by fax on the 7th") -> Text {
+  "\{\"reason\":{json.quote(reason)},\"cars\":[{changes.join(",")}]}"
+}
+
+pub fn Cast.correct(self, user: TestClient, changes: [Text]) -> Reply {
+  user.post("{@path}/corrections", correction(changes))
+}
+
+pub fn Cast.statement(self, month: Str) -> Reply { @buyer.get("{@path}/statements/{month}") }

@@ -6,6 +6,7 @@ import server/saved_state { Tx }
 import server/store
 import ./balance { Cents }
 import ./calendar { Day }
+import ./correction { Correction }
 import ./customer { Customer }
 import ./siding { Siding }
 import ./statement { Statement }
@@ -21,6 +22,8 @@ pub type State {
     store.Table(),
   // Those that have been issued, by customer and last day.
   pub statements: store.Table<(Text, Day), Private<Statement>> = store.Table(),
+  // Each customer's are numbered from 0, in the order that they were made.
+  pub corrections: store.Table<(Text, Int), Private<Correction>> = store.Table(),
 }
 
 pub State is store.Tables
@@ -78,7 +81,7 @@ pub State is saved_state.Stored {
     }
 
     // A new table won't compile until it's listed here.
-    State { customers, employers, visits: _, statements: _ } = after
+    State { customers, employers, visits: _, statements: _, corrections: _ } = after
 
     tx.guard_rule(
       "only a manager can change a customer or its users",
@@ -87,9 +90,33 @@ pub State is saved_state.Stored {
           and employers.all_changes(before.employers, (_, _, _) => false)),
     )
 
+    guard_corrections(before, after, edit tx)
     guard_statements(before, after, edit tx)
     guard_customers(before, after, edit tx)
     guard_visits(before, after, edit tx)
+  }
+}
+
+fn guard_corrections(before: State, after: State, edit tx: Tx) {
+  claim is_same_change(old tx, tx)
+
+  tx.guard_rule(
+    "a correction is never edited or removed",
+    after.corrections.all_old_rows(before.corrections, _ => false),
+  )
+
+  for (code, number) in changed_keys(before.corrections, after.corrections) {
+    reader = private_rows.read_as(code)
+    tx.guard_rule("only staff can make a correction", tx.role >= clerk_rank)
+    tx.guard_rule(
+      "a correction is its customer's next, and shows its stays as they were and as they are",
+      number == before.correction_count(code)
+        and after.correction(reader, number) is some(record)
+        and record.changes.all(change => {
+          change.before == before.visit(reader, change.id)
+            and change.after == after.visit(reader, change.id)
+        }),
+    )
   }
 }
 
@@ -350,6 +377,13 @@ pub fn State.visit(self, reader: Reader, id: Str) -> Visit? {
 pub fn State.statement(self, reader: Reader, last: Day) -> Statement? {
   open(reader, try @statements.get((reader.owner, last)))
 }
+
+fn State.correction(self, reader: Reader, number: Int) -> Correction? {
+  open(reader, try @corrections.get((reader.owner, number)))
+}
+
+// This is also the number that the customer's next correction gets.
+pub fn State.correction_count(self, code: Str) -> Int { @corrections.count_under(code) }
 
 fn State.last_billed_day(self, reader: Reader) -> Day? {
   claim if result is some(latest) { @statements.row((reader.owner, latest)) is not none }

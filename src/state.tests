@@ -1,5 +1,6 @@
 // These tests break the rules that no route ever breaks, since nothing else would notice if one
 // were weakened. The rules that a request can break are tested in main.tests.
+import ./correction { Change }
 import ./customer { Terms }
 
 const today = 100
@@ -115,4 +116,53 @@ test "a statement ends with its month, which has to be over" {
   expect not is_allowed("boss", manager_rank, state => put_statement(edit state, 59, each(88, 90)))
   expect is_allowed("boss", manager_rank, state => put_statement(edit state, 59, 89), on: 90)
   expect not is_allowed("boss", manager_rank, state => put_statement(edit state, 59, 89), on: 89)
+}
+
+fn acme_car(state: State) -> Visit? { state.visit(private_rows.read_as("acme"), "1") }
+
+fn put_correction(edit state: State, number: Int, before: Visit?, after: Visit?) {
+  changes: List<Change> = [Change { id: "1", before, after }]
+  record = Correction { id: "c", day: today, by: "cy", reason: "A typo", changes }
+  state.corrections.put(("acme", number), Private("acme", record))
+}
+
+// Replaces the car's stay with one that arrived on another day, and records that.
+fn correct_arrival(edit state: State, arrived: Day, number: Int = 0) {
+  (former, stay) = (acme_car(state), Visit("UP 1", terms, 0, arrived))
+  state.visits.put(("acme", "1"), Private("acme", stay))
+  put_correction(edit state, number, former, stay)
+}
+
+fn record_no_change(edit state: State) {
+  put_correction(edit state, 0, acme_car(state), acme_car(state))
+}
+
+test "only staff can make a correction, which comes next and says what happened" {
+  expect is_allowed("cy", clerk_rank, state => correct_arrival(edit state, 96))
+  expect not is_allowed("cy", clerk_rank, state => correct_arrival(edit state, 96, each(-1, 1)))
+  expect is_allowed("cy", clerk_rank, record_no_change)
+  expect not is_allowed("ann", 0, record_no_change)
+  expect not is_allowed(
+    "cy",
+    clerk_rank,
+    state => put_correction(edit state, 0, none, acme_car(state)),
+  )
+  expect not is_allowed(
+    "cy",
+    clerk_rank,
+    state => put_correction(edit state, 0, acme_car(state), none),
+  )
+}
+
+test "a correction is never edited or removed" {
+  expect not is_allowed(
+    "boss",
+    manager_rank,
+    state => if each(false, true) {
+      state.corrections.remove(("acme", 0))
+    } else {
+      correct_arrival(edit state, 97)
+    },
+    prepare: state => correct_arrival(edit state, 96),
+  )
 }

@@ -131,8 +131,7 @@ pub fn Visit.miss_pickup(edit self, day: Day, first_open_day: Day) {
     }
   }
 
-  released =
-    @released else fail error.conflict("the car hasn't been released", code: "not_released")
+  released = @checked_release()
   check_in_order(released, day)
 
   // Later days may be there already, if they were logged while these were billed.
@@ -141,6 +140,22 @@ pub fn Visit.miss_pickup(edit self, day: Day, first_open_day: Day) {
   prove every other in first..day + 1 { missed[other - first] == other }
   @left_days =
     @left_days.filter(left => left < first) + missed + @left_days.filter(left => left > day)
+}
+
+// Records that the car was left behind at the end of just these days, which may be in any order.
+pub fn Visit.set_missed_pickups(edit self, take days: List<Day>) {
+  claim if succeeds {
+    every day: Day { @left_days.has(day) == (old days).has(day) }
+  }
+
+  days.sort()
+  days.dedup()
+  if days.first() is some(earliest) { check_in_order(@checked_release(), earliest) }
+  @left_days = days
+}
+
+fn Visit.checked_release(self) -> Day {
+  @released else fail error.conflict("the car hasn't been released", code: "not_released")
 }
 
 // A mistake is taken back from the latest event to the earliest. Each of these fails with 404 if

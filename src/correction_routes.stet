@@ -1,0 +1,188 @@
+// The routes that correct several cars' logs at once, and list the corrections that were made.
+import error
+import json { Json }
+import time { Date }
+import server/http { Created, Reply, Request, Response, SignedIn }
+import server/private_rows { Private }
+import server/saved_state { Tx }
+import server/verbs { Verbs }
+import ./access { Clerk, Viewer }
+import ./calendar { date_of }
+import ./car_routes { CarReply }
+import ./correction { Change, Correction }
+import ./customer { Code, Customer, Terms }
+import ./paging { Page, Wanted }
+import ./state { State, database }
+import ./visit { Order, Visit }
+
+pub fn add_routes(edit router: http.Router<Text>) {
+  router.read("GET /customers/:code/corrections", list_corrections)
+
+  // This is room for 50 cars that were each redirected every day for a year.
+  router.with(http.Options { max_body: 2 << 20, cpu: 5s }, group => {
+    group.write("POST /customers/:code/corrections", correct)
+  })
+}
+
+data ChangeReply { before: CarReply?, after: CarReply? }
+ChangeReply is Json { writes_null = true }
+
+data CorrectionReply is Json {
+  id: Text,
+  date: Date,
+  by: Text,
+  reason: Text,
+  cars: List<ChangeReply>,
+}
+
+fn reply_for(record: Correction) -> CorrectionReply {
+  CorrectionReply {
+    id: record.id,
+    date: date_of(record.day),
+    by: record.by,
+    reason: record.reason,
+    cars: record.changes.map(change => ChangeReply {
+      before: change.before.map(stay => car_routes.reply_for(change.id, stay)),
+      after: change.after.map(stay => car_routes.reply_for(change.id, stay)),
+    }),
+  }
+}
+
+// Newest first.
+fn list_corrections(
+  caller: SignedIn<Text>,
+  request: Request,
+  code: Str,
+  wanted: Wanted,
+) -> Page<CorrectionReply> {
+  database.read(request, state => {
+    viewer = access.viewer_for(state, caller, code)
+    rows = state.corrections.all().under(code).reversed()
+    page = rows.page(wanted.from, wanted.limit, (_, row) => reply_for(viewer.open(row)))
+    Page { items: page.items, next: page.next }
+  })
+}
+
+data SentOrder { date: Date, siding: Code }
+
+// The fields of all three kinds of change. `Edit` has the ways in which they may be combined.
+data SentChange {
+  id: Text? = none,
+  car: Text? = none,
+  remove: Bool = false,
+  shipped: Date? = none,
+  arrived: Date? = none,
+  orders: List<SentOrder> = [],
+  delivered: Date? = none,
+  released: Date? = none,
+  missed_pickups: List<Date> = [],
+}
+
+type Reason = Text where 1 <= it.char_count() <= 200, "must be 1 to 200 characters"
+type SentChanges = List<SentChange> where 1 <= it.size <= 50, "must have 1 to 50 changes"
+
+data NewCorrection is Json { reason: Reason, cars: SentChanges }
+
+data CarLog {
+  shipped: Date,
+  arrived: Date,
+  orders: List<SentOrder>,
+  delivered: Date?,
+  released: Date?,
+  missed_pickups: List<Date>,
+}
+
+type Edit = replace(id: Text, log: CarLog) | add(car: Text, log: CarLog) | remove(id: Text)
+
+fn SentChange.log(self) -> CarLog {
+  CarLog {
+    shipped: error.check_field("shipped", @shipped, "is needed"),
+    arrived: error.check_field("arrived", @arrived, "is needed"),
+    orders: @orders,
+    delivered: @delivered,
+    released: @released,
+    missed_pickups: @missed_pickups,
+  }
+}
+
+fn SentChange.to_edit(self) -> Edit {
+  match (@id, @car, @remove) {
+    (some(id), none, false) => :replace(id, @log())
+    (none, some(car), false) => :add(car_routes.checked_number(car), @log())
+    (some(id), none, true) if self == SentChange { id, remove: true } => :remove(id)
+    else =>
+      fail error.bad_request("a change is an id and a log, a car and a log, or an id to remove")
+  }
+}
+
+// Logs each event in turn. The orders in `judged` were accepted before, and stand even if their
+// sidings have since been closed for those days.
+fn CarLog.to_visit(
+  self,
+  car: Str,
+  terms: Terms,
+  judged: [Order],
+  account: Customer,
+  now: Moment,
+) -> Visit {
+  var stay = Visit(car, terms, @shipped.day_number(), account.day_to_log(@arrived, now))
+  for sent in @orders {
+    order = Order { day: sent.date.day_number(), siding: sent.siding }
+    if not judged.has(order) {
+      account.check_open(order.siding, account.day_to_log(sent.date, now))
+    }
+
+    stay.order(order.day, order.siding)
+  }
+
+  if @delivered is some(date) { stay.deliver(account.day_to_log(date, now)) }
+  if @released is some(date) { stay.release(account.day_to_log(date, now)) }
+  stay.set_missed_pickups(@missed_pickups.map(date => account.day_to_log(date, now)))
+  stay
+}
+
+fn Edit.to_change(self, state: State, viewer: Viewer, account: Customer, edit tx: Tx) -> Change {
+  match self {
+    :replace(id, log) => {
+      former = viewer.visit(state, id)
+      stay = log.to_visit(former.car, former.terms, former.orders, account, tx.now)
+      Change { id, before: former, after: stay }
+    }
+    :add(car, log) => {
+      stay = log.to_visit(car, account.terms, [], account, tx.now)
+      Change { id: tx.new_id(), before: none, after: stay }
+    }
+    :remove(id) => Change { id, before: viewer.visit(state, id), after: none }
+  }
+}
+
+// `State.rules` judges the result, so a car may take a spot that a later change gives up.
+fn correct(clerk: Clerk, request: Request, code: Str, new: NewCorrection) -> Response {
+  edits = new.cars.map(sent => sent.to_edit())
+  ids = new.cars.filter_map(sent => sent.id)
+  error.check(Set.of(ids).size == ids.size, "a stay is listed twice")
+
+  database.write(request, clerk.caller, (state, tx) => {
+    viewer = access.viewer_for(state, clerk.caller, code)
+    account = viewer.customer(state)
+    changes = edits.map(it => it.to_change(state, viewer, account, edit tx))
+    record = Correction {
+      id: tx.new_id(),
+      day: account.today(tx.now),
+      by: (tx.members.get(tx.user_id) else panic("the caller is a member")).name,
+      reason: new.reason,
+      changes,
+    }
+
+    for change in record.changes {
+      match change.after {
+        some(stay) => state.visits.put((code, change.id), Private(code, stay))
+        none => state.visits.remove((code, change.id))
+      }
+    }
+
+    response = Created(reply_for(record)).respond()
+    state.corrections.insert((code, state.correction_count(code)), Private(code, record))
+    response
+  })
+}
