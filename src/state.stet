@@ -5,7 +5,7 @@ import server/private_rows { Private, Reader }
 import server/saved_state { Tx }
 import server/store
 import ./balance { Cents }
-import ./calendar { Day }
+import ./calendar { Day, date_of }
 import ./correction { Correction }
 import ./customer { Customer }
 import ./siding { Siding }
@@ -31,6 +31,8 @@ pub State is store.Tables
 pub data VisitIndexes {
   car_arrived: store.Index<(Text, Day)>,
   car_last_day: store.Index<(Text, Day)>,
+  customer_arrived: store.Index<(Text, Day)>,
+  customer_released: store.Index<(Text, Day)>,
   customer_last_day: store.Index<(Text, Day)>,
   siding_last_day: store.Index<(Text, Text, Day)>,  // by customer first
 }
@@ -40,6 +42,8 @@ pub VisitIndexes is store.Indexes<(Text, Text), Private<Visit>> {
     stay = row.read_for_index(@car_arrived)
     @car_arrived.add((stay.car, stay.arrived))
     @car_last_day.add((stay.car, stay.last_day()))
+    @customer_arrived.add((key.0, stay.arrived))
+    if stay.released is some(day) { @customer_released.add((key.0, day)) }
     @customer_last_day.add((key.0, stay.last_day()))
     if stay.siding() is some(name) { @siding_last_day.add((key.0, name, stay.last_day())) }
   }
@@ -50,6 +54,8 @@ pub const database = saved_state.Database<State>.new()
 // The ranks of the railroad's staff, as server/members keeps them.
 pub const clerk_rank = 1
 pub const manager_rank = 2
+
+const max_cars = 10_000  // on one statement
 
 pub State is saved_state.Stored {
   keeps_members = true
@@ -288,13 +294,29 @@ fn guard_visit(before: State, after: State, reader: Reader, id: Str, edit tx: Tx
     message: "That car is already logged for some of those days.",
   )
 
-  tx.guard_rule(
-    "a statement has at most 10,000 cars",
-    former is not none or after.stays_since_month_of(stay.arrived, reader.owner) <= 10_000,
-    message: "The customer already has 10,000 cars in that month or later.",
-  )
+  if is_corrected(before, after, reader, id) {
+    tx.guard_rule(
+      "a correction leaves no statement with over 10,000 cars",
+      after.has_space_in_new_months(reader.owner, former, stay, account.today(tx.now)),
+      message: "A month would have more than 10,000 cars.",
+    )
+  } else {
+    tx.guard_rule(
+      "a statement has at most 10,000 cars",
+      former is not none or after.stays_since_month_of(stay.arrived, reader.owner) <= max_cars,
+      message: "The customer already has 10,000 cars in that month or later.",
+    )
+  }
 
   if stay.siding() is some(name) { guard_room(after, reader, name, changed_from, edit tx) }
+}
+
+// Whether the change adds a correction that lists this stay.
+fn is_corrected(before: State, after: State, reader: Reader, id: Str) -> Bool {
+  number = before.correction_count(reader.owner)
+  not before.corrections.has((reader.owner, number))
+    and after.correction(reader, number) is some(record)
+    and record.changes.any(change => change.id == id)
 }
 
 fn guard_room(state: State, reader: Reader, name: Str, first: Day, edit tx: Tx) {
@@ -444,4 +466,22 @@ fn State.stays_overlapping(self, stay: Visit) -> Int {
 fn State.stays_since_month_of(self, day: Day, code: Str) -> Int {
   first = calendar.start_of_month(day)
   @visits.all_by(it => it.customer_last_day).under(code).from((code, first)).count()
+}
+
+// Whether each statement that an edit puts a stay on is still within the limit. Later months than
+// today's have only the cars that haven't been released, and today's has all of those.
+fn State.has_space_in_new_months(self, code: Str, former: Visit?, stay: Visit, today: Day) -> Bool {
+  months =
+    date_of(stay.arrived).year_month().through(date_of(stay.released else today).year_month())
+  months.all(month => {
+    (first, last) = (month.first_day().day_number(), month.last_day().day_number())
+    (former is some(it) and it.is_on_clock_between(first, last))
+      or @stays_on_clock_between(code, first, last) <= max_cars
+  })
+}
+
+fn State.stays_on_clock_between(self, code: Str, first: Day, last: Day) -> Int {
+  begun = @visits.all_by(it => it.customer_arrived).under(code).through((code, last))
+  ended = @visits.all_by(it => it.customer_released).under(code).before((code, first))
+  begun.count() - ended.count()
 }

@@ -126,11 +126,14 @@ fn put_correction(edit state: State, number: Int, before: Visit?, after: Visit?)
   state.corrections.put(("acme", number), Private("acme", record))
 }
 
-// Replaces the car's stay with one that arrived on another day, and records that.
-fn correct_arrival(edit state: State, arrived: Day, number: Int = 0) {
-  (former, stay) = (acme_car(state), Visit("UP 1", terms, 0, arrived))
+// Replaces the car's stay, and records that.
+fn correct_car(edit state: State, stay: Visit, number: Int = 0) {
+  put_correction(edit state, number, acme_car(state), stay)
   state.visits.put(("acme", "1"), Private("acme", stay))
-  put_correction(edit state, number, former, stay)
+}
+
+fn correct_arrival(edit state: State, arrived: Day, number: Int = 0) {
+  correct_car(edit state, Visit("UP 1", terms, 0, arrived), number)
 }
 
 fn record_no_change(edit state: State) {
@@ -165,4 +168,50 @@ test "a correction is never edited or removed" {
     },
     prepare: state => correct_arrival(edit state, 96),
   )
+}
+
+fn passing_stay(car: Str, arrived: Day, released: Day?) -> Visit {
+  var stay = Visit(car, terms, 0, arrived)
+  if released is some(day) {
+    stay.order(day, "dock")
+    stay.deliver(day)
+    stay.release(day)
+  }
+
+  stay
+}
+
+// March is days 59 to 89, and April is 90 to 119. The other cars are all in April, and today is in
+// May.
+test "a correction leaves no month with over 10,000 cars, whatever later months have" {
+  (others, former, arrived, released, is_fair): (Int, Day?, Day, Day?, Bool) = each(
+    (10_000, none, 60, 89, true),
+    (10_000, none, 120, none, true),
+    (10_000, none, 60, 90, false),
+    (10_000, none, 119, 120, false),
+    (10_000, none, 60, none, false),
+    (10_000, 60, 60, 90, false),
+    (9_999, none, 60, none, true),
+    (9_999, 95, 96, 97, true),
+  )
+
+  is_let_through = is_allowed(
+    "cy",
+    clerk_rank,
+    state => correct_car(edit state, passing_stay("UP 1", arrived, released)),
+    on: 125,
+    prepare: state => {
+      state.visits.remove(("acme", "1"))
+      if former is some(day) {
+        state.visits.put(("acme", "1"), Private("acme", passing_stay("UP 1", day, day)))
+      }
+
+      for at in 0..others {
+        day: Day = if at % 2 == 0 { 90 } else { 119 }
+        state.visits.put(("acme", "BN {at}"), Private("acme", passing_stay("BN {at}", day, day)))
+      }
+    },
+  )
+
+  expect is_let_through == is_fair
 }
