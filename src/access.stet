@@ -6,6 +6,7 @@ import server/private_rows { Private, Reader }
 import server/verbs { HasRole }
 import ./balance { Cents }
 import ./calendar { Day }
+import ./correction { Correction }
 import ./customer { Customer }
 import ./state { State, clerk_rank, manager_rank, open }
 import ./statement { Records, Statement }
@@ -15,7 +16,7 @@ pub type Clerk = HasRole<Text, clerk_rank>
 pub type Manager = HasRole<Text, manager_rank>
 
 // Someone who has been let in to one customer's rows.
-pub check Viewer { reader: Reader, is_staff: Bool }
+pub check Viewer { reader: Reader, role: Int }
 
 // Someone else's customer gets 404, as if it didn't exist.
 pub fn viewer_for(state: State, caller: SignedIn<Text>, code: Str) -> Viewer {
@@ -28,8 +29,10 @@ pub fn viewer_for(state: State, caller: SignedIn<Text>, code: Str) -> Viewer {
   is_allowed =
     caller.role >= clerk_rank or (state.employers.get(caller.id) is some(own) and own == code)
   if not is_allowed or not state.customers.has(code) { fail error.not_found() }
-  Viewer { reader: private_rows.read_as(code), is_staff: caller.role >= clerk_rank }
+  Viewer { reader: private_rows.read_as(code), role: caller.role }
 }
+
+fn Viewer.is_staff(self) -> Bool { @role >= clerk_rank }
 
 pub fn Viewer.code(self) -> Str { @reader.owner }
 
@@ -46,6 +49,10 @@ pub fn Viewer.issued(self, state: State, last: Day) -> Statement? { state.statem
 pub fn Viewer.first_open_day(self, state: State) -> Day { state.first_open_day(@reader) }
 
 pub fn Viewer.unused_credit(self, state: State) -> Cents { state.unused_credit(@reader) }
+
+pub fn Viewer.statements_to_rework(self, state: State) -> List<Statement> {
+  state.statements_to_rework(@reader)
+}
 
 // The cars that were there on any of the days from `first` through `last`, with their ids.
 pub fn Viewer.visits_between(
@@ -76,7 +83,7 @@ pub fn Viewer.records_for(self, state: State, stays: [Visit], last: Day) -> Reco
 
 // An earlier order would excuse days that have passed, so only the railroad can log one.
 pub fn Viewer.permit_order_on(self, day: Day, today: Day) {
-  if day != today and not @is_staff {
+  if day != today and not @is_staff() {
     fail error.forbidden("only staff can log an order for an earlier day", code: "backdated")
   }
 }
@@ -84,10 +91,21 @@ pub fn Viewer.permit_order_on(self, day: Day, today: Day) {
 // A day is judged by its last order, so a customer could otherwise keep a car from being delivered
 // all day, send it back at night, and have the day excused.
 pub fn Viewer.permit_redirect(self, state: State, former: Visit, new: Visit, today: Day) {
-  if not @is_staff and state.is_stalling(@reader, former, new, today) {
+  if not @is_staff() and state.is_stalling(@reader, former, new, today) {
     fail error.conflict(
       "the car's siding has an empty spot, and that one has none",
       code: "no_room",
     )
+  }
+}
+
+pub fn Viewer.permit_correction(self, state: State, record: Correction) {
+  changed_from = record.first_change() else return
+  if changed_from < @first_open_day(state) and @role < manager_rank {
+    fail error.forbidden("only a manager can correct a day that has been billed")
+  }
+
+  if changed_from < state.first_correctable_day(@reader) {
+    fail error.conflict("a correction reaches only the last three issued months", code: "too_old")
   }
 }

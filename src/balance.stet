@@ -9,7 +9,9 @@ pub data Balance {
   credit_used_cents: Cents,
   credit_expired_cents: Cents = 0,  // None expired on the statements that were saved without this.
   credit_carried_forward_cents: Cents,
+  adjustments_cents: Int = 0,  // to earlier months
   due_cents: Cents,
+  refund_cents: Cents = 0,
 }
 
 // Sets credit against the charges, as far as they go, starting with what was brought forward.
@@ -42,8 +44,27 @@ pub fn settle(charges: Cents, brought_forward: Cents, earned: Cents) -> Balance 
   }
 }
 
+// Adds the adjustments to what the month itself costs. Credit is never set against them, and what
+// they take below zero is refunded.
+pub fn Balance.adjusted_by(self, cents: Int) -> Balance {
+  claim result.due_cents - result.refund_cents == @charges_cents - @credit_used_cents + cents
+  claim result.due_cents == 0 or result.refund_cents == 0
+  claim result == Balance {
+    ..self,
+    adjustments_cents: cents,
+    due_cents: result.due_cents,
+    refund_cents: result.refund_cents,
+  }
+
+  net = @charges_cents - @credit_used_cents + cents
+  Balance { ..self, adjustments_cents: cents, due_cents: max(0, net), refund_cents: max(0, -net) }
+}
+
 expect settle(500, 100, 150).due_cents == 250
 expect settle(100, 100, 150) is Balance { due_cents: 0, credit_carried_forward_cents: 150, .. }
 
 expect settle(30, 100, 150)
   is Balance { credit_expired_cents: 70, credit_carried_forward_cents: 150, .. }
+
+expect settle(500, 100, 150).adjusted_by(-300) is Balance { due_cents: 0, refund_cents: 50, .. }
+expect settle(0, 100, 150).adjusted_by(70) is Balance { due_cents: 70, credit_used_cents: 0, .. }

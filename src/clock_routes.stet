@@ -26,13 +26,12 @@ pub data DayReply is Json {
 }
 
 pub fn day_reply(line: Line, daily_rate_cents: Int) -> DayReply {
-  is_charged = line.status is :charged
   DayReply {
     date: date_of(line.day),
     status: line.status,
     reason: line.reason,
-    cents: if is_charged { daily_rate_cents } else { 0 },
-    explanation: if is_charged { line.reason.explanation } else { none },
+    cents: if line.status is :charged { daily_rate_cents } else { 0 },
+    explanation: line.explanation(),
   }
 }
 

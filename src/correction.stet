@@ -6,3 +6,8 @@ import ./visit { Visit }
 pub data Change { id: Text, before: Visit?, after: Visit? }
 
 pub data Correction { id: Text, day: Day, by: Text, reason: Text, changes: List<Change> }
+
+// The earliest day whose events it changed.
+pub fn Correction.first_change(self) -> Day? {
+  @changes.filter_map(change => visit.first_change(change.before, change.after)).min()
+}

@@ -174,6 +174,7 @@ fn correct(clerk: Clerk, request: Request, code: Str, new: NewCorrection) -> Res
       changes,
     }
 
+    viewer.permit_correction(state, record)
     for change in record.changes {
       match change.after {
         some(stay) => state.visits.put((code, change.id), Private(code, stay))

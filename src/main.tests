@@ -667,7 +667,8 @@ test "a clerk corrects a stay, which keeps its terms, and only its customer sees
     made = plant.correct(plant.clerk, [release_on(plant, a, 7)])
     expect made.status() == 201 and made.text_at("date") == "2027-03-01"
     expect plant.buyer.get(a).int_at("daily_rate_cents") == 7_500
-    expect plant.statement("2026-11").int_at("due_cents") == 52_500
+    bill = plant.statement("2026-11")
+    expect bill.int_at("due_cents") == 52_500 and bill.json_at("adjustments") == "[]"
 
     listed = plant.buyer.get("{plant.path}/corrections")
     expect listed.json_at("items") == "[{made.body}]"
@@ -802,6 +803,215 @@ test "a correction takes orders in turn, judges only new ones, and fills in no m
     expect shown.json_at("orders")
       == `[{"date":"2027-02-03","siding":"shed"},{"date":"2027-02-05","siding":"dock"}]`
     expect shown.json_at("missed_pickups") == `["2027-02-10","2027-02-12"]`
+  })
+}
+
+fn issue(cast: Cast, months: [Str]) {
+  for month in months {
+    expect cast.boss.post("{cast.path}/statements/{month}", "").status() == 201
+  }
+}
+
+fn withdraw(cast: Cast, month: Str) {
+  expect cast.boss.delete("{cast.path}/statements/{month}").status() == 204
+}
+
+// A statement's adjustments in all, what's due and the refund.
+fn bottom_line(reply: Reply, at: Str = "") -> List<Int> {
+  ["adjustments", "due", "refund"][..].map(name => reply.int_at("{at}{name}_cents"))
+}
+
+// Describes a statement's adjustments. Each has a line for its month, with its charges, its credit
+// from brought forward to carried forward and its cents, and then one for each car and day.
+fn adjustments_on(cast: Cast, month: Str) -> List<Text> {
+  var lines = List<Text>()
+  for it in json.decode<List<model.Adjustment>>(cast.statement(month).json_at("adjustments")) {
+    lines.push(
+      "{it.month}: {it.charges_cents}, {it.credit_brought_forward_cents} {it.credit_earned_cents} "
+        + "{it.credit_used_cents} {it.credit_expired_cents} {it.credit_carried_forward_cents}, {it.cents}"
+    )
+    for car in it.cars {
+      lines.push("{car.car}: {car.credit_cents}")
+      lines.append(car.days.map(day => "{day.date.day} {day.status} {day.reason} {day.cents}"))
+    }
+  }
+
+  lines
+}
+
+test "a manager corrects a billed month, and the next statement settles the difference" {
+  with_server(() => {
+    (plant, a, _) = set_up_queue()
+    issue(plant, ["2026-11"])
+    billed = plant.statement("2026-11").body
+    expect plant.correct(plant.clerk, [release_on(plant, a, 7)]).status() == 403
+    expect plant.correct(plant.boss, [release_on(plant, a, 7)]).status() == 201
+    expect plant.statement("2026-11").body == billed
+    expect adjustments_on(plant, "2026-12") == [
+      "2026-11: -45000, 0 0 0 0 0, -45000",
+      "UP 1: 0",
+      "8 removed removed -7500",
+      "9 removed removed -7500",
+      "10 removed removed -7500",
+      "UP 2: 0",
+      "8 excused railroad_delay -7500",
+      "9 excused railroad_delay -7500",
+      "10 excused railroad_delay -7500",
+    ]
+
+    expect bottom_line(plant.statement("2026-12")) == [-45_000, 0, 45_000]
+    expect adjustments_on(plant, "2027-01").is_empty()
+    expect bottom_line(plant.statement("2027-01")) == [0, 0, 0]
+
+    _ = plant.pass_through("UP 3", ["12-01", "12-01", "12-11"])
+    expect bottom_line(plant.statement("2026-12")) == [-45_000, 15_000, 0]
+  })
+}
+
+test "issuing a statement fixes its adjustments, and withdrawing it unsettles them" {
+  with_server(() => {
+    (plant, a, _) = set_up_queue()
+    issue(plant, ["2026-11"])
+    _ = plant.correct(plant.boss, [release_on(plant, a, 7)])
+    draft = plant.statement("2026-12").body
+    expect bottom_line(plant.boss.post("{plant.path}/statements/2026-12", ""))
+      == [-45_000, 0, 45_000]
+    expect bottom_line(plant.buyer.get("{plant.path}/statements"), "items.0.")
+      == [-45_000, 0, 45_000]
+    expect adjustments_on(plant, "2027-01").is_empty()
+
+    _ = plant.correct(plant.boss, [release_on(plant, a, 8)])
+    expect plant.statement("2026-12").body == draft.replace(`"issued":false`, `"issued":true`)
+    expect bottom_line(plant.statement("2027-01")) == [15_000, 15_000, 0]
+    expect adjustments_on(plant, "2027-01") == [
+      "2026-11: 15000, 0 0 0 0 0, 15000",
+      "UP 1: 0",
+      "8 charged held 7500",
+      "UP 2: 0",
+      "8 charged siding_full 7500",
+    ]
+
+    expect plant.statement("2027-01").text_at("adjustments.0.cars.1.days.0.explanation")
+      == "The car waited because the customer's cars used every spot on its siding that day."
+
+    withdraw(plant, "2026-12")
+    december = plant.statement("2026-12")
+    expect december.int_at("adjustments.size") == 1
+      and december.int_at("adjustments.0.cents") == -30_000
+    expect adjustments_on(plant, "2027-01").is_empty()
+
+    withdraw(plant, "2026-11")
+    expect bottom_line(plant.statement("2026-11")) == [0, 67_500, 0]
+    for month in ["2026-11", "2026-12", "2027-01"] {
+      expect adjustments_on(plant, month).is_empty()
+    }
+  })
+}
+
+// P, Q and R earn credit in November, and S uses some of it in December. Both have been issued.
+// Returns the changes that ship R with P, and that release S a day sooner.
+fn set_up_credit() -> (Cast, Text, Text) {
+  plant = set_up_plant(5, opened: "11-01")
+  days: [Str; 3] = ["11-10", "11-10", "11-11"]
+  cars = [1, 2, 3].map(number => plant.pass_through("UP {number}", days, "10-0{number}"))
+  s = plant.pass_through("UP 4", ["12-01", "12-01", "12-05"])
+  issue(plant, ["2026-11", "2026-12"])
+  expect totals(plant.statement("2026-12")) == [15_000, 22_500, 0, 15_000, 7_500, 0, 0]
+  (plant, plant.change(cars[2], days), plant.change(s, ["12-01", "12-01", "12-04"]))
+}
+
+test "a change in one month's credit is followed through the later months" {
+  with_server(() => {
+    (plant, ship_sooner, _) = set_up_credit()
+    expect plant.correct(plant.boss, [ship_sooner]).status() == 201
+    expect bottom_line(plant.statement("2027-01")) == [7_500, 7_500, 0]
+    expect adjustments_on(plant, "2027-01") == [
+      "2026-11: 0, 0 -15000 0 0 -15000, 0",
+      "UP 3: -15000",
+      "2026-12: 0, -15000 0 -7500 -7500 0, 7500",
+    ]
+  })
+}
+
+test "a statement brings forward what the last billed month now carries" {
+  with_server(() => {
+    (plant, ship_sooner, _) = set_up_credit()
+    withdraw(plant, "2026-12")
+    expect plant.correct(plant.boss, [ship_sooner]).status() == 201
+    if each(false, true) { issue(plant, ["2026-12"]) }
+    expect totals(plant.statement("2026-12")) == [15_000, 7_500, 0, 7_500, 0, 0, 7_500]
+    expect bottom_line(plant.statement("2026-12")) == [0, 7_500, 0]
+  })
+}
+
+test "a charge that credit had covered isn't refunded" {
+  with_server(() => {
+    (plant, _, release_sooner) = set_up_credit()
+    expect plant.correct(plant.boss, [release_sooner]).status() == 201
+    expect bottom_line(plant.statement("2027-01")) == [0, 0, 0]
+    expect adjustments_on(plant, "2027-01")
+      == ["2026-12: -7500, 0 0 -7500 7500 0, 0", "UP 4: 0", "5 removed removed -7500"]
+  })
+}
+
+test "one correction removes a billed stay, and adds one before the same car's later stay" {
+  with_server(() => {
+    (plant, _, b) = set_up_queue()
+    _ = plant.pass_through("UP 5", ["11-25", "11-25", "11-26"])
+    issue(plant, ["2026-11"])
+    refused =
+      plant.correct(plant.boss, [removal(b), plant.change("UP 5", ["11-14", "11-14", "11-25"])])
+    expect refused.status() == 409 and refused.contains("already logged")
+    expect plant.buyer.get(b).status() == 200
+
+    forgotten = plant.change("UP 5", ["11-14", "11-14", "11-19"])
+    expect plant.correct(plant.boss, [removal(b), forgotten]).status() == 201
+    expect bottom_line(plant.statement("2026-12")) == [-30_000, 0, 30_000]
+
+    var lines: List<Text> = ["2026-11: -30000, 0 0 0 0 0, -30000", "UP 2: 0"]
+    for day in 2..=12 {
+      lines.push("{day} removed removed {if day is 5..=10 | 12 { -7_500 } else { 0 }}")
+    }
+
+    lines.append(["UP 5: 0", "14 excused arrived 0", "15 free held 0", "16 free held 0"])
+    for day in 17..=19 { lines.push("{day} charged held 7500") }
+    expect adjustments_on(plant, "2026-12") == lines
+  })
+}
+
+test "a correction reaches only the last three issued months" {
+  with_server(() => {
+    plant = set_up_plant(1, opened: "09-01")
+    car = plant.pass_through("UP 1", ["09-28", "09-28", "10-03"], "09-20")
+    issue(plant, ["2026-09", "2026-10", "2026-11", "2026-12"])
+    expect plant.correct(plant.boss, [plant.change(car, ["09-28", "09-28", "10-02"], "09-20")])
+        .status()
+      == 201
+    expect bottom_line(plant.statement("2027-01")) == [-7_500, 0, 7_500]
+
+    for change in [
+      plant.change(car, ["09-28", "09-28", "10-02"], "09-19"),
+      plant.change(car, ["09-28", "09-28", "09-30"], "09-20"),
+      removal(car),
+    ] {
+      expect refusal(plant.correct(plant.boss, [change])) == "409 too_old"
+      expect plant.correct(plant.clerk, [change]).status() == 403
+    }
+
+    expect plant.correct(plant.boss, [plant.change(car, ["09-28", "09-28", "10-01"], "09-20")])
+        .status()
+      == 201
+  })
+}
+
+test "credit is never set against an adjustment" {
+  with_server(() => {
+    (plant, a, b) = set_up_queue()
+    issue(plant, ["2026-11"])
+    _ = plant.pass_through("UP 3", ["12-01", "12-01", "12-02"], "11-20")
+    _ = plant.pass_through("UP 4", ["12-01", "12-02", "12-03"], "11-21")
+    expect plant.correct(plant.boss, later_queue(plant, a, b)).status() == 201
+    expect totals(plant.statement("2026-12")) == [0, 0, 7_500, 0, 0, 7_500, 22_500]
   })
 }
 

@@ -1,7 +1,7 @@
 // A slow, plain model of the charges, written from SPEC.md and NOTES.md. It calls none of the
 // server's code. Its types have the shapes of the server's replies.
 import json { Json }
-import time { Date }
+import time { Date, YearMonth }
 
 pub data Order is Json { date: Date, siding: Text }
 
@@ -35,6 +35,20 @@ data Entry {
   charges_cents: Int,
   days: List<DayLine>,
   credits: List<Credit>,
+}
+
+pub data CarChange { id: Text, car: Text, credit_cents: Int, days: List<DayLine> }
+
+pub data Adjustment is Json {
+  month: YearMonth,
+  charges_cents: Int,
+  credit_brought_forward_cents: Int,
+  credit_earned_cents: Int,
+  credit_used_cents: Int,
+  credit_expired_cents: Int,
+  credit_carried_forward_cents: Int,
+  cents: Int,
+  cars: List<CarChange>,
 }
 
 pub data Bill is Json {

@@ -198,7 +198,9 @@ fn guard_statement(before: State, after: State, reader: Reader, last: Day, edit 
       bill.last == last
         and last == calendar.end_of_month(bill.first)
         and bill.first == before.first_open_day(reader)
-        and bill.balance.credit_brought_forward_cents == before.unused_credit(reader)
+        and bill.corrections_settled == before.correction_count(reader.owner)
+        and bill.balance.credit_brought_forward_cents
+          == before.unused_credit(reader) + bill.change_in_credit_brought_forward()
     }
     (some(_), none) => after.first_open_day(reader) <= last
     else => false
@@ -279,7 +281,15 @@ fn guard_visit(before: State, after: State, reader: Reader, id: Str, edit tx: Tx
     tx.role >= clerk_rank or is_own_order,
   )
 
-  guard_unbilled(after, reader, changed_from, edit tx)
+  is_on_record = is_corrected(before, after, reader, id)
+  if is_on_record and tx.role >= manager_rank {
+    tx.guard_rule(
+      "a correction reaches only the last three issued months",
+      changed_from >= after.first_correctable_day(reader),
+    )
+  } else {
+    guard_unbilled(after, reader, changed_from, edit tx)
+  }
 
   stay = new else return
   tx.guard_rule(
@@ -294,7 +304,7 @@ fn guard_visit(before: State, after: State, reader: Reader, id: Str, edit tx: Tx
     message: "That car is already logged for some of those days.",
   )
 
-  if is_corrected(before, after, reader, id) {
+  if is_on_record {
     tx.guard_rule(
       "a correction leaves no statement with over 10,000 cars",
       after.has_space_in_new_months(reader.owner, former, stay, account.today(tx.now)),
@@ -426,6 +436,25 @@ pub fn State.first_open_day(self, reader: Reader) -> Day {
 
   if @last_billed_day(reader) is some(day) { return day + 1 }
   (@customer(reader) else panic("the reader's customer exists")).opened
+}
+
+// The first day of the last three issued months, or of the account if it has had no more.
+pub fn State.first_correctable_day(self, reader: Reader) -> Day {
+  latest = @statements.all().under(reader.owner).reversed().limit(4).keys()
+  if latest.get(3) is some((_, day)) { return day + 1 }
+  (@customer(reader) else panic("the reader's customer exists")).opened
+}
+
+// The issued statements, oldest first, from the earliest whose events have been changed by a
+// correction that none of them settled.
+pub fn State.statements_to_rework(self, reader: Reader) -> List<Statement> {
+  code = reader.owner
+  last = @last_billed_day(reader) else return []
+  settled = @statements.read((code, last), row => open(reader, row).corrections_settled)
+    else panic("that key was just found")
+  unsettled = @corrections.all().under(code).from((code, settled)).values()
+  first = unsettled.filter_map(row => open(reader, row).first_change()).min() else return []
+  @statements.all().under(code).from((code, first)).values().map(row => open(reader, row))
 }
 
 // What the last issued statement carried forward.

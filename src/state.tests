@@ -93,8 +93,21 @@ test "a customer can't send a car from an empty spot to a siding that has none" 
   expect is_let_through == is_fair
 }
 
-fn put_statement(edit state: State, first: Day, last: Day, brought_forward: Cents = 0) {
-  bill = Statement { first, last, entries: [], balance: balance.settle(0, brought_forward, 0) }
+fn put_statement(
+  edit state: State,
+  first: Day,
+  last: Day,
+  brought_forward: Cents = 0,
+  corrections_settled: Int = 0,
+) {
+  bill = Statement {
+    first,
+    last,
+    entries: [],
+    balance: balance.settle(0, brought_forward, 0),
+    corrections_settled,
+  }
+
   state.statements.put(("acme", last), Private("acme", bill))
 }
 
@@ -214,4 +227,50 @@ test "a correction leaves no month with over 10,000 cars, whatever later months 
   )
 
   expect is_let_through == is_fair
+}
+
+// Days 0 to 30 are billed, and so are the three months through day 119.
+test "a billed day changes only by a manager's correction, in the last three issued months" {
+  (rank, is_recorded, arrived, is_fair): (Int, Bool, Day, Bool) = each(
+    (manager_rank, true, 31, true),
+    (manager_rank, true, 30, false),
+    (manager_rank, false, 31, false),
+    (clerk_rank, true, 31, false),
+  )
+
+  is_let_through = is_allowed(
+    "boss",
+    rank,
+    state => {
+      correct_arrival(edit state, arrived, number: 1)
+      if not is_recorded { state.corrections.remove(("acme", 1)) }
+    },
+    on: 125,
+    prepare: state => {
+      record_no_change(edit state)
+      put_statement(edit state, 59, 89)
+      put_statement(edit state, 90, 119)
+    },
+  )
+
+  expect is_let_through == is_fair
+}
+
+test "a correction covers only the stays that it lists" {
+  expect not is_allowed("boss", manager_rank, state => {
+    correct_arrival(edit state, 40)
+    state.visits.put(("acme", "2"), Private("acme", Visit("UP 2", terms, 0, 40)))
+  })
+}
+
+test "a statement settles every correction so far" {
+  count = each(0, 1, 2)
+  is_let_through = is_allowed(
+    "boss",
+    manager_rank,
+    state => put_statement(edit state, 59, 89, corrections_settled: count),
+    prepare: record_no_change,
+  )
+
+  expect is_let_through == (count == 1)
 }

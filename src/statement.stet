@@ -1,4 +1,5 @@
 // What a customer owes for a span of days, with every day of every car accounted for.
+import ./adjustment { Adjustment }
 import ./balance { Balance, Cents }
 import ./bunching { Bunches, Credit }
 import ./calendar { Day, month_of }
@@ -38,7 +39,24 @@ pub fn Entry.credit_cents(self) -> Int {
   @credits.sum(credit => credit.days) * @daily_rate_cents
 }
 
-pub data Statement { first: Day, last: Day, entries: List<Entry>, balance: Balance }
+pub data Statement {
+  first: Day,
+  last: Day,
+  entries: List<Entry>,
+  balance: Balance,
+  adjustments: List<Adjustment> = [],
+  // How many corrections the customer had when this was issued. They're settled while it stands.
+  corrections_settled: Int = 0,
+}
+
+// By how much its adjustments change the credit that the month before it carried.
+pub fn Statement.change_in_credit_brought_forward(self) -> Int {
+  @adjustments.sum(it => if it.last + 1 == @first {
+    it.totals.credit_carried_forward_cents
+  } else {
+    0
+  })
+}
 
 // What statements are worked out from: the cars to account for, and all others that were there with
 // them since they arrived. Each has its id in `ids`.

@@ -7,11 +7,13 @@ import server/http { Created, Reply, Request, Response, SignedIn }
 import server/private_rows { Private }
 import server/verbs { Verbs }
 import ./access { Manager, Viewer }
+import ./adjustment { Adjustment, DayChange, Totals }
 import ./balance { Balance }
 import ./bunching { Cause }
 import ./calendar { Day, date_of }
 import ./clock_routes { DayReply }
 import ./paging { Page, Wanted }
+import ./settlement
 import ./state { State, database }
 import ./statement { Entry, Statement }
 
@@ -78,12 +80,52 @@ fn summary_of(code: Str, bill: Statement, issued: Bool) -> Summary {
   }
 }
 
-data StatementReply is Json { summary: Flat<Summary>, cars: List<EntryReply> }
+data DayChangeReply { date: Date, status: Str, reason: Str, cents: Int, explanation: Str? }
+
+fn day_change_reply(change: DayChange) -> DayChangeReply {
+  DayChangeReply {
+    date: date_of(change.day),
+    status: change.line?.status.name else "removed",
+    reason: change.line?.reason.name else "removed",
+    cents: change.cents,
+    explanation: if change.line is some(line) { line.explanation() } else { none },
+  }
+}
+
+data CarChangeReply { id: Text, car: Text, credit_cents: Int, days: List<DayChangeReply> }
+
+data AdjustmentReply {
+  month: YearMonth,
+  totals: Flat<Totals>,
+  cents: Int,
+  cars: List<CarChangeReply>,
+}
+
+fn adjustment_reply(change: Adjustment) -> AdjustmentReply {
+  AdjustmentReply {
+    month: date_of(change.last).year_month(),
+    totals: Flat(change.totals),
+    cents: change.cents(),
+    cars: change.cars.map(it => CarChangeReply {
+      id: it.id,
+      car: it.car,
+      credit_cents: it.credit_cents,
+      days: it.days.map(day_change_reply),
+    }),
+  }
+}
+
+data StatementReply is Json {
+  summary: Flat<Summary>,
+  cars: List<EntryReply>,
+  adjustments: List<AdjustmentReply>,
+}
 
 fn reply_for(code: Str, bill: Statement, issued: Bool) -> StatementReply {
   StatementReply {
     summary: Flat(summary_of(code, bill, issued)),
     cars: bill.entries.map(entry_reply),
+    adjustments: bill.adjustments.map(adjustment_reply),
   }
 }
 
@@ -93,13 +135,14 @@ fn draft(state: State, viewer: Viewer, month: YearMonth, today: Day) -> Statemen
   last = min(month.last_day().day_number(), today)
   if last < max(since, month.first_day().day_number()) { fail error.not_found() }
 
-  (_, stays) = viewer.visits_between(state, since, last)
-  statement.for_month(
-    viewer.records_for(state, stays, last),
-    since,
-    viewer.unused_credit(state),
-    last,
-  )
+  corrected = viewer.statements_to_rework(state)
+  (_, stays) = viewer.visits_between(state, corrected.first()?.first else since, last)
+  records = viewer.records_for(state, stays, last)
+  if corrected.is_empty() {
+    statement.for_month(records, since, viewer.unused_credit(state), last)
+  } else {
+    settlement.for_month(records, corrected, since, last)
+  }
 }
 
 fn show_statement(
@@ -139,7 +182,8 @@ fn list_statements(
   })
 }
 
-// Makes a month's statement final. From then on, nothing can be logged for its days.
+// Makes a month's statement final, with its adjustments. From then on, only a manager's correction
+// can change its days.
 fn issue(manager: Manager, request: Request, code: Str, month: YearMonth) -> Response {
   database.write(request, manager.caller, (state, tx) => {
     viewer = access.viewer_for(state, manager.caller, code)
@@ -156,14 +200,15 @@ fn issue(manager: Manager, request: Request, code: Str, month: YearMonth) -> Res
       fail error.conflict("issue the earlier months' statements first", code: "out_of_order")
     }
 
-    bill = draft(state, viewer, month, today)
+    var bill = draft(state, viewer, month, today)
+    bill.corrections_settled = state.correction_count(code)
     response = Created(summary_of(code, bill, issued: true)).respond()
     state.statements.insert((code, last), Private(code, bill))
     response
   })
 }
 
-// Reopens the last month that was issued, so that its log can be corrected.
+// Reopens the last month that was issued. The corrections that it settled are then unsettled again.
 fn withdraw(manager: Manager, request: Request, code: Str, month: YearMonth) -> Response {
   database.write(request, manager.caller, (state, _) => {
     viewer = access.viewer_for(state, manager.caller, code)

@@ -86,6 +86,11 @@ pub type Status = free | excused | charged
 
 pub data Line { day: Day, status: Status, reason: Reason }
 
+// Only a day that's charged is explained.
+pub fn Line.explanation(self) -> Str? {
+  if @status is :charged { @reason.explanation } else { none }
+}
+
 pub data Timesheet { lines: List<Line>, free_days_left: Int }
 
 // How many of the days before `end` were the customer's doing.
