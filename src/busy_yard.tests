@@ -84,7 +84,7 @@ fn send(acme: Cast, step: Step) -> Reply {
 }
 
 // Returns whether the step was accepted, which it has to be exactly if the model accepts it.
-fn take_step(acme: Cast, edit books: Books, step: Step, today: Date) -> Bool {
+pub fn take_step(acme: Cast, edit books: Books, step: Step, today: Date) -> Bool {
   reply = send(acme, step)
   books = books.after(step, today) else {
     expect [404, 409].has(reply.status())
@@ -138,7 +138,7 @@ fn check_clocks(acme: Cast, log: Log, today: Date) {
   }
 }
 
-fn check_log(acme: Cast, books: Books) {
+pub fn check_log(acme: Cast, books: Books) {
   cars = acme.buyer.get("{acme.path}/cars?all=true&limit=200").json_at("items")
   sidings = acme.buyer.get(acme.path).json_at("sidings")
   expect books.log

@@ -7,6 +7,7 @@ import server/request_search
 import server/scenarios { Reply, anonymous, as_user, kill, start, wait }
 import server/two_worlds
 import ./busy_yard
+import ./disputes
 import ./model
 import ./redirects
 import ./scenes { Cast, log_in, new_customer, order, refusal, removal, set_up, set_up_plant }
@@ -1019,6 +1020,12 @@ test "a busy yard's log, refusals, clocks and statements match a plain model" {
   set_time_limit(5m)
   seed = each(0..24)
   with_server(() => busy_yard.run(set_up("acme"), u64(seed)))
+}
+
+test "corrections, and the statements that settle them, match a plain model" {
+  set_time_limit(5m)
+  seed = each(0..16)
+  with_server(() => disputes.run(set_up_plant(2, opened: "09-01"), u64(seed)))
 }
 
 // This runs many times, each with another crash, power loss or disk fault.

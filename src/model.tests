@@ -24,7 +24,7 @@ pub data Log { items: List<Car>, sidings: List<Siding> }
 
 // The parts of a statement that the model predicts.
 pub data DayLine { date: Date, status: Text, reason: Text, cents: Int, explanation: Text? }
-data Credit { date: Date, cents: Int }
+data Credit { date: Date, days: Int, cents: Int }
 
 data Entry {
   id: Text,
@@ -59,8 +59,11 @@ pub data Bill is Json {
   credit_used_cents: Int,
   credit_expired_cents: Int,
   credit_carried_forward_cents: Int,
+  adjustments_cents: Int,
   due_cents: Int,
+  refund_cents: Int,
   cars: List<Entry>,
+  adjustments: List<Adjustment>,
 }
 
 // The parts of a car's clock that it predicts.
@@ -182,15 +185,15 @@ fn Log.credits(self, car: Car) -> List<Credit> {
   on_arrival =
     Set.of(earlier.filter(other => other.arrived == car.arrived).map(other => other.shipped)).size
   var credits: List<Credit> = [
-    Credit { date: car.arrived, cents: on_arrival * car.daily_rate_cents },
+    Credit { date: car.arrived, days: on_arrival, cents: on_arrival * car.daily_rate_cents },
   ]
   if car.delivered is some(date) {
     bunch = earlier.filter(other => @waited_for(other, car) or @waited_for(car, other))
     extra = Set.of(bunch.map(other => other.shipped)).size - on_arrival
-    credits.push(Credit { date, cents: extra * car.daily_rate_cents })
+    credits.push(Credit { date, days: extra, cents: extra * car.daily_rate_cents })
   }
 
-  credits.filter(credit => credit.cents > 0)
+  credits.filter(credit => credit.days > 0)
 }
 
 pub fn Log.bill(self, first: Date, last: Date, brought_forward: Int) -> Bill {
@@ -228,7 +231,68 @@ pub fn Log.bill(self, first: Date, last: Date, brought_forward: Int) -> Bill {
     credit_used_cents: charges - owed,
     credit_expired_cents: unused[0],
     credit_carried_forward_cents: unused[1],
+    adjustments_cents: 0,
     due_cents: owed,
+    refund_cents: 0,
     cars,
+    adjustments: [],
+  }
+}
+
+fn Bill.line(self, id: Str, date: Date) -> DayLine? {
+  (try @cars.first_where(car => car.id == id)).days.first_where(line => line.date == date)
+}
+
+fn Bill.credit_of(self, id: Str) -> Int {
+  @cars.filter(car => car.id == id).sum(car => car.credits.sum(credit => credit.cents))
+}
+
+fn car_change(id: Str, car: Str, was: Bill, now: Bill) -> CarChange {
+  var days = List<DayLine>()
+  for date in now.through.with_day(1).through(now.through) {
+    (before, after) = (was.line(id, date), now.line(id, date))
+    if before?.status == after?.status { continue }
+    line = after
+      else DayLine { date, status: "removed", reason: "removed", cents: 0, explanation: none }
+    days.push(DayLine { ..line, cents: line.cents - (before?.cents else 0) })
+  }
+
+  CarChange { id, car, credit_cents: now.credit_of(id) - was.credit_of(id), days }
+}
+
+fn adjustment(was: Bill, now: Bill) -> Adjustment {
+  stays = Set.of((was.cars + now.cars).map(it => (copy it.id, copy it.car))).keys().sorted()
+  changes = stays.map(((id, car)) => car_change(id, car, was, now))
+  Adjustment {
+    month: now.through.year_month(),
+    charges_cents: now.charges_cents - was.charges_cents,
+    credit_brought_forward_cents: now.credit_brought_forward_cents
+      - was.credit_brought_forward_cents,
+    credit_earned_cents: now.credit_earned_cents - was.credit_earned_cents,
+    credit_used_cents: now.credit_used_cents - was.credit_used_cents,
+    credit_expired_cents: now.credit_expired_cents - was.credit_expired_cents,
+    credit_carried_forward_cents: now.credit_carried_forward_cents
+      - was.credit_carried_forward_cents,
+    cents: now.due_cents - was.due_cents,
+    cars: changes.filter(it => it.credit_cents != 0 or not it.days.is_empty()),
+  }
+}
+
+// This statement, with the difference between what the earlier months had come to and now come to.
+pub fn Bill.adjusted_for(self, was: [Bill], now: [Bill]) -> Bill {
+  var adjustments = List<Adjustment>()
+  for at, earlier in was {
+    found = adjustment(earlier, now[at])
+    if found != adjustment(earlier, earlier) { adjustments.push(found) }
+  }
+
+  adjustments_cents = adjustments.sum(it => it.cents)
+  net = @due_cents + adjustments_cents
+  Bill {
+    ..self,
+    adjustments,
+    adjustments_cents,
+    due_cents: max(net, 0),
+    refund_cents: max(-net, 0),
   }
 }

@@ -29,6 +29,7 @@ pub data Books {
   log: Log = Log { items: [], sidings: [] },
   free_days: Int = 2,
   daily_rate_cents: Int = 10_000,
+  opened: Date = opened,
   first_open: Date = opened,
 }
 
@@ -97,29 +98,33 @@ fn before(take log: Log, end: Date) -> Log {
 }
 
 fn has_car_in_two_places(log: Log, today: Date) -> Bool {
-  log.items.any(one => log.items.any(other => {
-    one.car == other.car
-      and one.id != other.id
-      and one.arrived <= other.arrived <= (one.missed_pickups.last() else one.released else today)
-  }))
+  log.items.any(one => {
+    last = one.missed_pickups.last() else one.released else today
+    log.items.count(other => one.car == other.car and one.arrived <= other.arrived <= last) > 1
+  })
 }
 
-// Returns the books after a step, or none if it should be refused. A new car's id is "".
+// Its id is "" until the server has given it one.
+pub fn Books.new_car(self, car: Str, shipped: Date, arrived: Date) -> Car {
+  Car {
+    id: "",
+    car,
+    free_days: @free_days,
+    daily_rate_cents: @daily_rate_cents,
+    shipped,
+    arrived,
+    orders: [],
+    delivered: none,
+    released: none,
+    missed_pickups: [],
+  }
+}
+
+// Returns the books after a step, or none if it should be refused.
 pub fn Books.after(self, step: Step, today: Date) -> Books? {
   var books = copy self
   match step {
-    :arrive(car, shipped, arrived) => books.log.items.push(Car {
-      id: "",
-      car,
-      free_days: @free_days,
-      daily_rate_cents: @daily_rate_cents,
-      shipped,
-      arrived,
-      orders: [],
-      delivered: none,
-      released: none,
-      missed_pickups: [],
-    })
+    :arrive(car, shipped, arrived) => books.log.items.push(@new_car(car, shipped, arrived))
     :change(id, what, siding, date) => {
       at = try @log.items.find_where(car => car.id == id)
       is_open = @log.sidings.any(it => it.name == siding and it.capacity(date) > 0)
@@ -148,13 +153,54 @@ pub fn Books.after(self, step: Step, today: Date) -> Books? {
       return Books { ..books, first_open: shifted(month.last_day(), 1) }
     }
     :withdraw(month) => {
-      if shifted(month.last_day(), 1) != @first_open or @first_open == opened { return none }
+      if shifted(month.last_day(), 1) != @first_open or @first_open == @opened { return none }
       return Books { ..books, first_open: month.first_day() }
     }
   }
 
   breaks_a_rule = before(books.log, @first_open) != before(@log, @first_open)
     or has_car_in_two_places(books.log, today)
-    or opened.through(today).any(day => books.log.is_overfilled(day))
+    or @opened.through(today).any(day => books.log.is_overfilled(day))
   if breaks_a_rule { none } else { books }
+}
+
+// A forgotten stay's id is "", and a stay that's removed has no `after`.
+pub data Change { id: Text, after: Car? }
+
+// The status that a correction should get, and words that its reply has.
+pub data Refusal { status: Int, words: Text }
+
+// Returns the books after a correction whose logs are each in order.
+pub fn Books.corrected(self, changes: [Change], is_manager: Bool, today: Date) -> Books {
+  var log = copy @log
+  for change in changes {
+    at = @log.items.find_where(car => car.id == change.id)
+    for order in change.after?.orders else [] {
+      is_open = log.sidings.any(it => it.name == order.siding and it.capacity(order.date) > 0)
+      if not is_open and not (at is some(i) and @log.items[i].orders.has(order)) {
+        fail Refusal { status: 409, words: "no_siding" }
+      }
+    }
+
+    if change.after is some(car) {
+      if at is some(i) { log.items[i] = car } else { log.items.push(car) }
+    }
+  }
+
+  log.items.retain(car => not changes.has(Change { id: car.id, after: none }))
+  if not is_manager and before(log, @first_open) != before(@log, @first_open) {
+    fail Refusal { status: 403, words: "only a manager" }
+  }
+
+  reach = (@first_open.year_month().plus_months(-3) else panic("that's a month")).first_day()
+  if before(log, reach) != before(@log, reach) { fail Refusal { status: 409, words: "too_old" } }
+
+  // Either may be the reason that's given, if both are wrong.
+  is_overfilled = @opened.through(today).any(day => log.is_overfilled(day))
+  match (is_overfilled, has_car_in_two_places(log, today)) {
+    (false, false) => Books { ..self, log }
+    (true, false) => fail Refusal { status: 409, words: "has room for" }
+    (false, true) => fail Refusal { status: 409, words: "already logged" }
+    (true, true) => fail Refusal { status: 409, words: "conflict" }
+  }
 }
