@@ -1069,6 +1069,66 @@ test "a late event that races with the issue of its month is either billed or re
   })
 }
 
+test "whatever fails, a correction is saved whole and once, and is refunded once" {
+  set_time_limit(5m)
+  with_server(() => {
+    (plant, a, b) = set_up_queue()
+    issue(plant, ["2026-11"])
+    body = scenes.correction([release_on(plant, a, 7), removal(b)])
+    calls = [
+      plant.boss.with_header("idempotency-key", "a")
+        .new_request("POST", "{plant.path}/corrections", body),
+      plant.boss.with_header("idempotency-key", "b")
+        .new_request("POST", "{plant.path}/statements/2026-12", ""),
+    ]
+
+    replies = simulate(() => tasks.map_index(2, i => calls[i].send()))
+    records = plant.buyer.get("{plant.path}/corrections").int_at("items.size")
+    outcome = (records, plant.buyer.get(a).text_at("released"), plant.buyer.get(b).status())
+    expect outcome == (1, "2026-11-07", 404)
+      or (outcome == (0, "2026-11-10", 200) and replies[0].end is not :status(201))
+
+    expect calls.map(call => call.send().status()) == [201, 201]
+    expect plant.buyer.get("{plant.path}/corrections").int_at("items.size") == 1
+    refunds = ["2026-12", "2027-01"].map(month => plant.statement(month).int_at("refund_cents"))
+    expect refunds.sorted() == [0, 75_000]
+  })
+}
+
+test "a clerk's correction that races with the issue of its month is either billed or refused" {
+  with_server(() => {
+    (plant, a, _) = set_up_queue()
+    replies = simulate(only: [], () => tasks.map_index(2, i => {
+      if i == 0 {
+        plant.boss.post("{plant.path}/statements/2026-11", "")
+      } else {
+        plant.correct(plant.clerk, [release_on(plant, a, 7)])
+      }
+    }))
+
+    expect (replies[1].status(), replies[0].int_at("due_cents")) is (201, 52_500) | (403, 97_500)
+    expect adjustments_on(plant, "2026-12").is_empty()
+  })
+}
+
+test "when two managers correct one stay at once, each record follows on from the other" {
+  with_server(() => {
+    (plant, a, _) = set_up_queue()
+    issue(plant, ["2026-11"])
+    _ = scenes.add_user(plant.boss, "ann", "manager")
+    managers = [copy plant.boss, log_in("ann")]
+    statuses = simulate(only: [], () => {
+      tasks.map_index(2, i => plant.correct(managers[i], [release_on(plant, a, 7 + i)]).status())
+    })
+
+    listed = plant.buyer.get("{plant.path}/corrections")
+    expect statuses == [201, 201]
+    expect listed.json_at("items.0.cars.0.before") == listed.json_at("items.1.cars.0.after")
+    expect plant.statement("2026-12").int_at("refund_cents")
+      == if listed.text_at("items.0.by") == "ann" { 30_000 } else { 45_000 }
+  })
+}
+
 test "each customer's list has its own statements, and no other's" {
   with_server(() => {
     // One's code begins with the other's, so their rows are next to each other.
@@ -1113,7 +1173,7 @@ const staff_writes: [Str] = [
   "DELETE /customers/:code/statements/:month",
 ]
 
-test "nothing that one customer is sent depends on another's cars, terms or statements" {
+test "nothing that one customer is sent depends on another's cars, terms, statements or corrections" {
   set_time_limit(5m)
   two_worlds.run(with_server, except: staff_writes, worlds => {
     (acme, bolt) = (set_up("acme"), set_up("bolt"))
@@ -1129,15 +1189,15 @@ test "nothing that one customer is sent depends on another's cars, terms or stat
         ("orders", "01-30"),
         ("delivery", "01-30"),
       ])
-      forgotten = acme.change("UP 4", ["01-05", "01-05", "01-09"], shipped: "01-01")
-      expect acme.correct(acme.clerk, [forgotten]).status() == 201
       expect acme.boss.post("{acme.path}/statements/2027-01", "").status() == 201
+      forgotten = acme.change("UP 4", ["01-05", "01-05", "01-09"], shipped: "01-01")
+      expect acme.correct(acme.boss, [forgotten]).status() == 201
       arrival
     })
 
     for number in ["UP 5", "UP 6"] {
-      forgotten = bolt.change(number, ["02-05", "02-05", "02-05"], shipped: "01-01")
-      expect bolt.correct(bolt.clerk, [forgotten]).status() == 201
+      forgotten = bolt.change(number, ["01-05", "01-05", "01-05"], shipped: "01-01")
+      expect bolt.correct(bolt.boss, [forgotten]).status() == 201
     }
 
     _ = bolt.arrive("UP 3", "02-01", "02-27")
