@@ -21,7 +21,8 @@ pub fn add_routes(edit router: http.Router<Text>) {
   router.read("GET /customers/:code/statements", list_statements)
   router.write("DELETE /customers/:code/statements/:month", withdraw)
 
-  // The largest statement has 310,000 days, and is about 50 MB of JSON.
+  // The largest month has 310,000 days, and is about 50 MB of JSON. Adjustments that replace every
+  // car in three such months bring a statement to about 300 MB.
   router.with(http.Options { cpu: 5s, memory: 1 << 30 }, group => {
     group.read("GET /customers/:code/statements/:month", show_statement)
     group.write("POST /customers/:code/statements/:month", issue)
