@@ -696,6 +696,22 @@ test "a correction's changes happen together or not at all" {
   })
 }
 
+test "room is judged from the earliest of a correction's changes to a siding" {
+  with_server(() => {
+    (plant, a, b) = set_up_queue()
+    in_the_way = plant.change("UP 3", ["11-03", "11-03", "11-04"])
+    later = plant.change("UP 4", ["11-20", "11-20", "11-21"])
+    for changes in [
+      [copy in_the_way, copy later],
+      [copy later, copy in_the_way],
+      [release_on(plant, a, 11), in_the_way],
+      [plant.change(b, ["11-02", "11-09", "11-12"]), later],
+    ] {
+      expect is_overfull(plant.correct(plant.clerk, changes))
+    }
+  })
+}
+
 test "a forgotten stay gets today's terms, and the records are paged and outlast their author" {
   with_server(() => {
     (plant, _, b) = set_up_queue()

@@ -100,6 +100,7 @@ pub State is saved_state.Stored {
     guard_statements(before, after, edit tx)
     guard_customers(before, after, edit tx)
     guard_visits(before, after, edit tx)
+    guard_moves(before, after, edit tx)
   }
 }
 
@@ -256,22 +257,7 @@ fn guard_visit(before: State, after: State, reader: Reader, id: Str, edit tx: Tx
 
   account = after.customer(reader) else return tx.guard_rule("a car has a customer", false)
   (former, new) = (before.visit(reader, id), after.visit(reader, id))
-  change = visit.first_change(former, new)
-  prove every name: Text, day: Day {
-    if not (change is some(first) and first <= day) and after.stands(reader, id, name, day) {
-      before.stands(reader, id, name, day)
-    }
-  } by {
-    track.stands_alike(new, former, name, day)
-  }
-
-  prove every name: Text, day: Day {
-    if after.stands(reader, id, name, day) { new is some(it) and it.siding() == name }
-  } by {
-    if new is some(it) { track.standing_is_here(it, name, day) }
-  }
-
-  changed_from = change else return
+  changed_from = visit.first_change(former, new) else return
 
   is_own_order = after.employers.get(tx.user_id) == reader.owner
     and (former, new) is (some(earlier), some(later))
@@ -317,8 +303,6 @@ fn guard_visit(before: State, after: State, reader: Reader, id: Str, edit tx: Tx
       message: "The customer already has 10,000 cars in that month or later.",
     )
   }
-
-  if stay.siding() is some(name) { guard_room(after, reader, name, changed_from, edit tx) }
 }
 
 // Whether the change adds a correction that lists this stay.
@@ -327,6 +311,55 @@ fn is_corrected(before: State, after: State, reader: Reader, id: Str) -> Bool {
   not before.corrections.has((reader.owner, number))
     and after.correction(reader, number) is some(record)
     and record.changes.any(change => change.id == id)
+}
+
+// A correction can change 50 of one siding's cars, so each siding is counted just once, from the
+// earliest day that changed.
+fn guard_moves(before: State, after: State, edit tx: Tx) {
+  claim is_same_change(old tx, tx)
+  claim if is_let_through(before, after, tx) {
+    every reader: Reader {
+      every id: Text { moves_into_room(before, after, reader, id) }
+    }
+  }
+
+  var earliest = Map<(Text, Text), Day>()
+  for (code, id) in changed_keys(before.visits, after.visits) {
+    (name, day) = first_move(before, after, private_rows.read_as(code), id) else continue
+    edit first = earliest.get_or_insert((code, name), day)
+    first = min(first, day)
+  }
+
+  for (code, name), first in earliest {
+    guard_room(after, private_rows.read_as(code), name, first, edit tx)
+  }
+}
+
+// The siding that an edit may have put this car on, and the first day that it may have.
+fn first_move(before: State, after: State, reader: Reader, id: Str) -> (Text, Day)? {
+  claim every name: Text, day: Day {
+    if after.stands(reader, id, name, day) and not before.stands(reader, id, name, day) {
+      result is some((siding, first)) and siding == name and first <= day
+    }
+  }
+
+  (former, new) = (before.visit(reader, id), after.visit(reader, id))
+  change = visit.first_change(former, new)
+  prove every name: Text, day: Day {
+    if not (change is some(first) and first <= day) and after.stands(reader, id, name, day) {
+      before.stands(reader, id, name, day)
+    }
+  } by {
+    track.stands_alike(new, former, name, day)
+  }
+
+  prove every name: Text, day: Day {
+    if after.stands(reader, id, name, day) { new is some(it) and it.siding() == name }
+  } by {
+    if new is some(it) { track.standing_is_here(it, name, day) }
+  }
+
+  (try (try new).siding(), try change)
 }
 
 fn guard_room(state: State, reader: Reader, name: Str, first: Day, edit tx: Tx) {

@@ -199,7 +199,6 @@ spec fn is_at_most_own_order(
 // All that `guard_visit` shows about one stay.
 spec fn is_fair_visit_edit(before: State, after: State, reader: Reader, id: Str, tx: Tx) -> Bool {
   keeps_billed_events(before, after, reader, id)
-    and moves_into_room(before, after, reader, id)
     and (tx.role >= clerk_rank
       or is_at_most_own_order(before, after, reader, id, tx.user_id, tx.now))
 }
