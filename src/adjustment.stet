@@ -23,11 +23,37 @@ pub data CarChange { id: Text, car: Text, credit_cents: Int, days: List<DayChang
 // `last` is the last day of the month that it's for.
 pub data Adjustment { last: Day, totals: Totals, cars: List<CarChange> }
 
-pub fn Adjustment.cents(self) -> Int { @totals.charges_cents - @totals.credit_used_cents }
+pub spec fn Adjustment.net(self) -> Int { @totals.charges_cents - @totals.credit_used_cents }
+
+pub fn Adjustment.cents(self) -> Int {
+  claim result == @net()
+
+  @totals.charges_cents - @totals.credit_used_cents
+}
+
+// What the customer has been billed for a month, on its own statement and by adjustments.
+pub spec fn billed_cents(issued: Statement, earlier: [Adjustment]) -> Int {
+  issued.balance.charges_cents
+    - issued.balance.credit_used_cents
+    + earlier.sum(it => if it.last == issued.last { it.net() } else { 0 })
+}
+
+// The same for the credit that it brought forward.
+pub spec fn billed_credit(issued: Statement, earlier: [Adjustment]) -> Int {
+  issued.balance.credit_brought_forward_cents + earlier.sum(it => if it.last == issued.last {
+    it.totals.credit_brought_forward_cents
+  } else {
+    0
+  })
+}
 
 // Compares a month as it has now been worked out with what has been billed for it, which is its
 // statement and those of the `earlier` adjustments that were for it. Returns none if they agree.
 pub fn between(issued: Statement, earlier: [Adjustment], now: Statement) -> Adjustment? {
+  claim if result is some(it) { it.last == issued.last }
+  claim billed_cents(issued, earlier) + (if result is some(it) { it.net() } else { 0 })
+    == now.balance.charges_cents - now.balance.credit_used_cents
+
   (was, is_now) = (billed_totals(issued, earlier), totals_of(now.balance))
   cars = changed_cars(billed_cars(issued, earlier), now.entries)
   if was == is_now and cars.is_empty() { return none }
@@ -72,8 +98,14 @@ fn Totals.minus(self, other: Totals) -> Totals {
 }
 
 pub fn billed_totals(issued: Statement, earlier: [Adjustment]) -> Totals {
+  claim result.charges_cents - result.credit_used_cents == billed_cents(issued, earlier)
+  claim result.credit_brought_forward_cents == billed_credit(issued, earlier)
+
   var totals = totals_of(issued.balance)
-  for it in earlier {
+  for at, it in earlier {
+    invariant totals.charges_cents - totals.credit_used_cents == billed_cents(issued, earlier[..at])
+    invariant totals.credit_brought_forward_cents == billed_credit(issued, earlier[..at])
+
     if it.last == issued.last { totals = totals.plus(it.totals) }
   }
 

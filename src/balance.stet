@@ -20,6 +20,7 @@ pub fn settle(charges: Cents, brought_forward: Cents, earned: Cents) -> Balance 
   claim (result.charges_cents, result.credit_brought_forward_cents, result.credit_earned_cents)
     == (charges, brought_forward, earned)
   claim 0 <= result.due_cents == charges - result.credit_used_cents
+  claim result.adjustments_cents == 0 and result.refund_cents == 0
 
   // Each cent of credit goes one way, and nobody pays while they have some left or lose any.
   claim result.credit_used_cents + result.credit_expired_cents + result.credit_carried_forward_cents

@@ -63,13 +63,19 @@ pub State is saved_state.Stored {
   // A rule with a message is one that a request can break, and gets 409. The others would only be
   // broken by a bug in a route.
   fn rules(before: State, after: State, edit tx: Tx) {
-    // Billed days stay as they were, and statements are only added or removed at the end.
+    // Billed days stay as they were, but for a manager's correction, and statements are only added
+    // or removed at the end.
     claim if is_let_through(before, after, tx) {
       every reader: Reader {
-        (every id: Text { keeps_billed_events(before, after, reader, id) })
+        (every id: Text { keeps_billed_events(before, after, reader, id, tx.role) })
           and (every name: Text { keeps_billed_sizes(before, after, reader, name) })
           and every last: Day { keeps_statement(before, after, reader, last, tx.role) }
       }
+    }
+
+    // A correction says what happened, and never changes.
+    claim if is_let_through(before, after, tx) {
+      every reader: Reader, number: Int { keeps_correction(before, after, reader, number, tx.role) }
     }
 
     // Only staff can rewrite the yard's log.
@@ -106,24 +112,21 @@ pub State is saved_state.Stored {
 
 fn guard_corrections(before: State, after: State, edit tx: Tx) {
   claim is_same_change(old tx, tx)
+  claim if is_let_through(before, after, tx) {
+    every reader: Reader {
+      every number: Int { keeps_correction(before, after, reader, number, tx.role) }
+    }
+  }
 
-  tx.guard_rule(
-    "a correction is never edited or removed",
-    after.corrections.all_old_rows(before.corrections, _ => false),
-  )
+  keys = changed_keys(before.corrections, after.corrections)
+  for at, (code, number) in keys {
+    invariant if tx.broken_rule is none {
+      every key in keys[..at] {
+        keeps_correction(before, after, private_rows.read_as(key.0), key.1, tx.role)
+      }
+    }
 
-  for (code, number) in changed_keys(before.corrections, after.corrections) {
-    reader = private_rows.read_as(code)
-    tx.guard_rule("only staff can make a correction", tx.role >= clerk_rank)
-    tx.guard_rule(
-      "a correction is its customer's next, and shows its stays as they were and as they are",
-      number == before.correction_count(code)
-        and after.correction(reader, number) is some(record)
-        and record.changes.all(change => {
-          change.before == before.visit(reader, change.id)
-            and change.after == after.visit(reader, change.id)
-        }),
-    )
+    guard_correction(before, after, private_rows.read_as(code), number, edit tx)
   }
 }
 
@@ -188,6 +191,23 @@ fn guard_visits(before: State, after: State, edit tx: Tx) {
 
     guard_visit(before, after, private_rows.read_as(code), id, edit tx)
   }
+}
+
+fn guard_correction(before: State, after: State, reader: Reader, number: Int, edit tx: Tx) {
+  claim is_same_change(old tx, tx)
+  claim if tx.broken_rule is none { keeps_correction(before, after, reader, number, tx.role) }
+
+  (none, some(record)) = (before.correction(reader, number), after.correction(reader, number))
+    else return tx.guard_rule("a correction is never edited or removed", false)
+
+  tx.guard_rule("only staff can make a correction", tx.role >= clerk_rank)
+  tx.guard_rule(
+    "a correction is its customer's next, and shows its stays as they were and as they are",
+    number == before.correction_count(reader.owner) and record.changes.all(change => {
+      change.before == before.visit(reader, change.id)
+        and change.after == after.visit(reader, change.id)
+    }),
+  )
 }
 
 fn guard_statement(before: State, after: State, reader: Reader, last: Day, edit tx: Tx) {
@@ -307,6 +327,8 @@ fn guard_visit(before: State, after: State, reader: Reader, id: Str, edit tx: Tx
 
 // Whether the change adds a correction that lists this stay.
 fn is_corrected(before: State, after: State, reader: Reader, id: Str) -> Bool {
+  claim if result { is_on_new_record(before, after, reader, id) }
+
   number = before.correction_count(reader.owner)
   not before.corrections.has((reader.owner, number))
     and after.correction(reader, number) is some(record)
@@ -323,16 +345,41 @@ fn guard_moves(before: State, after: State, edit tx: Tx) {
     }
   }
 
+  earliest = first_moves(before, after)
+  for key, first in earliest {
+    invariant if tx.broken_rule is none and after.has_whole_index() {
+      every done, from in earliest {
+        _rest.has(done) or every day: Day {
+          day < from or after.fits(private_rows.read_as(done.0), done.1, day)
+        }
+      }
+    }
+
+    guard_room(after, private_rows.read_as(key.0), key.1, first, edit tx)
+  }
+}
+
+// The earliest of `first_move`'s days, by customer and siding.
+fn first_moves(before: State, after: State) -> Map<(Text, Text), Day> {
+  claim if after.visits.has_same_origin(before.visits) {
+    every reader: Reader {
+      every id: Text { covers_move(result, before, after, reader, id) }
+    }
+  }
+
   var earliest = Map<(Text, Text), Day>()
-  for (code, id) in changed_keys(before.visits, after.visits) {
+  keys = changed_keys(before.visits, after.visits)
+  for at, (code, id) in keys {
+    invariant every key in keys[..at] {
+      covers_move(earliest, before, after, private_rows.read_as(key.0), key.1)
+    }
+
     (name, day) = first_move(before, after, private_rows.read_as(code), id) else continue
     edit first = earliest.get_or_insert((code, name), day)
     first = min(first, day)
   }
 
-  for (code, name), first in earliest {
-    guard_room(after, private_rows.read_as(code), name, first, edit tx)
-  }
+  earliest
 }
 
 // The siding that an edit may have put this car on, and the first day that it may have.
@@ -473,6 +520,10 @@ pub fn State.first_open_day(self, reader: Reader) -> Day {
 
 // The first day of the last three issued months, or of the account if it has had no more.
 pub fn State.first_correctable_day(self, reader: Reader) -> Day {
+  claim every day: Day {
+    if @is_too_old(reader, day) { day < result }
+  }
+
   latest = @statements.all().under(reader.owner).reversed().limit(4).keys()
   if latest.get(3) is some((_, day)) { return day + 1 }
   (@customer(reader) else panic("the reader's customer exists")).opened

@@ -23,12 +23,66 @@ spec fn State.is_billed(self, reader: Reader, day: Day) -> Bool {
   }
 }
 
-spec fn keeps_billed_events(before: State, after: State, reader: Reader, id: Str) -> Bool {
+// The same, and three more statements have been issued since that one.
+spec fn State.is_too_old(self, reader: Reader, day: Day) -> Bool {
+  opaque
+
+  any own: Day, second: Day, third: Day, fourth: Day {
+    day <= own < second < third < fourth
+      and @statements.row((reader.owner, own)) is not none
+      and @statements.row((reader.owner, second)) is not none
+      and @statements.row((reader.owner, third)) is not none
+      and @statements.row((reader.owner, fourth)) is not none
+  }
+}
+
+spec fn State.stored_correction(self, reader: Reader, number: Int) -> Correction? {
+  (try @corrections.row((reader.owner, number))).read(reader)
+}
+
+// The change adds a correction that this customer can read, and that lists this stay.
+spec fn is_on_new_record(before: State, after: State, reader: Reader, id: Str) -> Bool {
+  opaque
+
+  any number: Int {
+    before.corrections.row((reader.owner, number)) is none
+      and after.stored_correction(reader, number) is some(record)
+      and record.changes.any(change => change.id == id)
+  }
+}
+
+// Staff may add a correction that shows its stays before and after, and otherwise it's left alone.
+spec fn keeps_correction(
+  before: State,
+  after: State,
+  reader: Reader,
+  number: Int,
+  role: Int,
+) -> Bool {
+  match (before.stored_correction(reader, number), after.stored_correction(reader, number)) {
+    (none, some(record)) => role >= clerk_rank and every change in record.changes {
+      change.before == before.stored_visit(reader, change.id)
+        and change.after == after.stored_visit(reader, change.id)
+    }
+    (former, new) => former == new
+  }
+}
+
+spec fn keeps_billed_events(
+  before: State,
+  after: State,
+  reader: Reader,
+  id: Str,
+  role: Int,
+) -> Bool {
   opaque
 
   every day: Day {
     if after.is_billed(reader, day) {
       visit.agree_on(before.stored_visit(reader, id), after.stored_visit(reader, id), day)
+        or (role >= manager_rank
+          and is_on_new_record(before, after, reader, id)
+          and not after.is_too_old(reader, day))
     }
   }
 }
@@ -48,11 +102,11 @@ spec fn State.stored_statement(self, reader: Reader, last: Day) -> Statement? {
 }
 
 // The statement starts on the day after the latest one that was issued, with the credit that it
-// left. The first starts when the account opened, with none.
+// left, as adjusted. The first starts when the account opened, with none.
 spec fn State.is_followed_by(self, reader: Reader, bill: Statement) -> Bool {
   opaque
 
-  credit = bill.balance.credit_brought_forward_cents
+  credit = bill.balance.credit_brought_forward_cents - bill.adjusted_credit(bill.first - 1)
   not @is_billed(reader, bill.first)
     and if Day.of(bill.first - 1) is some(eve) and @stored_statement(reader, eve) is some(latest) {
       credit == latest.balance.credit_carried_forward_cents
@@ -87,6 +141,7 @@ spec fn is_let_through(before: State, after: State, tx: Tx) -> Bool {
   after.customers.has_same_origin(before.customers)
     and after.visits.has_same_origin(before.visits)
     and after.statements.has_same_origin(before.statements)
+    and after.corrections.has_same_origin(before.corrections)
     and tx.broken_rule is none
 }
 
@@ -136,6 +191,21 @@ spec fn moves_into_room(before: State, after: State, reader: Reader, id: Str) ->
           and not before.stands(reader, id, name, day) {
         after.fits(reader, name, day)
       }
+    }
+  }
+}
+
+// Wherever this car stands now and didn't before, its siding is listed from that day or earlier.
+spec fn covers_move(
+  earliest: Map<(Text, Text), Day>,
+  before: State,
+  after: State,
+  reader: Reader,
+  id: Str,
+) -> Bool {
+  every name: Text, day: Day {
+    if after.stands(reader, id, name, day) and not before.stands(reader, id, name, day) {
+      earliest.get((reader.owner, name)) is some(first) and first <= day
     }
   }
 }
@@ -198,7 +268,7 @@ spec fn is_at_most_own_order(
 
 // All that `guard_visit` shows about one stay.
 spec fn is_fair_visit_edit(before: State, after: State, reader: Reader, id: Str, tx: Tx) -> Bool {
-  keeps_billed_events(before, after, reader, id)
+  keeps_billed_events(before, after, reader, id, tx.role)
     and (tx.role >= clerk_rank
       or is_at_most_own_order(before, after, reader, id, tx.user_id, tx.now))
 }

@@ -49,8 +49,14 @@ pub data Statement {
   corrections_settled: Int = 0,
 }
 
+pub spec fn Statement.adjusted_credit(self, last: Int) -> Int {
+  @adjustments.sum(it => if it.last == last { it.totals.credit_carried_forward_cents } else { 0 })
+}
+
 // By how much its adjustments change the credit that the month before it carried.
 pub fn Statement.change_in_credit_brought_forward(self) -> Int {
+  claim result == @adjusted_credit(@first - 1)
+
   @adjustments.sum(it => if it.last + 1 == @first {
     it.totals.credit_carried_forward_cents
   } else {
@@ -140,9 +146,11 @@ pub spec fn credit_between(log: Log, first: Int, last: Int) -> Int {
 }
 
 // The bottom line is the log's charges, less all of the credit, or as much of it as they can take.
-// Only the month's own credit is carried out of it.
+// Only the month's own credit is carried out of it. The adjustments are added after that.
 pub spec fn Statement.adds_up(self, log: Log, brought_forward: Int) -> Bool {
   (charges, earned) = (charges_between(log, @first, @last), credit_between(log, @first, @last))
+  cost = max(0, charges - brought_forward - earned)
+  adjusted = @adjustments.sum(it => it.net())
   @balance.charges_cents == charges
     and @balance.credit_brought_forward_cents == brought_forward
     and @balance.credit_earned_cents == earned
@@ -150,12 +158,14 @@ pub spec fn Statement.adds_up(self, log: Log, brought_forward: Int) -> Bool {
     and @balance.credit_expired_cents == max(0, brought_forward - charges)
     and @balance.credit_carried_forward_cents
       == min(earned, max(0, brought_forward + earned - charges))
-    and @balance.due_cents == max(0, charges - brought_forward - earned)
+    and @balance.adjustments_cents == adjusted
+    and @balance.due_cents == max(0, cost + adjusted)
+    and @balance.refund_cents == max(0, -(cost + adjusted))
 }
 
 pub fn Statement.new(records: Records, first: Day, last: Day, brought_forward: Cents) -> Statement {
   require first <= last
-  claim (result.first, result.last) == (first, last)
+  claim (result.first, result.last) == (first, last) and result.adjustments.is_empty()
   claim result.entries.size == records.visits.count(stay => stay.is_on_clock_between(first, last))
   claim every id: Text {
     every day: Day {
@@ -253,7 +263,7 @@ pub spec fn credit_left(log: Log, since: Day, credit: Int, last: Day) -> Int {
 // `since`, when the customer had `credit`, to find how much is brought forward.
 pub fn for_month(records: Records, since: Day, credit: Cents, last: Day) -> Statement {
   require since <= last
-  claim result.last == last
+  claim result.last == last and result.adjustments.is_empty()
   claim every day: Day {
     (result.first <= day) == (since <= day and month_of(last) <= month_of(day))
   }
