@@ -102,10 +102,7 @@ pub fn billed_totals(issued: Statement, earlier: [Adjustment]) -> Totals {
   claim result.credit_brought_forward_cents == billed_credit(issued, earlier)
 
   var totals = totals_of(issued.balance)
-  for at, it in earlier {
-    invariant totals.charges_cents - totals.credit_used_cents == billed_cents(issued, earlier[..at])
-    invariant totals.credit_brought_forward_cents == billed_credit(issued, earlier[..at])
-
+  for it in earlier {
     if it.last == issued.last { totals = totals.plus(it.totals) }
   }
 

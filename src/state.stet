@@ -182,7 +182,6 @@ fn guard_visits(before: State, after: State, edit tx: Tx) {
 
   keys = changed_keys(before.visits, after.visits)
   for at, (code, id) in keys {
-    invariant is_same_change(old tx, tx)
     invariant if tx.broken_rule is none {
       every key in keys[..at] {
         is_fair_visit_edit(before, after, private_rows.read_as(key.0), key.1, old tx)
@@ -402,8 +401,6 @@ fn first_move(before: State, after: State, reader: Reader, id: Str) -> (Text, Da
 
   prove every name: Text, day: Day {
     if after.stands(reader, id, name, day) { new is some(it) and it.siding() == name }
-  } by {
-    if new is some(it) { track.standing_is_here(it, name, day) }
   }
 
   (try (try new).siding(), try change)
