@@ -69,6 +69,36 @@ was brought forward. What's left of that expires, and is shown as `credit_expire
 left of the month's own is carried to the next. A draft shows what would expire if its month ended
 today.
 
+## Corrections and adjustments
+
+A correction changes up to 50 stays at once, and is recorded with who made it and why:
+
+```sh
+api /customers/acme/corrections --json '{"reason":"Released by fax on the 7th","cars":[{"id":"'$id'",
+  "shipped":"2026-11-27","arrived":"2026-12-01","orders":[{"date":"2026-12-03","siding":"dock"}],
+  "delivered":"2026-12-05","released":"2026-12-07"}]}'
+```
+
+Each of `cars` is an `id` and a log, which replaces that stay's, a `car` and a log, for a stay that
+was forgotten, or an `id` and `"remove":true`. A log is `shipped`, `arrived`, `orders?`,
+`delivered?`, `released?` and `missed_pickups?`. The body may take 2 MiB. The reply has `id`, `date`,
+`by`, `reason` and `cars`, each with its `before` and `after` as a car's reply shows them, or null.
+
+A clerk may correct unbilled days. A billed day takes a manager, and gets 409 `too_old` if it's
+before the last three issued months. An issued statement stays as it was, and the first unissued one
+has an entry in `adjustments` for each billed month that now differs, oldest first:
+
+| Field | What it is |
+|-|-|
+| `month` | The month that's adjusted |
+| `charges_cents` and the five `credit_…_cents` | The change in each |
+| `cents` | The change in its charges less credit used |
+| `cars` | Each stay that changed: `id`, `car`, the change in `credit_cents`, and `days` |
+| `cars[].days` | The days whose status changed, as they now stand or as `removed`, with the change in `cents` |
+
+A statement's `adjustments_cents` is the sum of those `cents`. What's due is its charges, less credit
+used, plus that. If it comes to less than zero, nothing is due, and the rest is `refund_cents`.
+
 ## Routes
 
 Bodies are JSON, and a `?` marks an optional field. A `date` is today if it's left out. A manager may
@@ -94,15 +124,18 @@ for `/customers/:code`, and `CAR` for `C/cars/:id`.
 | `DELETE CAR` | clerk | Removes the whole stay |
 | `GET CAR` | customer | Its log, its `days`, `free_days_left` after today, and `release_by` to avoid any further charge |
 | `GET C/cars` | customer | The same for each unreleased car (or `?all=true`), with only today in `days` |
+| `POST C/corrections` | clerk | `reason`, `cars`. Only a manager may change a billed day |
+| `GET C/corrections` | customer | Those that were made, newest first |
 | `GET C/statements/:month` | customer | As in `2026-12`. It's a draft, through today, until it's `issued` |
-| `POST C/statements/:month` | manager | Issues it, which closes the month to changes |
-| `DELETE C/statements/:month` | manager | Withdraws the last one issued, so that it can be corrected |
+| `POST C/statements/:month` | manager | Issues it and its adjustments, which closes the month to all but a manager's corrections |
+| `DELETE C/statements/:month` | manager | Withdraws the last one issued, which reopens its month and unsettles its adjustments |
 | `GET C/statements` | customer | The totals of those issued |
 
 A list returns `items` and `next`, and takes `?limit=` (up to 200) and `?from=` with the last `next`.
 An error is `{"error": code, "message": text}`. A write that repeats an `Idempotency-Key` header gets
 the first reply, and isn't done again. Requests with a password are the exception: adding a user again
-gets 409 `already_done`, and logging in or changing a password ignores the key.
+gets 409 `already_done`, and logging in or changing a password ignores the key. A correction whose
+reply was too large to keep gets `already_done` too.
 
 ## What's proved, and what isn't
 
@@ -120,19 +153,28 @@ Each proof is about the calls that return. None of them rules out a panic, which
 - A car earns the days of bunching credit that NOTES.md describes, each on one statement only.
 - A statement's charges and the credit that it earns are the totals of its cars'. It brings forward
   what the unissued months before it left, and uses all the credit that it can, oldest first. The
-  rest of what it brought forward expires, and the rest of what it earned is carried. What's due is
-  never below zero or above the charges.
+  rest of what it brought forward expires, and the rest of what it earned is carried. What's due
+  less the refund is the charges, less credit used, plus the adjustments. Neither is below zero, and
+  at most one is above it.
+- For the billed months that are worked out again, their statements, their earlier adjustments and
+  the new ones add up to just what the corrected log says that those months cost. The new ones are
+  all on the first unissued statement, which brings forward the credit that those months now leave.
 - A car's events are always in order of date.
 
 These proofs begin after the cars and sidings have been read from the store, along with the first
-unbilled day and the last issued statement's credit. They end before the JSON is written.
+unbilled day, the last issued statement's credit and the statements to work out again. They end
+before the JSON is written.
 
 **Checked on every write,** by `State.rules`, which refuses a change that breaks a rule. It's proved
 that no change which passes those checks does any of the following, whichever route makes it:
 
-- Alters a car's events or a siding's size on a day that has been billed.
+- Alters a siding's size on a day that has been billed.
+- Alters a car's events on such a day, unless a manager does it, the day is in the last three issued
+  months, and the same change records a correction for that customer, with the stay before and
+  after.
+- Edits or removes a correction, or lets anyone but staff add one.
 - Edits an issued statement. Only a manager can withdraw one, and only the last, or issue one, which
-  starts the day after the last ended and brings forward what that one carried.
+  starts the day after the last ended and brings forward what that one carried, as adjusted.
 - Lets anyone but staff change a car's log, apart from today's order for their own customer's car.
 - Leaves a siding with more cars than it has room for at the end of a day. This takes it as given
   that the store's index finds all of the siding's cars, which is only tested.
@@ -140,20 +182,24 @@ that no change which passes those checks does any of the following, whichever ro
 Those proofs trust the store, and its list of the rows that a change touched is checked on each
 write. These are checked on every write too, but the checks are only tested: a car is in one place
 at a time, a statement ends with a month that's over, only a manager changes a customer or its
-users, an arrival is refused at the limit of 10,000 cars, and a customer's user never sends a car
-from an empty spot to a siding that has none. For that last one, it's proved that a siding's empty
-spots are counted right from the cars that were found.
+users, an arrival or a correction is refused at its limit of 10,000 cars, a statement that's issued
+counts every correction so far as settled, and a customer's user never sends a car from an empty
+spot to a siding that has none. For that last one, it's proved that a siding's empty spots are
+counted right from the cars that were found.
 
 **Proved of access:** a route can look inside a customer's rows only for staff and that customer's
 users. This trusts sign-in. That nothing leaks by a count or a refusal is only tested, by running
 the server with and without one customer's rows and comparing what another is sent. That comparison
 leaves out the writes that only staff may make, and how long a reply takes.
 
-**Only tested:** finding the cars, sidings and earlier credit that go into the calculations, that a
+**Only tested:** finding the cars, sidings and earlier credit that go into the calculations, finding
+which months to work out again, and so that dues less refunds come out right over an account's whole
+history, how the difference is shared among an adjustment's months, totals, cars and days, that a
 valid request is accepted and saves what it says, `release_by`, the date and cause shown for a
 credit, that redirecting a car between sidings with room earns no credit, that refilling a spot the
 next morning costs the same as that evening, time zones and the JSON.
 A plain model predicts seven weeks of random requests, including every kind of taking back, and
 withdrawing and reissuing statements. It's compared on each refusal, the log, the clocks and the
-statements. Other tests simulate crashes and races, and run the largest month through the built
-server.
+statements. For six months of random corrections, it's compared on each refusal and record, the log,
+the statements and the total that's paid. Other tests simulate crashes and races, and run the
+largest month, and corrections to three of them, through the built server.
