@@ -2,12 +2,9 @@
 
 ## Questions for the owner
 
-- Withdrawing a statement unsettles its adjustments, so its refund is shown again when it's
-  reissued. The service doesn't know what has been paid. Should a statement whose refund was paid
-  out be kept from being withdrawn? For now it can be, and the reissued one takes its place.
-- A month that was issued under earlier rules is worked out again under today's. So correcting one
-  car can change what other cars cost in that month and later ones, up or down. Is that wanted? It's
-  what reissuing would do, so it's built that way.
+- Finding a car is for any user and lists "the car's stays", but rule 7 says that no other customer
+  can see mine. So a customer's user finds only their own stays. `total`, `on_hand` and the 404 go by
+  those alone, and `on_hand` is false while the car is with someone else. Should they be told more?
 
 ## Rules that must always hold
 
@@ -26,6 +23,9 @@
    cost me from the start, under the same rules.
 10. A billed day's events change only by a manager's correction, which I can see and no other
     customer can.
+11. A stay that I find by number has the same log, free time and day as it has in its customer's
+    list of cars.
+12. Paging to the end of a car's stays shows me each one once, and `total` is how many I was shown.
 
 ## Other rules
 
@@ -53,6 +53,11 @@
   and comes on the 5th starts no bunch.
 - A car can't arrive again, for any customer, until the day after it left.
 - A car's number is 2 to 4 letters and up to 6 digits. Case, the space and leading zeros are ignored.
+- Finding a car takes its whole number, and doesn't mean reading through all the other cars' stays.
+- A car is `on_hand` until it's released, even if its pickup is then missed.
+- Each page of a car's stays follows the log as it stands, and goes on from the arrival date at which
+  the last page ended. So rule 12 is about a log that's left alone meanwhile: `total` follows each
+  change, and a stay whose arrival is corrected across that date is shown twice or not at all.
 - A car that's bunched both on arrival and on delivery gets the larger credit, and not the sum. Cars
   that the customer ordered on the same day earn nothing for being delivered together. Redirecting
   doesn't change that: one car's last order has to come before the other's first.
@@ -78,12 +83,16 @@
 - The first unissued statement settles the corrections made since the last one was issued. It has an
   adjustment for each billed month that now differs, from the earliest whose events they changed,
   and brings forward what the last billed month now carries.
+- A month that was issued under earlier rules is worked out again under today's. So correcting one
+  car can change what other cars cost in that month and later ones, up or down.
 - A month differs if one of its totals, a car's credit or a day's status does. A day that keeps its
   status for another reason makes no adjustment.
 - What's due is charges, less credit used, plus adjustments. If that's negative, it's refunded and 0
   is due. Credit is never set against an adjustment.
 - Issuing a statement fixes its adjustments. Withdrawing it unsettles them, and drops any that were
   waiting for its own month.
+- A statement can be withdrawn even if its refund was paid. The reissued one takes its place, and
+  the railroad squares payments in its own books.
 - Setting a siding's capacity from some date replaces any that was set for a later date.
 - Today's line, and so the free time left, can change until midnight.
 - Statements are issued in order, and only once their month is over.
