@@ -18,6 +18,10 @@ pub type Manager = HasRole<Text, manager_rank>
 // Someone who has been let in to one customer's rows.
 pub check Viewer { reader: Reader, role: Int }
 
+pub fn may_see(state: State, caller: SignedIn<Text>, code: Str) -> Bool {
+  caller.role >= clerk_rank or (state.employers.get(caller.id) is some(own) and own == code)
+}
+
 // Someone else's customer gets 404, as if it didn't exist.
 pub fn viewer_for(state: State, caller: SignedIn<Text>, code: Str) -> Viewer {
   claim if succeeds {
@@ -26,9 +30,7 @@ pub fn viewer_for(state: State, caller: SignedIn<Text>, code: Str) -> Viewer {
         or (state.employers.get(caller.id) is some(own) and own == code))
   }
 
-  is_allowed =
-    caller.role >= clerk_rank or (state.employers.get(caller.id) is some(own) and own == code)
-  if not is_allowed or not state.customers.has(code) { fail error.not_found() }
+  if not may_see(state, caller, code) or not state.customers.has(code) { fail error.not_found() }
   Viewer { reader: private_rows.read_as(code), role: caller.role }
 }
 

@@ -1,4 +1,5 @@
 // The routes that show a car's clock, and how much free time it has left.
+import error
 import format { Flat }
 import json { Json }
 import time { Date }
@@ -7,14 +8,16 @@ import server/verbs { Verbs }
 import ./access
 import ./calendar { Day, date_of }
 import ./car_routes { CarReply }
-import ./paging { Page, PageSize }
-import ./state { database }
+import ./paging { Page, PageSize, Wanted }
+import ./state { State, database }
 import ./timesheet { Line, Reason, Status, Timesheet }
 import ./visit { Visit }
+import ./yard { Yard }
 
 pub fn add_routes(edit router: http.Router<Text>) {
   router.read("GET /customers/:code/cars", list_cars)
   router.read("GET /customers/:code/cars/:id", show_car)
+  router.read("GET /cars/:number", find_car)
 }
 
 pub data DayReply is Json {
@@ -66,9 +69,14 @@ fn show_car(caller: SignedIn<Text>, request: Request, code: Str, id: Str) -> Clo
   })
 }
 
+// In a list, a stay shows only today among its days.
+fn list_item(id: Str, stay: Visit, yard: Yard, today: Day) -> ClockReply {
+  reply_for(id, stay, Timesheet(stay, yard, today, today), today)
+}
+
 data WantedCars is http.Query { all: Bool = false, from: Text = "", limit: PageSize = 50 }
 
-// Lists the cars that haven't been released, or all of them. Each shows only today among its days.
+// Lists the cars that haven't been released, or all of them.
 fn list_cars(
   caller: SignedIn<Text>,
   request: Request,
@@ -88,10 +96,60 @@ fn list_cars(
     visits = page.items.map(id => viewer.visit(state, id))
     today = viewer.customer(state).today(now)
     yard = viewer.records_for(state, visits, today).yard
-    items = List.filled_by(visits.size, i => {
-      reply_for(page.items[i], visits[i], Timesheet(visits[i], yard, today, today), today)
-    })
-
+    items = List.filled_by(visits.size, i => list_item(page.items[i], visits[i], yard, today))
     Page { items, next: page.next }
   })
+}
+
+data FoundStay { customer: Text, clock: Flat<ClockReply> }
+FoundStay is Json { writes_null = true }
+
+data FoundCar { items: List<FoundStay>, next: Text?, total: Int, on_hand: Bool }
+FoundCar is Json { writes_null = true }
+
+// Lists a car's stays, latest arrival first. A customer's user is answered as if the car had never
+// been with anyone else, since even a count would tell them about another customer's cars.
+fn find_car(caller: SignedIn<Text>, request: Request, number: Str, wanted: Wanted) -> FoundCar {
+  car = car_routes.checked_number(number)
+  now = Clock.now()
+  database.read(request, state => {
+    keys = state.visits.all_by(it => it.car_arrived).under(car).keys()
+    total = keys.count(key => access.may_see(state, caller, key.0))
+    if total == 0 { fail error.not_found() }
+
+    unreleased = state.visits.all_with_key(it => it.car_last_day, (car, calendar.last_day)).keys()
+    latest_first = state.visits.all_by(it => it.car_arrived).under(car).reversed()
+    page = latest_first.page<(Text, Text)>(wanted.from, wanted.limit, (key, _) => {
+      if access.may_see(state, caller, key.0) { key } else { none }
+    })
+
+    FoundCar {
+      items: found_stays(state, caller, page.items, now),
+      next: page.next,
+      total,
+      on_hand: unreleased.any(key => access.may_see(state, caller, key.0)),
+    }
+  })
+}
+
+// The items for these keys, latest arrival first. Each customer has its own yard and its own today.
+fn found_stays(
+  state: State,
+  caller: SignedIn<Text>,
+  keys: [(Text, Text)],
+  now: Moment,
+) -> List<FoundStay> {
+  var items = List<FoundStay>()
+  for code, own_keys in keys.group_by(key => key.0) {
+    viewer = access.viewer_for(state, caller, code)
+    visits = own_keys.map(key => viewer.visit(state, key.1))
+    today = viewer.customer(state).today(now)
+    yard = viewer.records_for(state, visits, today).yard
+    for at, (_, id) in own_keys {
+      items.push(FoundStay { customer: code, clock: Flat(list_item(id, visits[at], yard, today)) })
+    }
+  }
+
+  items.sort_by(item => -item.clock.value.record.value.arrived.day_number())
+  items
 }

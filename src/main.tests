@@ -10,7 +10,7 @@ import ./busy_yard
 import ./disputes
 import ./model
 import ./redirects
-import ./scenes { Cast, log_in, new_customer, order, refusal, removal, set_up, set_up_plant }
+import ./scenes { Cast, id_of, log_in, new_customer, order, refusal, removal, set_up, set_up_plant }
 
 with scenarios
 
@@ -398,6 +398,142 @@ test "the list has the cars that haven't been released, unless all are asked for
 
     all = acme.buyer.get("{acme.path}/cars?all=true")
     expect all.int_at("items.size") == 3 and all.int_at("items.0.free_days_left") == 1
+  })
+}
+
+// UTLX 42 has come to acme twice. Returns acme, birch and the ids of those stays, latest first.
+fn set_up_tank_car() -> (Cast, Cast, List<Text>) {
+  acme = scenes.open_account("acme", 2026, "11-01", 7_500, 1)
+  birch = scenes.open_account("birch", 2026, "11-01", 7_500, 1)
+  earlier = acme.pass_through("UTLX 42", ["11-02", "11-02", "11-06"])
+  later = acme.pass_through("UTLX 42", ["12-01", "12-01", "12-02"])
+  (acme, birch, [id_of(later), id_of(earlier)])
+}
+
+// A page's ids, its `total` and its `on_hand`.
+fn found(page: Reply) -> (List<Text>, Int, Bool) {
+  ids = List.filled_by(page.int_at("items.size"), at => page.text_at("items.{at}.id"))
+  (ids, page.int_at("total"), json.decode<Bool>(page.json_at("on_hand")))
+}
+
+test "a car is found by its number, however that's spelled" {
+  with_server(() => {
+    (acme, _, ids) = set_up_tank_car()
+    page = acme.clerk.get("/cars/UTLX42")
+    expect found(page) == (ids, 2, false) and page.json_at("next") == "null"
+    for at, free_days_left in [1, 0] {
+      expect page.text_at("items.{at}.customer") == "acme"
+      expect page.int_at("items.{at}.free_days_left") == free_days_left
+      expect page.json_at("items.{at}.days") == "[]"
+    }
+
+    for user in [acme.clerk, acme.buyer] {
+      for number in ["UTLX42", "utlx000042", "UTLX%2042"] {
+        expect user.get("/cars/{number}").body == page.body
+      }
+    }
+  })
+}
+
+test "a car is found only by its whole number, and only by a user" {
+  with_server(() => {
+    (acme, _, _) = set_up_tank_car()
+    for number in ["UTLX4", "UTLX420", "UTL42"] {
+      expect refusal(acme.clerk.get("/cars/{number}")) == "404 not_found"
+    }
+
+    for number in ["42", "UTLX", "UTLX1234567", "UTLX%2F42", "UTLX%FF"] {
+      expect acme.clerk.get("/cars/{number}").status() == 400
+    }
+
+    expect anonymous().get("/cars/UTLX42").status() == 401
+  })
+}
+
+test "staff find a car's stays with every customer, a page at a time" {
+  with_server(() => {
+    (acme, birch, ids) = set_up_tank_car()
+    waiting = id_of(birch.arrive("UTLX 42", "10-01", "12-10"))
+    whole = acme.clerk.get("/cars/UTLX42")
+    expect found(whole) == ([waiting] + ids, 3, true)
+    expect whole.text_at("items.0.customer") == "birch" and whole.int_at("items.0.days.size") == 1
+    expect ["date", "status", "reason"].map(field => whole.text_at("items.0.days.0.{field}"))
+      == ["2027-03-01", "charged", "not_ordered"]
+    expect whole.int_at("items.0.days.0.cents") == 7_500
+
+    first = acme.clerk.get("/cars/UTLX42?limit=2")
+    expect found(first) == ([waiting, ids[0]], 3, true)
+    second = acme.clerk.get("/cars/UTLX42?limit=2&from={first.text_at("next")}")
+    expect found(second) == ([ids[1]], 3, true) and second.json_at("next") == "null"
+  })
+}
+
+test "finding a car shows corrections and removals at once" {
+  with_server(() => {
+    (acme, birch, ids) = set_up_tank_car()
+    waiting = birch.arrive("UTLX 42", "10-01", "12-10")
+    record = birch.correct(birch.clerk, [birch.change("UTLX 42", ["11-15", "11-15", "11-16"])])
+    forgotten = record.text_at("cars.0.after.id")
+    expect found(acme.clerk.get("/cars/UTLX42"))
+      == ([id_of(waiting), ids[0], forgotten, ids[1]], 4, true)
+
+    // A page goes on from where the last one ended, even if the stay that ended it has gone.
+    next = acme.clerk.get("/cars/UTLX42?limit=1").text_at("next")
+    expect birch.clerk.delete(waiting).status() == 204
+    for query in ["", "?from={next}"] {
+      expect found(acme.clerk.get("/cars/UTLX42{query}")) == ([ids[0], forgotten, ids[1]], 3, false)
+    }
+  })
+}
+
+test "a customer finds a new car, and orders it by the id that was found" {
+  with_server(() => {
+    acme = set_up("acme")
+    car = acme.arrive("GATX 7", "02-01", "03-01")
+    page = acme.buyer.get("/cars/GATX7")
+    expect found(page) == ([id_of(car)], 1, true) and page.int_at("items.0.free_days_left") == 2
+    expect order(acme.buyer, "{acme.path}/cars/{page.text_at("items.0.id")}", "dock").status()
+      == 200
+    expect acme.buyer.get("/cars/GATX7").json_at("items.0.orders")
+      == `[{"date":"2027-03-01","siding":"dock"}]`
+
+    expect acme.clerk.delete(car).status() == 204
+    for user in [acme.clerk, acme.buyer] { expect user.get("/cars/GATX7").status() == 404 }
+  })
+}
+
+test "a customer finds a car as if it had never been with anyone else" {
+  with_server(() => {
+    (acme, birch, _) = set_up_tank_car()
+    expect birch.buyer.get("/cars/UTLX42").body == birch.buyer.get("/cars/UTLX43").body
+
+    paths = ["/cars/UTLX42", "/cars/UTLX42?limit=1", "/cars/UTLX42?limit=2"]
+    alone = paths.map(path => acme.buyer.get(path).body)
+    others = [["11-01", "11-01", "11-01"], ["11-15", "11-15", "11-16"]]
+    expect birch.correct(birch.clerk, others.map(days => birch.change("UTLX 42", days))).status()
+      == 201
+    _ = birch.arrive("UTLX 42", "10-01", "12-10")
+    expect paths.map(path => acme.buyer.get(path).body) == alone
+    expect found(birch.buyer.get("/cars/UTLX42")) is ([_, _, _], 3, true)
+  })
+}
+
+test "a found stay is as its customer's list shows it, by that customer's own midnight" {
+  with_server(() => {
+    acme = set_up("acme")
+    _ = acme.boss.post("/customers", new_customer("fuji").replace("America/Chicago", "Asia/Tokyo"))
+    left = acme.pass_through("UP 1", ["02-01", "02-03", "02-04"], shipped: "01-20")
+    acme.log(left, [("missed-pickups", "03-01")])
+    expect found(acme.clerk.get("/cars/UP1")) == ([id_of(left)], 1, false)
+
+    wait(8h)  // It's already the 2nd in Tokyo.
+    _ = acme.clerk.post("/customers/fuji/cars", `{"car":"UP 1","shipped":"2027-02-01"}`)
+    page = acme.clerk.get("/cars/UP1")
+    expect page.text_at("items.0.days.0.date") == "2027-03-02"
+    for at, code in ["fuji", "acme"] {
+      listed = acme.clerk.get("/customers/{code}/cars?all=true").json_at("items.0")
+      expect page.json_at("items.{at}") == "\{\"customer\":\"{code}\",{listed[1..]}"
+    }
   })
 }
 
@@ -1208,6 +1344,11 @@ test "nothing that one customer is sent depends on another's cars, terms, statem
       expect acme.boss.post("{acme.path}/statements/2027-01", "").status() == 201
       forgotten = acme.change("UP 4", ["01-05", "01-05", "01-09"], shipped: "01-01")
       expect acme.correct(acme.boss, [forgotten]).status() == 201
+
+      // This car also comes to bolt, before and after the first of these stays.
+      between = acme.change("UP 5", ["01-12", "01-12", "01-13"], shipped: "01-01")
+      expect acme.correct(acme.boss, [between]).status() == 201
+      _ = acme.arrive("UP 5", "02-01", "02-20")
       arrival
     })
 
@@ -1215,6 +1356,10 @@ test "nothing that one customer is sent depends on another's cars, terms, statem
       forgotten = bolt.change(number, ["01-05", "01-05", "01-05"], shipped: "01-01")
       expect bolt.correct(bolt.boss, [forgotten]).status() == 201
     }
+
+    again = bolt.change("UP 5", ["02-02", "02-02", "02-03"], shipped: "01-20")
+    expect bolt.correct(bolt.clerk, [again]).status() == 201
+    worlds.also_get(["/cars/UP1", "/cars/UP5", "/cars/UP5?limit=1"])
 
     _ = bolt.arrive("UP 3", "02-01", "02-27")
     _ = bolt.buyer.post("{waiting}/orders", `{"siding":"shed"}`)
@@ -1260,6 +1405,7 @@ fn set_up_customer(name: Str) -> access_test.Customer {
 
   waiting = cast.arrive("{mark} 2", "02-02", "02-05")
   expect cast.buyer.post("{waiting}/orders", `{"siding":"dock"}`).status() == 200
+  expect cast.buyer.get("/cars/{mark}2").status() == 200
 
   for change in [
     cast.change("{mark} 5", ["01-20", "01-20", "01-21"], shipped: "01-02")

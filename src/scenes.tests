@@ -40,7 +40,7 @@ pub fn set_up_plant(spots: Int, opened: Str = "10-01") -> Cast {
   open_account("plant", 2026, opened, 7_500, spots)
 }
 
-fn open_account(code: Str, year: Int, day: Str, rate: Int, spots: Int) -> Cast {
+pub fn open_account(code: Str, year: Int, day: Str, rate: Int, spots: Int) -> Cast {
   (boss, opened) = (log_in("boss"), "{year}-{day}")
   account = new_customer(code).replace("2027-01-01", opened).replace("10000", "{rate}")
   expect boss.post("/customers", account).status() == 201
