@@ -126,6 +126,26 @@ fn listed_clocks(acme: Cast, all: Bool) -> List<model.Clock> {
   }
 }
 
+// Finds each car by its number, and reads its stays two at a time.
+pub fn check_finding(acme: Cast, log: Log, today: Date) {
+  for number, its_stays in log.items.group_by(car => car.car) {
+    stays = its_stays.sorted_by(car => car.arrived).reversed()
+    var from = ""
+    for at, expected in stays.chunks(2).list() {
+      page = acme.buyer.get("/cars/{number.percent_encode()}?limit=2&from={from}")
+      expect json.decode<List<Car>>(page.json_at("items")) == expected
+      expect json.decode<List<model.Clock>>(page.json_at("items"))
+        == expected.map(car => log.clock(car, today, today))
+      expect page.int_at("total") == stays.size
+      expect page.json_at("on_hand") == "{stays.any(car => car.released is none)}"
+
+      is_last = 2 * (at + 1) >= stays.size
+      expect (page.json_at("next") == "null") == is_last
+      if not is_last { from = page.text_at("next") }
+    }
+  }
+}
+
 fn check_clocks(acme: Cast, log: Log, today: Date) {
   for car in log.items {
     expect json.decode<model.Clock>(acme.buyer.get("{acme.path}/cars/{car.id}").body)
@@ -136,6 +156,8 @@ fn check_clocks(acme: Cast, log: Log, today: Date) {
     cars = log.items.filter(car => all or car.released is none)
     expect listed_clocks(acme, all) == cars.map(car => log.clock(car, today, today))
   }
+
+  check_finding(acme, log, today)
 }
 
 pub fn check_log(acme: Cast, books: Books) {

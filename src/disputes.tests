@@ -185,6 +185,7 @@ pub fn run(plant: Cast, seed: u64) {
   }
 
   busy_yard.check_log(plant, books)
+  busy_yard.check_finding(plant, books.log, today)
 
   // A run that never got this far would show nothing about it.
   for it in ["corrected", "adjusted", "withdrawn", "only a manager", "too_old", "has room for"] {

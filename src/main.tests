@@ -486,6 +486,20 @@ test "finding a car shows corrections and removals at once" {
   })
 }
 
+test "a search that races with a correction shows the log as it was before, or after" {
+  with_server(() => {
+    (acme, _, ids) = set_up_tank_car()
+    before = acme.buyer.get("/cars/UTLX42").body
+    replies = simulate(only: [], () => tasks.map_index(2, i => {
+      if i == 0 { return acme.buyer.get("/cars/UTLX42") }
+      acme.correct(acme.clerk, [removal("/{ids[0]}")])
+    }))
+
+    expect replies[1].status() == 201
+    expect [before, acme.buyer.get("/cars/UTLX42").body].has(replies[0].body)
+  })
+}
+
 test "a customer finds a new car, and orders it by the id that was found" {
   with_server(() => {
     acme = set_up("acme")
