@@ -10,7 +10,9 @@ import ./correction { Correction }
 import ./customer { Customer }
 import ./state { State, clerk_rank, manager_rank, open }
 import ./statement { Records, Statement }
+import ./timesheet
 import ./visit { Visit }
+import ./yard { Yard }
 
 pub type Clerk = HasRole<Text, clerk_rank>
 pub type Manager = HasRole<Text, manager_rank>
@@ -81,6 +83,15 @@ pub fn Viewer.records_for(self, state: State, stays: [Visit], last: Day) -> Reco
   end = min(last, stays.map(stay => stay.last_day()).max() else last)
   (ids, visits) = @visits_between(state, first, end)
   Records(@customer(state).sidings, ids, visits, first, end)
+}
+
+// A yard that's good only for these stays' own clocks. They may be years apart, so it has just the
+// cars that were on the sidings around the days when they waited.
+pub fn Viewer.yard_for_clocks(self, state: State, stays: [Visit], today: Day) -> Yard {
+  waits = stays.filter_map(stay => timesheet.days_waiting(stay, today))
+  first = waits.map(wait => wait.first).min() else today
+  last = waits.map(wait => wait.last).max() else today
+  Yard(@customer(state).sidings, state.visits_on_sidings(@reader, waits), first, last)
 }
 
 // An earlier order would excuse days that have passed, so only the railroad can log one.

@@ -9,6 +9,9 @@ pub type Day = time.DayNumber
 pub const first_day: Day = -719_528  // 0000-01-01
 pub const last_day: Day = 2_932_896  // 9999-12-31
 
+// The days from `first` through `last`.
+pub data Period { first: Day, last: Day }
+
 pub type ZoneName = Text
   where tzdata.load(it) is not none, "must be a time zone, as in America/Chicago"
 

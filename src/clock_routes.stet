@@ -144,7 +144,7 @@ fn found_stays(
     viewer = access.viewer_for(state, caller, code)
     visits = own_keys.map(key => viewer.visit(state, key.1))
     today = viewer.customer(state).today(now)
-    yard = viewer.records_for(state, visits, today).yard
+    yard = viewer.yard_for_clocks(state, visits, today)
     for at, (_, id) in own_keys {
       items.push(FoundStay { customer: code, clock: Flat(list_item(id, visits[at], yard, today)) })
     }

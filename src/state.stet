@@ -5,7 +5,7 @@ import server/private_rows { Private, Reader }
 import server/saved_state { Tx }
 import server/store
 import ./balance { Cents }
-import ./calendar { Day, date_of }
+import ./calendar { Day, Period, date_of }
 import ./correction { Correction }
 import ./customer { Customer }
 import ./siding { Siding }
@@ -35,6 +35,8 @@ pub data VisitIndexes {
   customer_released: store.Index<(Text, Day)>,
   customer_last_day: store.Index<(Text, Day)>,
   siding_last_day: store.Index<(Text, Text, Day)>,  // by customer first
+  // The middle part is the bit width of how long the car stood on its siding.
+  customer_length_delivered: store.Index<(Text, Int, Int)>,
 }
 
 pub VisitIndexes is store.Indexes<(Text, Text), Private<Visit>> {
@@ -46,6 +48,9 @@ pub VisitIndexes is store.Indexes<(Text, Text), Private<Visit>> {
     if stay.released is some(day) { @customer_released.add((key.0, day)) }
     @customer_last_day.add((key.0, stay.last_day()))
     if stay.siding() is some(name) { @siding_last_day.add((key.0, name, stay.last_day())) }
+    if stay.delivered is some(day) {
+      @customer_length_delivered.add((key.0, (stay.last_day() - day).bit_width(), day))
+    }
   }
 }
 
@@ -466,6 +471,29 @@ fn State.ids_on_siding(self, reader: Reader, name: Str, first: Day) -> List<Text
   code = reader.owner
   rows = @visits.all_by(it => it.siding_last_day).under((code, name)).from((code, name, first))
   rows.keys().map(key => key.1)
+}
+
+// The cars that were on one of the customer's sidings during any of these periods, once each. The
+// index groups stays by their length, to within a factor of two, which says how long before a
+// period they can have been delivered. So the only others that are read had left shortly before
+// one.
+pub fn State.visits_on_sidings(self, reader: Reader, periods: [Period]) -> List<Visit> {
+  (code, in_order) = (reader.owner, periods.sorted_by(period => period.first))
+  var visits = List<Visit>()
+  for width in 0..=(calendar.last_day - calendar.first_day).bit_width() {
+    var unread: Int = calendar.first_day
+    for period in in_order {
+      earliest = max(unread, period.first - (1 << width) + 1)
+      rows = @visits.all_by(it => it.customer_length_delivered)
+      for row in rows.from((code, width, earliest)).through((code, width, period.last)) {
+        visits.push(open(reader, row.value()))
+      }
+
+      unread = max(unread, period.last + 1)
+    }
+  }
+
+  visits
 }
 
 // Looks inside a row that was found under the reader's customer.

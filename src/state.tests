@@ -1,7 +1,9 @@
 // These tests break the rules that no route ever breaks, since nothing else would notice if one
-// were weakened. The rules that a request can break are tested in main.tests.
+// were weakened. The rules that a request can break are tested in main.tests. The last two
+// are about which cars are read, which no reply shows.
 import ./correction { Change }
 import ./customer { Terms }
+import ./yards
 
 const today = 100
 const terms = Terms { free_days: 2, daily_rate_cents: 100 }
@@ -273,4 +275,50 @@ test "a statement settles every correction so far" {
   )
 
   expect is_let_through == (count == 1)
+}
+
+// A stay for each of two customers. Its shipping day tells it from the others.
+fn put_stay(edit state: State, number: Int, delivered: Day?, released: Day?, left: Day? = none) {
+  stay = yards.car(0, 0, delivered, released, left, shipped: -number)
+  for code in ["acme", "acme-2"] { state.visits.put((code, "{number}"), Private(code, stay)) }
+}
+
+fn numbers_on_sidings(state: State, periods: [Period]) -> List<Int> {
+  state.visits_on_sidings(private_rows.read_as("acme"), periods).map(stay => -stay.shipped).sorted()
+}
+
+test "each car that was on a siding is read once, and no other unless it had just left" (
+  stays: List<(u8, u8, u8)>,
+  spans: List<(u8, u8)>,
+) {
+  var state = State {}
+  for number, (day, held, left) in stays {
+    released = Int(day) + held
+    put_stay(edit state, number, day, released, if left > 0 { released + left % 4 } else { none })
+  }
+
+  periods =
+    spans.first_items(4).map(((day, more)) => Period { first: day, last: Int(day) + more % 8 })
+  numbers = numbers_on_sidings(state, periods)
+  for number, (day, held, left) in stays {
+    length = Int(held) + left % 4
+    times_read = numbers.count(it => it == number)
+    if periods.any(it => day <= it.last and it.first <= day + length) {
+      expect times_read == 1
+    } else {
+      expect times_read <= Int(periods.any(it => day <= it.last and it.first <= day + 2 * length))
+    }
+  }
+}
+
+test "the cars that are read for two days years apart don't include the years between" {
+  var state = State {}
+  for day in 1..1_000 { put_stay(edit state, day, day, day + 1) }
+  put_stay(edit state, 1_000, 1, 999)
+  put_stay(edit state, 1_001, 500, none)
+  put_stay(edit state, 1_002, 950, none)
+  put_stay(edit state, 1_003, none, none)
+  expect numbers_on_sidings(state, [Period { first: 900, last: 900 }, Period { first: 9, last: 9 }])
+    == [8, 9, 899, 900, 1_000, 1_001]
+  expect numbers_on_sidings(state, []).is_empty()
 }

@@ -1,6 +1,6 @@
 // A car's clock: whose doing each day of its stay was, and so whether it's free, excused or
 // charged.
-import ./calendar { Day }
+import ./calendar { Day, Period }
 import ./track { Room }
 import ./visit { Visit }
 import ./yard { Log, Yard }
@@ -80,6 +80,20 @@ pub fn reason_on(stay: Visit, yard: Yard, day: Day) -> Reason {
   } else {
     reason_for_waiting(false, yard.best_room_on(day))
   }
+}
+
+// The days through `today` between a car's arrival and its delivery, if there were any.
+pub fn days_waiting(stay: Visit, today: Day) -> Period? {
+  // On the rest of its days, it makes no difference where any other car was.
+  claim every day: Day, one: Log, other: Log {
+    if stay.arrived <= day <= today and not (result is some(it) and it.first <= day <= it.last) {
+      logged_reason(stay, one, day) == logged_reason(stay, other, day)
+    }
+  }
+
+  last = if stay.delivered is some(day) { min(today, day - 1) } else { today }
+  if last <= stay.arrived { return none }
+  Period { first: stay.arrived + 1, last }
 }
 
 pub type Status = free | excused | charged
