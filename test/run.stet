@@ -12,6 +12,8 @@ const siding_count = 200
 data Session is Json { token: Text }
 data Car is Json { id: Text }
 data Cars is Json { items: List<Car> }
+data Stay { id: Text, free_days_left: Int }
+data Found is Json { items: List<Stay>, total: Int }
 data Adjustment { cars: List<Car> }
 
 data Statement is Json {
@@ -98,6 +100,14 @@ fn check_january(api: web.Client) {
   }
 }
 
+// The last car has waited outside since January, so its clock depends on the cars on the sidings.
+fn check_search(api: web.Client, ids: [Text], free_days_left: Int) {
+  found = api.get_json<Found>("/cars/UP{car_count - 1}")
+  if found != Found { items: [Stay { id: ids[car_count - 1], free_days_left }], total: 1 } {
+    panic("the car that was found is wrong")
+  }
+}
+
 data Order { date: Text, siding: Text }
 
 data Change {
@@ -170,6 +180,7 @@ fn main() {
     }
   })
 
+  timed("find", () => check_search(api, ids, 0))
   timed("draft", () => check_january(api))
   timed("draft after a year of unissued months", () => {
     reply = api.request("/customers/acme/statements/2026-12", web.Request { max_body: 100 << 20 })
@@ -192,6 +203,7 @@ fn main() {
   // It's really on the disk.
   _ = exec.stop(server, :kill, 0s)
   server = start()
+  timed("find after a crash", () => check_search(api, ids, 2))
   timed("read after a crash", () => check_january(api))
   timed("read adjustments after a crash", () => check_april(api))
   if exec.stop(server, :term, 10s) is not :exited(0) { panic("the server didn't stop cleanly") }
