@@ -69,6 +69,22 @@ was brought forward. What's left of that expires, and is shown as `credit_expire
 left of the month's own is carried to the next. A draft shows what would expire if its month ended
 today.
 
+## Finding a car
+
+```sh
+api /cars/UTLX42
+```
+
+This lists a car's stays, released or not, latest arrival first. The number has to match whole, but
+case, the space and leading zeros are ignored. Each item is what the customer's list of cars shows
+for that stay, with `customer`, the customer's code, added. Every page also has `total`, the number
+of stays on all the pages, and `on_hand`, which is true if one of them hasn't been released. A number
+with no stay gets 404, and one that couldn't be a car's gets 400.
+
+Staff find the stays with every customer. A customer's user is answered as if the car had never been
+with anyone else, in `total`, `on_hand` and the 404 too. The only other cars that are read are those
+on the customer's sidings while this one waited outside, or shortly before.
+
 ## Corrections and adjustments
 
 A correction changes up to 50 stays at once, and is recorded with who made it and why:
@@ -124,6 +140,7 @@ for `/customers/:code`, and `CAR` for `C/cars/:id`.
 | `DELETE CAR` | clerk | Removes the whole stay |
 | `GET CAR` | customer | Its log, its `days`, `free_days_left` after today, and `release_by` to avoid any further charge |
 | `GET C/cars` | customer | The same for each unreleased car (or `?all=true`), with only today in `days` |
+| `GET /cars/:number` | any user | The same for each of one car's stays that they may see, with `customer` |
 | `POST C/corrections` | clerk | `reason`, `cars`. Only a manager may change a billed day |
 | `GET C/corrections` | customer | Those that were made, newest first |
 | `GET C/statements/:month` | customer | As in `2026-12`. It's a draft, through today, until it's `issued` |
@@ -150,6 +167,7 @@ Each proof is about the calls that return. None of them rules out a panic, which
   their earlier days have used up the free time. The free days left are those that haven't been used.
 - Each day from a car's arrival through its release is on its own month's statement exactly once,
   under that car and at its rate, and on no other month's. A draft stops at the day it's made for.
+- Only on the days between a car's arrival and its delivery does its reason depend on other cars.
 - A car earns the days of bunching credit that NOTES.md describes, each on one statement only.
 - A statement's charges and the credit that it earns are the totals of its cars'. It brings forward
   what the unissued months before it left, and uses all the credit that it can, oldest first. The
@@ -197,9 +215,11 @@ which months to work out again, and so that dues less refunds come out right ove
 history, how the difference is shared among an adjustment's months, totals, cars and days, that a
 valid request is accepted and saves what it says, `release_by`, the date and cause shown for a
 credit, that redirecting a car between sidings with room earns no credit, that refilling a spot the
-next morning costs the same as that evening, time zones and the JSON.
+next morning costs the same as that evening, time zones and the JSON. So is finding a car by its
+number: that each stay is shown once and as its customer's list has it, `total` and `on_hand`.
 A plain model predicts seven weeks of random requests, including every kind of taking back, and
-withdrawing and reissuing statements. It's compared on each refusal, the log, the clocks and the
-statements. For six months of random corrections, it's compared on each refusal and record, the log,
-the statements and the total that's paid. Other tests simulate crashes and races, and run the
-largest month, and corrections to three of them, through the built server.
+withdrawing and reissuing statements. It's compared on each refusal, the log, the clocks, the
+statements and the stays found by number. For six months of random corrections, it's compared on
+each refusal and record, the log, the statements, the total that's paid and the stays found by
+number. Other tests simulate crashes and races, and run the largest month, and corrections to three
+of them, through the built server.
