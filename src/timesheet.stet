@@ -84,6 +84,11 @@ pub fn reason_on(stay: Visit, yard: Yard, day: Day) -> Reason {
 
 // The days through `today` between a car's arrival and its delivery, if there were any.
 pub fn days_waiting(stay: Visit, today: Day) -> Period? {
+  claim if result is some(it) {
+    stay.arrived < it.first <= it.last <= today
+      and not (stay.delivered is some(day) and day <= it.last)
+  }
+
   // On the rest of its days, it makes no difference where any other car was.
   claim every day: Day, one: Log, other: Log {
     if stay.arrived <= day <= today and not (result is some(it) and it.first <= day <= it.last) {
