@@ -160,28 +160,30 @@ Each proof is about the calls that return. None of them rules out a panic, which
 
 **Proved of the calculations,** for any cars and sidings that they're given:
 
-- Each day gets the reason in the table above. So a waiting car's day is the customer's exactly when
-  they had a car for every spot on its siding that day and no released car was left there, or they
-  hadn't ordered it and neither a missed pickup nor the lack of an open siding excuses that.
+- Each day gets the reason in the table above.
+- A day that an ordered car waits is the customer's exactly when their cars used every spot on its
+  siding, and no released car was left there. A day that it waits without an order is theirs, unless
+  a missed pickup or the lack of an open siding excuses it.
 - A day is excused exactly when it isn't the customer's, and charged exactly when it's theirs and
   their earlier days have used up the free time. The free days left are those that haven't been used.
 - Each day from a car's arrival through its release is on its own month's statement exactly once,
   under that car and at its rate, and on no other month's. A draft stops at the day it's made for.
-- Only on the days between a car's arrival and its delivery does its reason depend on other cars.
+  A day that's corrected after billing goes in an adjustment, and listing it there is only tested.
+- Other cars affect a day's reason only between the car's arrival and its delivery.
 - A car earns the days of bunching credit that NOTES.md describes, each on one statement only.
 - A statement's charges and the credit that it earns are the totals of its cars'. It brings forward
   what the unissued months before it left, and uses all the credit that it can, oldest first. The
-  rest of what it brought forward expires, and the rest of what it earned is carried. What's due
-  less the refund is the charges, less credit used, plus the adjustments. Neither is below zero, and
-  at most one is above it.
-- For the billed months that are worked out again, their statements, their earlier adjustments and
-  the new ones add up to just what the corrected log says that those months cost. The new ones are
-  all on the first unissued statement, which brings forward the credit that those months now leave.
-- A car's events are always in order of date.
+  rest of what it brought forward expires, and the rest of what it earned is carried.
+- A statement comes to its charges, less credit used, plus its adjustments. That amount is due if
+  it's above zero, and refunded if it's below.
+- When billed months are worked out again, what was billed for them plus the new adjustments is just
+  what the corrected log says that they cost. The new adjustments are all on the first unissued
+  statement, which brings forward the credit that those months now leave. This takes it as given that
+  the first of those months was billed as starting with the right credit.
 
-These proofs begin after the cars and sidings have been read from the store, along with the first
-unbilled day, the last issued statement's credit and the statements to work out again. They end
-before the JSON is written.
+These proofs start from what was read from the store: the cars and sidings, the first unbilled day,
+the last issued statement's credit and the months to work out again. Finding those is only tested.
+So is turning the answer into a reply, including the cents shown beside each day and credit.
 
 **Checked on every write,** by `State.rules`, which refuses a change that breaks a rule. It's proved
 that no change which passes those checks does any of the following, whichever route makes it:
@@ -191,32 +193,47 @@ that no change which passes those checks does any of the following, whichever ro
   months, and the same change records a correction for that customer, with the stay before and
   after.
 - Edits or removes a correction, or lets anyone but staff add one.
-- Edits an issued statement. Only a manager can withdraw one, and only the last, or issue one, which
-  starts the day after the last ended and brings forward what that one carried, as adjusted.
+- Edits an issued statement's days or amounts. The sentences that explain them aren't stored, so a
+  new release can reword those.
+- Lets anyone but a manager issue or withdraw a statement, or withdraws any but the last.
+- Issues a statement that doesn't start the day after the last one ended, or doesn't bring forward
+  the credit that it carried, as adjusted.
 - Lets anyone but staff change a car's log, apart from today's order for their own customer's car.
 - Leaves a siding with more cars than it has room for at the end of a day. This takes it as given
   that the store's index finds all of the siding's cars, which is only tested.
 
-Those proofs trust the store, and its list of the rows that a change touched is checked on each
-write. These are checked on every write too, but the checks are only tested: a car is in one place
-at a time, a statement ends with a month that's over, only a manager changes a customer or its
-users, an arrival or a correction is refused at its limit of 10,000 cars, a statement that's issued
-counts every correction so far as settled, and a customer's user never sends a car from an empty
-spot to a siding that has none. For that last one, it's proved that a siding's empty spots are
-counted right from the cars that were found.
+A day counts as billed only while its statement stands. Once that's withdrawn, a clerk can change the
+day with no record, and the last three issued months reach one month further back. These proofs trust
+the store, and its list of the rows that a change touched is checked on each write.
 
-**Proved of access:** a route can look inside a customer's rows only for staff and that customer's
-users. This trusts sign-in. That nothing leaks by a count or a refusal is only tested, by running
-the server with and without one customer's rows and comparing what another is sent. That comparison
-leaves out the writes that only staff may make, and how long a reply takes.
+These rules are checked on every write too, but the checks are only tested:
 
-**Only tested:** finding the cars, sidings and earlier credit that go into the calculations, finding
-which months to work out again, and so that dues less refunds come out right over an account's whole
-history, how the difference is shared among an adjustment's months, totals, cars and days, that a
-valid request is accepted and saves what it says, `release_by`, the date and cause shown for a
-credit, that redirecting a car between sidings with room earns no credit, that refilling a spot the
-next morning costs the same as that evening, time zones and the JSON. So is finding a car by its
-number: that each stay is shown once and as its customer's list has it, `total` and `on_hand`.
+- A car is in one place at a time.
+- Only a manager changes a customer or its users.
+- A statement ends with a month that's over, and counts every correction so far as settled.
+- An arrival or a correction is refused at its limit of 10,000 cars.
+- A customer's user never sends a car from an empty spot to a siding that has none. It's proved that
+  the empty spots are counted right from the cars that were found.
+
+**Proved of access:** a route can open a customer's stored terms, stays, statements and corrections
+only for staff and that customer's users. This trusts sign-in. It doesn't cover the store's indexes,
+which say which car was with which customer and when, and which finding a car uses. That nothing
+leaks from those, or by a count or a refusal, is only tested, by running the server with and without
+one customer's data and comparing what another is sent. That comparison leaves out the writes that
+only staff may make, and how long a reply takes.
+
+**Also only tested:**
+
+- Dues less refunds come out right over an account's whole history.
+- How a difference is shared among an adjustment's months, totals, cars and days.
+- A valid request is accepted, and saves what it says. That includes issuing the statement that was
+  worked out, and recording who made a correction, when and why.
+- Finding a car: that each stay is shown once and as its customer's list has it, `total` and
+  `on_hand`.
+- Redirecting a car between sidings with room earns no credit, and refilling a spot the next morning
+  costs the same as that evening.
+- `release_by`, the date and cause shown for a credit, and time zones.
+
 A plain model predicts seven weeks of random requests, including every kind of taking back, and
 withdrawing and reissuing statements. It's compared on each refusal, the log, the clocks, the
 statements and the stays found by number. For six months of random corrections, it's compared on
