@@ -1,11 +1,5 @@
 # Notes
 
-## Questions for the owner
-
-- Finding a car is for any user and lists "the car's stays", but rule 7 says that no other customer
-  can see mine. So a customer's user finds only their own stays. `total`, `on_hand` and the 404 go by
-  those alone, and `on_hand` is false while the car is with someone else. Should they be told more?
-
 ## Rules that must always hold
 
 1. A waiting car is charged only on a day when my own cars used every spot on its siding, or I
@@ -26,6 +20,8 @@
 11. A stay that I find by number has the same log, free time and day as it has in its customer's
     list of cars.
 12. Paging to the end of a car's stays shows me each one once, and `total` is how many I was shown.
+13. A customer's user learns nothing of a car's stays with others, even from `total`, `on_hand` or a
+    404.
 
 ## Other rules
 
