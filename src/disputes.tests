@@ -59,15 +59,8 @@ fn pick_changes(edit rng: Rng, books: Books) -> List<Change> {
 
 fn json_for(change: Change) -> Text {
   car = change.after else return scenes.removal("/{change.id}")
-  json.object()
-    .put(if change.id == "" { "car" } else { "id" }, if change.id == "" { car.car } else { car.id })
-    .put("shipped", car.shipped)
-    .put("arrived", car.arrived)
-    .put("orders", car.orders)
-    .put("delivered", car.delivered)
-    .put("released", car.released)
-    .put("missed_pickups", car.missed_pickups)
-    .finish()
+  if change.id != "" { return scenes.replacement(car) }
+  scenes.log_of(car).put("car", car.car).finish()
 }
 
 data Recorded is Json { before: Car?, after: Car? }

@@ -10,7 +10,10 @@ import ./busy_yard
 import ./disputes
 import ./model
 import ./redirects
-import ./scenes { Cast, id_of, log_in, new_customer, order, refusal, removal, set_up, set_up_plant }
+import ./scenes {
+  Cast, id_of, log_in, new_customer, order, refusal, removal, replacement, set_up, set_up_january,
+  set_up_plant,
+}
 
 with scenarios
 
@@ -165,6 +168,69 @@ test "a customer orders and redirects a car, but only as of today" {
     wait(24h)
     expect acme.buyer.post(orders, `{"siding":"dock"}`).json_at("orders")
       == `[{"date":"2027-03-01","siding":"shed"},{"date":"2027-03-03","siding":"dock"}]`
+  })
+}
+
+// Describes a car's orders, as in "8 dock".
+fn orders_of(cast: Cast, car: Str) -> List<Text> {
+  cast.read(car).orders.map(it => "{it.date.day} {it.siding}")
+}
+
+test "taking back a clerk's order leaves the customer's of the same day" {
+  with_server(() => {
+    plant = set_up_january()
+    car = plant.arrive("UP 1", "10-01", "2027-01-05")
+    expect order(plant.buyer, car, "dock").status() == 200
+    expect order(plant.clerk, car, "shed").status() == 200
+    expect orders_of(plant, car) == ["8 dock", "8 shed"]
+
+    expect plant.clerk.delete("{car}/orders/2027-01-08").status() == 200
+    expect orders_of(plant, car) == ["8 dock"]
+    expect days_of(plant, car).last() == "8 excused railroad_delay"
+    plant.log(car, [("delivery", "2027-01-08")])
+  })
+}
+
+test "a repeated order is an event like any other" {
+  with_server(() => {
+    plant = set_up_january()
+    car = plant.arrive("UP 1", "10-01", "2027-01-05")
+    plant.order_on(car, "dock", "2027-01-06")
+    expect order(plant.buyer, car, "dock").status() == 200
+    expect orders_of(plant, car) == ["6 dock", "8 dock"]
+    expect refusal(plant.clerk.delete("{car}/orders/2027-01-06")) == "409 not_latest"
+    expect refusal(plant.try_log(car, "delivery", "2027-01-07")) == "409 out_of_order"
+
+    var log = plant.read(car)
+    _ = log.orders.remove(0)
+    expect plant.correct(plant.clerk, [replacement(log)]).status() == 201
+    expect days_of(plant, car)
+      == ["6 free not_ordered", "7 free not_ordered", "8 excused railroad_delay"]
+  })
+}
+
+test "orders that leave a car bound as it was cost it no credit, and a correction keeps them" {
+  with_server(() => {
+    plant = set_up_january(dock: 2, shed: 2)
+    x = plant.send_for("UP 1", "11-02", shipped: "10-20")
+    y = plant.send_for("UP 2", "11-04", shipped: "10-22")
+    for (siding, date) in [("dock", "11-05"), ("shed", "11-06"), ("dock", "11-06")] {
+      plant.order_on(x, siding, date)
+    }
+
+    for car in [x, y] {
+      plant.log(car, [("delivery", "11-08"), ("release", "11-09")])
+    }
+
+    expect orders_of(plant, x) == ["2 dock", "5 dock", "6 shed", "6 dock"]
+    bill = plant.statement("2026-11")
+    expect bill.int_at("credit_earned_cents") == 7_500
+    expect bill.int_at("cars.1.credits.0.cents") == 7_500
+
+    issue(plant, ["2026-11"])
+    log = plant.read(x)
+    expect plant.correct(plant.clerk, [replacement(log)]).status() == 201
+    expect plant.read(x) == log
   })
 }
 

@@ -1,7 +1,7 @@
 // Steps that the scenes in main.tests share.
 import json
 import time { Date }
-import server/scenarios { Reply, TestClient, anonymous, as_user }
+import server/scenarios { Reply, TestClient, anonymous, as_user, move_clock }
 import ./model
 
 pub const manager_settings: List<Text> = ["MANAGER_NAME=boss", "MANAGER_PASSWORD=boss password"]
@@ -40,6 +40,15 @@ pub fn set_up_plant(spots: Int, opened: Str = "10-01") -> Cast {
   open_account("plant", 2026, opened, 7_500, spots)
 }
 
+// The same since November 1, with a shed beside its dock. The clock is put back to 2027-01-08.
+pub fn set_up_january(dock: Int = 1, shed: Int = 1) -> Cast {
+  move_clock(-24h * 52)
+  plant = set_up_plant(dock, opened: "11-01")
+  size = json.object().put("capacity", shed).put("date", "2026-11-01")
+  expect plant.boss.put("{plant.path}/sidings/shed", size.finish()).status() == 200
+  plant
+}
+
 pub fn open_account(code: Str, year: Int, day: Str, rate: Int, spots: Int) -> Cast {
   (boss, opened) = (log_in("boss"), "{year}-{day}")
   account = new_customer(code).replace("2027-01-01", opened).replace("10000", "{rate}")
@@ -57,21 +66,27 @@ pub fn open_account(code: Str, year: Int, day: Str, rate: Int, spots: Int) -> Ca
   }
 }
 
+// A date in the customer's first year may be written as 02-28.
+fn Cast.whole_date(self, date: Str) -> Text {
+  if date.size == "02-28".size { "{@year}-{date}" } else { date }
+}
+
 pub fn Cast.try_arrival(self, car: Str, shipped: Str, date: Str) -> Reply {
-  body =
-    json.object().put("car", car).put("shipped", "{@year}-{shipped}").put("date", "{@year}-{date}")
+  body = json.object()
+    .put("car", car)
+    .put("shipped", @whole_date(shipped))
+    .put("date", @whole_date(date))
   @clerk.post("{@path}/cars", body.finish())
 }
 
-// Logs an arrival, and returns the car's path. Here and below, a date in the customer's first year
-// is written as 02-28.
+// Logs an arrival, and returns the car's path.
 pub fn Cast.arrive(self, car: Str, shipped: Str, date: Str) -> Text {
   "{@path}/cars/{@try_arrival(car, shipped, date).text_at("id")}"
 }
 
 // Has the clerk log an event, such as "delivery". An order is for the dock.
 pub fn Cast.try_log(self, car: Str, event: Str, date: Str) -> Reply {
-  var body = json.object().put("date", "{@year}-{date}")
+  var body = json.object().put("date", @whole_date(date))
   if event == "orders" { body = body.put("siding", "dock") }
   @clerk.post("{car}/{event}", body.finish())
 }
@@ -85,11 +100,16 @@ pub fn order(user: TestClient, car: Str, siding: Str) -> Reply {
   user.post("{car}/orders", json.object().put("siding", siding).finish())
 }
 
+// Has the clerk log an order.
+pub fn Cast.order_on(self, car: Str, siding: Str, date: Str) {
+  body = json.object().put("siding", siding).put("date", @whole_date(date))
+  expect @clerk.post("{car}/orders", body.finish()).status() == 200
+}
+
 // Delivers a new car to a siding in February, and returns its path.
 pub fn Cast.place(self, number: Str, siding: Str) -> Text {
   car = @arrive(number, "02-01", "02-02")
-  body = json.object().put("siding", siding).put("date", "{@year}-02-02")
-  expect @clerk.post("{car}/orders", body.finish()).status() == 200
+  @order_on(car, siding, "02-02")
   @log(car, [("delivery", "02-02")])
   car
 }
@@ -128,6 +148,22 @@ pub fn Cast.change(self, car: Str, days: [Str; 3], shipped: Str = "10-01") -> Te
     .put("released", dates[2])
     .finish()
 }
+
+pub fn Cast.read(self, car: Str) -> model.Car { json.decode<model.Car>(@clerk.get(car).body) }
+
+// A car's log, as a correction gives it.
+pub fn log_of(car: model.Car) -> json.Writer {
+  json.object()
+    .put("shipped", car.shipped)
+    .put("arrived", car.arrived)
+    .put("orders", car.orders)
+    .put("delivered", car.delivered)
+    .put("released", car.released)
+    .put("missed_pickups", car.missed_pickups)
+}
+
+// A correction's change, which gives a stay this log.
+pub fn replacement(car: model.Car) -> Text { log_of(car).put("id", car.id).finish() }
 
 pub fn removal(car: Str) -> Text {
   json.object().put("id", id_of(car)).put("remove", true).finish()
