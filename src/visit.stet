@@ -83,6 +83,7 @@ pub spec fn Visit.destination_on(self, day: Int) -> Text? {
 // Orders the car onto a siding, or redirects it to another.
 pub fn Visit.order(edit self, day: Day, siding: Str) {
   claim if succeeds { @destination_on(day) == siding }
+  claim if succeeds { @orders == old @orders + [Order { day, siding }] }
 
   // A car that ends the day bound for the same siding as the day before has no new order.
   claim if succeeds and (old self).destination_on(day - 1) == siding {
@@ -164,6 +165,17 @@ pub fn Visit.undo_order(edit self, day: Day) {
   if not @orders.any(order => order.day == day) { fail error.not_found() }
   check_is_latest(@delivered is none and @orders.last()?.day == day)
   _ = @orders.pop()
+}
+
+// Logging an order and taking it back leaves the log as it was, and so the charges too. This is
+// here for its claim, and nothing calls it.
+pub fn order_can_be_taken_back(stay: Visit, day: Day, siding: Str) -> Bool {
+  claim result
+
+  var edited = copy stay
+  edited.order(day, siding) catch _ { return edited == stay }
+  edited.undo_order(day) catch _ { return false }
+  edited == stay
 }
 
 pub fn Visit.undo_delivery(edit self) {
