@@ -22,6 +22,7 @@
 12. Paging to the end of a car's stays shows me each one once, and `total` is how many I was shown.
 13. A customer's user learns nothing of a car's stays with others, even from `total`, `on_hand` or a
     404.
+14. Logging an order and taking it back leaves my car's log and charges exactly as they were.
 
 ## Other rules
 
@@ -33,8 +34,11 @@
 - Nothing can be logged for a future day, or for one before the customer's account opened.
 - A car is delivered only to the siding of its latest order. For an order by phone, a clerk logs one.
 - A car can't be ordered onto a closed siding, or redirected once it's delivered. Those refusals
-  come before `no_room`. Ordering it again onto the same siding changes nothing, and nor does
-  sending it elsewhere and back on one day.
+  come before `no_room`.
+- Every accepted order is an event, even a repeat. So a delivery can't be dated before it, and adding,
+  dropping or rearranging a billed day's orders changes that day.
+- For bunching, an order's date counts only if it's the car's first, or ends with a different siding
+  than the day before.
 - A released car is taken to be gone by the end of that day. A missed pickup says that it was still
   there at the end of each day from its release through that date, apart from days already billed.
 - A missed pickup excuses the cars that were ordered onto that siding, if it had no room. It excuses

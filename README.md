@@ -56,6 +56,9 @@ stood on it at the day's end, and those released from it that day, were fewer th
 Each car counts once. Whether a delivery or a new capacity fits is judged at the day's end alone, so
 a spot can be refilled on the day of its release.
 
+A car's `orders` has every accepted order, as given, including repeats. A day is judged by its last
+order. Taking back removes only the car's last order, and has to name its date.
+
 An order placed late in the day still counts for that whole day. A customer's user can't redirect a
 car from a siding that has an empty spot to one that has none, and gets 409 `no_room`. A spot is
 empty if, as the log stands, no car will be on it at the end of today. So one that was released
@@ -198,7 +201,8 @@ that no change which passes those checks does any of the following, whichever ro
 - Lets anyone but a manager issue or withdraw a statement, or withdraws any but the last.
 - Issues a statement that doesn't start the day after the last one ended, or doesn't bring forward
   the credit that it carried, as adjusted.
-- Lets anyone but staff change a car's log, apart from today's order for their own customer's car.
+- Lets anyone but staff change a car's log, apart from adding orders, dated today, for their own
+  customer's car.
 - Leaves a siding with more cars than it has room for at the end of a day. This takes it as given
   that the store's index finds all of the siding's cars, which is only tested.
 

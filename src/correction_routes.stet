@@ -121,7 +121,7 @@ fn CarLog.to_visit(
   self,
   car: Str,
   terms: Terms,
-  judged: [Order],
+  judged: Set<Order>,
   account: Customer,
   now: Moment,
 ) -> Visit {
@@ -145,11 +145,11 @@ fn Edit.to_change(self, state: State, viewer: Viewer, account: Customer, edit tx
   match self {
     :replace(id, log) => {
       former = viewer.visit(state, id)
-      stay = log.to_visit(former.car, former.terms, former.orders, account, tx.now)
+      stay = log.to_visit(former.car, former.terms, Set.of(former.orders), account, tx.now)
       Change { id, before: former, after: stay }
     }
     :add(car, log) => {
-      stay = log.to_visit(car, account.terms, [], account, tx.now)
+      stay = log.to_visit(car, account.terms, Set(), account, tx.now)
       Change { id: tx.new_id(), before: none, after: stay }
     }
     :remove(id) => Change { id, before: viewer.visit(state, id), after: none }

@@ -34,6 +34,11 @@ fn pick_log(edit rng: Rng, take car: Car) -> Car {
     car.missed_pickups.push(shifted(day, rng.below(3)))
   }
 
+  // Some logs get an order that the next one repeats or replaces on the same day.
+  if car.released is some(date) and date.day % 4 == 0 {
+    car.orders.insert(0, Order { date: car.orders[0].date, siding: "dock" })
+  }
+
   car
 }
 

@@ -167,7 +167,8 @@ test "a customer orders and redirects a car, but only as of today" {
     _ = acme.buyer.post(orders, `{"siding":"shed"}`)
     wait(24h)
     expect acme.buyer.post(orders, `{"siding":"dock"}`).json_at("orders")
-      == `[{"date":"2027-03-01","siding":"shed"},{"date":"2027-03-03","siding":"dock"}]`
+      == `[{"date":"2027-03-01","siding":"dock"},{"date":"2027-03-01","siding":"shed"},`
+        + `{"date":"2027-03-02","siding":"shed"},{"date":"2027-03-03","siding":"dock"}]`
   })
 }
 
@@ -231,6 +232,28 @@ test "orders that leave a car bound as it was cost it no credit, and a correctio
     log = plant.read(x)
     expect plant.correct(plant.clerk, [replacement(log)]).status() == 201
     expect plant.read(x) == log
+  })
+}
+
+test "a billed day's orders take a manager to repeat, drop or rearrange" {
+  with_server(() => {
+    plant = set_up_january()
+    car = plant.send_for("UP 1", "11-02")
+    for siding in ["shed", "dock", "dock"] { plant.order_on(car, siding, "11-02") }
+    issue(plant, ["2026-11"])
+    for reply in [
+      plant.try_log(car, "orders", "11-02"),
+      plant.clerk.delete("{car}/orders/2026-11-02"),
+    ] {
+      expect reply.status() == 409 and reply.contains("has been issued")
+    }
+
+    var log = plant.read(car)
+    kept: List<Int> = each([0, 1, 2, 3, 3], [0, 1, 2], [1, 0, 2, 3])
+    log.orders = kept.map(at => log.orders[at])
+    expect plant.correct(plant.clerk, [replacement(log)]).status() == 403
+    expect plant.correct(plant.boss, [replacement(log)]).status() == 201
+    expect plant.read(car) == log
   })
 }
 
@@ -1034,7 +1057,8 @@ test "a correction takes orders in turn, judges only new ones, and fills in no m
 
     shown = acme.buyer.get(car)
     expect shown.json_at("orders")
-      == `[{"date":"2027-02-03","siding":"shed"},{"date":"2027-02-05","siding":"dock"}]`
+      == `[{"date":"2027-02-03","siding":"dock"},{"date":"2027-02-03","siding":"shed"},`
+        + `{"date":"2027-02-05","siding":"dock"},{"date":"2027-02-06","siding":"dock"}]`
     expect shown.json_at("missed_pickups") == `["2027-02-10","2027-02-12"]`
   })
 }

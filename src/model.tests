@@ -72,7 +72,7 @@ pub data Clock is Json { id: Text, free_days_left: Int, release_by: Date?, days:
 fn has_happened(event: Date?, day: Date) -> Bool { event is some(date) and date <= day }
 
 pub fn Car.destination(self, day: Date) -> Text? {
-  @orders.filter(order => order.date <= day).max_by(order => order.date)?.siding
+  @orders.filter(order => order.date <= day).last()?.siding
 }
 
 pub fn Siding.capacity(self, day: Date) -> Int {
@@ -170,11 +170,19 @@ pub fn Log.clock(self, car: Car, first: Date, today: Date) -> Clock {
   }
 }
 
+// The dates of the orders that count for bunching.
+fn Car.order_dates(self) -> List<Date> {
+  @orders.map(order => order.date).filter(date => {
+    date == @orders[0].date
+      or @destination(date) != @orders.last_where(it => it.date < date)?.siding
+  })
+}
+
 // Whether the railroad sat on one car's order until it delivered another that was ordered later.
 fn Log.waited_for(self, early: Car, late: Car) -> Bool {
   date = early.delivered else return false
   late.delivered == date
-    and early.orders.all(one => late.orders.all(other => one.date < other.date))
+    and early.order_dates().all(one => late.order_dates().all(other => one < other))
     and @days(early, date).any(line => {
       line.date.plus_days(1) == date and ["railroad_delay", "missed_pickup"].has(line.reason)
     })

@@ -41,8 +41,7 @@ pub fn edited(take car: Car, what: Edit, siding: Str, date: Date, first_open: Da
   match what {
     :order => {
       if car.delivered is not none or date < (latest else car.arrived) { return none }
-      car.orders.retain(order => order.date != date)
-      if car.destination(date) != siding { car.orders.push(Order { date, siding }) }
+      car.orders.push(Order { date, siding })
     }
     :deliver => {
       if car.delivered is not none or date < (try latest) { return none }

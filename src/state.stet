@@ -285,7 +285,7 @@ fn guard_visit(before: State, after: State, reader: Reader, id: Str, edit tx: Tx
 
   is_own_order = after.employers.get(tx.user_id) == reader.owner
     and (former, new) is (some(earlier), some(later))
-    and later.is_only_reordered(earlier, account.today(tx.now))
+    and later.only_adds_orders(earlier, account.today(tx.now))
   tx.guard_rule(
     "a customer can only order its own cars, as of today",
     tx.role >= clerk_rank or is_own_order,

@@ -79,13 +79,29 @@ test "a customer can only order its own cars, as of today" {
   }))
 }
 
+test "a customer can't take back or replace an order, even today's" {
+  (sidings, is_fair): (List<Text>, Bool) =
+    each(([], false), (["shed"], false), (["dock", "shed"], true))
+  is_let_through = is_allowed(
+    "ann",
+    0,
+    state => put_car(edit state, stay => for name in sidings { stay.order(today, name) }),
+    prepare: state => {
+      edit_acme(edit state, it => it.sidings.get_or_insert("shed", Siding()).resize(0, 1))
+      put_car(edit state, stay => stay.order(today, "dock"))
+    },
+  )
+
+  expect is_let_through == is_fair
+}
+
 test "a customer can't send a car from an empty spot to a siding that has none" {
   (user_id, rank, shed_size, is_fair) =
     each(("ann", 0, 0, false), ("ann", 0, 1, true), ("cy", clerk_rank, 0, true))
   is_let_through = is_allowed(
     user_id,
     rank,
-    state => put_car(edit state, stay => stay.order(today, "shed")),
+    state => put_car(edit state, stay => for name in ["dock", "shed"] { stay.order(today, name) }),
     prepare: state => {
       edit_acme(edit state, it => it.sidings.get_or_insert("shed", Siding()).resize(0, shed_size))
       put_car(edit state, stay => stay.order(today, "dock"))

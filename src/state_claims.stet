@@ -248,7 +248,7 @@ proof fn found_cars_fit(
   }
 }
 
-// The stay is as it was, or its own customer's user has changed only its order for today.
+// The stay is as it was, or its own customer's user has only added orders for today.
 spec fn is_at_most_own_order(
   before: State,
   after: State,
@@ -263,7 +263,9 @@ spec fn is_at_most_own_order(
   (every day: Day { visit.agree_on(former, new, day) })
     or (after.employers.row(user_id) == reader.owner
       and after.stored_customer(reader) is some(account)
-      and if account.today(now) returns today { visit.agree_but_for_order(new, former, today) })
+      and if account.today(now) returns today {
+        visit.agree_but_for_new_orders(new, former, today)
+      })
 }
 
 // All that `guard_visit` shows about one stay.

@@ -75,8 +75,8 @@ pub fn reason_on(stay: Visit, yard: Yard, day: Day) -> Reason {
     return if day == delivered { :delivered } else { :held }
   }
 
-  if stay.orders.last_where(order => order.day <= day) is some(order) {
-    reason_for_waiting(true, yard.room_on(order.siding, day))
+  if stay.bound_for(day) is some(name) {
+    reason_for_waiting(true, yard.room_on(name, day))
   } else {
     reason_for_waiting(false, yard.best_room_on(day))
   }

@@ -11,7 +11,7 @@ pub type Visit {
   pub readonly terms: Terms,  // as they were when the arrival was logged
   pub readonly shipped: Day,
   pub readonly arrived: Day,
-  pub readonly orders: List<Order> = [],  // oldest first, and each replaces the one before
+  pub readonly orders: List<Order> = [],  // all of them, as given. The last one stands
   pub readonly delivered: Day? = none,
   pub readonly released: Day? = none,
   // A released car is taken to be gone by the end of that day, unless a pickup was missed. These
@@ -21,7 +21,7 @@ pub type Visit {
   // A car is shipped, arrives, is ordered, is delivered and is released, in that order.
   claim @shipped <= @arrived
   claim every order in @orders { @arrived <= order.day }
-  claim every i in 1..@orders.size { @orders[i - 1].day < @orders[i].day }
+  claim every i in 1..@orders.size { @orders[i - 1].day <= @orders[i].day }
   claim if @delivered is some(day) { @orders.last() is some(order) and order.day <= day }
   claim if @released is some(day) { @delivered is some(delivery) and delivery <= day }
   claim every day in @left_days { @released is some(release) and release <= day }
@@ -56,21 +56,52 @@ pub fn Visit.siding(self) -> Str? {
   order.siding
 }
 
-// When a car was ordered and delivered. The first two differ if it was redirected.
+// When a car was ordered and delivered. The first two differ if it was redirected. A repeat doesn't
+// count as that, and nor does sending it elsewhere and back on one day.
 pub data Placement { first_ordered: Day, last_ordered: Day, delivered: Day }
 
 pub fn Visit.placement(self) -> Placement? {
   claim result?.delivered == @delivered
   claim if result is some(it) {
-    days = @orders.map(order => order.day)
-    days.min() == it.first_ordered and days.max() == it.last_ordered
+    @orders.map(order => order.day).min() == it.first_ordered and @is_bound_since(it.last_ordered)
   }
 
   Placement {
-    first_ordered: (try @orders.first()).day,
-    last_ordered: (try @orders.last()).day,
     delivered: try @delivered,
+    first_ordered: (try @orders.first()).day,
+    last_ordered: try @bound_since(),
   }
+}
+
+// Each day from `first` on ended with the car bound for the same siding, and the day before didn't.
+spec fn Visit.is_bound_since(self, first: Day) -> Bool {
+  opaque
+
+  @destination_on(first - 1) != @destination_on(first) and every day: Day {
+    day < first or @destination_on(day) == @destination_on(first)
+  }
+}
+
+fn Visit.bound_since(self) -> Day? {
+  claim never panics
+  claim terminates
+  claim (result is none) == @orders.is_empty()
+  claim if result is some(day) { @is_bound_since(day) }
+
+  latest = try @orders.last()
+  var since = latest.day
+  for at, order in reverse @orders {
+    invariant every earlier in @orders[..at] { earlier.day <= since }
+    invariant every later in @orders[at..] { later.day >= since }
+    invariant every day: Day { day < since or @destination_on(day) == latest.siding }
+
+    // Only a day's last order matters.
+    if order.day == since { continue }
+    if order.siding != latest.siding { break }
+    since = order.day
+  }
+
+  since
 }
 
 pub fn Visit.was_delivered_to(self, name: Str) -> Bool { @siding() == name }
@@ -80,26 +111,21 @@ pub spec fn Visit.destination_on(self, day: Int) -> Text? {
   @orders.last_where(order => order.day <= day)?.siding
 }
 
+// The same by a binary search, since a car can have many orders on each day that it waits.
+pub fn Visit.bound_for(self, day: Int) -> Str? {
+  claim result == @destination_on(day)
+
+  (try @orders.get(@orders.partition_point(order => order.day <= day) - 1)).siding
+}
+
 // Orders the car onto a siding, or redirects it to another.
 pub fn Visit.order(edit self, day: Day, siding: Str) {
   claim if succeeds { @destination_on(day) == siding }
   claim if succeeds { @orders == old @orders + [Order { day, siding }] }
 
-  // A car that ends the day bound for the same siding as the day before has no new order.
-  claim if succeeds and (old self).destination_on(day - 1) == siding {
-    every order in @orders { order.day < day }
-  }
-
   @check_waiting()
-  check_in_order(@arrived, day)
-  if @orders.last() is some(latest) {
-    check_in_order(latest.day, day)
-
-    // A day is judged by how it ended, so only its last order matters.
-    if latest.day == day { _ = @orders.pop() }
-  }
-
-  if @orders.last()?.siding != siding { @orders.push(Order { day, siding }) }
+  check_in_order(@orders.last()?.day else @arrived, day)
+  @orders.push(Order { day, siding })
 }
 
 // Puts the car on the siding that it was last ordered onto.
@@ -209,7 +235,7 @@ fn Visit.check_waiting(self) {
 
 type Event =
   | arrived(car: Text, terms: Terms, shipped: Day)
-  | ordered(Text)
+  | ordered(at: Int, siding: Text)  // `at` is its place among the car's orders
   | delivered
   | released
   | left_behind
@@ -220,7 +246,8 @@ spec fn has_event(visit: Visit?, day: Int, event: Event) -> Bool {
   match event {
     :arrived(car, terms, shipped) =>
       stay.arrived == day and stay.car == car and stay.terms == terms and stay.shipped == shipped
-    :ordered(siding) => stay.orders.any(order => order.day == day and order.siding == siding)
+    :ordered(at, siding) =>
+      stay.orders.get(at) is some(order) and order.day == day and order.siding == siding
     :delivered => stay.delivered is some(delivered) and delivered == day
     :released => stay.released is some(released) and released == day
     :left_behind => stay.left_days.any(left => left == day)
@@ -232,19 +259,27 @@ pub spec fn agree_on(one: Visit?, other: Visit?, day: Day) -> Bool {
   every event: Event { has_event(one, day, event) == has_event(other, day, event) }
 }
 
-// Numbers the events of a stay in the order that they happen.
+// Numbers the events of a stay in the order that they happen. One day's orders share a number.
 spec fn position(entry: (Day, Event)) -> Int {
   5 * entry.0 + match entry.1 {
     :arrived(..) => 0
-    :ordered(_) => 1
+    :ordered(..) => 1
     :delivered => 2
     :released => 3
     :left_behind => 4
   }
 }
 
+spec fn comes_before(one: (Day, Event), other: (Day, Event)) -> Bool {
+  if one.0 == other.0 and (one.1, other.1) is (:ordered(at, _), :ordered(other_at, _)) {
+    return at < other_at
+  }
+
+  position(one) < position(other)
+}
+
 spec fn is_in_order(events: [(Day, Event)]) -> Bool {
-  every i in 1..events.size { position(events[i - 1]) < position(events[i]) }
+  every i in 1..events.size { comes_before(events[i - 1], events[i]) }
 }
 
 fn Visit.history(self) -> List<(Day, Event)> {
@@ -255,29 +290,32 @@ fn Visit.history(self) -> List<(Day, Event)> {
 
   Visit { car, terms, shipped, arrived, orders, delivered, released, left_days } = self
   var events: List<(Day, Event)> = [(arrived, :arrived(car, terms, shipped))]
-  events.append(orders.map(order => (order.day, Event.ordered(order.siding))))
+  events.append(
+    List.filled_by(orders.size, at => (orders[at].day, Event.ordered(at, orders[at].siding)))
+  )
   if delivered is some(day) { events.push((day, :delivered)) }
   if released is some(day) { events.push((day, :released)) }
   events.append(left_days.map(day => (day, Event.left_behind)))
   events
 }
 
-pub spec fn agree_but_for_order(one: Visit?, other: Visit?, today: Day) -> Bool {
+pub spec fn agree_but_for_new_orders(later: Visit?, earlier: Visit?, today: Day) -> Bool {
   every day: Day, event: Event {
-    (day == today and event is :ordered(_))
-      or has_event(one, day, event) == has_event(other, day, event)
+    (day == today and event is :ordered(..) and has_event(later, day, event))
+      or has_event(later, day, event) == has_event(earlier, day, event)
   }
 }
 
-// Whether this is `earlier` with nothing changed but its order for `today`.
-pub fn Visit.is_only_reordered(self, earlier: Visit, today: Day) -> Bool {
-  claim if result { agree_but_for_order(self, earlier, today) }
+// Whether this is `earlier` with nothing changed but that orders were added for `today`.
+pub fn Visit.only_adds_orders(self, earlier: Visit, today: Day) -> Bool {
+  claim if result { agree_but_for_new_orders(self, earlier, today) }
 
-  @history_without_order_on(today) == earlier.history_without_order_on(today)
+  @orders.first_items(earlier.orders.size) == earlier.orders
+    and @history_without_orders_on(today) == earlier.history_without_orders_on(today)
 }
 
-fn Visit.history_without_order_on(self, today: Day) -> List<(Day, Event)> {
-  @history().filter(((day, event)) => day != today or event is not :ordered(_))
+fn Visit.history_without_orders_on(self, today: Day) -> List<(Day, Event)> {
+  @history().filter(((day, event)) => day != today or event is not :ordered(..))
 }
 
 // The earliest day that an edit affects.
@@ -318,7 +356,7 @@ proof fn same_events_same_history(one: [(Day, Event)], other: [(Day, Event)], la
   same_members_sorted(
     one.filter(it => it.0 <= last),
     other.filter(it => it.0 <= last),
-    (a, b) => position(a) < position(b),
+    comes_before,
   )
 }
 
@@ -340,9 +378,10 @@ pub proof fn placed_alike(stay: Visit, version: Visit?, day: Day) {
   if version is some(other)
       and stay.orders.last() is some(one)
       and other.orders.last() is some(another) {
-    prove agree_on(stay, version, one.day) and has_event(version, one.day, :ordered(one.siding))
+    prove agree_on(stay, version, one.day)
+      and has_event(version, one.day, :ordered(stay.orders.size - 1, one.siding))
     prove agree_on(stay, version, another.day)
-      and has_event(stay, another.day, :ordered(another.siding))
+      and has_event(stay, another.day, :ordered(other.orders.size - 1, another.siding))
     prove one == another
     if stay.released is some(released) and released <= day {
       prove agree_on(stay, version, released) and has_event(version, released, :released)
