@@ -57,7 +57,9 @@ Each car counts once. Whether a delivery or a new capacity fits is judged at the
 a spot can be refilled on the day of its release.
 
 A car's `orders` has every accepted order, as given, including repeats. A day is judged by its last
-order. Taking back removes only the car's last order, and has to name its date.
+order. Taking back removes only the car's last order, and has to name its date. Once a car has 100
+orders dated today, whoever gave them, a customer's user gets 409 `too_many_orders`, unless there's
+another reason to refuse theirs.
 
 An order placed late in the day still counts for that whole day. A customer's user can't redirect a
 car from a siding that has an empty spot to one that has none, and gets 409 `no_room`. A spot is
@@ -216,6 +218,7 @@ These rules are checked on every write too, but the checks are only tested:
 - Only a manager changes a customer or its users.
 - A statement ends with a month that's over, and counts every correction so far as settled.
 - An arrival or a correction is refused at its limit of 10,000 cars.
+- A customer's user never takes a car past 100 orders in a day.
 - A customer's user never sends a car from an empty spot to a siding that has none. It's proved that
   the empty spots are counted right from the cars that were found.
 

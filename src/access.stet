@@ -8,7 +8,7 @@ import ./balance { Cents }
 import ./calendar { Day }
 import ./correction { Correction }
 import ./customer { Customer }
-import ./state { State, clerk_rank, manager_rank, open }
+import ./state { State, clerk_rank, manager_rank, max_daily_orders, open }
 import ./statement { Records, Statement }
 import ./timesheet
 import ./visit { Visit }
@@ -108,6 +108,16 @@ pub fn Viewer.permit_redirect(self, state: State, former: Visit, new: Visit, tod
     fail error.conflict(
       "the car's siding has an empty spot, and that one has none",
       code: "no_room",
+    )
+  }
+}
+
+// Every order is kept, so a customer could otherwise grow a car's log without end.
+pub fn Viewer.permit_order_count(self, new: Visit, today: Day) {
+  if not @is_staff() and new.order_count_on(today) > max_daily_orders {
+    fail error.conflict(
+      "the car already has {max_daily_orders} orders today",
+      code: "too_many_orders",
     )
   }
 }

@@ -110,7 +110,9 @@ fn order_car(
       stay.order(day, new.siding)
     })
 
-    viewer.permit_redirect(state, former, viewer.visit(state, id), today)
+    ordered = viewer.visit(state, id)
+    viewer.permit_redirect(state, former, ordered, today)
+    viewer.permit_order_count(ordered, today)
     response
   })
 }

@@ -257,6 +257,31 @@ test "a billed day's orders take a manager to repeat, drop or rearrange" {
   })
 }
 
+test "a customer can't add to a car's 100 orders of the day, and any other refusal comes first" {
+  with_server(() => {
+    plant = set_up_january()
+    car = plant.arrive("UP 1", "10-01", "2027-01-05")
+    plant.order_on(car, "shed", "2027-01-07")
+    sender = each(plant.buyer, plant.clerk)
+    for _ in 0..99 { expect order(sender, car, "shed").status() == 200 }
+    expect order(plant.buyer, car, "shed").status() == 200
+    expect refusal(order(plant.buyer, car, "shed")) == "409 too_many_orders"
+    expect order(plant.clerk, car, "shed").int_at("orders.size") == 102
+
+    plant.log(plant.send_for("UP 2", "12-01"), [("delivery", "12-01")])
+    expect refusal(order(plant.buyer, car, "dock")) == "409 no_room"
+    expect refusal(order(plant.buyer, car, "pier")) == "409 no_siding"
+    expect refusal(plant.buyer.post("{car}/orders", `{"siding":"shed","date":"2027-01-07"}`))
+      == "403 backdated"
+    plant.log(car, [("delivery", "2027-01-08")])
+    expect refusal(order(plant.buyer, car, "shed")) == "409 already_delivered"
+
+    expect plant.clerk.delete("{car}/delivery").status() == 200
+    wait(24h)
+    expect order(plant.buyer, car, "shed").status() == 200
+  })
+}
+
 // Dock and shed have one spot each. Returns the paths of the car that's on shed, and of one that
 // was ordered onto dock yesterday.
 fn fill_shed(acme: Cast) -> (Text, Text) {

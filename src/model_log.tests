@@ -134,6 +134,7 @@ pub fn Books.after(self, step: Step, today: Date) -> Books? {
       car = try @log.items.first_where(it => it.id == id)
       had_spot = car.destination(today) is some(name) and @log.has_empty_spot(name, today)
       if had_spot and not @log.has_empty_spot(siding, today) { return none }
+      if car.orders.count(order => order.date == today) >= 100 { return none }
       return @after(:change(id, :order, siding, today), today)
     }
     :remove(id) => _ = books.log.items.remove(try @log.items.find_where(car => car.id == id))

@@ -60,7 +60,8 @@ pub const database = saved_state.Database<State>.new()
 pub const clerk_rank = 1
 pub const manager_rank = 2
 
-const max_cars = 10_000  // on one statement
+const max_cars = 10_000           // on one statement
+pub const max_daily_orders = 100  // of one car, unless staff give them
 
 pub State is saved_state.Stored {
   keeps_members = true
@@ -306,6 +307,11 @@ fn guard_visit(before: State, after: State, reader: Reader, id: Str, edit tx: Tx
     "a customer can't send a car from an empty spot to a siding that has none",
     tx.role >= clerk_rank
       or not (former is some(it) and after.is_stalling(reader, it, stay, account.today(tx.now))),
+  )
+
+  tx.guard_rule(
+    "a customer can't take a car past 100 orders in a day",
+    tx.role >= clerk_rank or stay.order_count_on(account.today(tx.now)) <= max_daily_orders,
   )
 
   tx.guard_rule(

@@ -95,6 +95,16 @@ test "a customer can't take back or replace an order, even today's" {
   expect is_let_through == is_fair
 }
 
+test "a customer can't take a car past 100 orders in a day" {
+  (user_id, rank, count, is_fair) =
+    each(("ann", 0, 100, true), ("ann", 0, 101, false), ("cy", clerk_rank, 101, true))
+  is_let_through = is_allowed(user_id, rank, state => {
+    put_car(edit state, stay => for _ in 0..count { stay.order(today, "dock") })
+  })
+
+  expect is_let_through == is_fair
+}
+
 test "a customer can't send a car from an empty spot to a siding that has none" {
   (user_id, rank, shed_size, is_fair) =
     each(("ann", 0, 0, false), ("ann", 0, 1, true), ("cy", clerk_rank, 0, true))

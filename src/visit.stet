@@ -118,6 +118,8 @@ pub fn Visit.bound_for(self, day: Int) -> Str? {
   (try @orders.get(@orders.partition_point(order => order.day <= day) - 1)).siding
 }
 
+pub fn Visit.order_count_on(self, day: Day) -> Int { @orders.count(order => order.day == day) }
+
 // Orders the car onto a siding, or redirects it to another.
 pub fn Visit.order(edit self, day: Day, siding: Str) {
   claim if succeeds { @destination_on(day) == siding }
