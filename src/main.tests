@@ -359,6 +359,51 @@ test "a redirect that races with its car's delivery doesn't stop it" {
   })
 }
 
+test "a customer can't stall cars behind those that already wait for a siding's empty spot" {
+  with_server(() => {
+    plant = set_up_january()
+    cars = List.filled_by(10, at => plant.arrive("UP {at + 1}", "10-01", "2027-01-04"))
+    for at, car in cars {
+      plant.order_on(car, if at < 5 { "dock" } else { "shed" }, "2027-01-07")
+    }
+
+    for car in cars[..5] {
+      expect refusal(order(plant.buyer, car, "shed")) == "409 no_room"
+      expect order(plant.buyer, car, "dock").status() == 200
+    }
+
+    for at in [0, 5] { plant.log(cars[at], [("delivery", "2027-01-08")]) }
+    expect plant.statement("2027-01").int_at("due_cents") == 60_000
+  })
+}
+
+// Shed has two empty spots, and one car waits for them. Returns the two that wait for dock's.
+fn set_up_spare_spot() -> (Cast, List<Text>) {
+  plant = set_up_january(shed: 2)
+  plant.order_on(plant.arrive("UP 3", "10-01", "2027-01-07"), "shed", "2027-01-07")
+  (plant, ["UP 1", "UP 2"].map(number => plant.send_for(number, "2027-01-07")))
+}
+
+test "a customer can redirect only as many cars as a siding has spots to spare" {
+  with_server(() => {
+    (plant, cars) = set_up_spare_spot()
+    expect order(plant.buyer, cars[0], "shed").status() == 200
+    expect refusal(order(plant.buyer, cars[1], "shed")) == "409 no_room"
+    expect order(plant.clerk, cars[1], "shed").status() == 200
+  })
+}
+
+test "when two cars are redirected to the last spare spot at once, only one gets it" {
+  with_server(() => {
+    (plant, cars) = set_up_spare_spot()
+    statuses = simulate(only: [], () => {
+      tasks.map_index(2, i => order(plant.buyer, cars[i], "shed").status())
+    })
+
+    expect statuses.sorted() == [200, 409]
+  })
+}
+
 test "a customer's order is refused just when it would stop a delivery" (plan: redirects.Plan) {
   set_time_limit(5m)
   with_server(() => redirects.run(set_up("acme"), plan))
