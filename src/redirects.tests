@@ -1,5 +1,5 @@
-// Has a customer's user send a waiting car from siding to siding. Whether it could be delivered is
-// found out by delivering it, and not from the rule about redirects.
+// Has a customer's user send a waiting car from siding to siding, while others wait too. What could
+// be delivered is found out by delivering it, and not from the rule about redirects.
 import json
 import server/scenarios { wait }
 import ./scenes { Cast, order, refusal }
@@ -12,8 +12,9 @@ type Spot = unused | held | released_yesterday | released_today | left_today | l
 type Spots = List<Spot> where 1 <= it.size <= 2
 type Move = by_customer(Name) | by_clerk(Name) | next_day
 type Moves = List<Move> where it.size <= 10
+type Queue = List<Name> where it.size <= 4
 
-pub data Plan { sidings: [Spots; 3], first: Name, moves: Moves }
+pub data Plan { sidings: [Spots; 3], others: Queue, first: Name, moves: Moves }
 
 fn build_siding(acme: Cast, name: Name, spots: [Spot]) {
   size = json.object().put("capacity", spots.size).put("date", "2027-01-01")
@@ -32,39 +33,51 @@ fn build_siding(acme: Cast, name: Name, spots: [Spot]) {
   }
 }
 
-fn can_deliver(acme: Cast, car: Str) -> Bool {
-  reply = acme.clerk.post("{car}/delivery", "\{}")
-  if reply.status() == 200 {
-    expect acme.clerk.delete("{car}/delivery").status() == 200
-    return true
-  }
+// Delivers as many of the cars as fit, in turn, and takes that back. Returns those that did.
+fn deliverable(acme: Cast, cars: [Text]) -> List<Text> {
+  delivered = cars.filter(car => {
+    reply = acme.clerk.post("{car}/delivery", "\{}")
+    expect reply.status() == 200 or (reply.status() == 409 and reply.contains("has room for"))
+    reply.status() == 200
+  })
 
-  expect reply.status() == 409 and reply.contains("has room for")
-  false
+  for car in delivered { expect acme.clerk.delete("{car}/delivery").status() == 200 }
+  delivered
 }
 
-// The order is refused, and changes nothing, just when it would stop a delivery. To see whether a
-// refused one would have, the clerk then logs it.
-fn redirect(acme: Cast, car: Str, to: Name) {
-  (could_deliver, orders) = (can_deliver(acme, car), acme.buyer.get(car).json_at("orders"))
+// No order leaves the railroad with fewer cars to deliver. One is refused, and changes nothing,
+// just when it would take a car that could be delivered to where the others could keep it out. To
+// see whether a refused one would have, the clerk then logs it.
+fn redirect(acme: Cast, others: [Text], car: Text, to: Name) {
+  (log, queue) = (acme.read(car), others + [car])
+  (could_deliver, count) = (deliverable(acme, [car]).has(car), deliverable(acme, queue).size)
+  gives_up_spot = could_deliver and log.orders.last()?.siding != to.name
   reply = order(acme.buyer, car, to.name)
   if reply.status() == 200 {
-    expect can_deliver(acme, car) or not could_deliver
+    delivered = deliverable(acme, queue)
+    expect delivered.size >= count
+    expect delivered.has(car) or not gives_up_spot
+    expect deliverable(acme, [car]).has(car) or not could_deliver
     return
   }
 
-  expect refusal(reply) == "409 no_room" and acme.buyer.get(car).json_at("orders") == orders
+  expect refusal(reply) == "409 no_room" and acme.read(car) == log
   expect order(acme.clerk, car, to.name).status() == 200
-  expect could_deliver and not can_deliver(acme, car)
+  expect gives_up_spot and not deliverable(acme, queue).has(car)
 }
 
 pub fn run(acme: Cast, plan: Plan) {
   for at, name in Name.all { build_siding(acme, name, plan.sidings[at]) }
+  others = List.filled_by(plan.others.size, at => acme.arrive("BN {at + 1}", "02-01", "02-27"))
+  for at, name in plan.others {
+    expect order(acme.buyer, others[at], name.name).status() == 200
+  }
+
   car = acme.arrive("UP 1", "02-01", "02-27")
   expect order(acme.buyer, car, plan.first.name).status() == 200
   for move in plan.moves {
     match move {
-      :by_customer(name) => redirect(acme, car, name)
+      :by_customer(name) => redirect(acme, others, car, name)
       :by_clerk(name) => expect order(acme.clerk, car, name.name).status() == 200
       :next_day => wait(24h)
     }
@@ -74,7 +87,7 @@ pub fn run(acme: Cast, plan: Plan) {
   for from in Name.all {
     for to in Name.all {
       expect order(acme.clerk, car, from.name).status() == 200
-      redirect(acme, car, to)
+      redirect(acme, others, car, to)
     }
   }
 }
