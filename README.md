@@ -61,11 +61,15 @@ order. Taking back removes only the car's last order, and has to name its date. 
 orders dated today, whoever gave them, a customer's user gets 409 `too_many_orders`, unless there's
 another reason to refuse theirs.
 
-An order placed late in the day still counts for that whole day. A customer's user can't redirect a
-car from a siding that has an empty spot to one that has none, and gets 409 `no_room`. A spot is
-empty if, as the log stands, no car will be on it at the end of today. So one that was released
-today is empty, unless today's pickup is logged as missed. First orders, and orders by staff, may go
-to a full siding.
+While a car's siding has an empty spot, a customer's user may redirect it only to a siding that has
+more empty spots than undelivered cars already bound for it, and otherwise gets 409 `no_room`. A spot
+is empty if, as the log stands, no car will be on it at the end of today. So one that was released
+today is empty, unless today's pickup is logged as missed. First orders, repeats, redirects from a
+siding with no empty spot and orders by staff aren't held to this.
+
+That has a limit. An order placed late in the day still counts for that whole day, even a redirect
+from a full siding. So a car that's sent from a full siding to one with room just before midnight has
+the day excused as `railroad_delay`, though there was no time to deliver it.
 
 When cars shipped on different days arrive together, or the railroad sits on one's order and then
 delivers it with another that was ordered on a later day, each earns a day's credit for every
@@ -219,8 +223,8 @@ These rules are checked on every write too, but the checks are only tested:
 - A statement ends with a month that's over, and counts every correction so far as settled.
 - An arrival or a correction is refused at its limit of 10,000 cars.
 - A customer's user never takes a car past 100 orders in a day.
-- A customer's user never sends a car from an empty spot to a siding that has none. It's proved that
-  the empty spots are counted right from the cars that were found.
+- A customer's user never sends a car from an empty spot to a siding that has none to spare. It's
+  proved that the empty spots are counted right from the cars that were found.
 
 **Proved of access:** a route can open a customer's stored terms, stays, statements and corrections
 only for staff and that customer's users. This trusts sign-in. It doesn't cover the store's indexes,

@@ -106,7 +106,7 @@ pub fn Viewer.permit_order_on(self, day: Day, today: Day) {
 pub fn Viewer.permit_redirect(self, state: State, former: Visit, new: Visit, today: Day) {
   if not @is_staff() and state.is_stalling(@reader, former, new, today) {
     fail error.conflict(
-      "the car's siding has an empty spot, and that one has none",
+      "the car's siding has an empty spot, and that one has none to spare",
       code: "no_room",
     )
   }

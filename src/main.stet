@@ -8,7 +8,8 @@
 //   manager's recorded correction: `State.rules` and its claims.
 // - Each difference is settled exactly once: the claims on `settlement.for_month`, and the model in
 //   disputes.tests.
-// - A customer can't stall a delivery: `State.rules`, and the claim on `track.has_empty_spot`.
+// - A customer can't stall a delivery: `State.rules`, the claim on `track.empty_spots`, and
+//   redirects.tests.
 // - Customers are kept apart: the claim below, `access.viewer_for` and `State.rules`. Finding a car
 //   leaves other customers' stays out of its pages and counts by `access.may_see`.
 // - A car's stays are found once each, and as their lists show them: `clock_routes.list_item`, and

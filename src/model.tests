@@ -97,6 +97,11 @@ pub fn Log.has_empty_spot(self, name: Str, day: Date) -> Bool {
   @sidings.any(siding => siding.name == name and @empty_spots(siding, day) > 0)
 }
 
+pub fn Log.has_spare_spot(self, name: Str, day: Date) -> Bool {
+  bound = @items.count(car => car.delivered is none and car.destination(day) == name)
+  @sidings.any(siding => siding.name == name and @empty_spots(siding, day) > bound)
+}
+
 fn Log.had_room(self, siding: Siding, day: Date) -> Bool {
   @items.count(
     car => (car.stands(day) or car.released == day) and car.destination(day) == siding.name

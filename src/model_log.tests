@@ -133,7 +133,8 @@ pub fn Books.after(self, step: Step, today: Date) -> Books? {
     :own_order(id, siding) => {
       car = try @log.items.first_where(it => it.id == id)
       had_spot = car.destination(today) is some(name) and @log.has_empty_spot(name, today)
-      if had_spot and not @log.has_empty_spot(siding, today) { return none }
+      is_repeat = car.destination(today) == siding
+      if had_spot and not is_repeat and not @log.has_spare_spot(siding, today) { return none }
       if car.orders.count(order => order.date == today) >= 100 { return none }
       return @after(:change(id, :order, siding, today), today)
     }

@@ -35,6 +35,7 @@ pub data VisitIndexes {
   customer_released: store.Index<(Text, Day)>,
   customer_last_day: store.Index<(Text, Day)>,
   siding_last_day: store.Index<(Text, Text, Day)>,  // by customer first
+  siding_awaited: store.Index<(Text, Text)>,  // where each undelivered car is bound, by customer
   // The middle part is the bit width of how long the car stood on its siding.
   customer_length_delivered: store.Index<(Text, Int, Int)>,
 }
@@ -50,6 +51,8 @@ pub VisitIndexes is store.Indexes<(Text, Text), Private<Visit>> {
     if stay.siding() is some(name) { @siding_last_day.add((key.0, name, stay.last_day())) }
     if stay.delivered is some(day) {
       @customer_length_delivered.add((key.0, (stay.last_day() - day).bit_width(), day))
+    } else if stay.orders.last() is some(order) {
+      @siding_awaited.add((key.0, order.siding))
     }
   }
 }
@@ -304,7 +307,7 @@ fn guard_visit(before: State, after: State, reader: Reader, id: Str, edit tx: Tx
 
   stay = new else return
   tx.guard_rule(
-    "a customer can't send a car from an empty spot to a siding that has none",
+    "a customer can't send a car from an empty spot to a siding that has none to spare",
     tx.role >= clerk_rank
       or not (former is some(it) and after.is_stalling(reader, it, stay, account.today(tx.now))),
   )
@@ -456,20 +459,25 @@ fn State.has_room_from(self, reader: Reader, name: Str, first: Day) -> Bool {
   true
 }
 
-// Whether an edit takes a waiting car that could be delivered today, and leaves it so that it
-// can't.
+// Whether an edit that has been made took a car from a siding with an empty spot to one that hasn't
+// a spot for each car that's now bound for it.
 pub fn State.is_stalling(self, reader: Reader, former: Visit, new: Visit, today: Day) -> Bool {
-  @is_bound_for_empty_spot(reader, former, today)
-    and not @is_bound_for_empty_spot(reader, new, today)
+  (some(from), some(to)) = (former.bound_for(today), new.bound_for(today)) else return false
+  from != to
+    and @empty_spots(reader, from, today) > 0
+    and @empty_spots(reader, to, today) < @cars_waiting_for(reader.owner, to)
 }
 
-fn State.is_bound_for_empty_spot(self, reader: Reader, stay: Visit, day: Day) -> Bool {
-  name = stay.orders.last()?.siding else return false
+fn State.cars_waiting_for(self, code: Str, name: Str) -> Int {
+  @visits.all_with_key(it => it.siding_awaited, (code, name)).count()
+}
+
+fn State.empty_spots(self, reader: Reader, name: Str, day: Day) -> Int {
   ids = @ids_on_siding(reader, name, day)
   visits = ids.map(id => @visit(reader, id) else panic("that key was just found"))
   account = @customer(reader) else panic("the reader's customer exists")
   sizes = account.sidings.get(name) else panic("a car is only ordered onto a siding that exists")
-  track.has_empty_spot(name, sizes, visits, day)
+  track.empty_spots(name, sizes, visits, day)
 }
 
 // The cars that were delivered to a siding, and were there on `first` or later.

@@ -105,7 +105,7 @@ test "a customer can't take a car past 100 orders in a day" {
   expect is_let_through == is_fair
 }
 
-test "a customer can't send a car from an empty spot to a siding that has none" {
+test "a customer can't send a car from an empty spot to a siding that has none to spare" {
   (user_id, rank, shed_size, is_fair) =
     each(("ann", 0, 0, false), ("ann", 0, 1, true), ("cy", clerk_rank, 0, true))
   is_let_through = is_allowed(

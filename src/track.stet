@@ -293,10 +293,10 @@ pub fn has_room_from(name: Str, siding: Siding, visits: [Visit], first: Day) -> 
   Track(siding, moves_by_siding(visits).get(name) else Moves {}).fits_from(first)
 }
 
-// Whether a siding has a spot that no car is on at the end of `day`.
-pub fn has_empty_spot(name: Str, siding: Siding, visits: [Visit], day: Day) -> Bool {
-  claim result == (cars_on(name, visits, day) < siding.capacity_on(day))
+// How many of a siding's spots no car is on at the end of `day`.
+pub fn empty_spots(name: Str, siding: Siding, visits: [Visit], day: Day) -> Int {
+  claim result == siding.capacity_on(day) - cars_on(name, visits, day)
 
   moves = moves_by_siding(visits).get(name) else Moves {}
-  Track(siding, moves).standing_on(day) < siding.capacity_on(day)
+  siding.capacity_on(day) - Track(siding, moves).standing_on(day)
 }
