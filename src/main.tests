@@ -1195,6 +1195,34 @@ test "a manager corrects a billed month, and the next statement settles the diff
   })
 }
 
+test "a pickup that was missed since a billed day takes a manager's correction, which fills it in" {
+  with_server(() => {
+    plant = set_up_january(shed: 0)
+    a = plant.pass_through("UP 1", ["11-20", "11-20", "11-27"])
+    _ = plant.arrive("UP 2", "10-01", "11-24")
+    issue(plant, ["2026-11"])
+    expect plant.statement("2026-11").int_at("due_cents") == 67_500
+
+    log = plant.read(a)
+    refused = each(plant.clerk, plant.boss).post("{a}/missed-pickups", `{"date":"2026-12-02"}`)
+    expect refusal(refused) == "409 billed" and refused.contains("manager's correction")
+    expect plant.read(a) == log
+
+    change = replacement(log).replace(`"missed_pickups":[]`, `"missed_pickups":["2026-12-02"]`)
+    expect plant.correct(plant.clerk, [change]).status() == 403
+    made = plant.correct(plant.boss, [change])
+    days = `["2026-11-27","2026-11-28","2026-11-29","2026-11-30","2026-12-01","2026-12-02"]`
+    expect made.status() == 201 and made.json_at("cars.0.after.missed_pickups") == days
+    expect plant.buyer.get(a).json_at("missed_pickups") == days
+    expect plant.statement("2026-12").int_at("adjustments_cents") == -30_000
+
+    // None of these adds a billed day.
+    expect plant.correct(plant.clerk, [change]).status() == 201
+    expect plant.try_log(a, "missed-pickups", "11-28").json_at("missed_pickups") == days
+    expect plant.try_log(a, "missed-pickups", "12-03").int_at("missed_pickups.size") == 7
+  })
+}
+
 test "issuing a statement fixes its adjustments, and withdrawing it unsettles them" {
   with_server(() => {
     (plant, a, _) = set_up_queue()
