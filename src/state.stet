@@ -94,6 +94,13 @@ pub State is saved_state.Stored {
       }
     }
 
+    // Nothing opens a gap between a car's release and its missed pickups.
+    claim if is_let_through(before, after, tx) {
+      every reader: Reader, id: Text {
+        visit.opens_no_gap(before.stored_visit(reader, id), after.stored_visit(reader, id))
+      }
+    }
+
     // A siding that had room for its cars on some day still does.
     claim if is_let_through(before, after, tx) and after.has_whole_index() {
       every reader: Reader, name: Text, day: Day {
@@ -285,6 +292,11 @@ fn guard_visit(before: State, after: State, reader: Reader, id: Str, edit tx: Tx
 
   account = after.customer(reader) else return tx.guard_rule("a car has a customer", false)
   (former, new) = (before.visit(reader, id), after.visit(reader, id))
+  tx.guard_rule(
+    "nothing opens a gap between a car's release and its missed pickups",
+    new?.has_no_new_gap(former) else true,
+  )
+
   changed_from = visit.first_change(former, new) else return
 
   is_own_order = after.employers.get(tx.user_id) == reader.owner

@@ -271,6 +271,7 @@ spec fn is_at_most_own_order(
 // All that `guard_visit` shows about one stay.
 spec fn is_fair_visit_edit(before: State, after: State, reader: Reader, id: Str, tx: Tx) -> Bool {
   keeps_billed_events(before, after, reader, id, tx.role)
+    and visit.opens_no_gap(before.stored_visit(reader, id), after.stored_visit(reader, id))
     and (tx.role >= clerk_rank
       or is_at_most_own_order(before, after, reader, id, tx.user_id, tx.now))
 }

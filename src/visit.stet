@@ -150,6 +150,41 @@ pub fn Visit.release(edit self, day: Day) {
   @released = day
 }
 
+// The log has the car gone at the end of this day, and yet left behind on a later one. Earlier
+// releases saved such stays, so the type has to allow them.
+spec fn is_gap(visit: Visit?, day: Day) -> Bool {
+  visit is some(stay)
+    and stay.released is some(released)
+    and released <= day < stay.last_day()
+    and not stay.left_days.has(day)
+}
+
+pub spec fn opens_no_gap(before: Visit?, after: Visit?) -> Bool {
+  opaque
+
+  every day: Day { is_gap(before, day) or not is_gap(after, day) }
+}
+
+// Whether no missed pickup is left out, or else they're `former`'s, less any that were taken back.
+pub fn Visit.has_no_new_gap(self, former: Visit?) -> Bool {
+  claim if result { opens_no_gap(former, self) }
+
+  released = @released else return true
+  @left_days == days_from(released, @left_days.last() else return true)
+    or (former is some(it)
+      and it.released == released
+      and it.left_days.first_items(@left_days.size) == @left_days)
+}
+
+fn days_from(first: Day, last: Day) -> List<Day> {
+  require first <= last
+  claim every day: Day { result.has(day) == (first <= day <= last) }
+
+  days = List.filled_by(last + 1 - first, offset => Day(first + offset))
+  prove every day in first..last + 1 { days[day - first] == day }
+  days
+}
+
 // Records that the railroad hadn't taken the car away by the end of `day`, and so hadn't on any
 // day since its release. Those before `first_open_day` have been billed, and aren't filled in.
 pub fn Visit.miss_pickup(edit self, day: Day, first_open_day: Day) {
