@@ -23,6 +23,7 @@
 13. A customer's user learns nothing of a car's stays with others, even from `total`, `on_hand` or a
     404.
 14. Logging an order and taking it back leaves my car's log and charges exactly as they were.
+15. Nothing that's logged or corrected opens a gap between a car's release and its missed pickups.
 
 ## Other rules
 
@@ -40,7 +41,9 @@
 - For bunching, an order's date counts only if it's the car's first, or ends with a different siding
   than the day before.
 - A released car is taken to be gone by the end of that day. A missed pickup says that it was still
-  there at the end of each day from its release through that date, apart from days already billed.
+  there at the end of each day from its release through that date.
+- A gap that an earlier release saved stays through any correction that keeps the car's release and
+  missed pickups, and taking one back fills nothing in. Logging one does, even if it's a repeat.
 - A missed pickup excuses the cars that were ordered onto that siding, if it had no room. It excuses
   those that weren't ordered too, if none of the customer's sidings had room.
 - A car that's delivered and gone on the same day fits even on a full siding, but it counts as using
@@ -77,7 +80,7 @@
   correct the last three issued months. A car's shipping date is an event of the day it arrived.
 - A correction's orders are taken in turn, as if logged one by one. One with the same date and
   siding as before is accepted even if that siding has since been closed for that day. Its missed
-  pickups may come in any order, a repeated one counts once, and no day is filled in.
+  pickups may come in any order, and a repeated one counts once.
 - A correction that changes nothing is still recorded. A record never changes, and keeps its user's
   name after that user is removed.
 - The first unissued statement settles the corrections made since the last one was issued. It has an

@@ -56,6 +56,11 @@ stood on it at the day's end, and those released from it that day, were fewer th
 Each car counts once. Whether a delivery or a new capacity fits is judged at the day's end alone, so
 a spot can be refilled on the day of its release.
 
+A missed pickup, whether it's logged or in a correction, fills in every day from the car's release
+through its latest missed pickup. Logging one that would add a billed day gets 409 `billed`, and takes
+a manager's correction. There the days that are filled in count as changed, and show in its record.
+Taking one back removes that day and the later ones.
+
 A car's `orders` has every accepted order, as given, including repeats. A day is judged by its last
 order. Taking back removes only the car's last order, and has to name its date. Once a car has 100
 orders dated today, whoever gave them, a customer's user gets 409 `too_many_orders`, unless there's
@@ -209,6 +214,7 @@ that no change which passes those checks does any of the following, whichever ro
   the credit that it carried, as adjusted.
 - Lets anyone but staff change a car's log, apart from adding orders, dated today, for their own
   customer's car.
+- Opens a gap between a car's release and its missed pickups. One that was already saved may stay.
 - Leaves a siding with more cars than it has room for at the end of a day. This takes it as given
   that the store's index finds all of the siding's cars, which is only tested.
 

@@ -20,8 +20,7 @@ fn pick_edit(edit rng: Rng, books: Books, what: Edit, siding: Str, date: Date) -
     )
   )
 
-  sensible =
-    steps.filter(((car, day)) => model_log.edited(car, what, siding, day, opened) is not none)
+  sensible = steps.filter(((car, day)) => model_log.edited(car, what, siding, day) is not none)
   choices = if rng.below(4) == 0 { steps[..] } else { sensible.last_items(6) }
   (car, day) = rng.choice(choices) else return :change("none", what, siding, date)
   :change(car.id, what, siding, day)

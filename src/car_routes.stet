@@ -148,10 +148,20 @@ fn log_release(clerk: Clerk, request: Request, code: Str, id: Str, event: Dated)
 fn log_missed_pickup(clerk: Clerk, request: Request, code: Str, id: Str, event: Dated) -> Response {
   database.write(request, clerk.caller, (state, tx) => {
     viewer = access.viewer_for(state, clerk.caller, code)
-    first_open_day = viewer.first_open_day(state)
-    edit_car(edit state, viewer, id, (stay, account) => {
-      stay.miss_pickup(account.day_to_log(event.date, tx.now), first_open_day)
+    former = viewer.visit(state, id)
+    response = edit_car(edit state, viewer, id, (stay, account) => {
+      stay.miss_pickup(account.day_to_log(event.date, tx.now))
     })
+
+    first_added = visit.first_change(former, viewer.visit(state, id))
+    if first_added is some(day) and day < viewer.first_open_day(state) {
+      fail error.conflict(
+        "that would add a day that has been billed, so a manager's correction is needed",
+        code: "billed",
+      )
+    }
+
+    response
   })
 }
 

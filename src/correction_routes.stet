@@ -115,17 +115,18 @@ fn SentChange.to_edit(self) -> Edit {
   }
 }
 
-// Logs each event in turn. The orders in `judged` were accepted before, and stand even if their
+// Logs each event in turn. The orders of `former` were accepted before, and stand even if their
 // sidings have since been closed for those days.
 fn CarLog.to_visit(
   self,
   car: Str,
   terms: Terms,
-  judged: Set<Order>,
+  former: Visit?,
   account: Customer,
   now: Moment,
 ) -> Visit {
   var stay = Visit(car, terms, @shipped.day_number(), account.day_to_log(@arrived, now))
+  judged = Set.of(former?.orders else [])
   for sent in @orders {
     order = Order { day: sent.date.day_number(), siding: sent.siding }
     if not judged.has(order) {
@@ -137,7 +138,7 @@ fn CarLog.to_visit(
 
   if @delivered is some(date) { stay.deliver(account.day_to_log(date, now)) }
   if @released is some(date) { stay.release(account.day_to_log(date, now)) }
-  stay.set_missed_pickups(@missed_pickups.map(date => account.day_to_log(date, now)))
+  stay.set_missed_pickups(@missed_pickups.map(date => account.day_to_log(date, now)), former)
   stay
 }
 
@@ -145,11 +146,11 @@ fn Edit.to_change(self, state: State, viewer: Viewer, account: Customer, edit tx
   match self {
     :replace(id, log) => {
       former = viewer.visit(state, id)
-      stay = log.to_visit(former.car, former.terms, Set.of(former.orders), account, tx.now)
+      stay = log.to_visit(former.car, former.terms, former, account, tx.now)
       Change { id, before: former, after: stay }
     }
     :add(car, log) => {
-      stay = log.to_visit(car, account.terms, Set(), account, tx.now)
+      stay = log.to_visit(car, account.terms, none, account, tx.now)
       Change { id: tx.new_id(), before: none, after: stay }
     }
     :remove(id) => Change { id, before: viewer.visit(state, id), after: none }

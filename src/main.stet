@@ -10,6 +10,8 @@
 //   disputes.tests.
 // - A customer can't stall a delivery: `State.rules`, the claim on `track.empty_spots`, and
 //   redirects.tests.
+// - Taking back an order undoes just that order: the claim on `visit.order_can_be_taken_back`.
+// - No gap opens in a car's missed pickups: `State.rules` and its claims.
 // - Customers are kept apart: the claim below, `access.viewer_for` and `State.rules`. Finding a car
 //   leaves other customers' stays out of its pages and counts by `access.may_see`.
 // - A car's stays are found once each, and as their lists show them: `clock_routes.list_item`, and

@@ -937,15 +937,13 @@ test "a month that has been billed can't be changed until its statement is withd
     acme.log(car, [("release", "01-31")])
     expect acme.boss.post(january, "").status() == 201
 
-    // A pickup that's missed afterward is recorded for the open days only.
-    expect acme.try_log(car, "missed-pickups", "01-31").status() == 409
-    expect acme.try_log(car, "missed-pickups", "02-02").json_at("missed_pickups")
-      == `["2027-02-01","2027-02-02"]`
+    // A missed pickup can add the billed day once the month is open again, and no sooner.
+    for date in ["01-31", "02-02"] {
+      expect refusal(acme.try_log(car, "missed-pickups", date)) == "409 billed"
+    }
 
-    // The billed day can be added once the month is open again, and no sooner.
-    expect acme.try_log(car, "missed-pickups", "01-31").status() == 409
     expect acme.boss.delete(january).status() == 204
-    expect acme.try_log(car, "missed-pickups", "01-31").json_at("missed_pickups")
+    expect acme.try_log(car, "missed-pickups", "02-02").json_at("missed_pickups")
       == `["2027-01-31","2027-02-01","2027-02-02"]`
   })
 }
@@ -1105,7 +1103,7 @@ test "a corrected log is refused as its events would be" {
   })
 }
 
-test "a correction takes orders in turn, judges only new ones, and fills in no missed day" {
+test "a correction takes orders in turn, judges only new ones, and fills in missed days" {
   with_server(() => {
     acme = set_up("acme")
     shed = "{acme.path}/sidings/shed"
@@ -1129,7 +1127,8 @@ test "a correction takes orders in turn, judges only new ones, and fills in no m
     expect shown.json_at("orders")
       == `[{"date":"2027-02-03","siding":"dock"},{"date":"2027-02-03","siding":"shed"},`
         + `{"date":"2027-02-05","siding":"dock"},{"date":"2027-02-06","siding":"dock"}]`
-    expect shown.json_at("missed_pickups") == `["2027-02-10","2027-02-12"]`
+    expect shown.json_at("missed_pickups")
+      == `["2027-02-08","2027-02-09","2027-02-10","2027-02-11","2027-02-12"]`
   })
 }
 

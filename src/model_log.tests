@@ -35,8 +35,17 @@ pub data Books {
 
 pub fn shifted(date: Date, days: Int) -> Date { Date.from_day_number(date.day_number() + days) }
 
+// The car was there on every day from its release through its latest missed pickup.
+fn filled_in(take car: Car) -> Car {
+  if (car.released, car.missed_pickups.max()) is (some(released), some(latest)) {
+    car.missed_pickups = released.through(latest).map(day => day)
+  }
+
+  car
+}
+
 // Returns the car's record after an edit, or none if the edit makes no sense for it.
-pub fn edited(take car: Car, what: Edit, siding: Str, date: Date, first_open: Date) -> Car? {
+pub fn edited(take car: Car, what: Edit, siding: Str, date: Date) -> Car? {
   latest = car.orders.last()?.date
   match what {
     :order => {
@@ -52,13 +61,9 @@ pub fn edited(take car: Car, what: Edit, siding: Str, date: Date, first_open: Da
       car.released = date
     }
     :miss_pickup => {
-      released = try car.released
-      if date < released { return none }
-      for day in released.through(date) {
-        if day == date or day >= first_open { _ = car.missed_pickups.push_unique(day) }
-      }
-
-      car.missed_pickups.sort()
+      if date < (try car.released) { return none }
+      car.missed_pickups.push(date)
+      return filled_in(car)
     }
     :undo_order => {
       if car.delivered is not none or latest != date { return none }
@@ -128,7 +133,7 @@ pub fn Books.after(self, step: Step, today: Date) -> Books? {
       at = try @log.items.find_where(car => car.id == id)
       is_open = @log.sidings.any(it => it.name == siding and it.capacity(date) > 0)
       if what is :order and not is_open { return none }
-      books.log.items[at] = try edited(@log.items[at], what, siding, date, @first_open)
+      books.log.items[at] = try edited(@log.items[at], what, siding, date)
     }
     :own_order(id, siding) => {
       car = try @log.items.first_where(it => it.id == id)
@@ -183,7 +188,8 @@ pub fn Books.corrected(self, changes: [Change], is_manager: Bool, today: Date) -
       }
     }
 
-    if change.after is some(car) {
+    if change.after is some(sent) {
+      car = filled_in(sent)
       if at is some(i) { log.items[i] = car } else { log.items.push(car) }
     }
   }

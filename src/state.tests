@@ -121,6 +121,28 @@ test "a customer can't send a car from an empty spot to a siding that has none t
   expect is_let_through == is_fair
 }
 
+test "nothing opens a gap between a car's release and its missed pickups" {
+  (released, left_days, is_fair): (Day, List<Day>, Bool) = each(
+    (92, [94, 95], true),
+    (92, [94], true),
+    (92, [92, 93, 94, 95], true),
+    (92, [95], false),
+    (92, [94, 95, 97], false),
+    (91, [94, 95], false),
+  )
+
+  former = yards.saved_with(yards.car(90, 90, 90, 92), [94, 95])
+  stay = yards.saved_with(yards.car(90, 90, 90, released), left_days)
+  is_let_through = is_allowed(
+    "cy",
+    clerk_rank,
+    state => state.visits.put(("acme", "1"), Private("acme", stay)),
+    prepare: state => state.visits.put(("acme", "1"), Private("acme", former)),
+  )
+
+  expect is_let_through == is_fair
+}
+
 fn put_statement(
   edit state: State,
   first: Day,

@@ -186,36 +186,43 @@ fn days_from(first: Day, last: Day) -> List<Day> {
 }
 
 // Records that the railroad hadn't taken the car away by the end of `day`, and so hadn't on any
-// day since its release. Those before `first_open_day` have been billed, and aren't filled in.
-pub fn Visit.miss_pickup(edit self, day: Day, first_open_day: Day) {
-  claim if succeeds {
-    every other: Day {
-      is_filled_in = @released is some(released) and max(released, first_open_day) <= other <= day
-      @left_days.has(other) == (other == day or is_filled_in or (old @left_days).has(other))
-    }
-  }
+// day from its release through its latest missed pickup.
+pub fn Visit.miss_pickup(edit self, day: Day) {
+  claim if succeeds { @is_left_through(max(day, (old self).last_day())) }
 
   released = @checked_release()
   check_in_order(released, day)
-
-  // Later days may be there already, if they were logged while these were billed.
-  first = max(released, min(day, first_open_day))
-  missed = List.filled_by(day + 1 - first, offset => Day(first + offset))
-  prove every other in first..day + 1 { missed[other - first] == other }
-  @left_days =
-    @left_days.filter(left => left < first) + missed + @left_days.filter(left => left > day)
+  @left_days = days_from(released, max(day, @last_day()))
 }
 
-// Records that the car was left behind at the end of just these days, which may be in any order.
-pub fn Visit.set_missed_pickups(edit self, take days: List<Day>) {
+spec fn Visit.is_left_through(self, last: Day) -> Bool {
+  @released is some(released)
+    and every day: Day { @left_days.has(day) == (released <= day <= last) }
+}
+
+// Records a correction's missed pickups, which may be in any order, and fills in the days before
+// them. If they and the release are as `former` had them, any gap that it had stays.
+pub fn Visit.set_missed_pickups(edit self, days: [Day], former: Visit?) {
   claim if succeeds {
-    every day: Day { @left_days.has(day) == (old days).has(day) }
+    if former is some(it)
+        and it.released == @released
+        and every day: Day { it.left_days.has(day) == days.has(day) } {
+      @left_days == it.left_days
+    } else if days.max() is some(latest) {
+      @is_left_through(latest)
+    } else {
+      @left_days.is_empty()
+    }
   }
 
-  days.sort()
-  days.dedup()
-  if days.first() is some(earliest) { check_in_order(@checked_release(), earliest) }
-  @left_days = days
+  if former is some(it) and it.released == @released and Set.of(it.left_days) == Set.of(days) {
+    @left_days = it.left_days
+    return
+  }
+
+  @left_days = []
+  if days.min() is some(earliest) { check_in_order(@checked_release(), earliest) }
+  if days.max() is some(latest) { @miss_pickup(latest) }
 }
 
 fn Visit.checked_release(self) -> Day {

@@ -1,8 +1,9 @@
 // Builds cars and sidings for the tests of the calculations, where days are small numbers.
+import bytes { Bytes }
 import ./calendar { Day }
 import ./customer { Terms }
 import ./siding { Capacity, Siding }
-import ./visit { Visit }
+import ./visit { Order, Visit }
 
 // A car with two free days and then 100 cents a day. An order is for the dock.
 pub fn car(
@@ -17,8 +18,30 @@ pub fn car(
   if ordered is some(day) { stay.order(day, "dock") }
   if delivered is some(day) { stay.deliver(day) }
   if released is some(day) { stay.release(day) }
-  if left is some(day) { stay.miss_pickup(day, 0) }
+  if left is some(day) { stay.miss_pickup(day) }
   stay
+}
+
+data SavedVisit is Bytes {
+  car: Text,
+  terms: Terms,
+  shipped: Day,
+  arrived: Day,
+  orders: List<Order>,
+  delivered: Day?,
+  released: Day?,
+  left_days: List<Day>,
+}
+
+// The stay as an earlier release could have saved it, with just these missed pickups.
+pub fn saved_with(stay: Visit, left_days: [Day]) -> Visit {
+  Visit { car: number, terms, shipped, arrived, orders, delivered, released, .. } = stay
+  var row = List<u8>()
+  bytes.write_row(
+    SavedVisit { car: number, terms, shipped, arrived, orders, delivered, released, left_days },
+    edit row,
+  )
+  bytes.read_row<Visit>(row) else panic("an old stay can still be read")
 }
 
 pub fn dock(capacity: Capacity) -> Map<Text, Siding> {

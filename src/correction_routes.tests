@@ -1,0 +1,32 @@
+// These are about stays that only an earlier release could save, so no scene can set one up.
+import ./calendar { Day }
+import ./yards
+
+// The stay after a correction that sends its log back with this edit.
+fn corrected(former: Visit, change: fn(edit CarLog)) -> Visit {
+  var log = CarLog {
+    shipped: date_of(former.shipped),
+    arrived: date_of(former.arrived),
+    orders: former.orders.map(it => SentOrder { date: date_of(it.day), siding: it.siding }),
+    delivered: former.delivered.map(date_of),
+    released: former.released.map(date_of),
+    missed_pickups: former.left_days.map(date_of),
+  }
+
+  change(edit log)
+  account = Customer { name: "Acme", time_zone: "UTC", opened: 0, terms: former.terms }
+  log.to_visit(former.car, former.terms, former, account, Moment.epoch() + 24h * 100)
+}
+
+test "a saved gap stays just while the car's release and missed pickups are left as they are" {
+  former = yards.saved_with(yards.car(1, 1, 1, 5), [7, 8])
+  expect corrected(former, log => log.delivered = date_of(2)).left_days == [7, 8]
+  expect corrected(former, log => log.missed_pickups.push(date_of(7))) == former
+  expect corrected(former, log => log.released = date_of(6)).left_days == [6, 7, 8]
+  expect corrected(former, log => log.missed_pickups = [date_of(8)]).left_days == [5, 6, 7, 8]
+  expect corrected(former, log => log.missed_pickups = []).left_days.is_empty()
+
+  var logged = copy former
+  logged.miss_pickup(each(5..=8))
+  expect logged.left_days == [5, 6, 7, 8]
+}
