@@ -1132,6 +1132,35 @@ test "a correction takes orders in turn, judges only new ones, and fills in miss
   })
 }
 
+test "a correction that says what the log was doesn't drop an order that came meanwhile" {
+  with_server(() => {
+    plant = set_up_january()
+    cars = ["UP 1", "UTLX 42"].map(number => plant.arrive(number, "10-01", "2027-01-05"))
+    expect order(plant.buyer, cars[1], "dock").status() == 200
+    logs = cars.map(car => plant.read(car))
+    changes = logs.map(log => replacement(log).replace("2026-10-01", "2026-12-30"))
+
+    stale =
+      `{"id":"ID","was":{"shipped":"2026-10-01","arrived":"2027-01-05"},`.replace("ID", logs[1].id)
+    for rest in [`"shipped":"2026-12-30","arrived":"2027-01-05"}`, `"remove":true}`] {
+      // It's refused for that before any new log is judged.
+      for first in [copy changes[0], changes[0].replace("2027-01-05", "2027-01-09")] {
+        refused = plant.correct(plant.clerk, [first, stale + rest])
+        expect refusal(refused) == "409 changed" and refused.text_at("message").contains("UTLX 42")
+      }
+    }
+
+    expect cars.map(car => plant.read(car)) == logs
+    expect plant.buyer.get("{plant.path}/corrections").int_at("items.size") == 0
+    expect plant.correct(plant.clerk, [changes[0], scenes.with_was(changes[1], logs[1])]).status()
+      == 201
+    expect orders_of(plant, cars[1]) == ["8 dock"]
+    for car in cars {
+      expect plant.buyer.get(car).text_at("shipped") == "2026-12-30"
+    }
+  })
+}
+
 fn issue(cast: Cast, months: [Str]) {
   for month in months {
     expect cast.boss.post("{cast.path}/statements/{month}", "").status() == 201

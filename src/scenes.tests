@@ -165,6 +165,11 @@ pub fn log_of(car: model.Car) -> json.Writer {
 // A correction's change, which gives a stay this log.
 pub fn replacement(car: model.Car) -> Text { log_of(car).put("id", car.id).finish() }
 
+// The same change, made on the strength of this reading of the log.
+pub fn with_was(change: Str, was: model.Car) -> Text {
+  "\{\"was\":{log_of(was).finish()},{change[1..]}"
+}
+
 pub fn removal(car: Str) -> Text {
   json.object().put("id", id_of(car)).put("remove", true).finish()
 }
