@@ -1161,6 +1161,81 @@ test "a correction that says what the log was doesn't drop an order that came me
   })
 }
 
+// Logs that differ in each way that logs can, most of them from the one before by a single event.
+fn differing_logs() -> List<Text> {
+  dock = `{"date":"2027-01-03","siding":"dock"}`
+  (shed, later) = (dock.replace("dock", "shed"), dock.replace("-03", "-04"))
+  arrived = `"shipped":"2026-12-01","arrived":"2027-01-02"`
+  delivered = arrived + `,"orders":[` + dock + `],"delivered":"2027-01-04"`
+  released = delivered + `,"released":"2027-01-06"`
+  orders: List<List<Text>> = [
+    [dock],
+    [shed],
+    [later],
+    [dock, dock],
+    [dock, shed, dock],
+    [shed, dock, dock],
+  ]
+  orders.map(them => arrived + `,"orders":[` + them.join(",") + "]") + [
+    arrived,
+    arrived.replace("12-01", "12-02"),
+    arrived.replace("01-02", "01-03"),
+    delivered,
+    delivered.replace("01-04", "01-05"),
+    released,
+    released.replace("01-06", "01-07"),
+    released + `,"missed_pickups":["2027-01-06"]`,
+    released + `,"missed_pickups":["2027-01-06","2027-01-07"]`,
+  ]
+}
+
+test "a correction with `was` is accepted just when that's the stay's log, however they differ" {
+  with_server(() => {
+    plant = set_up_january()
+    logs = differing_logs()
+    now = logs[each(0..logs.size)]
+    id = plant.correct(plant.clerk, [`{"car":"UP 1",` + now + "}"]).text_at("cars.0.after.id")
+    car = "{plant.path}/cars/{id}"
+    rest = each(`"remove":true`, `"shipped":"2026-12-30","arrived":"2027-01-05"`)
+    change = `{"id":"ID","was":{WAS},REST}`.replace("ID", id).replace("REST", rest)
+
+    // The last two are no stay's log, and are neither filled in nor judged.
+    others = logs.filter(log => log != now) + [
+      logs[logs.size - 1].replace(`["2027-01-06",`, "["),
+      `"shipped":"9999-01-01","arrived":"0026-01-01"`,
+    ]
+    untouched = plant.read(car)
+    for was in others {
+      expect refusal(plant.correct(plant.clerk, [change.replace("WAS", was)])) == "409 changed"
+      expect plant.read(car) == untouched
+    }
+
+    expect plant.correct(plant.clerk, [change.replace("WAS", now)]).status() == 201
+    expect plant.buyer.get("{plant.path}/corrections").int_at("items.size") == 2
+  })
+}
+
+test "an order that races with a correction that has `was` is never lost" {
+  with_server(() => {
+    plant = set_up_january()
+    car = plant.arrive("UP 1", "10-01", "2027-01-05")
+    log = plant.read(car)
+    change = scenes.with_was(replacement(log).replace("2026-10-01", "2026-12-30"), log)
+    statuses = simulate(only: [], () => tasks.map_index(2, i => {
+      reply = if i == 0 {
+        order(plant.buyer, car, "dock")
+      } else {
+        plant.correct(plant.clerk, [change])
+      }
+
+      reply.status()
+    }))
+
+    expect statuses[0] == 200 and orders_of(plant, car) == ["8 dock"]
+    expect (statuses[1], plant.read(car).shipped.month) is (201, 12) | (409, 10)
+  })
+}
+
 fn issue(cast: Cast, months: [Str]) {
   for month in months {
     expect cast.boss.post("{cast.path}/statements/{month}", "").status() == 201
