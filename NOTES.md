@@ -24,6 +24,7 @@
     404.
 14. Logging an order and taking it back leaves my car's log and charges exactly as they were.
 15. Nothing that's logged or corrected opens a gap between a car's release and its missed pickups.
+16. A correction with `was` never overwrites a different log.
 
 ## Other rules
 
@@ -81,6 +82,8 @@
 - A correction's orders are taken in turn, as if logged one by one. One with the same date and
   siding as before is accepted even if that siding has since been closed for that day. Its missed
   pickups may come in any order, and a repeated one counts once.
+- `was` is only compared, so its dates aren't judged and no day of it is filled in. A malformed
+  correction gets 400 before anything is compared, and a stay that has been removed gets 404.
 - A correction that changes nothing is still recorded. A record never changes, and keeps its user's
   name after that user is removed.
 - The first unissued statement settles the corrections made since the last one was issued. It has an

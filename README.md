@@ -105,6 +105,8 @@ A correction changes up to 50 stays at once, and is recorded with who made it an
 
 ```sh
 api /customers/acme/corrections --json '{"reason":"Released by fax on the 7th","cars":[{"id":"'$id'",
+  "was":{"shipped":"2026-11-27","arrived":"2026-12-01","orders":[{"date":"2026-12-03","siding":"dock"}],
+    "delivered":"2026-12-05","released":"2026-12-08"},
   "shipped":"2026-11-27","arrived":"2026-12-01","orders":[{"date":"2026-12-03","siding":"dock"}],
   "delivered":"2026-12-05","released":"2026-12-07"}]}'
 ```
@@ -113,6 +115,10 @@ Each of `cars` is an `id` and a log, which replaces that stay's, a `car` and a l
 was forgotten, or an `id` and `"remove":true`. A log is `shipped`, `arrived`, `orders?`,
 `delivered?`, `released?` and `missed_pickups?`. The body may take 2 MiB. The reply has `id`, `date`,
 `by`, `reason` and `cars`, each with its `before` and `after` as a car's reply shows them, or null.
+
+A change that has an `id`, even a removal, may give `was`: the log as it was read. If the stay's log
+now differs, the whole correction gets 409 `changed`, naming the car's number, before any new log is
+judged. Without `was`, nothing is compared, and whatever was logged meanwhile is overwritten.
 
 A clerk may correct unbilled days. A billed day takes a manager, and gets 409 `too_old` if it's
 before the last three issued months. An issued statement stays as it was, and the first unissued one

@@ -70,6 +70,7 @@ data SentChange {
   id: Text? = none,
   car: Text? = none,
   remove: Bool = false,
+  was: CarLog? = none,  // the stay's log, as the sender read it
   shipped: Date? = none,
   arrived: Date? = none,
   orders: List<SentOrder> = [],
@@ -86,10 +87,10 @@ data NewCorrection is Json { reason: Reason, cars: SentChanges }
 data CarLog {
   shipped: Date,
   arrived: Date,
-  orders: List<SentOrder>,
+  orders: List<SentOrder> = [],
   delivered: Date?,
   released: Date?,
-  missed_pickups: List<Date>,
+  missed_pickups: List<Date> = [],
 }
 
 type Edit = replace(id: Text, log: CarLog) | add(car: Text, log: CarLog) | remove(id: Text)
@@ -108,10 +109,36 @@ fn SentChange.log(self) -> CarLog {
 fn SentChange.to_edit(self) -> Edit {
   match (@id, @car, @remove) {
     (some(id), none, false) => :replace(id, @log())
-    (none, some(car), false) => :add(car_routes.checked_number(car), @log())
-    (some(id), none, true) if self == SentChange { id, remove: true } => :remove(id)
+    (none, some(car), false) if @was is none => :add(car_routes.checked_number(car), @log())
+    (some(id), none, true) if self == SentChange { id, remove: true, was: @was } => :remove(id)
     else =>
       fail error.bad_request("a change is an id and a log, a car and a log, or an id to remove")
+  }
+}
+
+fn SentOrder.to_order(self) -> Order { Order { day: @date.day_number(), siding: @siding } }
+
+fn CarLog.is_log_of(self, stay: Visit) -> Bool {
+  // A new kind of event won't compile until it's listed here.
+  Visit { car: _, terms: _, shipped, arrived, orders, delivered, released, left_days } = stay
+  @shipped == date_of(shipped)
+    and @arrived == date_of(arrived)
+    and @orders.map(sent => sent.to_order()) == orders
+    and @delivered == delivered.map(date_of)
+    and @released == released.map(date_of)
+    and Set.of(@missed_pickups) == Set.of(left_days.map(date_of))
+}
+
+// Fails if the stay's log has changed since the sender read it.
+fn SentChange.check_current(self, state: State, viewer: Viewer) {
+  (some(id), some(was)) = (@id, @was) else return
+  stay = viewer.visit(state, id)
+  if not was.is_log_of(stay) {
+    // A saved number has only letters, a space and digits, so it's safe in a reply or a log.
+    fail error.conflict(
+      error.any_text("the log of {stay.car} has changed since it was read"),
+      code: "changed",
+    )
   }
 }
 
@@ -128,7 +155,7 @@ fn CarLog.to_visit(
   var stay = Visit(car, terms, @shipped.day_number(), account.day_to_log(@arrived, now))
   judged = Set.of(former?.orders else [])
   for sent in @orders {
-    order = Order { day: sent.date.day_number(), siding: sent.siding }
+    order = sent.to_order()
     if not judged.has(order) {
       account.check_open(order.siding, account.day_to_log(sent.date, now))
     }
@@ -165,6 +192,8 @@ fn correct(clerk: Clerk, request: Request, code: Str, new: NewCorrection) -> Res
 
   database.write(request, clerk.caller, (state, tx) => {
     viewer = access.viewer_for(state, clerk.caller, code)
+    for sent in new.cars { sent.check_current(state, viewer) }
+
     account = viewer.customer(state)
     changes = edits.map(it => it.to_change(state, viewer, account, edit tx))
     record = Correction {

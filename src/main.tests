@@ -1064,6 +1064,8 @@ test "a correction needs a reason, and 1 to 50 changes that are each of one kind
       scenes.correction([`{"car":"UP 1","remove":true}`]),
       scenes.correction([`{"shipped":"2026-11-20","arrived":"2026-11-25"}`]),
       scenes.correction([forgotten[0].replace("BN 0", "boxcar")]),
+      scenes.correction([scenes.with_was(forgotten[0], plant.read(a))]),
+      scenes.correction([good.replace(`"id"`, `"was":{"shipped":"2026-10-01"},"id"`)]),
     ] {
       expect plant.clerk.post("{plant.path}/corrections", body).status() == 400
     }
@@ -1715,7 +1717,10 @@ fn set_up_customer(name: Str) -> access_test.Customer {
   for change in [
     cast.change("{mark} 5", ["01-20", "01-20", "01-21"], shipped: "01-02")
       .replace(`"released"`, `"missed_pickups":["2027-01-22"],"released"`),
-    cast.change(late, ["01-05", "01-06", "01-13"], shipped: "01-02"),
+    scenes.with_was(
+      cast.change(late, ["01-05", "01-06", "01-13"], shipped: "01-02"),
+      cast.read(late),
+    ),
     removal(cast.arrive("{mark} 6", "01-02", "01-25")),
   ] {
     body = scenes.correction([change], "{name} sent a fax")

@@ -149,7 +149,9 @@ pub fn Cast.change(self, car: Str, days: [Str; 3], shipped: Str = "10-01") -> Te
     .finish()
 }
 
-pub fn Cast.read(self, car: Str) -> model.Car { json.decode<model.Car>(@clerk.get(car).body) }
+pub fn Cast.read(self, car: Str) -> model.Car {
+  json.try_decode<model.Car>(@clerk.get(car).body) else panic("the stay exists")
+}
 
 // A car's log, as a correction gives it.
 pub fn log_of(car: model.Car) -> json.Writer {
