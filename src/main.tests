@@ -114,6 +114,23 @@ test "an arrival keeps the terms that it was logged under" {
   })
 }
 
+test "a car can't be shipped 365 days or more before it arrived" {
+  with_server(() => {
+    plant = set_up_january()
+    for shipped in ["0026-11-01", "2025-11-03"] {
+      expect refusal(plant.try_arrival("UP 1", shipped, "11-03")) == "400 shipped_too_early"
+      forgotten = `{"car":"UP 1","shipped":"DATE","arrived":"2026-11-03"}`.replace("DATE", shipped)
+      expect refusal(plant.correct(plant.clerk, [forgotten])) == "400 shipped_too_early"
+    }
+
+    change = replacement(plant.read(plant.arrive("UP 1", "2025-11-04", "11-03")))
+    for (good, bad) in [("2026-11-03", "2026-11-04"), ("2025-11-04", "2025-11-03")] {
+      expect refusal(plant.correct(plant.clerk, [change.replace(good, bad)]))
+        == "400 shipped_too_early"
+    }
+  })
+}
+
 test "a car can't be logged twice, however it's spelled and whoever it's for" {
   with_server(() => {
     (acme, bolt) = (set_up("acme"), set_up("bolt"))
