@@ -330,6 +330,11 @@ fn guard_visit(before: State, after: State, reader: Reader, id: Str, edit tx: Tx
   )
 
   tx.guard_rule(
+    "a car arrives less than 365 days after it's shipped",
+    stay.is_plausibly_shipped(former),
+  )
+
+  tx.guard_rule(
     "a car is in one place at a time",
     after.stays_overlapping(stay) == 1,
     message: "That car is already logged for some of those days.",

@@ -143,6 +143,26 @@ test "nothing opens a gap between a car's release and its missed pickups" {
   expect is_let_through == is_fair
 }
 
+test "a car arrives less than 365 days after it's shipped, unless it was saved with both dates" {
+  former: (Day, Day)? = each(none, (-270, 95), (90, 95))
+  (shipped, arrived): (Day, Day) = (each(calendar.first_day, -271, -270, -269, 94), each(94..=96))
+  is_let_through = is_allowed(
+    "cy",
+    clerk_rank,
+    state => state.visits.put(
+      ("acme", "1"),
+      Private("acme", yards.car(arrived, today, shipped: shipped)),
+    ),
+    prepare: state => match former {
+      some(dates) =>
+        state.visits.put(("acme", "1"), Private("acme", yards.car(dates.1, shipped: dates.0)))
+      none => state.visits.remove(("acme", "1"))
+    },
+  )
+
+  expect is_let_through == (shipped + 364 >= arrived or former == (shipped, arrived))
+}
+
 fn put_statement(
   edit state: State,
   first: Day,

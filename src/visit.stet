@@ -41,6 +41,13 @@ fn check_in_order(earlier: Day, later: Day) {
   }
 }
 
+// An earlier shipping date is taken for a mistyped year, which would earn other cars credit.
+// Earlier releases saved such stays, and one of those may keep its two dates.
+pub fn Visit.is_plausibly_shipped(self, former: Visit?) -> Bool {
+  @arrived - @shipped < 365
+    or (former is some(it) and it.shipped == @shipped and it.arrived == @arrived)
+}
+
 // The last day on which the car was here. Until it's released, that's the end of the calendar.
 pub fn Visit.last_day(self) -> Day { @left_days.last() else @released else calendar.last_day }
 
