@@ -83,6 +83,10 @@ was brought forward. What's left of that expires, and is shown as `credit_expire
 left of the month's own is carried to the next. A draft shows what would expire if its month ended
 today.
 
+An arrival or a correction gets 400 `shipped_too_early` if the car was shipped 365 days or more before
+it arrived. A stay that's already saved so can still be worked, and corrected if both dates stay as
+they are.
+
 ## Finding a car
 
 ```sh
@@ -231,6 +235,7 @@ the store, and its list of the rows that a change touched is checked on each wri
 These rules are checked on every write too, but the checks are only tested:
 
 - A car is in one place at a time.
+- A car arrives less than 365 days after it's shipped, unless it was already saved with both dates.
 - Only a manager changes a customer or its users.
 - A statement ends with a month that's over, and counts every correction so far as settled.
 - An arrival or a correction is refused at its limit of 10,000 cars.

@@ -71,6 +71,7 @@ fn log_arrival(clerk: Clerk, request: Request, code: Str, arrival: Arrival) -> R
     account = access.viewer_for(state, clerk.caller, code).customer(state)
     day = account.day_to_log(arrival.date, tx.now)
     stay = Visit(car, account.terms, arrival.shipped.day_number(), day)
+    stay.check_shipping(none)
     id = tx.new_id()
     state.visits.insert((code, id), Private(code, stay))
     Created(reply_for(id, stay)).respond()

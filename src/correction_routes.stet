@@ -153,6 +153,8 @@ fn CarLog.to_visit(
   now: Moment,
 ) -> Visit {
   var stay = Visit(car, terms, @shipped.day_number(), account.day_to_log(@arrived, now))
+  stay.check_shipping(former)
+
   judged = Set.of(former?.orders else [])
   for sent in @orders {
     order = sent.to_order()

@@ -30,3 +30,11 @@ test "a saved gap stays just while the car's release and missed pickups are left
   logged.miss_pickup(each(5..=8))
   expect logged.left_days == [5, 6, 7, 8]
 }
+
+test "a stay that was saved with a mistyped year can be corrected if it keeps both dates, or mends them" {
+  former = yards.car(5, 6, 6, shipped: -1_000)
+  expect corrected(former, log => log.released = date_of(9)).released == 9
+  expect corrected(former, log => log.shipped = date_of(0)).shipped == 0
+  expect corrected(former, log => log.shipped = date_of(-999)) fails error.Error { status: 400, .. }
+  expect corrected(former, log => log.arrived = date_of(4)) fails error.Error { status: 400, .. }
+}

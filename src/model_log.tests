@@ -128,7 +128,10 @@ pub fn Books.new_car(self, car: Str, shipped: Date, arrived: Date) -> Car {
 pub fn Books.after(self, step: Step, today: Date) -> Books? {
   var books = copy self
   match step {
-    :arrive(car, shipped, arrived) => books.log.items.push(@new_car(car, shipped, arrived))
+    :arrive(car, shipped, arrived) => {
+      if shifted(shipped, 365) <= arrived { return none }
+      books.log.items.push(@new_car(car, shipped, arrived))
+    }
     :change(id, what, siding, date) => {
       at = try @log.items.find_where(car => car.id == id)
       is_open = @log.sidings.any(it => it.name == siding and it.capacity(date) > 0)
@@ -180,6 +183,10 @@ pub data Refusal { status: Int, words: Text }
 pub fn Books.corrected(self, changes: [Change], is_manager: Bool, today: Date) -> Books {
   var log = copy @log
   for change in changes {
+    if change.after is some(car) and shifted(car.shipped, 365) <= car.arrived {
+      fail Refusal { status: 400, words: "shipped_too_early" }
+    }
+
     at = @log.items.find_where(car => car.id == change.id)
     for order in change.after?.orders else [] {
       is_open = log.sidings.any(it => it.name == order.siding and it.capacity(order.date) > 0)

@@ -48,6 +48,14 @@ pub fn Visit.is_plausibly_shipped(self, former: Visit?) -> Bool {
     or (former is some(it) and it.shipped == @shipped and it.arrived == @arrived)
 }
 
+pub fn Visit.check_shipping(self, former: Visit?) {
+  error.check(
+    @is_plausibly_shipped(former),
+    "the car was shipped 365 days or more before it arrived",
+    code: "shipped_too_early",
+  )
+}
+
 // The last day on which the car was here. Until it's released, that's the end of the calendar.
 pub fn Visit.last_day(self) -> Day { @left_days.last() else @released else calendar.last_day }
 
