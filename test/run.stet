@@ -156,6 +156,16 @@ fn check_april(api: web.Client) {
   }
 }
 
+// Each siding now has one empty spot, and 25 cars are waiting for it.
+fn check_redirect(api: web.Client, ids: [Text]) {
+  order = web.Request { method: "POST", body: :json(`{"siding":"s0"}`) }
+  if not (api.send("/customers/acme/cars/{ids[car_count - 1]}/orders", order) is :response(reply)
+      and reply.status == 409
+      and reply.body.contains("no_room")) {
+    panic("a redirect to a spot that others wait for wasn't refused")
+  }
+}
+
 fn issue(api: web.Client, month: Str) -> Statement {
   api.post_json<Statement>("/customers/acme/statements/{month}", "\{}")
 }
@@ -200,10 +210,19 @@ fn main() {
     if issue(api, "2026-04").refund_cents != refund_cents { panic("the wrong amount was refunded") }
   })
 
+  _ = api.post_json<json.RawJson>(
+    "/users",
+    `{"name":"ann","password":"her long password","role":"customer","customer":"acme"}`,
+  )
+  var buyer = web.Client { site: web.site(url) }
+  session = buyer.post_json<Session>("/login", `{"name":"ann","password":"her long password"}`)
+  buyer.auth = web.bearer_from_secret(copy session.token, url)
+
   // It's really on the disk.
   _ = exec.stop(server, :kill, 0s)
   server = start()
   timed("find after a crash", () => check_search(api, ids, 2))
+  timed("redirect after a crash", () => check_redirect(buyer, ids))
   timed("read after a crash", () => check_january(api))
   timed("read adjustments after a crash", () => check_april(api))
   if exec.stop(server, :term, 10s) is not :exited(0) { panic("the server didn't stop cleanly") }
