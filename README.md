@@ -117,8 +117,9 @@ api /customers/acme/corrections --json '{"reason":"Released by fax on the 7th","
 
 Each of `cars` is an `id` and a log, which replaces that stay's, a `car` and a log, for a stay that
 was forgotten, or an `id` and `"remove":true`. A log is `shipped`, `arrived`, `orders?`,
-`delivered?`, `released?` and `missed_pickups?`. The body may take 2 MiB. The reply has `id`, `date`,
-`by`, `reason` and `cars`, each with its `before` and `after` as a car's reply shows them, or null.
+`delivered?`, `released?` and `missed_pickups?`. The body may take 2 MiB, including any `was`. The
+reply has `id`, `date`, `by`, `reason` and `cars`, each with its `before` and `after` as a car's reply
+shows them, or null.
 
 A change that has an `id`, even a removal, may give `was`: the log as it was read. If the stay's log
 now differs, the whole correction gets 409 `changed`, naming the car's number, before any new log is
@@ -175,7 +176,7 @@ for `/customers/:code`, and `CAR` for `C/cars/:id`.
 A list returns `items` and `next`, and takes `?limit=` (up to 200) and `?from=` with the last `next`.
 An error is `{"error": code, "message": text}`. A write that repeats an `Idempotency-Key` header gets
 the first reply, and isn't done again. Requests with a password are the exception: adding a user again
-gets 409 `already_done`, and logging in or changing a password ignores the key. A correction whose
+gets 409 `already_done`, and logging in or changing a password ignores the key. Any write whose
 reply was too large to keep gets `already_done` too.
 
 ## What's proved, and what isn't
@@ -195,6 +196,10 @@ Each proof is about the calls that return. None of them rules out a panic, which
   A day that's corrected after billing goes in an adjustment, and listing it there is only tested.
 - Other cars affect a day's reason only between the car's arrival and its delivery.
 - A car earns the days of bunching credit that NOTES.md describes, each on one statement only.
+- An order is added after the car's others, which stay as they were. Taking it back leaves the car's
+  log just as it was before, and charges depend only on the logs and the sidings.
+- A missed pickup fills in just the days from the car's release through its latest one. So does a
+  correction, unless it leaves the release and missed pickups as they were.
 - A statement's charges and the credit that it earns are the totals of its cars'. It brings forward
   what the unissued months before it left, and uses all the credit that it can, oldest first. The
   rest of what it brought forward expires, and the rest of what it earned is carried.
@@ -256,6 +261,9 @@ only staff may make, and how long a reply takes.
 - How a difference is shared among an adjustment's months, totals, cars and days.
 - A valid request is accepted, and saves what it says. That includes issuing the statement that was
   worked out, and recording who made a correction, when and why.
+- A correction's `was` is compared with the stay's log, and a missed pickup that would add a billed
+  day is answered with `billed`.
+- No order by a customer's user leaves the railroad with fewer cars that it could deliver just then.
 - Finding a car: that each stay is shown once and as its customer's list has it, `total` and
   `on_hand`.
 - Redirecting a car between sidings with room earns no credit, and refilling a spot the next morning

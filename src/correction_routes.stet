@@ -18,7 +18,7 @@ import ./visit { Order, Visit }
 pub fn add_routes(edit router: http.Router<Text>) {
   router.read("GET /customers/:code/corrections", list_corrections)
 
-  // This is room for 50 cars that were each redirected every day for a year.
+  // This is room for 50 cars that were each redirected every day for a year, or 25 with `was`.
   router.with(http.Options { max_body: 2 << 20, cpu: 5s }, group => {
     group.write("POST /customers/:code/corrections", correct)
   })
