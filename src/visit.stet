@@ -106,7 +106,6 @@ fn Visit.bound_since(self) -> Day? {
   latest = try @orders.last()
   var since = latest.day
   for at, order in reverse @orders {
-    invariant every earlier in @orders[..at] { earlier.day <= since }
     invariant every later in @orders[at..] { later.day >= since }
     invariant every day: Day { day < since or @destination_on(day) == latest.siding }
 
@@ -195,9 +194,7 @@ fn days_from(first: Day, last: Day) -> List<Day> {
   require first <= last
   claim every day: Day { result.has(day) == (first <= day <= last) }
 
-  days = List.filled_by(last + 1 - first, offset => Day(first + offset))
-  prove every day in first..last + 1 { days[day - first] == day }
-  days
+  List.filled_by(last + 1 - first, offset => Day(first + offset))
 }
 
 // Records that the railroad hadn't taken the car away by the end of `day`, and so hadn't on any
@@ -441,7 +438,6 @@ pub proof fn placed_alike(stay: Visit, version: Visit?, day: Day) {
       and has_event(version, one.day, :ordered(stay.orders.size - 1, one.siding))
     prove agree_on(stay, version, another.day)
       and has_event(stay, another.day, :ordered(other.orders.size - 1, another.siding))
-    prove one == another
     if stay.released is some(released) and released <= day {
       prove agree_on(stay, version, released) and has_event(version, released, :released)
     }
