@@ -1,12 +1,5 @@
 # Notes
 
-## Questions for the owner
-
-- A correction has to list all of a car's orders, and its body may take 2 MiB. That's 28,000 orders
-  or more, or half as many with `was`. A customer who gives a waiting car 100 orders a day could pass
-  that in five months, and the correction would then have to leave out `was`, or later some of the
-  orders. Should the body be allowed more, or a car fewer orders in all?
-
 ## Rules that must always hold
 
 1. A waiting car is charged only on a day when my own cars used every spot on its siding, or I

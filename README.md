@@ -72,10 +72,6 @@ is empty if, as the log stands, no car will be on it at the end of today. So one
 today is empty, unless today's pickup is logged as missed. First orders, repeats, redirects from a
 siding with no empty spot and orders by staff aren't held to this.
 
-That has a limit. An order placed late in the day still counts for that whole day, even a redirect
-from a full siding. So a car that's sent from a full siding to one with room just before midnight has
-the day excused as `railroad_delay`, though there was no time to deliver it.
-
 When cars shipped on different days arrive together, or the railroad sits on one's order and then
 delivers it with another that was ordered on a later day, each earns a day's credit for every
 earlier shipping day in the bunch. Credit comes off the statement down to zero, starting with what
@@ -139,6 +135,21 @@ has an entry in `adjustments` for each billed month that now differs, oldest fir
 
 A statement's `adjustments_cents` is the sum of those `cents`. What's due is its charges, less credit
 used, plus that. If it comes to less than zero, nothing is due, and the rest is `refund_cents`.
+
+## Limits
+
+- A late redirect counts for its whole day. A car that's sent from a full siding to one with room
+  just before midnight has that day excused, though there was no time to deliver it.
+- A car whose siding closes waits free until it's redirected, even if another siding stands empty.
+- For bunching, a redirect by staff counts like the customer's, so it can cost them a credit.
+- Taking back a missed pickup leaves the earlier days that it filled in. To clear them all, take back
+  the one on the day of the release.
+- Mending a car's number gives the stay today's terms, because the stay has to be removed and added
+  again.
+- A customer's name, time zone and opening date can't be changed.
+- A withdrawn month can be changed with no record, since its days are no longer billed.
+- A correction's body may take 2 MiB, including any `was`, but a car's orders have no total limit.
+  A correction lists all of a car's orders, and has room for about 28,000, or half as many with `was`.
 
 ## Routes
 
