@@ -1,5 +1,5 @@
+import ./helpers/samples { car, dock }
 import ./siding { Siding }
-import ./yards { car, dock }
 
 // Describes each car's credits from `first` through day 20.
 fn credits(visits: [Visit], capacity: u8 = 9, first: Day = 0) -> List<Text> {

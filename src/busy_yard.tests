@@ -3,9 +3,9 @@ import json
 import random { Rng }
 import time { Date, YearMonth }
 import server/scenarios { Reply, wait }
-import ./model { Bill, Car, Log, Siding }
-import ./model_log { Books, Edit, Step, opened, shifted }
-import ./scenes { Cast }
+import ./helpers/model { Bill, Car, Log, Siding }
+import ./helpers/model_log { Books, Edit, Step, opened, shifted }
+import ./helpers/steps { Cast, order }
 
 // Mostly picks a car that the edit makes sense for, and otherwise any.
 fn pick_edit(edit rng: Rng, books: Books, what: Edit, siding: Str, date: Date) -> Step {
@@ -69,7 +69,7 @@ fn send(acme: Cast, step: Step) -> Reply {
         :undo_missed_pickup => acme.clerk.delete("{car}/missed-pickups/{date}")
       }
     }
-    :own_order(id, siding) => scenes.order(acme.buyer, "{acme.path}/cars/{id}", siding)
+    :own_order(id, siding) => order(acme.buyer, "{acme.path}/cars/{id}", siding)
     :remove(id) => acme.clerk.delete("{acme.path}/cars/{id}")
     :resize(siding, capacity, date) =>
       acme.boss.put("{acme.path}/sidings/{siding}", dated(date).put("capacity", capacity).finish())

@@ -1,6 +1,6 @@
 // These are about stays that only an earlier release could save, so no scene can set one up.
 import ./calendar { Day }
-import ./yards
+import ./helpers/samples
 
 // The stay after a correction that sends its log back with this edit.
 fn corrected(former: Visit, change: fn(edit CarLog)) -> Visit {
@@ -19,7 +19,7 @@ fn corrected(former: Visit, change: fn(edit CarLog)) -> Visit {
 }
 
 test "a saved gap stays just while the car's release and missed pickups are left as they are" {
-  former = yards.saved_with(yards.car(1, 1, 1, 5), [7, 8])
+  former = samples.saved_with(samples.car(1, 1, 1, 5), [7, 8])
   expect corrected(former, log => log.delivered = date_of(2)).left_days == [7, 8]
   expect corrected(former, log => log.missed_pickups.push(date_of(7))) == former
   expect corrected(former, log => log.released = date_of(6)).left_days == [6, 7, 8]
@@ -32,7 +32,7 @@ test "a saved gap stays just while the car's release and missed pickups are left
 }
 
 test "a stay that was saved with a mistyped year can be corrected if it keeps both dates, or mends them" {
-  former = yards.car(5, 6, 6, shipped: -1_000)
+  former = samples.car(5, 6, 6, shipped: -1_000)
   expect corrected(former, log => log.released = date_of(9)).released == 9
   expect corrected(former, log => log.shipped = date_of(0)).shipped == 0
   expect corrected(former, log => log.shipped = date_of(-999)) fails error.Error { status: 400, .. }

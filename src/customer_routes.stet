@@ -6,9 +6,9 @@ import server/http { Created, Reply, Request, Response, SignedIn }
 import server/private_rows { Private }
 import server/verbs { Verbs }
 import ./access { Clerk, Manager }
-import ./paging { Page, Wanted }
 import ./calendar { ZoneName, date_of }
 import ./customer { Code, Customer, FreeDays, Name, RateCents, Terms }
+import ./paging { Page, Wanted }
 import ./siding { Capacity, Siding }
 import ./state { database }
 

@@ -5,9 +5,9 @@ import json { Json }
 import random { Rng }
 import time { Date }
 import ./busy_yard
-import ./model { Bill, Car, Log, Order }
-import ./model_log { Books, Change, Step, shifted }
-import ./scenes { Cast }
+import ./helpers/model { Bill, Car, Log, Order }
+import ./helpers/model_log { Books, Change, Step, shifted }
+import ./helpers/steps { Cast }
 
 const opened = Date { year: 2026, month: 9, day: 1 }
 const today = Date { year: 2027, month: 3, day: 1 }
@@ -63,9 +63,9 @@ fn pick_changes(edit rng: Rng, books: Books) -> List<Change> {
 }
 
 fn json_for(change: Change) -> Text {
-  car = change.after else return scenes.removal("/{change.id}")
-  if change.id != "" { return scenes.replacement(car) }
-  scenes.log_of(car).put("car", car.car).finish()
+  car = change.after else return steps.removal("/{change.id}")
+  if change.id != "" { return steps.replacement(car) }
+  steps.log_of(car).put("car", car.car).finish()
 }
 
 data Recorded is Json { before: Car?, after: Car? }

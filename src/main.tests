@@ -8,18 +8,16 @@ import server/scenarios { Reply, anonymous, as_user, kill, start, wait }
 import server/two_worlds
 import ./busy_yard
 import ./disputes
-import ./model
-import ./redirects
-import ./scenes {
+import ./helpers/model
+import ./helpers/steps {
   Cast, id_of, log_in, new_customer, order, refusal, removal, replacement, set_up, set_up_january,
   set_up_plant,
 }
+import ./redirects
 
 with scenarios
 
-fn with_server(scene: fn()) {
-  scenarios.run(main, settings: scenes.manager_settings, scene)
-}
+fn with_server(scene: fn()) { scenarios.run(main, settings: steps.manager_settings, scene) }
 
 test "a manager adds a customer, which survives a crash" {
   with_server(() => {
@@ -71,7 +69,7 @@ test "a manager adds and removes users, who can change their passwords" {
     expect refusal(acme.boss.post("/users", user + `,"customer":"bolt"}`)) == "400 unknown_customer"
     expect acme.clerk.post("/users", user + `,"customer":"acme"}`).status() == 403
 
-    id = scenes.add_user(acme.boss, "ann", "manager")
+    id = steps.add_user(acme.boss, "ann", "manager")
     change = `{"old_password":"ann password","new_password":"a better one"}`
     ann = as_user("ann").with_login(log_in("ann").put("/password", change))
     expect anonymous().post("/login", "name=ann&password=ann+password", :form).status() == 401
@@ -579,8 +577,8 @@ test "the list has the cars that haven't been released, unless all are asked for
 
 // UTLX 42 has come to acme twice. Returns acme, birch and the ids of those stays, latest first.
 fn set_up_tank_car() -> (Cast, Cast, List<Text>) {
-  acme = scenes.open_account("acme", 2026, "11-01", 7_500, 1)
-  birch = scenes.open_account("birch", 2026, "11-01", 7_500, 1)
+  acme = steps.open_account("acme", 2026, "11-01", 7_500, 1)
+  birch = steps.open_account("birch", 2026, "11-01", 7_500, 1)
   earlier = acme.pass_through("UTLX 42", ["11-02", "11-02", "11-06"])
   later = acme.pass_through("UTLX 42", ["12-01", "12-01", "12-02"])
   (acme, birch, [id_of(later), id_of(earlier)])
@@ -1040,7 +1038,7 @@ test "a forgotten stay gets today's terms, and the records are paged and outlast
   with_server(() => {
     (plant, _, b) = set_up_queue()
     _ = plant.boss.put("{plant.path}/terms", `{"free_days":1,"daily_rate_cents":9000}`)
-    ann_id = scenes.add_user(plant.boss, "ann", "clerk")
+    ann_id = steps.add_user(plant.boss, "ann", "clerk")
     added = plant.correct(log_in("ann"), [
       `{"car":"up0009","shipped":"2026-11-20","arrived":"2026-11-25"}`,
     ])
@@ -1068,21 +1066,21 @@ test "a correction needs a reason, and 1 to 50 changes that are each of one kind
     good = release_on(plant, a, 7)
     forgotten = List.filled_by(51, at => plant.change("BN {at}", ["11-20", "11-20", "11-20"]))
     for body in [
-      scenes.correction([good], ""),
-      scenes.correction([good], "x".repeat(201)),
-      scenes.correction([]),
-      scenes.correction(forgotten),
-      scenes.correction([good, removal(b), removal(a)]),
-      scenes.correction([good.replace(`"id"`, `"car":"UP 1","id"`)]),
-      scenes.correction([good.replace(`"id"`, `"remove":true,"id"`)]),
-      scenes.correction([good.replace(`"shipped":"2026-10-01",`, "")]),
-      scenes.correction([good.replace(`"arrived":"2026-11-02",`, "")]),
-      scenes.correction([removal(a).replace("true", "false")]),
-      scenes.correction([`{"car":"UP 1","remove":true}`]),
-      scenes.correction([`{"shipped":"2026-11-20","arrived":"2026-11-25"}`]),
-      scenes.correction([forgotten[0].replace("BN 0", "boxcar")]),
-      scenes.correction([scenes.with_was(forgotten[0], plant.read(a))]),
-      scenes.correction([good.replace(`"id"`, `"was":{"shipped":"2026-10-01"},"id"`)]),
+      steps.correction([good], ""),
+      steps.correction([good], "x".repeat(201)),
+      steps.correction([]),
+      steps.correction(forgotten),
+      steps.correction([good, removal(b), removal(a)]),
+      steps.correction([good.replace(`"id"`, `"car":"UP 1","id"`)]),
+      steps.correction([good.replace(`"id"`, `"remove":true,"id"`)]),
+      steps.correction([good.replace(`"shipped":"2026-10-01",`, "")]),
+      steps.correction([good.replace(`"arrived":"2026-11-02",`, "")]),
+      steps.correction([removal(a).replace("true", "false")]),
+      steps.correction([`{"car":"UP 1","remove":true}`]),
+      steps.correction([`{"shipped":"2026-11-20","arrived":"2026-11-25"}`]),
+      steps.correction([forgotten[0].replace("BN 0", "boxcar")]),
+      steps.correction([steps.with_was(forgotten[0], plant.read(a))]),
+      steps.correction([good.replace(`"id"`, `"was":{"shipped":"2026-10-01"},"id"`)]),
     ] {
       expect plant.clerk.post("{plant.path}/corrections", body).status() == 400
     }
@@ -1092,7 +1090,7 @@ test "a correction needs a reason, and 1 to 50 changes that are each of one kind
       expect plant.correct(plant.clerk, [good, unknown]).status() == 404
     }
 
-    largest = scenes.correction(forgotten[..50], "é".repeat(200))
+    largest = steps.correction(forgotten[..50], "é".repeat(200))
     expect plant.clerk.post("{plant.path}/corrections", largest).int_at("cars.size") == 50
   })
 }
@@ -1133,7 +1131,7 @@ test "a correction takes orders in turn, judges only new ones, and fills in miss
 
     change = `{"id":"ID","shipped":"2027-02-01","arrived":"2027-02-02","orders":[`.replace(
       "ID",
-      scenes.id_of(car),
+      steps.id_of(car),
     )
       + `{"date":"2027-02-03","siding":"dock"},{"date":"2027-02-03","siding":"shed"},`
       + `{"date":"2027-02-05","siding":"dock"},{"date":"2027-02-06","siding":"dock"}],`
@@ -1171,7 +1169,7 @@ test "a correction that says what the log was doesn't drop an order that came me
 
     expect cars.map(car => plant.read(car)) == logs
     expect plant.buyer.get("{plant.path}/corrections").int_at("items.size") == 0
-    expect plant.correct(plant.clerk, [changes[0], scenes.with_was(changes[1], logs[1])]).status()
+    expect plant.correct(plant.clerk, [changes[0], steps.with_was(changes[1], logs[1])]).status()
       == 201
     expect orders_of(plant, cars[1]) == ["8 dock"]
     for car in cars {
@@ -1239,7 +1237,7 @@ test "an order that races with a correction that has `was` is never lost" {
     plant = set_up_january()
     car = plant.arrive("UP 1", "10-01", "2027-01-05")
     log = plant.read(car)
-    change = scenes.with_was(replacement(log).replace("2026-10-01", "2026-12-30"), log)
+    change = steps.with_was(replacement(log).replace("2026-10-01", "2026-12-30"), log)
     statuses = simulate(only: [], () => tasks.map_index(2, i => {
       reply = if i == 0 {
         order(plant.buyer, car, "dock")
@@ -1550,7 +1548,7 @@ test "whatever fails, a correction is saved whole and once, and is refunded once
   with_server(() => {
     (plant, a, b) = set_up_queue()
     issue(plant, ["2026-11"])
-    body = scenes.correction([release_on(plant, a, 7), removal(b)])
+    body = steps.correction([release_on(plant, a, 7), removal(b)])
     calls = [
       plant.boss.with_header("idempotency-key", "a")
         .new_request("POST", "{plant.path}/corrections", body),
@@ -1591,7 +1589,7 @@ test "when two managers correct one stay at once, each record follows on from th
   with_server(() => {
     (plant, a, _) = set_up_queue()
     issue(plant, ["2026-11"])
-    _ = scenes.add_user(plant.boss, "ann", "manager")
+    _ = steps.add_user(plant.boss, "ann", "manager")
     managers = [copy plant.boss, log_in("ann")]
     statuses = simulate(only: [], () => {
       tasks.map_index(2, i => plant.correct(managers[i], [release_on(plant, a, 7 + i)]).status())
@@ -1734,13 +1732,13 @@ fn set_up_customer(name: Str) -> access_test.Customer {
   for change in [
     cast.change("{mark} 5", ["01-20", "01-20", "01-21"], shipped: "01-02")
       .replace(`"released"`, `"missed_pickups":["2027-01-22"],"released"`),
-    scenes.with_was(
+    steps.with_was(
       cast.change(late, ["01-05", "01-06", "01-13"], shipped: "01-02"),
       cast.read(late),
     ),
     removal(cast.arrive("{mark} 6", "01-02", "01-25")),
   ] {
-    body = scenes.correction([change], "{name} sent a fax")
+    body = steps.correction([change], "{name} sent a fax")
     expect cast.clerk.post("{cast.path}/corrections", body).status() == 201
   }
 
@@ -1751,8 +1749,8 @@ fn set_up_customer(name: Str) -> access_test.Customer {
 
   expect cast.buyer.get("{cast.path}/statements/2027-02").status() == 200
 
-  spare_id = scenes.add_user(cast.boss, "{name}-spare", "customer", name)
-  _ = scenes.add_user(cast.boss, "{name}-new", "customer", name)
+  spare_id = steps.add_user(cast.boss, "{name}-spare", "customer", name)
+  _ = steps.add_user(cast.boss, "{name}-new", "customer", name)
   change =
     json.object().put("old_password", "{name}-new password").put("new_password", "another one")
   expect log_in("{name}-new").put("/password", change.finish()).status() == 200

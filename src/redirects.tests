@@ -2,7 +2,7 @@
 // be delivered is found out by delivering it, and not from the rule about redirects.
 import json
 import server/scenarios { wait }
-import ./scenes { Cast, order, refusal }
+import ./helpers/steps { Cast, order, refusal }
 
 type Name = dock | shed | pier
 

@@ -3,7 +3,7 @@
 // are about which cars are read, which no reply shows.
 import ./correction { Change }
 import ./customer { Terms }
-import ./yards
+import ./helpers/samples
 
 const today = 100
 const terms = Terms { free_days: 2, daily_rate_cents: 100 }
@@ -131,8 +131,8 @@ test "nothing opens a gap between a car's release and its missed pickups" {
     (91, [94, 95], false),
   )
 
-  former = yards.saved_with(yards.car(90, 90, 90, 92), [94, 95])
-  stay = yards.saved_with(yards.car(90, 90, 90, released), left_days)
+  former = samples.saved_with(samples.car(90, 90, 90, 92), [94, 95])
+  stay = samples.saved_with(samples.car(90, 90, 90, released), left_days)
   is_let_through = is_allowed(
     "cy",
     clerk_rank,
@@ -151,11 +151,11 @@ test "a car arrives less than 365 days after it's shipped, unless it was saved w
     clerk_rank,
     state => state.visits.put(
       ("acme", "1"),
-      Private("acme", yards.car(arrived, today, shipped: shipped)),
+      Private("acme", samples.car(arrived, today, shipped: shipped)),
     ),
     prepare: state => match former {
       some(dates) =>
-        state.visits.put(("acme", "1"), Private("acme", yards.car(dates.1, shipped: dates.0)))
+        state.visits.put(("acme", "1"), Private("acme", samples.car(dates.1, shipped: dates.0)))
       none => state.visits.remove(("acme", "1"))
     },
   )
@@ -347,7 +347,7 @@ test "a statement settles every correction so far" {
 
 // A stay for each of two customers. Its shipping day tells it from the others.
 fn put_stay(edit state: State, number: Int, delivered: Day?, released: Day?, left: Day? = none) {
-  stay = yards.car(0, 0, delivered, released, left, shipped: -number)
+  stay = samples.car(0, 0, delivered, released, left, shipped: -number)
   for code in ["acme", "acme-2"] { state.visits.put((code, "{number}"), Private(code, stay)) }
 }
 

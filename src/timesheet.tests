@@ -1,5 +1,5 @@
+import ./helpers/samples { car, dock }
 import ./siding { Siding }
-import ./yards { car, dock }
 
 // Describes the first car's days from `first` through `last`.
 fn days(

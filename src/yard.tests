@@ -1,4 +1,4 @@
-import ./yards { car, dock }
+import ./helpers/samples { car, dock }
 
 // A car that's kept for years brings every car since then into the yard. There are more sidings
 // here than a customer may have, so that a pass over the cars for each would run out of time.

@@ -1,9 +1,9 @@
 // Builds cars and sidings for the tests of the calculations, where days are small numbers.
 import bytes { Bytes }
-import ./calendar { Day }
-import ./customer { Terms }
-import ./siding { Capacity, Siding }
-import ./visit { Order, Visit }
+import ../calendar { Day }
+import ../customer { Terms }
+import ../siding { Capacity, Siding }
+import ../visit { Order, Visit }
 
 // A car with two free days and then 100 cents a day. An order is for the dock.
 pub fn car(
