@@ -10,8 +10,7 @@ import ./busy_yard
 import ./disputes
 import ./helpers/model
 import ./helpers/steps {
-  Cast, id_of, log_in, new_customer, order, refusal, removal, replacement, set_up, set_up_january,
-  set_up_plant,
+  Cast, id_of, log_in, new_customer, order, refusal, removal, replacement, set_today, set_up,
 }
 import ./redirects
 
@@ -49,7 +48,8 @@ test "a customer's code, zone, opening date and terms are checked" {
 
 test "a customer's user sees only that customer, and only a manager sets terms" {
   with_server(() => {
-    (acme, bolt) = (set_up("acme"), set_up("bolt"))
+    acme = set_up("acme", opened: "2027-01-01", rate: 10_000)
+    bolt = set_up("bolt", opened: "2027-01-01", rate: 10_000)
     expect acme.buyer.get(bolt.path).status() == 404
     expect acme.buyer.get("/customers").status() == 403
     expect acme.clerk.get("/customers").int_at("items.size") == 2
@@ -63,7 +63,7 @@ test "a customer's user sees only that customer, and only a manager sets terms" 
 
 test "a manager adds and removes users, who can change their passwords" {
   with_server(() => {
-    acme = set_up("acme")
+    acme = set_up("acme", opened: "2027-01-01", rate: 10_000)
     user = `{"name":"ann","password":"ann password","role":"customer"`
     expect acme.boss.post("/users", user + "}").status() == 400
     expect refusal(acme.boss.post("/users", user + `,"customer":"bolt"}`)) == "400 unknown_customer"
@@ -84,7 +84,7 @@ test "a manager adds and removes users, who can change their passwords" {
 
 test "a siding keeps the sizes that it has had" {
   with_server(() => {
-    acme = set_up("acme")
+    acme = set_up("acme", opened: "2027-01-01", rate: 10_000)
     dock = "{acme.path}/sidings/dock"
     expect acme.boss.put(dock, `{"capacity":3}`).json_at("sidings.0.sizes")
       == `[{"from":"2027-01-01","capacity":1},{"from":"2027-03-01","capacity":3}]`
@@ -102,7 +102,7 @@ test "a siding keeps the sizes that it has had" {
 
 test "an arrival keeps the terms that it was logged under" {
   with_server(() => {
-    acme = set_up("acme")
+    acme = set_up("acme", opened: "2027-01-01", rate: 10_000)
     car = acme.arrive("utlx0042", "01-28", "02-01")
     _ = acme.boss.put("{acme.path}/terms", `{"free_days":0,"daily_rate_cents":5}`)
     shown = acme.buyer.get(car)
@@ -114,7 +114,8 @@ test "an arrival keeps the terms that it was logged under" {
 
 test "a car can't be shipped 365 days or more before it arrived" {
   with_server(() => {
-    plant = set_up_january()
+    set_today("2027-01-08")
+    plant = set_up("plant", opened: "2026-11-01", rate: 7_500, shed: 1)
     for shipped in ["0026-11-01", "2025-11-03"] {
       expect refusal(plant.try_arrival("UP 1", shipped, "11-03")) == "400 shipped_too_early"
       forgotten = `{"car":"UP 1","shipped":"DATE","arrived":"2026-11-03"}`.replace("DATE", shipped)
@@ -131,7 +132,8 @@ test "a car can't be shipped 365 days or more before it arrived" {
 
 test "a car can't be logged twice, however it's spelled and whoever it's for" {
   with_server(() => {
-    (acme, bolt) = (set_up("acme"), set_up("bolt"))
+    acme = set_up("acme", opened: "2027-01-01", rate: 10_000)
+    bolt = set_up("bolt", opened: "2027-01-01", rate: 10_000)
     _ = acme.arrive("UP 7", "01-28", "02-01")
     again = each(acme, bolt).try_arrival("up007", "01-01", each("01-20", "02-01", "02-09"))
     expect again.status() == 409 and again.contains("already logged")
@@ -140,7 +142,7 @@ test "a car can't be logged twice, however it's spelled and whoever it's for" {
 
 test "a car is ordered, delivered and released, in that order and once each" {
   with_server(() => {
-    acme = set_up("acme")
+    acme = set_up("acme", opened: "2027-01-01", rate: 10_000)
     car = acme.arrive("UP 1", "02-01", "02-05")
     expect refusal(acme.try_log(car, "delivery", "02-06")) == "409 not_ordered"
     expect refusal(acme.try_log(car, "release", "02-06")) == "409 not_delivered"
@@ -167,7 +169,7 @@ test "a car is ordered, delivered and released, in that order and once each" {
 
 test "a customer orders and redirects a car, but only as of today" {
   with_server(() => {
-    acme = set_up("acme")
+    acme = set_up("acme", opened: "2027-01-01", rate: 10_000)
     _ = acme.boss.put("{acme.path}/sidings/shed", `{"capacity":1}`)
     orders = acme.arrive("UP 1", "02-01", "02-05") + "/orders"
     expect refusal(acme.buyer.post(orders, `{"siding":"dock","date":"2027-02-28"}`))
@@ -194,7 +196,8 @@ fn orders_of(cast: Cast, car: Str) -> List<Text> {
 
 test "taking back a clerk's order leaves the customer's of the same day" {
   with_server(() => {
-    plant = set_up_january()
+    set_today("2027-01-08")
+    plant = set_up("plant", opened: "2026-11-01", rate: 7_500, shed: 1)
     car = plant.arrive("UP 1", "10-01", "2027-01-05")
     expect order(plant.buyer, car, "dock").status() == 200
     expect order(plant.clerk, car, "shed").status() == 200
@@ -209,7 +212,8 @@ test "taking back a clerk's order leaves the customer's of the same day" {
 
 test "a repeated order is an event like any other" {
   with_server(() => {
-    plant = set_up_january()
+    set_today("2027-01-08")
+    plant = set_up("plant", opened: "2026-11-01", rate: 7_500, shed: 1)
     car = plant.arrive("UP 1", "10-01", "2027-01-05")
     plant.order_on(car, "dock", "2027-01-06")
     expect order(plant.buyer, car, "dock").status() == 200
@@ -227,7 +231,8 @@ test "a repeated order is an event like any other" {
 
 test "orders that leave a car bound as it was cost it no credit, and a correction keeps them" {
   with_server(() => {
-    plant = set_up_january(dock: 2, shed: 2)
+    set_today("2027-01-08")
+    plant = set_up("plant", opened: "2026-11-01", rate: 7_500, dock: 2, shed: 2)
     x = plant.send_for("UP 1", "11-02", shipped: "10-20")
     y = plant.send_for("UP 2", "11-04", shipped: "10-22")
     for (siding, date) in [("dock", "11-05"), ("shed", "11-06"), ("dock", "11-06")] {
@@ -252,7 +257,8 @@ test "orders that leave a car bound as it was cost it no credit, and a correctio
 
 test "a billed day's orders take a manager to repeat, drop or rearrange" {
   with_server(() => {
-    plant = set_up_january()
+    set_today("2027-01-08")
+    plant = set_up("plant", opened: "2026-11-01", rate: 7_500, shed: 1)
     car = plant.send_for("UP 1", "11-02")
     for siding in ["shed", "dock", "dock"] { plant.order_on(car, siding, "11-02") }
     issue(plant, ["2026-11"])
@@ -274,7 +280,8 @@ test "a billed day's orders take a manager to repeat, drop or rearrange" {
 
 test "a customer can't add to a car's 100 orders of the day, and any other refusal comes first" {
   with_server(() => {
-    plant = set_up_january()
+    set_today("2027-01-08")
+    plant = set_up("plant", opened: "2026-11-01", rate: 7_500, shed: 1)
     car = plant.arrive("UP 1", "10-01", "2027-01-05")
     plant.order_on(car, "shed", "2027-01-07")
     sender = each(plant.buyer, plant.clerk)
@@ -300,7 +307,7 @@ test "a customer can't add to a car's 100 orders of the day, and any other refus
 // Dock and shed have one spot each. Returns the paths of the car that's on shed, and of one that
 // was ordered onto dock yesterday.
 fn fill_shed(acme: Cast) -> (Text, Text) {
-  _ = acme.boss.put("{acme.path}/sidings/shed", `{"capacity":1,"date":"2027-01-01"}`)
+  acme.resize("shed", 1, "01-01")
   on_shed = acme.place("UP 1", "shed")
   waiting = acme.arrive("UP 2", "02-01", "02-27")
   acme.log(waiting, [("orders", "02-28")])
@@ -309,7 +316,7 @@ fn fill_shed(acme: Cast) -> (Text, Text) {
 
 test "a customer can't redirect a car from an empty spot to a full siding, though a clerk can" {
   with_server(() => {
-    acme = set_up("acme")
+    acme = set_up("acme", opened: "2027-01-01", rate: 10_000)
     (_, car) = fill_shed(acme)
     expect refusal(order(acme.buyer, car, "shed")) == "409 no_room"
     expect acme.buyer.get(car).json_at("orders") == `[{"date":"2027-02-28","siding":"dock"}]`
@@ -322,7 +329,7 @@ test "a customer can't redirect a car from an empty spot to a full siding, thoug
 
 test "a spot that's released today is empty, unless today's pickup is logged as missed" {
   with_server(() => {
-    acme = set_up("acme")
+    acme = set_up("acme", opened: "2027-01-01", rate: 10_000)
     (on_shed, car) = fill_shed(acme)
     acme.log(on_shed, [("release", "03-01")])
     if each(false, true) {
@@ -336,7 +343,7 @@ test "a spot that's released today is empty, unless today's pickup is logged as 
 
 test "a customer can redirect a car from one full siding to another" {
   with_server(() => {
-    acme = set_up("acme")
+    acme = set_up("acme", opened: "2027-01-01", rate: 10_000)
     (_, car) = fill_shed(acme)
     _ = acme.place("UP 3", "dock")
     expect order(acme.buyer, car, "shed").status() == 200
@@ -345,7 +352,7 @@ test "a customer can redirect a car from one full siding to another" {
 
 test "an order that's wrong for another reason too is refused for that one" {
   with_server(() => {
-    acme = set_up("acme")
+    acme = set_up("acme", opened: "2027-01-01", rate: 10_000)
     (_, car) = fill_shed(acme)
     _ = acme.boss.put("{acme.path}/sidings/pier", `{"capacity":0}`)
     expect refusal(order(acme.buyer, car, "pier")) == "409 no_siding"
@@ -358,7 +365,7 @@ test "an order that's wrong for another reason too is refused for that one" {
 
 test "a redirect that races with its car's delivery doesn't stop it" {
   with_server(() => {
-    acme = set_up("acme")
+    acme = set_up("acme", opened: "2027-01-01", rate: 10_000)
     (_, car) = fill_shed(acme)
     statuses = simulate(only: [], () => tasks.map_index(2, i => {
       reply = if i == 0 {
@@ -376,7 +383,8 @@ test "a redirect that races with its car's delivery doesn't stop it" {
 
 test "a customer can't stall cars behind those that already wait for a siding's empty spot" {
   with_server(() => {
-    plant = set_up_january()
+    set_today("2027-01-08")
+    plant = set_up("plant", opened: "2026-11-01", rate: 7_500, shed: 1)
     cars = List.filled_by(10, at => plant.arrive("UP {at + 1}", "10-01", "2027-01-04"))
     for at, car in cars {
       plant.order_on(car, if at < 5 { "dock" } else { "shed" }, "2027-01-07")
@@ -394,7 +402,8 @@ test "a customer can't stall cars behind those that already wait for a siding's 
 
 // Shed has two empty spots, and one car waits for them. Returns the two that wait for dock's.
 fn set_up_spare_spot() -> (Cast, List<Text>) {
-  plant = set_up_january(shed: 2)
+  set_today("2027-01-08")
+  plant = set_up("plant", opened: "2026-11-01", rate: 7_500, shed: 2)
   plant.order_on(plant.arrive("UP 3", "10-01", "2027-01-07"), "shed", "2027-01-07")
   (plant, ["UP 1", "UP 2"].map(number => plant.send_for(number, "2027-01-07")))
 }
@@ -421,14 +430,17 @@ test "when two cars are redirected to the last spare spot at once, only one gets
 
 test "a customer's order is refused just when it would stop a delivery" (plan: redirects.Plan) {
   set_time_limit(5m)
-  with_server(() => redirects.run(set_up("acme"), plan))
+  with_server(() => {
+    acme = set_up("acme", opened: "2027-01-01", rate: 10_000)
+    redirects.run(acme, plan)
+  })
 }
 
 fn is_overfull(reply: Reply) -> Bool { reply.status() == 409 and reply.contains("has room for") }
 
 test "a siding is never overfilled, even by an event that's logged late" {
   with_server(() => {
-    acme = set_up("acme")
+    acme = set_up("acme", opened: "2027-01-01", rate: 10_000)
     cars = ["UP 1", "UP 2", "UP 3"].map(number => acme.arrive(number, "02-01", "02-02"))
     for car in cars { acme.log(car, [("orders", "02-02")]) }
     acme.log(cars[0], [("delivery", "02-10")])
@@ -449,7 +461,7 @@ test "a siding is never overfilled, even by an event that's logged late" {
 
 test "a car that the railroad failed to pick up keeps its spot" {
   with_server(() => {
-    acme = set_up("acme")
+    acme = set_up("acme", opened: "2027-01-01", rate: 10_000)
     (left, next) = (acme.arrive("UP 1", "02-01", "02-02"), acme.arrive("UP 2", "02-01", "02-02"))
     acme.log(left, [("orders", "02-02"), ("delivery", "02-03")])
     expect refusal(acme.try_log(left, "missed-pickups", "02-04")) == "409 not_released"
@@ -468,7 +480,7 @@ test "a car that the railroad failed to pick up keeps its spot" {
 
 test "a clerk takes back mistakes, from the latest to the earliest" {
   with_server(() => {
-    acme = set_up("acme")
+    acme = set_up("acme", opened: "2027-01-01", rate: 10_000)
     car = acme.arrive("UP 1", "02-01", "02-02")
     untouched = acme.clerk.get(car).body
     acme.log(car, [("orders", "02-03"), ("delivery", "02-04"), ("release", "02-05")])
@@ -493,7 +505,7 @@ test "a clerk takes back mistakes, from the latest to the earliest" {
 
 test "a release can't be taken back once its spot is refilled, or the car has come again" {
   with_server(() => {
-    acme = set_up("acme")
+    acme = set_up("acme", opened: "2027-01-01", rate: 10_000)
     (first, next) = (acme.arrive("UP 1", "02-01", "02-02"), acme.arrive("UP 2", "02-01", "02-02"))
     acme.log(first, [("orders", "02-02"), ("delivery", "02-03"), ("release", "02-05")])
     acme.log(next, [("orders", "02-02"), ("delivery", "02-09")])
@@ -507,7 +519,7 @@ test "a release can't be taken back once its spot is refilled, or the car has co
 
 test "when two clerks deliver to the last spot at once, only one succeeds" {
   with_server(() => {
-    acme = set_up("acme")
+    acme = set_up("acme", opened: "2027-01-01", rate: 10_000)
     cars = ["UP 1", "UP 2"].map(number => acme.arrive(number, "02-01", "02-02"))
     for car in cars { acme.log(car, [("orders", "02-02")]) }
     statuses = simulate(only: [], () => {
@@ -520,7 +532,7 @@ test "when two clerks deliver to the last spot at once, only one succeeds" {
 
 test "free time runs down outside a full siding, by the customer's own midnight" {
   with_server(() => {
-    acme = set_up("acme")
+    acme = set_up("acme", opened: "2027-01-01", rate: 10_000)
     acme.log(acme.arrive("UP 1", "02-01", "02-02"), [("orders", "02-02"), ("delivery", "02-02")])
     car = acme.arrive("UP 2", "02-20", "03-01")
     acme.log(car, [("orders", "03-01")])
@@ -542,7 +554,7 @@ test "free time runs down outside a full siding, by the customer's own midnight"
 
 test "a car that's released by its `release_by` costs nothing, and a day later costs a day" {
   with_server(() => {
-    acme = set_up("acme")
+    acme = set_up("acme", opened: "2027-01-01", rate: 10_000)
     car = acme.arrive("UP 1", "02-01", "02-25")
     (delivered, deadline) = each(("02-27", 1), ("02-28", 2), ("03-01", 3))
     acme.log(car, [("orders", "02-25"), ("delivery", delivered)])
@@ -558,7 +570,7 @@ test "a car that's released by its `release_by` costs nothing, and a day later c
 
 test "the list has the cars that haven't been released, unless all are asked for" {
   with_server(() => {
-    acme = set_up("acme")
+    acme = set_up("acme", opened: "2027-01-01", rate: 10_000)
     expect acme.buyer.get("{acme.path}/cars").int_at("items.size") == 0
     gone = acme.arrive("UP 1", "02-01", "02-02")
     acme.log(gone, [("orders", "02-02"), ("delivery", "02-02"), ("release", "02-03")])
@@ -577,8 +589,8 @@ test "the list has the cars that haven't been released, unless all are asked for
 
 // UTLX 42 has come to acme twice. Returns acme, birch and the ids of those stays, latest first.
 fn set_up_tank_car() -> (Cast, Cast, List<Text>) {
-  acme = steps.open_account("acme", 2026, "11-01", 7_500, 1)
-  birch = steps.open_account("birch", 2026, "11-01", 7_500, 1)
+  acme = set_up("acme", opened: "2026-11-01", rate: 7_500)
+  birch = set_up("birch", opened: "2026-11-01", rate: 7_500)
   earlier = acme.pass_through("UTLX 42", ["11-02", "11-02", "11-06"])
   later = acme.pass_through("UTLX 42", ["12-01", "12-01", "12-02"])
   (acme, birch, [id_of(later), id_of(earlier)])
@@ -676,7 +688,7 @@ test "a search that races with a correction shows the log as it was before, or a
 
 test "a customer finds a new car, and orders it by the id that was found" {
   with_server(() => {
-    acme = set_up("acme")
+    acme = set_up("acme", opened: "2027-01-01", rate: 10_000)
     car = acme.arrive("GATX 7", "02-01", "03-01")
     page = acme.buyer.get("/cars/GATX7")
     expect found(page) == ([id_of(car)], 1, true) and page.int_at("items.0.free_days_left") == 2
@@ -708,7 +720,7 @@ test "a customer finds a car as if it had never been with anyone else" {
 
 test "a found stay is as its customer's list shows it, by that customer's own midnight" {
   with_server(() => {
-    acme = set_up("acme")
+    acme = set_up("acme", opened: "2027-01-01", rate: 10_000)
     _ = acme.boss.post("/customers", new_customer("fuji").replace("America/Chicago", "Asia/Tokyo"))
     left = acme.pass_through("UP 1", ["02-01", "02-03", "02-04"], shipped: "01-20")
     acme.log(left, [("missed-pickups", "03-01")])
@@ -727,7 +739,7 @@ test "a found stay is as its customer's list shows it, by that customer's own mi
 
 test "statements explain each charged day, and a stay goes on across the end of a month" {
   with_server(() => {
-    acme = set_up("acme")
+    acme = set_up("acme", opened: "2027-01-01", rate: 10_000)
     blocker = acme.arrive("UP 1", "01-20", "01-25")
     acme.log(blocker, [("orders", "01-25"), ("delivery", "01-26"), ("release", "01-31")])
     car = acme.arrive("UP 2", "01-20", "01-29")
@@ -755,7 +767,7 @@ fn november(day: Int) -> Text { "11-{day.zero_pad(2)}" }
 
 test "a plant that releases a car a day pays the same, whenever its spots are refilled" {
   with_server(() => {
-    plant = set_up_plant(4)
+    plant = set_up("plant", opened: "2026-10-01", rate: 7_500, dock: 4)
     (refill_delay, full_days, held_days) = each((1, 105, 50), (0, 91, 64))
     for at in 0..20 {
       delivered = if at < 4 { 2 } else { at - 1 + refill_delay }
@@ -779,7 +791,7 @@ fn days_of(cast: Cast, car: Str) -> List<Text> {
 
 test "a spot is in use on the day of its release, and blocked if that day's pickup is missed" {
   with_server(() => {
-    plant = set_up_plant(1)
+    plant = set_up("plant", opened: "2026-10-01", rate: 7_500)
     (a, b) = (plant.send_for("UP 1", "11-02"), plant.send_for("UP 2", "11-02"))
     plant.log(a, [("delivery", "11-02"), ("release", "11-05")])
     plant.log(b, [("delivery", "11-08"), ("release", "11-09")])
@@ -801,7 +813,7 @@ test "a spot is in use on the day of its release, and blocked if that day's pick
 
 test "a siding that had a spot to spare still has room on the day of a release" {
   with_server(() => {
-    plant = set_up_plant(2)
+    plant = set_up("plant", opened: "2026-10-01", rate: 7_500, dock: 2)
     (a, b) = (plant.send_for("UP 1", "11-02"), plant.send_for("UP 2", "11-02"))
     plant.log(a, [("delivery", "11-02"), ("release", "11-05")])
     plant.log(b, [("delivery", "11-06")])
@@ -811,7 +823,7 @@ test "a siding that had a spot to spare still has room on the day of a release" 
 
 test "cars that come the day after their spots were released weren't held up" {
   with_server(() => {
-    plant = set_up_plant(2)
+    plant = set_up("plant", opened: "2026-10-01", rate: 7_500, dock: 2)
     for number in ["UP 1", "UP 2"] {
       plant.log(plant.send_for(number, "11-02"), [("delivery", "11-02"), ("release", "11-06")])
     }
@@ -828,7 +840,7 @@ test "cars that come the day after their spots were released weren't held up" {
 // Three days' shipments arrive on the last day of January, and earn $300. The railroad then leaves
 // two in the yard, and the customer holds the third, whose path is returned.
 fn bunch_up(acme: Cast) -> Text {
-  _ = acme.boss.put("{acme.path}/sidings/dock", `{"capacity":3,"date":"2027-01-01"}`)
+  acme.resize("dock", 3, "01-01")
   cars = [1, 2, 3].map(number => acme.arrive("UP {number}", "01-2{number}", "01-31"))
   for car in cars { acme.log(car, [("orders", "01-31")]) }
   acme.log(cars[2], [("delivery", "01-31")])
@@ -837,7 +849,7 @@ fn bunch_up(acme: Cast) -> Text {
 
 test "credit never takes a statement below zero, and the rest is carried forward once" {
   with_server(() => {
-    acme = set_up("acme")
+    acme = set_up("acme", opened: "2027-01-01", rate: 10_000)
     car = bunch_up(acme)
     january = acme.buyer.get("{acme.path}/statements/2027-01")
     expect january.int_at("credit_earned_cents") == 30_000 and january.int_at("due_cents") == 0
@@ -863,7 +875,7 @@ fn totals(reply: Reply, at: Str = "") -> List<Int> {
 
 test "older credit is used first and the rest of it expires, whichever months have been issued" {
   with_server(() => {
-    plant = set_up_plant(5)
+    plant = set_up("plant", opened: "2026-10-01", rate: 7_500, dock: 5)
     for (number, shipped, arrived, released) in [
       ("UP 1", "10-01", "10-10", "10-11"),
       ("UP 2", "10-02", "10-10", "10-11"),
@@ -895,7 +907,7 @@ test "older credit is used first and the rest of it expires, whichever months ha
 
 test "a draft shows what would expire if its month ended today" {
   with_server(() => {
-    acme = set_up("acme")
+    acme = set_up("acme", opened: "2027-01-01", rate: 10_000)
     cars = [1, 2].map(number => acme.arrive("UP {number}", "02-0{number}", "02-26"))
     for car in cars { acme.log(car, [("orders", "02-26")]) }
     acme.log(cars[0], [("delivery", "02-27"), ("release", "02-27")])
@@ -909,7 +921,7 @@ test "a draft shows what would expire if its month ended today" {
 
 test "statements are issued in order, once each, when their months are over" {
   with_server(() => {
-    acme = set_up("acme")
+    acme = set_up("acme", opened: "2027-01-01", rate: 10_000)
     _ = bunch_up(acme)
     months = "{acme.path}/statements"
     draft = acme.buyer.get("{months}/2027-02").body
@@ -933,7 +945,7 @@ test "statements are issued in order, once each, when their months are over" {
 
 test "a month that has been billed can't be changed until its statement is withdrawn" {
   with_server(() => {
-    acme = set_up("acme")
+    acme = set_up("acme", opened: "2027-01-01", rate: 10_000)
     car = bunch_up(acme)
     january = "{acme.path}/statements/2027-01"
     _ = acme.boss.post(january, "")
@@ -966,7 +978,7 @@ test "a month that has been billed can't be changed until its statement is withd
 // A and B arrive on November 2. A has the dock's one spot through the 10th, and B then has it for a
 // day. Returns their paths too.
 fn set_up_queue() -> (Cast, Text, Text) {
-  plant = set_up_plant(1, opened: "11-01")
+  plant = set_up("plant", opened: "2026-11-01", rate: 7_500)
   a = plant.pass_through("UP 1", ["11-02", "11-02", "11-10"])
   b = plant.pass_through("UP 2", ["11-02", "11-11", "11-12"])
   expect plant.statement("2026-11").int_at("due_cents") == 97_500
@@ -1001,7 +1013,8 @@ test "a clerk corrects a stay, which keeps its terms, and only its customer sees
     expect made.text_at("cars.0.after.released") == "2026-11-07"
 
     expect plant.correct(plant.buyer, [release_on(plant, a, 6)]).status() == 403
-    expect set_up("bolt").buyer.get("{plant.path}/corrections").status() == 404
+    bolt = set_up("bolt", opened: "2027-01-01", rate: 10_000)
+    expect bolt.buyer.get("{plant.path}/corrections").status() == 404
   })
 }
 
@@ -1085,7 +1098,8 @@ test "a correction needs a reason, and 1 to 50 changes that are each of one kind
       expect plant.clerk.post("{plant.path}/corrections", body).status() == 400
     }
 
-    others = set_up("bolt").arrive("UP 3", "02-01", "02-02")
+    bolt = set_up("bolt", opened: "2027-01-01", rate: 10_000)
+    others = bolt.arrive("UP 3", "02-01", "02-02")
     for unknown in [removal(others), release_on(plant, others, 7), removal("/none")] {
       expect plant.correct(plant.clerk, [good, unknown]).status() == 404
     }
@@ -1122,7 +1136,7 @@ test "a corrected log is refused as its events would be" {
 
 test "a correction takes orders in turn, judges only new ones, and fills in missed days" {
   with_server(() => {
-    acme = set_up("acme")
+    acme = set_up("acme", opened: "2027-01-01", rate: 10_000)
     shed = "{acme.path}/sidings/shed"
     _ = acme.boss.put(shed, `{"capacity":1,"date":"2027-01-01"}`)
     car = acme.arrive("UP 1", "02-01", "02-02")
@@ -1151,7 +1165,8 @@ test "a correction takes orders in turn, judges only new ones, and fills in miss
 
 test "a correction that says what the log was doesn't drop an order that came meanwhile" {
   with_server(() => {
-    plant = set_up_january()
+    set_today("2027-01-08")
+    plant = set_up("plant", opened: "2026-11-01", rate: 7_500, shed: 1)
     cars = ["UP 1", "UTLX 42"].map(number => plant.arrive(number, "10-01", "2027-01-05"))
     expect order(plant.buyer, cars[1], "dock").status() == 200
     logs = cars.map(car => plant.read(car))
@@ -1208,7 +1223,8 @@ fn differing_logs() -> List<Text> {
 
 test "a correction with `was` is accepted just when that's the stay's log, however they differ" {
   with_server(() => {
-    plant = set_up_january()
+    set_today("2027-01-08")
+    plant = set_up("plant", opened: "2026-11-01", rate: 7_500, shed: 1)
     logs = differing_logs()
     now = logs[each(0..logs.size)]
     id = plant.correct(plant.clerk, [`{"car":"UP 1",` + now + "}"]).text_at("cars.0.after.id")
@@ -1234,7 +1250,8 @@ test "a correction with `was` is accepted just when that's the stay's log, howev
 
 test "an order that races with a correction that has `was` is never lost" {
   with_server(() => {
-    plant = set_up_january()
+    set_today("2027-01-08")
+    plant = set_up("plant", opened: "2026-11-01", rate: 7_500, shed: 1)
     car = plant.arrive("UP 1", "10-01", "2027-01-05")
     log = plant.read(car)
     change = steps.with_was(replacement(log).replace("2026-10-01", "2026-12-30"), log)
@@ -1317,7 +1334,8 @@ test "a manager corrects a billed month, and the next statement settles the diff
 
 test "a pickup that was missed since a billed day takes a manager's correction, which fills it in" {
   with_server(() => {
-    plant = set_up_january(shed: 0)
+    set_today("2027-01-08")
+    plant = set_up("plant", opened: "2026-11-01", rate: 7_500, shed: 0)
     a = plant.pass_through("UP 1", ["11-20", "11-20", "11-27"])
     _ = plant.arrive("UP 2", "10-01", "11-24")
     issue(plant, ["2026-11"])
@@ -1386,7 +1404,7 @@ test "issuing a statement fixes its adjustments, and withdrawing it unsettles th
 // P, Q and R earn credit in November, and S uses some of it in December. Both have been issued.
 // Returns the changes that ship R with P, and that release S a day sooner.
 fn set_up_credit() -> (Cast, Text, Text) {
-  plant = set_up_plant(5, opened: "11-01")
+  plant = set_up("plant", opened: "2026-11-01", rate: 7_500, dock: 5)
   days: [Str; 3] = ["11-10", "11-10", "11-11"]
   cars = [1, 2, 3].map(number => plant.pass_through("UP {number}", days, "10-0{number}"))
   s = plant.pass_through("UP 4", ["12-01", "12-01", "12-05"])
@@ -1456,7 +1474,7 @@ test "one correction removes a billed stay, and adds one before the same car's l
 
 test "a correction reaches only the last three issued months" {
   with_server(() => {
-    plant = set_up_plant(1, opened: "09-01")
+    plant = set_up("plant", opened: "2026-09-01", rate: 7_500)
     car = plant.pass_through("UP 1", ["09-28", "09-28", "10-03"], "09-20")
     issue(plant, ["2026-09", "2026-10", "2026-11", "2026-12"])
     expect plant.correct(plant.boss, [plant.change(car, ["09-28", "09-28", "10-02"], "09-20")])
@@ -1493,20 +1511,26 @@ test "credit is never set against an adjustment" {
 test "a busy yard's log, refusals, clocks and statements match a plain model" {
   set_time_limit(5m)
   seed = each(0..24)
-  with_server(() => busy_yard.run(set_up("acme"), u64(seed)))
+  with_server(() => {
+    acme = set_up("acme", opened: "2027-01-01", rate: 10_000)
+    busy_yard.run(acme, u64(seed))
+  })
 }
 
 test "corrections, and the statements that settle them, match a plain model" {
   set_time_limit(5m)
   seed = each(0..16)
-  with_server(() => disputes.run(set_up_plant(2, opened: "09-01"), u64(seed)))
+  with_server(() => {
+    plant = set_up("plant", opened: "2026-09-01", rate: 7_500, dock: 2)
+    disputes.run(plant, u64(seed))
+  })
 }
 
 // This runs many times, each with another crash, power loss or disk fault.
 test "whatever fails, what was acknowledged is kept, and a retry bills nothing twice" {
   set_time_limit(5m)
   with_server(() => {
-    acme = set_up("acme")
+    acme = set_up("acme", opened: "2027-01-01", rate: 10_000)
     car = bunch_up(acme)
     calls = [
       acme.boss.with_header("idempotency-key", "a")
@@ -1532,7 +1556,7 @@ test "whatever fails, what was acknowledged is kept, and a retry bills nothing t
 
 test "a late event that races with the issue of its month is either billed or refused" {
   with_server(() => {
-    acme = set_up("acme")
+    acme = set_up("acme", opened: "2027-01-01", rate: 10_000)
     january = "{acme.path}/statements/2027-01"
     replies = simulate(only: [], () => tasks.map_index(2, i => {
       if i == 0 { acme.boss.post(january, "") } else { acme.try_arrival("UP 1", "01-01", "01-20") }
@@ -1606,7 +1630,7 @@ test "when two managers correct one stay at once, each record follows on from th
 test "each customer's list has its own statements, and no other's" {
   with_server(() => {
     // One's code begins with the other's, so their rows are next to each other.
-    casts = [set_up("acme"), set_up("acme-2")]
+    casts = ["acme", "acme-2"].map(code => set_up(code, opened: "2027-01-01", rate: 10_000))
     for at, cast in casts {
       _ = cast.arrive("UP {at}", "01-01", "01-2{at}")
       for month in ["2027-01", "2027-02"].first_items(at + 1) {
@@ -1650,7 +1674,8 @@ const staff_writes: [Str] = [
 test "nothing that one customer is sent depends on another's cars, terms, statements or corrections" {
   set_time_limit(5m)
   two_worlds.run(with_server, except: staff_writes, worlds => {
-    (acme, bolt) = (set_up("acme"), set_up("bolt"))
+    acme = set_up("acme", opened: "2027-01-01", rate: 10_000)
+    bolt = set_up("bolt", opened: "2027-01-01", rate: 10_000)
     waiting = bolt.arrive("UP 2", "01-03", "01-30")
     bolt.log(waiting, [("orders", "01-30")])
     expect bolt.boss.post("{bolt.path}/statements/2027-01", "").status() == 201
@@ -1699,7 +1724,7 @@ test "nothing that one customer is sent depends on another's cars, terms, statem
 // The next two tests find each route by themselves. If one can't make a request work, send that
 // route one here.
 fn set_up_customer(name: Str) -> access_test.Customer {
-  cast = set_up(name)
+  cast = set_up(name, opened: "2027-01-01", rate: 10_000)
   mark = name.first_bytes(4)
 
   // A list of statements has only amounts to tell it from another's, so each gets its own rate.

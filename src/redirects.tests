@@ -1,6 +1,5 @@
 // Has a customer's user send a waiting car from siding to siding, while others wait too. What could
 // be delivered is found out by delivering it, and not from the rule about redirects.
-import json
 import server/scenarios { wait }
 import ./helpers/steps { Cast, order, refusal }
 
@@ -17,8 +16,7 @@ type Queue = List<Name> where it.size <= 4
 pub data Plan { sidings: [Spots; 3], others: Queue, first: Name, moves: Moves }
 
 fn build_siding(acme: Cast, name: Name, spots: [Spot]) {
-  size = json.object().put("capacity", spots.size).put("date", "2027-01-01")
-  expect acme.boss.put("{acme.path}/sidings/{name.name}", size.finish()).status() == 200
+  acme.resize(name.name, spots.size, "01-01")
   for at, spot in spots {
     events: List<(Str, Str)> = match spot {
       :unused => continue

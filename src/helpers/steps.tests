@@ -6,17 +6,28 @@ import ./model
 
 pub const manager_settings: List<Text> = ["MANAGER_NAME=boss", "MANAGER_PASSWORD=boss password"]
 
+fn parse_date(date: Str) -> Date { Date.parse(date) else panic("it's a date") }
+
+// Moves the clock of a scene that has just started, on 2027-03-01, to another day.
+pub fn set_today(date: Str) {
+  move_clock(24h * (parse_date(date).day_number() - parse_date("2027-03-01").day_number()))
+}
+
 pub fn log_in(name: Str) -> TestClient {
   as_user(name)
     .with_login(anonymous().post("/login", "name={name}&password={name}+password", :form))
 }
 
-// A customer in Chicago since the start of 2027, with two free days and then $100 a day.
-pub fn new_customer(code: Str) -> Text {
-  `{"code":"CODE","name":"CODE Mills","time_zone":"America/Chicago","opened":"2027-01-01",`.replace(
-    "CODE",
-    code,
-  ) + `"free_days":2,"daily_rate_cents":10000}`
+// The body that adds a customer in Chicago, with two free days and then `rate` cents a day.
+pub fn new_customer(code: Str, opened: Str = "2027-01-01", rate: Int = 10_000) -> Text {
+  json.object()
+    .put("code", code)
+    .put("name", "{code} Mills")
+    .put("time_zone", "America/Chicago")
+    .put("opened", opened)
+    .put("free_days", 2)
+    .put("daily_rate_cents", rate)
+    .finish()
 }
 
 // The status and the error's code, as in "409 taken".
@@ -32,43 +43,35 @@ pub fn add_user(boss: TestClient, name: Str, role: Str, code: Str = "") -> Text 
 // A customer that has a siding named "dock", with one of its own users and the staff who serve it.
 pub data Cast { path: Text, year: Int, boss: TestClient, clerk: TestClient, buyer: TestClient }
 
-// Its dock has room for one car.
-pub fn set_up(code: Str) -> Cast { open_account(code, 2027, "01-01", 10_000, 1) }
-
-// A customer since some day in 2026, with two free days and then $75 a day.
-pub fn set_up_plant(spots: Int, opened: Str = "10-01") -> Cast {
-  open_account("plant", 2026, opened, 7_500, spots)
-}
-
-// The same since November 1, with a shed beside its dock. The clock is put back to 2027-01-08.
-pub fn set_up_january(dock: Int = 1, shed: Int = 1) -> Cast {
-  move_clock(-24h * 52)
-  plant = set_up_plant(dock, opened: "11-01")
-  size = json.object().put("capacity", shed).put("date", "2026-11-01")
-  expect plant.boss.put("{plant.path}/sidings/shed", size.finish()).status() == 200
-  plant
-}
-
-pub fn open_account(code: Str, year: Int, day: Str, rate: Int, spots: Int) -> Cast {
-  (boss, opened) = (log_in("boss"), "{year}-{day}")
-  account = new_customer(code).replace("2027-01-01", opened).replace("10000", "{rate}")
-  expect boss.post("/customers", account).status() == 201
-  size = json.object().put("capacity", spots).put("date", opened)
-  expect boss.put("/customers/{code}/sidings/dock", size.finish()).status() == 200
+// Adds a `new_customer` and its users. `dock` and `shed` are how many spots those sidings have had
+// since it opened.
+pub fn set_up(code: Str, opened: Str, rate: Int, dock: Int = 1, shed: Int? = none) -> Cast {
+  boss = log_in("boss")
+  expect boss.post("/customers", new_customer(code, opened, rate)).status() == 201
   _ = add_user(boss, "{code}-clerk", "clerk")
   _ = add_user(boss, "{code}-buyer", "customer", code)
-  Cast {
+  cast = Cast {
     path: "/customers/{code}",
-    year,
+    year: parse_date(opened).year,
     boss,
     clerk: log_in("{code}-clerk"),
     buyer: log_in("{code}-buyer"),
   }
+
+  cast.resize("dock", dock, opened)
+  if shed is some(spots) { cast.resize("shed", spots, opened) }
+  cast
 }
 
 // A date in the customer's first year may be written as 02-28.
 fn Cast.whole_date(self, date: Str) -> Text {
   if date.size == "02-28".size { "{@year}-{date}" } else { date }
+}
+
+// Has the manager build a siding or resize it.
+pub fn Cast.resize(self, siding: Str, spots: Int, date: Str) {
+  size = json.object().put("capacity", spots).put("date", @whole_date(date))
+  expect @boss.put("{@path}/sidings/{siding}", size.finish()).status() == 200
 }
 
 pub fn Cast.try_arrival(self, car: Str, shipped: Str, date: Str) -> Reply {
