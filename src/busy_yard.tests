@@ -77,8 +77,8 @@ fn send(acme: Cast, step: Step) -> Reply {
       "{acme.path}/terms",
       json.object().put("free_days", free_days).put("daily_rate_cents", rate).finish(),
     )
-    :issue(month) => acme.boss.post("{acme.path}/statements/{month}", "")
-    :withdraw(month) => acme.boss.delete("{acme.path}/statements/{month}")
+    :issue(month) => acme.try_issue("{month}")
+    :withdraw(month) => acme.try_withdraw("{month}")
   }
 }
 
@@ -107,7 +107,7 @@ fn check_statements(acme: Cast, books: Books, last: Date) {
   var credit = 0
   for month in opened.year_month().through(last.year_month()) {
     expected = books.log.bill(month.first_day(), min(month.last_day(), last), credit)
-    reply = acme.buyer.get("{acme.path}/statements/{month}")
+    reply = acme.statement("{month}")
     expect json.decode<Bill>(reply.body) == expected
     expect reply.json_at("issued") == "{month.first_day() < books.first_open}"
     credit = expected.credit_carried_forward_cents

@@ -123,7 +123,7 @@ fn check_statements(plant: Cast, issued: [Issued], bills: [Bill]) {
 
 // Nothing has been billed or refunded twice, or left out.
 fn check_payments(plant: Cast, bills: [Bill]) {
-  listed = plant.buyer.get("{plant.path}/statements")
+  listed = plant.statements()
   var paid = 0
   for at in 0..bills.size {
     paid += listed.int_at("items.{at}.due_cents") - listed.int_at("items.{at}.refund_cents")

@@ -8,9 +8,11 @@ import server/scenarios { Reply, anonymous, as_user, kill, start, wait }
 import server/two_worlds
 import ./busy_yard
 import ./disputes
-import ./helpers/model
+import ./helpers/readings {
+  adjustments_on, bottom_line, days_of, is_overfull, orders_of, refusal, totals,
+}
 import ./helpers/steps {
-  Cast, id_of, log_in, new_customer, order, refusal, removal, replacement, set_today, set_up,
+  Cast, id_of, log_in, new_customer, order, removal, replacement, set_today, set_up,
 }
 import ./redirects
 
@@ -189,11 +191,6 @@ test "a customer orders and redirects a car, but only as of today" {
   })
 }
 
-// Describes a car's orders, as in "8 dock".
-fn orders_of(cast: Cast, car: Str) -> List<Text> {
-  cast.read(car).orders.map(it => "{it.date.day} {it.siding}")
-}
-
 test "taking back a clerk's order leaves the customer's of the same day" {
   with_server(() => {
     set_today("2027-01-08")
@@ -248,7 +245,7 @@ test "orders that leave a car bound as it was cost it no credit, and a correctio
     expect bill.int_at("credit_earned_cents") == 7_500
     expect bill.int_at("cars.1.credits.0.cents") == 7_500
 
-    issue(plant, ["2026-11"])
+    plant.issue(["2026-11"])
     log = plant.read(x)
     expect plant.correct(plant.clerk, [replacement(log)]).status() == 201
     expect plant.read(x) == log
@@ -261,7 +258,7 @@ test "a billed day's orders take a manager to repeat, drop or rearrange" {
     plant = set_up("plant", opened: "2026-11-01", rate: 7_500, shed: 1)
     car = plant.send_for("UP 1", "11-02")
     for siding in ["shed", "dock", "dock"] { plant.order_on(car, siding, "11-02") }
-    issue(plant, ["2026-11"])
+    plant.issue(["2026-11"])
     for reply in [
       plant.try_log(car, "orders", "11-02"),
       plant.clerk.delete("{car}/orders/2026-11-02"),
@@ -436,8 +433,6 @@ test "a customer's order is refused just when it would stop a delivery" (plan: r
   })
 }
 
-fn is_overfull(reply: Reply) -> Bool { reply.status() == 409 and reply.contains("has room for") }
-
 test "a siding is never overfilled, even by an event that's logged late" {
   with_server(() => {
     acme = set_up("acme", opened: "2027-01-01", rate: 10_000)
@@ -563,8 +558,7 @@ test "a car that's released by its `release_by` costs nothing, and a day later c
     days_late = each(0, 1)
     wait(24h * (deadline + days_late - 1))
     expect acme.clerk.post("{car}/release", "\{}").status() == 200
-    expect acme.buyer.get("{acme.path}/statements/2027-03").int_at("due_cents")
-      == days_late * 10_000
+    expect acme.statement("2027-03").int_at("due_cents") == days_late * 10_000
   })
 }
 
@@ -745,20 +739,20 @@ test "statements explain each charged day, and a stay goes on across the end of 
     car = acme.arrive("UP 2", "01-20", "01-29")
     acme.log(car, [("orders", "01-29"), ("delivery", "02-02"), ("release", "02-05")])
 
-    january = acme.buyer.get("{acme.path}/statements/2027-01")
+    january = acme.statement("2027-01")
     expect january.int_at("charges_cents") == 30_000 and january.int_at("cars.1.free_days") == 2
     expect january.json_at("cars.0.days.4")
       == `{"date":"2027-01-29","status":"charged","reason":"held","cents":10000,`
         + `"explanation":"The customer held the car on its siding."}`
 
     // The car that was in the way left in January, but it still cost the other its free days.
-    february = acme.buyer.get("{acme.path}/statements/2027-02")
+    february = acme.statement("2027-02")
     expect february.int_at("cars.size") == 1 and february.int_at("charges_cents") == 30_000
     expect february.int_at("cars.0.excused_days") == 2 and february.int_at("cars.0.free_days") == 0
 
-    expect acme.buyer.get("{acme.path}/statements/2027-03").text_at("through") == "2027-03-01"
+    expect acme.statement("2027-03").text_at("through") == "2027-03-01"
     for month in ["2026-12", "2027-04", "2027-13", "0000-01", "9999-12"] {
-      expect acme.buyer.get("{acme.path}/statements/{month}").status() == 404
+      expect acme.statement(month).status() == 404
     }
   })
 }
@@ -775,18 +769,12 @@ test "a plant that releases a car a day pays the same, whenever its spots are re
       plant.log(car, [("delivery", november(delivered)), ("release", november(at + 3))])
     }
 
-    bill = plant.buyer.get("{plant.path}/statements/2026-11")
+    bill = plant.statement("2026-11")
     expect bill.int_at("due_cents") == 1_162_500
     expect bill.body.count(`"status":"charged","reason":"siding_full"`) == full_days
     expect bill.body.count(`"status":"charged","reason":"held"`) == held_days
     expect not bill.contains("railroad_delay")
   })
-}
-
-// Describes a car's days after the one on which it arrived.
-fn days_of(cast: Cast, car: Str) -> List<Text> {
-  days = json.decode<model.Clock>(cast.buyer.get(car).body).days
-  days[1..].map(line => "{line.date.day} {line.status} {line.reason}")
 }
 
 test "a spot is in use on the day of its release, and blocked if that day's pickup is missed" {
@@ -831,7 +819,7 @@ test "cars that come the day after their spots were released weren't held up" {
     (delivered, earned) = each(("11-07", 0), ("11-08", 7_500))
     plant.log(plant.send_for("UP 3", "11-03", shipped: "10-28"), [("delivery", delivered)])
     plant.log(plant.send_for("UP 4", "11-04", shipped: "10-29"), [("delivery", delivered)])
-    bill = plant.buyer.get("{plant.path}/statements/2026-11")
+    bill = plant.statement("2026-11")
     expect bill.int_at("credit_earned_cents") == earned
     expect bill.int_at("cars.3.credits.size") == earned / 7_500
   })
@@ -851,26 +839,19 @@ test "credit never takes a statement below zero, and the rest is carried forward
   with_server(() => {
     acme = set_up("acme", opened: "2027-01-01", rate: 10_000)
     car = bunch_up(acme)
-    january = acme.buyer.get("{acme.path}/statements/2027-01")
+    january = acme.statement("2027-01")
     expect january.int_at("credit_earned_cents") == 30_000 and january.int_at("due_cents") == 0
     expect january.int_at("cars.2.credits.0.cents") == 20_000
 
     (date, due, left) = each(("02-03", 0, 20_000), ("02-05", 0, 0), ("02-06", 10_000, 0))
     acme.log(car, [("release", date)])
-    february = acme.buyer.get("{acme.path}/statements/2027-02")
+    february = acme.statement("2027-02")
     expect february.int_at("credit_brought_forward_cents") == 30_000
     expect february.int_at("credit_earned_cents") == 0 and february.int_at("due_cents") == due
     expect february.int_at("credit_expired_cents") == left
-    march = acme.buyer.get("{acme.path}/statements/2027-03")
+    march = acme.statement("2027-03")
     expect march.int_at("credit_brought_forward_cents") == 0
   })
-}
-
-// A statement's charges, its credit from brought forward to carried forward, and what's due.
-fn totals(reply: Reply, at: Str = "") -> List<Int> {
-  credits = ["brought_forward", "earned", "used", "expired", "carried_forward"]
-  names = ["charges"] + credits.map(name => "credit_{name}") + ["due"]
-  names.map(name => reply.int_at("{at}{name}_cents"))
 }
 
 test "older credit is used first and the rest of it expires, whichever months have been issued" {
@@ -893,15 +874,12 @@ test "older credit is used first and the rest of it expires, whichever months ha
       ("2026-12", [0, 7_500, 0, 0, 7_500, 0, 0]),
     ]
 
-    statements = "{plant.path}/statements"
     for (month, expected) in months[..each(0..=3)] {
-      expect totals(plant.boss.post("{statements}/{month}", "")) == expected
-      expect totals(plant.buyer.get(statements), "items.0.") == expected
+      expect totals(plant.try_issue(month)) == expected
+      expect totals(plant.statements(), "items.0.") == expected
     }
 
-    for (month, expected) in months {
-      expect totals(plant.buyer.get("{statements}/{month}")) == expected
-    }
+    for (month, expected) in months { expect totals(plant.statement(month)) == expected }
   })
 }
 
@@ -912,10 +890,9 @@ test "a draft shows what would expire if its month ended today" {
     for car in cars { acme.log(car, [("orders", "02-26")]) }
     acme.log(cars[0], [("delivery", "02-27"), ("release", "02-27")])
     acme.log(cars[1], [("delivery", "02-28")])
-    march = "{acme.path}/statements/2027-03"
-    expect totals(acme.buyer.get(march)) == [0, 10_000, 0, 0, 10_000, 0, 0]
+    expect totals(acme.statement("2027-03")) == [0, 10_000, 0, 0, 10_000, 0, 0]
     wait(24h)
-    expect totals(acme.buyer.get(march)) == [10_000, 10_000, 0, 10_000, 0, 0, 0]
+    expect totals(acme.statement("2027-03")) == [10_000, 10_000, 0, 10_000, 0, 0, 0]
   })
 }
 
@@ -923,23 +900,22 @@ test "statements are issued in order, once each, when their months are over" {
   with_server(() => {
     acme = set_up("acme", opened: "2027-01-01", rate: 10_000)
     _ = bunch_up(acme)
-    months = "{acme.path}/statements"
-    draft = acme.buyer.get("{months}/2027-02").body
-    expect refusal(acme.boss.post("{months}/2027-02", "")) == "409 out_of_order"
-    expect acme.boss.post("{months}/2026-12", "").status() == 404
-    expect acme.clerk.post("{months}/2027-01", "").status() == 403
-    expect acme.boss.post("{months}/2027-01", "").status() == 201
-    expect refusal(acme.boss.post("{months}/2027-01", "")) == "409 already_issued"
-    expect acme.buyer.get("{months}/2027-02").body == draft
+    draft = acme.statement("2027-02").body
+    expect refusal(acme.try_issue("2027-02")) == "409 out_of_order"
+    expect acme.try_issue("2026-12").status() == 404
+    expect acme.clerk.post("{acme.path}/statements/2027-01", "").status() == 403
+    acme.issue(["2027-01"])
+    expect refusal(acme.try_issue("2027-01")) == "409 already_issued"
+    expect acme.statement("2027-02").body == draft
 
-    expect acme.boss.post("{months}/2027-02", "").int_at("due_cents") == 230_000
-    expect acme.buyer.get("{months}/2027-02").body
-      == draft.replace(`"issued":false`, `"issued":true`)
-    expect acme.buyer.get(months).text_at("items.0.month") == "2027-02"
-    expect refusal(acme.boss.delete("{months}/2027-01")) == "409 not_latest"
+    expect acme.try_issue("2027-02").int_at("due_cents") == 230_000
+    expect acme.statement("2027-02").body == draft.replace(`"issued":false`, `"issued":true`)
+    expect acme.statements().text_at("items.0.month") == "2027-02"
+    expect refusal(acme.try_withdraw("2027-01")) == "409 not_latest"
 
     wait(24h * 30)
-    expect refusal(log_in("boss").post("{months}/2027-03", "")) == "409 month_not_over"
+    expect refusal(log_in("boss").post("{acme.path}/statements/2027-03", ""))
+      == "409 month_not_over"
   })
 }
 
@@ -947,8 +923,7 @@ test "a month that has been billed can't be changed until its statement is withd
   with_server(() => {
     acme = set_up("acme", opened: "2027-01-01", rate: 10_000)
     car = bunch_up(acme)
-    january = "{acme.path}/statements/2027-01"
-    _ = acme.boss.post(january, "")
+    acme.issue(["2027-01"])
     for reply in [
       acme.try_arrival("UP 9", "01-01", "01-31"),
       acme.try_log(car, "release", "01-31"),
@@ -959,17 +934,17 @@ test "a month that has been billed can't be changed until its statement is withd
       expect reply.status() == 409 and reply.contains("has been issued")
     }
 
-    expect acme.boss.delete(january).status() == 204
-    expect acme.boss.delete(january).status() == 404
+    acme.withdraw("2027-01")
+    expect acme.try_withdraw("2027-01").status() == 404
     acme.log(car, [("release", "01-31")])
-    expect acme.boss.post(january, "").status() == 201
+    acme.issue(["2027-01"])
 
     // A missed pickup can add the billed day once the month is open again, and no sooner.
     for date in ["01-31", "02-02"] {
       expect refusal(acme.try_log(car, "missed-pickups", date)) == "409 billed"
     }
 
-    expect acme.boss.delete(january).status() == 204
+    acme.withdraw("2027-01")
     expect acme.try_log(car, "missed-pickups", "02-02").json_at("missed_pickups")
       == `["2027-01-31","2027-02-01","2027-02-02"]`
   })
@@ -1005,7 +980,7 @@ test "a clerk corrects a stay, which keeps its terms, and only its customer sees
     bill = plant.statement("2026-11")
     expect bill.int_at("due_cents") == 52_500 and bill.json_at("adjustments") == "[]"
 
-    listed = plant.buyer.get("{plant.path}/corrections")
+    listed = plant.corrections()
     expect listed.json_at("items") == "[{made.body}]"
     expect made.text_at("by") == "plant-clerk"
     expect made.text_at("reason") == "Released by fax on the 7th"
@@ -1023,7 +998,7 @@ test "a correction's changes happen together or not at all" {
     (plant, a, b) = set_up_queue()
     expect is_overfull(plant.correct(plant.boss, [release_on(plant, a, 12)]))
     expect plant.statement("2026-11").int_at("due_cents") == 97_500
-    expect plant.buyer.get("{plant.path}/corrections").int_at("items.size") == 0
+    expect plant.corrections().int_at("items.size") == 0
 
     changes = later_queue(plant, a, b)
     expect plant.correct(plant.boss, each(copy changes, changes.reversed())).status() == 201
@@ -1183,7 +1158,7 @@ test "a correction that says what the log was doesn't drop an order that came me
     }
 
     expect cars.map(car => plant.read(car)) == logs
-    expect plant.buyer.get("{plant.path}/corrections").int_at("items.size") == 0
+    expect plant.corrections().int_at("items.size") == 0
     expect plant.correct(plant.clerk, [changes[0], steps.with_was(changes[1], logs[1])]).status()
       == 201
     expect orders_of(plant, cars[1]) == ["8 dock"]
@@ -1244,7 +1219,7 @@ test "a correction with `was` is accepted just when that's the stay's log, howev
     }
 
     expect plant.correct(plant.clerk, [change.replace("WAS", now)]).status() == 201
-    expect plant.buyer.get("{plant.path}/corrections").int_at("items.size") == 2
+    expect plant.corrections().int_at("items.size") == 2
   })
 }
 
@@ -1270,43 +1245,10 @@ test "an order that races with a correction that has `was` is never lost" {
   })
 }
 
-fn issue(cast: Cast, months: [Str]) {
-  for month in months {
-    expect cast.boss.post("{cast.path}/statements/{month}", "").status() == 201
-  }
-}
-
-fn withdraw(cast: Cast, month: Str) {
-  expect cast.boss.delete("{cast.path}/statements/{month}").status() == 204
-}
-
-// A statement's adjustments in all, what's due and the refund.
-fn bottom_line(reply: Reply, at: Str = "") -> List<Int> {
-  ["adjustments", "due", "refund"][..].map(name => reply.int_at("{at}{name}_cents"))
-}
-
-// Describes a statement's adjustments. Each has a line for its month, with its charges, its credit
-// from brought forward to carried forward and its cents, and then one for each car and day.
-fn adjustments_on(cast: Cast, month: Str) -> List<Text> {
-  var lines = List<Text>()
-  for it in json.decode<List<model.Adjustment>>(cast.statement(month).json_at("adjustments")) {
-    lines.push(
-      "{it.month}: {it.charges_cents}, {it.credit_brought_forward_cents} {it.credit_earned_cents} "
-        + "{it.credit_used_cents} {it.credit_expired_cents} {it.credit_carried_forward_cents}, {it.cents}"
-    )
-    for car in it.cars {
-      lines.push("{car.car}: {car.credit_cents}")
-      lines.append(car.days.map(day => "{day.date.day} {day.status} {day.reason} {day.cents}"))
-    }
-  }
-
-  lines
-}
-
 test "a manager corrects a billed month, and the next statement settles the difference" {
   with_server(() => {
     (plant, a, _) = set_up_queue()
-    issue(plant, ["2026-11"])
+    plant.issue(["2026-11"])
     billed = plant.statement("2026-11").body
     expect plant.correct(plant.clerk, [release_on(plant, a, 7)]).status() == 403
     expect plant.correct(plant.boss, [release_on(plant, a, 7)]).status() == 201
@@ -1338,7 +1280,7 @@ test "a pickup that was missed since a billed day takes a manager's correction, 
     plant = set_up("plant", opened: "2026-11-01", rate: 7_500, shed: 0)
     a = plant.pass_through("UP 1", ["11-20", "11-20", "11-27"])
     _ = plant.arrive("UP 2", "10-01", "11-24")
-    issue(plant, ["2026-11"])
+    plant.issue(["2026-11"])
     expect plant.statement("2026-11").int_at("due_cents") == 67_500
 
     log = plant.read(a)
@@ -1364,13 +1306,11 @@ test "a pickup that was missed since a billed day takes a manager's correction, 
 test "issuing a statement fixes its adjustments, and withdrawing it unsettles them" {
   with_server(() => {
     (plant, a, _) = set_up_queue()
-    issue(plant, ["2026-11"])
+    plant.issue(["2026-11"])
     _ = plant.correct(plant.boss, [release_on(plant, a, 7)])
     draft = plant.statement("2026-12").body
-    expect bottom_line(plant.boss.post("{plant.path}/statements/2026-12", ""))
-      == [-45_000, 0, 45_000]
-    expect bottom_line(plant.buyer.get("{plant.path}/statements"), "items.0.")
-      == [-45_000, 0, 45_000]
+    expect bottom_line(plant.try_issue("2026-12")) == [-45_000, 0, 45_000]
+    expect bottom_line(plant.statements(), "items.0.") == [-45_000, 0, 45_000]
     expect adjustments_on(plant, "2027-01").is_empty()
 
     _ = plant.correct(plant.boss, [release_on(plant, a, 8)])
@@ -1387,13 +1327,13 @@ test "issuing a statement fixes its adjustments, and withdrawing it unsettles th
     expect plant.statement("2027-01").text_at("adjustments.0.cars.1.days.0.explanation")
       == "The car waited because the customer's cars used every spot on its siding that day."
 
-    withdraw(plant, "2026-12")
+    plant.withdraw("2026-12")
     december = plant.statement("2026-12")
     expect december.int_at("adjustments.size") == 1
       and december.int_at("adjustments.0.cents") == -30_000
     expect adjustments_on(plant, "2027-01").is_empty()
 
-    withdraw(plant, "2026-11")
+    plant.withdraw("2026-11")
     expect bottom_line(plant.statement("2026-11")) == [0, 67_500, 0]
     for month in ["2026-11", "2026-12", "2027-01"] {
       expect adjustments_on(plant, month).is_empty()
@@ -1408,7 +1348,7 @@ fn set_up_credit() -> (Cast, Text, Text) {
   days: [Str; 3] = ["11-10", "11-10", "11-11"]
   cars = [1, 2, 3].map(number => plant.pass_through("UP {number}", days, "10-0{number}"))
   s = plant.pass_through("UP 4", ["12-01", "12-01", "12-05"])
-  issue(plant, ["2026-11", "2026-12"])
+  plant.issue(["2026-11", "2026-12"])
   expect totals(plant.statement("2026-12")) == [15_000, 22_500, 0, 15_000, 7_500, 0, 0]
   (plant, plant.change(cars[2], days), plant.change(s, ["12-01", "12-01", "12-04"]))
 }
@@ -1429,9 +1369,9 @@ test "a change in one month's credit is followed through the later months" {
 test "a statement brings forward what the last billed month now carries" {
   with_server(() => {
     (plant, ship_sooner, _) = set_up_credit()
-    withdraw(plant, "2026-12")
+    plant.withdraw("2026-12")
     expect plant.correct(plant.boss, [ship_sooner]).status() == 201
-    if each(false, true) { issue(plant, ["2026-12"]) }
+    if each(false, true) { plant.issue(["2026-12"]) }
     expect totals(plant.statement("2026-12")) == [15_000, 7_500, 0, 7_500, 0, 0, 7_500]
     expect bottom_line(plant.statement("2026-12")) == [0, 7_500, 0]
   })
@@ -1451,7 +1391,7 @@ test "one correction removes a billed stay, and adds one before the same car's l
   with_server(() => {
     (plant, _, b) = set_up_queue()
     _ = plant.pass_through("UP 5", ["11-25", "11-25", "11-26"])
-    issue(plant, ["2026-11"])
+    plant.issue(["2026-11"])
     refused =
       plant.correct(plant.boss, [removal(b), plant.change("UP 5", ["11-14", "11-14", "11-25"])])
     expect refused.status() == 409 and refused.contains("already logged")
@@ -1476,7 +1416,7 @@ test "a correction reaches only the last three issued months" {
   with_server(() => {
     plant = set_up("plant", opened: "2026-09-01", rate: 7_500)
     car = plant.pass_through("UP 1", ["09-28", "09-28", "10-03"], "09-20")
-    issue(plant, ["2026-09", "2026-10", "2026-11", "2026-12"])
+    plant.issue(["2026-09", "2026-10", "2026-11", "2026-12"])
     expect plant.correct(plant.boss, [plant.change(car, ["09-28", "09-28", "10-02"], "09-20")])
         .status()
       == 201
@@ -1500,7 +1440,7 @@ test "a correction reaches only the last three issued months" {
 test "credit is never set against an adjustment" {
   with_server(() => {
     (plant, a, b) = set_up_queue()
-    issue(plant, ["2026-11"])
+    plant.issue(["2026-11"])
     _ = plant.pass_through("UP 3", ["12-01", "12-01", "12-02"], "11-20")
     _ = plant.pass_through("UP 4", ["12-01", "12-02", "12-03"], "11-21")
     expect plant.correct(plant.boss, later_queue(plant, a, b)).status() == 201
@@ -1540,29 +1480,26 @@ test "whatever fails, what was acknowledged is kept, and a retry bills nothing t
     ]
 
     replies = simulate(() => tasks.map_index(2, i => calls[i].send()))
-    if replies[0].end is :status(201) {
-      expect acme.buyer.get("{acme.path}/statements").int_at("items.size") == 1
-    }
+    if replies[0].end is :status(201) { expect acme.statements().int_at("items.size") == 1 }
 
     if replies[1].end is :status(200) {
       expect acme.buyer.get(car).text_at("released") == "2027-02-06"
     }
 
     expect calls.map(call => call.send().status()) == [201, 200]
-    expect acme.buyer.get("{acme.path}/statements").int_at("items.size") == 1
-    expect acme.buyer.get("{acme.path}/statements/2027-02").int_at("due_cents") == 10_000
+    expect acme.statements().int_at("items.size") == 1
+    expect acme.statement("2027-02").int_at("due_cents") == 10_000
   })
 }
 
 test "a late event that races with the issue of its month is either billed or refused" {
   with_server(() => {
     acme = set_up("acme", opened: "2027-01-01", rate: 10_000)
-    january = "{acme.path}/statements/2027-01"
     replies = simulate(only: [], () => tasks.map_index(2, i => {
-      if i == 0 { acme.boss.post(january, "") } else { acme.try_arrival("UP 1", "01-01", "01-20") }
+      if i == 0 { acme.try_issue("2027-01") } else { acme.try_arrival("UP 1", "01-01", "01-20") }
     }))
 
-    outcome = (replies[1].status(), acme.buyer.get(january).int_at("due_cents"))
+    outcome = (replies[1].status(), acme.statement("2027-01").int_at("due_cents"))
     expect replies[0].status() == 201 and outcome is (201, 90_000) | (409, 0)
   })
 }
@@ -1571,7 +1508,7 @@ test "whatever fails, a correction is saved whole and once, and is refunded once
   set_time_limit(5m)
   with_server(() => {
     (plant, a, b) = set_up_queue()
-    issue(plant, ["2026-11"])
+    plant.issue(["2026-11"])
     body = steps.correction([release_on(plant, a, 7), removal(b)])
     calls = [
       plant.boss.with_header("idempotency-key", "a")
@@ -1581,13 +1518,13 @@ test "whatever fails, a correction is saved whole and once, and is refunded once
     ]
 
     replies = simulate(() => tasks.map_index(2, i => calls[i].send()))
-    records = plant.buyer.get("{plant.path}/corrections").int_at("items.size")
+    records = plant.corrections().int_at("items.size")
     outcome = (records, plant.buyer.get(a).text_at("released"), plant.buyer.get(b).status())
     expect outcome == (1, "2026-11-07", 404)
       or (outcome == (0, "2026-11-10", 200) and replies[0].end is not :status(201))
 
     expect calls.map(call => call.send().status()) == [201, 201]
-    expect plant.buyer.get("{plant.path}/corrections").int_at("items.size") == 1
+    expect plant.corrections().int_at("items.size") == 1
     refunds = ["2026-12", "2027-01"].map(month => plant.statement(month).int_at("refund_cents"))
     expect refunds.sorted() == [0, 75_000]
   })
@@ -1598,7 +1535,7 @@ test "a clerk's correction that races with the issue of its month is either bill
     (plant, a, _) = set_up_queue()
     replies = simulate(only: [], () => tasks.map_index(2, i => {
       if i == 0 {
-        plant.boss.post("{plant.path}/statements/2026-11", "")
+        plant.try_issue("2026-11")
       } else {
         plant.correct(plant.clerk, [release_on(plant, a, 7)])
       }
@@ -1612,14 +1549,14 @@ test "a clerk's correction that races with the issue of its month is either bill
 test "when two managers correct one stay at once, each record follows on from the other" {
   with_server(() => {
     (plant, a, _) = set_up_queue()
-    issue(plant, ["2026-11"])
+    plant.issue(["2026-11"])
     _ = steps.add_user(plant.boss, "ann", "manager")
     managers = [copy plant.boss, log_in("ann")]
     statuses = simulate(only: [], () => {
       tasks.map_index(2, i => plant.correct(managers[i], [release_on(plant, a, 7 + i)]).status())
     })
 
-    listed = plant.buyer.get("{plant.path}/corrections")
+    listed = plant.corrections()
     expect statuses == [201, 201]
     expect listed.json_at("items.0.cars.0.before") == listed.json_at("items.1.cars.0.after")
     expect plant.statement("2026-12").int_at("refund_cents")
@@ -1633,15 +1570,13 @@ test "each customer's list has its own statements, and no other's" {
     casts = ["acme", "acme-2"].map(code => set_up(code, opened: "2027-01-01", rate: 10_000))
     for at, cast in casts {
       _ = cast.arrive("UP {at}", "01-01", "01-2{at}")
-      for month in ["2027-01", "2027-02"].first_items(at + 1) {
-        expect cast.boss.post("{cast.path}/statements/{month}", "").status() == 201
-      }
+      cast.issue(["2027-01", "2027-02"].first_items(at + 1))
     }
 
     due: List<List<Int>> = [[90_000], [280_000, 80_000]]
     for at, amounts in due {
       (own, other) = (casts[at], casts[1 - at])
-      listed = own.buyer.get("{own.path}/statements")
+      listed = own.statements()
       expect listed.int_at("items.size") == amounts.size
       for i, amount in amounts { expect listed.int_at("items.{i}.due_cents") == amount }
       expect other.buyer.get("{own.path}/statements").status() == 404
@@ -1678,7 +1613,7 @@ test "nothing that one customer is sent depends on another's cars, terms, statem
     bolt = set_up("bolt", opened: "2027-01-01", rate: 10_000)
     waiting = bolt.arrive("UP 2", "01-03", "01-30")
     bolt.log(waiting, [("orders", "01-30")])
-    expect bolt.boss.post("{bolt.path}/statements/2027-01", "").status() == 201
+    bolt.issue(["2027-01"])
 
     _ = worlds.secretly(owner: acme.buyer, outsiders: [bolt.buyer], () => {
       _ = acme.boss.put("{acme.path}/terms", `{"free_days":0,"daily_rate_cents":5}`)
@@ -1688,7 +1623,7 @@ test "nothing that one customer is sent depends on another's cars, terms, statem
         ("orders", "01-30"),
         ("delivery", "01-30"),
       ])
-      expect acme.boss.post("{acme.path}/statements/2027-01", "").status() == 201
+      acme.issue(["2027-01"])
       forgotten = acme.change("UP 4", ["01-05", "01-05", "01-09"], shipped: "01-01")
       expect acme.correct(acme.boss, [forgotten]).status() == 201
 
@@ -1767,12 +1702,10 @@ fn set_up_customer(name: Str) -> access_test.Customer {
     expect cast.clerk.post("{cast.path}/corrections", body).status() == 201
   }
 
-  january = "{cast.path}/statements/2027-01"
-  for method in ["POST", "DELETE", "POST"] {
-    expect cast.boss.call(method, january, "").status() < 300
-  }
-
-  expect cast.buyer.get("{cast.path}/statements/2027-02").status() == 200
+  cast.issue(["2027-01"])
+  cast.withdraw("2027-01")
+  cast.issue(["2027-01"])
+  expect cast.statement("2027-02").status() == 200
 
   spare_id = steps.add_user(cast.boss, "{name}-spare", "customer", name)
   _ = steps.add_user(cast.boss, "{name}-new", "customer", name)

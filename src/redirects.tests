@@ -1,7 +1,8 @@
 // Has a customer's user send a waiting car from siding to siding, while others wait too. What could
 // be delivered is found out by delivering it, and not from the rule about redirects.
 import server/scenarios { wait }
-import ./helpers/steps { Cast, order, refusal }
+import ./helpers/readings { refusal }
+import ./helpers/steps { Cast, order }
 
 type Name = dock | shed | pier
 

@@ -30,9 +30,6 @@ pub fn new_customer(code: Str, opened: Str = "2027-01-01", rate: Int = 10_000) -
     .finish()
 }
 
-// The status and the error's code, as in "409 taken".
-pub fn refusal(reply: Reply) -> Text { "{reply.status()} {reply.text_at("error")}" }
-
 // Adds a user, and returns their id. `code` is the customer that they work for, if any.
 pub fn add_user(boss: TestClient, name: Str, role: Str, code: Str = "") -> Text {
   var user = json.object().put("name", name).put("password", "{name} password").put("role", role)
@@ -187,4 +184,18 @@ pub fn Cast.correct(self, user: TestClient, changes: [Text]) -> Reply {
   user.post("{@path}/corrections", correction(changes))
 }
 
+pub fn Cast.corrections(self) -> Reply { @buyer.get("{@path}/corrections") }
+
 pub fn Cast.statement(self, month: Str) -> Reply { @buyer.get("{@path}/statements/{month}") }
+
+pub fn Cast.statements(self) -> Reply { @buyer.get("{@path}/statements") }
+
+pub fn Cast.try_issue(self, month: Str) -> Reply { @boss.post("{@path}/statements/{month}", "") }
+
+pub fn Cast.issue(self, months: [Str]) {
+  for month in months { expect @try_issue(month).status() == 201 }
+}
+
+pub fn Cast.try_withdraw(self, month: Str) -> Reply { @boss.delete("{@path}/statements/{month}") }
+
+pub fn Cast.withdraw(self, month: Str) { expect @try_withdraw(month).status() == 204 }
