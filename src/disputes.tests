@@ -5,6 +5,7 @@ import json { Json }
 import random { Rng }
 import time { Date }
 import ./busy_yard
+import ./helpers/changes { addition, log_of, removal, replacement }
 import ./helpers/model { Bill, Car, Log, Order }
 import ./helpers/model_log { Books, Change, Step, shifted }
 import ./helpers/steps { Cast }
@@ -62,17 +63,16 @@ fn pick_changes(edit rng: Rng, books: Books) -> List<Change> {
   changes
 }
 
-fn json_for(change: Change) -> Text {
-  car = change.after else return steps.removal("/{change.id}")
-  if change.id != "" { return steps.replacement(car) }
-  steps.log_of(car).put("car", car.car).finish()
+fn to_send(change: Change) -> changes.Change {
+  car = change.after else return removal(change.id)
+  if change.id == "" { addition(car.car, log_of(car)) } else { replacement(change.id, log_of(car)) }
 }
 
 data Recorded is Json { before: Car?, after: Car? }
 
 // Returns the reply's status and code, which have to be the model's.
 fn correct(plant: Cast, edit books: Books, changes: [Change], is_manager: Bool) -> Text {
-  reply = plant.correct(if is_manager { plant.boss } else { plant.clerk }, changes.map(json_for))
+  reply = plant.correct(if is_manager { plant.boss } else { plant.clerk }, changes.map(to_send))
   former = copy books.log
   books = books.corrected(changes, is_manager, today) catch refusal {
     expect reply.status() == refusal.status and reply.contains(refusal.words)

@@ -8,12 +8,13 @@ import server/scenarios { Reply, anonymous, as_user, kill, start, wait }
 import server/two_worlds
 import ./busy_yard
 import ./disputes
+import ./helpers/changes {
+  CarLog, Change, Order, addition, correction_body, log_of, removal, replacement,
+}
 import ./helpers/readings {
   adjustments_on, bottom_line, days_of, is_overfull, orders_of, refusal, totals,
 }
-import ./helpers/steps {
-  Cast, id_of, log_in, new_customer, order, removal, replacement, set_today, set_up,
-}
+import ./helpers/steps { Cast, id_of, log_in, new_customer, order, set_today, set_up }
 import ./redirects
 
 with scenarios
@@ -120,14 +121,14 @@ test "a car can't be shipped 365 days or more before it arrived" {
     plant = set_up("plant", opened: "2026-11-01", rate: 7_500, shed: 1)
     for shipped in ["0026-11-01", "2025-11-03"] {
       expect refusal(plant.try_arrival("UP 1", shipped, "11-03")) == "400 shipped_too_early"
-      forgotten = `{"car":"UP 1","shipped":"DATE","arrived":"2026-11-03"}`.replace("DATE", shipped)
+      forgotten = addition("UP 1", CarLog { shipped, arrived: "2026-11-03" })
       expect refusal(plant.correct(plant.clerk, [forgotten])) == "400 shipped_too_early"
     }
 
-    change = replacement(plant.read(plant.arrive("UP 1", "2025-11-04", "11-03")))
-    for (good, bad) in [("2026-11-03", "2026-11-04"), ("2025-11-04", "2025-11-03")] {
-      expect refusal(plant.correct(plant.clerk, [change.replace(good, bad)]))
-        == "400 shipped_too_early"
+    id = id_of(plant.arrive("UP 1", "2025-11-04", "11-03"))
+    for (shipped, arrived) in [("2025-11-04", "2026-11-04"), ("2025-11-03", "2026-11-03")] {
+      change = replacement(id, CarLog { shipped, arrived })
+      expect refusal(plant.correct(plant.clerk, [change])) == "400 shipped_too_early"
     }
   })
 }
@@ -220,7 +221,7 @@ test "a repeated order is an event like any other" {
 
     var log = plant.read(car)
     _ = log.orders.remove(0)
-    expect plant.correct(plant.clerk, [replacement(log)]).status() == 201
+    expect plant.correct(plant.clerk, [replacement(log.id, log_of(log))]).status() == 201
     expect days_of(plant, car)
       == ["6 free not_ordered", "7 free not_ordered", "8 excused railroad_delay"]
   })
@@ -247,7 +248,7 @@ test "orders that leave a car bound as it was cost it no credit, and a correctio
 
     plant.issue(["2026-11"])
     log = plant.read(x)
-    expect plant.correct(plant.clerk, [replacement(log)]).status() == 201
+    expect plant.correct(plant.clerk, [replacement(log.id, log_of(log))]).status() == 201
     expect plant.read(x) == log
   })
 }
@@ -269,8 +270,8 @@ test "a billed day's orders take a manager to repeat, drop or rearrange" {
     var log = plant.read(car)
     kept: List<Int> = each([0, 1, 2, 3, 3], [0, 1, 2], [1, 0, 2, 3])
     log.orders = kept.map(at => log.orders[at])
-    expect plant.correct(plant.clerk, [replacement(log)]).status() == 403
-    expect plant.correct(plant.boss, [replacement(log)]).status() == 201
+    expect plant.correct(plant.clerk, [replacement(log.id, log_of(log))]).status() == 403
+    expect plant.correct(plant.boss, [replacement(log.id, log_of(log))]).status() == 201
     expect plant.read(car) == log
   })
 }
@@ -652,7 +653,9 @@ test "finding a car shows corrections and removals at once" {
   with_server(() => {
     (acme, birch, ids) = set_up_tank_car()
     waiting = birch.arrive("UTLX 42", "10-01", "12-10")
-    record = birch.correct(birch.clerk, [birch.change("UTLX 42", ["11-15", "11-15", "11-16"])])
+    record = birch.correct(birch.clerk, [
+      addition("UTLX 42", birch.passing_log(["11-15", "11-15", "11-16"])),
+    ])
     forgotten = record.text_at("cars.0.after.id")
     expect found(acme.clerk.get("/cars/UTLX42"))
       == ([id_of(waiting), ids[0], forgotten, ids[1]], 4, true)
@@ -672,7 +675,7 @@ test "a search that races with a correction shows the log as it was before, or a
     before = acme.buyer.get("/cars/UTLX42").body
     replies = simulate(only: [], () => tasks.map_index(2, i => {
       if i == 0 { return acme.buyer.get("/cars/UTLX42") }
-      acme.correct(acme.clerk, [removal("/{ids[0]}")])
+      acme.correct(acme.clerk, [removal(ids[0])])
     }))
 
     expect replies[1].status() == 201
@@ -704,8 +707,10 @@ test "a customer finds a car as if it had never been with anyone else" {
     paths = ["/cars/UTLX42", "/cars/UTLX42?limit=1", "/cars/UTLX42?limit=2"]
     alone = paths.map(path => acme.buyer.get(path).body)
     others = [["11-01", "11-01", "11-01"], ["11-15", "11-15", "11-16"]]
-    expect birch.correct(birch.clerk, others.map(days => birch.change("UTLX 42", days))).status()
-      == 201
+    expect birch.correct(
+      birch.clerk,
+      others.map(days => addition("UTLX 42", birch.passing_log(days))),
+    ).status() == 201
     _ = birch.arrive("UTLX 42", "10-01", "12-10")
     expect paths.map(path => acme.buyer.get(path).body) == alone
     expect found(birch.buyer.get("/cars/UTLX42")) is ([_, _, _], 3, true)
@@ -961,13 +966,13 @@ fn set_up_queue() -> (Cast, Text, Text) {
 }
 
 // Corrects the day on which A was released.
-fn release_on(plant: Cast, a: Str, day: Int) -> Text {
-  plant.change(a, ["11-02", "11-02", november(day)])
+fn release_on(plant: Cast, a: Str, day: Int) -> Change {
+  replacement(id_of(a), plant.passing_log(["11-02", "11-02", november(day)]))
 }
 
 // A was released on the 12th, and B had the spot from then until the 13th.
-fn later_queue(plant: Cast, a: Str, b: Str) -> List<Text> {
-  [release_on(plant, a, 12), plant.change(b, ["11-02", "11-12", "11-13"])]
+fn later_queue(plant: Cast, a: Str, b: Str) -> List<Change> {
+  [release_on(plant, a, 12), replacement(id_of(b), plant.passing_log(["11-02", "11-12", "11-13"]))]
 }
 
 test "a clerk corrects a stay, which keeps its terms, and only its customer sees the record" {
@@ -1009,13 +1014,13 @@ test "a correction's changes happen together or not at all" {
 test "room is judged from the earliest of a correction's changes to a siding" {
   with_server(() => {
     (plant, a, b) = set_up_queue()
-    in_the_way = plant.change("UP 3", ["11-03", "11-03", "11-04"])
-    later = plant.change("UP 4", ["11-20", "11-20", "11-21"])
+    in_the_way = addition("UP 3", plant.passing_log(["11-03", "11-03", "11-04"]))
+    later = addition("UP 4", plant.passing_log(["11-20", "11-20", "11-21"]))
     for changes in [
       [copy in_the_way, copy later],
       [copy later, copy in_the_way],
       [release_on(plant, a, 11), in_the_way],
-      [plant.change(b, ["11-02", "11-09", "11-12"]), later],
+      [replacement(id_of(b), plant.passing_log(["11-02", "11-09", "11-12"])), later],
     ] {
       expect is_overfull(plant.correct(plant.clerk, changes))
     }
@@ -1028,7 +1033,7 @@ test "a forgotten stay gets today's terms, and the records are paged and outlast
     _ = plant.boss.put("{plant.path}/terms", `{"free_days":1,"daily_rate_cents":9000}`)
     ann_id = steps.add_user(plant.boss, "ann", "clerk")
     added = plant.correct(log_in("ann"), [
-      `{"car":"up0009","shipped":"2026-11-20","arrived":"2026-11-25"}`,
+      addition("up0009", CarLog { shipped: "2026-11-20", arrived: "2026-11-25" }),
     ])
     id = added.text_at("cars.0.after.id")
     expect added.json_at("cars")
@@ -1037,7 +1042,7 @@ test "a forgotten stay gets today's terms, and the records are paged and outlast
         + `"orders":[],"delivered":null,"released":null,"missed_pickups":[]}}]`
     expect plant.buyer.get("{plant.path}/cars/{id}").text_at("car") == "UP 9"
 
-    removed = plant.correct(plant.clerk, [removal(b), removal("/{id}")])
+    removed = plant.correct(plant.clerk, [removal(id_of(b)), removal(id)])
     expect removed.json_at("cars.0.after") == "null" and plant.buyer.get(b).status() == 404
     expect plant.boss.delete("/users/{ann_id}").status() == 204
 
@@ -1051,60 +1056,78 @@ test "a forgotten stay gets today's terms, and the records are paged and outlast
 test "a correction needs a reason, and 1 to 50 changes that are each of one kind" {
   with_server(() => {
     (plant, a, b) = set_up_queue()
-    good = release_on(plant, a, 7)
-    forgotten = List.filled_by(51, at => plant.change("BN {at}", ["11-20", "11-20", "11-20"]))
+    log = plant.passing_log(["11-02", "11-02", "11-07"])
+    good = replacement(id_of(a), log)
+    one_day = plant.passing_log(["11-20", "11-20", "11-20"])
+    forgotten = List.filled_by(51, at => addition("BN {at}", one_day))
     for body in [
-      steps.correction([good], ""),
-      steps.correction([good], "x".repeat(201)),
-      steps.correction([]),
-      steps.correction(forgotten),
-      steps.correction([good, removal(b), removal(a)]),
-      steps.correction([good.replace(`"id"`, `"car":"UP 1","id"`)]),
-      steps.correction([good.replace(`"id"`, `"remove":true,"id"`)]),
-      steps.correction([good.replace(`"shipped":"2026-10-01",`, "")]),
-      steps.correction([good.replace(`"arrived":"2026-11-02",`, "")]),
-      steps.correction([removal(a).replace("true", "false")]),
-      steps.correction([`{"car":"UP 1","remove":true}`]),
-      steps.correction([`{"shipped":"2026-11-20","arrived":"2026-11-25"}`]),
-      steps.correction([forgotten[0].replace("BN 0", "boxcar")]),
-      steps.correction([steps.with_was(forgotten[0], plant.read(a))]),
-      steps.correction([good.replace(`"id"`, `"was":{"shipped":"2026-10-01"},"id"`)]),
+      correction_body([good], ""),
+      correction_body([good], "x".repeat(201)),
+      correction_body([]),
+      correction_body(forgotten),
+      correction_body([good, removal(id_of(b)), removal(id_of(a))]),
+      correction_body([Change { ..good, car: "UP 1" }]),
+      correction_body([Change { ..good, remove: true }]),
+      correction_body([replacement(id_of(a), CarLog { ..log, shipped: none })]),
+      correction_body([replacement(id_of(a), CarLog { ..log, arrived: none })]),
+      correction_body([Change { id: id_of(a), remove: false }]),
+      correction_body([Change { car: "UP 1", remove: true }]),
+      correction_body([Change { ..forgotten[0], car: none }]),
+      correction_body([addition("boxcar", one_day)]),
+      correction_body([Change { ..forgotten[0], was: log_of(plant.read(a)) }]),
+      correction_body([Change { ..good, was: CarLog { shipped: "2026-10-01" } }]),
     ] {
       expect plant.clerk.post("{plant.path}/corrections", body).status() == 400
     }
 
     bolt = set_up("bolt", opened: "2027-01-01", rate: 10_000)
     others = bolt.arrive("UP 3", "02-01", "02-02")
-    for unknown in [removal(others), release_on(plant, others, 7), removal("/none")] {
+    for unknown in [removal(id_of(others)), release_on(plant, others, 7), removal("none")] {
       expect plant.correct(plant.clerk, [good, unknown]).status() == 404
     }
 
-    largest = steps.correction(forgotten[..50], "é".repeat(200))
+    largest = correction_body(forgotten[..50], "é".repeat(200))
     expect plant.clerk.post("{plant.path}/corrections", largest).int_at("cars.size") == 50
+  })
+}
+
+// This body is written out, since `Change` leaves out what a car's reply shows as null.
+test "a log and its `was` may have nulls and empty lists, as a car's reply does" {
+  with_server(() => {
+    acme = set_up("acme", opened: "2027-01-01", rate: 10_000)
+    car = acme.arrive("UP 1", "02-01", "02-02")
+    body = """
+      \{"reason":"A typo","cars":[\{"id":"{id_of(car)}",
+        "was":\{"shipped":"2027-02-01","arrived":"2027-02-02",
+          "orders":[],"delivered":null,"released":null,"missed_pickups":[]},
+        "shipped":"2027-02-01","arrived":"2027-02-03",
+        "orders":[],"delivered":null,"released":null,"missed_pickups":[]}]}
+      """
+    expect acme.clerk.post("{acme.path}/corrections", body).status() == 201
+    expect acme.buyer.get(car).text_at("arrived") == "2027-02-03"
   })
 }
 
 test "a corrected log is refused as its events would be" {
   with_server(() => {
     (plant, a, _) = set_up_queue()
-    orders = `"orders":[{"date":"2026-11-02","siding":"dock"}],`
-    for (good, bad, expected) in [
-      ("2026-10-01", "2026-11-03", "409 out_of_order"),
-      (`"arrived":"2026-11-02"`, `"arrived":"2026-10-31"`, "400 before_opening"),
-      (`"arrived":"2026-11-02"`, `"arrived":"2026-11-03"`, "409 out_of_order"),
-      (`"date":"2026-11-02"`, `"date":"2027-03-02"`, "400 future_date"),
-      (`"date":"2026-11-02"`, `"date":"2026-11-03"`, "409 out_of_order"),
-      ("dock", "pier", "409 no_siding"),
-      (orders, "", "409 not_ordered"),
-      (`"delivered":"2026-11-02",`, "", "409 not_delivered"),
-      ("2026-11-07", "2026-11-01", "409 out_of_order"),
-      ("2026-11-07", "2027-03-02", "400 future_date"),
-      (`"released":"2026-11-07"`, `"missed_pickups":["2026-11-08"]`, "409 not_released"),
-      (`11-07"`, `11-07","missed_pickups":["2026-11-08","2026-11-06"]`, "409 out_of_order"),
-      (`11-07"`, `11-07","missed_pickups":["2027-03-02"]`, "400 future_date"),
+    log = plant.passing_log(["11-02", "11-02", "11-07"])
+    for (bad, expected) in [
+      (CarLog { ..log, shipped: "2026-11-03" }, "409 out_of_order"),
+      (CarLog { ..log, arrived: "2026-10-31" }, "400 before_opening"),
+      (CarLog { ..log, arrived: "2026-11-03" }, "409 out_of_order"),
+      (CarLog { ..log, orders: [Order("2027-03-02", "dock")] }, "400 future_date"),
+      (CarLog { ..log, orders: [Order("2026-11-03", "dock")] }, "409 out_of_order"),
+      (CarLog { ..log, orders: [Order("2026-11-02", "pier")] }, "409 no_siding"),
+      (CarLog { ..log, orders: none }, "409 not_ordered"),
+      (CarLog { ..log, delivered: none }, "409 not_delivered"),
+      (CarLog { ..log, released: "2026-11-01" }, "409 out_of_order"),
+      (CarLog { ..log, released: "2027-03-02" }, "400 future_date"),
+      (CarLog { ..log, released: none, missed_pickups: ["2026-11-08"] }, "409 not_released"),
+      (CarLog { ..log, missed_pickups: ["2026-11-08", "2026-11-06"] }, "409 out_of_order"),
+      (CarLog { ..log, missed_pickups: ["2027-03-02"] }, "400 future_date"),
     ] {
-      change = release_on(plant, a, 7).replace(good, bad)
-      expect refusal(plant.correct(plant.clerk, [change])) == expected
+      expect refusal(plant.correct(plant.clerk, [replacement(id_of(a), bad)])) == expected
     }
   })
 }
@@ -1118,16 +1141,19 @@ test "a correction takes orders in turn, judges only new ones, and fills in miss
     _ = acme.clerk.post("{car}/orders", `{"siding":"shed","date":"2027-02-03"}`)
     expect acme.boss.put(shed, `{"capacity":0,"date":"2027-01-01"}`).status() == 200
 
-    change = `{"id":"ID","shipped":"2027-02-01","arrived":"2027-02-02","orders":[`.replace(
-      "ID",
-      steps.id_of(car),
-    )
-      + `{"date":"2027-02-03","siding":"dock"},{"date":"2027-02-03","siding":"shed"},`
-      + `{"date":"2027-02-05","siding":"dock"},{"date":"2027-02-06","siding":"dock"}],`
-      + `"delivered":"2027-02-07","released":"2027-02-08",`
-      + `"missed_pickups":["2027-02-12","2027-02-10","2027-02-12"]}`
-    expect refusal(acme.correct(acme.clerk, [change.replace("02-03", "02-04")])) == "409 no_siding"
-    expect acme.correct(acme.clerk, [change]).status() == 201
+    var log = CarLog {
+      shipped: "2027-02-01",
+      arrived: "2027-02-02",
+      delivered: "2027-02-07",
+      released: "2027-02-08",
+      missed_pickups: ["2027-02-12", "2027-02-10", "2027-02-12"],
+    }
+
+    later = [Order("2027-02-05", "dock"), Order("2027-02-06", "dock")]
+    log.orders = [Order("2027-02-04", "dock"), Order("2027-02-04", "shed")] + later
+    expect refusal(acme.correct(acme.clerk, [replacement(id_of(car), log)])) == "409 no_siding"
+    log.orders = [Order("2027-02-03", "dock"), Order("2027-02-03", "shed")] + later
+    expect acme.correct(acme.clerk, [replacement(id_of(car), log)]).status() == 201
 
     shown = acme.buyer.get(car)
     expect shown.json_at("orders")
@@ -1145,22 +1171,28 @@ test "a correction that says what the log was doesn't drop an order that came me
     cars = ["UP 1", "UTLX 42"].map(number => plant.arrive(number, "10-01", "2027-01-05"))
     expect order(plant.buyer, cars[1], "dock").status() == 200
     logs = cars.map(car => plant.read(car))
-    changes = logs.map(log => replacement(log).replace("2026-10-01", "2026-12-30"))
+    mended = logs.map(log => CarLog { ..log_of(log), shipped: "2026-12-30" })
 
-    stale =
-      `{"id":"ID","was":{"shipped":"2026-10-01","arrived":"2027-01-05"},`.replace("ID", logs[1].id)
-    for rest in [`"shipped":"2026-12-30","arrived":"2027-01-05"}`, `"remove":true}`] {
+    was = CarLog { shipped: "2026-10-01", arrived: "2027-01-05" }
+    for stale in [
+      replacement(logs[1].id, CarLog { ..was, shipped: "2026-12-30" }, was),
+      removal(logs[1].id, was),
+    ] {
       // It's refused for that before any new log is judged.
-      for first in [copy changes[0], changes[0].replace("2027-01-05", "2027-01-09")] {
-        refused = plant.correct(plant.clerk, [first, stale + rest])
+      for arrived in ["2027-01-05", "2027-01-09"] {
+        first = replacement(logs[0].id, CarLog { ..mended[0], arrived })
+        refused = plant.correct(plant.clerk, [first, stale])
         expect refusal(refused) == "409 changed" and refused.text_at("message").contains("UTLX 42")
       }
     }
 
     expect cars.map(car => plant.read(car)) == logs
     expect plant.corrections().int_at("items.size") == 0
-    expect plant.correct(plant.clerk, [changes[0], steps.with_was(changes[1], logs[1])]).status()
-      == 201
+    current = [
+      replacement(logs[0].id, mended[0]),
+      replacement(logs[1].id, mended[1], was: log_of(logs[1])),
+    ]
+    expect plant.correct(plant.clerk, current).status() == 201
     expect orders_of(plant, cars[1]) == ["8 dock"]
     for car in cars {
       expect plant.buyer.get(car).text_at("shipped") == "2026-12-30"
@@ -1169,30 +1201,27 @@ test "a correction that says what the log was doesn't drop an order that came me
 }
 
 // Logs that differ in each way that logs can, most of them from the one before by a single event.
-fn differing_logs() -> List<Text> {
-  dock = `{"date":"2027-01-03","siding":"dock"}`
-  (shed, later) = (dock.replace("dock", "shed"), dock.replace("-03", "-04"))
-  arrived = `"shipped":"2026-12-01","arrived":"2027-01-02"`
-  delivered = arrived + `,"orders":[` + dock + `],"delivered":"2027-01-04"`
-  released = delivered + `,"released":"2027-01-06"`
-  orders: List<List<Text>> = [
-    [dock],
-    [shed],
-    [later],
-    [dock, dock],
-    [dock, shed, dock],
-    [shed, dock, dock],
-  ]
-  orders.map(them => arrived + `,"orders":[` + them.join(",") + "]") + [
+fn differing_logs() -> List<CarLog> {
+  (dock, shed) = (Order("2027-01-03", "dock"), Order("2027-01-03", "shed"))
+  arrived = CarLog { shipped: "2026-12-01", arrived: "2027-01-02" }
+  delivered = CarLog { ..arrived, orders: [dock], delivered: "2027-01-04" }
+  released = CarLog { ..delivered, released: "2027-01-06" }
+  [
+    CarLog { ..arrived, orders: [dock] },
+    CarLog { ..arrived, orders: [shed] },
+    CarLog { ..arrived, orders: [Order("2027-01-04", "dock")] },
+    CarLog { ..arrived, orders: [dock, dock] },
+    CarLog { ..arrived, orders: [dock, shed, dock] },
+    CarLog { ..arrived, orders: [shed, dock, dock] },
     arrived,
-    arrived.replace("12-01", "12-02"),
-    arrived.replace("01-02", "01-03"),
+    CarLog { ..arrived, shipped: "2026-12-02" },
+    CarLog { ..arrived, arrived: "2027-01-03" },
     delivered,
-    delivered.replace("01-04", "01-05"),
+    CarLog { ..delivered, delivered: "2027-01-05" },
     released,
-    released.replace("01-06", "01-07"),
-    released + `,"missed_pickups":["2027-01-06"]`,
-    released + `,"missed_pickups":["2027-01-06","2027-01-07"]`,
+    CarLog { ..released, released: "2027-01-07" },
+    CarLog { ..released, missed_pickups: ["2027-01-06"] },
+    CarLog { ..released, missed_pickups: ["2027-01-06", "2027-01-07"] },
   ]
 }
 
@@ -1202,23 +1231,23 @@ test "a correction with `was` is accepted just when that's the stay's log, howev
     plant = set_up("plant", opened: "2026-11-01", rate: 7_500, shed: 1)
     logs = differing_logs()
     now = logs[each(0..logs.size)]
-    id = plant.correct(plant.clerk, [`{"car":"UP 1",` + now + "}"]).text_at("cars.0.after.id")
+    id = plant.correct(plant.clerk, [addition("UP 1", now)]).text_at("cars.0.after.id")
     car = "{plant.path}/cars/{id}"
-    rest = each(`"remove":true`, `"shipped":"2026-12-30","arrived":"2027-01-05"`)
-    change = `{"id":"ID","was":{WAS},REST}`.replace("ID", id).replace("REST", rest)
+    change =
+      each(removal(id), replacement(id, CarLog { shipped: "2026-12-30", arrived: "2027-01-05" }))
 
     // The last two are no stay's log, and are neither filled in nor judged.
     others = logs.filter(log => log != now) + [
-      logs[logs.size - 1].replace(`["2027-01-06",`, "["),
-      `"shipped":"9999-01-01","arrived":"0026-01-01"`,
+      CarLog { ..logs[logs.size - 1], missed_pickups: ["2027-01-07"] },
+      CarLog { shipped: "9999-01-01", arrived: "0026-01-01" },
     ]
     untouched = plant.read(car)
     for was in others {
-      expect refusal(plant.correct(plant.clerk, [change.replace("WAS", was)])) == "409 changed"
+      expect refusal(plant.correct(plant.clerk, [Change { ..change, was }])) == "409 changed"
       expect plant.read(car) == untouched
     }
 
-    expect plant.correct(plant.clerk, [change.replace("WAS", now)]).status() == 201
+    expect plant.correct(plant.clerk, [Change { ..change, was: now }]).status() == 201
     expect plant.corrections().int_at("items.size") == 2
   })
 }
@@ -1228,8 +1257,8 @@ test "an order that races with a correction that has `was` is never lost" {
     set_today("2027-01-08")
     plant = set_up("plant", opened: "2026-11-01", rate: 7_500, shed: 1)
     car = plant.arrive("UP 1", "10-01", "2027-01-05")
-    log = plant.read(car)
-    change = steps.with_was(replacement(log).replace("2026-10-01", "2026-12-30"), log)
+    was = log_of(plant.read(car))
+    change = replacement(id_of(car), CarLog { ..was, shipped: "2026-12-30" }, was)
     statuses = simulate(only: [], () => tasks.map_index(2, i => {
       reply = if i == 0 {
         order(plant.buyer, car, "dock")
@@ -1288,7 +1317,7 @@ test "a pickup that was missed since a billed day takes a manager's correction, 
     expect refusal(refused) == "409 billed" and refused.contains("manager's correction")
     expect plant.read(a) == log
 
-    change = replacement(log).replace(`"missed_pickups":[]`, `"missed_pickups":["2026-12-02"]`)
+    change = replacement(log.id, CarLog { ..log_of(log), missed_pickups: ["2026-12-02"] })
     expect plant.correct(plant.clerk, [change]).status() == 403
     made = plant.correct(plant.boss, [change])
     days = `["2026-11-27","2026-11-28","2026-11-29","2026-11-30","2026-12-01","2026-12-02"]`
@@ -1343,14 +1372,18 @@ test "issuing a statement fixes its adjustments, and withdrawing it unsettles th
 
 // P, Q and R earn credit in November, and S uses some of it in December. Both have been issued.
 // Returns the changes that ship R with P, and that release S a day sooner.
-fn set_up_credit() -> (Cast, Text, Text) {
+fn set_up_credit() -> (Cast, Change, Change) {
   plant = set_up("plant", opened: "2026-11-01", rate: 7_500, dock: 5)
   days: [Str; 3] = ["11-10", "11-10", "11-11"]
   cars = [1, 2, 3].map(number => plant.pass_through("UP {number}", days, "10-0{number}"))
   s = plant.pass_through("UP 4", ["12-01", "12-01", "12-05"])
   plant.issue(["2026-11", "2026-12"])
   expect totals(plant.statement("2026-12")) == [15_000, 22_500, 0, 15_000, 7_500, 0, 0]
-  (plant, plant.change(cars[2], days), plant.change(s, ["12-01", "12-01", "12-04"]))
+  (
+    plant,
+    replacement(id_of(cars[2]), plant.passing_log(days)),
+    replacement(id_of(s), plant.passing_log(["12-01", "12-01", "12-04"])),
+  )
 }
 
 test "a change in one month's credit is followed through the later months" {
@@ -1392,13 +1425,15 @@ test "one correction removes a billed stay, and adds one before the same car's l
     (plant, _, b) = set_up_queue()
     _ = plant.pass_through("UP 5", ["11-25", "11-25", "11-26"])
     plant.issue(["2026-11"])
-    refused =
-      plant.correct(plant.boss, [removal(b), plant.change("UP 5", ["11-14", "11-14", "11-25"])])
+    refused = plant.correct(plant.boss, [
+      removal(id_of(b)),
+      addition("UP 5", plant.passing_log(["11-14", "11-14", "11-25"])),
+    ])
     expect refused.status() == 409 and refused.contains("already logged")
     expect plant.buyer.get(b).status() == 200
 
-    forgotten = plant.change("UP 5", ["11-14", "11-14", "11-19"])
-    expect plant.correct(plant.boss, [removal(b), forgotten]).status() == 201
+    forgotten = addition("UP 5", plant.passing_log(["11-14", "11-14", "11-19"]))
+    expect plant.correct(plant.boss, [removal(id_of(b)), forgotten]).status() == 201
     expect bottom_line(plant.statement("2026-12")) == [-30_000, 0, 30_000]
 
     var lines: List<Text> = ["2026-11: -30000, 0 0 0 0 0, -30000", "UP 2: 0"]
@@ -1415,25 +1450,23 @@ test "one correction removes a billed stay, and adds one before the same car's l
 test "a correction reaches only the last three issued months" {
   with_server(() => {
     plant = set_up("plant", opened: "2026-09-01", rate: 7_500)
-    car = plant.pass_through("UP 1", ["09-28", "09-28", "10-03"], "09-20")
+    id = id_of(plant.pass_through("UP 1", ["09-28", "09-28", "10-03"], "09-20"))
     plant.issue(["2026-09", "2026-10", "2026-11", "2026-12"])
-    expect plant.correct(plant.boss, [plant.change(car, ["09-28", "09-28", "10-02"], "09-20")])
-        .status()
-      == 201
+    log = plant.passing_log(["09-28", "09-28", "10-02"], "09-20")
+    expect plant.correct(plant.boss, [replacement(id, log)]).status() == 201
     expect bottom_line(plant.statement("2027-01")) == [-7_500, 0, 7_500]
 
     for change in [
-      plant.change(car, ["09-28", "09-28", "10-02"], "09-19"),
-      plant.change(car, ["09-28", "09-28", "09-30"], "09-20"),
-      removal(car),
+      replacement(id, CarLog { ..log, shipped: "2026-09-19" }),
+      replacement(id, CarLog { ..log, released: "2026-09-30" }),
+      removal(id),
     ] {
       expect refusal(plant.correct(plant.boss, [change])) == "409 too_old"
       expect plant.correct(plant.clerk, [change]).status() == 403
     }
 
-    expect plant.correct(plant.boss, [plant.change(car, ["09-28", "09-28", "10-01"], "09-20")])
-        .status()
-      == 201
+    earliest = replacement(id, CarLog { ..log, released: "2026-10-01" })
+    expect plant.correct(plant.boss, [earliest]).status() == 201
   })
 }
 
@@ -1509,7 +1542,7 @@ test "whatever fails, a correction is saved whole and once, and is refunded once
   with_server(() => {
     (plant, a, b) = set_up_queue()
     plant.issue(["2026-11"])
-    body = steps.correction([release_on(plant, a, 7), removal(b)])
+    body = correction_body([release_on(plant, a, 7), removal(id_of(b))])
     calls = [
       plant.boss.with_header("idempotency-key", "a")
         .new_request("POST", "{plant.path}/corrections", body),
@@ -1624,22 +1657,22 @@ test "nothing that one customer is sent depends on another's cars, terms, statem
         ("delivery", "01-30"),
       ])
       acme.issue(["2027-01"])
-      forgotten = acme.change("UP 4", ["01-05", "01-05", "01-09"], shipped: "01-01")
+      forgotten = addition("UP 4", acme.passing_log(["01-05", "01-05", "01-09"], shipped: "01-01"))
       expect acme.correct(acme.boss, [forgotten]).status() == 201
 
       // This car also comes to bolt, before and after the first of these stays.
-      between = acme.change("UP 5", ["01-12", "01-12", "01-13"], shipped: "01-01")
+      between = addition("UP 5", acme.passing_log(["01-12", "01-12", "01-13"], shipped: "01-01"))
       expect acme.correct(acme.boss, [between]).status() == 201
       _ = acme.arrive("UP 5", "02-01", "02-20")
       arrival
     })
 
     for number in ["UP 5", "UP 6"] {
-      forgotten = bolt.change(number, ["01-05", "01-05", "01-05"], shipped: "01-01")
+      forgotten = addition(number, bolt.passing_log(["01-05", "01-05", "01-05"], shipped: "01-01"))
       expect bolt.correct(bolt.boss, [forgotten]).status() == 201
     }
 
-    again = bolt.change("UP 5", ["02-02", "02-02", "02-03"], shipped: "01-20")
+    again = addition("UP 5", bolt.passing_log(["02-02", "02-02", "02-03"], shipped: "01-20"))
     expect bolt.correct(bolt.clerk, [again]).status() == 201
     worlds.also_get(["/cars/UP1", "/cars/UP5", "/cars/UP5?limit=1"])
 
@@ -1689,16 +1722,14 @@ fn set_up_customer(name: Str) -> access_test.Customer {
   expect cast.buyer.post("{waiting}/orders", `{"siding":"dock"}`).status() == 200
   expect cast.buyer.get("/cars/{mark}2").status() == 200
 
+  forgotten = cast.passing_log(["01-20", "01-20", "01-21"], shipped: "01-02")
+  longer = cast.passing_log(["01-05", "01-06", "01-13"], shipped: "01-02")
   for change in [
-    cast.change("{mark} 5", ["01-20", "01-20", "01-21"], shipped: "01-02")
-      .replace(`"released"`, `"missed_pickups":["2027-01-22"],"released"`),
-    steps.with_was(
-      cast.change(late, ["01-05", "01-06", "01-13"], shipped: "01-02"),
-      cast.read(late),
-    ),
-    removal(cast.arrive("{mark} 6", "01-02", "01-25")),
+    addition("{mark} 5", CarLog { ..forgotten, missed_pickups: ["2027-01-22"] }),
+    replacement(id_of(late), longer, was: log_of(cast.read(late))),
+    removal(id_of(cast.arrive("{mark} 6", "01-02", "01-25"))),
   ] {
-    body = steps.correction([change], "{name} sent a fax")
+    body = correction_body([change], "{name} sent a fax")
     expect cast.clerk.post("{cast.path}/corrections", body).status() == 201
   }
 

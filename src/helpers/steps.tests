@@ -2,6 +2,7 @@
 import json
 import time { Date }
 import server/scenarios { Reply, TestClient, anonymous, as_user, move_clock }
+import ./changes { CarLog, Change, Order, correction_body }
 import ./model
 
 pub const manager_settings: List<Text> = ["MANAGER_NAME=boss", "MANAGER_PASSWORD=boss password"]
@@ -128,60 +129,27 @@ pub fn Cast.pass_through(self, number: Str, days: [Str; 3], shipped: Str = "10-0
   car
 }
 
-pub fn id_of(car: Str) -> Text {
-  car.cut_last('/').1 else panic("a car's path ends with its id")
+// The log that `pass_through` gives a car.
+pub fn Cast.passing_log(self, days: [Str; 3], shipped: Str = "10-01") -> CarLog {
+  CarLog {
+    shipped: @whole_date(shipped),
+    arrived: @whole_date(days[0]),
+    orders: [Order { date: @whole_date(days[0]), siding: "dock" }],
+    delivered: @whole_date(days[1]),
+    released: @whole_date(days[2]),
+  }
 }
 
-// A correction's change, which gives a car the log that `pass_through` would. `car` is a stay's
-// path, or the number of a car whose stay was forgotten.
-pub fn Cast.change(self, car: Str, days: [Str; 3], shipped: Str = "10-01") -> Text {
-  (key, value) = if car.starts_with("/") { ("id", id_of(car)) } else { ("car", copy car) }
-  dates = days.map(day => "{@year}-{day}")
-  json.object()
-    .put(key, value)
-    .put("shipped", "{@year}-{shipped}")
-    .put("arrived", dates[0])
-    .put("orders", [
-      model.Order { date: Date.parse(dates[0]) else panic("it's a date"), siding: "dock" },
-    ])
-    .put("delivered", dates[1])
-    .put("released", dates[2])
-    .finish()
+pub fn id_of(car: Str) -> Text {
+  car.cut_last('/').1 else panic("a car's path ends with its id")
 }
 
 pub fn Cast.read(self, car: Str) -> model.Car {
   json.try_decode<model.Car>(@clerk.get(car).body) else panic("the stay exists")
 }
 
-// A car's log, as a correction gives it.
-pub fn log_of(car: model.Car) -> json.Writer {
-  json.object()
-    .put("shipped", car.shipped)
-    .put("arrived", car.arrived)
-    .put("orders", car.orders)
-    .put("delivered", car.delivered)
-    .put("released", car.released)
-    .put("missed_pickups", car.missed_pickups)
-}
-
-// A correction's change, which gives a stay this log.
-pub fn replacement(car: model.Car) -> Text { log_of(car).put("id", car.id).finish() }
-
-// The same change, made on the strength of this reading of the log.
-pub fn with_was(change: Str, was: model.Car) -> Text {
-  "\{\"was\":{log_of(was).finish()},{change[1..]}"
-}
-
-pub fn removal(car: Str) -> Text {
-  json.object().put("id", id_of(car)).put("remove", true).finish()
-}
-
-pub fn correction(changes: [Text], reason: Str = "Released by fax on the 7th") -> Text {
-  "\{\"reason\":{json.quote(reason)},\"cars\":[{changes.join(",")}]}"
-}
-
-pub fn Cast.correct(self, user: TestClient, changes: [Text]) -> Reply {
-  user.post("{@path}/corrections", correction(changes))
+pub fn Cast.correct(self, user: TestClient, changes: [Change]) -> Reply {
+  user.post("{@path}/corrections", correction_body(changes))
 }
 
 pub fn Cast.corrections(self) -> Reply { @buyer.get("{@path}/corrections") }
