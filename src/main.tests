@@ -1,10 +1,8 @@
-// These tests run the real server on a simulated network, disk and clock. Each starts on
-// 2027-03-01, at 03:00 in Chicago.
 import json
 import tasks
 import server/access_test
 import server/request_search
-import server/scenarios { Reply, anonymous, as_user, kill, start, wait }
+import server/scenarios { Reply, anonymous, wait }
 import server/two_worlds
 import ./busy_yard
 import ./disputes
@@ -14,292 +12,15 @@ import ./helpers/changes {
 import ./helpers/readings {
   adjustments_on, bottom_line, days_of, is_overfull, orders_of, refusal, totals,
 }
-import ./helpers/steps { Cast, id_of, log_in, new_customer, order, set_today, set_up }
+import ./helpers/steps { Cast, add_user, id_of, log_in, new_customer, order, set_today, set_up }
 import ./redirects
 
 with scenarios
 
-fn with_server(scene: fn()) { scenarios.run(main, settings: steps.manager_settings, scene) }
-
-test "a manager adds a customer, which survives a crash" {
-  with_server(() => {
-    boss = log_in("boss")
-    expect anonymous().post("/customers", new_customer("acme")).status() == 401
-    expect boss.post("/customers", new_customer("acme")).text_at("opened") == "2027-01-01"
-
-    kill()
-    start([])
-    expect refusal(boss.post("/customers", new_customer("acme"))) == "409 taken"
-  })
-}
-
-test "a customer's code, zone, opening date and terms are checked" {
-  with_server(() => {
-    boss = log_in("boss")
-    for (good, bad) in [
-      (`"acme"`, `"Acme Inc"`),
-      ("America/Chicago", "Chicago"),
-      ("2027-01-01", "2027-03-02"),
-      ("2027-01-01", "0027-01-01"),
-      (":2,", ":-1,"),
-      ("10000", "1000001"),
-    ] {
-      expect boss.post("/customers", new_customer("acme").replace(good, bad)).status() == 400
-    }
-  })
-}
-
-test "a customer's user sees only that customer, and only a manager sets terms" {
-  with_server(() => {
-    acme = set_up("acme", opened: "2027-01-01", rate: 10_000)
-    bolt = set_up("bolt", opened: "2027-01-01", rate: 10_000)
-    expect acme.buyer.get(bolt.path).status() == 404
-    expect acme.buyer.get("/customers").status() == 403
-    expect acme.clerk.get("/customers").int_at("items.size") == 2
-
-    terms = `{"free_days":3,"daily_rate_cents":5}`
-    expect each(acme.buyer, acme.clerk).put("{acme.path}/terms", terms).status() == 403
-    expect acme.boss.put("{acme.path}/terms", terms).status() == 200
-    expect acme.buyer.get(acme.path).int_at("free_days") == 3
-  })
-}
-
-test "a manager adds and removes users, who can change their passwords" {
-  with_server(() => {
-    acme = set_up("acme", opened: "2027-01-01", rate: 10_000)
-    user = `{"name":"ann","password":"ann password","role":"customer"`
-    expect acme.boss.post("/users", user + "}").status() == 400
-    expect refusal(acme.boss.post("/users", user + `,"customer":"bolt"}`)) == "400 unknown_customer"
-    expect acme.clerk.post("/users", user + `,"customer":"acme"}`).status() == 403
-
-    id = steps.add_user(acme.boss, "ann", "manager")
-    change = `{"old_password":"ann password","new_password":"a better one"}`
-    ann = as_user("ann").with_login(log_in("ann").put("/password", change))
-    expect anonymous().post("/login", "name=ann&password=ann+password", :form).status() == 401
-    expect ann.get("/users").int_at("items.size") == 4
-    expect refusal(ann.delete("/users/{id}")) == "409 own_account"
-
-    expect acme.boss.delete("/users/{id}").status() == 204
-    expect acme.boss.delete("/users/{id}").status() == 404
-    expect ann.get("/users").status() == 401
-  })
-}
-
-test "a siding keeps the sizes that it has had" {
-  with_server(() => {
-    acme = set_up("acme", opened: "2027-01-01", rate: 10_000)
-    dock = "{acme.path}/sidings/dock"
-    expect acme.boss.put(dock, `{"capacity":3}`).json_at("sidings.0.sizes")
-      == `[{"from":"2027-01-01","capacity":1},{"from":"2027-03-01","capacity":3}]`
-    expect refusal(acme.boss.put(dock, `{"capacity":3,"date":"2026-12-31"}`))
-      == "400 before_opening"
-    expect refusal(acme.boss.put(dock, `{"capacity":3,"date":"2027-03-02"}`)) == "400 future_date"
-
-    for number in 1..200 {
-      expect acme.boss.put("{dock}-{number}", `{"capacity":1}`).status() == 200
-    }
-
-    expect refusal(acme.boss.put("{dock}-200", `{"capacity":1}`)) == "409 too_many_sidings"
-  })
-}
-
-test "an arrival keeps the terms that it was logged under" {
-  with_server(() => {
-    acme = set_up("acme", opened: "2027-01-01", rate: 10_000)
-    car = acme.arrive("utlx0042", "01-28", "02-01")
-    _ = acme.boss.put("{acme.path}/terms", `{"free_days":0,"daily_rate_cents":5}`)
-    shown = acme.buyer.get(car)
-    expect shown.text_at("car") == "UTLX 42" and shown.int_at("daily_rate_cents") == 10_000
-    expect refusal(acme.try_arrival("UP 1", "02-02", "02-01")) == "409 out_of_order"
-    expect acme.try_arrival("boxcar", "02-01", "02-01").status() == 400
-  })
-}
-
-test "a car can't be shipped 365 days or more before it arrived" {
-  with_server(() => {
-    set_today("2027-01-08")
-    plant = set_up("plant", opened: "2026-11-01", rate: 7_500, shed: 1)
-    for shipped in ["0026-11-01", "2025-11-03"] {
-      expect refusal(plant.try_arrival("UP 1", shipped, "11-03")) == "400 shipped_too_early"
-      forgotten = addition("UP 1", CarLog { shipped, arrived: "2026-11-03" })
-      expect refusal(plant.correct(plant.clerk, [forgotten])) == "400 shipped_too_early"
-    }
-
-    id = id_of(plant.arrive("UP 1", "2025-11-04", "11-03"))
-    for (shipped, arrived) in [("2025-11-04", "2026-11-04"), ("2025-11-03", "2026-11-03")] {
-      change = replacement(id, CarLog { shipped, arrived })
-      expect refusal(plant.correct(plant.clerk, [change])) == "400 shipped_too_early"
-    }
-  })
-}
-
-test "a car can't be logged twice, however it's spelled and whoever it's for" {
-  with_server(() => {
-    acme = set_up("acme", opened: "2027-01-01", rate: 10_000)
-    bolt = set_up("bolt", opened: "2027-01-01", rate: 10_000)
-    _ = acme.arrive("UP 7", "01-28", "02-01")
-    again = each(acme, bolt).try_arrival("up007", "01-01", each("01-20", "02-01", "02-09"))
-    expect again.status() == 409 and again.contains("already logged")
-  })
-}
-
-test "a car is ordered, delivered and released, in that order and once each" {
-  with_server(() => {
-    acme = set_up("acme", opened: "2027-01-01", rate: 10_000)
-    car = acme.arrive("UP 1", "02-01", "02-05")
-    expect refusal(acme.try_log(car, "delivery", "02-06")) == "409 not_ordered"
-    expect refusal(acme.try_log(car, "release", "02-06")) == "409 not_delivered"
-    for (event, too_early, date) in [
-      ("orders", "02-04", "02-06"),
-      ("delivery", "02-05", "02-07"),
-      ("release", "02-06", "02-09"),
-    ] {
-      expect refusal(acme.try_log(car, event, too_early)) == "409 out_of_order"
-      expect refusal(acme.try_log(car, event, "03-02")) == "400 future_date"
-      acme.log(car, [(event, date)])
-    }
-
-    expect refusal(acme.try_log(car, "orders", "02-10")) == "409 already_delivered"
-    expect refusal(acme.try_log(car, "delivery", "02-10")) == "409 already_delivered"
-    expect refusal(acme.try_log(car, "release", "02-10")) == "409 already_released"
-    expect acme.buyer.get(car).text_at("released") == "2027-02-09"
-
-    // It can come back once it has left.
-    expect acme.try_arrival("UP 1", "02-09", "02-09").status() == 409
-    expect acme.try_arrival("UP 1", "02-09", "02-10").status() == 201
-  })
-}
-
-test "a customer orders and redirects a car, but only as of today" {
-  with_server(() => {
-    acme = set_up("acme", opened: "2027-01-01", rate: 10_000)
-    _ = acme.boss.put("{acme.path}/sidings/shed", `{"capacity":1}`)
-    orders = acme.arrive("UP 1", "02-01", "02-05") + "/orders"
-    expect refusal(acme.buyer.post(orders, `{"siding":"dock","date":"2027-02-28"}`))
-      == "403 backdated"
-    expect refusal(acme.buyer.post(orders, `{"siding":"pier"}`)) == "409 no_siding"
-    expect refusal(acme.clerk.post(orders, `{"siding":"shed","date":"2027-02-28"}`))
-      == "409 no_siding"
-
-    _ = acme.buyer.post(orders, `{"siding":"dock"}`)
-    _ = acme.buyer.post(orders, `{"siding":"shed"}`)
-    wait(24h)
-    _ = acme.buyer.post(orders, `{"siding":"shed"}`)
-    wait(24h)
-    expect acme.buyer.post(orders, `{"siding":"dock"}`).json_at("orders")
-      == `[{"date":"2027-03-01","siding":"dock"},{"date":"2027-03-01","siding":"shed"},`
-        + `{"date":"2027-03-02","siding":"shed"},{"date":"2027-03-03","siding":"dock"}]`
-  })
-}
-
-test "taking back a clerk's order leaves the customer's of the same day" {
-  with_server(() => {
-    set_today("2027-01-08")
-    plant = set_up("plant", opened: "2026-11-01", rate: 7_500, shed: 1)
-    car = plant.arrive("UP 1", "10-01", "2027-01-05")
-    expect order(plant.buyer, car, "dock").status() == 200
-    expect order(plant.clerk, car, "shed").status() == 200
-    expect orders_of(plant, car) == ["8 dock", "8 shed"]
-
-    expect plant.clerk.delete("{car}/orders/2027-01-08").status() == 200
-    expect orders_of(plant, car) == ["8 dock"]
-    expect days_of(plant, car).last() == "8 excused railroad_delay"
-    plant.log(car, [("delivery", "2027-01-08")])
-  })
-}
-
-test "a repeated order is an event like any other" {
-  with_server(() => {
-    set_today("2027-01-08")
-    plant = set_up("plant", opened: "2026-11-01", rate: 7_500, shed: 1)
-    car = plant.arrive("UP 1", "10-01", "2027-01-05")
-    plant.order_on(car, "dock", "2027-01-06")
-    expect order(plant.buyer, car, "dock").status() == 200
-    expect orders_of(plant, car) == ["6 dock", "8 dock"]
-    expect refusal(plant.clerk.delete("{car}/orders/2027-01-06")) == "409 not_latest"
-    expect refusal(plant.try_log(car, "delivery", "2027-01-07")) == "409 out_of_order"
-
-    var log = plant.read(car)
-    _ = log.orders.remove(0)
-    expect plant.correct(plant.clerk, [replacement(log.id, log_of(log))]).status() == 201
-    expect days_of(plant, car)
-      == ["6 free not_ordered", "7 free not_ordered", "8 excused railroad_delay"]
-  })
-}
-
-test "orders that leave a car bound as it was cost it no credit, and a correction keeps them" {
-  with_server(() => {
-    set_today("2027-01-08")
-    plant = set_up("plant", opened: "2026-11-01", rate: 7_500, dock: 2, shed: 2)
-    x = plant.send_for("UP 1", "11-02", shipped: "10-20")
-    y = plant.send_for("UP 2", "11-04", shipped: "10-22")
-    for (siding, date) in [("dock", "11-05"), ("shed", "11-06"), ("dock", "11-06")] {
-      plant.order_on(x, siding, date)
-    }
-
-    for car in [x, y] {
-      plant.log(car, [("delivery", "11-08"), ("release", "11-09")])
-    }
-
-    expect orders_of(plant, x) == ["2 dock", "5 dock", "6 shed", "6 dock"]
-    bill = plant.statement("2026-11")
-    expect bill.int_at("credit_earned_cents") == 7_500
-    expect bill.int_at("cars.1.credits.0.cents") == 7_500
-
-    plant.issue(["2026-11"])
-    log = plant.read(x)
-    expect plant.correct(plant.clerk, [replacement(log.id, log_of(log))]).status() == 201
-    expect plant.read(x) == log
-  })
-}
-
-test "a billed day's orders take a manager to repeat, drop or rearrange" {
-  with_server(() => {
-    set_today("2027-01-08")
-    plant = set_up("plant", opened: "2026-11-01", rate: 7_500, shed: 1)
-    car = plant.send_for("UP 1", "11-02")
-    for siding in ["shed", "dock", "dock"] { plant.order_on(car, siding, "11-02") }
-    plant.issue(["2026-11"])
-    for reply in [
-      plant.try_log(car, "orders", "11-02"),
-      plant.clerk.delete("{car}/orders/2026-11-02"),
-    ] {
-      expect reply.status() == 409 and reply.contains("has been issued")
-    }
-
-    var log = plant.read(car)
-    kept: List<Int> = each([0, 1, 2, 3, 3], [0, 1, 2], [1, 0, 2, 3])
-    log.orders = kept.map(at => log.orders[at])
-    expect plant.correct(plant.clerk, [replacement(log.id, log_of(log))]).status() == 403
-    expect plant.correct(plant.boss, [replacement(log.id, log_of(log))]).status() == 201
-    expect plant.read(car) == log
-  })
-}
-
-test "a customer can't add to a car's 100 orders of the day, and any other refusal comes first" {
-  with_server(() => {
-    set_today("2027-01-08")
-    plant = set_up("plant", opened: "2026-11-01", rate: 7_500, shed: 1)
-    car = plant.arrive("UP 1", "10-01", "2027-01-05")
-    plant.order_on(car, "shed", "2027-01-07")
-    sender = each(plant.buyer, plant.clerk)
-    for _ in 0..99 { expect order(sender, car, "shed").status() == 200 }
-    expect order(plant.buyer, car, "shed").status() == 200
-    expect refusal(order(plant.buyer, car, "shed")) == "409 too_many_orders"
-    expect order(plant.clerk, car, "shed").int_at("orders.size") == 102
-
-    plant.log(plant.send_for("UP 2", "12-01"), [("delivery", "12-01")])
-    expect refusal(order(plant.buyer, car, "dock")) == "409 no_room"
-    expect refusal(order(plant.buyer, car, "pier")) == "409 no_siding"
-    expect refusal(plant.buyer.post("{car}/orders", `{"siding":"shed","date":"2027-01-07"}`))
-      == "403 backdated"
-    plant.log(car, [("delivery", "2027-01-08")])
-    expect refusal(order(plant.buyer, car, "shed")) == "409 already_delivered"
-
-    expect plant.clerk.delete("{car}/delivery").status() == 200
-    wait(24h)
-    expect order(plant.buyer, car, "shed").status() == 200
-  })
+// Runs the real server on a simulated network, disk and clock. It starts on 2027-03-01, at 03:00 in
+// Chicago.
+pub fn with_server(scene: fn()) {
+  scenarios.run(main, settings: ["MANAGER_NAME=boss", "MANAGER_PASSWORD=boss password"], scene)
 }
 
 // Dock and shed have one spot each. Returns the paths of the car that's on shed, and of one that
@@ -431,98 +152,6 @@ test "a customer's order is refused just when it would stop a delivery" (plan: r
   with_server(() => {
     acme = set_up("acme", opened: "2027-01-01", rate: 10_000)
     redirects.run(acme, plan)
-  })
-}
-
-test "a siding is never overfilled, even by an event that's logged late" {
-  with_server(() => {
-    acme = set_up("acme", opened: "2027-01-01", rate: 10_000)
-    cars = ["UP 1", "UP 2", "UP 3"].map(number => acme.arrive(number, "02-01", "02-02"))
-    for car in cars { acme.log(car, [("orders", "02-02")]) }
-    acme.log(cars[0], [("delivery", "02-10")])
-    expect is_overfull(acme.try_log(cars[1], "delivery", "02-11"))
-    expect is_overfull(acme.try_log(cars[1], "delivery", "02-05"))
-    expect is_overfull(acme.boss.put("{acme.path}/sidings/dock", `{"capacity":0}`))
-
-    late = `{"date":"2027-02-05","released":"2027-02-10"}`
-    expect is_overfull(acme.clerk.post("{cars[1]}/delivery", late.replace("-10", "-11")))
-    expect acme.clerk.post("{cars[1]}/delivery", late).status() == 200
-
-    // A spot is free again on the day of the release.
-    acme.log(cars[0], [("release", "02-12")])
-    expect is_overfull(acme.try_log(cars[2], "delivery", "02-11"))
-    acme.log(cars[2], [("delivery", "02-12")])
-  })
-}
-
-test "a car that the railroad failed to pick up keeps its spot" {
-  with_server(() => {
-    acme = set_up("acme", opened: "2027-01-01", rate: 10_000)
-    (left, next) = (acme.arrive("UP 1", "02-01", "02-02"), acme.arrive("UP 2", "02-01", "02-02"))
-    acme.log(left, [("orders", "02-02"), ("delivery", "02-03")])
-    expect refusal(acme.try_log(left, "missed-pickups", "02-04")) == "409 not_released"
-    acme.log(left, [("release", "02-05"), ("missed-pickups", "02-07"), ("missed-pickups", "02-06")])
-    expect refusal(acme.try_log(left, "missed-pickups", "02-04")) == "409 out_of_order"
-    expect acme.buyer.get(left).json_at("missed_pickups")
-      == `["2027-02-05","2027-02-06","2027-02-07"]`
-    expect acme.try_arrival("UP 1", "02-07", "02-07").status() == 409
-
-    acme.log(next, [("orders", "02-02")])
-    expect is_overfull(acme.try_log(next, "delivery", "02-07"))
-    acme.log(next, [("delivery", "02-08")])
-    expect is_overfull(acme.try_log(left, "missed-pickups", "02-08"))
-  })
-}
-
-test "a clerk takes back mistakes, from the latest to the earliest" {
-  with_server(() => {
-    acme = set_up("acme", opened: "2027-01-01", rate: 10_000)
-    car = acme.arrive("UP 1", "02-01", "02-02")
-    untouched = acme.clerk.get(car).body
-    acme.log(car, [("orders", "02-03"), ("delivery", "02-04"), ("release", "02-05")])
-    acme.log(car, [("missed-pickups", "02-07")])
-
-    events = ["missed-pickups/2027-02-05", "release", "delivery", "orders/2027-02-03"]
-    for at, event in events {
-      for earlier in events[at + 1..] {
-        expect refusal(acme.clerk.delete("{car}/{earlier}")) == "409 not_latest"
-      }
-
-      expect acme.buyer.delete("{car}/{event}").status() == 403
-      expect acme.clerk.delete("{car}/{event}").status() == 200
-      expect acme.clerk.delete("{car}/{event}").status() == 404
-    }
-
-    expect acme.clerk.get(car).body == untouched
-    expect acme.clerk.delete(car).status() == 204
-    expect acme.try_arrival("UP 1", "02-01", "02-03").status() == 201
-  })
-}
-
-test "a release can't be taken back once its spot is refilled, or the car has come again" {
-  with_server(() => {
-    acme = set_up("acme", opened: "2027-01-01", rate: 10_000)
-    (first, next) = (acme.arrive("UP 1", "02-01", "02-02"), acme.arrive("UP 2", "02-01", "02-02"))
-    acme.log(first, [("orders", "02-02"), ("delivery", "02-03"), ("release", "02-05")])
-    acme.log(next, [("orders", "02-02"), ("delivery", "02-09")])
-    expect is_overfull(acme.clerk.delete("{first}/release"))
-
-    _ = acme.clerk.delete(next)
-    _ = acme.arrive("UP 1", "02-20", "02-22")
-    expect acme.clerk.delete("{first}/release").contains("already logged")
-  })
-}
-
-test "when two clerks deliver to the last spot at once, only one succeeds" {
-  with_server(() => {
-    acme = set_up("acme", opened: "2027-01-01", rate: 10_000)
-    cars = ["UP 1", "UP 2"].map(number => acme.arrive(number, "02-01", "02-02"))
-    for car in cars { acme.log(car, [("orders", "02-02")]) }
-    statuses = simulate(only: [], () => {
-      tasks.map_index(2, i => acme.try_log(cars[i], "delivery", "02-03").status())
-    })
-
-    expect statuses.sorted() == [200, 409]
   })
 }
 
@@ -1031,7 +660,7 @@ test "a forgotten stay gets today's terms, and the records are paged and outlast
   with_server(() => {
     (plant, _, b) = set_up_queue()
     _ = plant.boss.put("{plant.path}/terms", `{"free_days":1,"daily_rate_cents":9000}`)
-    ann_id = steps.add_user(plant.boss, "ann", "clerk")
+    ann_id = add_user(plant.boss, "ann", "clerk")
     added = plant.correct(log_in("ann"), [
       addition("up0009", CarLog { shipped: "2026-11-20", arrived: "2026-11-25" }),
     ])
@@ -1583,7 +1212,7 @@ test "when two managers correct one stay at once, each record follows on from th
   with_server(() => {
     (plant, a, _) = set_up_queue()
     plant.issue(["2026-11"])
-    _ = steps.add_user(plant.boss, "ann", "manager")
+    _ = add_user(plant.boss, "ann", "manager")
     managers = [copy plant.boss, log_in("ann")]
     statuses = simulate(only: [], () => {
       tasks.map_index(2, i => plant.correct(managers[i], [release_on(plant, a, 7 + i)]).status())
@@ -1738,8 +1367,8 @@ fn set_up_customer(name: Str) -> access_test.Customer {
   cast.issue(["2027-01"])
   expect cast.statement("2027-02").status() == 200
 
-  spare_id = steps.add_user(cast.boss, "{name}-spare", "customer", name)
-  _ = steps.add_user(cast.boss, "{name}-new", "customer", name)
+  spare_id = add_user(cast.boss, "{name}-spare", "customer", name)
+  _ = add_user(cast.boss, "{name}-new", "customer", name)
   change =
     json.object().put("old_password", "{name}-new password").put("new_password", "another one")
   expect log_in("{name}-new").put("/password", change.finish()).status() == 200

@@ -1,11 +1,9 @@
-// Steps that the scenes in main.tests share.
+// The steps that scenes share: setting up a customer, and sending requests about it.
 import json
 import time { Date }
 import server/scenarios { Reply, TestClient, anonymous, as_user, move_clock }
 import ./changes { CarLog, Change, Order, correction_body }
 import ./model
-
-pub const manager_settings: List<Text> = ["MANAGER_NAME=boss", "MANAGER_PASSWORD=boss password"]
 
 fn parse_date(date: Str) -> Date { Date.parse(date) else panic("it's a date") }
 
