@@ -2,17 +2,15 @@ import json
 import tasks
 import server/access_test
 import server/request_search
-import server/scenarios { Reply, anonymous, wait }
+import server/scenarios { wait }
 import server/two_worlds
 import ./busy_yard
 import ./disputes
 import ./helpers/changes {
   CarLog, Change, Order, addition, correction_body, log_of, removal, replacement,
 }
-import ./helpers/readings {
-  adjustments_on, bottom_line, days_of, is_overfull, orders_of, refusal, totals,
-}
-import ./helpers/steps { Cast, add_user, id_of, log_in, new_customer, order, set_today, set_up }
+import ./helpers/readings { adjustments_on, bottom_line, is_overfull, orders_of, refusal, totals }
+import ./helpers/steps { Cast, add_user, id_of, log_in, order, set_today, set_up }
 import ./redirects
 
 with scenarios
@@ -23,345 +21,11 @@ pub fn with_server(scene: fn()) {
   scenarios.run(main, settings: ["MANAGER_NAME=boss", "MANAGER_PASSWORD=boss password"], scene)
 }
 
-// Dock and shed have one spot each. Returns the paths of the car that's on shed, and of one that
-// was ordered onto dock yesterday.
-fn fill_shed(acme: Cast) -> (Text, Text) {
-  acme.resize("shed", 1, "01-01")
-  on_shed = acme.place("UP 1", "shed")
-  waiting = acme.arrive("UP 2", "02-01", "02-27")
-  acme.log(waiting, [("orders", "02-28")])
-  (on_shed, waiting)
-}
-
-test "a customer can't redirect a car from an empty spot to a full siding, though a clerk can" {
-  with_server(() => {
-    acme = set_up("acme", opened: "2027-01-01", rate: 10_000)
-    (_, car) = fill_shed(acme)
-    expect refusal(order(acme.buyer, car, "shed")) == "409 no_room"
-    expect acme.buyer.get(car).json_at("orders") == `[{"date":"2027-02-28","siding":"dock"}]`
-
-    expect order(acme.clerk, car, "shed").status() == 200
-    expect order(acme.buyer, car, "dock").status() == 200
-    expect order(acme.buyer, acme.arrive("UP 3", "02-01", "02-27"), "shed").status() == 200
-  })
-}
-
-test "a spot that's released today is empty, unless today's pickup is logged as missed" {
-  with_server(() => {
-    acme = set_up("acme", opened: "2027-01-01", rate: 10_000)
-    (on_shed, car) = fill_shed(acme)
-    acme.log(on_shed, [("release", "03-01")])
-    if each(false, true) {
-      acme.log(on_shed, [("missed-pickups", "03-01")])
-      expect refusal(order(acme.buyer, car, "shed")) == "409 no_room"
-    } else {
-      expect order(acme.buyer, car, "shed").status() == 200
-    }
-  })
-}
-
-test "a customer can redirect a car from one full siding to another" {
-  with_server(() => {
-    acme = set_up("acme", opened: "2027-01-01", rate: 10_000)
-    (_, car) = fill_shed(acme)
-    _ = acme.place("UP 3", "dock")
-    expect order(acme.buyer, car, "shed").status() == 200
-  })
-}
-
-test "an order that's wrong for another reason too is refused for that one" {
-  with_server(() => {
-    acme = set_up("acme", opened: "2027-01-01", rate: 10_000)
-    (_, car) = fill_shed(acme)
-    _ = acme.boss.put("{acme.path}/sidings/pier", `{"capacity":0}`)
-    expect refusal(order(acme.buyer, car, "pier")) == "409 no_siding"
-    expect refusal(acme.buyer.post("{car}/orders", `{"siding":"shed","date":"2027-02-28"}`))
-      == "403 backdated"
-    acme.log(car, [("delivery", "02-28"), ("release", "02-28")])
-    expect refusal(order(acme.buyer, car, "shed")) == "409 already_delivered"
-  })
-}
-
-test "a redirect that races with its car's delivery doesn't stop it" {
-  with_server(() => {
-    acme = set_up("acme", opened: "2027-01-01", rate: 10_000)
-    (_, car) = fill_shed(acme)
-    statuses = simulate(only: [], () => tasks.map_index(2, i => {
-      reply = if i == 0 {
-        order(acme.buyer, car, "shed")
-      } else {
-        acme.try_log(car, "delivery", "03-01")
-      }
-
-      reply.status()
-    }))
-
-    expect statuses == [409, 200]
-  })
-}
-
-test "a customer can't stall cars behind those that already wait for a siding's empty spot" {
-  with_server(() => {
-    set_today("2027-01-08")
-    plant = set_up("plant", opened: "2026-11-01", rate: 7_500, shed: 1)
-    cars = List.filled_by(10, at => plant.arrive("UP {at + 1}", "10-01", "2027-01-04"))
-    for at, car in cars {
-      plant.order_on(car, if at < 5 { "dock" } else { "shed" }, "2027-01-07")
-    }
-
-    for car in cars[..5] {
-      expect refusal(order(plant.buyer, car, "shed")) == "409 no_room"
-      expect order(plant.buyer, car, "dock").status() == 200
-    }
-
-    for at in [0, 5] { plant.log(cars[at], [("delivery", "2027-01-08")]) }
-    expect plant.statement("2027-01").int_at("due_cents") == 60_000
-  })
-}
-
-// Shed has two empty spots, and one car waits for them. Returns the two that wait for dock's.
-fn set_up_spare_spot() -> (Cast, List<Text>) {
-  set_today("2027-01-08")
-  plant = set_up("plant", opened: "2026-11-01", rate: 7_500, shed: 2)
-  plant.order_on(plant.arrive("UP 3", "10-01", "2027-01-07"), "shed", "2027-01-07")
-  (plant, ["UP 1", "UP 2"].map(number => plant.send_for(number, "2027-01-07")))
-}
-
-test "a customer can redirect only as many cars as a siding has spots to spare" {
-  with_server(() => {
-    (plant, cars) = set_up_spare_spot()
-    expect order(plant.buyer, cars[0], "shed").status() == 200
-    expect refusal(order(plant.buyer, cars[1], "shed")) == "409 no_room"
-    expect order(plant.clerk, cars[1], "shed").status() == 200
-  })
-}
-
-test "when two cars are redirected to the last spare spot at once, only one gets it" {
-  with_server(() => {
-    (plant, cars) = set_up_spare_spot()
-    statuses = simulate(only: [], () => {
-      tasks.map_index(2, i => order(plant.buyer, cars[i], "shed").status())
-    })
-
-    expect statuses.sorted() == [200, 409]
-  })
-}
-
 test "a customer's order is refused just when it would stop a delivery" (plan: redirects.Plan) {
   set_time_limit(5m)
   with_server(() => {
     acme = set_up("acme", opened: "2027-01-01", rate: 10_000)
     redirects.run(acme, plan)
-  })
-}
-
-test "free time runs down outside a full siding, by the customer's own midnight" {
-  with_server(() => {
-    acme = set_up("acme", opened: "2027-01-01", rate: 10_000)
-    acme.log(acme.arrive("UP 1", "02-01", "02-02"), [("orders", "02-02"), ("delivery", "02-02")])
-    car = acme.arrive("UP 2", "02-20", "03-01")
-    acme.log(car, [("orders", "03-01")])
-    expect acme.buyer.get(car).text_at("release_by") == "2027-03-03"
-
-    wait(20h)  // It's already the 2nd in UTC.
-    expect acme.buyer.get(car).int_at("free_days_left") == 2
-    wait(1h)
-    expect acme.buyer.get(car).int_at("free_days_left") == 1
-    wait(24h)
-    expect acme.buyer.get(car).text_at("release_by") == "2027-03-03"
-    wait(24h)
-    shown = acme.buyer.get(car)
-    expect shown.int_at("free_days_left") == 0 and shown.json_at("release_by") == "null"
-    expect shown.int_at("days.size") == 4 and shown.int_at("days.3.cents") == 10_000
-    expect shown.text_at("days.3.reason") == "siding_full"
-  })
-}
-
-test "a car that's released by its `release_by` costs nothing, and a day later costs a day" {
-  with_server(() => {
-    acme = set_up("acme", opened: "2027-01-01", rate: 10_000)
-    car = acme.arrive("UP 1", "02-01", "02-25")
-    (delivered, deadline) = each(("02-27", 1), ("02-28", 2), ("03-01", 3))
-    acme.log(car, [("orders", "02-25"), ("delivery", delivered)])
-    expect acme.buyer.get(car).text_at("release_by") == "2027-03-0{deadline}"
-
-    days_late = each(0, 1)
-    wait(24h * (deadline + days_late - 1))
-    expect acme.clerk.post("{car}/release", "\{}").status() == 200
-    expect acme.statement("2027-03").int_at("due_cents") == days_late * 10_000
-  })
-}
-
-test "the list has the cars that haven't been released, unless all are asked for" {
-  with_server(() => {
-    acme = set_up("acme", opened: "2027-01-01", rate: 10_000)
-    expect acme.buyer.get("{acme.path}/cars").int_at("items.size") == 0
-    gone = acme.arrive("UP 1", "02-01", "02-02")
-    acme.log(gone, [("orders", "02-02"), ("delivery", "02-02"), ("release", "02-03")])
-    _ = acme.arrive("UP 2", "02-01", "02-28")
-    _ = acme.arrive("UP 3", "02-01", "02-10")
-
-    first = acme.buyer.get("{acme.path}/cars?limit=1")
-    expect first.text_at("items.0.car") == "UP 2" and first.int_at("items.0.free_days_left") == 1
-    second = acme.buyer.get("{acme.path}/cars?from={first.text_at("next")}")
-    expect second.int_at("items.size") == 1 and second.text_at("items.0.days.0.status") == "charged"
-
-    all = acme.buyer.get("{acme.path}/cars?all=true")
-    expect all.int_at("items.size") == 3 and all.int_at("items.0.free_days_left") == 1
-  })
-}
-
-// UTLX 42 has come to acme twice. Returns acme, birch and the ids of those stays, latest first.
-fn set_up_tank_car() -> (Cast, Cast, List<Text>) {
-  acme = set_up("acme", opened: "2026-11-01", rate: 7_500)
-  birch = set_up("birch", opened: "2026-11-01", rate: 7_500)
-  earlier = acme.pass_through("UTLX 42", ["11-02", "11-02", "11-06"])
-  later = acme.pass_through("UTLX 42", ["12-01", "12-01", "12-02"])
-  (acme, birch, [id_of(later), id_of(earlier)])
-}
-
-// A page's ids, its `total` and its `on_hand`.
-fn found(page: Reply) -> (List<Text>, Int, Bool) {
-  ids = List.filled_by(page.int_at("items.size"), at => page.text_at("items.{at}.id"))
-  (ids, page.int_at("total"), json.decode<Bool>(page.json_at("on_hand")))
-}
-
-test "a car is found by its number, however that's spelled" {
-  with_server(() => {
-    (acme, _, ids) = set_up_tank_car()
-    page = acme.clerk.get("/cars/UTLX42")
-    expect found(page) == (ids, 2, false) and page.json_at("next") == "null"
-    for at, free_days_left in [1, 0] {
-      expect page.text_at("items.{at}.customer") == "acme"
-      expect page.int_at("items.{at}.free_days_left") == free_days_left
-      expect page.json_at("items.{at}.days") == "[]"
-    }
-
-    for user in [acme.clerk, acme.buyer] {
-      for number in ["UTLX42", "utlx000042", "UTLX%2042"] {
-        expect user.get("/cars/{number}").body == page.body
-      }
-    }
-  })
-}
-
-test "a car is found only by its whole number, and only by a user" {
-  with_server(() => {
-    (acme, _, _) = set_up_tank_car()
-    for number in ["UTLX4", "UTLX420", "UTL42"] {
-      expect refusal(acme.clerk.get("/cars/{number}")) == "404 not_found"
-    }
-
-    for number in ["42", "UTLX", "UTLX1234567", "UTLX%2F42", "UTLX%FF"] {
-      expect acme.clerk.get("/cars/{number}").status() == 400
-    }
-
-    expect anonymous().get("/cars/UTLX42").status() == 401
-  })
-}
-
-test "staff find a car's stays with every customer, a page at a time" {
-  with_server(() => {
-    (acme, birch, ids) = set_up_tank_car()
-    waiting = id_of(birch.arrive("UTLX 42", "10-01", "12-10"))
-    whole = acme.clerk.get("/cars/UTLX42")
-    expect found(whole) == ([waiting] + ids, 3, true)
-    expect whole.text_at("items.0.customer") == "birch" and whole.int_at("items.0.days.size") == 1
-    expect ["date", "status", "reason"].map(field => whole.text_at("items.0.days.0.{field}"))
-      == ["2027-03-01", "charged", "not_ordered"]
-    expect whole.int_at("items.0.days.0.cents") == 7_500
-
-    first = acme.clerk.get("/cars/UTLX42?limit=2")
-    expect found(first) == ([waiting, ids[0]], 3, true)
-    second = acme.clerk.get("/cars/UTLX42?limit=2&from={first.text_at("next")}")
-    expect found(second) == ([ids[1]], 3, true) and second.json_at("next") == "null"
-  })
-}
-
-test "finding a car shows corrections and removals at once" {
-  with_server(() => {
-    (acme, birch, ids) = set_up_tank_car()
-    waiting = birch.arrive("UTLX 42", "10-01", "12-10")
-    record = birch.correct(birch.clerk, [
-      addition("UTLX 42", birch.passing_log(["11-15", "11-15", "11-16"])),
-    ])
-    forgotten = record.text_at("cars.0.after.id")
-    expect found(acme.clerk.get("/cars/UTLX42"))
-      == ([id_of(waiting), ids[0], forgotten, ids[1]], 4, true)
-
-    // A page goes on from where the last one ended, even if the stay that ended it has gone.
-    next = acme.clerk.get("/cars/UTLX42?limit=1").text_at("next")
-    expect birch.clerk.delete(waiting).status() == 204
-    for query in ["", "?from={next}"] {
-      expect found(acme.clerk.get("/cars/UTLX42{query}")) == ([ids[0], forgotten, ids[1]], 3, false)
-    }
-  })
-}
-
-test "a search that races with a correction shows the log as it was before, or after" {
-  with_server(() => {
-    (acme, _, ids) = set_up_tank_car()
-    before = acme.buyer.get("/cars/UTLX42").body
-    replies = simulate(only: [], () => tasks.map_index(2, i => {
-      if i == 0 { return acme.buyer.get("/cars/UTLX42") }
-      acme.correct(acme.clerk, [removal(ids[0])])
-    }))
-
-    expect replies[1].status() == 201
-    expect [before, acme.buyer.get("/cars/UTLX42").body].has(replies[0].body)
-  })
-}
-
-test "a customer finds a new car, and orders it by the id that was found" {
-  with_server(() => {
-    acme = set_up("acme", opened: "2027-01-01", rate: 10_000)
-    car = acme.arrive("GATX 7", "02-01", "03-01")
-    page = acme.buyer.get("/cars/GATX7")
-    expect found(page) == ([id_of(car)], 1, true) and page.int_at("items.0.free_days_left") == 2
-    expect order(acme.buyer, "{acme.path}/cars/{page.text_at("items.0.id")}", "dock").status()
-      == 200
-    expect acme.buyer.get("/cars/GATX7").json_at("items.0.orders")
-      == `[{"date":"2027-03-01","siding":"dock"}]`
-
-    expect acme.clerk.delete(car).status() == 204
-    for user in [acme.clerk, acme.buyer] { expect user.get("/cars/GATX7").status() == 404 }
-  })
-}
-
-test "a customer finds a car as if it had never been with anyone else" {
-  with_server(() => {
-    (acme, birch, _) = set_up_tank_car()
-    expect birch.buyer.get("/cars/UTLX42").body == birch.buyer.get("/cars/UTLX43").body
-
-    paths = ["/cars/UTLX42", "/cars/UTLX42?limit=1", "/cars/UTLX42?limit=2"]
-    alone = paths.map(path => acme.buyer.get(path).body)
-    others = [["11-01", "11-01", "11-01"], ["11-15", "11-15", "11-16"]]
-    expect birch.correct(
-      birch.clerk,
-      others.map(days => addition("UTLX 42", birch.passing_log(days))),
-    ).status() == 201
-    _ = birch.arrive("UTLX 42", "10-01", "12-10")
-    expect paths.map(path => acme.buyer.get(path).body) == alone
-    expect found(birch.buyer.get("/cars/UTLX42")) is ([_, _, _], 3, true)
-  })
-}
-
-test "a found stay is as its customer's list shows it, by that customer's own midnight" {
-  with_server(() => {
-    acme = set_up("acme", opened: "2027-01-01", rate: 10_000)
-    _ = acme.boss.post("/customers", new_customer("fuji").replace("America/Chicago", "Asia/Tokyo"))
-    left = acme.pass_through("UP 1", ["02-01", "02-03", "02-04"], shipped: "01-20")
-    acme.log(left, [("missed-pickups", "03-01")])
-    expect found(acme.clerk.get("/cars/UP1")) == ([id_of(left)], 1, false)
-
-    wait(8h)  // It's already the 2nd in Tokyo.
-    _ = acme.clerk.post("/customers/fuji/cars", `{"car":"UP 1","shipped":"2027-02-01"}`)
-    page = acme.clerk.get("/cars/UP1")
-    expect page.text_at("items.0.days.0.date") == "2027-03-02"
-    for at, code in ["fuji", "acme"] {
-      listed = acme.clerk.get("/customers/{code}/cars?all=true").json_at("items.0")
-      expect page.json_at("items.{at}") == "\{\"customer\":\"{code}\",{listed[1..]}"
-    }
   })
 }
 
@@ -408,38 +72,6 @@ test "a plant that releases a car a day pays the same, whenever its spots are re
     expect bill.body.count(`"status":"charged","reason":"siding_full"`) == full_days
     expect bill.body.count(`"status":"charged","reason":"held"`) == held_days
     expect not bill.contains("railroad_delay")
-  })
-}
-
-test "a spot is in use on the day of its release, and blocked if that day's pickup is missed" {
-  with_server(() => {
-    plant = set_up("plant", opened: "2026-10-01", rate: 7_500)
-    (a, b) = (plant.send_for("UP 1", "11-02"), plant.send_for("UP 2", "11-02"))
-    plant.log(a, [("delivery", "11-02"), ("release", "11-05")])
-    plant.log(b, [("delivery", "11-08"), ("release", "11-09")])
-    expect days_of(plant, b) == [
-      "3 free siding_full",
-      "4 free siding_full",
-      "5 charged siding_full",
-      "6 excused railroad_delay",
-      "7 excused railroad_delay",
-      "8 excused delivered",
-      "9 charged held",
-    ]
-
-    plant.log(a, [("missed-pickups", "11-06")])
-    expect days_of(plant, b)[2..5]
-      == ["5 excused missed_pickup", "6 excused missed_pickup", "7 excused railroad_delay"]
-  })
-}
-
-test "a siding that had a spot to spare still has room on the day of a release" {
-  with_server(() => {
-    plant = set_up("plant", opened: "2026-10-01", rate: 7_500, dock: 2)
-    (a, b) = (plant.send_for("UP 1", "11-02"), plant.send_for("UP 2", "11-02"))
-    plant.log(a, [("delivery", "11-02"), ("release", "11-05")])
-    plant.log(b, [("delivery", "11-06")])
-    expect days_of(plant, b)[..3] == [3, 4, 5].map(day => "{day} excused railroad_delay")[..]
   })
 }
 
