@@ -7,9 +7,9 @@
 // - Sidings aren't overfilled, issued statements don't change, and billed days change only by a
 //   manager's recorded correction: `State.rules` and its claims.
 // - Each difference is settled exactly once: the claims on `settlement.for_month`, and the model in
-//   disputes.tests.
+//   scenes/disputes.tests.
 // - A customer can't stall a delivery: `State.rules`, the claim on `track.empty_spots`, and
-//   redirects.tests.
+//   scenes/stalling.tests.
 // - Taking back an order undoes just that order: the claim on `visit.order_can_be_taken_back`.
 // - No gap opens in a car's missed pickups: `State.rules` and its claims.
 // - A correction with `was` overwrites no other log: `SentChange.check_current` in
@@ -17,7 +17,7 @@
 // - Customers are kept apart: the claim below, `access.viewer_for` and `State.rules`. Finding a car
 //   leaves other customers' stays out of its pages and counts by `access.may_see`.
 // - A car's stays are found once each, and as their lists show them: `clock_routes.list_item`, and
-//   the model in busy_yard.tests.
+//   the model in scenes/busy_yard.tests.
 
 import cores
 import settings

@@ -1,13 +1,12 @@
+// The tests that try every route. Those about one subject are in scenes/, and what they share is in
+// helpers/.
 import json
 import server/access_test
 import server/request_search
 import server/scenarios
 import server/two_worlds
-import ./busy_yard
-import ./disputes
 import ./helpers/changes { CarLog, addition, correction_body, log_of, removal, replacement }
 import ./helpers/steps { add_user, id_of, log_in, set_up }
-import ./redirects
 
 with scenarios
 
@@ -15,32 +14,6 @@ with scenarios
 // Chicago.
 pub fn with_server(scene: fn()) {
   scenarios.run(main, settings: ["MANAGER_NAME=boss", "MANAGER_PASSWORD=boss password"], scene)
-}
-
-test "a customer's order is refused just when it would stop a delivery" (plan: redirects.Plan) {
-  set_time_limit(5m)
-  with_server(() => {
-    acme = set_up("acme", opened: "2027-01-01", rate: 10_000)
-    redirects.run(acme, plan)
-  })
-}
-
-test "a busy yard's log, refusals, clocks and statements match a plain model" {
-  set_time_limit(5m)
-  seed = each(0..24)
-  with_server(() => {
-    acme = set_up("acme", opened: "2027-01-01", rate: 10_000)
-    busy_yard.run(acme, u64(seed))
-  })
-}
-
-test "corrections, and the statements that settle them, match a plain model" {
-  set_time_limit(5m)
-  seed = each(0..16)
-  with_server(() => {
-    plant = set_up("plant", opened: "2026-09-01", rate: 7_500, dock: 2)
-    disputes.run(plant, u64(seed))
-  })
 }
 
 // These refuse a customer's user by their role, before any row is read, as the access test shows.

@@ -1,6 +1,6 @@
 // These tests break the rules that no route ever breaks, since nothing else would notice if one
-// were weakened. The rules that a request can break are tested in main.tests. The last two
-// are about which cars are read, which no reply shows.
+// were weakened. The rules that a request can break are tested in scenes/. The last two are about
+// which cars are read, which no reply shows.
 import ./correction { Change }
 import ./customer { Terms }
 import ./helpers/samples

@@ -4,11 +4,15 @@
 import json { Json }
 import random { Rng }
 import time { Date }
-import ./busy_yard
-import ./helpers/changes { addition, log_of, removal, replacement }
-import ./helpers/model { Bill, Car, Log, Order }
-import ./helpers/model_log { Books, Change, Step, shifted }
-import ./helpers/steps { Cast }
+import server/scenarios
+import ../helpers/changes { addition, log_of, removal, replacement }
+import ../helpers/model { Bill, Car, Log, Order }
+import ../helpers/model_checks { check_finding, check_log, take_step }
+import ../helpers/model_log { Books, Change, Step, shifted }
+import ../helpers/steps { Cast, set_up }
+import ../main { with_server }
+
+with scenarios
 
 const opened = Date { year: 2026, month: 9, day: 1 }
 const today = Date { year: 2027, month: 3, day: 1 }
@@ -147,11 +151,11 @@ fn pick_step(edit rng: Rng, books: Books) -> Step {
   }
 }
 
-pub fn run(plant: Cast, seed: u64) {
+fn run(plant: Cast, seed: u64) {
   var rng = random.new(seed), issued = List<Issued>(), seen = Set<Text>()
   var books = Books { opened, first_open: opened, daily_rate_cents: 7_500 }
   for siding in ["dock", "shed"] {
-    expect busy_yard.take_step(plant, edit books, :resize(siding, 2, opened), today)
+    expect take_step(plant, edit books, :resize(siding, 2, opened), today)
   }
 
   for turn in 0..200 {
@@ -169,7 +173,7 @@ pub fn run(plant: Cast, seed: u64) {
 
     bills = from_the_start(books.log)
     check_statements(plant, issued, bills)
-    if not busy_yard.take_step(plant, edit books, step, today) { continue }
+    if not take_step(plant, edit books, step, today) { continue }
     if step is :issue(_) {
       issued.push(Issued { bill: first_draft(issued, bills), settled: copy bills })
       check_payments(plant, bills[..issued.size])
@@ -182,11 +186,20 @@ pub fn run(plant: Cast, seed: u64) {
     }
   }
 
-  busy_yard.check_log(plant, books)
-  busy_yard.check_finding(plant, books.log, today)
+  check_log(plant, books)
+  check_finding(plant, books.log, today)
 
   // A run that never got this far would show nothing about it.
   for it in ["corrected", "adjusted", "withdrawn", "only a manager", "too_old", "has room for"] {
     expect seen.has(it)
   }
+}
+
+test "corrections, and the statements that settle them, match a plain model" {
+  set_time_limit(5m)
+  seed = each(0..16)
+  with_server(() => {
+    plant = set_up("plant", opened: "2026-09-01", rate: 7_500, dock: 2)
+    run(plant, u64(seed))
+  })
 }

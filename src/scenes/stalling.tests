@@ -1,8 +1,11 @@
 // Has a customer's user send a waiting car from siding to siding, while others wait too. What could
 // be delivered is found out by delivering it, and not from the rule about redirects.
 import server/scenarios { wait }
-import ./helpers/readings { refusal }
-import ./helpers/steps { Cast, order }
+import ../helpers/readings { refusal }
+import ../helpers/steps { Cast, order, set_up }
+import ../main { with_server }
+
+with scenarios
 
 type Name = dock | shed | pier
 
@@ -14,7 +17,7 @@ type Move = by_customer(Name) | by_clerk(Name) | next_day
 type Moves = List<Move> where it.size <= 10
 type Queue = List<Name> where it.size <= 4
 
-pub data Plan { sidings: [Spots; 3], others: Queue, first: Name, moves: Moves }
+data Plan { sidings: [Spots; 3], others: Queue, first: Name, moves: Moves }
 
 fn build_siding(acme: Cast, name: Name, spots: [Spot]) {
   acme.resize(name.name, spots.size, "01-01")
@@ -65,7 +68,7 @@ fn redirect(acme: Cast, others: [Text], car: Text, to: Name) {
   expect gives_up_spot and not deliverable(acme, queue).has(car)
 }
 
-pub fn run(acme: Cast, plan: Plan) {
+fn run(acme: Cast, plan: Plan) {
   for at, name in Name.all { build_siding(acme, name, plan.sidings[at]) }
   others = List.filled_by(plan.others.size, at => acme.arrive("BN {at + 1}", "02-01", "02-27"))
   for at, name in plan.others {
@@ -89,4 +92,12 @@ pub fn run(acme: Cast, plan: Plan) {
       redirect(acme, others, car, to)
     }
   }
+}
+
+test "a customer's order is refused just when it would stop a delivery" (plan: Plan) {
+  set_time_limit(5m)
+  with_server(() => {
+    acme = set_up("acme", opened: "2027-01-01", rate: 10_000)
+    run(acme, plan)
+  })
 }

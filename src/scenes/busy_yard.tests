@@ -2,10 +2,14 @@
 import json
 import random { Rng }
 import time { Date, YearMonth }
-import server/scenarios { Reply, wait }
-import ./helpers/model { Bill, Car, Log, Siding }
-import ./helpers/model_log { Books, Edit, Step, opened, shifted }
-import ./helpers/steps { Cast, order }
+import server/scenarios { wait }
+import ../helpers/model { Bill, Log }
+import ../helpers/model_checks { check_finding, check_log, take_step }
+import ../helpers/model_log { Books, Edit, Step, opened, shifted }
+import ../helpers/steps { Cast, set_up }
+import ../main { with_server }
+
+with scenarios
 
 // Mostly picks a car that the edit makes sense for, and otherwise any.
 fn pick_edit(edit rng: Rng, books: Books, what: Edit, siding: Str, date: Date) -> Step {
@@ -48,60 +52,6 @@ fn pick_step(edit rng: Rng, books: Books, day: Date, free_days: Int) -> Step {
   pick_edit(edit rng, books, what, siding, date)
 }
 
-fn dated(date: Date) -> json.Writer { json.object().put("date", "{date}") }
-
-fn send(acme: Cast, step: Step) -> Reply {
-  match step {
-    :arrive(car, shipped, date) => acme.clerk.post(
-      "{acme.path}/cars",
-      dated(date).put("car", car).put("shipped", "{shipped}").finish(),
-    )
-    :change(id, what, siding, date) => {
-      car = "{acme.path}/cars/{id}"
-      match what {
-        :order => acme.clerk.post("{car}/orders", dated(date).put("siding", siding).finish())
-        :deliver => acme.clerk.post("{car}/delivery", dated(date).finish())
-        :release => acme.clerk.post("{car}/release", dated(date).finish())
-        :miss_pickup => acme.clerk.post("{car}/missed-pickups", dated(date).finish())
-        :undo_order => acme.clerk.delete("{car}/orders/{date}")
-        :undo_delivery => acme.clerk.delete("{car}/delivery")
-        :undo_release => acme.clerk.delete("{car}/release")
-        :undo_missed_pickup => acme.clerk.delete("{car}/missed-pickups/{date}")
-      }
-    }
-    :own_order(id, siding) => order(acme.buyer, "{acme.path}/cars/{id}", siding)
-    :remove(id) => acme.clerk.delete("{acme.path}/cars/{id}")
-    :resize(siding, capacity, date) =>
-      acme.boss.put("{acme.path}/sidings/{siding}", dated(date).put("capacity", capacity).finish())
-    :set_terms(free_days, rate) => acme.boss.put(
-      "{acme.path}/terms",
-      json.object().put("free_days", free_days).put("daily_rate_cents", rate).finish(),
-    )
-    :issue(month) => acme.try_issue("{month}")
-    :withdraw(month) => acme.try_withdraw("{month}")
-  }
-}
-
-// Returns whether the step was accepted, which it has to be exactly if the model accepts it.
-pub fn take_step(acme: Cast, edit books: Books, step: Step, today: Date) -> Bool {
-  reply = send(acme, step)
-  books = books.after(step, today) else {
-    expect [404, 409].has(reply.status())
-    return false
-  }
-
-  expect [200, 201, 204].has(reply.status())
-  if step is :arrive(..) {
-    books.log.items[books.log.items.size - 1].id = reply.text_at("id")
-  }
-
-  if step is :change(..) | :own_order(..) {
-    expect books.log.items.has(json.decode<Car>(reply.body))
-  }
-
-  true
-}
-
 // The model works out every month afresh, so this also shows that billed days stayed as they were.
 fn check_statements(acme: Cast, books: Books, last: Date) {
   var credit = 0
@@ -125,26 +75,6 @@ fn listed_clocks(acme: Cast, all: Bool) -> List<model.Clock> {
   }
 }
 
-// Finds each car by its number, and reads its stays two at a time.
-pub fn check_finding(acme: Cast, log: Log, today: Date) {
-  for number, its_stays in log.items.group_by(car => car.car) {
-    stays = its_stays.sorted_by(car => car.arrived).reversed()
-    var from = ""
-    for at, expected in stays.chunks(2).list() {
-      page = acme.buyer.get("/cars/{number.percent_encode()}?limit=2&from={from}")
-      expect json.decode<List<Car>>(page.json_at("items")) == expected
-      expect json.decode<List<model.Clock>>(page.json_at("items"))
-        == expected.map(car => log.clock(car, today, today))
-      expect page.int_at("total") == stays.size
-      expect page.json_at("on_hand") == "{stays.any(car => car.released is none)}"
-
-      is_last = 2 * (at + 1) >= stays.size
-      expect (page.json_at("next") == "null") == is_last
-      if not is_last { from = page.text_at("next") }
-    }
-  }
-}
-
 fn check_clocks(acme: Cast, log: Log, today: Date) {
   for car in log.items {
     expect json.decode<model.Clock>(acme.buyer.get("{acme.path}/cars/{car.id}").body)
@@ -157,13 +87,6 @@ fn check_clocks(acme: Cast, log: Log, today: Date) {
   }
 
   check_finding(acme, log, today)
-}
-
-pub fn check_log(acme: Cast, books: Books) {
-  cars = acme.buyer.get("{acme.path}/cars?all=true&limit=200").json_at("items")
-  sidings = acme.buyer.get(acme.path).json_at("sidings")
-  expect books.log
-    == Log { items: json.decode<List<Car>>(cars), sidings: json.decode<List<Siding>>(sidings) }
 }
 
 fn kind_of(step: Step) -> Str {
@@ -181,7 +104,7 @@ fn kind_of(step: Step) -> Str {
 
 // Goes from January 20 through March 8. Some events are logged late, some are taken back, and many
 // are refused. The scene starts on March 1, and from then on its clock keeps pace with the log.
-pub fn run(acme: Cast, seed: u64) {
+fn run(acme: Cast, seed: u64) {
   var rng = random.new(seed), books = Books {}, today = Date { year: 2027, month: 3, day: 1 }
   var accepted = Map<Text, Int>()
   expect take_step(acme, edit books, :resize("dock", 1 + Int(seed % 6), opened), today)
@@ -219,4 +142,13 @@ pub fn run(acme: Cast, seed: u64) {
 
   // A run that never got a kind of request through would show nothing about it.
   expect accepted.size == Edit.all.size + 7 and accepted["issue"] >= 3
+}
+
+test "a busy yard's log, refusals, clocks and statements match a plain model" {
+  set_time_limit(5m)
+  seed = each(0..24)
+  with_server(() => {
+    acme = set_up("acme", opened: "2027-01-01", rate: 10_000)
+    run(acme, u64(seed))
+  })
 }
