@@ -184,6 +184,22 @@ test "one correction removes a billed stay, and adds one before the same car's l
   })
 }
 
+test "mending a car's number gives the stay today's terms" {
+  with_server(() => {
+    set_today("2027-01-08")
+    plant = set_up("plant", opened: "2026-11-01", rate: 7_500, shed: 1)
+    days: [Str; 3] = ["11-02", "11-02", "11-06"]
+    car = plant.pass_through("TT 24", days)
+    expect plant.try_issue("2026-11").int_at("due_cents") == 15_000
+    _ = plant.boss.put("{plant.path}/terms", `{"free_days":1,"daily_rate_cents":10000}`)
+
+    mended = [removal(id_of(car)), addition("TT 42", plant.passing_log(days))]
+    expect plant.correct(plant.boss, mended).status() == 201
+    expect plant.statement("2026-11").int_at("due_cents") == 15_000
+    expect bottom_line(plant.statement("2026-12")) == [15_000, 15_000, 0]
+  })
+}
+
 test "a correction reaches only the last three issued months" {
   with_server(() => {
     plant = set_up("plant", opened: "2026-09-01", rate: 7_500)

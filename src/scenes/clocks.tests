@@ -1,7 +1,7 @@
 // A car's clock: the reason for each of its days, and the free time that it has left.
 import server/scenarios { wait }
 import ../helpers/readings { days_of }
-import ../helpers/steps { set_up }
+import ../helpers/steps { order, set_today, set_up }
 import ../main { with_server }
 
 with scenarios
@@ -91,5 +91,38 @@ test "a siding that had a spot to spare still has room on the day of a release" 
     plant.log(a, [("delivery", "11-02"), ("release", "11-05")])
     plant.log(b, [("delivery", "11-06")])
     expect days_of(plant, b)[..3] == [3, 4, 5].map(day => "{day} excused railroad_delay")[..]
+  })
+}
+
+test "a car whose siding closes waits free until it's redirected, wherever its clock is shown" {
+  with_server(() => {
+    set_today("2027-01-08")
+    plant = set_up("plant", opened: "2026-11-01", rate: 7_500, shed: 1)
+    on_shed = plant.arrive("UP 1", "10-01", "2027-01-03")
+    plant.order_on(on_shed, "shed", "2027-01-03")
+    plant.log(on_shed, [("delivery", "2027-01-03")])
+    car = plant.send_for("UP 2", "2027-01-04")
+    plant.resize("dock", 0, "2027-01-06")
+    expect days_of(plant, car) == [
+      "5 excused railroad_delay",
+      "6 excused siding_closed",
+      "7 excused siding_closed",
+      "8 excused siding_closed",
+    ]
+
+    expect order(plant.buyer, car, "shed").status() == 200
+    places: List<(Text, Text)> = [
+      (car, ""),
+      ("{plant.path}/cars", "items.1."),
+      ("/cars/UP2", "items.0."),
+    ]
+    for (path, at) in places {
+      shown = plant.buyer.get(path)
+      today = "{at}days.{shown.int_at("{at}days.size") - 1}"
+      expect ["date", "status", "reason"].map(field => shown.text_at("{today}.{field}"))
+        == ["2027-01-08", "free", "siding_full"]
+      expect shown.int_at("{at}free_days_left") == 1
+      expect shown.text_at("{at}release_by") == "2027-01-09"
+    }
   })
 }

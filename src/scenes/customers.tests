@@ -1,7 +1,7 @@
 // Customers, their terms, their sidings and their users.
 import server/scenarios { anonymous, as_user, kill, start }
 import ../helpers/readings { refusal }
-import ../helpers/steps { add_user, log_in, new_customer, set_up }
+import ../helpers/steps { add_user, log_in, new_customer, set_today, set_up }
 import ../main { with_server }
 
 with scenarios
@@ -67,6 +67,16 @@ test "a manager adds and removes users, who can change their passwords" {
     expect acme.boss.delete("/users/{id}").status() == 204
     expect acme.boss.delete("/users/{id}").status() == 404
     expect ann.get("/users").status() == 401
+  })
+}
+
+test "logging out ends a session, and the health check needs none" {
+  with_server(() => {
+    set_today("2027-01-08")
+    plant = set_up("plant", opened: "2026-11-01", rate: 7_500, shed: 1)
+    expect plant.buyer.post("/logout", "").status() == 204
+    expect plant.buyer.get(plant.path).status() == 401
+    expect anonymous().get("/healthz").status() == 200
   })
 }
 

@@ -2,7 +2,7 @@
 import tasks
 import server/scenarios
 import ../helpers/changes { CarLog, addition, replacement }
-import ../helpers/readings { is_overfull, refusal }
+import ../helpers/readings { days_of, is_overfull, refusal }
 import ../helpers/steps { id_of, set_today, set_up }
 import ../main { with_server }
 
@@ -137,6 +137,25 @@ test "a clerk takes back mistakes, from the latest to the earliest" {
     expect acme.clerk.get(car).body == untouched
     expect acme.clerk.delete(car).status() == 204
     expect acme.try_arrival("UP 1", "02-01", "02-03").status() == 201
+  })
+}
+
+test "taking back a missed pickup leaves the earlier days that it filled in" {
+  with_server(() => {
+    set_today("2027-01-08")
+    plant = set_up("plant", opened: "2026-11-01", rate: 7_500)
+    a = plant.pass_through("UP 1", ["11-02", "11-02", "11-04"])
+    b = plant.arrive("UP 2", "10-01", "11-02")
+    plant.log(b, [("orders", "11-11"), ("delivery", "11-11"), ("release", "11-11")])
+    plant.log(a, [("missed-pickups", "11-10")])
+    expect plant.statement("2026-11").int_at("due_cents") == 0
+
+    expect plant.clerk.delete("{a}/missed-pickups/2026-11-07").status() == 200
+    expect plant.buyer.get(a).json_at("missed_pickups")
+      == `["2026-11-04","2026-11-05","2026-11-06"]`
+    expect days_of(plant, b).filter(day => day.contains("charged"))
+      == ["8 charged not_ordered", "9 charged not_ordered", "10 charged not_ordered"]
+    expect plant.statement("2026-11").int_at("due_cents") == 22_500
   })
 }
 

@@ -64,6 +64,21 @@ test "a repeated order is an event like any other" {
   })
 }
 
+test "an order that's sent again is logged again only if it has another idempotency key" {
+  with_server(() => {
+    set_today("2027-01-08")
+    plant = set_up("plant", opened: "2026-11-01", rate: 7_500, shed: 1)
+    car = plant.arrive("UP 1", "10-01", "2027-01-05")
+    sender = plant.buyer.with_header("idempotency-key", "a")
+    (first, again) = (order(sender, car, "dock"), order(sender, car, "dock"))
+    expect (first.status(), again.status()) == (200, 200) and again.body == first.body
+    expect orders_of(plant, car) == ["8 dock"]
+
+    expect order(plant.buyer.with_header("idempotency-key", "b"), car, "dock").status() == 200
+    expect orders_of(plant, car) == ["8 dock", "8 dock"]
+  })
+}
+
 test "orders that leave a car bound as it was cost it no credit, and a correction keeps them" {
   with_server(() => {
     set_today("2027-01-08")

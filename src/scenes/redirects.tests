@@ -1,7 +1,7 @@
 // When a customer may send a waiting car to another siding.
 import tasks
 import server/scenarios
-import ../helpers/readings { refusal }
+import ../helpers/readings { days_of, refusal }
 import ../helpers/steps { Cast, order, set_today, set_up }
 import ../main { with_server }
 
@@ -50,6 +50,21 @@ test "a customer can redirect a car from one full siding to another" {
     (_, car) = fill_shed(acme)
     _ = acme.place("UP 3", "dock")
     expect order(acme.buyer, car, "shed").status() == 200
+  })
+}
+
+test "a redirect from a full siding counts for its whole day" {
+  with_server(() => {
+    set_today("2027-01-08")
+    plant = set_up("plant", opened: "2026-11-01", rate: 7_500, shed: 1)
+    plant.log(plant.send_for("UP 1", "2027-01-03"), [("delivery", "2027-01-03")])
+    car = plant.send_for("UP 2", "2027-01-04")
+    expect days_of(plant, car).last() == "8 charged siding_full"
+    expect plant.statement("2027-01").int_at("due_cents") == 37_500
+
+    expect order(plant.buyer, car, "shed").status() == 200
+    expect days_of(plant, car).last() == "8 excused railroad_delay"
+    expect plant.statement("2027-01").int_at("due_cents") == 30_000
   })
 }
 

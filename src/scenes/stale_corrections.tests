@@ -44,6 +44,40 @@ test "a correction that says what the log was doesn't drop an order that came me
   })
 }
 
+test "`was` may list missed pickups in any order, and gets 404 once its stay is removed" {
+  with_server(() => {
+    set_today("2027-01-08")
+    plant = set_up("plant", opened: "2026-11-01", rate: 7_500, shed: 1)
+    days: [Str; 3] = ["11-02", "11-02", "11-04"]
+    car = plant.pass_through("UP 1", days)
+    plant.log(car, [("missed-pickups", "11-05")])
+    was = CarLog {
+      ..plant.passing_log(days),
+      missed_pickups: ["2026-11-05", "2026-11-04", "2026-11-05"],
+    }
+
+    for status in [201, 404] {
+      expect plant.correct(plant.clerk, [removal(id_of(car), was)]).status() == status
+    }
+
+    expect plant.corrections().int_at("items.size") == 1
+  })
+}
+
+test "a stale `was` is refused after a malformed change, but before an unknown stay" {
+  with_server(() => {
+    set_today("2027-01-08")
+    plant = set_up("plant", opened: "2026-11-01", rate: 7_500, shed: 1)
+    car = plant.arrive("UP 1", "10-01", "2027-01-05")
+    was = log_of(plant.read(car))
+    expect order(plant.buyer, car, "dock").status() == 200
+
+    stale = removal(id_of(car), was)
+    expect plant.correct(plant.clerk, [stale, addition("boxcar", was)]).status() == 400
+    expect refusal(plant.correct(plant.clerk, [removal("none"), stale])) == "409 changed"
+  })
+}
+
 // Logs that differ in each way that logs can, most of them from the one before by a single event.
 fn differing_logs() -> List<CarLog> {
   (dock, shed) = (Order("2027-01-03", "dock"), Order("2027-01-03", "shed"))
