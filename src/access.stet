@@ -10,8 +10,8 @@ import ./correction { Correction }
 import ./customer { Customer }
 import ./state { State, clerk_rank, manager_rank, max_daily_orders, open }
 import ./statement { Records, Statement }
+import ./stay { Stay }
 import ./timesheet
-import ./visit { Visit }
 import ./yard { Yard }
 
 pub type Clerk = HasRole<Text, clerk_rank>
@@ -46,7 +46,7 @@ pub fn Viewer.customer(self, state: State) -> Customer {
   state.customer(@reader) else panic("a viewer's customer exists")
 }
 
-pub fn Viewer.visit(self, state: State, id: Str) -> Visit { error.found(state.visit(@reader, id)) }
+pub fn Viewer.stay(self, state: State, id: Str) -> Stay { error.found(state.stay(@reader, id)) }
 
 pub fn Viewer.issued(self, state: State, last: Day) -> Statement? { state.statement(@reader, last) }
 
@@ -59,39 +59,34 @@ pub fn Viewer.statements_to_rework(self, state: State) -> List<Statement> {
 }
 
 // The cars that were there on any of the days from `first` through `last`, with their ids.
-pub fn Viewer.visits_between(
-  self,
-  state: State,
-  first: Day,
-  last: Day,
-) -> (List<Text>, List<Visit>) {
-  var ids = List<Text>(), visits = List<Visit>()
-  for row in state.visits.all_by(it => it.customer_last_day).under(@code()).from((@code(), first)) {
+pub fn Viewer.stays_between(self, state: State, first: Day, last: Day) -> (List<Text>, List<Stay>) {
+  var ids = List<Text>(), stays = List<Stay>()
+  for row in state.stays.all_by(it => it.customer_last_day).under(@code()).from((@code(), first)) {
     stored = row.value()
     stay = @open(stored)
     if stay.arrived > last { continue }
     ids.push(row.key().1)
-    visits.push(stay)
+    stays.push(stay)
   }
 
-  (ids, visits)
+  (ids, stays)
 }
 
 // What's needed to account for these stays from their arrivals through `last`, or until they ended.
-pub fn Viewer.records_for(self, state: State, stays: [Visit], last: Day) -> Records {
+pub fn Viewer.records_for(self, state: State, stays: [Stay], last: Day) -> Records {
   first = stays.map(stay => stay.arrived).min() else last
   end = min(last, stays.map(stay => stay.last_day()).max() else last)
-  (ids, visits) = @visits_between(state, first, end)
-  Records(@customer(state).sidings, ids, visits, first, end)
+  (ids, present) = @stays_between(state, first, end)
+  Records(@customer(state).sidings, ids, present, first, end)
 }
 
 // A yard that's good only for these stays' own clocks. They may be years apart, so it has just the
 // cars that were on the sidings around the days when they waited.
-pub fn Viewer.yard_for_clocks(self, state: State, stays: [Visit], today: Day) -> Yard {
+pub fn Viewer.yard_for_clocks(self, state: State, stays: [Stay], today: Day) -> Yard {
   waits = stays.filter_map(stay => timesheet.days_waiting(stay, today))
   first = waits.map(wait => wait.first).min() else today
   last = waits.map(wait => wait.last).max() else today
-  Yard(@customer(state).sidings, state.visits_on_sidings(@reader, waits), first, last)
+  Yard(@customer(state).sidings, state.stays_on_sidings(@reader, waits), first, last)
 }
 
 // An earlier order would excuse days that have passed, so only the railroad can log one.
@@ -103,7 +98,7 @@ pub fn Viewer.permit_order_on(self, day: Day, today: Day) {
 
 // A day is judged by its last order, so a customer could otherwise keep a car from being delivered
 // all day, send it back at night, and have the day excused.
-pub fn Viewer.permit_redirect(self, state: State, former: Visit, new: Visit, today: Day) {
+pub fn Viewer.permit_redirect(self, state: State, former: Stay, new: Stay, today: Day) {
   if not @is_staff() and state.is_stalling(@reader, former, new, today) {
     fail error.conflict(
       "the car's siding has an empty spot, and that one has none to spare",
@@ -113,7 +108,7 @@ pub fn Viewer.permit_redirect(self, state: State, former: Visit, new: Visit, tod
 }
 
 // Every order is kept, so a customer could otherwise grow a car's log without end.
-pub fn Viewer.permit_order_count(self, new: Visit, today: Day) {
+pub fn Viewer.permit_order_count(self, new: Stay, today: Day) {
   if not @is_staff() and new.order_count_on(today) > max_daily_orders {
     fail error.conflict(
       "the car already has {max_daily_orders} orders today",

@@ -3,8 +3,8 @@
 part bunching_proofs
 
 import ./calendar { Day }
+import ./stay { Placement, Stay }
 import ./timesheet
-import ./visit { Placement, Visit }
 import ./yard { Log, Yard }
 
 pub table Cause    | explanation: Str {
@@ -38,12 +38,12 @@ spec fn days_before(end: Day, passes: fn(Int) -> Bool) -> Int {
   range_list(calendar.first_day, end).count(passes)
 }
 
-spec fn arrived_from(visits: [Visit], arrived: Day, shipped: Int) -> Bool {
-  any other in visits { other.arrived == arrived and other.shipped == shipped }
+spec fn arrived_from(stays: [Stay], arrived: Day, shipped: Int) -> Bool {
+  any other in stays { other.arrived == arrived and other.shipped == shipped }
 }
 
 // The day before its delivery, the car was waiting for the railroad.
-spec fn is_held_up(stay: Visit, log: Log) -> Bool {
+spec fn is_held_up(stay: Stay, log: Log) -> Bool {
   stay.delivered is some(delivered)
     and delivered > stay.arrived
     and timesheet.logged_reason(stay, log, delivered - 1) is :railroad_delay | :missed_pickup
@@ -51,10 +51,10 @@ spec fn is_held_up(stay: Visit, log: Log) -> Bool {
 
 // A car that was shipped that day, and last ordered before `ordered`, was held up until
 // `delivered`.
-spec fn came_late(visits: [Visit], log: Log, delivered: Day, shipped: Int, ordered: Day) -> Bool {
+spec fn came_late(stays: [Stay], log: Log, delivered: Day, shipped: Int, ordered: Day) -> Bool {
   opaque
 
-  any other in visits {
+  any other in stays {
     other.shipped == shipped
       and other.placement() is some(its)
       and its.delivered == delivered
@@ -64,10 +64,10 @@ spec fn came_late(visits: [Visit], log: Log, delivered: Day, shipped: Int, order
 }
 
 // A car that was shipped that day, and first ordered after `ordered`, came on `delivered`.
-spec fn caught_up(visits: [Visit], delivered: Day, shipped: Int, ordered: Day) -> Bool {
+spec fn caught_up(stays: [Stay], delivered: Day, shipped: Int, ordered: Day) -> Bool {
   opaque
 
-  any other in visits {
+  any other in stays {
     other.shipped == shipped
       and other.placement() is some(its)
       and its.delivered == delivered
@@ -77,58 +77,58 @@ spec fn caught_up(visits: [Visit], delivered: Day, shipped: Int, ordered: Day) -
 
 // A car that was shipped that day was delivered with this one, because the railroad sat on
 // whichever of the two was ordered first.
-spec fn delivered_from(log: Log, stay: Visit, own: Placement, shipped: Int) -> Bool {
-  came_late(log.visits, log, own.delivered, shipped, own.first_ordered)
-    or (is_held_up(stay, log) and caught_up(log.visits, own.delivered, shipped, own.last_ordered))
+spec fn delivered_from(log: Log, stay: Stay, own: Placement, shipped: Int) -> Bool {
+  came_late(log.stays, log, own.delivered, shipped, own.first_ordered)
+    or (is_held_up(stay, log) and caught_up(log.stays, own.delivered, shipped, own.last_ordered))
 }
 
 // The earlier days whose shipments arrived with this car.
-pub spec fn earned_on_arrival(stay: Visit, visits: [Visit]) -> Int {
+pub spec fn earned_on_arrival(stay: Stay, stays: [Stay]) -> Int {
   opaque
 
   claim result >= 0
 
-  days_before(stay.shipped, day => arrived_from(visits, stay.arrived, day))
+  days_before(stay.shipped, day => arrived_from(stays, stay.arrived, day))
 }
 
 // The earlier days whose shipments were bunched with it on delivery, beyond what it had earned.
-pub spec fn earned_on_delivery(stay: Visit, log: Log) -> Int {
+pub spec fn earned_on_delivery(stay: Stay, log: Log) -> Int {
   opaque
 
   claim result >= 0
 
   own = stay.placement() else return 0
   ahead = days_before(stay.shipped, day => delivered_from(log, stay, own, day))
-  max(0, ahead - earned_on_arrival(stay, log.visits))
+  max(0, ahead - earned_on_arrival(stay, log.stays))
 }
 
 // The days of credit that a car earned from `first` through `last`. Each is earned on one day.
-pub spec fn days_earned(stay: Visit, log: Log, first: Int, last: Int) -> Int {
+pub spec fn days_earned(stay: Stay, log: Log, first: Int, last: Int) -> Int {
   is_delivered = stay.delivered is some(day) and first <= day <= last
-  (if first <= stay.arrived <= last { earned_on_arrival(stay, log.visits) } else { 0 })
+  (if first <= stay.arrived <= last { earned_on_arrival(stay, log.stays) } else { 0 })
     + if is_delivered { earned_on_delivery(stay, log) } else { 0 }
 }
 
-// Finds the bunches from `first` through `last`. `visits` has to have the cars that were there on
+// Finds the bunches from `first` through `last`. `stays` has to have the cars that were there on
 // those days, and any that arrived with them.
-pub fn Bunches.new(visits: [Visit], yard: Yard, first: Day, last: Day) -> Bunches {
-  proved require identical(visits, yard.log.visits)
+pub fn Bunches.new(stays: [Stay], yard: Yard, first: Day, last: Day) -> Bunches {
+  proved require identical(stays, yard.log.stays)
   claim result.are_of(yard.log, first, last)
 
   Bunches {
     first,
     last,
-    arrivals: find_arrivals(visits),
-    deliveries: find_deliveries(visits, yard, first, last),
+    arrivals: find_arrivals(stays),
+    deliveries: find_deliveries(stays, yard, first, last),
   }
 }
 
-fn find_arrivals(visits: [Visit]) -> Map<Day, List<Day>> {
-  claim lists_arrivals(result, visits)
+fn find_arrivals(stays: [Stay]) -> Map<Day, List<Day>> {
+  claim lists_arrivals(result, stays)
   claim every _, days in result { is_rising(days) }
 
   var arrivals = Map<Day, List<Day>>()
-  for stay in visits { arrivals.get_or_insert(stay.arrived, []).push(stay.shipped) }
+  for stay in stays { arrivals.get_or_insert(stay.arrived, []).push(stay.shipped) }
   for _, edit shipping_days in arrivals { sort_without_repeats(edit shipping_days) }
   arrivals
 }
@@ -141,17 +141,12 @@ fn sort_without_repeats(edit days: List<Day>) {
   days.dedup()
 }
 
-fn find_deliveries(
-  visits: [Visit],
-  yard: Yard,
-  first: Day,
-  last: Day,
-) -> Map<Day, Map<Day, Orders>> {
-  claim lists_deliveries(result, visits, yard.log, first, last)
+fn find_deliveries(stays: [Stay], yard: Yard, first: Day, last: Day) -> Map<Day, Map<Day, Orders>> {
+  claim lists_deliveries(result, stays, yard.log, first, last)
 
   var deliveries = Map<Day, Map<Day, Orders>>()
-  for at, stay in visits {
-    invariant lists_deliveries(deliveries, visits[..at], yard.log, first, last)
+  for at, stay in stays {
+    invariant lists_deliveries(deliveries, stays[..at], yard.log, first, last)
 
     placement = stay.placement() else continue
     if not first <= placement.delivered <= last { continue }
@@ -166,7 +161,7 @@ fn find_deliveries(
 
 // The railroad can only have sat on a car's last order. But it's the first that says when the
 // customer asked for the car, so that redirecting it earns nothing.
-fn orders_of(stay: Visit, placement: Placement, yard: Yard) -> Orders {
+fn orders_of(stay: Stay, placement: Placement, yard: Yard) -> Orders {
   is_late = was_held_up(stay, yard, placement.delivered)
   Orders {
     earliest_held_up: if is_late { placement.last_ordered } else { calendar.last_day },
@@ -180,14 +175,14 @@ fn Orders.are_bunched_with(self, other: Orders) -> Bool {
 }
 
 // Whether the car could have come the day before, but for the railroad.
-fn was_held_up(stay: Visit, yard: Yard, delivered: Day) -> Bool {
+fn was_held_up(stay: Stay, yard: Yard, delivered: Day) -> Bool {
   delivered > stay.arrived
     and timesheet.reason_on(stay, yard, delivered - 1) is :railroad_delay | :missed_pickup
 }
 
 // The credits that one of the cars earned on these days. One that was bunched both as it arrived
 // and as it was delivered gets the larger credit in all, and not the sum.
-pub fn Bunches.credits_for(self, stay: Visit, yard: Yard) -> List<Credit> {
+pub fn Bunches.credits_for(self, stay: Stay, yard: Yard) -> List<Credit> {
   var credits = List<Credit>()
   on_arrival = @ahead_on_arrival(stay)
   if @first <= stay.arrived <= @last and on_arrival > 0 {
@@ -204,12 +199,12 @@ pub fn Bunches.credits_for(self, stay: Visit, yard: Yard) -> List<Credit> {
   credits
 }
 
-fn Bunches.ahead_on_arrival(self, stay: Visit) -> Int {
+fn Bunches.ahead_on_arrival(self, stay: Stay) -> Int {
   shipping_days = @arrivals.get(stay.arrived) else panic("the car is one of those that were given")
   shipping_days.partition_point(shipped => shipped < stay.shipped)
 }
 
-fn Bunches.ahead_on_delivery(self, stay: Visit, placement: Placement, yard: Yard) -> Int {
+fn Bunches.ahead_on_delivery(self, stay: Stay, placement: Placement, yard: Yard) -> Int {
   by_shipping_day = @deliveries.get(placement.delivered) else return 0
   own = orders_of(stay, placement, yard)
   by_shipping_day.count((day, orders) => day < stay.shipped and orders.are_bunched_with(own))

@@ -2,24 +2,24 @@ import ./helpers/samples { car, dock }
 import ./siding { Siding }
 
 // Describes each car's credits from `first` through day 20.
-fn credits(visits: [Visit], capacity: u8 = 9, first: Day = 0) -> List<Text> {
-  yard = Yard(dock(capacity), visits, 0, 20)
-  bunches = Bunches(visits, yard, first, 20)
-  visits.map(stay => {
+fn credits(stays: [Stay], capacity: u8 = 9, first: Day = 0) -> List<Text> {
+  yard = Yard(dock(capacity), stays, 0, 20)
+  bunches = Bunches(stays, yard, first, 20)
+  stays.map(stay => {
     bunches.credits_for(stay, yard).map(it => "{it.days} {it.cause.name} on {it.day}").join(", ")
   })
 }
 
 test "cars that arrive together earn a day for each earlier day's shipments" {
-  visits = [7, 1, 2, 2].map(shipped => car(9, shipped: shipped)) + [car(10, shipped: 8)]
-  expect credits(visits)
+  stays = [7, 1, 2, 2].map(shipped => car(9, shipped: shipped)) + [car(10, shipped: 8)]
+  expect credits(stays)
     == ["2 bunched_arrival on 9", "", "1 bunched_arrival on 9", "1 bunched_arrival on 9", ""]
-  expect credits(visits, first: 10).all(text => text == "")
+  expect credits(stays, first: 10).all(text => text == "")
 }
 
 test "cars that the railroad sat on and then delivered together earn credits" {
-  visits = [car(4, 4, 7, shipped: 1), car(5, 5, 7, shipped: 2), car(7, 7, 7, shipped: 3)]
-  expect credits(visits) == ["", "1 bunched_delivery on 7", "2 bunched_delivery on 7"]
+  stays = [car(4, 4, 7, shipped: 1), car(5, 5, 7, shipped: 2), car(7, 7, 7, shipped: 3)]
+  expect credits(stays) == ["", "1 bunched_delivery on 7", "2 bunched_delivery on 7"]
 }
 
 test "a shipment that overtook an earlier one earns a credit, though it was ordered first" {
@@ -67,7 +67,7 @@ type Few = Int where 0 <= it <= 3
 data Trip { shipped: Few, in_transit: Few, before_order: Few, before_redirects: List<Few> }
 
 // The car is delivered on day 15, so it's redirected only until then.
-fn Trip.logged(self) -> Visit {
+fn Trip.logged(self) -> Stay {
   arrived = @shipped + @in_transit
   var day = arrived + @before_order, stay = car(arrived, day, shipped: @shipped)
   for at, days in @before_redirects {
@@ -80,12 +80,12 @@ fn Trip.logged(self) -> Visit {
 }
 
 // Each car's days of credit, where there's room for all of them on either siding.
-fn days_of_credit(visits: [Visit]) -> List<Int> {
+fn days_of_credit(stays: [Stay]) -> List<Int> {
   var sidings = dock(1_000)
   sidings.get_or_insert("shed", Siding()).resize(0, 1_000)
-  yard = Yard(sidings, visits, 0, 20)
-  bunches = Bunches(visits, yard, 0, 20)
-  visits.map(stay => bunches.credits_for(stay, yard).sum(credit => credit.days))
+  yard = Yard(sidings, stays, 0, 20)
+  bunches = Bunches(stays, yard, 0, 20)
+  stays.map(stay => bunches.credits_for(stay, yard).sum(credit => credit.days))
 }
 
 test "however cars are redirected, none of them earns more for it" (trips: List<Trip>) {
@@ -102,12 +102,11 @@ test "whichever came first, a car that's held up in a bunch earns every earlier 
   shipments: Shipments,
   delay: Few,
 ) {
-  visits = List.filled_by(shipments.size, at => {
+  stays = List.filled_by(shipments.size, at => {
     (shipped, in_transit) = shipments[at]
     car(shipped + in_transit, 7 + at, 6 + shipments.size + delay, shipped: shipped)
   })
 
-  shipping_days = Set.of(visits.map(stay => stay.shipped))
-  expect days_of_credit(visits)
-    == visits.map(stay => shipping_days.count(day => day < stay.shipped))
+  shipping_days = Set.of(stays.map(stay => stay.shipped))
+  expect days_of_credit(stays) == stays.map(stay => shipping_days.count(day => day < stay.shipped))
 }

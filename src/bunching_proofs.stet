@@ -1,11 +1,11 @@
 // Shows that a `Bunches` gives each car the credit that `days_earned` says.
 part of bunching
 
-spec fn lists_arrivals(arrivals: Map<Day, List<Day>>, visits: [Visit]) -> Bool {
+spec fn lists_arrivals(arrivals: Map<Day, List<Day>>, stays: [Stay]) -> Bool {
   every arrived: Day {
     every shipped: Day {
       (arrivals.get(arrived) is some(days) and days.has(shipped))
-        == arrived_from(visits, arrived, shipped)
+        == arrived_from(stays, arrived, shipped)
     }
   }
 }
@@ -16,7 +16,7 @@ spec fn is_rising(days: [Day]) -> Bool {
 
 spec fn lists_deliveries(
   deliveries: Map<Day, Map<Day, Orders>>,
-  visits: [Visit],
+  stays: [Stay],
   log: Log,
   first: Day,
   last: Day,
@@ -27,11 +27,11 @@ spec fn lists_deliveries(
         (deliveries.get(delivered) is some(days)
               and days.get(shipped) is some(orders)
               and orders.earliest_held_up < ordered)
-            == (first <= delivered <= last and came_late(visits, log, delivered, shipped, ordered))
+            == (first <= delivered <= last and came_late(stays, log, delivered, shipped, ordered))
           and (deliveries.get(delivered) is some(days)
               and days.get(shipped) is some(orders)
               and orders.latest > ordered)
-            == (first <= delivered <= last and caught_up(visits, delivered, shipped, ordered))
+            == (first <= delivered <= last and caught_up(stays, delivered, shipped, ordered))
       }
     }
   }
@@ -42,41 +42,41 @@ pub spec fn Bunches.are_of(self, log: Log, first: Day, last: Day) -> Bool {
 
   @first == first
     and @last == last
-    and lists_arrivals(@arrivals, log.visits)
-    and lists_deliveries(@deliveries, log.visits, log, first, last)
+    and lists_arrivals(@arrivals, log.stays)
+    and lists_deliveries(@deliveries, log.stays, log, first, last)
     and every _, days in @arrivals { is_rising(days) }
 }
 
 // A car's credits add up to what the log says that it earned.
-pub proof fn credits_are_earned(bunches: Bunches, stay: Visit, yard: Yard, first: Day, last: Day) {
-  require bunches.are_of(yard.log, first, last), yard.log.visits.has(stay)
+pub proof fn credits_are_earned(bunches: Bunches, stay: Stay, yard: Yard, first: Day, last: Day) {
+  require bunches.are_of(yard.log, first, last), yard.log.stays.has(stay)
   claim if bunches.credits_for(stay, yard) returns credits {
     credits.sum(credit => credit.days) == days_earned(stay, yard.log, first, last)
   }
 
-  counts_arrivals(bunches, stay, yard.log.visits)
+  counts_arrivals(bunches, stay, yard.log.stays)
   if stay.placement() is some(own) { counts_deliveries(bunches, stay, own, yard) }
 }
 
-proof fn counts_arrivals(bunches: Bunches, stay: Visit, visits: [Visit]) {
-  require lists_arrivals(bunches.arrivals, visits), visits.has(stay)
+proof fn counts_arrivals(bunches: Bunches, stay: Stay, stays: [Stay]) {
+  require lists_arrivals(bunches.arrivals, stays), stays.has(stay)
   require every _, days in bunches.arrivals { is_rising(days) }
-  claim bunches.ahead_on_arrival(stay) == earned_on_arrival(stay, visits)
+  claim bunches.ahead_on_arrival(stay) == earned_on_arrival(stay, stays)
 
-  prove arrived_from(visits, stay.arrived, stay.shipped)
+  prove arrived_from(stays, stay.arrived, stay.shipped)
 
   days = bunches.arrivals[stay.arrived]
   count_by_day(days, stay.shipped)
-  prove days.count(day => day < stay.shipped) == earned_on_arrival(stay, visits)
+  prove days.count(day => day < stay.shipped) == earned_on_arrival(stay, stays)
   at = days.partition_point(day => day < stay.shipped)
   prove every day in days[..at] { day < stay.shipped }
   prove every day in days[at..] { day >= stay.shipped }
   prove at == days.count(day => day < stay.shipped)
 }
 
-proof fn counts_deliveries(bunches: Bunches, stay: Visit, own: Placement, yard: Yard) {
+proof fn counts_deliveries(bunches: Bunches, stay: Stay, own: Placement, yard: Yard) {
   require lists_deliveries(
-    bunches.deliveries, yard.log.visits, yard.log, bunches.first, bunches.last,
+    bunches.deliveries, yard.log.stays, yard.log, bunches.first, bunches.last,
   )
   require stay.placement() == own
   claim if bunches.ahead_on_delivery(stay, own, yard) returns ahead {

@@ -10,7 +10,7 @@ import ./calendar { date_of }
 import ./car_number
 import ./customer { Code, Customer }
 import ./state { State, database }
-import ./visit { Visit }
+import ./stay { Stay, first_change }
 
 pub fn add_routes(edit router: http.Router<Text>) {
   router.write("POST /customers/:code/cars", log_arrival)
@@ -44,7 +44,7 @@ pub data CarReply {
 
 pub CarReply is Json { writes_null = true }
 
-pub fn reply_for(id: Str, stay: Visit) -> CarReply {
+pub fn reply_for(id: Str, stay: Stay) -> CarReply {
   CarReply {
     id,
     car: stay.car,
@@ -55,7 +55,7 @@ pub fn reply_for(id: Str, stay: Visit) -> CarReply {
     orders: stay.orders.map(order => OrderReply { date: date_of(order.day), siding: order.siding }),
     delivered: stay.delivered.map(date_of),
     released: stay.released.map(date_of),
-    missed_pickups: stay.left_days.map(date_of),
+    missed_pickups: stay.missed_pickups.map(date_of),
   }
 }
 
@@ -70,10 +70,10 @@ fn log_arrival(clerk: Clerk, request: Request, code: Str, arrival: Arrival) -> R
   database.write(request, clerk.caller, (state, tx) => {
     account = access.viewer_for(state, clerk.caller, code).customer(state)
     day = account.day_to_log(arrival.date, tx.now)
-    stay = Visit(car, account.terms, arrival.shipped.day_number(), day)
+    stay = Stay(car, account.terms, arrival.shipped.day_number(), day)
     stay.check_shipping(none)
     id = tx.new_id()
-    state.visits.insert((code, id), Private(code, stay))
+    state.stays.insert((code, id), Private(code, stay))
     Created(reply_for(id, stay)).respond()
   })
 }
@@ -83,11 +83,11 @@ fn edit_car(
   edit state: State,
   viewer: Viewer,
   id: Str,
-  change: fn(edit Visit, Customer) fails error.Error,
+  change: fn(edit Stay, Customer) fails error.Error,
 ) -> Response {
-  var stay = viewer.visit(state, id)
+  var stay = viewer.stay(state, id)
   change(edit stay, viewer.customer(state))
-  state.visits.put((viewer.code(), id), Private(viewer.code(), stay))
+  state.stays.put((viewer.code(), id), Private(viewer.code(), stay))
   http.json_of(200, reply_for(id, stay))
 }
 
@@ -103,7 +103,7 @@ fn order_car(
 ) -> Response {
   database.write(request, caller, (state, tx) => {
     viewer = access.viewer_for(state, caller, code)
-    (former, today) = (viewer.visit(state, id), viewer.customer(state).today(tx.now))
+    (former, today) = (viewer.stay(state, id), viewer.customer(state).today(tx.now))
     response = edit_car(edit state, viewer, id, (stay, account) => {
       day = account.day_to_log(new.date, tx.now)
       viewer.permit_order_on(day, today)
@@ -111,7 +111,7 @@ fn order_car(
       stay.order(day, new.siding)
     })
 
-    ordered = viewer.visit(state, id)
+    ordered = viewer.stay(state, id)
     viewer.permit_redirect(state, former, ordered, today)
     viewer.permit_order_count(ordered, today)
     response
@@ -149,12 +149,12 @@ fn log_release(clerk: Clerk, request: Request, code: Str, id: Str, event: Dated)
 fn log_missed_pickup(clerk: Clerk, request: Request, code: Str, id: Str, event: Dated) -> Response {
   database.write(request, clerk.caller, (state, tx) => {
     viewer = access.viewer_for(state, clerk.caller, code)
-    former = viewer.visit(state, id)
+    former = viewer.stay(state, id)
     response = edit_car(edit state, viewer, id, (stay, account) => {
       stay.miss_pickup(account.day_to_log(event.date, tx.now))
     })
 
-    first_added = visit.first_change(former, viewer.visit(state, id))
+    first_added = first_change(former, viewer.stay(state, id))
     if first_added is some(day) and day < viewer.first_open_day(state) {
       fail error.conflict(
         "that would add a day that has been billed, so a manager's correction is needed",
@@ -169,8 +169,8 @@ fn log_missed_pickup(clerk: Clerk, request: Request, code: Str, id: Str, event: 
 // Removes the car's whole record, as when it was logged for the wrong customer.
 fn undo_arrival(clerk: Clerk, request: Request, code: Str, id: Str) -> Response {
   database.write(request, clerk.caller, (state, _) => {
-    _ = access.viewer_for(state, clerk.caller, code).visit(state, id)
-    state.visits.remove((code, id))
+    _ = access.viewer_for(state, clerk.caller, code).stay(state, id)
+    state.stays.remove((code, id))
     http.empty(204)
   })
 }

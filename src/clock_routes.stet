@@ -10,8 +10,8 @@ import ./calendar { Day, date_of }
 import ./car_routes { CarReply }
 import ./paging { Page, PageSize, Wanted }
 import ./state { State, database }
+import ./stay { Stay }
 import ./timesheet { Line, Reason, Status, Timesheet }
-import ./visit { Visit }
 import ./yard { Yard }
 
 pub fn add_routes(edit router: http.Router<Text>) {
@@ -47,7 +47,7 @@ data ClockReply {
 
 ClockReply is Json { writes_null = true }
 
-fn reply_for(id: Str, stay: Visit, sheet: Timesheet, today: Day) -> ClockReply {
+fn reply_for(id: Str, stay: Stay, sheet: Timesheet, today: Day) -> ClockReply {
   // The last day that costs nothing, if every day after today turns out to be the customer's.
   has_time = stay.released is none and sheet.lines.last()?.status != :charged
   ClockReply {
@@ -62,7 +62,7 @@ fn show_car(caller: SignedIn<Text>, request: Request, code: Str, id: Str) -> Clo
   now = Clock.now()
   database.read(request, state => {
     viewer = access.viewer_for(state, caller, code)
-    stay = viewer.visit(state, id)
+    stay = viewer.stay(state, id)
     today = viewer.customer(state).today(now)
     yard = viewer.records_for(state, [stay], today).yard
     reply_for(id, stay, Timesheet(stay, yard, stay.arrived, today), today)
@@ -70,7 +70,7 @@ fn show_car(caller: SignedIn<Text>, request: Request, code: Str, id: Str) -> Clo
 }
 
 // In a list, a stay shows only today among its days.
-fn list_item(id: Str, stay: Visit, yard: Yard, today: Day) -> ClockReply {
+fn list_item(id: Str, stay: Stay, yard: Yard, today: Day) -> ClockReply {
   reply_for(id, stay, Timesheet(stay, yard, today, today), today)
 }
 
@@ -87,16 +87,16 @@ fn list_cars(
   database.read(request, state => {
     viewer = access.viewer_for(state, caller, code)
     page = if wanted.all {
-      state.visits.all().under(code).page(wanted.from, wanted.limit, ((_, id), _) => id)
+      state.stays.all().under(code).page(wanted.from, wanted.limit, ((_, id), _) => id)
     } else {
-      unreleased = state.visits.all_with_key(it => it.customer_last_day, (code, calendar.last_day))
+      unreleased = state.stays.all_with_key(it => it.customer_last_day, (code, calendar.last_day))
       unreleased.page(wanted.from, wanted.limit, ((_, id), _) => id)
     }
 
-    visits = page.items.map(id => viewer.visit(state, id))
+    stays = page.items.map(id => viewer.stay(state, id))
     today = viewer.customer(state).today(now)
-    yard = viewer.records_for(state, visits, today).yard
-    items = List.filled_by(visits.size, i => list_item(page.items[i], visits[i], yard, today))
+    yard = viewer.records_for(state, stays, today).yard
+    items = List.filled_by(stays.size, i => list_item(page.items[i], stays[i], yard, today))
     Page { items, next: page.next }
   })
 }
@@ -113,12 +113,12 @@ fn find_car(caller: SignedIn<Text>, request: Request, number: Str, wanted: Wante
   car = car_routes.checked_number(number)
   now = Clock.now()
   database.read(request, state => {
-    keys = state.visits.all_by(it => it.car_arrived).under(car).keys()
+    keys = state.stays.all_by(it => it.car_arrived).under(car).keys()
     total = keys.count(key => access.may_see(state, caller, key.0))
     if total == 0 { fail error.not_found() }
 
-    unreleased = state.visits.all_with_key(it => it.car_last_day, (car, calendar.last_day)).keys()
-    latest_first = state.visits.all_by(it => it.car_arrived).under(car).reversed()
+    unreleased = state.stays.all_with_key(it => it.car_last_day, (car, calendar.last_day)).keys()
+    latest_first = state.stays.all_by(it => it.car_arrived).under(car).reversed()
     page = latest_first.page<(Text, Text)>(wanted.from, wanted.limit, (key, _) => {
       if access.may_see(state, caller, key.0) { key } else { none }
     })
@@ -142,11 +142,11 @@ fn found_stays(
   var items = List<FoundStay>()
   for code, own_keys in keys.group_by(key => key.0) {
     viewer = access.viewer_for(state, caller, code)
-    visits = own_keys.map(key => viewer.visit(state, key.1))
+    stays = own_keys.map(key => viewer.stay(state, key.1))
     today = viewer.customer(state).today(now)
-    yard = viewer.yard_for_clocks(state, visits, today)
+    yard = viewer.yard_for_clocks(state, stays, today)
     for at, (_, id) in own_keys {
-      items.push(FoundStay { customer: code, clock: Flat(list_item(id, visits[at], yard, today)) })
+      items.push(FoundStay { customer: code, clock: Flat(list_item(id, stays[at], yard, today)) })
     }
   }
 

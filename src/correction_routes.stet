@@ -13,7 +13,7 @@ import ./correction { Change, Correction }
 import ./customer { Code, Customer, Terms }
 import ./paging { Page, Wanted }
 import ./state { State, database }
-import ./visit { Order, Visit }
+import ./stay { Order, Stay }
 
 pub fn add_routes(edit router: http.Router<Text>) {
   router.read("GET /customers/:code/corrections", list_corrections)
@@ -118,21 +118,31 @@ fn SentChange.to_edit(self) -> Edit {
 
 fn SentOrder.to_order(self) -> Order { Order { day: @date.day_number(), siding: @siding } }
 
-fn CarLog.is_log_of(self, stay: Visit) -> Bool {
+fn CarLog.is_log_of(self, stay: Stay) -> Bool {
   // A new kind of event won't compile until it's listed here.
-  Visit { car: _, terms: _, shipped, arrived, orders, delivered, released, left_days } = stay
+  Stay {
+    car: _,
+    terms: _,
+    shipped,
+    arrived,
+    orders,
+    delivered,
+    released,
+    missed_pickups: missed_pickups,
+  } = stay
+
   @shipped == date_of(shipped)
     and @arrived == date_of(arrived)
     and @orders.map(sent => sent.to_order()) == orders
     and @delivered == delivered.map(date_of)
     and @released == released.map(date_of)
-    and Set.of(@missed_pickups) == Set.of(left_days.map(date_of))
+    and Set.of(@missed_pickups) == Set.of(missed_pickups.map(date_of))
 }
 
 // Fails if the stay's log has changed since the sender read it.
 fn SentChange.check_current(self, state: State, viewer: Viewer) {
   (some(id), some(was)) = (@id, @was) else return
-  stay = viewer.visit(state, id)
+  stay = viewer.stay(state, id)
   if not was.is_log_of(stay) {
     // A saved number has only letters, a space and digits, so it's safe in a reply or a log.
     fail error.conflict(
@@ -144,15 +154,15 @@ fn SentChange.check_current(self, state: State, viewer: Viewer) {
 
 // Logs each event in turn. The orders of `former` were accepted before, and stand even if their
 // sidings have since been closed for those days.
-fn CarLog.to_visit(
+fn CarLog.to_stay(
   self,
   car: Str,
   terms: Terms,
-  former: Visit?,
+  former: Stay?,
   account: Customer,
   now: Moment,
-) -> Visit {
-  var stay = Visit(car, terms, @shipped.day_number(), account.day_to_log(@arrived, now))
+) -> Stay {
+  var stay = Stay(car, terms, @shipped.day_number(), account.day_to_log(@arrived, now))
   stay.check_shipping(former)
 
   judged = Set.of(former?.orders else [])
@@ -174,15 +184,15 @@ fn CarLog.to_visit(
 fn Edit.to_change(self, state: State, viewer: Viewer, account: Customer, edit tx: Tx) -> Change {
   match self {
     :replace(id, log) => {
-      former = viewer.visit(state, id)
-      stay = log.to_visit(former.car, former.terms, former, account, tx.now)
+      former = viewer.stay(state, id)
+      stay = log.to_stay(former.car, former.terms, former, account, tx.now)
       Change { id, before: former, after: stay }
     }
     :add(car, log) => {
-      stay = log.to_visit(car, account.terms, none, account, tx.now)
+      stay = log.to_stay(car, account.terms, none, account, tx.now)
       Change { id: tx.new_id(), before: none, after: stay }
     }
-    :remove(id) => Change { id, before: viewer.visit(state, id), after: none }
+    :remove(id) => Change { id, before: viewer.stay(state, id), after: none }
   }
 }
 
@@ -209,8 +219,8 @@ fn correct(clerk: Clerk, request: Request, code: Str, new: NewCorrection) -> Res
     viewer.permit_correction(state, record)
     for change in record.changes {
       match change.after {
-        some(stay) => state.visits.put((code, change.id), Private(code, stay))
-        none => state.visits.remove((code, change.id))
+        some(stay) => state.stays.put((code, change.id), Private(code, stay))
+        none => state.stays.remove((code, change.id))
       }
     }
 

@@ -10,7 +10,7 @@
 //   scenes/disputes.tests.
 // - A customer can't stall a delivery: `State.rules`, the claim on `track.empty_spots`, and
 //   scenes/stalling.tests.
-// - Taking back an order undoes just that order: the claim on `visit.order_can_be_taken_back`.
+// - Taking back an order undoes just that order: the claim on `stay.order_can_be_taken_back`.
 // - No gap opens in a car's missed pickups: `State.rules` and its claims.
 // - A correction with `was` overwrites no other log: `SentChange.check_current` in
 //   correction_routes.stet.

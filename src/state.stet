@@ -10,25 +10,25 @@ import ./correction { Correction }
 import ./customer { Customer }
 import ./siding { Siding }
 import ./statement { Statement }
+import ./stay { Stay, agree_but_for_new_orders, agree_on, first_change, opens_no_gap }
 import ./track
-import ./visit { Visit }
 
 // A row's owner is the code of the customer that it's about, which also begins its key.
 pub type State {
   pub customers: store.Table<Text, Private<Customer>> = store.Table(),
   // The code of the customer that each user works for, by the user's id. Staff have none.
   pub employers: store.Table<Text, Text> = store.Table(),
-  pub visits: store.Table<(Text, Text), Private<Visit>, store.InMemory, VisitIndexes> =
-    store.Table(),
+  pub stays: store.Table<(Text, Text), Private<Stay>, store.InMemory, StayIndexes> = store.Table(),
   // Those that have been issued, by customer and last day.
   pub statements: store.Table<(Text, Day), Private<Statement>> = store.Table(),
   // Each customer's are numbered from 0, in the order that they were made.
   pub corrections: store.Table<(Text, Int), Private<Correction>> = store.Table(),
 }
 
-pub State is store.Tables
+// Earlier releases saved the table under this name.
+pub State is store.Tables { stays as "visits" }
 
-pub data VisitIndexes {
+pub data StayIndexes {
   car_arrived: store.Index<(Text, Day)>,
   car_last_day: store.Index<(Text, Day)>,
   customer_arrived: store.Index<(Text, Day)>,
@@ -40,8 +40,8 @@ pub data VisitIndexes {
   customer_length_delivered: store.Index<(Text, Int, Int)>,
 }
 
-pub VisitIndexes is store.Indexes<(Text, Text), Private<Visit>> {
-  fn add_keys(edit self, key: (Text, Text), row: Private<Visit>) {
+pub StayIndexes is store.Indexes<(Text, Text), Private<Stay>> {
+  fn add_keys(edit self, key: (Text, Text), row: Private<Stay>) {
     stay = row.read_for_index(@car_arrived)
     @car_arrived.add((stay.car, stay.arrived))
     @car_last_day.add((stay.car, stay.last_day()))
@@ -97,7 +97,7 @@ pub State is saved_state.Stored {
     // Nothing opens a gap between a car's release and its missed pickups.
     claim if is_let_through(before, after, tx) {
       every reader: Reader, id: Text {
-        visit.opens_no_gap(before.stored_visit(reader, id), after.stored_visit(reader, id))
+        opens_no_gap(before.stored_stay(reader, id), after.stored_stay(reader, id))
       }
     }
 
@@ -109,7 +109,7 @@ pub State is saved_state.Stored {
     }
 
     // A new table won't compile until it's listed here.
-    State { customers, employers, visits: _, statements: _, corrections: _ } = after
+    State { customers, employers, stays: _, statements: _, corrections: _ } = after
 
     tx.guard_rule(
       "only a manager can change a customer or its users",
@@ -121,7 +121,7 @@ pub State is saved_state.Stored {
     guard_corrections(before, after, edit tx)
     guard_statements(before, after, edit tx)
     guard_customers(before, after, edit tx)
-    guard_visits(before, after, edit tx)
+    guard_stays(before, after, edit tx)
     guard_moves(before, after, edit tx)
   }
 }
@@ -188,23 +188,23 @@ fn guard_customers(before: State, after: State, edit tx: Tx) {
   }
 }
 
-fn guard_visits(before: State, after: State, edit tx: Tx) {
+fn guard_stays(before: State, after: State, edit tx: Tx) {
   claim is_same_change(old tx, tx)
   claim if is_let_through(before, after, tx) {
     every reader: Reader {
-      every id: Text { is_fair_visit_edit(before, after, reader, id, old tx) }
+      every id: Text { is_fair_stay_edit(before, after, reader, id, old tx) }
     }
   }
 
-  keys = changed_keys(before.visits, after.visits)
+  keys = changed_keys(before.stays, after.stays)
   for at, (code, id) in keys {
     invariant if tx.broken_rule is none {
       every key in keys[..at] {
-        is_fair_visit_edit(before, after, private_rows.read_as(key.0), key.1, old tx)
+        is_fair_stay_edit(before, after, private_rows.read_as(key.0), key.1, old tx)
       }
     }
 
-    guard_visit(before, after, private_rows.read_as(code), id, edit tx)
+    guard_stay(before, after, private_rows.read_as(code), id, edit tx)
   }
 }
 
@@ -219,8 +219,8 @@ fn guard_correction(before: State, after: State, reader: Reader, number: Int, ed
   tx.guard_rule(
     "a correction is its customer's next, and shows its stays as they were and as they are",
     number == before.correction_count(reader.owner) and record.changes.all(change => {
-      change.before == before.visit(reader, change.id)
-        and change.after == after.visit(reader, change.id)
+      change.before == before.stay(reader, change.id)
+        and change.after == after.stay(reader, change.id)
     }),
   )
 }
@@ -286,18 +286,18 @@ fn guard_customer(before: State, after: State, reader: Reader, edit tx: Tx) {
   }
 }
 
-fn guard_visit(before: State, after: State, reader: Reader, id: Str, edit tx: Tx) {
+fn guard_stay(before: State, after: State, reader: Reader, id: Str, edit tx: Tx) {
   claim is_same_change(old tx, tx)
-  claim if tx.broken_rule is none { is_fair_visit_edit(before, after, reader, id, old tx) }
+  claim if tx.broken_rule is none { is_fair_stay_edit(before, after, reader, id, old tx) }
 
   account = after.customer(reader) else return tx.guard_rule("a car has a customer", false)
-  (former, new) = (before.visit(reader, id), after.visit(reader, id))
+  (former, new) = (before.stay(reader, id), after.stay(reader, id))
   tx.guard_rule(
     "nothing opens a gap between a car's release and its missed pickups",
     new?.has_no_new_gap(former) else true,
   )
 
-  changed_from = visit.first_change(former, new) else return
+  changed_from = first_change(former, new) else return
 
   is_own_order = after.employers.get(tx.user_id) == reader.owner
     and (former, new) is (some(earlier), some(later))
@@ -391,14 +391,14 @@ fn guard_moves(before: State, after: State, edit tx: Tx) {
 
 // The earliest of `first_move`'s days, by customer and siding.
 fn first_moves(before: State, after: State) -> Map<(Text, Text), Day> {
-  claim if after.visits.has_same_origin(before.visits) {
+  claim if after.stays.has_same_origin(before.stays) {
     every reader: Reader {
       every id: Text { covers_move(result, before, after, reader, id) }
     }
   }
 
   var earliest = Map<(Text, Text), Day>()
-  keys = changed_keys(before.visits, after.visits)
+  keys = changed_keys(before.stays, after.stays)
   for at, (code, id) in keys {
     invariant every key in keys[..at] {
       covers_move(earliest, before, after, private_rows.read_as(key.0), key.1)
@@ -420,8 +420,8 @@ fn first_move(before: State, after: State, reader: Reader, id: Str) -> (Text, Da
     }
   }
 
-  (former, new) = (before.visit(reader, id), after.visit(reader, id))
-  change = visit.first_change(former, new)
+  (former, new) = (before.stay(reader, id), after.stay(reader, id))
+  change = first_change(former, new)
   prove every name: Text, day: Day {
     if not (change is some(first) and first <= day) and after.stands(reader, id, name, day) {
       before.stands(reader, id, name, day)
@@ -456,10 +456,10 @@ fn State.has_room_from(self, reader: Reader, name: Str, first: Day) -> Bool {
   }
 
   ids = @ids_on_siding(reader, name, first)
-  visits = ids.map(id => @visit(reader, id) else panic("that key was just found"))
+  stays = ids.map(id => @stay(reader, id) else panic("that key was just found"))
   account = @customer(reader) else panic("the reader's customer exists")
   sizes = account.sidings.get(name) else panic("a car is only ordered onto a siding that exists")
-  if not track.has_room_from(name, sizes, visits, first) { return false }
+  if not track.has_room_from(name, sizes, stays, first) { return false }
 
   prove every day: Day {
     if day >= first and @has_whole_index() { @fits(reader, name, day) }
@@ -467,10 +467,10 @@ fn State.has_room_from(self, reader: Reader, name: Str, first: Day) -> Bool {
     prove every id: Text {
       if @stands(reader, id, name, day) { ids.has(id) }
     } by {
-      if @stored_visit(reader, id) is some(stay) { track.standing_is_here(stay, name, day) }
+      if @stored_stay(reader, id) is some(stay) { track.standing_is_here(stay, name, day) }
     }
 
-    found_cars_fit(self, reader, name, day, ids, visits)
+    found_cars_fit(self, reader, name, day, ids, stays)
   }
 
   true
@@ -478,7 +478,7 @@ fn State.has_room_from(self, reader: Reader, name: Str, first: Day) -> Bool {
 
 // Whether an edit that has been made took a car from a siding with an empty spot to one that hasn't
 // a spot for each car that's now bound for it.
-pub fn State.is_stalling(self, reader: Reader, former: Visit, new: Visit, today: Day) -> Bool {
+pub fn State.is_stalling(self, reader: Reader, former: Stay, new: Stay, today: Day) -> Bool {
   (some(from), some(to)) = (former.bound_for(today), new.bound_for(today)) else return false
   from != to
     and @empty_spots(reader, from, today) > 0
@@ -486,21 +486,21 @@ pub fn State.is_stalling(self, reader: Reader, former: Visit, new: Visit, today:
 }
 
 fn State.cars_waiting_for(self, code: Str, name: Str) -> Int {
-  @visits.all_with_key(it => it.siding_awaited, (code, name)).count()
+  @stays.all_with_key(it => it.siding_awaited, (code, name)).count()
 }
 
 fn State.empty_spots(self, reader: Reader, name: Str, day: Day) -> Int {
   ids = @ids_on_siding(reader, name, day)
-  visits = ids.map(id => @visit(reader, id) else panic("that key was just found"))
+  stays = ids.map(id => @stay(reader, id) else panic("that key was just found"))
   account = @customer(reader) else panic("the reader's customer exists")
   sizes = account.sidings.get(name) else panic("a car is only ordered onto a siding that exists")
-  track.empty_spots(name, sizes, visits, day)
+  track.empty_spots(name, sizes, stays, day)
 }
 
 // The cars that were delivered to a siding, and were there on `first` or later.
 fn State.ids_on_siding(self, reader: Reader, name: Str, first: Day) -> List<Text> {
   code = reader.owner
-  rows = @visits.all_by(it => it.siding_last_day).under((code, name)).from((code, name, first))
+  rows = @stays.all_by(it => it.siding_last_day).under((code, name)).from((code, name, first))
   rows.keys().map(key => key.1)
 }
 
@@ -508,23 +508,23 @@ fn State.ids_on_siding(self, reader: Reader, name: Str, first: Day) -> List<Text
 // index groups stays by their length, to within a factor of two, which says how long before a
 // period they can have been delivered. So the only others that are read had left shortly before
 // one.
-pub fn State.visits_on_sidings(self, reader: Reader, periods: [Period]) -> List<Visit> {
+pub fn State.stays_on_sidings(self, reader: Reader, periods: [Period]) -> List<Stay> {
   (code, in_order) = (reader.owner, periods.sorted_by(period => period.first))
-  var visits = List<Visit>()
+  var stays = List<Stay>()
   for width in 0..=(calendar.last_day - calendar.first_day).bit_width() {
     var unread: Int = calendar.first_day
     for period in in_order {
       earliest = max(unread, period.first - (1 << width) + 1)
-      rows = @visits.all_by(it => it.customer_length_delivered)
+      rows = @stays.all_by(it => it.customer_length_delivered)
       for row in rows.from((code, width, earliest)).through((code, width, period.last)) {
-        visits.push(open(reader, row.value()))
+        stays.push(open(reader, row.value()))
       }
 
       unread = max(unread, period.last + 1)
     }
   }
 
-  visits
+  stays
 }
 
 // Looks inside a row that was found under the reader's customer.
@@ -538,8 +538,8 @@ pub fn State.customer(self, reader: Reader) -> Customer? {
   open(reader, try @customers.get(reader.owner))
 }
 
-pub fn State.visit(self, reader: Reader, id: Str) -> Visit? {
-  open(reader, try @visits.get((reader.owner, id)))
+pub fn State.stay(self, reader: Reader, id: Str) -> Stay? {
+  open(reader, try @stays.get((reader.owner, id)))
 }
 
 pub fn State.statement(self, reader: Reader, last: Day) -> Statement? {
@@ -626,20 +626,20 @@ fn changed_keys<K: store.SavedKey, V: Copy + Owned + Equal, By: store.Indexes<K,
 }
 
 // Counts the same car's stays, with any customer, that share a day with this one.
-fn State.stays_overlapping(self, stay: Visit) -> Int {
-  begun = @visits.all_by(it => it.car_arrived).under(stay.car).through((stay.car, stay.last_day()))
-  ended = @visits.all_by(it => it.car_last_day).under(stay.car).before((stay.car, stay.arrived))
+fn State.stays_overlapping(self, stay: Stay) -> Int {
+  begun = @stays.all_by(it => it.car_arrived).under(stay.car).through((stay.car, stay.last_day()))
+  ended = @stays.all_by(it => it.car_last_day).under(stay.car).before((stay.car, stay.arrived))
   begun.count() - ended.count()
 }
 
 fn State.stays_since_month_of(self, day: Day, code: Str) -> Int {
   first = calendar.start_of_month(day)
-  @visits.all_by(it => it.customer_last_day).under(code).from((code, first)).count()
+  @stays.all_by(it => it.customer_last_day).under(code).from((code, first)).count()
 }
 
 // Whether each statement that an edit puts a stay on is still within the limit. Later months than
 // today's have only the cars that haven't been released, and today's has all of those.
-fn State.has_space_in_new_months(self, code: Str, former: Visit?, stay: Visit, today: Day) -> Bool {
+fn State.has_space_in_new_months(self, code: Str, former: Stay?, stay: Stay, today: Day) -> Bool {
   months =
     date_of(stay.arrived).year_month().through(date_of(stay.released else today).year_month())
   months.all(month => {
@@ -650,7 +650,7 @@ fn State.has_space_in_new_months(self, code: Str, former: Visit?, stay: Visit, t
 }
 
 fn State.stays_on_clock_between(self, code: Str, first: Day, last: Day) -> Int {
-  begun = @visits.all_by(it => it.customer_arrived).under(code).through((code, last))
-  ended = @visits.all_by(it => it.customer_released).under(code).before((code, first))
+  begun = @stays.all_by(it => it.customer_arrived).under(code).through((code, last))
+  ended = @stays.all_by(it => it.customer_released).under(code).before((code, first))
   begun.count() - ended.count()
 }

@@ -34,10 +34,10 @@ fn is_allowed(
 
 fn leave_alone(edit _state: State) {}
 
-fn put_car(edit state: State, log: fn(edit Visit)) {
-  var stay = Visit("UP 1", terms, 90, 95)
+fn put_car(edit state: State, log: fn(edit Stay)) {
+  var stay = Stay("UP 1", terms, 90, 95)
   log(edit stay)
-  state.visits.put(("acme", "1"), Private("acme", stay))
+  state.stays.put(("acme", "1"), Private("acme", stay))
 }
 
 test "only a manager can change a customer or its users" {
@@ -48,8 +48,8 @@ test "only a manager can change a customer or its users" {
 
 test "a customer is never removed, and a car has a customer" {
   expect not is_allowed("boss", manager_rank, state => state.customers.remove("acme"))
-  stray = Private("bolt", Visit("UP 2", terms, 90, 95))
-  expect not is_allowed("boss", manager_rank, state => state.visits.put(("bolt", "1"), stray))
+  stray = Private("bolt", Stay("UP 2", terms, 90, 95))
+  expect not is_allowed("boss", manager_rank, state => state.stays.put(("bolt", "1"), stray))
 }
 
 fn edit_acme(edit state: State, change: fn(edit Customer)) {
@@ -72,7 +72,7 @@ test "a customer can only order its own cars, as of today" {
   expect is_allowed("ann", 0, state => put_car(edit state, stay => stay.order(today, "dock")))
   expect not is_allowed("bo", 0, state => put_car(edit state, stay => stay.order(today, "dock")))
   expect not is_allowed("ann", 0, state => put_car(edit state, stay => stay.order(99, "dock")))
-  expect not is_allowed("ann", 0, state => state.visits.remove(("acme", "1")))
+  expect not is_allowed("ann", 0, state => state.stays.remove(("acme", "1")))
   expect not is_allowed("ann", 0, state => put_car(edit state, stay => {
     stay.order(today, "dock")
     stay.deliver(today)
@@ -122,7 +122,7 @@ test "a customer can't send a car from an empty spot to a siding that has none t
 }
 
 test "nothing opens a gap between a car's release and its missed pickups" {
-  (released, left_days, is_fair): (Day, List<Day>, Bool) = each(
+  (released, missed_pickups, is_fair): (Day, List<Day>, Bool) = each(
     (92, [94, 95], true),
     (92, [94], true),
     (92, [92, 93, 94, 95], true),
@@ -132,12 +132,12 @@ test "nothing opens a gap between a car's release and its missed pickups" {
   )
 
   former = samples.saved_with(samples.car(90, 90, 90, 92), [94, 95])
-  stay = samples.saved_with(samples.car(90, 90, 90, released), left_days)
+  stay = samples.saved_with(samples.car(90, 90, 90, released), missed_pickups)
   is_let_through = is_allowed(
     "cy",
     clerk_rank,
-    state => state.visits.put(("acme", "1"), Private("acme", stay)),
-    prepare: state => state.visits.put(("acme", "1"), Private("acme", former)),
+    state => state.stays.put(("acme", "1"), Private("acme", stay)),
+    prepare: state => state.stays.put(("acme", "1"), Private("acme", former)),
   )
 
   expect is_let_through == is_fair
@@ -149,14 +149,14 @@ test "a car arrives less than 365 days after it's shipped, unless it was saved w
   is_let_through = is_allowed(
     "cy",
     clerk_rank,
-    state => state.visits.put(
+    state => state.stays.put(
       ("acme", "1"),
       Private("acme", samples.car(arrived, today, shipped: shipped)),
     ),
     prepare: state => match former {
       some(dates) =>
-        state.visits.put(("acme", "1"), Private("acme", samples.car(dates.1, shipped: dates.0)))
-      none => state.visits.remove(("acme", "1"))
+        state.stays.put(("acme", "1"), Private("acme", samples.car(dates.1, shipped: dates.0)))
+      none => state.stays.remove(("acme", "1"))
     },
   )
 
@@ -201,22 +201,22 @@ test "a statement ends with its month, which has to be over" {
   expect not is_allowed("boss", manager_rank, state => put_statement(edit state, 59, 89), on: 89)
 }
 
-fn acme_car(state: State) -> Visit? { state.visit(private_rows.read_as("acme"), "1") }
+fn acme_car(state: State) -> Stay? { state.stay(private_rows.read_as("acme"), "1") }
 
-fn put_correction(edit state: State, number: Int, before: Visit?, after: Visit?) {
+fn put_correction(edit state: State, number: Int, before: Stay?, after: Stay?) {
   changes: List<Change> = [Change { id: "1", before, after }]
   record = Correction { id: "c", day: today, by: "cy", reason: "A typo", changes }
   state.corrections.put(("acme", number), Private("acme", record))
 }
 
 // Replaces the car's stay, and records that.
-fn correct_car(edit state: State, stay: Visit, number: Int = 0) {
+fn correct_car(edit state: State, stay: Stay, number: Int = 0) {
   put_correction(edit state, number, acme_car(state), stay)
-  state.visits.put(("acme", "1"), Private("acme", stay))
+  state.stays.put(("acme", "1"), Private("acme", stay))
 }
 
 fn correct_arrival(edit state: State, arrived: Day, number: Int = 0) {
-  correct_car(edit state, Visit("UP 1", terms, 0, arrived), number)
+  correct_car(edit state, Stay("UP 1", terms, 0, arrived), number)
 }
 
 fn record_no_change(edit state: State) {
@@ -253,8 +253,8 @@ test "a correction is never edited or removed" {
   )
 }
 
-fn passing_stay(car: Str, arrived: Day, released: Day?) -> Visit {
-  var stay = Visit(car, terms, 0, arrived)
+fn passing_stay(car: Str, arrived: Day, released: Day?) -> Stay {
+  var stay = Stay(car, terms, 0, arrived)
   if released is some(day) {
     stay.order(day, "dock")
     stay.deliver(day)
@@ -284,14 +284,14 @@ test "a correction leaves no month with over 10,000 cars, whatever later months 
     state => correct_car(edit state, passing_stay("UP 1", arrived, released)),
     on: 125,
     prepare: state => {
-      state.visits.remove(("acme", "1"))
+      state.stays.remove(("acme", "1"))
       if former is some(day) {
-        state.visits.put(("acme", "1"), Private("acme", passing_stay("UP 1", day, day)))
+        state.stays.put(("acme", "1"), Private("acme", passing_stay("UP 1", day, day)))
       }
 
       for at in 0..others {
         day: Day = if at % 2 == 0 { 90 } else { 119 }
-        state.visits.put(("acme", "BN {at}"), Private("acme", passing_stay("BN {at}", day, day)))
+        state.stays.put(("acme", "BN {at}"), Private("acme", passing_stay("BN {at}", day, day)))
       }
     },
   )
@@ -329,7 +329,7 @@ test "a billed day changes only by a manager's correction, in the last three iss
 test "a correction covers only the stays that it lists" {
   expect not is_allowed("boss", manager_rank, state => {
     correct_arrival(edit state, 40)
-    state.visits.put(("acme", "2"), Private("acme", Visit("UP 2", terms, 0, 40)))
+    state.stays.put(("acme", "2"), Private("acme", Stay("UP 2", terms, 0, 40)))
   })
 }
 
@@ -348,11 +348,11 @@ test "a statement settles every correction so far" {
 // A stay for each of two customers. Its shipping day tells it from the others.
 fn put_stay(edit state: State, number: Int, delivered: Day?, released: Day?, left: Day? = none) {
   stay = samples.car(0, 0, delivered, released, left, shipped: -number)
-  for code in ["acme", "acme-2"] { state.visits.put((code, "{number}"), Private(code, stay)) }
+  for code in ["acme", "acme-2"] { state.stays.put((code, "{number}"), Private(code, stay)) }
 }
 
 fn numbers_on_sidings(state: State, periods: [Period]) -> List<Int> {
-  state.visits_on_sidings(private_rows.read_as("acme"), periods).map(stay => -stay.shipped).sorted()
+  state.stays_on_sidings(private_rows.read_as("acme"), periods).map(stay => -stay.shipped).sorted()
 }
 
 test "each car that was on a siding is read once, and no other unless it had just left" (

@@ -2,8 +2,8 @@
 // through.
 part of state
 
-spec fn State.stored_visit(self, reader: Reader, id: Str) -> Visit? {
-  (try @visits.row((reader.owner, id))).read(reader)
+spec fn State.stored_stay(self, reader: Reader, id: Str) -> Stay? {
+  (try @stays.row((reader.owner, id))).read(reader)
 }
 
 spec fn State.stored_customer(self, reader: Reader) -> Customer? {
@@ -61,8 +61,8 @@ spec fn keeps_correction(
 ) -> Bool {
   match (before.stored_correction(reader, number), after.stored_correction(reader, number)) {
     (none, some(record)) => role >= clerk_rank and every change in record.changes {
-      change.before == before.stored_visit(reader, change.id)
-        and change.after == after.stored_visit(reader, change.id)
+      change.before == before.stored_stay(reader, change.id)
+        and change.after == after.stored_stay(reader, change.id)
     }
     (former, new) => former == new
   }
@@ -79,7 +79,7 @@ spec fn keeps_billed_events(
 
   every day: Day {
     if after.is_billed(reader, day) {
-      visit.agree_on(before.stored_visit(reader, id), after.stored_visit(reader, id), day)
+      agree_on(before.stored_stay(reader, id), after.stored_stay(reader, id), day)
         or (role >= manager_rank
           and is_on_new_record(before, after, reader, id)
           and not after.is_too_old(reader, day))
@@ -139,14 +139,14 @@ spec fn is_same_change(earlier: Tx, later: Tx) -> Bool {
 // rules, and that change has broken none of them.
 spec fn is_let_through(before: State, after: State, tx: Tx) -> Bool {
   after.customers.has_same_origin(before.customers)
-    and after.visits.has_same_origin(before.visits)
+    and after.stays.has_same_origin(before.stays)
     and after.statements.has_same_origin(before.statements)
     and after.corrections.has_same_origin(before.corrections)
     and tx.broken_rule is none
 }
 
 spec fn State.stands(self, reader: Reader, id: Str, name: Str, day: Day) -> Bool {
-  track.is_standing(@stored_visit(reader, id), name, day)
+  track.is_standing(@stored_stay(reader, id), name, day)
 }
 
 spec fn State.all_stand(self, reader: Reader, ids: [Text], name: Str, day: Day) -> Bool {
@@ -161,7 +161,7 @@ spec fn State.has_whole_index(self) -> Bool {
   every reader: Reader, name: Text, first: Day {
     if @ids_on_siding(reader, name, first) returns ids {
       every id: Text {
-        if @stored_visit(reader, id) is some(stay)
+        if @stored_stay(reader, id) is some(stay)
             and stay.siding() == name
             and first <= stay.last_day() {
           ids.has(id)
@@ -227,20 +227,20 @@ proof fn found_cars_fit(
   name: Str,
   day: Day,
   found: [Text],
-  visits: [Visit],
+  stays: [Stay],
 ) {
-  require found.size == visits.size
-  require every at, id in found { state.stored_visit(reader, id) == visits[at] }
+  require found.size == stays.size
+  require every at, id in found { state.stored_stay(reader, id) == stays[at] }
   require every id: Text {
     if state.stands(reader, id, name, day) { found.has(id) }
   }
 
-  require track.cars_on(name, visits, day) <= state.capacity_on(reader, name, day)
+  require track.cars_on(name, stays, day) <= state.capacity_on(reader, name, day)
   claim state.fits(reader, name, day)
 
-  track.standing_is_counted(name, visits, day)
+  track.standing_is_counted(name, stays, day)
   standing = found.filter(id => state.stands(reader, id, name, day))
-  prove standing.size == visits.count(stay => track.is_standing(stay, name, day))
+  prove standing.size == stays.count(stay => track.is_standing(stay, name, day))
   prove every ids: List<Text> {
     if state.all_stand(reader, ids, name, day) { ids.size <= standing.size }
   } by {
@@ -259,19 +259,17 @@ spec fn is_at_most_own_order(
 ) -> Bool {
   opaque
 
-  (former, new) = (before.stored_visit(reader, id), after.stored_visit(reader, id))
-  (every day: Day { visit.agree_on(former, new, day) })
+  (former, new) = (before.stored_stay(reader, id), after.stored_stay(reader, id))
+  (every day: Day { agree_on(former, new, day) })
     or (after.employers.row(user_id) == reader.owner
       and after.stored_customer(reader) is some(account)
-      and if account.today(now) returns today {
-        visit.agree_but_for_new_orders(new, former, today)
-      })
+      and if account.today(now) returns today { agree_but_for_new_orders(new, former, today) })
 }
 
-// All that `guard_visit` shows about one stay.
-spec fn is_fair_visit_edit(before: State, after: State, reader: Reader, id: Str, tx: Tx) -> Bool {
+// All that `guard_stay` shows about one stay.
+spec fn is_fair_stay_edit(before: State, after: State, reader: Reader, id: Str, tx: Tx) -> Bool {
   keeps_billed_events(before, after, reader, id, tx.role)
-    and visit.opens_no_gap(before.stored_visit(reader, id), after.stored_visit(reader, id))
+    and opens_no_gap(before.stored_stay(reader, id), after.stored_stay(reader, id))
     and (tx.role >= clerk_rank
       or is_at_most_own_order(before, after, reader, id, tx.user_id, tx.now))
 }

@@ -5,8 +5,8 @@ import ./bunching { Bunches, Credit }
 import ./calendar { Day, month_of }
 import ./customer { RateCents }
 import ./siding { Siding }
+import ./stay { Stay }
 import ./timesheet { Line, Status, Timesheet }
-import ./visit { Visit }
 import ./yard { Log, Yard }
 
 pub data Entry {
@@ -68,22 +68,22 @@ pub fn Statement.change_in_credit_brought_forward(self) -> Int {
 // them since they arrived. Each has its id in `ids`.
 pub type Records {
   pub readonly ids: List<Text>,
-  pub readonly visits: List<Visit>,
+  pub readonly stays: List<Stay>,
   pub readonly yard: Yard,
-} where ids.size == visits.size
-  claim identical(@visits, @yard.log.visits)
+} where ids.size == stays.size
+  claim identical(@stays, @yard.log.stays)
 
 pub fn Records.new(
   sidings: Map<Text, Siding>,
   take ids: List<Text>,
-  take visits: List<Visit>,
+  take stays: List<Stay>,
   first: Day,
   last: Day,
 ) -> Records {
-  claim result.ids == ids and identical(result.yard.log, Log { sidings, visits })
+  claim result.ids == ids and identical(result.yard.log, Log { sidings, stays })
 
-  yard = Yard(sidings, visits, first, last)
-  Records { ids, visits, yard }
+  yard = Yard(sidings, stays, first, last)
+  Records { ids, stays, yard }
 }
 
 // How many lines a statement has for one day of the stay with this id.
@@ -98,17 +98,17 @@ spec fn Entry.times_listed(self, id: Str, day: Day) -> Int {
 // How many stays have this id, and have this day among those from their arrival through their
 // release. Ids are the keys of a table, so it's 1 or 0.
 pub spec fn Records.times_on_clock(self, id: Str, day: Day) -> Int {
-  range_list(0, @visits.size).count(at => is_on_clock(@ids, @visits, at, id, day))
+  range_list(0, @stays.size).count(at => is_on_clock(@ids, @stays, at, id, day))
 }
 
-spec fn is_on_clock(ids: [Text], visits: [Visit], at: Int, id: Str, day: Day) -> Bool {
+spec fn is_on_clock(ids: [Text], stays: [Stay], at: Int, id: Str, day: Day) -> Bool {
   ids.get(at) is some(its)
     and its == id
-    and visits.get(at) is some(stay)
+    and stays.get(at) is some(stay)
     and stay.arrived <= day <= (stay.released else day)
 }
 
-spec fn is_entry_of(entry: Entry, stay: Visit, log: Log) -> Bool {
+spec fn is_entry_of(entry: Entry, stay: Stay, log: Log) -> Bool {
   entry.car == stay.car
     and entry.daily_rate_cents == stay.terms.daily_rate_cents
     and every line in entry.lines { timesheet.is_right(line, stay, log) }
@@ -120,7 +120,7 @@ pub spec fn Statement.explains(self, records: Records) -> Bool {
 }
 
 spec fn explains_one(entry: Entry, records: Records, first: Day, last: Day) -> Bool {
-  any at, stay in records.visits {
+  any at, stay in records.stays {
     records.ids[at] == entry.id
       and is_entry_of(entry, stay, records.yard.log)
       and entry.credits.sum(credit => credit.days)
@@ -128,21 +128,21 @@ spec fn explains_one(entry: Entry, records: Records, first: Day, last: Day) -> B
   }
 }
 
-spec fn car_charges(stay: Visit, log: Log, first: Int, last: Int) -> Int {
+spec fn car_charges(stay: Stay, log: Log, first: Int, last: Int) -> Int {
   days = timesheet.charged_days(stay, log, last + 1) - timesheet.charged_days(stay, log, first)
   days * stay.terms.daily_rate_cents
 }
 
-spec fn car_credit(stay: Visit, log: Log, first: Int, last: Int) -> Int {
+spec fn car_credit(stay: Stay, log: Log, first: Int, last: Int) -> Int {
   bunching.days_earned(stay, log, first, last) * stay.terms.daily_rate_cents
 }
 
 pub spec fn charges_between(log: Log, first: Int, last: Int) -> Int {
-  log.visits.sum(stay => car_charges(stay, log, first, last))
+  log.stays.sum(stay => car_charges(stay, log, first, last))
 }
 
 pub spec fn credit_between(log: Log, first: Int, last: Int) -> Int {
-  log.visits.sum(stay => car_credit(stay, log, first, last))
+  log.stays.sum(stay => car_credit(stay, log, first, last))
 }
 
 // The bottom line is the log's charges, less all of the credit, or as much of it as they can take.
@@ -166,7 +166,7 @@ pub spec fn Statement.adds_up(self, log: Log, brought_forward: Int) -> Bool {
 pub fn Statement.new(records: Records, first: Day, last: Day, brought_forward: Cents) -> Statement {
   require first <= last
   claim (result.first, result.last) == (first, last) and result.adjustments.is_empty()
-  claim result.entries.size == records.visits.count(stay => stay.is_on_clock_between(first, last))
+  claim result.entries.size == records.stays.count(stay => stay.is_on_clock_between(first, last))
   claim every id: Text {
     every day: Day {
       result.times_listed(id, day)
@@ -183,14 +183,14 @@ pub fn Statement.new(records: Records, first: Day, last: Day, brought_forward: C
   claim 0 <= result.balance.due_cents <= result.balance.charges_cents
 
   spec log = records.yard.log
-  bunches = Bunches(records.visits, records.yard, first, last)
+  bunches = Bunches(records.stays, records.yard, first, last)
   var entries = List<Entry>()
-  for at, stay in records.visits {
+  for at, stay in records.stays {
     invariant every id: Text {
       every day: Day {
         entries.sum(entry => entry.times_listed(id, day))
           == if first <= day <= last {
-            range_list(0, at).count(i => is_on_clock(records.ids, records.visits, i, id, day))
+            range_list(0, at).count(i => is_on_clock(records.ids, records.stays, i, id, day))
           } else {
             0
           }
@@ -199,9 +199,9 @@ pub fn Statement.new(records: Records, first: Day, last: Day, brought_forward: C
 
     invariant every entry in entries { explains_one(entry, records, first, last) }
     invariant entries.sum(entry => entry.shown_charges())
-      == records.visits[..at].sum(it => car_charges(it, log, first, last))
+      == records.stays[..at].sum(it => car_charges(it, log, first, last))
     invariant entries.sum(entry => entry.shown_credit())
-      == records.visits[..at].sum(it => car_credit(it, log, first, last))
+      == records.stays[..at].sum(it => car_credit(it, log, first, last))
 
     if not stay.is_on_clock_between(first, last) {
       prove car_charges(stay, log, first, last) == 0 and car_credit(stay, log, first, last) == 0
@@ -211,7 +211,7 @@ pub fn Statement.new(records: Records, first: Day, last: Day, brought_forward: C
     entries.push(entry_for(records.ids[at], stay, records.yard, bunches, first, last))
   }
 
-  prove identical(records.visits[..records.visits.size], log.visits)
+  prove identical(records.stays[..records.stays.size], log.stays)
   prove entries.sum(entry => entry.shown_charges()) == charges_between(log, first, last)
   prove entries.sum(entry => entry.shown_credit()) == credit_between(log, first, last)
   entries.sort_by(entry => entry.id[..])
@@ -224,8 +224,8 @@ pub fn Statement.new(records: Records, first: Day, last: Day, brought_forward: C
   Statement { first, last, entries, balance: balance.settle(charges, brought_forward, earned) }
 }
 
-fn entry_for(id: Str, stay: Visit, yard: Yard, bunches: Bunches, first: Day, last: Day) -> Entry {
-  proved require first <= last, bunches.are_of(yard.log, first, last), yard.log.visits.has(stay)
+fn entry_for(id: Str, stay: Stay, yard: Yard, bunches: Bunches, first: Day, last: Day) -> Entry {
+  proved require first <= last, bunches.are_of(yard.log, first, last), yard.log.stays.has(stay)
   claim result.id == id and is_entry_of(result, stay, yard.log)
   claim every day: Day {
     is_wanted = first <= day <= last and stay.arrived <= day <= (stay.released else day)

@@ -1,8 +1,8 @@
 // A car's clock: whose doing each day of its stay was, and so whether it's free, excused or
 // charged.
 import ./calendar { Day, Period }
+import ./stay { Stay }
 import ./track { Room }
-import ./visit { Visit }
 import ./yard { Log, Yard }
 
 pub table Reason | is_customers: Bool | explanation: Str {
@@ -25,7 +25,7 @@ table reason_for_waiting(is_ordered: Bool, room: Room) -> Reason {
 }
 
 // The table of reasons in README.md, in terms of nothing but the log.
-pub spec fn logged_reason(stay: Visit, log: Log, day: Day) -> Reason {
+pub spec fn logged_reason(stay: Stay, log: Log, day: Day) -> Reason {
   opaque
 
   if day == stay.arrived { return :arrived }
@@ -47,7 +47,7 @@ pub spec fn logged_reason(stay: Visit, log: Log, day: Day) -> Reason {
 }
 
 // A waiting car's day is judged by its last order, and by the room that there was that day.
-pub fn reason_on(stay: Visit, yard: Yard, day: Day) -> Reason {
+pub fn reason_on(stay: Stay, yard: Yard, day: Day) -> Reason {
   claim result == logged_reason(stay, yard.log, day)
 
   // A car that's outside is the customer's doing exactly when they hadn't ordered it, though they
@@ -57,7 +57,7 @@ pub fn reason_on(stay: Visit, yard: Yard, day: Day) -> Reason {
     result.is_customers
       == if stay.orders.last_where(order => order.day <= day) is some(order) {
         yard.log.sidings.get(order.siding) is some(sizes)
-          and track.is_full(order.siding, sizes, yard.log.visits, day)
+          and track.is_full(order.siding, sizes, yard.log.stays, day)
       } else {
         yard.log.has_room(day, :open)
           or (yard.log.has_room(day, :full) and not yard.log.has_room(day, :blocked))
@@ -83,7 +83,7 @@ pub fn reason_on(stay: Visit, yard: Yard, day: Day) -> Reason {
 }
 
 // The days through `today` between a car's arrival and its delivery, if there were any.
-pub fn days_waiting(stay: Visit, today: Day) -> Period? {
+pub fn days_waiting(stay: Stay, today: Day) -> Period? {
   claim if result is some(it) {
     stay.arrived < it.first <= it.last <= today
       and not (stay.delivered is some(day) and day <= it.last)
@@ -113,7 +113,7 @@ pub fn Line.explanation(self) -> Str? {
 pub data Timesheet { lines: List<Line>, free_days_left: Int }
 
 // How many of the days before `end` were the customer's doing.
-pub spec fn customers_days(stay: Visit, log: Log, end: Int) -> Int {
+pub spec fn customers_days(stay: Stay, log: Log, end: Int) -> Int {
   claim result >= 0
   decreases max(0, end - stay.arrived)
 
@@ -122,7 +122,7 @@ pub spec fn customers_days(stay: Visit, log: Log, end: Int) -> Int {
   customers_days(stay, log, day) + if logged_reason(stay, log, day).is_customers { 1 } else { 0 }
 }
 
-pub spec fn is_right(line: Line, stay: Visit, log: Log) -> Bool {
+pub spec fn is_right(line: Line, stay: Stay, log: Log) -> Bool {
   is_past_free_time = customers_days(stay, log, line.day) >= stay.terms.free_days
   line.reason == logged_reason(stay, log, line.day)
     and (line.status is :excused) == not line.reason.is_customers
@@ -131,13 +131,13 @@ pub spec fn is_right(line: Line, stay: Visit, log: Log) -> Bool {
 
 // How many of the days before `end` are charged: those that were the customer's, less the free
 // ones.
-pub spec fn charged_days(stay: Visit, log: Log, end: Int) -> Int {
+pub spec fn charged_days(stay: Stay, log: Log, end: Int) -> Int {
   stop = if stay.released is some(day) { min(end, day + 1) } else { end }
   max(0, customers_days(stay, log, stop) - stay.terms.free_days)
 }
 
 // Accounts for the days of a stay from `first` through `last`.
-pub fn Timesheet.new(stay: Visit, yard: Yard, first: Day, last: Day) -> Timesheet {
+pub fn Timesheet.new(stay: Stay, yard: Yard, first: Day, last: Day) -> Timesheet {
   // Each of those days has exactly one line, and no other day has any.
   claim every day: Day {
     is_wanted = first <= day <= last and stay.arrived <= day <= (stay.released else day)
@@ -186,7 +186,7 @@ table status_for(is_customers: Bool, has_free_days: Bool) -> Status {
 }
 
 // The free days that the car still had when `end` began.
-fn free_days_before(stay: Visit, yard: Yard, end: Int) -> Int {
+fn free_days_before(stay: Stay, yard: Yard, end: Int) -> Int {
   require end <= calendar.last_day + 1
   claim result == max(0, stay.terms.free_days - customers_days(stay, yard.log, end))
 

@@ -3,12 +3,12 @@ import ./siding { Siding }
 
 // Describes the first car's days from `first` through `last`.
 fn days(
-  visits: [Visit],
+  stays: [Stay],
   last: Day,
   sidings: Map<Text, Siding> = dock(1),
   first: Day = 0,
 ) -> List<Text> {
-  sheet = Timesheet(visits[0], Yard(sidings, visits, 0, last), first, last)
+  sheet = Timesheet(stays[0], Yard(sidings, stays, 0, last), first, last)
   sheet.lines.map(line => "{line.day} {line.status.name} {line.reason.name}")
 }
 
@@ -49,13 +49,13 @@ test "the clock runs outside a full siding, until the car that's in the way is r
 }
 
 test "a missed pickup excuses a car that wasn't ordered, unless there was room elsewhere" {
-  visits = [car(1), car(0, 0, 0, 1, left: 2)]
-  expect days(visits, 3, first: 2) == ["2 excused missed_pickup", "3 free not_ordered"]
-  expect days(visits, 2, dock(2), first: 2) == ["2 free not_ordered"]
+  stays = [car(1), car(0, 0, 0, 1, left: 2)]
+  expect days(stays, 3, first: 2) == ["2 excused missed_pickup", "3 free not_ordered"]
+  expect days(stays, 2, dock(2), first: 2) == ["2 free not_ordered"]
 
   var sidings = dock(1)
   sidings.get_or_insert("shed", Siding()).resize(0, 1)
-  expect days(visits, 2, sidings, first: 2) == ["2 free not_ordered"]
+  expect days(stays, 2, sidings, first: 2) == ["2 free not_ordered"]
 }
 
 test "each car that stood there or was released that day takes one spot, and no more" {
@@ -70,8 +70,8 @@ test "each car that stood there or was released that day takes one spot, and no 
 }
 
 test "a spot that was released that day isn't room for a car that wasn't ordered" {
-  visits = [car(1), car(0, 0, 0, 1, left: 3), car(0, 0, 0, 2)]
-  expect days(visits, 3, dock(2), first: 2) == ["2 excused missed_pickup", "3 free not_ordered"]
+  stays = [car(1), car(0, 0, 0, 1, left: 3), car(0, 0, 0, 2)]
+  expect days(stays, 3, dock(2), first: 2) == ["2 excused missed_pickup", "3 free not_ordered"]
 }
 
 test "a siding that closes on the day of a release is closed that day" {
@@ -94,9 +94,9 @@ test "a redirected car is judged by the siding that it was ordered onto that day
 }
 
 test "a stay that's cut in two has the same days" {
-  visits = [car(1, 3, 5, 9)]
+  stays = [car(1, 3, 5, 9)]
   cut = each(0..12)
-  expect days(visits, cut) + days(visits, 12, first: cut + 1) == days(visits, 12)
+  expect days(stays, cut) + days(stays, 12, first: cut + 1) == days(stays, 12)
 }
 
 type Few = Int where 0 <= it <= 3
@@ -107,15 +107,15 @@ type Queue = List<(Few, Bool)> where it.size <= 12
 
 // The cars all arrive on day 1, and take the spots in turn. Returns each one's charged days.
 fn charged_in_turn(spots: u8, queue: [(Few, Bool)]) -> List<Int> {
-  var visits = List<Visit>(), released = 2
+  var stays = List<Stay>(), released = 2
   for at, (gap, is_next_morning) in queue {
-    freed = visits.get(at - spots)?.released
+    freed = stays.get(at - spots)?.released
     released = max(released + gap, (freed else 1) + 1)
-    visits.push(car(1, 1, freed.map(day => day + Int(is_next_morning)) else 1, released))
+    stays.push(car(1, 1, freed.map(day => day + Int(is_next_morning)) else 1, released))
   }
 
-  yard = Yard(dock(spots), visits, 1, released)
-  visits.map(stay => Timesheet(stay, yard, 1, released).lines.count(it => it.status is :charged))
+  yard = Yard(dock(spots), stays, 1, released)
+  stays.map(stay => Timesheet(stay, yard, 1, released).lines.count(it => it.status is :charged))
 }
 
 test "each car costs the same, whether spots are refilled that evening or the next morning" (

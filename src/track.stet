@@ -2,20 +2,20 @@
 // day.
 import ./calendar { Day }
 import ./siding { Siding }
-import ./visit { Visit }
+import ./stay { Stay, agree_on, placed_alike }
 
 // The lists have the days of all of its cars.
 pub type Track {
   siding: Siding,
   deliveries: List<Day>,
   releases: List<Day>,
-  left_days: List<Day>,
+  missed_pickups: List<Day>,
   prompt_pickups: List<Day>,  // the releases of the cars that were gone by the end of that day
 }
-  claim @deliveries.is_sorted() and @releases.is_sorted() and @left_days.is_sorted()
+  claim @deliveries.is_sorted() and @releases.is_sorted() and @missed_pickups.is_sorted()
   claim @prompt_pickups.is_sorted()
 
-spec fn is_held(stay: Visit, name: Str, day: Int) -> Bool {
+spec fn is_held(stay: Stay, name: Str, day: Int) -> Bool {
   stay.was_delivered_to(name)
     and stay.delivered is some(delivered)
     and delivered <= day
@@ -23,75 +23,75 @@ spec fn is_held(stay: Visit, name: Str, day: Int) -> Bool {
 }
 
 // The car had been released, and the railroad hadn't taken it away.
-spec fn is_left_behind(stay: Visit, name: Str, day: Day) -> Bool {
-  stay.was_delivered_to(name) and stay.left_days.has(day)
+spec fn is_left_behind(stay: Stay, name: Str, day: Day) -> Bool {
+  stay.was_delivered_to(name) and stay.missed_pickups.has(day)
 }
 
 // Whether the car stood on this siding at the end of a day.
-pub spec fn is_standing(logged: Visit?, name: Str, day: Day) -> Bool {
+pub spec fn is_standing(logged: Stay?, name: Str, day: Day) -> Bool {
   opaque
 
   logged is some(stay) and (is_held(stay, name, day) or is_left_behind(stay, name, day))
 }
 
 // Where a car stood depends only on what was logged through that day.
-pub proof fn stands_alike(one: Visit?, other: Visit?, name: Str, day: Day) {
-  require every earlier: Day { earlier > day or visit.agree_on(one, other, earlier) }
+pub proof fn stands_alike(one: Stay?, other: Stay?, name: Str, day: Day) {
+  require every earlier: Day { earlier > day or agree_on(one, other, earlier) }
   claim if is_standing(one, name, day) { is_standing(other, name, day) }
 
-  if one is some(stay) and is_standing(one, name, day) { visit.placed_alike(stay, other, day) }
+  if one is some(stay) and is_standing(one, name, day) { placed_alike(stay, other, day) }
 }
 
-pub proof fn standing_is_here(stay: Visit, name: Str, day: Day) {
+pub proof fn standing_is_here(stay: Stay, name: Str, day: Day) {
   claim if is_standing(stay, name, day) { stay.siding() == name and day <= stay.last_day() }
 }
 
-pub proof fn standing_is_counted(name: Str, visits: [Visit], day: Day) {
-  claim visits.count(stay => is_standing(stay, name, day)) <= cars_on(name, visits, day)
+pub proof fn standing_is_counted(name: Str, stays: [Stay], day: Day) {
+  claim stays.count(stay => is_standing(stay, name, day)) <= cars_on(name, stays, day)
 }
 
 // How many cars stood on a siding at the end of a day, whether or not they had been released.
-pub spec fn cars_on(name: Str, visits: [Visit], day: Day) -> Int {
-  visits.count(stay => is_held(stay, name, day))
-    + visits.count(stay => is_left_behind(stay, name, day))
+pub spec fn cars_on(name: Str, stays: [Stay], day: Day) -> Int {
+  stays.count(stay => is_held(stay, name, day))
+    + stays.count(stay => is_left_behind(stay, name, day))
 }
 
 // The car stood on the siding at the end of the day, or was released from it that day.
-spec fn uses_spot(stay: Visit, name: Str, day: Day) -> Bool {
+spec fn uses_spot(stay: Stay, name: Str, day: Day) -> Bool {
   is_held(stay, name, day)
     or is_left_behind(stay, name, day)
     or (stay.was_delivered_to(name) and stay.released == day)
 }
 
 // The day is one of those from the car's delivery to this siding through its release.
-spec fn is_with_customer(stay: Visit, name: Str, day: Day) -> Bool {
+spec fn is_with_customer(stay: Stay, name: Str, day: Day) -> Bool {
   stay.was_delivered_to(name)
     and stay.delivered is some(delivered)
     and delivered <= day <= (stay.released else day)
 }
 
 // The customer had a car for every spot that day, and the railroad left none behind.
-pub spec fn is_full(name: Str, siding: Siding, visits: [Visit], day: Day) -> Bool {
-  0 < siding.capacity_on(day) <= visits.count(stay => is_with_customer(stay, name, day))
-    and not visits.any(stay => is_left_behind(stay, name, day))
+pub spec fn is_full(name: Str, siding: Siding, stays: [Stay], day: Day) -> Bool {
+  0 < siding.capacity_on(day) <= stays.count(stay => is_with_customer(stay, name, day))
+    and not stays.any(stay => is_left_behind(stay, name, day))
 }
 
 // The room that a siding had on a day, straight from the log.
-pub spec fn logged_room(name: Str, siding: Siding, visits: [Visit], day: Day) -> Room {
+pub spec fn logged_room(name: Str, siding: Siding, stays: [Stay], day: Day) -> Room {
   opaque
 
-  claim (result is :full) == is_full(name, siding, visits, day)
+  claim (result is :full) == is_full(name, siding, stays, day)
 
   if siding.capacity_on(day) == 0 { return :closed }
-  if visits.count(stay => uses_spot(stay, name, day)) < siding.capacity_on(day) { return :open }
-  if visits.count(stay => is_left_behind(stay, name, day)) > 0 { :blocked } else { :full }
+  if stays.count(stay => uses_spot(stay, name, day)) < siding.capacity_on(day) { return :open }
+  if stays.count(stay => is_left_behind(stay, name, day)) > 0 { :blocked } else { :full }
 }
 
 // One siding's days, as a Track has them, but in any order.
 data Moves {
   deliveries: List<Day> = [],
   releases: List<Day> = [],
-  left_days: List<Day> = [],
+  missed_pickups: List<Day> = [],
   prompt_pickups: List<Day> = [],
 }
 
@@ -100,7 +100,7 @@ spec fn Moves.held_on(self, day: Day) -> Int {
 }
 
 spec fn Moves.left_on(self, day: Day) -> Int {
-  @left_days.count(it => it <= day) - @left_days.count(it => it <= day - 1)
+  @missed_pickups.count(it => it <= day) - @missed_pickups.count(it => it <= day - 1)
 }
 
 spec fn Moves.in_use_on(self, day: Day) -> Int {
@@ -110,7 +110,7 @@ spec fn Moves.in_use_on(self, day: Day) -> Int {
     - @prompt_pickups.count(it => it <= day - 1)
 }
 
-fn Moves.add(edit self, stay: Visit, name: Str) {
+fn Moves.add(edit self, stay: Stay, name: Str) {
   proved require stay.was_delivered_to(name)
   claim every day: Day {
     @held_on(day) == (old self).held_on(day) + Int(is_held(stay, name, day))
@@ -125,37 +125,37 @@ fn Moves.add(edit self, stay: Visit, name: Str) {
   }
 
   prove every day: Day {
-    stay.left_days.count(it => it <= day) - stay.left_days.count(it => it <= day - 1)
-      == Int(stay.left_days.has(day))
+    stay.missed_pickups.count(it => it <= day) - stay.missed_pickups.count(it => it <= day - 1)
+      == Int(stay.missed_pickups.has(day))
   } by {
-    counted_once(stay.left_days, day)
+    counted_once(stay.missed_pickups, day)
   }
 
   if stay.delivered is some(day) { @deliveries.push(day) }
   if stay.released is some(day) {
     @releases.push(day)
-    if not stay.left_days.has(day) { @prompt_pickups.push(day) }
+    if not stay.missed_pickups.has(day) { @prompt_pickups.push(day) }
   }
 
-  @left_days.extend(stay.left_days)
+  @missed_pickups.extend(stay.missed_pickups)
 }
 
-spec fn lists_moves(by_siding: Map<Text, Moves>, visits: [Visit]) -> Bool {
+spec fn lists_moves(by_siding: Map<Text, Moves>, stays: [Stay]) -> Bool {
   every name: Text, day: Day {
     moves = by_siding.get(name) else Moves {}
-    moves.held_on(day) == visits.count(stay => is_held(stay, name, day))
-      and moves.left_on(day) == visits.count(stay => is_left_behind(stay, name, day))
-      and moves.in_use_on(day) == visits.count(stay => uses_spot(stay, name, day))
+    moves.held_on(day) == stays.count(stay => is_held(stay, name, day))
+      and moves.left_on(day) == stays.count(stay => is_left_behind(stay, name, day))
+      and moves.in_use_on(day) == stays.count(stay => uses_spot(stay, name, day))
   }
 }
 
 // There can be years of cars, so all of the sidings share one pass over them.
-fn moves_by_siding(visits: [Visit]) -> Map<Text, Moves> {
-  claim lists_moves(result, visits)
+fn moves_by_siding(stays: [Stay]) -> Map<Text, Moves> {
+  claim lists_moves(result, stays)
 
   var by_siding = Map<Text, Moves>()
-  for at, stay in visits {
-    invariant lists_moves(by_siding, visits[..at])
+  for at, stay in stays {
+    invariant lists_moves(by_siding, stays[..at])
 
     name = stay.siding() else continue
     by_siding.get_or_insert(name, Moves {}).add(stay, name)
@@ -177,29 +177,29 @@ fn Track.new(siding: Siding, moves: Moves) -> Track {
     siding,
     deliveries: moves.deliveries.sorted(),
     releases: moves.releases.sorted(),
-    left_days: moves.left_days.sorted(),
+    missed_pickups: moves.missed_pickups.sorted(),
     prompt_pickups: moves.prompt_pickups.sorted(),
   }
 }
 
-pub spec fn Track.is_of(self, name: Str, siding: Siding, visits: [Visit]) -> Bool {
-  every day: Day { @room_on(day) == logged_room(name, siding, visits, day) }
+pub spec fn Track.is_of(self, name: Str, siding: Siding, stays: [Stay]) -> Bool {
+  every day: Day { @room_on(day) == logged_room(name, siding, stays, day) }
 }
 
-// Each siding's track, which is right for any day on which `visits` has all of the cars that were
+// Each siding's track, which is right for any day on which `stays` has all of the cars that were
 // there.
-pub fn tracks_of(sidings: Map<Text, Siding>, visits: [Visit]) -> Map<Text, Track> {
+pub fn tracks_of(sidings: Map<Text, Siding>, stays: [Stay]) -> Map<Text, Track> {
   claim every name, each in result {
-    sidings.get(name) is some(sizes) and each.is_of(name, sizes, visits)
+    sidings.get(name) is some(sizes) and each.is_of(name, sizes, stays)
   }
 
   claim every name, _ in sidings { result.has(name) }
 
-  moves = moves_by_siding(visits)
+  moves = moves_by_siding(stays)
   var tracks = Map<Text, Track>()
   for name, sizes in sidings {
     invariant every other, each in tracks {
-      sidings.get(other) is some(its) and each.is_of(other, its, visits)
+      sidings.get(other) is some(its) and each.is_of(other, its, stays)
     }
 
     invariant every other, _ in sidings { _rest.has(other) or tracks.has(other) }
@@ -228,7 +228,7 @@ fn Track.held_on(self, day: Int) -> Int {
 
 // The released cars that the railroad had left behind.
 fn Track.left_on(self, day: Int) -> Int {
-  count_through(@left_days, day) - count_through(@left_days, day - 1)
+  count_through(@missed_pickups, day) - count_through(@missed_pickups, day - 1)
 }
 
 fn Track.standing_on(self, day: Int) -> Int { @held_on(day) + @left_on(day) }
@@ -256,7 +256,7 @@ fn Track.fits_on(self, day: Day) -> Bool { @standing_on(day) <= @siding.capacity
 fn Track.fits_from(self, first: Day) -> Bool {
   claim result == every day: Day { day < first or @fits_on(day) }
 
-  days = [first] + @deliveries + @left_days + @siding.resizings.map(resizing => resizing.day)
+  days = [first] + @deliveries + @missed_pickups + @siding.resizings.map(resizing => resizing.day)
   fits = days.all(day => day < first or @fits_on(day))
   prove every day: Day {
     if fits { day < first or @fits_on(day) }
@@ -270,14 +270,14 @@ fn Track.fits_from(self, first: Day) -> Bool {
 proof fn fits_between_events(track: Track, first: Day, day: Day) {
   require track.fits_on(first)
   require every other in track.deliveries { other < first or track.fits_on(other) }
-  require every other in track.left_days { other < first or track.fits_on(other) }
+  require every other in track.missed_pickups { other < first or track.fits_on(other) }
   require every it in track.siding.resizings { it.day < first or track.fits_on(it.day) }
   claim day < first or track.fits_on(day)
   decreases max(0, day - first)
 
   if day > first
       and not track.deliveries.has(day)
-      and not track.left_days.has(day)
+      and not track.missed_pickups.has(day)
       and not track.siding.resizings.any(it => it.day == day) {
     fits_between_events(track, first, day - 1)
     prove track.releases.count(it => it <= day) >= track.releases.count(it => it <= day - 1)
@@ -285,18 +285,18 @@ proof fn fits_between_events(track: Track, first: Day, day: Day) {
 }
 
 // Whether a siding has room for its cars at the end of `first`, and of every later day.
-pub fn has_room_from(name: Str, siding: Siding, visits: [Visit], first: Day) -> Bool {
+pub fn has_room_from(name: Str, siding: Siding, stays: [Stay], first: Day) -> Bool {
   claim result == every day: Day {
-    day < first or cars_on(name, visits, day) <= siding.capacity_on(day)
+    day < first or cars_on(name, stays, day) <= siding.capacity_on(day)
   }
 
-  Track(siding, moves_by_siding(visits).get(name) else Moves {}).fits_from(first)
+  Track(siding, moves_by_siding(stays).get(name) else Moves {}).fits_from(first)
 }
 
 // How many of a siding's spots no car is on at the end of `day`.
-pub fn empty_spots(name: Str, siding: Siding, visits: [Visit], day: Day) -> Int {
-  claim result == siding.capacity_on(day) - cars_on(name, visits, day)
+pub fn empty_spots(name: Str, siding: Siding, stays: [Stay], day: Day) -> Int {
+  claim result == siding.capacity_on(day) - cars_on(name, stays, day)
 
-  moves = moves_by_siding(visits).get(name) else Moves {}
+  moves = moves_by_siding(stays).get(name) else Moves {}
   siding.capacity_on(day) - Track(siding, moves).standing_on(day)
 }

@@ -3,7 +3,7 @@ import bytes { Bytes }
 import ../calendar { Day }
 import ../customer { Terms }
 import ../siding { Capacity, Siding }
-import ../visit { Order, Visit }
+import ../stay { Order, Stay }
 
 // A car with two free days and then 100 cents a day. An order is for the dock.
 pub fn car(
@@ -13,8 +13,8 @@ pub fn car(
   released: Day? = none,
   left: Day? = none,
   shipped: Day = 0,
-) -> Visit {
-  var stay = Visit("UP 1", Terms { free_days: 2, daily_rate_cents: 100 }, shipped, arrived)
+) -> Stay {
+  var stay = Stay("UP 1", Terms { free_days: 2, daily_rate_cents: 100 }, shipped, arrived)
   if ordered is some(day) { stay.order(day, "dock") }
   if delivered is some(day) { stay.deliver(day) }
   if released is some(day) { stay.release(day) }
@@ -22,7 +22,8 @@ pub fn car(
   stay
 }
 
-data SavedVisit is Bytes {
+// A row of the store, which keeps missed pickups under their first name.
+data SavedStay is Bytes {
   car: Text,
   terms: Terms,
   shipped: Day,
@@ -34,14 +35,22 @@ data SavedVisit is Bytes {
 }
 
 // The stay as an earlier release could have saved it, with just these missed pickups.
-pub fn saved_with(stay: Visit, left_days: [Day]) -> Visit {
-  Visit { car: number, terms, shipped, arrived, orders, delivered, released, .. } = stay
+pub fn saved_with(stay: Stay, days: [Day]) -> Stay {
+  Stay { car: number, terms, shipped, arrived, orders, delivered, released, .. } = stay
+  saved = SavedStay {
+    car: number,
+    terms,
+    shipped,
+    arrived,
+    orders,
+    delivered,
+    released,
+    left_days: days,
+  }
+
   var row = List<u8>()
-  bytes.write_row(
-    SavedVisit { car: number, terms, shipped, arrived, orders, delivered, released, left_days },
-    edit row,
-  )
-  bytes.read_row<Visit>(row) else panic("an old stay can still be read")
+  bytes.write_row(saved, edit row)
+  bytes.read_row<Stay>(row) else panic("an old stay can still be read")
 }
 
 pub fn dock(capacity: Capacity) -> Map<Text, Siding> {

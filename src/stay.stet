@@ -6,7 +6,7 @@ import ./customer { Terms }
 
 pub data Order { day: Day, siding: Text }
 
-pub type Visit {
+pub type Stay {
   pub readonly car: Text,
   pub readonly terms: Terms,  // as they were when the arrival was logged
   pub readonly shipped: Day,
@@ -16,7 +16,7 @@ pub type Visit {
   pub readonly released: Day? = none,
   // A released car is taken to be gone by the end of that day, unless a pickup was missed. These
   // are the days at whose end it still stood on the siding, oldest first.
-  pub readonly left_days: List<Day> = [],
+  pub readonly missed_pickups: List<Day> = [],
 }
   // A car is shipped, arrives, is ordered, is delivered and is released, in that order.
   claim @shipped <= @arrived
@@ -24,15 +24,16 @@ pub type Visit {
   claim every i in 1..@orders.size { @orders[i - 1].day <= @orders[i].day }
   claim if @delivered is some(day) { @orders.last() is some(order) and order.day <= day }
   claim if @released is some(day) { @delivered is some(delivery) and delivery <= day }
-  claim every day in @left_days { @released is some(release) and release <= day }
-  claim every i in 1..@left_days.size { @left_days[i - 1] < @left_days[i] }
+  claim every day in @missed_pickups { @released is some(release) and release <= day }
+  claim every i in 1..@missed_pickups.size { @missed_pickups[i - 1] < @missed_pickups[i] }
 
-pub Visit is store.Row
-pub Visit is Equal
+// Earlier releases saved the field under this name.
+pub Stay is store.Row { missed_pickups as "left_days" }
+pub Stay is Equal
 
-pub fn Visit.new(car: Str, terms: Terms, shipped: Day, arrived: Day) -> Visit {
+pub fn Stay.new(car: Str, terms: Terms, shipped: Day, arrived: Day) -> Stay {
   check_in_order(shipped, arrived)
-  Visit { car, terms, shipped, arrived }
+  Stay { car, terms, shipped, arrived }
 }
 
 fn check_in_order(earlier: Day, later: Day) {
@@ -43,12 +44,12 @@ fn check_in_order(earlier: Day, later: Day) {
 
 // An earlier shipping date is taken for a mistyped year, which would earn other cars credit.
 // Earlier releases saved such stays, and one of those may keep its two dates.
-pub fn Visit.is_plausibly_shipped(self, former: Visit?) -> Bool {
+pub fn Stay.is_plausibly_shipped(self, former: Stay?) -> Bool {
   @arrived - @shipped < 365
     or (former is some(it) and it.shipped == @shipped and it.arrived == @arrived)
 }
 
-pub fn Visit.check_shipping(self, former: Visit?) {
+pub fn Stay.check_shipping(self, former: Stay?) {
   error.check(
     @is_plausibly_shipped(former),
     "the car was shipped 365 days or more before it arrived",
@@ -57,15 +58,15 @@ pub fn Visit.check_shipping(self, former: Visit?) {
 }
 
 // The last day on which the car was here. Until it's released, that's the end of the calendar.
-pub fn Visit.last_day(self) -> Day { @left_days.last() else @released else calendar.last_day }
+pub fn Stay.last_day(self) -> Day { @missed_pickups.last() else @released else calendar.last_day }
 
 // Whether any day from its arrival through its release is among these.
-pub fn Visit.is_on_clock_between(self, first: Day, last: Day) -> Bool {
+pub fn Stay.is_on_clock_between(self, first: Day, last: Day) -> Bool {
   @arrived <= last and first <= (@released else first)
 }
 
 // The siding that the car was delivered to.
-pub fn Visit.siding(self) -> Str? {
+pub fn Stay.siding(self) -> Str? {
   if @delivered is none { return none }
   order = try @orders.last()
   order.siding
@@ -75,7 +76,7 @@ pub fn Visit.siding(self) -> Str? {
 // count as that, and nor does sending it elsewhere and back on one day.
 pub data Placement { first_ordered: Day, last_ordered: Day, delivered: Day }
 
-pub fn Visit.placement(self) -> Placement? {
+pub fn Stay.placement(self) -> Placement? {
   claim result?.delivered == @delivered
   claim if result is some(it) {
     @orders.map(order => order.day).min() == it.first_ordered and @is_bound_since(it.last_ordered)
@@ -89,7 +90,7 @@ pub fn Visit.placement(self) -> Placement? {
 }
 
 // Each day from `first` on ended with the car bound for the same siding, and the day before didn't.
-spec fn Visit.is_bound_since(self, first: Day) -> Bool {
+spec fn Stay.is_bound_since(self, first: Day) -> Bool {
   opaque
 
   @destination_on(first - 1) != @destination_on(first) and every day: Day {
@@ -97,7 +98,7 @@ spec fn Visit.is_bound_since(self, first: Day) -> Bool {
   }
 }
 
-fn Visit.bound_since(self) -> Day? {
+fn Stay.bound_since(self) -> Day? {
   claim never panics
   claim terminates
   claim (result is none) == @orders.is_empty()
@@ -118,24 +119,24 @@ fn Visit.bound_since(self) -> Day? {
   since
 }
 
-pub fn Visit.was_delivered_to(self, name: Str) -> Bool { @siding() == name }
+pub fn Stay.was_delivered_to(self, name: Str) -> Bool { @siding() == name }
 
 // The siding that the car was ordered onto, as of the end of `day`.
-pub spec fn Visit.destination_on(self, day: Int) -> Text? {
+pub spec fn Stay.destination_on(self, day: Int) -> Text? {
   @orders.last_where(order => order.day <= day)?.siding
 }
 
 // The same by a binary search, since a car can have many orders on each day that it waits.
-pub fn Visit.bound_for(self, day: Int) -> Str? {
+pub fn Stay.bound_for(self, day: Int) -> Str? {
   claim result == @destination_on(day)
 
   (try @orders.get(@orders.partition_point(order => order.day <= day) - 1)).siding
 }
 
-pub fn Visit.order_count_on(self, day: Day) -> Int { @orders.count(order => order.day == day) }
+pub fn Stay.order_count_on(self, day: Day) -> Int { @orders.count(order => order.day == day) }
 
 // Orders the car onto a siding, or redirects it to another.
-pub fn Visit.order(edit self, day: Day, siding: Str) {
+pub fn Stay.order(edit self, day: Day, siding: Str) {
   claim if succeeds { @destination_on(day) == siding }
   claim if succeeds { @orders == old @orders + [Order { day, siding }] }
 
@@ -145,7 +146,7 @@ pub fn Visit.order(edit self, day: Day, siding: Str) {
 }
 
 // Puts the car on the siding that it was last ordered onto.
-pub fn Visit.deliver(edit self, day: Day) {
+pub fn Stay.deliver(edit self, day: Day) {
   @check_waiting()
   order =
     @orders.last() else fail error.conflict("the car hasn't been ordered", code: "not_ordered")
@@ -153,7 +154,7 @@ pub fn Visit.deliver(edit self, day: Day) {
   @delivered = day
 }
 
-pub fn Visit.release(edit self, day: Day) {
+pub fn Stay.release(edit self, day: Day) {
   delivered =
     @delivered else fail error.conflict("the car hasn't been delivered", code: "not_delivered")
   if @released is not none {
@@ -166,28 +167,28 @@ pub fn Visit.release(edit self, day: Day) {
 
 // The log has the car gone at the end of this day, and yet left behind on a later one. Earlier
 // releases saved such stays, so the type has to allow them.
-spec fn is_gap(visit: Visit?, day: Day) -> Bool {
-  visit is some(stay)
+spec fn is_gap(logged: Stay?, day: Day) -> Bool {
+  logged is some(stay)
     and stay.released is some(released)
     and released <= day < stay.last_day()
-    and not stay.left_days.has(day)
+    and not stay.missed_pickups.has(day)
 }
 
-pub spec fn opens_no_gap(before: Visit?, after: Visit?) -> Bool {
+pub spec fn opens_no_gap(before: Stay?, after: Stay?) -> Bool {
   opaque
 
   every day: Day { is_gap(before, day) or not is_gap(after, day) }
 }
 
 // Whether no missed pickup is left out, or else they're `former`'s, less any that were taken back.
-pub fn Visit.has_no_new_gap(self, former: Visit?) -> Bool {
+pub fn Stay.has_no_new_gap(self, former: Stay?) -> Bool {
   claim if result { opens_no_gap(former, self) }
 
   released = @released else return true
-  @left_days == days_from(released, @left_days.last() else return true)
+  @missed_pickups == days_from(released, @missed_pickups.last() else return true)
     or (former is some(it)
       and it.released == released
-      and it.left_days.first_items(@left_days.size) == @left_days)
+      and it.missed_pickups.first_items(@missed_pickups.size) == @missed_pickups)
 }
 
 fn days_from(first: Day, last: Day) -> List<Day> {
@@ -199,51 +200,51 @@ fn days_from(first: Day, last: Day) -> List<Day> {
 
 // Records that the railroad hadn't taken the car away by the end of `day`, and so hadn't on any
 // day from its release through its latest missed pickup.
-pub fn Visit.miss_pickup(edit self, day: Day) {
+pub fn Stay.miss_pickup(edit self, day: Day) {
   claim if succeeds { @is_left_through(max(day, (old self).last_day())) }
 
   released = @checked_release()
   check_in_order(released, day)
-  @left_days = days_from(released, max(day, @last_day()))
+  @missed_pickups = days_from(released, max(day, @last_day()))
 }
 
-spec fn Visit.is_left_through(self, last: Day) -> Bool {
+spec fn Stay.is_left_through(self, last: Day) -> Bool {
   @released is some(released)
-    and every day: Day { @left_days.has(day) == (released <= day <= last) }
+    and every day: Day { @missed_pickups.has(day) == (released <= day <= last) }
 }
 
 // Records a correction's missed pickups, which may be in any order, and fills in the days before
 // them. If they and the release are as `former` had them, any gap that it had stays.
-pub fn Visit.set_missed_pickups(edit self, days: [Day], former: Visit?) {
+pub fn Stay.set_missed_pickups(edit self, days: [Day], former: Stay?) {
   claim if succeeds {
     if former is some(it)
         and it.released == @released
-        and every day: Day { it.left_days.has(day) == days.has(day) } {
-      @left_days == it.left_days
+        and every day: Day { it.missed_pickups.has(day) == days.has(day) } {
+      @missed_pickups == it.missed_pickups
     } else if days.max() is some(latest) {
       @is_left_through(latest)
     } else {
-      @left_days.is_empty()
+      @missed_pickups.is_empty()
     }
   }
 
-  if former is some(it) and it.released == @released and Set.of(it.left_days) == Set.of(days) {
-    @left_days = it.left_days
+  if former is some(it) and it.released == @released and Set.of(it.missed_pickups) == Set.of(days) {
+    @missed_pickups = it.missed_pickups
     return
   }
 
-  @left_days = []
+  @missed_pickups = []
   if days.min() is some(earliest) { check_in_order(@checked_release(), earliest) }
   if days.max() is some(latest) { @miss_pickup(latest) }
 }
 
-fn Visit.checked_release(self) -> Day {
+fn Stay.checked_release(self) -> Day {
   @released else fail error.conflict("the car hasn't been released", code: "not_released")
 }
 
 // A mistake is taken back from the latest event to the earliest. Each of these fails with 404 if
 // there's no such event.
-pub fn Visit.undo_order(edit self, day: Day) {
+pub fn Stay.undo_order(edit self, day: Day) {
   if not @orders.any(order => order.day == day) { fail error.not_found() }
   check_is_latest(@delivered is none and @orders.last()?.day == day)
   _ = @orders.pop()
@@ -251,7 +252,7 @@ pub fn Visit.undo_order(edit self, day: Day) {
 
 // Logging an order and taking it back leaves the log as it was, and so the charges too. This is
 // here for its claim, and nothing calls it.
-pub fn order_can_be_taken_back(stay: Visit, day: Day, siding: Str) -> Bool {
+pub fn order_can_be_taken_back(stay: Stay, day: Day, siding: Str) -> Bool {
   claim result
 
   var edited = copy stay
@@ -260,21 +261,21 @@ pub fn order_can_be_taken_back(stay: Visit, day: Day, siding: Str) -> Bool {
   edited == stay
 }
 
-pub fn Visit.undo_delivery(edit self) {
+pub fn Stay.undo_delivery(edit self) {
   if @delivered is none { fail error.not_found() }
   check_is_latest(@released is none)
   @delivered = none
 }
 
-pub fn Visit.undo_release(edit self) {
+pub fn Stay.undo_release(edit self) {
   if @released is none { fail error.not_found() }
-  check_is_latest(@left_days.is_empty())
+  check_is_latest(@missed_pickups.is_empty())
   @released = none
 }
 
 // The car was gone by the end of `day` after all, and so on each later day too.
-pub fn Visit.undo_missed_pickup(edit self, day: Day) {
-  @left_days.truncate(error.found(@left_days.find(day)))
+pub fn Stay.undo_missed_pickup(edit self, day: Day) {
+  @missed_pickups.truncate(error.found(@missed_pickups.find(day)))
 }
 
 fn check_is_latest(is_latest: Bool) {
@@ -283,7 +284,7 @@ fn check_is_latest(is_latest: Bool) {
   }
 }
 
-fn Visit.check_waiting(self) {
+fn Stay.check_waiting(self) {
   if @delivered is not none {
     fail error.conflict("the car has been delivered", code: "already_delivered")
   }
@@ -296,9 +297,9 @@ type Event =
   | released
   | left_behind
 
-// Whether the log has this event on this day. A visit that's none wasn't logged, or no longer is.
-spec fn has_event(visit: Visit?, day: Int, event: Event) -> Bool {
-  stay = visit else return false
+// Whether the log has this event on this day. A stay that's none wasn't logged, or no longer is.
+spec fn has_event(logged: Stay?, day: Int, event: Event) -> Bool {
+  stay = logged else return false
   match event {
     :arrived(car, terms, shipped) =>
       stay.arrived == day and stay.car == car and stay.terms == terms and stay.shipped == shipped
@@ -306,12 +307,12 @@ spec fn has_event(visit: Visit?, day: Int, event: Event) -> Bool {
       stay.orders.get(at) is some(order) and order.day == day and order.siding == siding
     :delivered => stay.delivered is some(delivered) and delivered == day
     :released => stay.released is some(released) and released == day
-    :left_behind => stay.left_days.any(left => left == day)
+    :left_behind => stay.missed_pickups.any(left => left == day)
   }
 }
 
-// Whether two versions of a visit say that the same things happened on a day.
-pub spec fn agree_on(one: Visit?, other: Visit?, day: Day) -> Bool {
+// Whether two versions of a stay say that the same things happened on a day.
+pub spec fn agree_on(one: Stay?, other: Stay?, day: Day) -> Bool {
   every event: Event { has_event(one, day, event) == has_event(other, day, event) }
 }
 
@@ -338,24 +339,34 @@ spec fn is_in_order(events: [(Day, Event)]) -> Bool {
   every i in 1..events.size { comes_before(events[i - 1], events[i]) }
 }
 
-fn Visit.history(self) -> List<(Day, Event)> {
+fn Stay.history(self) -> List<(Day, Event)> {
   claim is_in_order(result)
   claim every day: Day {
     every event: Event { result.has((day, event)) == has_event(self, day, event) }
   }
 
-  Visit { car, terms, shipped, arrived, orders, delivered, released, left_days } = self
+  Stay {
+    car,
+    terms,
+    shipped,
+    arrived,
+    orders,
+    delivered,
+    released,
+    missed_pickups: missed_pickups,
+  } = self
+
   var events: List<(Day, Event)> = [(arrived, :arrived(car, terms, shipped))]
   events.append(
     List.filled_by(orders.size, at => (orders[at].day, Event.ordered(at, orders[at].siding)))
   )
   if delivered is some(day) { events.push((day, :delivered)) }
   if released is some(day) { events.push((day, :released)) }
-  events.append(left_days.map(day => (day, Event.left_behind)))
+  events.append(missed_pickups.map(day => (day, Event.left_behind)))
   events
 }
 
-pub spec fn agree_but_for_new_orders(later: Visit?, earlier: Visit?, today: Day) -> Bool {
+pub spec fn agree_but_for_new_orders(later: Stay?, earlier: Stay?, today: Day) -> Bool {
   every day: Day, event: Event {
     (day == today and event is :ordered(..) and has_event(later, day, event))
       or has_event(later, day, event) == has_event(earlier, day, event)
@@ -363,19 +374,19 @@ pub spec fn agree_but_for_new_orders(later: Visit?, earlier: Visit?, today: Day)
 }
 
 // Whether this is `earlier` with nothing changed but that orders were added for `today`.
-pub fn Visit.only_adds_orders(self, earlier: Visit, today: Day) -> Bool {
+pub fn Stay.only_adds_orders(self, earlier: Stay, today: Day) -> Bool {
   claim if result { agree_but_for_new_orders(self, earlier, today) }
 
   @orders.first_items(earlier.orders.size) == earlier.orders
     and @history_without_orders_on(today) == earlier.history_without_orders_on(today)
 }
 
-fn Visit.history_without_orders_on(self, today: Day) -> List<(Day, Event)> {
+fn Stay.history_without_orders_on(self, today: Day) -> List<(Day, Event)> {
   @history().filter(((day, event)) => day != today or event is not :ordered(..))
 }
 
 // The earliest day that an edit affects.
-pub fn first_change(before: Visit?, after: Visit?) -> Day? {
+pub fn first_change(before: Stay?, after: Stay?) -> Day? {
   claim every day: Day {
     (result is some(first) and first <= day) or agree_on(before, after, day)
   }
@@ -417,7 +428,7 @@ proof fn same_events_same_history(one: [(Day, Event)], other: [(Day, Event)], la
 }
 
 // If a car had been delivered by `day`, so it had in any version that agrees through that day.
-pub proof fn placed_alike(stay: Visit, version: Visit?, day: Day) {
+pub proof fn placed_alike(stay: Stay, version: Stay?, day: Day) {
   require every earlier: Day { earlier > day or agree_on(stay, version, earlier) }
   require stay.delivered is some(delivered) and delivered <= day
   claim version is some(other)
@@ -425,7 +436,7 @@ pub proof fn placed_alike(stay: Visit, version: Visit?, day: Day) {
     and other.siding() == stay.siding()
     and (other.released is some(released) and released <= day)
       == (stay.released is some(released) and released <= day)
-    and other.left_days.has(day) == stay.left_days.has(day)
+    and other.missed_pickups.has(day) == stay.missed_pickups.has(day)
 
   if stay.delivered is some(delivered) {
     prove agree_on(stay, version, delivered) and has_event(version, delivered, :delivered)
