@@ -41,7 +41,7 @@ pub fn Customer.day_to_log(self, date: Date?, now: Moment) -> Day {
 
 // A car can only be ordered onto a siding that's open, though it may be full.
 pub fn Customer.check_open(self, name: Str, day: Day) {
-  if not (@sidings.get(name) is some(track) and track.capacity_on(day) > 0) {
+  if not (@sidings.get(name) is some(siding) and siding.capacity_on(day) > 0) {
     fail error.conflict("the customer had no such siding on that day", code: "no_siding")
   }
 }

@@ -41,9 +41,9 @@ fn reply_for(code: Str, account: Customer) -> CustomerReply {
     opened: date_of(account.opened),
     free_days: account.terms.free_days,
     daily_rate_cents: account.terms.daily_rate_cents,
-    sidings: account.sidings.map((name, track) => SidingReply {
+    sidings: account.sidings.map((name, siding) => SidingReply {
       name,
-      sizes: track.resizings.map(it => SizeReply { from: date_of(it.day), capacity: it.capacity }),
+      sizes: siding.resizings.map(it => SizeReply { from: date_of(it.day), capacity: it.capacity }),
     }),
   }
 }
