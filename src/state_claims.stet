@@ -154,7 +154,7 @@ spec fn State.all_stand(self, reader: Reader, ids: [Text], name: Str, day: Day) 
 }
 
 // A search of the index leaves out none of a siding's cars. The prover can't follow that search, so
-// the claims about room take this as given, and busy_yard.tests tests it.
+// the claims about room take this as given, and scenes/busy_yard.tests tests it.
 spec fn State.has_whole_index(self) -> Bool {
   opaque
 
