@@ -24,6 +24,7 @@ fn guard_stays(before: State, after: State, edit tx: Tx) {
   }
 }
 
+// Decides which rules apply, by who changed the stay and how.
 fn guard_stay(before: State, after: State, reader: Reader, id: Str, edit tx: Tx) {
   claim is_same_change(old tx, tx)
   claim if tx.broken_rule is none { is_fair_stay_edit(before, after, reader, id, old tx) }
@@ -35,60 +36,60 @@ fn guard_stay(before: State, after: State, reader: Reader, id: Str, edit tx: Tx)
     new?.has_no_new_gap(former) else true,
   )
 
-  changed_from = first_change(former, new) else return
+  // A stay that's saved again just as it was has no other rule to pass.
+  if first_change(former, new) is some(changed_from) {
+    today = account.today(tx.now)
+    if tx.role < clerk_rank { guard_own_order(after, reader, former, new, today, edit tx) }
 
-  is_own_order = after.employers.get(tx.user_id) == reader.owner
-    and (former, new) is (some(earlier), some(later))
-    and later.only_adds_orders(earlier, account.today(tx.now))
-  tx.guard_rule(
-    "a customer can only order its own cars, as of today",
-    tx.role >= clerk_rank or is_own_order,
-  )
+    is_on_record = is_corrected(before, after, reader, id)
+    if is_on_record and tx.role >= manager_rank {
+      guard_correctable(after, reader, changed_from, edit tx)
+    } else {
+      guard_unbilled(after, reader, changed_from, edit tx)
+    }
 
-  is_on_record = is_corrected(before, after, reader, id)
-  if is_on_record and tx.role >= manager_rank {
-    tx.guard_rule(
-      "a correction reaches only the last three issued months",
-      changed_from >= after.first_correctable_day(reader),
-    )
-  } else {
-    guard_unbilled(after, reader, changed_from, edit tx)
+    // The rest are about the stay that's left, so they don't apply to a removal.
+    if new is some(stay) {
+      guard_possible(after, former, stay, edit tx)
+      if is_on_record {
+        guard_cars_after_correction(after, reader.owner, former, stay, today, edit tx)
+      } else if former is none {
+        guard_cars_after_arrival(after, reader.owner, stay, edit tx)
+      }
+    }
+  }
+}
+
+// All that a customer's user may do to a stay is order the car.
+fn guard_own_order(
+  after: State,
+  reader: Reader,
+  former: Stay?,
+  new: Stay?,
+  today: Day,
+  edit tx: Tx,
+) {
+  claim is_same_change(old tx, tx)
+  claim if tx.broken_rule is none {
+    after.employers.row(tx.user_id) == reader.owner and agree_but_for_new_orders(new, former, today)
   }
 
-  stay = new else return
   tx.guard_rule(
-    "a customer can't send a car from an empty spot to a siding that has none to spare",
-    tx.role >= clerk_rank
-      or not (former is some(it) and after.is_stalling(reader, it, stay, account.today(tx.now))),
+    "a customer can only order its own cars, as of today",
+    after.employers.get(tx.user_id) == reader.owner
+      and (former, new) is (some(earlier), some(later))
+      and later.only_adds_orders(earlier, today),
   )
 
-  tx.guard_rule(
-    "a customer can't take a car past 100 orders in a day",
-    tx.role >= clerk_rank or stay.order_count_on(account.today(tx.now)) <= max_daily_orders,
-  )
-
-  tx.guard_rule(
-    "a car arrives less than 365 days after it's shipped",
-    stay.is_plausibly_shipped(former),
-  )
-
-  tx.guard_rule(
-    "a car is in one place at a time",
-    after.stays_overlapping(stay) == 1,
-    message: "That car is already logged for some of those days.",
-  )
-
-  if is_on_record {
+  if (former, new) is (some(earlier), some(later)) {
     tx.guard_rule(
-      "a correction leaves no statement with over 10,000 cars",
-      after.has_space_in_new_months(reader.owner, former, stay, account.today(tx.now)),
-      message: "A month would have more than 10,000 cars.",
+      "a customer can't send a car from an empty spot to a siding that has none to spare",
+      not after.is_stalling(reader, earlier, later, today),
     )
-  } else {
+
     tx.guard_rule(
-      "a statement has at most 10,000 cars",
-      former is not none or after.stays_since_month_of(stay.arrived, reader.owner) <= max_cars,
-      message: "The customer already has 10,000 cars in that month or later.",
+      "a customer can't take a car past 100 orders in a day",
+      later.order_count_on(today) <= max_daily_orders,
     )
   }
 }
@@ -103,6 +104,29 @@ fn is_corrected(before: State, after: State, reader: Reader, id: Str) -> Bool {
     and record.changes.any(change => change.id == id)
 }
 
+fn guard_correctable(state: State, reader: Reader, changed_from: Day, edit tx: Tx) {
+  tx.guard_rule(
+    "a correction reaches only the last three issued months",
+    changed_from >= state.first_correctable_day(reader),
+  )
+}
+
+// The stay is one that could have happened.
+fn guard_possible(after: State, former: Stay?, stay: Stay, edit tx: Tx) {
+  claim is_same_change(old tx, tx)
+
+  tx.guard_rule(
+    "a car arrives less than 365 days after it's shipped",
+    stay.is_plausibly_shipped(former),
+  )
+
+  tx.guard_rule(
+    "a car is in one place at a time",
+    after.stays_overlapping(stay) == 1,
+    message: "That car is already logged for some of those days.",
+  )
+}
+
 // Counts the same car's stays, with any customer, that share a day with this one.
 fn State.stays_overlapping(self, stay: Stay) -> Int {
   begun = @stays.all_by(it => it.car_arrived).under(stay.car).through((stay.car, stay.last_day()))
@@ -110,9 +134,41 @@ fn State.stays_overlapping(self, stay: Stay) -> Int {
   begun.count() - ended.count()
 }
 
+// The cars are counted in two ways. One that has just arrived hasn't been released, so it goes on
+// every statement from its month on, and one count of all those months' cars covers each of them.
+fn guard_cars_after_arrival(after: State, code: Str, stay: Stay, edit tx: Tx) {
+  claim is_same_change(old tx, tx)
+
+  tx.guard_rule(
+    "a statement has at most 10,000 cars",
+    after.stays_since_month_of(stay.arrived, code) <= max_cars,
+    message: "The customer already has 10,000 cars in that month or later.",
+  )
+}
+
 fn State.stays_since_month_of(self, day: Day, code: Str) -> Int {
   first = calendar.start_of_month(day)
   @stays.all_by(it => it.customer_last_day).under(code).from((code, first)).count()
+}
+
+// A correction may add a stay that ended months ago. Counting every car since then would keep a
+// busy customer's log from being mended, so here each month that gains the stay is counted by
+// itself.
+fn guard_cars_after_correction(
+  after: State,
+  code: Str,
+  former: Stay?,
+  stay: Stay,
+  today: Day,
+  edit tx: Tx,
+) {
+  claim is_same_change(old tx, tx)
+
+  tx.guard_rule(
+    "a correction leaves no statement with over 10,000 cars",
+    after.has_space_in_new_months(code, former, stay, today),
+    message: "A month would have more than 10,000 cars.",
+  )
 }
 
 // Whether each statement that an edit puts a stay on is still within the limit. Later months than
