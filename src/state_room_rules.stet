@@ -91,10 +91,7 @@ fn State.has_room_from(self, reader: Reader, name: Str, first: Day) -> Bool {
     every day: Day { day < first or @fits(reader, name, day) }
   }
 
-  ids = @ids_on_siding(reader, name, first)
-  stays = ids.map(id => @stay(reader, id) else panic("that key was just found"))
-  account = @customer(reader) else panic("the reader's customer exists")
-  sizes = account.sidings.get(name) else panic("a car is only ordered onto a siding that exists")
+  (sizes, ids, stays) = @siding_from(reader, name, first)
   if not track.has_room_from(name, sizes, stays, first) { return false }
 
   prove every day: Day {
@@ -126,11 +123,22 @@ fn State.cars_waiting_for(self, code: Str, name: Str) -> Int {
 }
 
 fn State.empty_spots(self, reader: Reader, name: Str, day: Day) -> Int {
-  ids = @ids_on_siding(reader, name, day)
+  (sizes, _, stays) = @siding_from(reader, name, day)
+  track.empty_spots(name, sizes, stays, day)
+}
+
+// A siding's sizes, and the ids and stays of the cars that were on it on `first` or later.
+inline fn State.siding_from(
+  self,
+  reader: Reader,
+  name: Str,
+  first: Day,
+) -> (Siding, List<Text>, List<Stay>) {
+  ids = @ids_on_siding(reader, name, first)
   stays = ids.map(id => @stay(reader, id) else panic("that key was just found"))
   account = @customer(reader) else panic("the reader's customer exists")
   sizes = account.sidings.get(name) else panic("a car is only ordered onto a siding that exists")
-  track.empty_spots(name, sizes, stays, day)
+  (sizes, ids, stays)
 }
 
 // The cars that were delivered to a siding, and were there on `first` or later.
