@@ -131,13 +131,12 @@ fn billed_car(entry: Entry) -> BilledCar {
     credit_cents: entry.credit_cents(),
     days: Map.of(
       entry.lines,
-      line => (line.day, BilledDay { status: line.status, cents: cents_for(line, entry) }),
+      line => (
+        line.day,
+        BilledDay { status: line.status, cents: line.cents_at(entry.daily_rate_cents) },
+      ),
     ),
   }
-}
-
-fn cents_for(line: Line, entry: Entry) -> Int {
-  if line.status is :charged { entry.daily_rate_cents } else { 0 }
 }
 
 fn BilledCar.apply(edit self, change: CarChange) {
@@ -175,7 +174,7 @@ fn BilledCar.change_to(take self, entry: Entry) -> CarChange {
     days.push(DayChange {
       day: line.day,
       line,
-      cents: cents_for(line, entry) - (was?.cents else 0),
+      cents: line.cents_at(entry.daily_rate_cents) - (was?.cents else 0),
     })
   }
 

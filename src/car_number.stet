@@ -1,4 +1,5 @@
 // What's painted on a car: its owner's reporting mark of 2 to 4 letters, and up to 6 digits.
+import error
 
 // Returns the one spelling that's stored, so that "utlx 0042" and "UTLX42" are the same car.
 pub fn normalize(typed: Str) -> Text? {
@@ -7,6 +8,11 @@ pub fn normalize(typed: Str) -> Text? {
   digits = text.bytes[letters..].strip_prefix(" ") else text.bytes[letters..]
   if not 2 <= letters <= 4 or digits.size > 6 { return none }
   "{text[..letters]} {try digits.parse_digits(10)}"
+}
+
+// The same for a number in a request, which gets 400 if it couldn't be a car's.
+pub fn checked(typed: Str) -> Text {
+  error.check_field("car", normalize(typed), "must be like UTLX 12345")
 }
 
 expect normalize(each("UTLX 42", "utlx42", "UTLX 000042")) == "UTLX 42"

@@ -6,9 +6,9 @@ import server/http { Created, Reply, Request, Response, SignedIn }
 import server/private_rows { Private }
 import server/verbs { Verbs }
 import ./access { Clerk, Viewer }
-import ./calendar { date_of }
 import ./car_number
 import ./customer { Code, Customer }
+import ./replies { car_reply }
 import ./state { State, database }
 import ./stay { Stay, first_change }
 
@@ -26,47 +26,10 @@ pub fn add_routes(edit router: http.Router<Text>) {
   router.write("DELETE /customers/:code/cars/:id/missed-pickups/:date", undo_missed_pickup)
 }
 
-data OrderReply { date: Date, siding: Text }
-
-// What has been logged about a car.
-pub data CarReply {
-  id: Text,
-  car: Text,
-  free_days: Int,
-  daily_rate_cents: Int,
-  shipped: Date,
-  arrived: Date,
-  orders: List<OrderReply>,
-  delivered: Date?,
-  released: Date?,
-  missed_pickups: List<Date>,
-}
-
-pub CarReply is Json { writes_null = true }
-
-pub fn reply_for(id: Str, stay: Stay) -> CarReply {
-  CarReply {
-    id,
-    car: stay.car,
-    free_days: stay.terms.free_days,
-    daily_rate_cents: stay.terms.daily_rate_cents,
-    shipped: date_of(stay.shipped),
-    arrived: date_of(stay.arrived),
-    orders: stay.orders.map(order => OrderReply { date: date_of(order.day), siding: order.siding }),
-    delivered: stay.delivered.map(date_of),
-    released: stay.released.map(date_of),
-    missed_pickups: stay.missed_pickups.map(date_of),
-  }
-}
-
-pub fn checked_number(typed: Str) -> Text {
-  error.check_field("car", car_number.normalize(typed), "must be like UTLX 12345")
-}
-
 data Arrival is Json { car: Text, shipped: Date, date: Date? }
 
 fn log_arrival(clerk: Clerk, request: Request, code: Str, arrival: Arrival) -> Response {
-  car = checked_number(arrival.car)
+  car = car_number.checked(arrival.car)
   database.write(request, clerk.caller, (state, tx) => {
     account = access.viewer_for(state, clerk.caller, code).customer(state)
     day = account.day_to_log(arrival.date, tx.now)
@@ -74,7 +37,7 @@ fn log_arrival(clerk: Clerk, request: Request, code: Str, arrival: Arrival) -> R
     stay.check_shipping(none)
     id = tx.new_id()
     state.stays.insert((code, id), Private(code, stay))
-    Created(reply_for(id, stay)).respond()
+    Created(car_reply(id, stay)).respond()
   })
 }
 
@@ -88,7 +51,7 @@ fn edit_car(
   var stay = viewer.stay(state, id)
   change(edit stay, viewer.customer(state))
   state.stays.put((viewer.code(), id), Private(viewer.code(), stay))
-  http.json_of(200, reply_for(id, stay))
+  http.json_of(200, car_reply(id, stay))
 }
 
 data NewOrder is Json { siding: Code, date: Date? }

@@ -7,35 +7,18 @@ import server/http { Request, SignedIn }
 import server/verbs { Verbs }
 import ./access
 import ./calendar { Day, date_of }
-import ./car_routes { CarReply }
+import ./car_number
 import ./paging { Page, PageSize, Wanted }
+import ./replies { CarReply, DayReply, car_reply, day_reply }
 import ./state { State, database }
 import ./stay { Stay }
-import ./timesheet { Line, Reason, Status, Timesheet }
+import ./timesheet { Timesheet }
 import ./yard { Yard }
 
 pub fn add_routes(edit router: http.Router<Text>) {
   router.read("GET /customers/:code/cars", list_cars)
   router.read("GET /customers/:code/cars/:id", show_car)
   router.read("GET /cars/:number", find_car)
-}
-
-pub data DayReply is Json {
-  date: Date,
-  status: Status,
-  reason: Reason,
-  cents: Int,
-  explanation: Text?,  // for a day that's charged
-}
-
-pub fn day_reply(line: Line, daily_rate_cents: Int) -> DayReply {
-  DayReply {
-    date: date_of(line.day),
-    status: line.status,
-    reason: line.reason,
-    cents: if line.status is :charged { daily_rate_cents } else { 0 },
-    explanation: line.explanation(),
-  }
 }
 
 data ClockReply {
@@ -51,7 +34,7 @@ fn reply_for(id: Str, stay: Stay, sheet: Timesheet, today: Day) -> ClockReply {
   // The last day that costs nothing, if every day after today turns out to be the customer's.
   has_time = stay.released is none and sheet.lines.last()?.status != :charged
   ClockReply {
-    record: Flat(car_routes.reply_for(id, stay)),
+    record: Flat(car_reply(id, stay)),
     free_days_left: sheet.free_days_left,
     release_by: if has_time { date_of(today + sheet.free_days_left) } else { none },
     days: sheet.lines.map(line => day_reply(line, stay.terms.daily_rate_cents)),
@@ -110,7 +93,7 @@ FoundCar is Json { writes_null = true }
 // Lists a car's stays, latest arrival first. A customer's user is answered as if the car had never
 // been with anyone else, since even a count would tell them about another customer's cars.
 fn find_car(caller: SignedIn<Text>, request: Request, number: Str, wanted: Wanted) -> FoundCar {
-  car = car_routes.checked_number(number)
+  car = car_number.checked(number)
   now = Clock.now()
   database.read(request, state => {
     keys = state.stays.all_by(it => it.car_arrived).under(car).keys()

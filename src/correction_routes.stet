@@ -8,10 +8,11 @@ import server/saved_state { Tx }
 import server/verbs { Verbs }
 import ./access { Clerk, Viewer }
 import ./calendar { date_of }
-import ./car_routes { CarReply }
+import ./car_number
 import ./correction { Change, Correction }
 import ./customer { Code, Customer, Terms }
 import ./paging { Page, Wanted }
+import ./replies { CarReply, car_reply }
 import ./state { State, database }
 import ./stay { Order, Stay }
 
@@ -42,8 +43,8 @@ fn reply_for(record: Correction) -> CorrectionReply {
     by: record.by,
     reason: record.reason,
     cars: record.changes.map(change => ChangeReply {
-      before: change.before.map(stay => car_routes.reply_for(change.id, stay)),
-      after: change.after.map(stay => car_routes.reply_for(change.id, stay)),
+      before: change.before.map(stay => car_reply(change.id, stay)),
+      after: change.after.map(stay => car_reply(change.id, stay)),
     }),
   }
 }
@@ -109,7 +110,7 @@ fn SentChange.log(self) -> CarLog {
 fn SentChange.to_edit(self) -> Edit {
   match (@id, @car, @remove) {
     (some(id), none, false) => :replace(id, @log())
-    (none, some(car), false) if @was is none => :add(car_routes.checked_number(car), @log())
+    (none, some(car), false) if @was is none => :add(car_number.checked(car), @log())
     (some(id), none, true) if self == SentChange { id, remove: true, was: @was } => :remove(id)
     else =>
       fail error.bad_request("a change is an id and a log, a car and a log, or an id to remove")

@@ -11,8 +11,8 @@ import ./adjustment { Adjustment, DayChange, Totals }
 import ./balance { Balance }
 import ./bunching { Cause }
 import ./calendar { Day, date_of }
-import ./clock_routes { DayReply }
 import ./paging { Page, Wanted }
+import ./replies { DayReply, day_reply }
 import ./settlement
 import ./state { State, database }
 import ./statement { Entry, Statement }
@@ -52,7 +52,7 @@ fn entry_reply(entry: Entry) -> EntryReply {
     excused_days: entry.days_that_are(:excused),
     charged_days: entry.days_that_are(:charged),
     charges_cents: entry.charges_cents(),
-    days: entry.lines.map(line => clock_routes.day_reply(line, entry.daily_rate_cents)),
+    days: entry.lines.map(line => day_reply(line, entry.daily_rate_cents)),
     credits: entry.credits.map(credit => CreditReply {
       date: date_of(credit.day),
       reason: credit.cause,

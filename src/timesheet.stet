@@ -105,6 +105,11 @@ pub type Status = free | excused | charged
 
 pub data Line { day: Day, status: Status, reason: Reason }
 
+// What the day costs, at its car's rate.
+pub fn Line.cents_at(self, daily_rate_cents: Int) -> Int {
+  if @status is :charged { daily_rate_cents } else { 0 }
+}
+
 // Only a day that's charged is explained.
 pub fn Line.explanation(self) -> Str? {
   if @status is :charged { @reason.explanation } else { none }
