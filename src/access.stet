@@ -97,9 +97,11 @@ pub fn Viewer.permit_order_on(self, day: Day, today: Day) {
 }
 
 // A day is judged by its last order, so a customer could otherwise keep a car from being delivered
-// all day, send it back at night, and have the day excused.
+// all day, send it back at night, and have the day excused. `new` hasn't been saved yet.
 pub fn Viewer.permit_redirect(self, state: State, former: Stay, new: Stay, today: Day) {
-  if not @is_staff() and state.is_stalling(@reader, former, new, today) {
+  if not @is_staff()
+      and state.gives_up_spot_for(@reader, former, new, today) is some(name)
+      and state.spare_spots(@reader, name, today) < 1 {
     fail error.conflict(
       "the car's siding has an empty spot, and that one has none to spare",
       code: "no_room",

@@ -41,8 +41,15 @@ fn log_arrival(clerk: Clerk, request: Request, code: Str, arrival: Arrival) -> R
   })
 }
 
-// Edits a car's record, and responds with it. `State.rules` then checks it against the other cars.
-fn edit_car(
+// Saves an edited stay, and responds with it. `State.rules` then checks it against the other cars.
+fn save_stay(edit state: State, viewer: Viewer, id: Str, take stay: Stay) -> Response {
+  response = http.json_of(200, car_reply(id, stay))
+  state.stays.put((viewer.code(), id), Private(viewer.code(), stay))
+  response
+}
+
+// Reads, edits and saves a stay, for a route that needn't compare it with what it was.
+fn edit_stay(
   edit state: State,
   viewer: Viewer,
   id: Str,
@@ -50,8 +57,7 @@ fn edit_car(
 ) -> Response {
   var stay = viewer.stay(state, id)
   change(edit stay, viewer.customer(state))
-  state.stays.put((viewer.code(), id), Private(viewer.code(), stay))
-  http.json_of(200, car_reply(id, stay))
+  save_stay(edit state, viewer, id, stay)
 }
 
 data NewOrder is Json { siding: Code, date: Date? }
@@ -66,18 +72,16 @@ fn order_car(
 ) -> Response {
   database.write(request, caller, (state, tx) => {
     viewer = access.viewer_for(state, caller, code)
-    (former, today) = (viewer.stay(state, id), viewer.customer(state).today(tx.now))
-    response = edit_car(edit state, viewer, id, (stay, account) => {
-      day = account.day_to_log(new.date, tx.now)
-      viewer.permit_order_on(day, today)
-      account.check_open(new.siding, day)
-      stay.order(day, new.siding)
-    })
+    (former, account) = (viewer.stay(state, id), viewer.customer(state))
+    (day, today) = (account.day_to_log(new.date, tx.now), account.today(tx.now))
+    viewer.permit_order_on(day, today)
+    account.check_open(new.siding, day)
 
-    ordered = viewer.stay(state, id)
-    viewer.permit_redirect(state, former, ordered, today)
-    viewer.permit_order_count(ordered, today)
-    response
+    var stay = copy former
+    stay.order(day, new.siding)
+    viewer.permit_redirect(state, former, stay, today)
+    viewer.permit_order_count(stay, today)
+    save_stay(edit state, viewer, id, stay)
   })
 }
 
@@ -88,7 +92,7 @@ data Delivery is Json { date: Date?, released: Date? }
 fn log_delivery(clerk: Clerk, request: Request, code: Str, id: Str, event: Delivery) -> Response {
   database.write(request, clerk.caller, (state, tx) => {
     viewer = access.viewer_for(state, clerk.caller, code)
-    edit_car(edit state, viewer, id, (stay, account) => {
+    edit_stay(edit state, viewer, id, (stay, account) => {
       stay.deliver(account.day_to_log(event.date, tx.now))
       if event.released is some(date) { stay.release(account.day_to_log(date, tx.now)) }
     })
@@ -100,7 +104,7 @@ data Dated is Json { date: Date? }
 fn log_release(clerk: Clerk, request: Request, code: Str, id: Str, event: Dated) -> Response {
   database.write(request, clerk.caller, (state, tx) => {
     viewer = access.viewer_for(state, clerk.caller, code)
-    edit_car(
+    edit_stay(
       edit state,
       viewer,
       id,
@@ -113,23 +117,20 @@ fn log_missed_pickup(clerk: Clerk, request: Request, code: Str, id: Str, event: 
   database.write(request, clerk.caller, (state, tx) => {
     viewer = access.viewer_for(state, clerk.caller, code)
     former = viewer.stay(state, id)
-    response = edit_car(edit state, viewer, id, (stay, account) => {
-      stay.miss_pickup(account.day_to_log(event.date, tx.now))
-    })
-
-    first_added = first_change(former, viewer.stay(state, id))
-    if first_added is some(day) and day < viewer.first_open_day(state) {
+    var stay = copy former
+    stay.miss_pickup(viewer.customer(state).day_to_log(event.date, tx.now))
+    if first_change(former, stay) is some(day) and day < viewer.first_open_day(state) {
       fail error.conflict(
         "that would add a day that has been billed, so a manager's correction is needed",
         code: "billed",
       )
     }
 
-    response
+    save_stay(edit state, viewer, id, stay)
   })
 }
 
-// Removes the car's whole record, as when it was logged for the wrong customer.
+// Removes the whole stay, as when it was logged for the wrong customer.
 fn undo_arrival(clerk: Clerk, request: Request, code: Str, id: Str) -> Response {
   database.write(request, clerk.caller, (state, _) => {
     _ = access.viewer_for(state, clerk.caller, code).stay(state, id)
@@ -141,27 +142,27 @@ fn undo_arrival(clerk: Clerk, request: Request, code: Str, id: Str) -> Response 
 fn undo_order(clerk: Clerk, request: Request, code: Str, id: Str, date: Date) -> Response {
   database.write(request, clerk.caller, (state, _) => {
     viewer = access.viewer_for(state, clerk.caller, code)
-    edit_car(edit state, viewer, id, (stay, _) => stay.undo_order(date.day_number()))
+    edit_stay(edit state, viewer, id, (stay, _) => stay.undo_order(date.day_number()))
   })
 }
 
 fn undo_delivery(clerk: Clerk, request: Request, code: Str, id: Str) -> Response {
   database.write(request, clerk.caller, (state, _) => {
     viewer = access.viewer_for(state, clerk.caller, code)
-    edit_car(edit state, viewer, id, (stay, _) => stay.undo_delivery())
+    edit_stay(edit state, viewer, id, (stay, _) => stay.undo_delivery())
   })
 }
 
 fn undo_release(clerk: Clerk, request: Request, code: Str, id: Str) -> Response {
   database.write(request, clerk.caller, (state, _) => {
     viewer = access.viewer_for(state, clerk.caller, code)
-    edit_car(edit state, viewer, id, (stay, _) => stay.undo_release())
+    edit_stay(edit state, viewer, id, (stay, _) => stay.undo_release())
   })
 }
 
 fn undo_missed_pickup(clerk: Clerk, request: Request, code: Str, id: Str, date: Date) -> Response {
   database.write(request, clerk.caller, (state, _) => {
     viewer = access.viewer_for(state, clerk.caller, code)
-    edit_car(edit state, viewer, id, (stay, _) => stay.undo_missed_pickup(date.day_number()))
+    edit_stay(edit state, viewer, id, (stay, _) => stay.undo_missed_pickup(date.day_number()))
   })
 }

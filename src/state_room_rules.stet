@@ -109,17 +109,16 @@ fn State.has_room_from(self, reader: Reader, name: Str, first: Day) -> Bool {
   true
 }
 
-// Whether an edit that has been made took a car from a siding with an empty spot to one that hasn't
-// a spot for each car that's now bound for it.
-pub fn State.is_stalling(self, reader: Reader, former: Stay, new: Stay, today: Day) -> Bool {
-  (some(from), some(to)) = (former.bound_for(today), new.bound_for(today)) else return false
-  from != to
-    and @empty_spots(reader, from, today) > 0
-    and @empty_spots(reader, to, today) < @cars_waiting_for(reader.owner, to)
+// The siding that an edit sends a car to, if it takes the car away from one with an empty spot.
+pub fn State.gives_up_spot_for(self, reader: Reader, former: Stay, new: Stay, today: Day) -> Text? {
+  (from, to) = (try former.bound_for(today), try new.bound_for(today))
+  if from != to and @empty_spots(reader, from, today) > 0 { to } else { none }
 }
 
-fn State.cars_waiting_for(self, code: Str, name: Str) -> Int {
-  @stays.all_with_key(it => it.siding_awaited, (code, name)).count()
+// A siding's empty spots, less the undelivered cars that are bound for it. That may be negative.
+pub fn State.spare_spots(self, reader: Reader, name: Str, today: Day) -> Int {
+  waiting = @stays.all_with_key(it => it.siding_awaited, (reader.owner, name)).count()
+  @empty_spots(reader, name, today) - waiting
 }
 
 fn State.empty_spots(self, reader: Reader, name: Str, day: Day) -> Int {

@@ -82,9 +82,12 @@ fn guard_own_order(
   )
 
   if (former, new) is (some(earlier), some(later)) {
+    // In `after`, this car is already among those that are bound for its new siding.
+    is_stalling = after.gives_up_spot_for(reader, earlier, later, today) is some(name)
+      and after.spare_spots(reader, name, today) < 0
     tx.guard_rule(
       "a customer can't send a car from an empty spot to a siding that has none to spare",
-      not after.is_stalling(reader, earlier, later, today),
+      not is_stalling,
     )
 
     tx.guard_rule(
