@@ -66,25 +66,6 @@ fn list_corrections(
 
 data SentOrder { date: Date, siding: Code }
 
-// The fields of all three kinds of change. `Edit` has the ways in which they may be combined.
-data SentChange {
-  id: Text? = none,
-  car: Text? = none,
-  remove: Bool = false,
-  was: CarLog? = none,  // the stay's log, as the sender read it
-  shipped: Date? = none,
-  arrived: Date? = none,
-  orders: List<SentOrder> = [],
-  delivered: Date? = none,
-  released: Date? = none,
-  missed_pickups: List<Date> = [],
-}
-
-type Reason = Text where 1 <= it.char_count() <= 200, "must be 1 to 200 characters"
-type SentChanges = List<SentChange> where 1 <= it.size <= 50, "must have 1 to 50 changes"
-
-data NewCorrection is Json { reason: Reason, cars: SentChanges }
-
 data CarLog {
   shipped: Date,
   arrived: Date,
@@ -94,7 +75,31 @@ data CarLog {
   missed_pickups: List<Date> = [],
 }
 
-type Edit = replace(id: Text, log: CarLog) | add(car: Text, log: CarLog) | remove(id: Text)
+// A change as the body has it, with the fields of all three kinds. It's only read to make an
+// `Edit`.
+data SentChange {
+  id: Text? = none,
+  car: Text? = none,
+  remove: Bool = false,
+  was: CarLog? = none,
+  shipped: Date? = none,
+  arrived: Date? = none,
+  orders: List<SentOrder> = [],
+  delivered: Date? = none,
+  released: Date? = none,
+  missed_pickups: List<Date> = [],
+}
+
+type CorrectionReason = Text where 1 <= it.char_count() <= 200, "must be 1 to 200 characters"
+type SentChanges = List<SentChange> where 1 <= it.size <= 50, "must have 1 to 50 changes"
+
+data NewCorrection is Json { reason: CorrectionReason, cars: SentChanges }
+
+// A change that's well formed. `was` is the stay's log, as the sender read it.
+type Edit =
+  | replace(id: Text, was: CarLog?, log: CarLog)
+  | add(car: Text, log: CarLog)
+  | remove(id: Text, was: CarLog?)
 
 fn SentChange.log(self) -> CarLog {
   CarLog {
@@ -109,11 +114,20 @@ fn SentChange.log(self) -> CarLog {
 
 fn SentChange.to_edit(self) -> Edit {
   match (@id, @car, @remove) {
-    (some(id), none, false) => :replace(id, @log())
+    (some(id), none, false) => :replace(id, @was, @log())
     (none, some(car), false) if @was is none => :add(car_number.checked(car), @log())
-    (some(id), none, true) if self == SentChange { id, remove: true, was: @was } => :remove(id)
+    (some(id), none, true) if self == SentChange { id, remove: true, was: @was } =>
+      :remove(id, @was)
     else =>
       fail error.bad_request("a change is an id and a log, a car and a log, or an id to remove")
+  }
+}
+
+// A forgotten stay has no id yet.
+fn Edit.id(self) -> Text? {
+  match self {
+    :replace(id, _, _) | :remove(id, _) => id
+    :add(..) => none
   }
 }
 
@@ -141,8 +155,8 @@ fn CarLog.is_log_of(self, stay: Stay) -> Bool {
 }
 
 // Fails if the stay's log has changed since the sender read it.
-fn SentChange.check_current(self, state: State, viewer: Viewer) {
-  (some(id), some(was)) = (@id, @was) else return
+fn Edit.check_current(self, state: State, viewer: Viewer) {
+  (:replace(id, some(was), _) | :remove(id, some(was))) = self else return
   stay = viewer.stay(state, id)
   if not was.is_log_of(stay) {
     // A saved number has only letters, a space and digits, so it's safe in a reply or a log.
@@ -184,7 +198,7 @@ fn CarLog.to_stay(
 
 fn Edit.to_change(self, state: State, viewer: Viewer, account: Customer, edit tx: Tx) -> Change {
   match self {
-    :replace(id, log) => {
+    :replace(id, _, log) => {
       former = viewer.stay(state, id)
       stay = log.to_stay(former.car, former.terms, former, account, tx.now)
       Change { id, before: former, after: stay }
@@ -193,19 +207,21 @@ fn Edit.to_change(self, state: State, viewer: Viewer, account: Customer, edit tx
       stay = log.to_stay(car, account.terms, none, account, tx.now)
       Change { id: tx.new_id(), before: none, after: stay }
     }
-    :remove(id) => Change { id, before: viewer.stay(state, id), after: none }
+    :remove(id, _) => Change { id, before: viewer.stay(state, id), after: none }
   }
 }
 
 // `State.rules` judges the result, so a car may take a spot that a later change gives up.
 fn correct(clerk: Clerk, request: Request, code: Str, new: NewCorrection) -> Response {
   edits = new.cars.map(sent => sent.to_edit())
-  ids = new.cars.filter_map(sent => sent.id)
+  ids = edits.filter_map(it => it.id())
   error.check(Set.of(ids).size == ids.size, "a stay is listed twice")
 
   database.write(request, clerk.caller, (state, tx) => {
     viewer = access.viewer_for(state, clerk.caller, code)
-    for sent in new.cars { sent.check_current(state, viewer) }
+
+    // Every `was` is compared before any new log is judged.
+    for it in edits { it.check_current(state, viewer) }
 
     account = viewer.customer(state)
     changes = edits.map(it => it.to_change(state, viewer, account, edit tx))

@@ -12,7 +12,7 @@
 //   scenes/stalling.tests.
 // - Taking back an order undoes just that order: the claim on `stay.order_can_be_taken_back`.
 // - No gap opens in a car's missed pickups: `State.rules` and its claims.
-// - A correction with `was` overwrites no other log: `SentChange.check_current` in
+// - A correction with `was` overwrites no other log: `Edit.check_current` in
 //   correction_routes.stet.
 // - Customers are kept apart: the claim below, `access.viewer_for` and `State.rules`. Finding a car
 //   leaves other customers' stays out of its pages and counts by `access.may_see`.
