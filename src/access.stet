@@ -80,13 +80,32 @@ pub fn Viewer.records_for(self, state: State, stays: [Stay], last: Day) -> Recor
   Records(@customer(state).sidings, ids, present, first, end)
 }
 
-// A yard that's good only for these stays' own clocks. They may be years apart, so it has just the
-// cars that were on the sidings around the days when they waited.
-pub fn Viewer.yard_for_clocks(self, state: State, stays: [Stay], today: Day) -> Yard {
+// How to find the cars that were on the sidings while some stays waited. The clocks come out the
+// same, but speed needs both. One scan reads every car since the first wait, which a search mustn't
+// do, since one car's stays can be years apart. Looking around each wait skips those years. But it
+// takes 23 lookups for each wait, and also reads cars that had just left, so it can make a
+// customer's own pages several times slower.
+pub type Lookup = one_scan | around_each_wait
+
+// A yard that's good only for these stays' own clocks, which depend on other cars only while they
+// waited outside.
+pub fn Viewer.yard_for_clocks(
+  self,
+  state: State,
+  stays: [Stay],
+  today: Day,
+  lookup: Lookup,
+) -> Yard {
   waits = stays.filter_map(stay => timesheet.days_waiting(stay, today))
   first = waits.map(wait => wait.first).min() else today
   last = waits.map(wait => wait.last).max() else today
-  Yard(@customer(state).sidings, state.stays_on_sidings(@reader, waits), first, last)
+  others: List<Stay> = match lookup {
+    :one_scan if waits.is_empty() => []
+    :one_scan => @stays_between(state, first, last).1
+    :around_each_wait => state.stays_on_sidings(@reader, waits)
+  }
+
+  Yard(@customer(state).sidings, others, first, last)
 }
 
 // An earlier order would excuse days that have passed, so only the railroad can log one.

@@ -47,7 +47,7 @@ fn show_car(caller: SignedIn<Text>, request: Request, code: Str, id: Str) -> Clo
     viewer = access.viewer_for(state, caller, code)
     stay = viewer.stay(state, id)
     today = viewer.customer(state).today(now)
-    yard = viewer.records_for(state, [stay], today).yard
+    yard = viewer.yard_for_clocks(state, [stay], today, :one_scan)
     reply_for(id, stay, Timesheet(stay, yard, stay.arrived, today), today)
   })
 }
@@ -78,7 +78,7 @@ fn list_cars(
 
     stays = page.items.map(id => viewer.stay(state, id))
     today = viewer.customer(state).today(now)
-    yard = viewer.records_for(state, stays, today).yard
+    yard = viewer.yard_for_clocks(state, stays, today, :one_scan)
     items = List.filled_by(stays.size, i => list_item(page.items[i], stays[i], yard, today))
     Page { items, next: page.next }
   })
@@ -127,7 +127,7 @@ fn found_stays(
     viewer = access.viewer_for(state, caller, code)
     stays = own_keys.map(key => viewer.stay(state, key.1))
     today = viewer.customer(state).today(now)
-    yard = viewer.yard_for_clocks(state, stays, today)
+    yard = viewer.yard_for_clocks(state, stays, today, :around_each_wait)
     for at, (_, id) in own_keys {
       items.push(FoundStay { customer: code, clock: Flat(list_item(id, stays[at], yard, today)) })
     }
