@@ -58,26 +58,18 @@ pub fn Viewer.statements_to_rework(self, state: State) -> List<Statement> {
   state.statements_to_rework(@reader)
 }
 
-// The cars that were there on any of the days from `first` through `last`, with their ids.
-pub fn Viewer.stays_between(self, state: State, first: Day, last: Day) -> (List<Text>, List<Stay>) {
-  var ids = List<Text>(), stays = List<Stay>()
-  for row in state.stays.all_by(it => it.customer_last_day).under(@code()).from((@code(), first)) {
-    stored = row.value()
-    stay = @open(stored)
-    if stay.arrived > last { continue }
-    ids.push(row.key().1)
-    stays.push(stay)
+// What's needed to work out the statements from `first` through `last`. A car that was there then
+// may have arrived earlier, and its free time and credit depend on the cars that were there with
+// it. So a second read adds those that left before `first`, back to the earliest such arrival.
+pub fn Viewer.records_between(self, state: State, first: Day, last: Day) -> Records {
+  var found = state.stays_between(@reader, first, last)
+  start = found.stays.map(stay => stay.arrived).min() else last
+  end = min(last, found.stays.map(stay => stay.last_day()).max() else last)
+  if start < first {
+    found.append(state.stays_between(@reader, start, end, gone_by: first - 1))
   }
 
-  (ids, stays)
-}
-
-// What's needed to account for these stays from their arrivals through `last`, or until they ended.
-pub fn Viewer.records_for(self, state: State, stays: [Stay], last: Day) -> Records {
-  first = stays.map(stay => stay.arrived).min() else last
-  end = min(last, stays.map(stay => stay.last_day()).max() else last)
-  (ids, present) = @stays_between(state, first, end)
-  Records(@customer(state).sidings, ids, present, first, end)
+  Records(@customer(state).sidings, take found.ids, take found.stays, start, end)
 }
 
 // How to find the cars that were on the sidings while some stays waited. The clocks come out the
@@ -101,7 +93,7 @@ pub fn Viewer.yard_for_clocks(
   last = waits.map(wait => wait.last).max() else today
   others: List<Stay> = match lookup {
     :one_scan if waits.is_empty() => []
-    :one_scan => @stays_between(state, first, last).1
+    :one_scan => state.stays_between(@reader, first, last).stays
     :around_each_wait => state.stays_on_sidings(@reader, waits)
   }
 

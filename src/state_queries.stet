@@ -80,6 +80,39 @@ pub fn State.unused_credit(self, reader: Reader) -> Cents {
   ) else panic("that key was just found")
 }
 
+// Each stay's id is at the same position.
+pub data StaysWithIds { ids: List<Text> = [], stays: List<Stay> = [] }
+
+pub fn StaysWithIds.append(edit self, take other: StaysWithIds) {
+  @ids.append(take other.ids)
+  @stays.append(take other.stays)
+}
+
+// The cars that were there on any of the days from `first` through `last`, and on none after
+// `gone_by`.
+pub fn State.stays_between(
+  self,
+  reader: Reader,
+  first: Day,
+  last: Day,
+  gone_by: Day = calendar.last_day,
+) -> StaysWithIds {
+  code = reader.owner
+  var found = StaysWithIds {}
+  for row in @stays
+      .all_by(it => it.customer_last_day)
+      .from((code, first))
+      .through((code, gone_by)) {
+    stored = row.value()
+    stay = open(reader, stored)
+    if stay.arrived > last { continue }
+    found.ids.push(row.key().1)
+    found.stays.push(stay)
+  }
+
+  found
+}
+
 // The cars that were on one of the customer's sidings during any of these periods, once each. The
 // index groups stays by their length, to within a factor of two, which says how long before a
 // period they can have been delivered. So the only others that are read had left shortly before

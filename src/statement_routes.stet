@@ -137,8 +137,7 @@ fn draft(state: State, viewer: Viewer, month: YearMonth, today: Day) -> Statemen
   if last < max(since, month.first_day().day_number()) { fail error.not_found() }
 
   corrected = viewer.statements_to_rework(state)
-  (_, stays) = viewer.stays_between(state, corrected.first()?.first else since, last)
-  records = viewer.records_for(state, stays, last)
+  records = viewer.records_between(state, corrected.first()?.first else since, last)
   if corrected.is_empty() {
     statement.for_month(records, since, viewer.unused_credit(state), last)
   } else {
