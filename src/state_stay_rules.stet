@@ -24,7 +24,8 @@ fn guard_stays(before: State, after: State, edit tx: Tx) {
   }
 }
 
-// Decides which rules apply, by who changed the stay and how.
+// Decides which rules apply, by who changed the stay and how. Finding today loads a time zone, so
+// it's only done for the two kinds of change that need it: a customer's order, and a correction.
 fn guard_stay(before: State, after: State, reader: Reader, id: Str, edit tx: Tx) {
   claim is_same_change(old tx, tx)
   claim if tx.broken_rule is none { is_fair_stay_edit(before, after, reader, id, old tx) }
@@ -38,8 +39,9 @@ fn guard_stay(before: State, after: State, reader: Reader, id: Str, edit tx: Tx)
 
   // A stay that's saved again just as it was has no other rule to pass.
   if first_change(former, new) is some(changed_from) {
-    today = account.today(tx.now)
-    if tx.role < clerk_rank { guard_own_order(after, reader, former, new, today, edit tx) }
+    if tx.role < clerk_rank {
+      guard_own_order(after, reader, former, new, account.today(tx.now), edit tx)
+    }
 
     is_on_record = is_corrected(before, after, reader, id)
     if is_on_record and tx.role >= manager_rank {
@@ -52,9 +54,9 @@ fn guard_stay(before: State, after: State, reader: Reader, id: Str, edit tx: Tx)
     if new is some(stay) {
       guard_possible(after, former, stay, edit tx)
       if is_on_record {
-        guard_cars_after_correction(after, reader.owner, former, stay, today, edit tx)
+        guard_cars_after_correction(after, reader, former, stay, account.today(tx.now), edit tx)
       } else if former is none {
-        guard_cars_after_arrival(after, reader.owner, stay, edit tx)
+        guard_cars_after_arrival(after, reader, stay, edit tx)
       }
     }
   }
@@ -139,12 +141,12 @@ fn State.stays_overlapping(self, stay: Stay) -> Int {
 
 // The cars are counted in two ways. One that has just arrived hasn't been released, so it goes on
 // every statement from its month on, and one count of all those months' cars covers each of them.
-fn guard_cars_after_arrival(after: State, code: Str, stay: Stay, edit tx: Tx) {
+fn guard_cars_after_arrival(after: State, reader: Reader, stay: Stay, edit tx: Tx) {
   claim is_same_change(old tx, tx)
 
   tx.guard_rule(
     "a statement has at most 10,000 cars",
-    after.stays_since_month_of(stay.arrived, code) <= max_cars,
+    after.stays_since_month_of(stay.arrived, reader.owner) <= max_cars,
     message: "The customer already has 10,000 cars in that month or later.",
   )
 }
@@ -159,7 +161,7 @@ fn State.stays_since_month_of(self, day: Day, code: Str) -> Int {
 // itself.
 fn guard_cars_after_correction(
   after: State,
-  code: Str,
+  reader: Reader,
   former: Stay?,
   stay: Stay,
   today: Day,
@@ -169,7 +171,7 @@ fn guard_cars_after_correction(
 
   tx.guard_rule(
     "a correction leaves no statement with over 10,000 cars",
-    after.has_space_in_new_months(code, former, stay, today),
+    after.has_space_in_new_months(reader.owner, former, stay, today),
     message: "A month would have more than 10,000 cars.",
   )
 }
