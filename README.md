@@ -1,17 +1,37 @@
 # Railcar Waiting Charges
 
-An HTTP service that works out demurrage: what a railroad's customers owe for keeping its freight
-cars past their free time. Clerks log what happens to each car, and customers order cars onto their
-sidings. The service decides whose doing each day was, and returns the free time that's left and
-monthly statements. [NOTES.md](NOTES.md) has the rules.
+A railroad charges its customers for keeping its freight cars too long, a fee called demurrage. This
+HTTP service works that fee out. The railroad's clerks log what happens to each car, and the service
+decides whether each day's delay was the customer's doing or the railroad's. It shows how much free
+time each car has left, and makes monthly statements that explain every charged day.
+
+## The words that it uses
+
+- A **siding** is a customer's own track, where cars are loaded or unloaded. It has a number of
+  **spots**, its capacity, and each spot holds one car.
+- A car is **shipped** from somewhere else, and **arrives** in the railroad's yard, where it waits.
+- The customer **orders** the car onto a siding, and may **redirect** it by ordering it onto another.
+  The railroad then **delivers** it there.
+- The customer **releases** the car when they're done with it, and the railroad should take it away
+  that day. Each day that ends with it still there is a **missed pickup**.
+- A **stay** is one car's time with one customer, from its arrival until it leaves. Its **log** is the
+  list of those events, with their dates.
+- A customer's **terms** are the number of **free days** that each car gets, and the daily rate that
+  it costs after those.
+- A month's statement is a **draft** until a manager **issues** it. Its days are then **billed**, unless
+  a manager **withdraws** the statement again.
+- Clerks and managers are the railroad's **staff**. Any other user works for one customer.
 
 ## Running it
+
+Build the server, and start it:
 
     stet build
     MANAGER_NAME=boss MANAGER_PASSWORD='a long password' tmp/main
 
 It listens on `HOST` and `PORT` (127.0.0.1:8080), and keeps its data in the folder `DATA` (data/).
-The two variables above add the first manager. In another shell:
+The two variables above add the first manager. In another shell, these commands log in, add a customer
+with a siding, log one car's stay and fetch December's statement:
 
 ```sh
 field() { sed "s/.*\"$1\":\"\([^\"]*\)\".*/\1/"; }
@@ -53,35 +73,46 @@ customer's time zone. The customer's days are `free` until the car's free days r
 
 A spot is in use through the day of its release. So a siding had room on a day if the cars that
 stood on it at the day's end, and those released from it that day, were fewer than its capacity.
-Each car counts once. Whether a delivery or a new capacity fits is judged at the day's end alone, so
-a spot can be refilled on the day of its release.
+Each car counts once.
 
-A missed pickup, whether it's logged or in a correction, fills in every day from the car's release
-through its latest missed pickup. Logging one that would add a billed day gets 409 `billed`, and takes
-a manager's correction. There the days that are filled in count as changed, and show in its record.
-Taking one back removes that day and the later ones.
+## Credit for bunching
 
-A car's `orders` has every accepted order, as given, including repeats. A day is judged by its last
-order. Taking back removes only the car's last order, and has to name its date. Once a car has 100
-orders dated today, whoever gave them, a customer's user gets 409 `too_many_orders`, unless there's
-another reason to refuse theirs.
+A customer earns credit when the railroad brings several days' shipments at once, which is called
+bunching. That happens when cars shipped on different days arrive together, or when the railroad sits
+on one car's order and then delivers it with another that was ordered on a later day. Each car earns
+a day's credit, at its own rate, for every earlier shipping day in the bunch.
 
-While a car's siding has an empty spot, a customer's user may redirect it only to a siding that has
-more empty spots than undelivered cars already bound for it, and otherwise gets 409 `no_room`. A spot
-is empty if, as the log stands, no car will be on it at the end of today. So one that was released
-today is empty, unless today's pickup is logged as missed. First orders, repeats, redirects from a
-siding with no empty spot and orders by staff aren't held to this.
+Credit comes off a statement's charges down to zero, starting with what was brought forward from the
+month before. What's left of that expires, and is shown as `credit_expired_cents`. What's left of the
+month's own is carried to the next. A draft shows what would expire if its month ended today.
 
-When cars shipped on different days arrive together, or the railroad sits on one's order and then
-delivers it with another that was ordered on a later day, each earns a day's credit for every
-earlier shipping day in the bunch. Credit comes off the statement down to zero, starting with what
-was brought forward. What's left of that expires, and is shown as `credit_expired_cents`. What's
-left of the month's own is carried to the next. A draft shows what would expire if its month ended
-today.
+## Logging a stay
 
-An arrival or a correction gets 400 `shipped_too_early` if the car was shipped 365 days or more before
-it arrived. A stay that's already saved so can still be worked, and corrected if both dates stay as
-they are.
+**Arrivals.** An arrival or a correction gets 400 `shipped_too_early` if the car was shipped 365 days
+or more before it arrived. A stay that's already saved with such dates can still have events logged,
+and can be corrected if both dates stay as they are.
+
+**Orders.** A car's `orders` has every accepted order, as given, including repeats. A day is judged by
+its last order. Once a car has 100 orders dated today, whoever gave them, a customer's user gets 409
+`too_many_orders`, unless there's another reason to refuse theirs.
+
+**Redirects.** While a car's siding has an empty spot, a customer's user may redirect it only to a
+siding that has more empty spots than undelivered cars already bound for it, and otherwise gets 409
+`no_room`. A spot is empty if, as the log stands, no car will be on it at the end of today. So one
+that was released today is empty, unless today's pickup is logged as missed. First orders, repeats,
+redirects from a siding with no empty spot and orders by staff aren't held to this.
+
+**Deliveries.** Whether a delivery or a new capacity fits is judged at the day's end alone, so a spot
+can be refilled on the day of its release.
+
+**Missed pickups.** A missed pickup, whether it's logged or in a correction, fills in every day from
+the car's release through its latest missed pickup. Logging one that would add a billed day gets 409
+`billed`, and takes a manager's correction. There the days that are filled in count as changed, and
+show in its record.
+
+**Mistakes.** A clerk can take back a stay's unbilled events, from the latest to the earliest. Taking
+back an order removes only the car's last one, and has to name its date. Taking back a missed pickup
+removes that day and the later ones.
 
 ## Finding a car
 
@@ -96,8 +127,7 @@ of stays on all the pages, and `on_hand`, which is true if one of them hasn't be
 with no stay gets 404, and one that couldn't be a car's gets 400.
 
 Staff find the stays with every customer. A customer's user is answered as if the car had never been
-with anyone else, in `total`, `on_hand` and the 404 too. The only other cars that are read are those
-on the customer's sidings while this one waited outside, or shortly before.
+with anyone else, in `total`, `on_hand` and the 404 too.
 
 ## Corrections and adjustments
 
@@ -113,9 +143,9 @@ api /customers/acme/corrections --json '{"reason":"Released by fax on the 7th","
 
 Each of `cars` is an `id` and a log, which replaces that stay's, a `car` and a log, for a stay that
 was forgotten, or an `id` and `"remove":true`. A log is `shipped`, `arrived`, `orders?`,
-`delivered?`, `released?` and `missed_pickups?`. The body may take 2 MiB, including any `was`. The
-reply has `id`, `date`, `by`, `reason` and `cars`, each with its `before` and `after` as a car's reply
-shows them, or null.
+`delivered?`, `released?` and `missed_pickups?`. A `?` marks an optional field. The reply has `id`,
+`date`, `by`, `reason` and `cars`, each with its `before` and `after` as a car's reply shows them, or
+null.
 
 A change that has an `id`, even a removal, may give `was`: the log as it was read. If the stay's log
 now differs, the whole correction gets 409 `changed`, naming the car's number, before any new log is
@@ -150,6 +180,10 @@ used, plus that. If it comes to less than zero, nothing is due, and the rest is 
 - A withdrawn month can be changed with no record, since its days are no longer billed.
 - A correction's body may take 2 MiB, including any `was`, but a car's orders have no total limit.
   A correction lists all of a car's orders, and has room for about 28,000, or half as many with `was`.
+- A customer may have 200 sidings of up to 1,000 spots, 365 free days and a rate of 1,000,000 cents.
+- An arrival is refused if the customer already has 10,000 cars in its month or later. A correction
+  is refused if it brings a stay into a month whose statement would then have over 10,000 cars,
+  whatever later months have.
 
 ## Routes
 
@@ -192,6 +226,9 @@ reply was too large to keep gets `already_done` too.
 
 ## What's proved, and what isn't
 
+[NOTES.md](NOTES.md) lists the rules that must always hold, and the finer ones that this page leaves
+out. `stet prove` checks the proofs, and `stet test --scripts` runs the tests.
+
 Each proof is about the calls that return. None of them rules out a panic, which fails one request.
 
 **Proved of the calculations,** for any cars and sidings that they're given:
@@ -206,7 +243,8 @@ Each proof is about the calls that return. None of them rules out a panic, which
   under that car and at its rate, and on no other month's. A draft stops at the day it's made for.
   A day that's corrected after billing goes in an adjustment, and listing it there is only tested.
 - Other cars affect a day's reason only between the car's arrival and its delivery.
-- A car earns the days of bunching credit that NOTES.md describes, each on one statement only.
+- A car earns the days of bunching credit described above and in NOTES.md, each on one statement
+  only.
 - An order is added after the car's others, which stay as they were. Taking it back leaves the car's
   log just as it was before, and charges depend only on the logs and the sidings.
 - A missed pickup fills in just the days from the car's release through its latest one. So does a
