@@ -4,8 +4,9 @@
 // - Each day counts once, and free days come first: the claims on `statement.for_month`.
 // - Credit lasts one further month, and never goes missing or takes a statement below zero: the
 //   same claims and `balance.settle`'s, and `State.rules` once it's issued.
-// - Sidings aren't overfilled, issued statements don't change, and billed days change only by a
-//   manager's recorded correction: `State.rules` and its claims.
+// - Sidings aren't overfilled, issued statements don't change, only staff rewrite the log, and
+//   billed days change only by a manager's recorded correction: `State.rules` in state_rules.stet,
+//   and its claims.
 // - Each difference is settled exactly once: the claims on `settlement.for_month`, and the model in
 //   scenes/disputes.tests.
 // - A customer can't stall a delivery: `State.rules`, the claim on `track.empty_spots`, and
